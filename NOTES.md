@@ -1,0 +1,43 @@
+# Notes
+
+## Open questions
+- **How long does a buyer get to question a charge?** The brief only says "before the day is closed", which a planner could make no time at all. Each brand gets 72 hours from when its statement is sent, unless it accepts sooner.
+- **Who pays the odd cents?** Each charge is rounded down, and the factory pays what's left, which is under a cent for each brand. Giving a cent to one brand would need a tie-break, and two brands with the same figure would then pay different amounts.
+- **May a buyer see the day's totals?** They see what the cleaning cost and the sum of the stand-alone costs, since they can't check their charge without those. On a day with two brands, that tells them the other's stand-alone cost, though not whose it is.
+- **Who has the last word?** The factory does. A question has to be answered, but the buyer needn't agree with the answer, and an answer doesn't restart the 72 hours.
+- **Can a closed day be reopened?** No. A mistake that's found later has to be settled outside the app.
+- **Which currency?** US dollars.
+
+## Rules that must always hold
+### Who may see and do what
+- Nobody joins without an invitation, and a visitor sees only the sign-in form.
+- A **buyer** works for one brand. They see that brand's statements, and can accept or question them.
+- A **planner** sees everything. Only planners add brands, say which brand a buyer works for, enter days, send statements, answer questions and close days.
+- An **admin** is a planner who can also give out roles.
+- Buyers can't see other brands' names or recipes.
+- Only a brand's own buyer can accept or question its charge. The factory can't do it for them.
+
+### Money
+- The cleaning that was done is shared in proportion to the brands' stand-alone costs.
+- No brand pays more than its stand-alone cost.
+- What the brands don't pay is shown as the factory's own, so every cent is accounted for.
+- Reordering runs without changing the total never changes a charge.
+- What's sent to the buyers is what the day's figures give.
+
+### Closing a day
+- A day isn't closed while a question is unanswered.
+- A day isn't closed until each brand has accepted its statement, or has had it for 72 hours.
+- A day isn't closed on figures that its buyers haven't been sent.
+- A corrected statement has to be accepted afresh, and its 72 hours start again.
+- A closed day never changes, and nor do its statements.
+- A day that has been sent isn't deleted, and nothing that was said about a statement is ever changed or removed.
+- A line has one day for each date, so nobody is charged twice for it.
+
+## Other rules
+- A day is one line's work on one date. Lines' names, like brands', are compared without regard to case.
+- A brand has one stand-alone cost for a day, however many runs it has. The figure goes when its last run does.
+- Buyers see nothing of a day until it's sent, and see later edits only when those are sent as corrections.
+- A day can be sent once it has a run, and every brand in it has a stand-alone cost.
+- A brand whose runs are all taken off a day that was sent keeps its statement, corrected to nothing.
+- A buyer can still question a charge after accepting it. Accepting withdraws an unanswered question.
+- A cost is from $0 to $1,000,000. A day has up to 200 runs and cleanings.

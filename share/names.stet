@@ -5,3 +5,6 @@ pub type UserName = Text
 
 pub type BrandName = Text
   where not it.is_blank() and it.char_count() <= 60, "Enter a name of up to 60 characters."
+
+pub type Recipe = Text
+  where not it.is_blank() and it.char_count() <= 80, "Enter a recipe of up to 80 characters."

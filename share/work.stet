@@ -5,8 +5,8 @@ import ./names { Recipe }
 pub data Run { brand_id: Text, recipe: Recipe }
 
 pub table CleaningKind | label: Str {
-  rinse | "Rinse"
-  full_wash | "Full wash"
+  rinse                | "Rinse"
+  full_wash            | "Full wash"
 }
 
 pub data Cleaning { kind: CleaningKind, cost: Cost }

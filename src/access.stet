@@ -1,9 +1,35 @@
 // Who may see and do what. Queries and mutations get their rows from these functions, and don't
 // test the user themselves. An export that takes `Staff` is only for planners and admins.
 import calls
-import server/backend { Staff }
+import server/backend { Staff, User }
 import server/private_rows { Private }
+import ./roles { Role }
 import ./state { Brand, State }
+
+pub fn is_planner(user: User) -> Bool { user.role >= Role.planner.rank() }
+pub fn is_admin(user: User) -> Bool { user.role >= Role.admin.rank() }
+
+// ## For buyers and planners alike
+
+// Returns none if the user may not see this row.
+pub fn read_as_user<T>(db: State, user: User, stored: Private<T>) -> read T? {
+  from stored
+
+  // A buyer can read their own brand's rows, and no others.
+  claim (result is not none)
+    == (user.role >= Role.planner.rank() or db.buyers.row(user.id) == some(stored.owner))
+
+  owner = if is_planner(user) { stored.owner } else { try db.buyers.get(user.id) }
+  stored.read(private_rows.read_as(owner))
+}
+
+// The brand that the user buys for, if they've been given one.
+pub fn own_brand(db: State, user: User) -> Brand? {
+  stored = try db.brands.get(try db.buyers.get(user.id))
+  read_as_user(db, user, stored)
+}
+
+// ## For planners
 
 // Planners may read every row. Only the server can make a Staff, so no buyer gets here.
 pub fn read_as_planner<T>(_planner: Staff, stored: Private<T>) -> read T {

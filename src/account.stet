@@ -1,17 +1,18 @@
 // Signing in, and a user's own account. Nobody joins without an invitation (people.stet).
 import server/backend { Password, Session, User }
-import ./roles { Role }
+import ./access
 import ./state { database, State }
 
-pub data Me { name: Text, is_planner: Bool, is_admin: Bool }
+pub data Me { name: Text, brand_name: Text?, is_planner: Bool, is_admin: Bool }
 
 pub fn name_of(db: State, user_id: Str) -> Text { db.names.get(user_id) else "" }
 
 export query me(user: User, db: State) -> Me {
   Me {
     name: name_of(db, user.id),
-    is_planner: user.role >= Role.planner.rank(),
-    is_admin: user.role >= Role.admin.rank(),
+    brand_name: access.own_brand(db, user)?.name,
+    is_planner: access.is_planner(user),
+    is_admin: access.is_admin(user),
   }
 }
 

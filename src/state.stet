@@ -10,12 +10,21 @@ import ./roles { Role }
 // `hue` is the brand's color on the planners' screens, in degrees.
 pub data Brand { name: BrandName, hue: Int }
 
+pub data BuyerIndexes { brand: store.Index<Text> }
+
+pub BuyerIndexes is store.Indexes<Text, Text> {
+  fn add_keys(edit self, _user_id: Text, brand_id: Text) { @brand.add(brand_id) }
+}
+
 pub type State {
   // By user id. Show these to others, and not email addresses.
   pub names: store.Table<Text, UserName> = store.Table(),
 
   // By brand id. Each brand owns its own row.
   pub brands: store.Table<Text, Private<Brand>> = store.Table(),
+
+  // The id of the brand that each buyer works for, by user id.
+  pub buyers: store.Table<Text, Text, store.InMemory, BuyerIndexes> = store.Table(),
 }
 
 pub State is store.Tables
@@ -40,13 +49,14 @@ pub State is saved_state.Stored {
   // This runs after every change, whichever mutation or job made it. If a rule is broken, nothing
   // is saved. Where a `proved require` follows a rule, it's also proved that none can break it.
   fn rules(before: State, after: State, edit tx: saved_state.Tx) {
-    State { names: user_names, brands } = after
+    State { names: user_names, brands, buyers } = after
     is_planner = tx.role >= Role.planner.rank()
 
     only_own_name = user_names.all_changes(before.names, (id, _, _) => id == tx.user_id)
     tx.guard_rule("only a planner sets someone else's name", only_own_name or is_planner)
 
     leaves_factory_alone = brands.all_changes(before.brands, (_, _, _) => false)
+      and buyers.all_changes(before.buyers, (_, _, _) => false)
     kept_factory = tx.keeps_rule(
       "only a planner changes the factory's records",
       is_planner or leaves_factory_alone,

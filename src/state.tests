@@ -22,3 +22,9 @@ test "only a planner adds a brand" {
   expect broken_rule(State {}, "ann", db => db.brands.put("alder", alder))
     == "only a planner changes the factory's records"
 }
+
+test "only a planner says which brand a buyer works for" {
+  expect broken_rule(State {}, "pat", db => db.buyers.put("ann", "alder")) == ""
+  expect broken_rule(State {}, "ann", db => db.buyers.put("ann", "alder"))
+    == "only a planner changes the factory's records"
+}

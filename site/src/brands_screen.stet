@@ -1,11 +1,15 @@
 // The planners' list of the brands that the factory cooks for.
 import editing { Draft }
+import locale
 import ../../src/brands { Brand }
+import ../../src/people { Person }
 import ./brand_label { BrandLabel }
 import ./layout { Shell }
+import ./people_forms { InviteDialog }
 
 view BrandsScreen() at "/brands" in Shell {
   live all_brands = await Server.brands.list()
+  live everyone = await Server.people.list()
 
   <title>"Brands"</title>
   <header>
@@ -28,21 +32,47 @@ view BrandsScreen() at "/brands" in Shell {
     <p class="empty">"Add each brand that you cook for, and then invite its buyer."</p>
   }
   <ul class="list">
-    for brand in @all_brands { <BrandRow brand={brand}/> }
+    for brand in @all_brands {
+      buyers = @everyone.filter(person => person.brand_id == brand.id and not person.is_disabled)
+      <BrandRow brand={brand} buyers={buyers}/>
+    }
   </ul>
 }
 
-view BrandRow(brand: Brand) {
+view BrandRow(brand: Brand, buyers: List<Person>) {
   var is_renaming = false
+  var is_inviting = false
 
   <li tabindex="-1">
     if @is_renaming {
       <RenameForm brand={brand} on.close={@is_renaming = false}/>
     } else {
-      <div><BrandLabel brand={brand}/></div>
+      <div>
+        <BrandLabel brand={brand}/>
+        if buyers.is_empty() {
+          <small class="warning">"Nobody can see this brand's charges yet."</small>
+        } else {
+          <small>{locale.list(buyers.map(buyer => buyer.name))}</small>
+        }
+      </div>
+      <button
+        class="ghost"
+        aria-label="Invite a buyer for {brand.name}"
+        on.click={@is_inviting = true}
+      >
+        "Invite a buyer"
+      </button>
       <button class="ghost" aria-label="Rename {brand.name}" on.click={@is_renaming = true}>
         "Rename"
       </button>
+    }
+    if @is_inviting {
+      <InviteDialog
+        brand_id={brand.id}
+        offered_roles={[:buyer]}
+        choices={[brand]}
+        on.close={@is_inviting = false}
+      />
     }
   </li>
 }

@@ -44,7 +44,10 @@ pub view Shell(children: view()) in Layout {
       <div class="row">
         <a class="row account" href="/account" aria-label="Your account">
           <Avatar name={@me.name}/>
-          <span class="wide-only">{@me.name}</span>
+          <span class="wide-only">
+            {@me.name}
+            if @me.brand_name is some(brand_name) { <span class="muted">", {brand_name}"</span> }
+          </span>
         </a>
         <button class="ghost" on.click={Server.sign_out("/")}>"Sign out"</button>
       </div>

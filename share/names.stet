@@ -8,3 +8,6 @@ pub type BrandName = Text
 
 pub type Recipe = Text
   where not it.is_blank() and it.char_count() <= 80, "Enter a recipe of up to 80 characters."
+
+pub type LineName = Text
+  where not it.is_blank() and it.char_count() <= 40, "Name the line, in up to 40 characters."

@@ -23,6 +23,6 @@ pub fn Step.cleaning(self) -> Cleaning? {
   if @work is :cleaning(cleaning) { cleaning } else { none }
 }
 
-pub fn Step.is_run_for(self, brand_id: Str) -> Bool {
-  @work is :run(run) and run.brand_id == brand_id
+pub fn has_run(steps: [Step], brand_id: Str) -> Bool {
+  steps.any(step => step.work is :run(run) and run.brand_id == brand_id)
 }

@@ -21,3 +21,11 @@
 /* A brand's color. Each element sets its own --hue. */
 .brand-name { font-weight: 550 }
 .brand-name::before { content: ""; display: inline-block; width: .7em; height: .7em; margin-inline-end: .5em; border-radius: 3px; background: oklch(.68 .14 var(--hue)) }
+
+/* The open days. A card's link covers all of it. */
+.day-cards { display: grid; grid-template-columns: repeat(auto-fill, minmax(min(20rem, 100%), 1fr)); gap: 1rem; padding: 0; list-style: none }
+.day-cards > li { position: relative; --gap: .75rem }
+.day-cards > li:hover { border-color: var(--ring) }
+.day-cards h2 { font-size: 1.05rem }
+.day-cards h2 a { color: inherit; text-decoration: none }
+.day-cards h2 a::after { content: ""; position: absolute; inset: 0 }

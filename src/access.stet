@@ -4,7 +4,7 @@ import calls
 import server/backend { Staff, User }
 import server/private_rows { Private }
 import ./roles { Role }
-import ./state { Brand, State }
+import ./state { Brand, Day, State }
 
 pub fn is_planner(user: User) -> Bool { user.role >= Role.planner.rank() }
 pub fn is_admin(user: User) -> Bool { user.role >= Role.admin.rank() }
@@ -48,4 +48,20 @@ pub fn brands(db: State, planner: Staff) -> Map<Text, Brand> {
   var found = Map<Text, Brand>()
   for row in db.brands.all() { found[row.key()] = read_as_planner(planner, row.value()) }
   found
+}
+
+pub fn any_day(db: State, planner: Staff, id: Str) -> Day {
+  stored =
+    db.days.get(id) else fail calls.not_found("There's no such day. It may have been deleted.")
+  read_as_planner(planner, stored)
+}
+
+// Returns a day that may still be changed.
+pub fn open_day(db: State, planner: Staff, id: Str) -> Day {
+  saved = any_day(db, planner, id)
+  if saved.stage is :closed {
+    fail calls.invalid("This day has been closed, so it can't be changed.")
+  }
+
+  saved
 }

@@ -40,14 +40,14 @@ const only_for_admins = """
 fn set_up_users(name: Str) -> Customer {
   ((buyer, buyer_id), signed_out, admin) = (invited(name), joined("old-{name}"), signed_in("admin"))
   brand_id = admin.send(Server.brands.add("{name} foods"))
-  _ = admin.send(Server.people.set_brand(buyer_id, Edit.of(none, some(brand_id))))
   expect signed_out.post("/_calls/sign_out", "").status() == 204
   ((planner, _), (leaver, leaver_id)) =
     (invited("planner-{name}", :planner), invited("left-{name}", :planner))
+  _ = admin.send(Server.people.set_brand(buyer_id, Edit.of(none, some(brand_id))))
   Customer {
     people: [buyer],
     staff: [copy admin, copy planner],  // They may see every user's data.
-    staff_only: ["/_calls/people/*", "/_calls/brands/*"],
+    staff_only: ["/_calls/people/*", "/_calls/brands/*", "/_calls/days/*", "/_calls/day_reports/*"],
     refused: [(signed_out, "/_calls/account/me"), (planner, only_for_admins)],
     leavers: [(leaver, admin.new_call(Server.people.set_disabled(leaver_id, true)))],
   }

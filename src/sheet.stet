@@ -1,16 +1,12 @@
 // A day's sheet is all that a planner enters about it, and it decides every charge.
 import ../share/money { Cost, Money }
-import ../share/work { Step }
+import ../share/work { has_run, Step }
 import ./sharing { Split }
 
 // `stand_alone` is by brand id. A figure for a brand that didn't run would lower the others'
 // shares, so there can't be one.
 pub data Sheet { steps: List<Step> = [], stand_alone: Map<Text, Cost> = Map() }
   where stand_alone.all((brand_id, _) => has_run(steps, brand_id))
-
-pub fn has_run(steps: [Step], brand_id: Str) -> Bool {
-  steps.any(step => step.is_run_for(brand_id))
-}
 
 // The brands that ran, in an order that doesn't depend on when they did.
 pub fn Sheet.brand_ids(self) -> List<Text> {

@@ -1,11 +1,15 @@
 // What the server saves, and the rules that it follows. Rows are held in memory, and each change is
 // synced to a log on disk before the reply is sent.
+import time
+import unicode
 import server/members
 import server/private_rows { Private }
 import server/saved_state
 import server/store
+import ../share/day { Heading, Stage }
 import ../share/names { BrandName, UserName }
 import ./roles { Role }
+import ./sheet { Sheet }
 
 // `hue` is the brand's color on the planners' screens, in degrees.
 pub data Brand { name: BrandName, hue: Int }
@@ -16,6 +20,30 @@ pub BuyerIndexes is store.Indexes<Text, Text> {
   fn add_keys(edit self, _user_id: Text, brand_id: Text) { @brand.add(brand_id) }
 }
 
+pub data Day { heading: Heading, sheet: Sheet = Sheet {}, stage: Stage = :draft }
+
+pub data DayIndexes {
+  slot: store.Index<(time.Date, Text)>,
+  open: store.Index<time.Date>,
+  closed: store.Index<time.Date>,
+}
+
+pub DayIndexes is store.Indexes<Text, Private<Day>> {
+  fn add_keys(edit self, _id: Text, stored: Private<Day>) {
+    Day { heading, stage, .. } = stored.read_for_index(@slot)
+    @slot.add_unique(slot_of(heading))
+    if stage is :closed { @closed.add(heading.date) } else { @open.add(heading.date) }
+  }
+}
+
+// No two days have the same slot, so nobody is charged twice for one line and date.
+pub fn slot_of(heading: Heading) -> (time.Date, Text) {
+  (heading.date, unicode.name_key(heading.line))
+}
+
+// The owner of the rows that no buyer may read. No brand has this id.
+pub const factory = "factory"
+
 pub type State {
   // By user id. Show these to others, and not email addresses.
   pub names: store.Table<Text, UserName> = store.Table(),
@@ -25,9 +53,14 @@ pub type State {
 
   // The id of the brand that each buyer works for, by user id.
   pub buyers: store.Table<Text, Text, store.InMemory, BuyerIndexes> = store.Table(),
+
+  // By id. These have every brand's recipes in them, so the factory owns them.
+  pub days: store.Table<Text, Private<Day>, store.InMemory, DayIndexes> = store.Table(),
 }
 
 pub State is store.Tables
+
+pub fn State.put_day(edit self, id: Str, take saved: Day) { @days.put(id, Private(factory, saved)) }
 
 pub const database = saved_state.Database<State>.new()
 
@@ -49,7 +82,7 @@ pub State is saved_state.Stored {
   // This runs after every change, whichever mutation or job made it. If a rule is broken, nothing
   // is saved. Where a `proved require` follows a rule, it's also proved that none can break it.
   fn rules(before: State, after: State, edit tx: saved_state.Tx) {
-    State { names: user_names, brands, buyers } = after
+    State { names: user_names, brands, buyers, days } = after
     is_planner = tx.role >= Role.planner.rank()
 
     only_own_name = user_names.all_changes(before.names, (id, _, _) => id == tx.user_id)
@@ -57,10 +90,34 @@ pub State is saved_state.Stored {
 
     leaves_factory_alone = brands.all_changes(before.brands, (_, _, _) => false)
       and buyers.all_changes(before.buyers, (_, _, _) => false)
+      and days.all_changes(before.days, (_, _, _) => false)
     kept_factory = tx.keeps_rule(
       "only a planner changes the factory's records",
       is_planner or leaves_factory_alone,
     )
     proved require kept_factory
+
+    only_open_days = days.all_old_rows(before.days, row => inside(row).stage is not :closed)
+    kept_closed_days = tx.keeps_rule("a closed day never changes", only_open_days)
+    proved require kept_closed_days
+
+    stays_sent = days.all_changes(
+      before.days,
+      (_, old_row, new_row) => is_sent(new_row) or not is_sent(old_row),
+    )
+    kept_sent_days =
+      tx.keeps_rule("a day that has been sent isn't deleted or taken back", stays_sent)
+    proved require kept_sent_days
   }
+}
+
+// The rules read every owner's rows. A claim in main.stet keeps any other code from using this.
+fn inside<T>(stored: Private<T>) -> read T {
+  from stored
+
+  stored.read(private_rows.read_as(stored.owner)) else never
+}
+
+fn is_sent(row: Private<Day>?) -> Bool {
+  row is some(stored) and inside(stored).stage is not :draft
 }

@@ -5,6 +5,8 @@ import site
 import ./layout { Layout, Shell }
 import ./account_screen
 import ./brands_screen
+import ./day_screen
+import ./days_screen
 import ./people_screen
 import ./reset_screens
 import ./sign_in { Welcome }

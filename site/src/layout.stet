@@ -37,6 +37,9 @@ pub view Shell(children: view()) in Layout {
       <a class="brand" href="/"><Icon name={icons.droplets}/>"Washdown"</a>
       <nav>
         if @me.is_planner {
+          <a href="/days" aria-current={current("days")}>
+            <Icon name={icons.calendar_days}/>"Days"
+          </a>
           <a href="/brands" aria-current={current("brands")}><Icon name={icons.tags}/>"Brands"</a>
           <a href="/people" aria-current={current("people")}><Icon name={icons.users}/>"People"</a>
         }
@@ -63,3 +66,11 @@ fn current(section: Str) -> Literal? {
 // An input and its label. If what's typed is refused, Stet puts the reason after the label, inside
 // the div.
 pub view Field(label: Str, ...input) {<div><label>{label} <input .../></label></div>}
+
+// The end of a form that's in a dialog. `accept` is the label of the button that sends it.
+pub view DialogButtons(accept: Str, on.cancel) {
+  <footer>
+    <button type="button" on.click={on.cancel()}>"Cancel"</button>
+    <button class="primary">{accept}</button>
+  </footer>
+}

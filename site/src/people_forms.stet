@@ -5,7 +5,7 @@ import widgets/toasts
 import ../../src/brands { Brand }
 import ../../src/people { Person }
 import ../../src/roles { Role }
-import ./layout { Field }
+import ./layout { DialogButtons, Field }
 
 pub view InviteDialog(
   offered_roles: List<Role>,
@@ -19,6 +19,7 @@ pub view InviteDialog(
     <h2>"Invite someone"</h2>
     <form
       on.submit={
+        // allow(unchecked-edit): the brand is only a suggestion for a new account.
         await Server.people.invite(form)
         toasts.show("The invitation is on its way.", kind: :success)
         await on.close()
@@ -42,10 +43,7 @@ pub view InviteDialog(
           "An admin can demote or disable any other admin, including you."
         </p>
       }
-      <footer>
-        <button type="button" on.click={on.close()}>"Cancel"</button>
-        <button class="primary">"Send invitation"</button>
-      </footer>
+      <DialogButtons accept="Send invitation" on.cancel={on.close()}/>
     </form>
   </Dialog>
 }
@@ -67,10 +65,7 @@ pub view BrandDialog(person: Person, choices: List<Brand>, on.close) {
         "Their brand" <select value={edit @draft}><BrandOptions choices={choices}/></select>
       </label>
       <p class="muted">"They'll see all of that brand's statements, including past ones."</p>
-      <footer>
-        <button type="button" on.click={on.close()}>"Cancel"</button>
-        <button class="primary">"Save"</button>
-      </footer>
+      <DialogButtons accept="Save" on.cancel={on.close()}/>
     </form>
   </Dialog>
 }

@@ -1,0 +1,12 @@
+// A day is one line's work on one date.
+import time
+import ./names { LineName }
+
+pub data Heading { date: time.Date, line: LineName }
+
+// Buyers see nothing of a draft. Sending their statements puts the day in review.
+pub table Stage | label: Str {
+  draft         | "Draft"
+  in_review     | "With buyers"
+  closed        | "Closed"
+}

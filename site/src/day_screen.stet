@@ -1,0 +1,52 @@
+// Where a planner enters one day, and sees what it comes to.
+import calls
+import icons { Icon }
+import locale
+import router
+import widgets/dialog
+import ../../src/day_reports
+import ../../src/days { Entry }
+import ./badges { StageBadge }
+import ./day_forms { HeadingDialog }
+import ./layout { Shell }
+
+view DayScreen(id: Text) at "/days/{id}" in Shell {
+  live report = await Server.day_reports.one(id)
+  live entry = @report.entry
+
+  <title>"{locale.date(@entry.heading.date)}, {@entry.heading.line}"</title>
+  <header>
+    <hgroup>
+      <h1>{locale.date(@entry.heading.date, :full)}</h1>
+      <p>"{@entry.heading.line} " <StageBadge stage={@entry.stage}/></p>
+    </hgroup>
+    if @entry.stage is not :closed { <DayButtons entry={@entry}/> }
+  </header>
+}
+
+view DayButtons(entry: Entry) {
+  live decision = calls.deciding_on(entry)
+  var is_editing = false
+
+  fn delete() {
+    if await dialog.confirm(
+      "Delete this day?",
+      detail: "Everything entered for it goes too.",
+      accept: "Delete it",
+      is_destructive: true,
+    ) {
+      await Server.days.delete(@decision.seen)
+      router.replace("/days")
+    }
+  }
+
+  <button class="ghost" on.click={@is_editing = true}>
+    <Icon name={icons.pencil}/>"Change date or line"
+  </button>
+  if entry.stage is :draft {
+    <button class="ghost" on.click={await delete()}><Icon name={icons.trash_2}/>"Delete"</button>
+  }
+  if @is_editing {
+    <HeadingDialog entry={entry} on.close={@is_editing = false}/>
+  }
+}

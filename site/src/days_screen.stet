@@ -1,0 +1,42 @@
+// The planners' first screen, which lists the days.
+import icons { Icon }
+import locale
+import ../../src/day_reports { Report }
+import ./badges { StageBadge }
+import ./day_forms { StartDialog }
+import ./layout { Shell }
+
+view DaysScreen() at "/days" in Shell {
+  live open_days = await Server.day_reports.open()
+  var is_starting = false
+
+  <title>"Days"</title>
+  <header>
+    <hgroup>
+      <h1>"Days"</h1>
+      <p>"Enter a day, send each brand its charge, and close the day once that's settled."</p>
+    </hgroup>
+    <button class="primary" on.click={@is_starting = true}>
+      <Icon name={icons.plus}/>"New day"
+    </button>
+  </header>
+  if @open_days.is_empty() {
+    <p class="empty">"No days are open. Start one with New day."</p>
+  }
+  <ul class="day-cards">
+    for report in @open_days key report.entry.id { <DayCard report={report}/> }
+  </ul>
+  if @is_starting { <StartDialog on.close={@is_starting = false}/> }
+}
+
+view DayCard(report: Report) {
+  live entry = report.entry
+
+  <li class="card stack">
+    <div class="row">
+      <h2><a href="/days/{@entry.id}">{locale.date(@entry.heading.date)}</a></h2>
+      <span class="muted">{@entry.heading.line}</span>
+      <span class="end"><StageBadge stage={@entry.stage}/></span>
+    </div>
+  </li>
+}

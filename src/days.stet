@@ -1,0 +1,53 @@
+// Starting a day, changing its date or line, and deleting it. All of this is only for planners.
+import calls { Edit, Seen }
+import server/backend { Staff, Tx }
+import server/private_rows { Private }
+import ../share/day { Heading, Stage }
+import ./access
+import ./sheet { Sheet }
+import ./state { Day, State }
+
+// All that has been entered about a day. A planner who decides something about the day passes this
+// back, and is refused if a colleague has changed it meanwhile.
+pub data Entry { key id: Text, heading: Heading, sheet: Sheet, stage: Stage }
+
+pub fn Entry.new(id: Str, saved: Day) -> Entry {
+  Entry { id, heading: saved.heading, sheet: saved.sheet, stage: saved.stage }
+}
+
+export mutation start(_: Staff, edit db: State, edit tx: Tx, heading: Heading) -> Text {
+  id = tx.new_id()
+  check_slot_is_free(db, id, heading)
+  db.days.insert(id, Private(state.factory, Day { heading }))
+  id
+}
+
+export mutation set_heading(
+  planner: Staff,
+  edit db: State,
+  id: Text,
+  change: Edit<Heading>,
+) -> Heading {
+  saved = access.open_day(db, planner, id)
+  heading = change.over(saved.heading)
+  check_slot_is_free(db, id, heading)
+  db.put_day(id, Day { ..saved, heading })
+  heading
+}
+
+export mutation delete(planner: Staff, edit db: State, seen: Seen<Entry>) {
+  id = seen.value.id
+  saved = access.open_day(db, planner, id)
+  if saved.stage is not :draft {
+    fail calls.invalid("This day has been sent to its buyers, so it can't be deleted.")
+  }
+
+  seen.check_unchanged(Entry(id, saved))
+  db.days.remove(id)
+}
+
+fn check_slot_is_free(db: State, id: Str, heading: Heading) {
+  if db.days.find(it => it.slot, state.slot_of(heading)) is some((other_id, _)) and other_id != id {
+    fail calls.invalid("{heading.line} already has a day for that date.")
+  }
+}

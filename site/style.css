@@ -29,3 +29,20 @@
 .day-cards h2 { font-size: 1.05rem }
 .day-cards h2 a { color: inherit; text-decoration: none }
 .day-cards h2 a::after { content: ""; position: absolute; inset: 0 }
+
+/* One day */
+.day-columns { display: grid; grid-template-columns: minmax(0, 1fr); gap: 2.5rem; align-items: start }
+@media (min-width: 68rem) { .day-columns { grid-template-columns: minmax(0, 2fr) minmax(0, 3fr) } }
+.timeline { display: grid; gap: .375rem; padding: 0; list-style: none }
+.timeline > li { padding: .375rem .5rem; border: 1px solid var(--border); border-radius: var(--radius) }
+.timeline > li:has(.cleaning) { border-color: transparent; background: var(--selected) }
+.step { display: flex; flex: 1; align-items: center; min-width: 0 }
+.step > div { flex: 1; min-width: 0; padding-inline: .25rem .5rem; overflow-wrap: anywhere }
+.step .run { display: grid }
+.step .run .step-name { font-weight: 550 }
+.step .brand-name { font-weight: normal }
+.step .cleaning { display: flex; align-items: center; gap: .5rem; color: var(--primary-text) }
+.add-step { display: grid; grid-template-columns: minmax(0, 5fr) minmax(0, 6fr) 7.5rem; gap: .5rem; align-items: start }
+.add-step :is(select, input, button) { width: 100% }
+.add-step .form-error { grid-column: 1 / -1 }
+.cost input { min-width: 0; font-variant-numeric: tabular-nums }

@@ -4,14 +4,17 @@ import icons { Icon }
 import locale
 import router
 import widgets/dialog
+import ../../src/brands
 import ../../src/day_reports
 import ../../src/days { Entry }
 import ./badges { StageBadge }
 import ./day_forms { HeadingDialog }
 import ./layout { Shell }
+import ./timeline { Timeline }
 
 view DayScreen(id: Text) at "/days/{id}" in Shell {
   live report = await Server.day_reports.one(id)
+  live all_brands = await Server.brands.list()
   live entry = @report.entry
 
   <title>"{locale.date(@entry.heading.date)}, {@entry.heading.line}"</title>
@@ -22,6 +25,12 @@ view DayScreen(id: Text) at "/days/{id}" in Shell {
     </hgroup>
     if @entry.stage is not :closed { <DayButtons entry={@entry}/> }
   </header>
+  <div class="day-columns">
+    <section class="stack">
+      <h2>"On the line"</h2>
+      <Timeline entry={@entry} choices={@all_brands}/>
+    </section>
+  </div>
 }
 
 view DayButtons(entry: Entry) {

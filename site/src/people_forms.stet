@@ -5,6 +5,7 @@ import widgets/toasts
 import ../../src/brands { Brand }
 import ../../src/people { Person }
 import ../../src/roles { Role }
+import ./brand_label { BrandOptions }
 import ./layout { DialogButtons, Field }
 
 pub view InviteDialog(
@@ -36,7 +37,9 @@ pub view InviteDialog(
       match Role.from_name(@chosen_role) else :buyer {
         :buyer => <label>
           "Their brand"
-          <select name="brand_id" value={brand_id}><BrandOptions choices={choices}/></select>
+          <select name="brand_id" value={brand_id}>
+            <BrandOptions choices={choices} blank="No brand yet"/>
+          </select>
         </label>
         :planner => <p class="muted">"A planner sees every brand, recipe and charge."</p>
         :admin => <p class="muted">
@@ -62,16 +65,11 @@ pub view BrandDialog(person: Person, choices: List<Brand>, on.close) {
       }
     >
       <label>
-        "Their brand" <select value={edit @draft}><BrandOptions choices={choices}/></select>
+        "Their brand"
+        <select value={edit @draft}><BrandOptions choices={choices} blank="No brand yet"/></select>
       </label>
       <p class="muted">"They'll see all of that brand's statements, including past ones."</p>
       <DialogButtons accept="Save" on.cancel={on.close()}/>
     </form>
   </Dialog>
-}
-
-// No brand comes first, so that nobody is shown a rival's statements by an oversight.
-view BrandOptions(choices: List<Brand>) {
-  <option value="">"No brand yet"</option>
-  for brand in choices { <option value={brand.id}>{brand.name}</option> }
 }

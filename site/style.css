@@ -31,7 +31,9 @@
 .day-cards h2 a::after { content: ""; position: absolute; inset: 0 }
 
 /* One day */
-.day-columns { display: grid; grid-template-columns: minmax(0, 1fr); gap: 2.5rem; align-items: start }
+.day-columns { display: grid; grid-template-columns: minmax(0, 1fr); gap: 2.5rem; align-items: start; margin-top: 2.25rem }
+.day-columns .stack { --gap: .75rem }
+.day-columns .stack > * { margin-block: 0 }
 @media (min-width: 68rem) { .day-columns { grid-template-columns: minmax(0, 2fr) minmax(0, 3fr) } }
 .timeline { display: grid; gap: .375rem; padding: 0; list-style: none }
 .timeline > li { padding: .375rem .5rem; border: 1px solid var(--border); border-radius: var(--radius) }
@@ -46,3 +48,15 @@
 .add-step :is(select, input, button) { width: 100% }
 .add-step .form-error { grid-column: 1 / -1 }
 .cost input { min-width: 0; font-variant-numeric: tabular-nums }
+.stand-alone { display: grid; grid-template-columns: 7rem auto; justify-content: end; align-items: center; gap: .375rem; padding-block: .25rem; white-space: normal }
+.stand-alone > :nth-child(n + 3) { grid-column: 1 / -1 }
+.stand-alone input { text-align: end }
+
+/* Bars */
+.chart { display: grid; gap: .375rem; margin: 0 }
+.chart p { max-width: none; margin: 0 }
+.chart .bar + p { margin-top: .625rem }
+.bar { display: flex; margin: 0; height: 2rem; overflow: hidden; border-radius: var(--radius); background: var(--secondary); print-color-adjust: exact }
+.bar > div { display: flex; align-items: center; overflow: hidden; color: #10151a; background: oklch(.8 .1 var(--hue)); box-shadow: inset -2px 0 var(--background) }
+.bar > div > span { overflow: hidden; padding-inline: .5rem; font-size: .8rem; font-weight: 550; white-space: nowrap; text-overflow: ellipsis }
+.bar > .factory { background: repeating-linear-gradient(135deg, #d5dbe1 0 6px, #b9c2cb 6px 12px) }

@@ -9,10 +9,14 @@ import ./state { State }
 
 pub data Brand { key id: Text, name: BrandName, hue: Int }
 
+pub fn Brand.new(id: Str, saved: state.Brand) -> Brand {
+  Brand { id, name: saved.name, hue: saved.hue }
+}
+
 // Gives the brands in the order of their names.
 export query list(planner: Staff, db: State) -> List<Brand> {
   access.brands(db, planner)
-    .map((id, saved) => Brand { id, name: saved.name, hue: saved.hue })
+    .map((id, saved) => Brand(id, saved))
     .sorted_by(brand => unicode.name_key(brand.name))
 }
 

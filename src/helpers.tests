@@ -1,8 +1,10 @@
 // The factory that most scenes begin with.
+import calls { Edit }
 import server/scenarios { TestClient }
+import ../share/money { Cost }
 import ../share/work { Work }
 import ./brands
-import ./day_reports
+import ./day_reports { Report }
 import ./days { Entry, heading }
 import ./people { invited }
 import ./sheet { cleaning, run }
@@ -31,6 +33,15 @@ pub fn with_runs() -> Factory {
   Factory { pat, alder, tiffin, verde, friday }
 }
 
+// The stand-alone costs come to $1,000, so each brand pays 60% of its own.
+pub fn with_figures() -> Factory {
+  factory = with_runs()
+  factory.set_figure(factory.tiffin, 500)
+  factory.set_figure(factory.alder, 300)
+  factory.set_figure(factory.verde, 200)
+  factory
+}
+
 pub fn enter_steps(planner: TestClient, day_id: Str, steps: [Work]) {
   for step in steps {
     match step {
@@ -40,4 +51,10 @@ pub fn enter_steps(planner: TestClient, day_id: Str, steps: [Work]) {
   }
 }
 
-pub fn Factory.entry(self) -> Entry { @pat.send(Server.day_reports.one(@friday)).entry }
+pub fn Factory.report(self) -> Report { @pat.send(Server.day_reports.one(@friday)) }
+pub fn Factory.entry(self) -> Entry { @report().entry }
+
+pub fn Factory.set_figure(self, brand_id: Str, cost: Cost) {
+  change = Edit.of(@entry().sheet.stand_alone.get(brand_id), some(cost))
+  _ = @pat.send(Server.sheets.set_stand_alone(@friday, brand_id, change))
+}

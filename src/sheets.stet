@@ -1,7 +1,8 @@
 // Entering a day's sheet. All of this is only for planners.
 import calls { Edit, Seen }
 import server/backend { Staff, Tx }
-import ../share/work { Cleaning, Run, Step, Work }
+import ../share/money { Cost }
+import ../share/work { Cleaning, has_run, Run, Step, Work }
 import ./access
 import ./sheet { Sheet }
 import ./state { Day, State }
@@ -75,6 +76,31 @@ export mutation move_step(
 
   to = if gap > from { gap - 1 } else { gap }
   db.put_day(id, Day { ..saved, sheet: saved.sheet.with_move(from, to) })
+}
+
+// A blank takes the brand's figure away.
+export mutation set_stand_alone(
+  planner: Staff,
+  edit db: State,
+  id: Text,
+  brand_id: Text,
+  change: Edit<Cost?>,
+) -> Cost? {
+  saved = access.open_day(db, planner, id)
+  if not has_run(saved.sheet.steps, brand_id) {
+    fail calls.invalid("That brand has no run on this day.")
+  }
+
+  var stand_alone = saved.sheet.stand_alone
+  entered = change.over(stand_alone.get(brand_id))
+  if entered is some(cost) {
+    stand_alone[brand_id] = cost
+  } else {
+    _ = stand_alone.swap_remove(brand_id)
+  }
+
+  db.put_day(id, Day { ..saved, sheet: Sheet { ..saved.sheet, stand_alone } })
+  entered
 }
 
 fn position_of(saved: Sheet, step_id: Str) -> Int {

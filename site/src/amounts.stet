@@ -4,6 +4,16 @@ import ../../share/money { currency, Money }
 
 pub fn dollars(amount: Money) -> Text { locale.money(amount, currency) }
 
+pub fn dollars_or_dash(amount: Money?) -> Text {
+  if amount is some(known) { dollars(known) } else { "—" }
+}
+
+pub fn percent_of(part: Money, whole: Money) -> F64 {
+  if whole == 0 { 0.0 } else { 100.0 * F64(part.units) / F64(whole.units) }
+}
+
 pub view CostInput(...input) {
-  <span class="input cost">"$" <input inputmode="decimal" autocomplete="off" .../></span>
+  <span class="input cost">
+    <span>"$"</span><input inputmode="decimal" autocomplete="off" .../>
+  </span>
 }

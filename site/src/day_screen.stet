@@ -10,6 +10,8 @@ import ../../src/days { Entry }
 import ./badges { StageBadge }
 import ./day_forms { HeadingDialog }
 import ./layout { Shell }
+import ./shares { Shares }
+import ./split_chart { SplitChart, Totals }
 import ./timeline { Timeline }
 
 view DayScreen(id: Text) at "/days/{id}" in Shell {
@@ -25,10 +27,19 @@ view DayScreen(id: Text) at "/days/{id}" in Shell {
     </hgroup>
     if @entry.stage is not :closed { <DayButtons entry={@entry}/> }
   </header>
+  <Totals report={@report}/>
   <div class="day-columns">
     <section class="stack">
       <h2>"On the line"</h2>
       <Timeline entry={@entry} choices={@all_brands}/>
+    </section>
+    <section class="stack">
+      <h2>"Who pays what"</h2>
+      <p class="muted">
+        "A stand-alone cost is what a brand's cleanup would have cost if it had run alone. The real cleaning is shared in proportion to those, so the order of the runs plays no part."
+      </p>
+      <Shares report={@report}/>
+      if @report.split is some(split) { <SplitChart shares={@report.shares} split={split}/> }
     </section>
   </div>
 }

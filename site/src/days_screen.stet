@@ -2,9 +2,11 @@
 import icons { Icon }
 import locale
 import ../../src/day_reports { Report }
+import ./amounts { dollars }
 import ./badges { StageBadge }
 import ./day_forms { StartDialog }
 import ./layout { Shell }
+import ./split_chart { PaidBar }
 
 view DaysScreen() at "/days" in Shell {
   live open_days = await Server.day_reports.open()
@@ -38,5 +40,13 @@ view DayCard(report: Report) {
       <span class="muted">{@entry.heading.line}</span>
       <span class="end"><StageBadge stage={@entry.stage}/></span>
     </div>
+    if report.split is some(split) {
+      <PaidBar shares={report.shares} split={split} scale={report.cleaning}/>
+    } else {
+      <div class="bar"></div>
+    }
+    <p>
+      "{dollars(report.cleaning)} of cleaning, {report.shares.size.with_noun("brand", "brands")}"
+    </p>
   </li>
 }

@@ -1,0 +1,78 @@
+import calls { Edit }
+import test_tabs { BrowserTab, css }
+import server/scenarios
+import ./helpers { enter_steps, with_figures, with_runs }
+import ./main { play }
+import ./sheet { cleaning }
+import ./sheets
+
+with scenarios
+
+fn enter_figure(tab: BrowserTab, brand: Str, cost: Str) {
+  tab.type("Stand-alone cost for {brand}", cost)
+  tab.click("Save cost for {brand}")
+}
+
+fn has_part(tab: BrowserTab, title: Str, width: Str) -> Bool {
+  tab.attribute(css(".bar [title=\"{title}\"]"), "style") is some(style)
+    and style.contains("width: {width}")
+}
+
+test "charges appear once every brand has a stand-alone cost" with test_tabs {
+  play(() => {
+    factory = with_runs()
+    tab = factory.pat.open_tab("/days/{factory.friday}")
+    enter_figure(tab, "Tiffin", "500")
+    enter_figure(tab, "Alder", "300")
+    expect tab.texts(css(".charge")) == ["—", "—", "—"]
+    expect tab.texts(css(".stats dd")) == ["$600.00", "—", "—", "—"]
+
+    enter_figure(tab, "Casa Verde", "200")
+    expect tab.texts(css(".shares .brand-name")) == ["Alder", "Casa Verde", "Tiffin"]
+    expect tab.texts(css(".charge")) == ["$180.00", "$120.00", "$300.00"]
+    expect tab.texts(css(".saving")) == ["$120.00", "$80.00", "$200.00"]
+    expect tab.texts(css(".stats dd")) == ["$600.00", "$600.00", "$0.00", "$400.00"]
+    expect tab.texts(css(".chart .number")) == ["$1,000.00", "$600.00"]
+    expect has_part(tab, "Alder: $300.00", "30") and has_part(tab, "Alder: $180.00", "18")
+
+    enter_figure(tab, "Casa Verde", "300")
+    expect tab.texts(css(".charge")) == ["$163.63", "$163.63", "$272.72"]
+    expect tab.texts(css(".stats dd"))
+      == ["$600.00", "$599.98", "$0.02", "From rounding charges down", "$500.02"]
+  })
+}
+
+test "cleaning beyond the stand-alone costs is shown as the factory's own" with test_tabs {
+  play(() => {
+    factory = with_figures()
+    enter_steps(factory.pat, factory.friday, [cleaning(:full_wash, 650)])
+    tab = factory.pat.open_tab("/days/{factory.friday}")
+    expect tab.texts(css(".charge")) == ["$300.00", "$200.00", "$500.00"]
+    expect tab.texts(css(".stats dd"))
+      == ["$1,250.00", "$1,000.00", "$250.00", "Beyond the stand-alone costs", "$0.00"]
+    expect has_part(tab, "Factory: $250.00", "20")
+  })
+}
+
+test "no move of a run or a cleaning changes a charge" {
+  play(() => {
+    factory = with_figures()
+    ids = factory.entry().sheet.steps.map(step => copy step.id)
+    for moved in ids {
+      for next in ids.map(id => some(copy id)) + [none] {
+        factory.pat.send(Server.sheets.move_step(factory.friday, moved, next))
+        expect factory.report().shares.filter_map(share => share.charge) == [180, 120, 300]
+      }
+    }
+  })
+}
+
+test "a brand that didn't run can't be given a stand-alone cost" {
+  play(() => {
+    factory = with_figures()
+    idle = factory.pat.send(Server.brands.add("Idle"))
+    expect factory.pat.send(
+      Server.sheets.set_stand_alone(factory.friday, idle, Edit.of(none, some(90)))
+    ) fails e and e.message == "That brand has no run on this day."
+  })
+}

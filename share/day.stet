@@ -10,3 +10,6 @@ pub table Stage | label: Str {
   in_review     | "With buyers"
   closed        | "Closed"
 }
+
+// How long a brand has to question a statement before its day can be closed without it.
+pub const review_hours = 72

@@ -11,3 +11,6 @@ pub type Recipe = Text
 
 pub type LineName = Text
   where not it.is_blank() and it.char_count() <= 40, "Name the line, in up to 40 characters."
+
+pub type Message = Text
+  where not it.is_blank() and it.char_count() <= 2_000, "Write a message of up to 2,000 characters."

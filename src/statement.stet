@@ -1,0 +1,72 @@
+// A statement is the bill that a brand was last sent for a day, and all that's been said about it.
+import ../share/day { review_hours }
+import ../share/money { Money }
+import ../share/names { Message }
+import ./billing { Bill }
+
+pub type Standing = waiting | questioned | answered | accepted
+
+// Each amount is the charge as it then stood.
+pub type Act =
+  | sent(Money)
+  | corrected(Money)
+  | asked(Message)
+  | answered(Message)
+  | accepted(Money)
+  | closed
+
+// Who did something, and when.
+pub data Stamp { user_id: Text, at: Moment }
+
+pub data Event { stamp: Stamp, act: Act }
+
+pub data Statement {
+  bill: Bill,
+  sent_at: Moment,
+  standing: Standing = :waiting,
+  is_closed: Bool = false,
+  history: List<Event> = [],
+}
+
+pub fn Statement.new(bill: Bill, stamp: Stamp) -> Statement {
+  Statement { bill, sent_at: stamp.at, history: [Event { stamp, act: :sent(bill.charge) }] }
+}
+
+pub fn Statement.deadline(self) -> Moment { @sent_at + 1h * review_hours }
+
+// Whether this brand no longer holds its day open.
+pub fn Statement.is_settled(self, now: Moment) -> Bool {
+  match @standing {
+    :accepted => true
+    :questioned => false
+    :waiting | :answered => now >= @deadline()
+  }
+}
+
+// An acceptance was for the old bill, so it lapses. A question still needs its answer.
+pub fn Statement.correct(edit self, bill: Bill, stamp: Stamp) {
+  @bill = bill
+  @sent_at = stamp.at
+  if @standing is not :questioned { @standing = :waiting }
+  @history.push(Event { stamp, act: :corrected(bill.charge) })
+}
+
+pub fn Statement.ask(edit self, question: Message, stamp: Stamp) {
+  @standing = :questioned
+  @history.push(Event { stamp, act: :asked(question) })
+}
+
+pub fn Statement.answer(edit self, reply: Message, stamp: Stamp) {
+  @standing = :answered
+  @history.push(Event { stamp, act: :answered(reply) })
+}
+
+pub fn Statement.accept(edit self, stamp: Stamp) {
+  @standing = :accepted
+  @history.push(Event { stamp, act: :accepted(@bill.charge) })
+}
+
+pub fn Statement.close(edit self, stamp: Stamp) {
+  @is_closed = true
+  @history.push(Event { stamp, act: :closed })
+}

@@ -1,0 +1,33 @@
+import ./days { heading }
+
+fn after(time_passed: Duration) -> Stamp {
+  Stamp { user_id: "pat", at: Moment.epoch() + time_passed }
+}
+
+fn bill_of(charge: Money) -> Bill {
+  Bill { heading: heading("2027-02-26"), stand_alone: 500, charge }
+}
+
+test "silence settles a statement after exactly 72 hours, and accepting does at once" {
+  var sent = Statement(bill_of(300), after(0s))
+  expect not sent.is_settled(after(72h - 1ms).at) and sent.is_settled(after(72h).at)
+  sent.accept(after(1h))
+  expect sent.is_settled(after(1h).at)
+}
+
+test "a question unsettles a statement until it's answered, even if it's corrected" {
+  var sent = Statement(bill_of(300), after(0s))
+  sent.accept(after(1h))
+  sent.ask("Why?", after(2h))
+  sent.correct(bill_of(250), after(3h))
+  expect not sent.is_settled(after(1000h).at)
+  sent.answer("It was a slip.", after(1000h))
+  expect sent.is_settled(after(1000h).at)
+}
+
+test "a correction ends an acceptance, and restarts the 72 hours" {
+  var sent = Statement(bill_of(300), after(0s))
+  sent.accept(after(1h))
+  sent.correct(bill_of(350), after(70h))
+  expect not sent.is_settled(after(141h).at) and sent.is_settled(after(142h).at)
+}

@@ -13,3 +13,13 @@ pub table Stage | label: Str {
 
 // How long a brand has to question a statement before its day can be closed without it.
 pub const review_hours = 72
+
+// Where one brand's statement has got to.
+pub table Status | label: Str {
+  waiting        | "To review"
+  questioned     | "Questioned"
+  answered       | "Answered"
+  accepted       | "Accepted"
+  lapsed         | "Review time over"
+  closed         | "Closed"
+}

@@ -5,6 +5,7 @@ import server/backend { Staff, User }
 import server/private_rows { Private }
 import ./roles { Role }
 import ./state { Brand, Day, State }
+import ./statement { Statement }
 
 pub fn is_planner(user: User) -> Bool { user.role >= Role.planner.rank() }
 pub fn is_admin(user: User) -> Bool { user.role >= Role.admin.rank() }
@@ -27,6 +28,21 @@ pub fn read_as_user<T>(db: State, user: User, stored: Private<T>) -> read T? {
 pub fn own_brand(db: State, user: User) -> Brand? {
   stored = try db.brands.get(try db.buyers.get(user.id))
   read_as_user(db, user, stored)
+}
+
+pub fn brand_name(db: State, user: User, id: Str) -> Text {
+  stored = db.brands.get(id) else fail calls.not_found()
+  read_as_user(db, user, stored)?.name else fail calls.not_found()
+}
+
+// Another brand's statement is refused in the same words as one that doesn't exist.
+pub fn visible_statement(db: State, user: User, brand_id: Str, day_id: Str) -> Statement {
+  if db.statements.get((brand_id, day_id)) is some(stored)
+      and read_as_user(db, user, stored) is some(found) {
+    return found
+  }
+
+  fail calls.not_found("You have no such statement.")
 }
 
 // ## For planners
@@ -64,4 +80,14 @@ pub fn open_day(db: State, planner: Staff, id: Str) -> Day {
   }
 
   saved
+}
+
+// The statements that have been sent for a day, by brand id.
+pub fn statements_of_day(db: State, planner: Staff, day_id: Str) -> Map<Text, Statement> {
+  var found = Map<Text, Statement>()
+  for row in db.statements.all_with_key(it => it.day, day_id) {
+    found[row.key().0] = read_as_planner(planner, row.value())
+  }
+
+  found
 }

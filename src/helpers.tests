@@ -1,5 +1,5 @@
 // The factory that most scenes begin with.
-import calls { Edit }
+import calls { Edit, Seen }
 import server/scenarios { TestClient }
 import ../share/money { Cost }
 import ../share/work { Work }
@@ -7,8 +7,10 @@ import ./brands
 import ./day_reports { Report }
 import ./days { Entry, heading }
 import ./people { invited }
+import ./review
 import ./sheet { cleaning, run }
 import ./sheets
+import ./statements { ShownStatement }
 
 // Pat is the planner. The rest are ids.
 pub data Factory { pat: TestClient, alder: Text, tiffin: Text, verde: Text, friday: Text }
@@ -42,6 +44,15 @@ pub fn with_figures() -> Factory {
   factory
 }
 
+// Tiffin has been charged $300, Alder $180 and Casa Verde $120.
+pub fn with_statements() -> Factory {
+  factory = with_figures()
+  factory.send()
+  factory
+}
+
+pub fn buyer(name: Str, brand_id: Str) -> TestClient { invited(name, :buyer, Text(brand_id)).0 }
+
 pub fn enter_steps(planner: TestClient, day_id: Str, steps: [Work]) {
   for step in steps {
     match step {
@@ -57,4 +68,10 @@ pub fn Factory.entry(self) -> Entry { @report().entry }
 pub fn Factory.set_figure(self, brand_id: Str, cost: Cost) {
   change = Edit.of(@entry().sheet.stand_alone.get(brand_id), some(cost))
   _ = @pat.send(Server.sheets.set_stand_alone(@friday, brand_id, change))
+}
+
+pub fn Factory.send(self) { @pat.send(Server.review.send(Seen.of(@entry()))) }
+
+pub fn Factory.statement(self, brand_id: Str) -> ShownStatement {
+  @pat.send(Server.statements.one(brand_id, @friday))
 }

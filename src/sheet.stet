@@ -18,11 +18,10 @@ pub fn Sheet.brand_ids(self) -> List<Text> {
   ids.sorted()
 }
 
+pub fn Sheet.lacks_figures(self) -> Bool { @brand_ids().any(id => not @stand_alone.has(id)) }
+
 // Whether there's a run, and a stand-alone cost for every brand that ran.
-pub fn Sheet.is_complete(self) -> Bool {
-  ids = @brand_ids()
-  not ids.is_empty() and ids.all(id => @stand_alone.has(id))
-}
+pub fn Sheet.is_complete(self) -> Bool { not @brand_ids().is_empty() and not @lacks_figures() }
 
 pub fn Sheet.cleaning_cost(self) -> Money { Money.units(@steps.sum(cents_of)) }
 

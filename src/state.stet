@@ -8,8 +8,10 @@ import server/saved_state
 import server/store
 import ../share/day { Heading, Stage }
 import ../share/names { BrandName, UserName }
+import ./billing { Bill }
 import ./roles { Role }
 import ./sheet { Sheet }
+import ./statement { Statement }
 
 // `hue` is the brand's color on the planners' screens, in degrees.
 pub data Brand { name: BrandName, hue: Int }
@@ -21,6 +23,8 @@ pub BuyerIndexes is store.Indexes<Text, Text> {
 }
 
 pub data Day { heading: Heading, sheet: Sheet = Sheet {}, stage: Stage = :draft }
+
+pub fn Day.bill_for(self, brand_id: Str) -> Bill { billing.bill_for(@heading, @sheet, brand_id) }
 
 pub data DayIndexes {
   slot: store.Index<(time.Date, Text)>,
@@ -44,6 +48,12 @@ pub fn slot_of(heading: Heading) -> (time.Date, Text) {
 // The owner of the rows that no buyer may read. No brand has this id.
 pub const factory = "factory"
 
+pub data StatementIndexes { day: store.Index<Text> }
+
+pub StatementIndexes is store.Indexes<(Text, Text), Private<Statement>> {
+  fn add_keys(edit self, key: (Text, Text), _stored: Private<Statement>) { @day.add(key.1) }
+}
+
 pub type State {
   // By user id. Show these to others, and not email addresses.
   pub names: store.Table<Text, UserName> = store.Table(),
@@ -56,11 +66,19 @@ pub type State {
 
   // By id. These have every brand's recipes in them, so the factory owns them.
   pub days: store.Table<Text, Private<Day>, store.InMemory, DayIndexes> = store.Table(),
+
+  // By brand id and day id. Each brand owns its statements.
+  pub statements: store.Table<(Text, Text), Private<Statement>, store.InMemory, StatementIndexes> =
+    store.Table(),
 }
 
 pub State is store.Tables
 
 pub fn State.put_day(edit self, id: Str, take saved: Day) { @days.put(id, Private(factory, saved)) }
+
+pub fn State.put_statement(edit self, brand_id: Str, day_id: Str, take saved: Statement) {
+  @statements.put((brand_id, day_id), Private(brand_id, saved))
+}
 
 pub const database = saved_state.Database<State>.new()
 
@@ -82,7 +100,7 @@ pub State is saved_state.Stored {
   // This runs after every change, whichever mutation or job made it. If a rule is broken, nothing
   // is saved. Where a `proved require` follows a rule, it's also proved that none can break it.
   fn rules(before: State, after: State, edit tx: saved_state.Tx) {
-    State { names: user_names, brands, buyers, days } = after
+    State { names: user_names, brands, buyers, days, statements: _ } = after
     is_planner = tx.role >= Role.planner.rank()
 
     only_own_name = user_names.all_changes(before.names, (id, _, _) => id == tx.user_id)

@@ -1,5 +1,5 @@
 // A statement is the bill that a brand was last sent for a day, and all that's been said about it.
-import ../share/day { review_hours }
+import ../share/day { review_hours, Status }
 import ../share/money { Money }
 import ../share/names { Message }
 import ./billing { Bill }
@@ -40,6 +40,16 @@ pub fn Statement.is_settled(self, now: Moment) -> Bool {
     :accepted => true
     :questioned => false
     :waiting | :answered => now >= @deadline()
+  }
+}
+
+pub fn Statement.status(self, now: Moment) -> Status {
+  if @is_closed { return :closed }
+  match @standing {
+    :accepted => :accepted
+    :questioned => :questioned
+    :answered => :answered
+    :waiting => if now >= @deadline() { :lapsed } else { :waiting }
   }
 }
 

@@ -1,0 +1,52 @@
+// Sending a day's statements to its buyers. This is only for planners.
+import calls { Seen }
+import server/backend { Staff, Tx }
+import ./access
+import ./billing { Bill }
+import ./days { Entry }
+import ./state { Day, State }
+import ./statement { Stamp, Statement }
+
+// The first call sends every brand its statement. A later one corrects those that have changed.
+export mutation send(planner: Staff, edit db: State, edit tx: Tx, seen: Seen<Entry>) {
+  id = seen.value.id
+  saved = access.open_day(db, planner, id)
+  seen.check_unchanged(Entry(id, saved))
+  if saved.sheet.brand_ids().is_empty() and saved.stage is :draft {
+    fail calls.invalid("Enter the day's runs first.")
+  }
+
+  if saved.sheet.lacks_figures() {
+    fail calls.invalid("Enter every brand's stand-alone cost first.")
+  }
+
+  stamp = Stamp { user_id: tx.user_id, at: tx.now }
+  for brand_id, bill in unsent_bills(saved, access.statements_of_day(db, planner, id)) {
+    deliver(planner, edit db, id, brand_id, bill, stamp)
+  }
+
+  db.put_day(id, Day { ..saved, stage: :in_review })
+}
+
+fn deliver(planner: Staff, edit db: State, day_id: Str, brand_id: Str, bill: Bill, stamp: Stamp) {
+  if db.statements.get((brand_id, day_id)) is some(stored) {
+    var earlier = copy access.read_as_planner(planner, stored)
+    if earlier.is_closed { panic("a statement is only closed along with its day") }
+    earlier.correct(bill, stamp)
+    db.put_statement(brand_id, day_id, earlier)
+  } else {
+    db.put_statement(brand_id, day_id, Statement(bill, stamp))
+  }
+}
+
+// The bills that differ from what was last sent, by brand id. A brand that has been taken off the
+// day since then is due an empty one.
+pub fn unsent_bills(saved: Day, sent: Map<Text, Statement>) -> Map<Text, Bill> {
+  var bills = Map<Text, Bill>()
+  for brand_id in saved.sheet.brand_ids() + sent.keys() {
+    bill = saved.bill_for(brand_id)
+    if sent.get(brand_id)?.bill != bill { bills[brand_id] = bill }
+  }
+
+  bills
+}

@@ -1,0 +1,65 @@
+import server/scenarios { anonymous }
+import ./helpers { buyer, with_figures, with_runs, with_statements }
+import ./main { play }
+import ./people { invited }
+import ./sheets
+import ./statements
+
+with scenarios
+
+test "a buyer sees their statement once it's sent, and nobody else's" {
+  play(() => {
+    factory = with_figures()
+    tess = buyer("tess", factory.tiffin)
+    reading = Server.statements.one(factory.tiffin, factory.friday)
+    expect tess.send(reading) fails e and e.kind is :not_found
+
+    factory.send()
+    expect tess.send(reading).version.bill.charge == 300
+    expect buyer("al", factory.alder).send(reading) fails e and e.kind is :not_found
+    expect invited("bo").0.send(reading) fails e and e.kind is :not_found
+    expect anonymous().send(reading) fails e and e.kind is :signed_out
+  })
+}
+
+test "a day isn't sent while a figure is missing, or from a screen that's out of date" {
+  play(() => {
+    factory = with_runs()
+    factory.set_figure(factory.tiffin, 500)
+    factory.set_figure(factory.alder, 300)
+    expect factory.send() fails e and e.message == "Enter every brand's stand-alone cost first."
+
+    factory.set_figure(factory.verde, 200)
+    seen = Seen.of(factory.entry())
+    factory.set_figure(factory.verde, 2_000)
+    expect factory.pat.send(Server.review.send(seen)) fails e and e.code == "changed_elsewhere"
+  })
+}
+
+test "an edit reaches buyers only as a correction, and a day that was sent can't be deleted" {
+  play(() => {
+    factory = with_statements()
+    factory.set_figure(factory.verde, 400)
+    expect factory.statement(factory.tiffin).version.bill.charge == 300
+
+    factory.send()
+    factory.send()
+    expect factory.statement(factory.tiffin).history.map(event => event.act)
+      == [:sent(300), :corrected(250)]
+    expect factory.pat.send(Server.days.delete(Seen.of(factory.entry()))) fails e
+      and e.message == "This day has been sent to its buyers, so it can't be deleted."
+  })
+}
+
+test "a day that was sent by mistake can be corrected to nothing" {
+  play(() => {
+    factory = with_statements()
+    for step in factory.entry().sheet.steps {
+      factory.pat.send(Server.sheets.remove_step(factory.friday, Seen.of(step)))
+    }
+
+    factory.send()
+    expect factory.statement(factory.alder).version.bill
+      == Bill { heading: factory.entry().heading }
+  })
+}

@@ -4,8 +4,11 @@ import server/scenarios { anonymous }
 import server/two_worlds
 import ./account { joined, signed_in }
 import ./brands
+import ./days { heading }
+import ./helpers
 import ./main { play }
 import ./people { invited }
+import ./statements
 
 // This fails if a user can see or change what's another's, or use what's only for staff. It finds
 // each export by itself.
@@ -43,7 +46,16 @@ fn set_up_users(name: Str) -> Customer {
   expect signed_out.post("/_calls/sign_out", "").status() == 204
   ((planner, _), (leaver, leaver_id)) =
     (invited("planner-{name}", :planner), invited("left-{name}", :planner))
+  admin.send(Server.people.invite("new-{name}", "new-{name}@example.com", :buyer, none))
+  admin.send(Server.people.withdraw(people.id_of(admin, "new-{name}")))
+  day_id = helpers.send_day(
+    admin,
+    heading("2027-02-26", "{name} line"),
+    [(brand_id, "{name} pie", 90)],
+    60,
+  )
   _ = admin.send(Server.people.set_brand(buyer_id, Edit.of(none, some(brand_id))))
+  _ = buyer.send(Server.statements.one(brand_id, day_id))
   Customer {
     people: [buyer],
     staff: [copy admin, copy planner],  // They may see every user's data.

@@ -1,6 +1,7 @@
 // The factory that most scenes begin with.
 import calls { Edit, Seen }
 import server/scenarios { TestClient }
+import ../share/day { Heading }
 import ../share/money { Cost }
 import ../share/work { Work }
 import ./brands
@@ -49,6 +50,25 @@ pub fn with_statements() -> Factory {
   factory = with_figures()
   factory.send()
   factory
+}
+
+// Enters and sends a day with one wash, and returns its id. Each of `runs` has a brand's id, its
+// recipe and its stand-alone cost.
+pub fn send_day(
+  planner: TestClient,
+  named: Heading,
+  runs: [(Text, Text, Cost)],
+  wash: Cost,
+) -> Text {
+  id = planner.send(Server.days.start(named))
+  for (brand_id, recipe, cost) in runs {
+    enter_steps(planner, id, [run(brand_id, recipe)])
+    _ = planner.send(Server.sheets.set_stand_alone(id, brand_id, Edit.of(none, some(cost))))
+  }
+
+  enter_steps(planner, id, [cleaning(:full_wash, wash)])
+  planner.send(Server.review.send(Seen.of(planner.send(Server.day_reports.one(id)).entry)))
+  id
 }
 
 pub fn buyer(name: Str, brand_id: Str) -> TestClient { invited(name, :buyer, Text(brand_id)).0 }

@@ -1,6 +1,7 @@
 // Sending a day's statements to its buyers. This is only for planners.
 import calls { Seen }
 import server/backend { Staff, Tx }
+import server/private_rows { Private }
 import ./access
 import ./billing { Bill }
 import ./days { Entry }
@@ -20,12 +21,39 @@ export mutation send(planner: Staff, edit db: State, edit tx: Tx, seen: Seen<Ent
     fail calls.invalid("Enter every brand's stand-alone cost first.")
   }
 
-  stamp = Stamp { user_id: tx.user_id, at: tx.now }
-  for brand_id, bill in unsent_bills(saved, access.statements_of_day(db, planner, id)) {
-    deliver(planner, edit db, id, brand_id, bill, stamp)
-  }
-
+  bills = unsent_bills(saved, access.statements_of_day(db, planner, id))
+  deliver_all(planner, edit db, id, bills, Stamp { user_id: tx.user_id, at: tx.now })
   db.put_day(id, Day { ..saved, stage: :in_review })
+}
+
+fn deliver_all(planner: Staff, edit db: State, day_id: Str, bills: Map<Text, Bill>, stamp: Stamp) {
+  for brand_id, bill in bills {
+    // Each statement is either as it was, or is up for a fresh review with its history kept.
+    invariant every key: (Text, Text) {
+      identical(db.statements.row(key), (old db).statements.row(key))
+        or is_delivery(planner, (old db).statements.row(key), db.statements.row(key), stamp.at)
+    }
+
+    deliver(planner, edit db, day_id, brand_id, bill, stamp)
+  }
+}
+
+spec fn is_delivery(
+  planner: Staff,
+  old_row: Private<Statement>?,
+  new_row: Private<Statement>?,
+  at: Moment,
+) -> Bool {
+  delivered = new_row else return false
+  now = access.read_as_planner(planner, delivered)
+  if now.is_closed or now.sent_at != at or now.standing is :accepted { return false }
+
+  earlier = old_row else return now.standing is :waiting
+  was = access.read_as_planner(planner, earlier)
+  not was.is_closed
+    and (now.standing is :waiting or now.standing == was.standing)
+    and was.history.size <= now.history.size
+    and now.history[..was.history.size] == was.history
 }
 
 fn deliver(planner: Staff, edit db: State, day_id: Str, brand_id: Str, bill: Bill, stamp: Stamp) {

@@ -1,5 +1,7 @@
-// What the server saves, and the rules that it follows. Rows are held in memory, and each change is
-// synced to a log on disk before the reply is sent.
+// What the server saves. Rows are held in memory, and each change is synced to a log on disk before
+// the reply is sent. rules.stet has the rules that every change has to follow.
+part rules
+
 import time
 import unicode
 import server/members
@@ -90,52 +92,4 @@ pub const store_options: saved_state.Options = saved_state.Options {
     // This lets an admin who leaves be removed by another.
     top_role: Role.admin.rank(),
   },
-}
-
-pub State is saved_state.Stored {
-  keeps_members = true
-  keeps_jobs = true
-  staff_role = Role.planner.rank()  // The lowest rank for an export that takes `Staff`.
-
-  // This runs after every change, whichever mutation or job made it. If a rule is broken, nothing
-  // is saved. Where a `proved require` follows a rule, it's also proved that none can break it.
-  fn rules(before: State, after: State, edit tx: saved_state.Tx) {
-    State { names: user_names, brands, buyers, days, statements: _ } = after
-    is_planner = tx.role >= Role.planner.rank()
-
-    only_own_name = user_names.all_changes(before.names, (id, _, _) => id == tx.user_id)
-    tx.guard_rule("only a planner sets someone else's name", only_own_name or is_planner)
-
-    leaves_factory_alone = brands.all_changes(before.brands, (_, _, _) => false)
-      and buyers.all_changes(before.buyers, (_, _, _) => false)
-      and days.all_changes(before.days, (_, _, _) => false)
-    kept_factory = tx.keeps_rule(
-      "only a planner changes the factory's records",
-      is_planner or leaves_factory_alone,
-    )
-    proved require kept_factory
-
-    only_open_days = days.all_old_rows(before.days, row => inside(row).stage is not :closed)
-    kept_closed_days = tx.keeps_rule("a closed day never changes", only_open_days)
-    proved require kept_closed_days
-
-    stays_sent = days.all_changes(
-      before.days,
-      (_, old_row, new_row) => is_sent(new_row) or not is_sent(old_row),
-    )
-    kept_sent_days =
-      tx.keeps_rule("a day that has been sent isn't deleted or taken back", stays_sent)
-    proved require kept_sent_days
-  }
-}
-
-// The rules read every owner's rows. A claim in main.stet keeps any other code from using this.
-fn inside<T>(stored: Private<T>) -> read T {
-  from stored
-
-  stored.read(private_rows.read_as(stored.owner)) else never
-}
-
-fn is_sent(row: Private<Day>?) -> Bool {
-  row is some(stored) and inside(stored).stage is not :draft
 }

@@ -1,11 +1,15 @@
 // These tests break each rule in `State.rules` on purpose. The mutations never do, so nothing else
 // would notice if a rule were weakened or removed.
 import ./days { heading }
+import ./sheet { sample_sheet }
+import ./statement { Stamp }
+
+const present = Moment.epoch() + 100h
 
 // Returns the name of the rule that stops this edit, or "" if none does. Pat is the only planner.
 fn broken_rule(before: State, user_id: Str, make_edit: fn(edit State)) -> Text {
   role = if user_id == "pat" { Role.planner } else { Role.buyer }
-  var after = copy before, tx = saved_state.fake_tx(user_id, Moment.epoch(), role.rank())
+  var after = copy before, tx = saved_state.fake_tx(user_id, present, role.rank())
   make_edit(edit after)
   saved_state.run_rules(before, after, edit tx)
   if tx.broken_rule is some(rule) { "{rule.text()}" } else { "" }
@@ -30,7 +34,9 @@ test "only a planner says which brand a buyer works for" {
     == "only a planner changes the factory's records"
 }
 
-fn day_at(stage: Stage) -> Day { Day { heading: heading("2027-02-26"), stage } }
+fn day_at(stage: Stage) -> Day {
+  Day { heading: heading("2027-02-26"), sheet: sample_sheet(), stage }
+}
 
 fn state_with_day(stage: Stage) -> State {
   var db = State {}
@@ -56,4 +62,64 @@ test "a day that has been sent isn't deleted or taken back" {
   expect broken_rule(state_with_day(:draft), "pat", db => db.days.remove("friday")) == ""
   expect broken_rule(before, "pat", db => db.days.remove("friday")) == rule
   expect broken_rule(before, "pat", db => db.put_day("friday", day_at(:draft))) == rule
+}
+
+// Tess buys for Tiffin, which was sent its statement `age` ago. Al buys for Alder.
+fn state_in_review(age: Duration = 1h) -> State {
+  var db = state_with_day(:in_review)
+  db.buyers.put("tess", "tiffin")
+  db.buyers.put("al", "alder")
+  stamp = Stamp { user_id: "pat", at: present - age }
+  db.put_statement("tiffin", "friday", Statement(day_at(:in_review).bill_for("tiffin"), stamp))
+  db
+}
+
+fn edit_statement(edit db: State, make_edit: fn(edit Statement)) {
+  var saved = copy inside(db.statements.get(("tiffin", "friday")) else never)
+  make_edit(edit saved)
+  db.put_statement("tiffin", "friday", saved)
+}
+
+fn rule_against(before: State, user_id: Str, make_edit: fn(edit Statement)) -> Text {
+  broken_rule(before, user_id, db => edit_statement(edit db, make_edit))
+}
+
+test "a buyer can't change their own bill, and a planner can't make one up" {
+  expect rule_against(state_in_review(), "tess", saved => { saved.bill.rinses = 0 })
+    == "only a planner changes the factory's records"
+  expect rule_against(state_in_review(), "pat", saved => {
+    saved.correct(Bill { ..saved.bill, charge: 400 }, Stamp { user_id: "pat", at: present })
+  }) == "what's sent or closed is what the day's figures give"
+}
+
+test "a closed statement never changes" {
+  var before = state_in_review()
+  edit_statement(edit before, saved => { saved.is_closed = true })
+  expect rule_against(before, "pat", saved => { saved.is_closed = false })
+    == "a closed day never changes"
+}
+
+test "a statement isn't removed, given away or rewritten" {
+  before = state_in_review()
+  key: (Text, Text) = ("tiffin", "friday")
+  given_away = Private("alder", copy inside(before.statements.get(key) else never))
+  expect broken_rule(before, "pat", db => db.statements.remove(key))
+    == "a statement stays with its brand"
+  expect broken_rule(before, "pat", db => db.statements.put(key, given_away))
+    == "a statement stays with its brand"
+  expect rule_against(before, "pat", saved => { saved.history[0].act = :sent(1) })
+    == "nothing that was said is changed or removed"
+}
+
+test "a statement isn't backdated, and a correction doesn't keep an acceptance" {
+  rule = "a new or corrected bill is reviewed afresh"
+  expect rule_against(state_in_review(), "pat", saved => { saved.sent_at = Moment.epoch() }) == rule
+
+  var before = state_in_review(age: 0s)
+  edit_statement(edit before, saved => {
+    saved.bill.rinses = 9
+    saved.standing = :accepted
+  })
+
+  expect rule_against(before, "pat", saved => { saved.bill.rinses = 1 }) == rule
 }

@@ -1,0 +1,115 @@
+// The rules that every change has to follow, whichever mutation or job made it. If one is broken,
+// nothing is saved. A `proved require` after a rule has it proved that no change can break it.
+part of state
+
+pub State is saved_state.Stored {
+  keeps_members = true
+  keeps_jobs = true
+  staff_role = Role.planner.rank()  // The lowest rank for an export that takes `Staff`.
+
+  fn rules(before: State, after: State, edit tx: saved_state.Tx) {
+    is_planner = tx.role >= Role.planner.rank()
+
+    only_own_name = after.names.all_changes(before.names, (id, _, _) => id == tx.user_id)
+    tx.guard_rule("only a planner sets someone else's name", only_own_name or is_planner)
+
+    kept_records = tx.keeps_rule(
+      "only a planner changes the factory's records",
+      is_planner or leaves_records_alone(before, after),
+    )
+    proved require kept_records
+
+    kept_closed = tx.keeps_rule("a closed day never changes", leaves_closed_alone(before, after))
+    proved require kept_closed
+
+    kept_sent = tx.keeps_rule(
+      "a day that has been sent isn't deleted or taken back",
+      days_stay_sent(before, after),
+    )
+    proved require kept_sent
+
+    kept_owners = tx.keeps_rule("a statement stays with its brand", owners_stay(before, after))
+    proved require kept_owners
+
+    kept_history = tx.keeps_rule(
+      "nothing that was said is changed or removed",
+      history_only_grows(before, after),
+    )
+    proved require kept_history
+
+    kept_review = tx.keeps_rule(
+      "a new or corrected bill is reviewed afresh",
+      reviews_restart(before, after, tx.now),
+    )
+    proved require kept_review
+
+    tx.guard_rule(
+      "what's sent or closed is what the day's figures give",
+      bills_follow_sheets(before, after),
+    )
+  }
+}
+
+fn leaves_records_alone(before: State, after: State) -> Bool {
+  // A new table won't compile until it's listed here.
+  State { names: _, brands, buyers, days, statements } = after
+
+  brands.all_changes(before.brands, (_, _, _) => false)
+    and buyers.all_changes(before.buyers, (_, _, _) => false)
+    and days.all_changes(before.days, (_, _, _) => false)
+    and statements.all_new_values(before.statements, row => inside(row).bill, _ => false)
+    and statements.all_new_values(before.statements, row => inside(row).sent_at, _ => false)
+    and statements.all_new_values(before.statements, row => inside(row).is_closed, _ => false)
+}
+
+fn leaves_closed_alone(before: State, after: State) -> Bool {
+  after.days.all_old_rows(before.days, row => inside(row).stage is not :closed)
+    and after.statements.all_old_rows(before.statements, row => not inside(row).is_closed)
+}
+
+fn days_stay_sent(before: State, after: State) -> Bool {
+  after.days.all_changes(
+    before.days,
+    (_, old_row, new_row) => is_sent(new_row) or not is_sent(old_row),
+  )
+}
+
+fn is_sent(row: Private<Day>?) -> Bool {
+  row is some(stored) and inside(stored).stage is not :draft
+}
+
+fn owners_stay(before: State, after: State) -> Bool {
+  after.statements.all_changes(before.statements, (key, _, row) => row?.owner == key.0)
+}
+
+fn history_only_grows(before: State, after: State) -> Bool {
+  after.statements.all_changes(before.statements, (_, old_row, new_row) => {
+    (some(was), some(now)) = (old_row, new_row) else return true
+    count = inside(was).history.size
+    count <= inside(now).history.size and inside(now).history[..count] == inside(was).history
+  })
+}
+
+fn reviews_restart(before: State, after: State, at: Moment) -> Bool {
+  after.statements.all_changes(before.statements, (_, old_row, new_row) => {
+    now = inside(new_row else return true)
+    is_as_sent =
+      old_row is some(was) and inside(was).bill == now.bill and inside(was).sent_at == now.sent_at
+    is_as_sent or (now.sent_at == at and now.standing is not :accepted)
+  })
+}
+
+fn bills_follow_sheets(before: State, after: State) -> Bool {
+  after.statements.all_changes(before.statements, (key, old_row, new_row) => {
+    now = inside(new_row else return true)
+    if old_row is some(was) and inside(was).bill == now.bill and not now.is_closed { return true }
+    after.days.get(key.1) is some(row) and now.bill == inside(row).bill_for(key.0)
+  })
+}
+
+// The rules read every owner's rows. A claim in main.stet keeps any other code from using this.
+fn inside<T>(stored: Private<T>) -> read T {
+  from stored
+
+  stored.read(private_rows.read_as(stored.owner)) else never
+}

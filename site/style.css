@@ -34,7 +34,10 @@
 .day-columns { display: grid; grid-template-columns: minmax(0, 1fr); gap: 2.5rem; align-items: start; margin-top: 2.25rem }
 .day-columns .stack { --gap: .75rem }
 .day-columns .stack > * { margin-block: 0 }
-@media (min-width: 68rem) { .day-columns { grid-template-columns: minmax(0, 2fr) minmax(0, 3fr) } }
+@media (min-width: 68rem) { .day-columns { grid-template-columns: minmax(0, 2fr) minmax(0, 3fr) } .day-columns.even { grid-template-columns: repeat(2, minmax(0, 1fr)) } }
+.day-columns .stack > .later { margin-top: 1.5rem }
+.next-step { display: flex; flex-wrap: wrap; align-items: center; justify-content: space-between; gap: .5rem 1rem; min-height: 3.25rem; padding: .625rem 1rem; border-radius: var(--radius); background: var(--selected); font-weight: 550 }
+.sent .number { min-width: 6rem; text-align: end }
 .timeline { display: grid; gap: .375rem; padding: 0; list-style: none }
 .timeline > li { padding: .375rem .5rem; border: 1px solid var(--border); border-radius: var(--radius) }
 .timeline > li:has(.cleaning) { border-color: transparent; background: var(--selected) }
@@ -60,3 +63,9 @@
 .bar > div { display: flex; align-items: center; overflow: hidden; color: #10151a; background: oklch(.8 .1 var(--hue)); box-shadow: inset -2px 0 var(--background) }
 .bar > div > span { overflow: hidden; padding-inline: .5rem; font-size: .8rem; font-weight: 550; white-space: nowrap; text-overflow: ellipsis }
 .bar > .factory { background: repeating-linear-gradient(135deg, #d5dbe1 0 6px, #b9c2cb 6px 12px) }
+.bar > .paid { color: var(--primary-foreground); background: var(--primary) }
+.bar > .saved { background: oklch(.85 .11 155); box-shadow: none }
+
+/* A statement */
+.workings > li:last-child { font-weight: 650 }
+.workings small { font-weight: normal }

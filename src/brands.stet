@@ -9,9 +9,11 @@ import ./state { State }
 
 pub data Brand { key id: Text, name: BrandName, hue: Int }
 
-pub fn Brand.new(id: Str, saved: state.Brand) -> Brand {
+fn Brand.new(id: Str, saved: state.Brand) -> Brand {
   Brand { id, name: saved.name, hue: saved.hue }
 }
+
+pub fn get(db: State, planner: Staff, id: Str) -> Brand { Brand(id, access.brand(db, planner, id)) }
 
 // Gives the brands in the order of their names.
 export query list(planner: Staff, db: State) -> List<Brand> {

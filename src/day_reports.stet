@@ -1,39 +1,81 @@
 // What planners are shown of the days.
 import fields
 import unicode
-import server/backend { Staff }
+import server/backend { Now, Staff }
+import ../share/day { Status }
 import ../share/money { Cost, Money }
 import ./access
 import ./brands { Brand }
 import ./days { Entry }
+import ./review
 import ./sharing { Split }
-import ./state { State }
+import ./state { Day, State }
+import ./statement { Statement }
 
 pub data Share { brand: Brand, stand_alone: Cost?, charge: Money? = none, saving: Money? = none }
 
 pub Share is fields.Fields
 
+// `charge` is as the brand was last sent it, which may be behind the sheet.
+pub data SentStatement { brand: Brand, charge: Money, status: Status }
+
+// What has to happen next to a day.
+pub type Next = enter_runs | enter_figures | send | send_corrections | wait(until: Moment)
+
 // One missing figure would make every charge wrong, so until the sheet is complete there's no
 // `split`, and no share has a charge.
-pub data Report { entry: Entry, cleaning: Money, split: Split?, shares: List<Share> }
-
-export query one(planner: Staff, db: State, id: Text) -> Report { report(db, planner, id) }
-
-// Gives the days that haven't been closed, newest first.
-export query open(planner: Staff, db: State) -> List<Report> {
-  db.days.all_by(it => it.open).reversed().keys().map(id => report(db, planner, id))
+pub data Report {
+  entry: Entry,
+  cleaning: Money,
+  split: Split?,
+  shares: List<Share>,
+  statements: List<SentStatement>,
+  next: Next,
 }
 
-fn report(db: State, planner: Staff, id: Str) -> Report {
+export query one(planner: Staff, db: State, now: Now, id: Text) -> Report {
+  report(db, planner, id, now)
+}
+
+// Gives the days that haven't been closed, newest first.
+export query open(planner: Staff, db: State, now: Now) -> List<Report> {
+  db.days.all_by(it => it.open).reversed().keys().map(id => report(db, planner, id, now))
+}
+
+fn report(db: State, planner: Staff, id: Str, now: Moment) -> Report {
   saved = access.any_day(db, planner, id)
+  sent = access.statements_of_day(db, planner, id)
   split = if saved.sheet.is_complete() { some(saved.sheet.split()) } else { none }
-  var shares = saved.sheet.brand_ids().map(brand_id => {
-    brand = Brand(brand_id, access.brand(db, planner, brand_id))
-    share_of(brand, saved.sheet.stand_alone.get(brand_id), split)
+  shares = saved.sheet.brand_ids().map(brand_id => {
+    share_of(brands.get(db, planner, brand_id), saved.sheet.stand_alone.get(brand_id), split)
   })
 
-  shares.sort_by(share => unicode.name_key(share.brand.name))
-  Report { entry: Entry(id, saved), cleaning: saved.sheet.cleaning_cost(), split, shares }
+  statements = sent.map((brand_id, it) => SentStatement {
+    brand: brands.get(db, planner, brand_id),
+    charge: it.bill.charge,
+    status: it.status(now),
+  })
+
+  Report {
+    entry: Entry(id, saved),
+    cleaning: saved.sheet.cleaning_cost(),
+    split,
+    shares: shares.sorted_by(it => unicode.name_key(it.brand.name)),
+    statements: statements.sorted_by(it => unicode.name_key(it.brand.name)),
+    next: next_for(saved, sent, now),
+  }
+}
+
+fn next_for(saved: Day, sent: Map<Text, Statement>, now: Moment) -> Next {
+  if saved.sheet.lacks_figures() { return :enter_figures }
+  if saved.stage is :draft {
+    return if saved.sheet.is_complete() { :send } else { :enter_runs }
+  }
+
+  if review.unsent_bills(saved, sent).size > 0 { return :send_corrections }
+
+  unsettled = sent.values().filter(it => not it.is_settled(now))
+  :wait(unsettled.map(it => it.deadline()).max() else now)
 }
 
 fn share_of(brand: Brand, stand_alone: Cost?, split: Split?) -> Share {

@@ -1,3 +1,4 @@
+import test_tabs { css }
 import server/scenarios { anonymous }
 import ./helpers { buyer, with_figures, with_runs, with_statements }
 import ./main { play }
@@ -61,5 +62,25 @@ test "a day that was sent by mistake can be corrected to nothing" {
     factory.send()
     expect factory.statement(factory.alder).version.bill
       == Bill { heading: factory.entry().heading }
+  })
+}
+
+test "a planner sends a day, and is reminded to send a later change" with test_tabs {
+  play(() => {
+    factory = with_figures()
+    tab = factory.pat.open_tab("/days/{factory.friday}")
+    tab.click("Send statements")
+    expect tab.has_text(css(".next-step"), "Buyers have until Mar 4, 2027")
+
+    tab.type("Stand-alone cost for Casa Verde", "400")
+    tab.click("Save cost for Casa Verde")
+    expect tab.texts(css(".sent .number")) == ["$180.00", "$120.00", "$300.00"]
+    tab.click("Send corrections")
+    expect tab.texts(css(".sent .number")) == ["$150.00", "$200.00", "$250.00"]
+
+    tab.click("Remove Fish pie")
+    tab.click("Send corrections")
+    tab.click("Statement for Alder")
+    expect tab.is_visible("This brand's runs were taken off the day, so there's nothing to pay.")
   })
 }

@@ -10,6 +10,7 @@ import ../../src/days { Entry }
 import ./badges { StageBadge }
 import ./day_forms { HeadingDialog }
 import ./layout { Shell }
+import ./review_panel { NextStep, SentStatements }
 import ./shares { Shares }
 import ./split_chart { SplitChart, Totals }
 import ./timeline { Timeline }
@@ -27,6 +28,7 @@ view DayScreen(id: Text) at "/days/{id}" in Shell {
     </hgroup>
     if @entry.stage is not :closed { <DayButtons entry={@entry}/> }
   </header>
+  <NextStep report={@report}/>
   <Totals report={@report}/>
   <div class="day-columns">
     <section class="stack">
@@ -40,6 +42,10 @@ view DayScreen(id: Text) at "/days/{id}" in Shell {
       </p>
       <Shares report={@report}/>
       if @report.split is some(split) { <SplitChart shares={@report.shares} split={split}/> }
+      if not @report.statements.is_empty() {
+        <h2 class="later">"Statements sent"</h2>
+        <SentStatements report={@report}/>
+      }
     </section>
   </div>
 }

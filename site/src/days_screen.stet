@@ -6,6 +6,7 @@ import ./amounts { dollars }
 import ./badges { StageBadge }
 import ./day_forms { StartDialog }
 import ./layout { Shell }
+import ./review_panel { next_in_words }
 import ./split_chart { PaidBar }
 
 view DaysScreen() at "/days" in Shell {
@@ -48,5 +49,6 @@ view DayCard(report: Report) {
     <p>
       "{dollars(report.cleaning)} of cleaning, {report.shares.size.with_noun("brand", "brands")}"
     </p>
+    <p class="muted next">{next_in_words(report.next)}</p>
   </li>
 }

@@ -1,0 +1,59 @@
+// What a planner does next with a day, and where each of its statements has got to.
+import calls
+import locale
+import widgets/toasts
+import ../../share/day { review_hours }
+import ../../src/day_reports { Next, Report }
+import ../../src/review
+import ./amounts { dollars }
+import ./badges { StatusBadge }
+import ./brand_label { BrandLabel }
+
+pub fn next_in_words(next: Next) -> Text {
+  match next {
+    :enter_runs => "Enter the day's runs and cleanings."
+    :enter_figures => "Enter each brand's stand-alone cost."
+    :send => "Ready to send to the buyers."
+    :send_corrections => "The buyers haven't been sent your changes."
+    :wait(until) => "Buyers have until {locale.date_time(until)} to review it."
+  }
+}
+
+pub view NextStep(report: Report) {
+  live decision = calls.deciding_on(report.entry)
+
+  fn send() {
+    await Server.review.send(@decision.seen)
+    toasts.show("Sent. The buyers have {review_hours} hours to review it.", kind: :success)
+  }
+
+  <div class="next-step">
+    <p>{next_in_words(report.next)}</p>
+    match report.next {
+      :send => <button class="primary" on.click={await send()}>"Send statements"</button>
+      :send_corrections => <button class="primary" on.click={await send()}>
+        "Send corrections"
+      </button>
+      else => {}
+    }
+  </div>
+}
+
+pub view SentStatements(report: Report) {
+  <ul class="list sent">
+    for sent in report.statements key sent.brand.id {
+      <li>
+        <div>
+          <a
+            href="/charges/{sent.brand.id}/{report.entry.id}"
+            aria-label="Statement for {sent.brand.name}"
+          >
+            <BrandLabel brand={sent.brand}/>
+          </a>
+        </div>
+        <StatusBadge status={sent.status}/>
+        <span class="number">{dollars(sent.charge)}</span>
+      </li>
+    }
+  </ul>
+}

@@ -1,0 +1,38 @@
+// The arithmetic behind a charge, laid out so that a buyer can check it with a calculator.
+import locale
+import ../../share/money { Money }
+import ../../src/billing { Bill }
+import ./amounts { dollars }
+
+pub view Workings(bill: Bill, brand_name: Str) {
+  live pool = bill.pool
+
+  <ul class="list workings">
+    <Line label="Cleaning done that day" amount={@pool.cleaning}>
+      "{bill.rinses.with_noun("rinse", "rinses")} and {bill.full_washes.with_noun("full wash", "full washes")}"
+    </Line>
+    <Line label="All stand-alone costs together" amount={@pool.combined}>
+      "If every brand on the line had run alone"
+    </Line>
+    <Line label="Stand-alone cost for {brand_name}" amount={bill.stand_alone}>
+      "To clean up after {locale.list(bill.recipes)}"
+    </Line>
+    if @pool.cleaning > @pool.combined {
+      <Line label="The factory's own" amount={@pool.cleaning - @pool.combined}>
+        "The cleaning cost this much beyond all the stand-alone costs"
+      </Line>
+    }
+    <Line label="Charge" amount={bill.charge}>
+      if @pool.cleaning < @pool.combined {
+        "{dollars(@pool.cleaning)} × {dollars(bill.stand_alone)} ÷ {dollars(@pool.combined)}, rounded down"
+      } else {
+        "No brand pays more than its stand-alone cost"
+      }
+    </Line>
+  </ul>
+  <p class="muted">"A brand's place in the day's order plays no part in its charge."</p>
+}
+
+view Line(label: Str, amount: Money, children: view()) {
+  <li><div>{label} <small>children()</small></div><span class="number">{dollars(amount)}</span></li>
+}

@@ -40,4 +40,4 @@
 - A day can be sent once it has a run, and every brand in it has a stand-alone cost.
 - A brand whose runs are all taken off a day that was sent keeps its statement, corrected to nothing.
 - A buyer can still question a charge after accepting it. Accepting withdraws an unanswered question.
-- A cost is from $0 to $1,000,000. A day has up to 200 runs and cleanings.
+- A cost is from $0 to $1,000,000. A day has up to 200 runs and cleanings, and a statement takes up to 50 questions.

@@ -37,6 +37,7 @@
 @media (min-width: 68rem) { .day-columns { grid-template-columns: minmax(0, 2fr) minmax(0, 3fr) } .day-columns.even { grid-template-columns: repeat(2, minmax(0, 1fr)) } }
 .day-columns .stack > .later { margin-top: 1.5rem }
 .next-step { display: flex; flex-wrap: wrap; align-items: center; justify-content: space-between; gap: .5rem 1rem; min-height: 3.25rem; padding: .625rem 1rem; border-radius: var(--radius); background: var(--selected); font-weight: 550 }
+.next-step.urgent { background: var(--warning-soft) }
 .sent .number { min-width: 6rem; text-align: end }
 .timeline { display: grid; gap: .375rem; padding: 0; list-style: none }
 .timeline > li { padding: .375rem .5rem; border: 1px solid var(--border); border-radius: var(--radius) }
@@ -69,3 +70,10 @@
 /* A statement */
 .workings > li:last-child { font-weight: 650 }
 .workings small { font-weight: normal }
+.history { padding: 0 0 0 .25rem; list-style: none }
+.history > li { position: relative; margin: 0; padding: 0 0 1rem 1.125rem; border-inline-start: 2px solid var(--border) }
+.history > li:last-child { padding-bottom: .25rem; border-color: transparent }
+.history > li::before { content: ""; position: absolute; inset: .3rem auto auto -6px; width: 10px; height: 10px; border-radius: 50%; background: var(--ring) }
+.message { width: fit-content; margin-top: .375rem; padding: .5rem .75rem; border-radius: var(--radius); background: var(--secondary); white-space: pre-wrap; overflow-wrap: anywhere }
+.message.reply { background: var(--selected) }
+@media print { main form:not(.stand-alone), .next-step button, main > header :is(button, .button) { display: none } }

@@ -45,6 +45,22 @@ pub fn visible_statement(db: State, user: User, brand_id: Str, day_id: Str) -> S
   fail calls.not_found("You have no such statement.")
 }
 
+// ## For buyers
+
+pub fn buys_for(db: State, user: User, brand_id: Str) -> Bool {
+  not is_planner(user) and db.buyers.get(user.id) == brand_id
+}
+
+// Returns a statement that the user may accept or question.
+pub fn own_statement(db: State, user: User, brand_id: Str, day_id: Str) -> Statement {
+  found = visible_statement(db, user, brand_id, day_id)
+  if not buys_for(db, user, brand_id) {
+    fail calls.forbidden("Only the brand's own buyer can accept or question its charge.")
+  }
+
+  found
+}
+
 // ## For planners
 
 // Planners may read every row. Only the server can make a Staff, so no buyer gets here.

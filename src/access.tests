@@ -55,13 +55,14 @@ fn set_up_users(name: Str) -> Customer {
     60,
   )
   _ = admin.send(Server.people.set_brand(buyer_id, Edit.of(none, some(brand_id))))
+  buyer.send(Server.statements.ask(brand_id, day_id, "Why so much for {name}?"))
   _ = buyer.send(Server.statements.one(brand_id, day_id))
   Customer {
     people: [buyer],
     staff: [copy admin, copy planner],  // They may see every user's data.
     staff_only: [
       "/_calls/people/*", "/_calls/brands/*", "/_calls/days/*", "/_calls/review/*",
-      "/_calls/sheets/*", "/_calls/day_reports/*",
+      "/_calls/sheets/*", "/_calls/statements/answer", "/_calls/day_reports/*",
     ],
     refused: [(signed_out, "/_calls/account/me"), (planner, only_for_admins)],
     leavers: [(leaver, admin.new_call(Server.people.set_disabled(leaver_id, true)))],

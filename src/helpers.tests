@@ -11,7 +11,7 @@ import ./people { invited }
 import ./review
 import ./sheet { cleaning, run }
 import ./sheets
-import ./statements { ShownStatement }
+import ./statements { ShownStatement, Version }
 
 // Pat is the planner. The rest are ids.
 pub data Factory { pat: TestClient, alder: Text, tiffin: Text, verde: Text, friday: Text }
@@ -94,4 +94,10 @@ pub fn Factory.send(self) { @pat.send(Server.review.send(Seen.of(@entry()))) }
 
 pub fn Factory.statement(self, brand_id: Str) -> ShownStatement {
   @pat.send(Server.statements.one(brand_id, @friday))
+}
+
+pub fn Factory.seen(self, brand_id: Str) -> Seen<Version> { Seen.of(@statement(brand_id).version) }
+
+pub fn Factory.answer(self, brand_id: Str, reply: Str) {
+  @pat.send(Server.statements.answer(@seen(brand_id), reply))
 }

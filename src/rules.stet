@@ -19,6 +19,12 @@ pub State is saved_state.Stored {
     )
     proved require kept_records
 
+    kept_voice = tx.keeps_rule(
+      "only a brand's own buyer accepts or questions its charge",
+      speaks_for_self(before, after, tx.user_id, is_planner),
+    )
+    proved require kept_voice
+
     kept_closed = tx.keeps_rule("a closed day never changes", leaves_closed_alone(before, after))
     proved require kept_closed
 
@@ -60,6 +66,20 @@ fn leaves_records_alone(before: State, after: State) -> Bool {
     and statements.all_new_values(before.statements, row => inside(row).bill, _ => false)
     and statements.all_new_values(before.statements, row => inside(row).sent_at, _ => false)
     and statements.all_new_values(before.statements, row => inside(row).is_closed, _ => false)
+}
+
+// Accepting and questioning are for a brand's own buyers, and any other standing is for planners to
+// give.
+fn speaks_for_self(before: State, after: State, user_id: Str, is_planner: Bool) -> Bool {
+  after.statements.all_changes(before.statements, (key, old_row, new_row) => {
+    now = inside(new_row else return true)
+    is_response = now.standing is :accepted | :questioned
+    if is_planner {
+      not is_response or (old_row is some(was) and inside(was).standing == now.standing)
+    } else {
+      is_response and before.buyers.get(user_id) == key.0
+    }
+  })
 }
 
 fn leaves_closed_alone(before: State, after: State) -> Bool {

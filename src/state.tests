@@ -2,7 +2,7 @@
 // would notice if a rule were weakened or removed.
 import ./days { heading }
 import ./sheet { sample_sheet }
-import ./statement { Stamp }
+import ./statement { Stamp, Standing }
 
 const present = Moment.epoch() + 100h
 
@@ -122,4 +122,15 @@ test "a statement isn't backdated, and a correction doesn't keep an acceptance" 
   })
 
   expect rule_against(before, "pat", saved => { saved.bill.rinses = 1 }) == rule
+}
+
+test "only a brand's own buyer accepts or questions its charge" {
+  rule = "only a brand's own buyer accepts or questions its charge"
+  response = each(Standing.accepted, Standing.questioned)
+  expect rule_against(state_in_review(), "tess", saved => { saved.standing = response }) == ""
+  expect rule_against(state_in_review(), each("al", "pat", "nobody"), saved => {
+    saved.standing = response
+  }) == rule
+
+  expect rule_against(state_in_review(), "tess", saved => { saved.standing = :answered }) == rule
 }

@@ -1,11 +1,16 @@
 // One brand's statement for one day. Its buyers and the planners all see the same thing.
-import server/backend { Now, User }
+import calls { Seen }
+import server/backend { Now, Staff, Tx, User }
 import ../share/day { Status }
+import ../share/names { Message }
 import ./access
 import ./account
 import ./billing { Bill }
 import ./state { State }
-import ./statement { Act, Statement }
+import ./statement { Act, Stamp, Statement }
+
+// This keeps one buyer from making a statement grow without end.
+const max_questions = 50
 
 // A statement as someone saw it. They pass this back to accept or answer it, so that they can't do
 // so past a correction or a question that they haven't read.
@@ -23,6 +28,8 @@ pub data ShownStatement {
   status: Status,
   deadline: Moment,
   history: List<ShownEvent>,
+  may_ask: Bool,
+  may_answer: Bool,
 }
 
 export query one(user: User, db: State, now: Now, brand_id: Text, day_id: Text) -> ShownStatement {
@@ -37,5 +44,64 @@ export query one(user: User, db: State, now: Now, brand_id: Text, day_id: Text) 
       author: account.name_of(db, event.stamp.user_id),
       act: event.act,
     }),
+    may_ask: access.buys_for(db, user, brand_id) and not saved.is_closed,
+    may_answer: access.is_planner(user) and saved.standing is :questioned,
+  }
+}
+
+export mutation ask(
+  user: User,
+  edit db: State,
+  edit tx: Tx,
+  brand_id: Text,
+  day_id: Text,
+  question: Message,
+) {
+  var saved = access.own_statement(db, user, brand_id, day_id)
+  check_is_open(saved)
+  if saved.history.count(event => event.act is :asked(_)) >= max_questions {
+    fail calls.invalid(
+      "A statement can't take more than {max_questions} questions. Please call the factory."
+    )
+  }
+
+  saved.ask(question, Stamp { user_id: user.id, at: tx.now })
+  db.put_statement(brand_id, day_id, saved)
+}
+
+export mutation accept(user: User, edit db: State, edit tx: Tx, seen: Seen<Version>) {
+  Version { brand_id, day_id, .. } = seen.value
+  var saved = access.own_statement(db, user, brand_id, day_id)
+  check_is_open(saved)
+  seen.check_unchanged(Version(brand_id, day_id, saved))
+  if saved.standing is :accepted { return }
+
+  saved.accept(Stamp { user_id: user.id, at: tx.now })
+  db.put_statement(brand_id, day_id, saved)
+}
+
+export mutation answer(
+  planner: Staff,
+  edit db: State,
+  edit tx: Tx,
+  seen: Seen<Version>,
+  reply: Message,
+) {
+  Version { brand_id, day_id, .. } = seen.value
+  var saved = access.visible_statement(db, User.of_staff(planner), brand_id, day_id)
+  check_is_open(saved)
+  if saved.standing is not :questioned {
+    fail calls.invalid("No question is waiting for an answer now.")
+  }
+
+  seen.check_unchanged(Version(brand_id, day_id, saved))
+
+  saved.answer(reply, Stamp { user_id: planner.id, at: tx.now })
+  db.put_statement(brand_id, day_id, saved)
+}
+
+fn check_is_open(saved: Statement) {
+  if saved.is_closed {
+    fail calls.invalid("This day has been closed, so its charges are final.")
   }
 }

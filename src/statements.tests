@@ -1,5 +1,5 @@
 import test_tabs { css }
-import server/scenarios
+import server/scenarios { becomes_true, wait }
 import ./helpers { buyer, enter_steps, with_figures, with_statements }
 import ./main { play }
 import ./sheet { cleaning }
@@ -32,5 +32,79 @@ test "on a day that saved nothing, a buyer sees the excess as the factory's own"
     expect tab.texts(css(".workings .number"))
       == ["$1,250.00", "$1,000.00", "$300.00", "$250.00", "$300.00"]
     expect tab.is_visible("No brand pays more than its stand-alone cost")
+  })
+}
+
+test "a buyer questions a charge, a planner answers, and the buyer accepts" with test_tabs {
+  play(() => {
+    factory = with_statements()
+    address: Text = "/charges/{factory.tiffin}/{factory.friday}"
+    (tess, pat) = (buyer("tess", factory.tiffin).open_tab(address), factory.pat.open_tab(address))
+    expect not pat.is_visible("Accept $300.00") and not pat.is_visible("Send answer")
+
+    tess.type("Your question", "Why $500 alone?")
+    tess.set_network(:lost_reply(1))
+    tess.click("Question this charge")
+    wait(20s)
+    expect not tess.is_visible("Send answer")
+    pat.type("Your answer", "Korma has nuts.")
+    pat.click("Send answer")
+    expect becomes_true(15s, () => tess.is_visible("Korma has nuts."))
+
+    tess.reload()
+    tess.click("Accept $300.00")
+    expect tess.texts(css(".act"))
+      == ["pat sent a charge of $300.00", "tess asked", "pat answered", "tess accepted $300.00"]
+  })
+}
+
+test "a buyer can't accept a correction that they haven't seen" {
+  play(() => {
+    factory = with_statements()
+    (tess, seen) = (buyer("tess", factory.tiffin), factory.seen(factory.tiffin))
+    factory.set_figure(factory.tiffin, 700)
+    factory.send()
+    expect tess.send(Server.statements.accept(seen)) fails e and e.code == "changed_elsewhere"
+  })
+}
+
+test "an answer doesn't cover a question that the planner hasn't seen" {
+  play(() => {
+    factory = with_statements()
+    tess = buyer("tess", factory.tiffin)
+    expect factory.answer(factory.tiffin, "Hello.") fails e
+      and e.message == "No question is waiting for an answer now."
+
+    tess.send(Server.statements.ask(factory.tiffin, factory.friday, "Why?"))
+    seen = factory.seen(factory.tiffin)
+    tess.send(Server.statements.ask(factory.tiffin, factory.friday, "And the rinses?"))
+    expect factory.pat.send(Server.statements.answer(seen, "Nuts.")) fails e
+      and e.code == "changed_elsewhere"
+  })
+}
+
+test "nobody else can speak for a brand, and its buyer can't answer themselves" {
+  play(() => {
+    factory = with_statements()
+    (tess, al) = (buyer("tess", factory.tiffin), buyer("al", factory.alder))
+    asking = Server.statements.ask(factory.tiffin, factory.friday, "Why?")
+    for call in [copy asking, Server.statements.accept(factory.seen(factory.tiffin))] {
+      expect al.send(call) fails e and e.kind is :not_found
+      expect factory.pat.send(call) fails e and e.kind is :forbidden
+    }
+
+    tess.send(asking)
+    expect tess.send(Server.statements.answer(factory.seen(factory.tiffin), "No idea.")) fails e
+      and e.kind is :forbidden
+  })
+}
+
+test "a statement takes 50 questions" {
+  play(() => {
+    factory = with_statements()
+    tess = buyer("tess", factory.tiffin)
+    asking = Server.statements.ask(factory.tiffin, factory.friday, "Why?")
+    for _ in 0..50 { tess.send(asking) }
+    expect tess.send(asking) fails e and e.message.contains("more than 50 questions")
   })
 }

@@ -4,6 +4,7 @@ import ../../src/billing { Bill }
 import ../../src/statements
 import ./amounts { dollars, percent_of }
 import ./badges { StatusBadge }
+import ./conversation { Conversation, Verdict }
 import ./layout { Shell }
 import ./workings { Workings }
 import ../../src/account
@@ -26,6 +27,7 @@ view StatementScreen(brand_id: Text, day_id: Text) at "/charges/{brand_id}/{day_
       <a class="button" href="/days/{day_id}">"Open the whole day"</a>
     }
   </header>
+  <Verdict shown={@shown}/>
   <Figures bill={@bill}/>
   <div class="day-columns even">
     <section class="stack">
@@ -35,6 +37,10 @@ view StatementScreen(brand_id: Text, day_id: Text) at "/charges/{brand_id}/{day_
       } else {
         <Workings bill={@bill} brand_name={@shown.brand_name}/>
       }
+    </section>
+    <section class="stack">
+      <h2>"History and questions"</h2>
+      <Conversation shown={@shown}/>
     </section>
   </div>
 }

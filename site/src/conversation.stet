@@ -1,0 +1,91 @@
+// All that has been said about a statement, and the forms that add to it.
+import calls
+import locale
+import ../../src/statement { Act }
+import ../../src/statements { ShownEvent, ShownStatement, Version }
+import ./amounts { dollars }
+
+// Says where the statement stands, with a button for a buyer who can accept it.
+pub view Verdict(shown: ShownStatement) {
+  live decision = calls.deciding_on(shown.version)
+
+  <div class="next-step" class.urgent={shown.status is :questioned}>
+    <p>{status_in_words(shown)}</p>
+    if shown.may_ask and shown.status is not :accepted {
+      <button class="primary" on.click={await Server.statements.accept(@decision.seen)}>
+        "Accept {dollars(shown.version.bill.charge)}"
+      </button>
+    }
+  </div>
+}
+
+fn status_in_words(shown: ShownStatement) -> Text {
+  match shown.status {
+    :waiting => "This charge can be questioned until at least {locale.date_time(shown.deadline)}."
+    :questioned => "The day can't be closed until the factory has answered."
+    :answered => "The factory has answered. Without another question, the day can be closed from {locale.date_time(shown.deadline)}."
+    :accepted =>
+      "This charge has been accepted. It can still be questioned until the day is closed."
+    :lapsed => "The day may be closed at any time now. Until it is, this charge can be questioned."
+    :closed => "The day has been closed, so this charge is final."
+  }
+}
+
+pub view Conversation(shown: ShownStatement) {
+  <ol class="history">
+    for i, happened in shown.history key i { <EventRow happened={happened}/> }
+  </ol>
+  if shown.may_ask { <QuestionForm version={shown.version}/> }
+  if shown.may_answer { <AnswerForm version={shown.version}/> }
+}
+
+view EventRow(happened: ShownEvent) {
+  <li>
+    <p class="act"><strong>{happened.author}</strong> " {act_in_words(happened.act)}"</p>
+    <small class="muted">{locale.date_time(happened.at)}</small>
+    match happened.act {
+      :asked(text) => <p class="message">{text}</p>
+      :answered(text) => <p class="message reply">{text}</p>
+      else => {}
+    }
+  </li>
+}
+
+fn act_in_words(act: Act) -> Text {
+  match act {
+    :sent(charge) => "sent a charge of {dollars(charge)}"
+    :corrected(charge) => "corrected the statement, with a charge of {dollars(charge)}"
+    :asked(_) => "asked"
+    :answered(_) => "answered"
+    :accepted(charge) => "accepted {dollars(charge)}"
+    :closed => "closed the day"
+  }
+}
+
+view QuestionForm(version: Version) {
+  <form
+    on.submit={
+      await Server.statements.ask(version.brand_id, version.day_id, form)
+      form.reset()
+    }
+  >
+    <div>
+      <label>"Your question" <textarea name="question" rows="3" required></textarea></label>
+    </div>
+    <footer><button>"Question this charge"</button></footer>
+  </form>
+}
+
+view AnswerForm(version: Version) {
+  live decision = calls.deciding_on(version)
+
+  <form
+    on.submit={
+      await Server.statements.answer(@decision.seen, form)
+      form.reset()
+    }
+  >
+    <div><label>"Your answer" <textarea name="reply" rows="3" required></textarea></label></div>
+    <footer><button class="primary">"Send answer"</button></footer>
+  </form>
+}

@@ -26,6 +26,7 @@
 .day-cards { display: grid; grid-template-columns: repeat(auto-fill, minmax(min(20rem, 100%), 1fr)); gap: 1rem; padding: 0; list-style: none }
 .day-cards > li { position: relative; --gap: .75rem }
 .day-cards > li:hover { border-color: var(--ring) }
+.day-cards .next { padding-top: .75rem; border-top: 1px solid var(--border); font-weight: 550 }
 .day-cards h2 { font-size: 1.05rem }
 .day-cards h2 a { color: inherit; text-decoration: none }
 .day-cards h2 a::after { content: ""; position: absolute; inset: 0 }

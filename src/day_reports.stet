@@ -6,11 +6,10 @@ import ../share/day { Status }
 import ../share/money { Cost, Money }
 import ./access
 import ./brands { Brand }
+import ./closing { Next }
 import ./days { Entry }
-import ./review
 import ./sharing { Split }
-import ./state { Day, State }
-import ./statement { Statement }
+import ./state { State }
 
 pub data Share { brand: Brand, stand_alone: Cost?, charge: Money? = none, saving: Money? = none }
 
@@ -18,9 +17,6 @@ pub Share is fields.Fields
 
 // `charge` is as the brand was last sent it, which may be behind the sheet.
 pub data SentStatement { brand: Brand, charge: Money, status: Status }
-
-// What has to happen next to a day.
-pub type Next = enter_runs | enter_figures | send | send_corrections | wait(until: Moment)
 
 // One missing figure would make every charge wrong, so until the sheet is complete there's no
 // `split`, and no share has a charge.
@@ -62,20 +58,8 @@ fn report(db: State, planner: Staff, id: Str, now: Moment) -> Report {
     split,
     shares: shares.sorted_by(it => unicode.name_key(it.brand.name)),
     statements: statements.sorted_by(it => unicode.name_key(it.brand.name)),
-    next: next_for(saved, sent, now),
+    next: closing.next_for(saved, sent, now),
   }
-}
-
-fn next_for(saved: Day, sent: Map<Text, Statement>, now: Moment) -> Next {
-  if saved.sheet.lacks_figures() { return :enter_figures }
-  if saved.stage is :draft {
-    return if saved.sheet.is_complete() { :send } else { :enter_runs }
-  }
-
-  if review.unsent_bills(saved, sent).size > 0 { return :send_corrections }
-
-  unsettled = sent.values().filter(it => not it.is_settled(now))
-  :wait(unsettled.map(it => it.deadline()).max() else now)
 }
 
 fn share_of(brand: Brand, stand_alone: Cost?, split: Split?) -> Share {

@@ -5,6 +5,7 @@ import ../share/day { Heading }
 import ../share/money { Cost }
 import ../share/work { Work }
 import ./brands
+import ./closing
 import ./day_reports { Report }
 import ./days { Entry, heading }
 import ./people { invited }
@@ -91,6 +92,7 @@ pub fn Factory.set_figure(self, brand_id: Str, cost: Cost) {
 }
 
 pub fn Factory.send(self) { @pat.send(Server.review.send(Seen.of(@entry()))) }
+pub fn Factory.close(self) { @pat.send(Server.closing.close(Seen.of(@entry()))) }
 
 pub fn Factory.statement(self, brand_id: Str) -> ShownStatement {
   @pat.send(Server.statements.one(brand_id, @friday))

@@ -52,8 +52,7 @@ spec fn is_delivery(
   was = access.read_as_planner(planner, earlier)
   not was.is_closed
     and (now.standing is :waiting or now.standing == was.standing)
-    and was.history.size <= now.history.size
-    and now.history[..was.history.size] == was.history
+    and now.continues(was)
 }
 
 fn deliver(planner: Staff, edit db: State, day_id: Str, brand_id: Str, bill: Bill, stamp: Stamp) {

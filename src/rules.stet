@@ -49,6 +49,13 @@ pub State is saved_state.Stored {
     )
     proved require kept_review
 
+    kept_say = tx.keeps_rule(
+      "a statement isn't closed until its brand has had its say",
+      closes_only_settled(before, after, tx.now),
+    )
+    proved require kept_say
+
+    tx.guard_rule("a day and its statements are closed together", close_together(before, after))
     tx.guard_rule(
       "what's sent or closed is what the day's figures give",
       bills_follow_sheets(before, after),
@@ -105,8 +112,7 @@ fn owners_stay(before: State, after: State) -> Bool {
 fn history_only_grows(before: State, after: State) -> Bool {
   after.statements.all_changes(before.statements, (_, old_row, new_row) => {
     (some(was), some(now)) = (old_row, new_row) else return true
-    count = inside(was).history.size
-    count <= inside(now).history.size and inside(now).history[..count] == inside(was).history
+    inside(now).continues(inside(was))
   })
 }
 
@@ -117,6 +123,32 @@ fn reviews_restart(before: State, after: State, at: Moment) -> Bool {
       old_row is some(was) and inside(was).bill == now.bill and inside(was).sent_at == now.sent_at
     is_as_sent or (now.sent_at == at and now.standing is not :accepted)
   })
+}
+
+// This doesn't use `is_settled`, so that a slip there would break the proof.
+fn closes_only_settled(before: State, after: State, at: Moment) -> Bool {
+  after.statements.all_changes(before.statements, (_, old_row, new_row) => {
+    now = inside(new_row else return true)
+    if not now.is_closed { return true }
+    was = inside(old_row else return false)
+    was.bill == now.bill
+      and was.standing is not :questioned
+      and (was.standing is :accepted or at >= was.sent_at + 72h)
+  })
+}
+
+fn close_together(before: State, after: State) -> Bool {
+  after.days.all_changes(before.days, (id, _, _) => is_in_step(after, id))
+    and after.statements.all_changes(before.statements, (key, _, _) => is_in_step(after, key.1))
+}
+
+// A day's statements are closed just when it is, and by then every brand that ran has one.
+fn is_in_step(db: State, day_id: Str) -> Bool {
+  sent = db.statements.all_with_key(it => it.day, day_id).values()
+  row = db.days.get(day_id) else return sent.is_empty()
+  if inside(row).stage is not :closed { return sent.all(it => not inside(it).is_closed) }
+  sent.all(it => inside(it).is_closed)
+    and inside(row).sheet.brand_ids().all(id => db.statements.has((id, day_id)))
 }
 
 fn bills_follow_sheets(before: State, after: State) -> Bool {

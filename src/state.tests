@@ -134,3 +134,24 @@ test "only a brand's own buyer accepts or questions its charge" {
 
   expect rule_against(state_in_review(), "tess", saved => { saved.standing = :answered }) == rule
 }
+
+test "a statement isn't closed early, or over a question" {
+  rule = "a statement isn't closed until its brand has had its say"
+  expect rule_against(state_in_review(age: 71h), "pat", saved => { saved.is_closed = true }) == rule
+
+  var before = state_in_review(age: 99h)
+  edit_statement(edit before, saved => { saved.standing = :questioned })
+  expect rule_against(before, "pat", saved => { saved.is_closed = true }) == rule
+}
+
+test "a day and its statements are closed together" {
+  (before, rule) = (state_in_review(age: 72h), "a day and its statements are closed together")
+  expect rule_against(before, "pat", saved => { saved.is_closed = true }) == rule
+  expect broken_rule(before, "pat", db => db.put_day("friday", day_at(:closed))) == rule
+
+  // Alder ran too, and has no statement.
+  expect rule == broken_rule(before, "pat", db => {
+    edit_statement(edit db, saved => { saved.is_closed = true })
+    db.put_day("friday", day_at(:closed))
+  })
+}

@@ -43,6 +43,11 @@ pub fn Statement.is_settled(self, now: Moment) -> Bool {
   }
 }
 
+// Whether this has all of an earlier statement's history, unchanged.
+pub fn Statement.continues(self, earlier: Statement) -> Bool {
+  earlier.history.size <= @history.size and @history[..earlier.history.size] == earlier.history
+}
+
 pub fn Statement.status(self, now: Moment) -> Status {
   if @is_closed { return :closed }
   match @standing {

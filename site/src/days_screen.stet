@@ -49,6 +49,8 @@ view DayCard(report: Report) {
     <p>
       "{dollars(report.cleaning)} of cleaning, {report.shares.size.with_noun("brand", "brands")}"
     </p>
-    <p class="muted next">{next_in_words(report.next)}</p>
+    <p class="next" class.warning={report.next is :answer(_)} class.muted={report.next is :wait(_)}>
+      {next_in_words(report.next)}
+    </p>
   </li>
 }

@@ -1,9 +1,11 @@
 // What a planner does next with a day, and where each of its statements has got to.
 import calls
 import locale
+import widgets/dialog
 import widgets/toasts
 import ../../share/day { review_hours }
-import ../../src/day_reports { Next, Report }
+import ../../src/closing { Next }
+import ../../src/day_reports { Report }
 import ../../src/review
 import ./amounts { dollars }
 import ./badges { StatusBadge }
@@ -15,7 +17,10 @@ pub fn next_in_words(next: Next) -> Text {
     :enter_figures => "Enter each brand's stand-alone cost."
     :send => "Ready to send to the buyers."
     :send_corrections => "The buyers haven't been sent your changes."
+    :answer(count) => "{count.with_noun("brand is", "brands are")} waiting for an answer."
     :wait(until) => "Buyers have until {locale.date_time(until)} to review it."
+    :close => "Every brand has had its say, so the day can be closed."
+    :nothing => "This day has been closed, and its charges are final."
   }
 }
 
@@ -27,13 +32,29 @@ pub view NextStep(report: Report) {
     toasts.show("Sent. The buyers have {review_hours} hours to review it.", kind: :success)
   }
 
-  <div class="next-step">
+  fn close() {
+    if await dialog.confirm(
+      "Close this day?",
+      detail: "Its charges become final. Nobody can change or question them afterward.",
+      accept: "Close it for good",
+    ) {
+      await Server.closing.close(@decision.seen)
+    }
+  }
+
+  <div class="next-step" class.urgent={report.next is :answer(_)}>
     <p>{next_in_words(report.next)}</p>
     match report.next {
       :send => <button class="primary" on.click={await send()}>"Send statements"</button>
       :send_corrections => <button class="primary" on.click={await send()}>
         "Send corrections"
       </button>
+      :answer(_) => if report.statements.first_where(it => it.status is :questioned) is some(sent) {
+        <a class="button primary" href="/charges/{sent.brand.id}/{report.entry.id}">
+          "Answer {sent.brand.name}"
+        </a>
+      }
+      :close => <button class="primary" on.click={await close()}>"Close the day"</button>
       else => {}
     }
   </div>

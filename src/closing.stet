@@ -1,0 +1,89 @@
+// Closing a day, which makes its charges final. This is only for planners.
+import calls { Seen }
+import server/backend { Staff, Tx }
+import server/private_rows { Private }
+import ../share/day { review_hours }
+import ./access
+import ./days { Entry }
+import ./review
+import ./state { Day, State }
+import ./statement { Stamp, Statement }
+
+// What has to happen next to a day.
+pub type Next =
+  | enter_runs
+  | enter_figures
+  | send
+  | send_corrections
+  | answer(brands: Int)
+  | wait(until: Moment)
+  | close
+  | nothing
+
+// The page offers Close, and the server allows it, by this one answer.
+pub fn next_for(saved: Day, sent: Map<Text, Statement>, now: Moment) -> Next {
+  if saved.stage is :closed { return :nothing }
+  if saved.sheet.lacks_figures() { return :enter_figures }
+  if saved.stage is :draft {
+    return if saved.sheet.is_complete() { :send } else { :enter_runs }
+  }
+
+  if review.unsent_bills(saved, sent).size > 0 { return :send_corrections }
+
+  questions = sent.count((_, it) => it.standing is :questioned)
+  if questions > 0 { return :answer(questions) }
+
+  unsettled = sent.values().filter(it => not it.is_settled(now))
+  if unsettled.map(it => it.deadline()).max() is some(until) { :wait(until) } else { :close }
+}
+
+export mutation close(planner: Staff, edit db: State, edit tx: Tx, seen: Seen<Entry>) {
+  id = seen.value.id
+  saved = access.open_day(db, planner, id)
+  seen.check_unchanged(Entry(id, saved))
+  sent = access.statements_of_day(db, planner, id)
+  match next_for(saved, sent, tx.now) {
+    :close => {}
+    :answer(_) =>
+      fail calls.invalid("A buyer has asked a question. Answer it before you close the day.")
+    :wait(_) => fail calls.invalid(
+      "Each brand has to accept its statement first, or have had it for {review_hours} hours."
+    )
+    else => fail calls.invalid("The buyers haven't been sent these figures yet.")
+  }
+
+  close_statements(planner, edit db, id, sent.keys(), Stamp { user_id: tx.user_id, at: tx.now })
+  db.put_day(id, Day { ..saved, stage: :closed })
+}
+
+fn close_statements(planner: Staff, edit db: State, day_id: Str, brand_ids: [Text], stamp: Stamp) {
+  for brand_id in brand_ids {
+    // Each statement is either as it was, or was settled and has only been closed.
+    invariant every key: (Text, Text) {
+      identical(db.statements.row(key), (old db).statements.row(key))
+        or is_closing(planner, (old db).statements.row(key), db.statements.row(key), stamp.at)
+    }
+
+    stored = db.statements.get((brand_id, day_id)) else panic("it has just been listed")
+    var saved = copy access.read_as_planner(planner, stored)
+    if saved.is_closed or not saved.is_settled(stamp.at) { panic("next_for found it settled") }
+    saved.close(stamp)
+    db.put_statement(brand_id, day_id, saved)
+  }
+}
+
+spec fn is_closing(
+  planner: Staff,
+  old_row: Private<Statement>?,
+  new_row: Private<Statement>?,
+  at: Moment,
+) -> Bool {
+  earlier = old_row else return false
+  closed = new_row else return false
+  was = access.read_as_planner(planner, earlier)
+  now = access.read_as_planner(planner, closed)
+  not was.is_closed
+    and was.is_settled(at)
+    and (now.bill, now.sent_at, now.standing) == (was.bill, was.sent_at, was.standing)
+    and now.continues(was)
+}

@@ -17,6 +17,8 @@
 
 /* The frame */
 .account { color: inherit; text-decoration: none }
+.month { --gap: .25rem; margin-top: 2.25rem }
+.month h2 { margin-inline-end: .5rem }
 
 /* A brand's color. Each element sets its own --hue. */
 .brand-name { font-weight: 550 }
@@ -39,7 +41,7 @@
 .day-columns .stack > .later { margin-top: 1.5rem }
 .next-step { display: flex; flex-wrap: wrap; align-items: center; justify-content: space-between; gap: .5rem 1rem; min-height: 3.25rem; padding: .625rem 1rem; border-radius: var(--radius); background: var(--selected); font-weight: 550 }
 .next-step.urgent { background: var(--warning-soft) }
-.sent .number { min-width: 6rem; text-align: end }
+:is(.sent, .to-do) .number { min-width: 6rem; text-align: end }
 .timeline { display: grid; gap: .375rem; padding: 0; list-style: none }
 .timeline > li { padding: .375rem .5rem; border: 1px solid var(--border); border-radius: var(--radius) }
 .timeline > li:has(.cleaning) { border-color: transparent; background: var(--selected) }

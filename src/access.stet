@@ -1,6 +1,7 @@
 // Who may see and do what. Queries and mutations get their rows from these functions, and don't
 // test the user themselves. An export that takes `Staff` is only for planners and admins.
 import calls
+import time { YearMonth }
 import server/backend { Staff, User }
 import server/private_rows { Private }
 import ./roles { Role }
@@ -43,6 +44,31 @@ pub fn visible_statement(db: State, user: User, brand_id: Str, day_id: Str) -> S
   }
 
   fail calls.not_found("You have no such statement.")
+}
+
+// What the user's lists of statements are indexed under.
+fn scope(db: State, user: User) -> Text? {
+  if is_planner(user) { state.factory } else { db.buyers.get(user.id) }
+}
+
+pub fn statement_keys_in(db: State, user: User, month: YearMonth) -> List<(Text, Text)> {
+  owner = scope(db, user) else return []
+  db.statements
+    .all_by(it => it.dated)
+    .from((owner, month.first_day()))
+    .through((owner, month.last_day()))
+    .keys()
+}
+
+pub fn open_statement_keys(db: State, user: User) -> List<(Text, Text)> {
+  owner = scope(db, user) else return []
+  db.statements.all_by(it => it.open).under(owner).keys()
+}
+
+pub fn latest_statement_date(db: State, user: User) -> time.Date? {
+  newest =
+    db.statements.all_by(it => it.dated).under(try scope(db, user)).reversed().limit(1).values()
+  read_as_user(db, user, try newest.first())?.bill.heading.date
 }
 
 // ## For buyers

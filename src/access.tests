@@ -1,7 +1,8 @@
 import calls { Edit }
 import server/access_test { Customer }
-import server/scenarios { anonymous }
+import server/scenarios { TestClient, anonymous }
 import server/two_worlds
+import ../share/money { Cost }
 import ./account { joined, signed_in }
 import ./brands
 import ./days { heading }
@@ -9,6 +10,8 @@ import ./helpers
 import ./main { play }
 import ./people { invited }
 import ./statements
+import ./day_reports
+import ./sheets
 
 // This fails if a user can see or change what's another's, or use what's only for staff. It finds
 // each export by itself.
@@ -48,12 +51,7 @@ fn set_up_users(name: Str) -> Customer {
     (invited("planner-{name}", :planner), invited("left-{name}", :planner))
   admin.send(Server.people.invite("new-{name}", "new-{name}@example.com", :buyer, none))
   admin.send(Server.people.withdraw(people.id_of(admin, "new-{name}")))
-  day_id = helpers.send_day(
-    admin,
-    heading("2027-02-26", "{name} line"),
-    [(brand_id, "{name} pie", 90)],
-    60,
-  )
+  day_id = add_days(admin, name, brand_id)
   _ = admin.send(Server.people.set_brand(buyer_id, Edit.of(none, some(brand_id))))
   buyer.send(Server.statements.ask(brand_id, day_id, "Why so much for {name}?"))
   _ = buyer.send(Server.statements.one(brand_id, day_id))
@@ -67,4 +65,15 @@ fn set_up_users(name: Str) -> Customer {
     refused: [(signed_out, "/_calls/account/me"), (planner, only_for_admins)],
     leavers: [(leaver, admin.new_call(Server.people.set_disabled(leaver_id, true)))],
   }
+}
+
+// Sends two days and returns the first one's id, so that one can be questioned and one left alone.
+fn add_days(admin: TestClient, name: Str, brand_id: Str) -> Text {
+  runs: List<(Text, Text, Cost)> = [(brand_id, "{name} pie", 90)]
+  first = helpers.send_day(admin, heading("2027-02-25", "{name} line"), runs, 60)
+  second = helpers.send_day(admin, heading("2027-02-26", "{name} line"), runs, 60)
+
+  wash = copy admin.send(Server.day_reports.one(second)).entry.sheet.steps[1]
+  _ = admin.send(Server.sheets.change_step(second, wash.id, Edit.of(wash.work, wash.work)))
+  first
 }

@@ -1,6 +1,6 @@
 // The factory that most scenes begin with.
 import calls { Edit, Seen }
-import server/scenarios { TestClient }
+import server/scenarios { TestClient, wait }
 import ../share/day { Heading }
 import ../share/money { Cost }
 import ../share/work { Work }
@@ -50,6 +50,19 @@ pub fn with_figures() -> Factory {
 pub fn with_statements() -> Factory {
   factory = with_figures()
   factory.send()
+  factory
+}
+
+// February 26 and 28 are closed, and January 31 and February 1 are still with the buyers.
+pub fn with_history() -> Factory {
+  factory = with_statements()
+  Factory { pat, alder, tiffin, .. } = factory
+  _ = send_day(pat, heading("2027-02-01"), [(tiffin, "Dal", 60), (alder, "Stew", 140)], 150)
+  _ = send_day(pat, heading("2027-01-31"), [(tiffin, "Dal", 50)], 20)
+  costly = send_day(pat, heading("2027-02-28"), [(tiffin, "Saag", 100), (alder, "Stew", 150)], 290)
+  wait(73h)
+  factory.close()
+  pat.send(Server.closing.close(Seen.of(pat.send(Server.day_reports.one(costly)).entry)))
   factory
 }
 

@@ -4,6 +4,7 @@ import server/http
 import ./account
 import ./account_mail
 import ./brands
+import ./charges
 import ./closing
 import ./day_reports
 import ./days
@@ -25,6 +26,7 @@ pub fn config() -> http.Config {
 pub fn add(edit router: backend.Router) {
   account.add_routes(edit router)
   brands.add_routes(edit router)
+  charges.add_routes(edit router)
   closing.add_routes(edit router)
   day_reports.add_routes(edit router)
   days.add_routes(edit router)

@@ -50,10 +50,25 @@ pub fn slot_of(heading: Heading) -> (time.Date, Text) {
 // The owner of the rows that no buyer may read. No brand has this id.
 pub const factory = "factory"
 
-pub data StatementIndexes { day: store.Index<Text> }
+// A statement is in `dated` and `open` twice, under its brand and under the factory. So a buyer's
+// lists never have to skip another brand's rows.
+pub data StatementIndexes {
+  day: store.Index<Text>,
+  dated: store.Index<(Text, time.Date)>,
+  open: store.Index<(Text, time.Date)>,
+}
 
 pub StatementIndexes is store.Indexes<(Text, Text), Private<Statement>> {
-  fn add_keys(edit self, key: (Text, Text), _stored: Private<Statement>) { @day.add(key.1) }
+  fn add_keys(edit self, key: (Text, Text), stored: Private<Statement>) {
+    (brand_id, day_id) = key
+    Statement { bill, is_closed, .. } = stored.read_for_index(@dated)
+    @day.add(day_id)
+    @dated.add((brand_id, bill.heading.date))
+    @dated.add((factory, bill.heading.date))
+    if is_closed { return }
+    @open.add((brand_id, bill.heading.date))
+    @open.add((factory, bill.heading.date))
+  }
 }
 
 pub type State {

@@ -1,10 +1,13 @@
 // The page. Each screen is a view with an address. To add one, write it in a file of its own and
 // import that file here.
 import calls { CallError }
+import router
 import site
+import ../../src/account
 import ./layout { Layout, Shell }
 import ./account_screen
 import ./brands_screen
+import ./charges_screen
 import ./day_screen
 import ./days_screen
 import ./people_screen
@@ -15,7 +18,13 @@ import ./statement_screen
 // The page's settings, which an ordinary app leaves as they are.
 const config = site.Config {}
 
-view Home() at "/" in Shell { <h1>"Washdown"</h1> }
+view Home() at "/" in Shell {
+  live me = await Server.account.me()
+
+  task go_to_first_screen {
+    if @me.is_planner { router.replace("/days") } else { router.replace("/charges") }
+  }
+}
 
 // This takes a screen's place if there's no such address, or if a query that the screen awaits is
 // refused.

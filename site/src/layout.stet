@@ -35,15 +35,7 @@ pub view Shell(children: view()) in Layout {
   <div class="shell">
     <header>
       <a class="brand" href="/"><Icon name={icons.droplets}/>"Washdown"</a>
-      <nav>
-        if @me.is_planner {
-          <a href="/days" aria-current={current("days")}>
-            <Icon name={icons.calendar_days}/>"Days"
-          </a>
-          <a href="/brands" aria-current={current("brands")}><Icon name={icons.tags}/>"Brands"</a>
-          <a href="/people" aria-current={current("people")}><Icon name={icons.users}/>"People"</a>
-        }
-      </nav>
+      <Sections is_planner={@me.is_planner}/>
       <div class="row">
         <a class="row account" href="/account" aria-label="Your account">
           <Avatar name={@me.name}/>
@@ -57,6 +49,19 @@ pub view Shell(children: view()) in Layout {
     </header>
     <main class="flow">children()</main>
   </div>
+}
+
+view Sections(is_planner: Bool) {
+  <nav>
+    if is_planner {
+      <a href="/days" aria-current={current("days")}><Icon name={icons.calendar_days}/>"Days"</a>
+    }
+    <a href="/charges" aria-current={current("charges")}><Icon name={icons.receipt}/>"Charges"</a>
+    if is_planner {
+      <a href="/brands" aria-current={current("brands")}><Icon name={icons.tags}/>"Brands"</a>
+      <a href="/people" aria-current={current("people")}><Icon name={icons.users}/>"People"</a>
+    }
+  </nav>
 }
 
 fn current(section: Str) -> Literal? {

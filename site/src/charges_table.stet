@@ -1,0 +1,68 @@
+// A month's charges, under totals that follow the table's search and filters.
+import locale
+import extra/data_table { Column, FilterOption }
+import ../../share/day { Status }
+import ../../src/charges { Charge }
+import ./amounts { dollars }
+import ./badges { StatusBadge }
+
+fn columns(shows_brand: Bool) -> List<Column> {
+  statuses = Status.all.map(status => FilterOption { value: status.name, label: status.label })
+  all_columns = [
+    data_table.column("date", "Date"),
+    data_table.column("brand_name", "Brand", filter: true),
+    data_table.column("line", "Line"),
+    data_table.column("recipes", "Recipes", cell_class: "wrap"),
+    data_table.column("status", "Status", options: statuses),
+    data_table.column("stand_alone", "If run alone"),
+    data_table.column("saving", "Saved"),
+    data_table.column("charge", "Charge"),
+  ]
+
+  all_columns.filter(column => shows_brand or column.field != "brand_name")
+}
+
+pub view ChargesTable(rows: List<Charge>, shows_brand: Bool) {
+  live table = data_table.table(
+    rows,
+    row => "{row.brand_id}/{row.day_id}",
+    columns(shows_brand),
+    default_sort: "-date",
+  )
+
+  <Totals rows={@table.matching_rows()}/>
+  <data_table.DataTable
+    table={@table}
+    label="The month's charges"
+    empty="There are no charges in this month."
+  >
+    view cell(row, field) {
+      match field {
+        "date" => <a class="row-link" href="/charges/{row.brand_id}/{row.day_id}">
+          {locale.date(row.date)}
+        </a>
+        "status" => <StatusBadge status={row.status}/>
+        "stand_alone" => "{dollars(row.stand_alone)}"
+        "saving" => <span class="saving">{dollars(row.saving)}</span>
+        "charge" => <strong class="charge">{dollars(row.charge)}</strong>
+        else => "{@table.cell_text(row, field)}"
+      }
+    }
+  </data_table.DataTable>
+}
+
+view Totals(rows: List<Charge>) {
+  live open_amount = rows.filter(row => row.status is not :closed).sum(row => row.charge)
+
+  <dl class="stats">
+    <div>
+      <dt>"Charged"</dt>
+      <dd>{dollars(rows.sum(row => row.charge))}</dd>
+      if @open_amount > 0 { <dd>"{dollars(@open_amount)} isn't final yet"</dd> }
+    </div>
+    <div>
+      <dt>"Saved by sharing"</dt><dd class="success">{dollars(rows.sum(row => row.saving))}</dd>
+    </div>
+    <div><dt>"Cost if run alone"</dt><dd>{dollars(rows.sum(row => row.stand_alone))}</dd></div>
+  </dl>
+}

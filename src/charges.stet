@@ -1,0 +1,63 @@
+// Lists of statements. A buyer gets their own brand's, and a planner gets every brand's.
+import fields
+import time { YearMonth }
+import server/backend { Now, User }
+import ../share/day { Status }
+import ../share/money { Money }
+import ./access
+import ./state { State }
+
+pub data Charge {
+  brand_id: Text,
+  day_id: Text,
+  brand_name: Text,
+  date: time.Date,
+  line: Text,
+  recipes: Text,
+  stand_alone: Money,
+  charge: Money,
+  saving: Money,
+  status: Status,
+}
+
+pub Charge is fields.Fields
+
+pub data MonthOfCharges { month: YearMonth, charges: List<Charge> }
+
+// With no month, this gives the latest one that has a charge.
+export query of_month(user: User, db: State, now: Now, month: YearMonth?) -> MonthOfCharges {
+  latest = access.latest_statement_date(db, user) else time.date(now)
+  chosen = month else latest.year_month()
+  keys = access.statement_keys_in(db, user, chosen)
+  MonthOfCharges { month: chosen, charges: keys.map(key => describe(db, user, key.0, key.1, now)) }
+}
+
+// Gives the charges that this user should look at, from any month.
+export query to_do(user: User, db: State, now: Now) -> List<Charge> {
+  access.open_statement_keys(db, user)
+    .map(key => describe(db, user, key.0, key.1, now))
+    .filter(charge => needs_attention(charge.status, is_planner: access.is_planner(user)))
+}
+
+table needs_attention(status: Status, is_planner: Bool) -> Bool {
+  :questioned                      | true  => true
+  :waiting or :answered or :lapsed | false => true
+  _                                | _     => false
+}
+
+fn describe(db: State, user: User, brand_id: Str, day_id: Str, now: Moment) -> Charge {
+  saved = access.visible_statement(db, user, brand_id, day_id)
+  bill = saved.bill
+  Charge {
+    brand_id,
+    day_id,
+    brand_name: access.brand_name(db, user, brand_id),
+    date: bill.heading.date,
+    line: bill.heading.line,
+    recipes: bill.recipes.join(", "),
+    stand_alone: bill.stand_alone,
+    charge: bill.charge,
+    saving: bill.stand_alone - bill.charge,
+    status: saved.status(now),
+  }
+}

@@ -1,0 +1,56 @@
+import calls { Edit }
+import test_tabs { css }
+import server/scenarios
+import ./helpers { buyer, with_history, with_statements }
+import ./main { play }
+import ./people { invited }
+import ./statements
+
+with scenarios
+
+test "a buyer's first screen has their own charges, a month at a time" with test_tabs {
+  play(() => {
+    factory = with_history()
+    tab = buyer("tess", factory.tiffin).open_tab("/")
+    expect tab.texts(css("header nav a")) == ["Charges"]
+    expect tab.texts(css(".to-do a")) == ["Jan 31, 2027, Line 1", "Feb 1, 2027, Line 1"]
+    expect tab.texts(css(".charge")) == ["$100.00", "$300.00", "$45.00"]
+    expect tab.texts(css(".saving")) == ["$0.00", "$200.00", "$15.00"]
+    expect tab.texts(css(".stats dd"))
+      == ["$445.00", "$45.00 isn't final yet", "$215.00", "$660.00"]
+
+    tab.click("Previous month")
+    expect tab.is_visible("January 2027") and tab.texts(css(".charge")) == ["$20.00"]
+    tab.click("Previous month")
+    expect tab.is_visible("There are no charges in this month.")
+  })
+}
+
+test "a planner sees the open questions, and totals that follow a search" with test_tabs {
+  play(() => {
+    factory = with_statements()
+    buyer("al", factory.alder).send(Server.statements.ask(factory.alder, factory.friday, "Why?"))
+    tab = factory.pat.open_tab("/")
+    expect tab.is_visible("1 brand is waiting for an answer.")
+    expect tab.is_visible("$600.00 of cleaning, 3 brands")
+
+    tab.click("Charges")
+    expect tab.texts(css(".to-do small")) == ["Alder"]
+    expect tab.texts(css(".stats dd"))[0] == "$600.00"
+    tab.type("Search", "verde")
+    scenarios.wait(1s)
+    expect tab.texts(css(".stats dd"))[0] == "$120.00"
+  })
+}
+
+test "a buyer who is taken off a brand loses its charges" with test_tabs {
+  play(() => {
+    factory = with_statements()
+    (tess, id) = invited("tess", :buyer, factory.tiffin)
+    _ = factory.pat.send(Server.people.set_brand(id, Edit.of(some(factory.tiffin), none)))
+    expect tess.send(Server.charges.of_month(none)).charges.is_empty()
+    expect tess.send(Server.charges.to_do()).is_empty()
+    expect tess.open_tab("/")
+      .is_visible("You haven't been given a brand yet. Ask the factory's planner.")
+  })
+}

@@ -73,7 +73,9 @@ fn add_days(admin: TestClient, name: Str, brand_id: Str) -> Text {
   first = helpers.send_day(admin, heading("2027-02-25", "{name} line"), runs, 60)
   second = helpers.send_day(admin, heading("2027-02-26", "{name} line"), runs, 60)
 
-  wash = copy admin.send(Server.day_reports.one(second)).entry.sheet.steps[1]
-  _ = admin.send(Server.sheets.change_step(second, wash.id, Edit.of(wash.work, wash.work)))
+  for step in admin.send(Server.day_reports.one(second)).entry.sheet.steps {
+    _ = admin.send(Server.sheets.change_step(second, step.id, Edit.of(step.work, step.work)))
+  }
+
   first
 }

@@ -1,5 +1,6 @@
 // What planners are shown of the days.
 import fields
+import time { YearMonth }
 import unicode
 import server/backend { Now, Staff }
 import ../share/day { Status }
@@ -66,4 +67,42 @@ fn share_of(brand: Brand, stand_alone: Cost?, split: Split?) -> Share {
   (some(alone), some(known)) = (stand_alone, split) else return Share { brand, stand_alone }
   charge = known.pool.charge(alone)
   Share { brand, stand_alone, charge, saving: alone - charge }
+}
+
+pub data ClosedDay {
+  id: Text,
+  date: time.Date,
+  line: Text,
+  cleaning: Money,
+  charged: Money,
+  factorys_own: Money,
+}
+
+pub ClosedDay is fields.Fields
+
+pub data ClosedMonth { month: YearMonth, days: List<ClosedDay> }
+
+// With no month, this gives the latest one that has a closed day.
+export query closed(planner: Staff, db: State, now: Now, month: YearMonth?) -> ClosedMonth {
+  latest = db.days.all_by(it => it.closed).reversed().limit(1).keys()
+  chosen = month else match latest.first() {
+    some(id) => closed_day(db, planner, id).date.year_month()
+    none => time.date(now).year_month()
+  }
+
+  ids = db.days.all_by(it => it.closed).from(chosen.first_day()).through(chosen.last_day()).keys()
+  ClosedMonth { month: chosen, days: ids.map(id => closed_day(db, planner, id)) }
+}
+
+fn closed_day(db: State, planner: Staff, id: Str) -> ClosedDay {
+  saved = access.any_day(db, planner, id)
+  split = saved.sheet.split()
+  ClosedDay {
+    id,
+    date: saved.heading.date,
+    line: saved.heading.line,
+    cleaning: split.pool.cleaning,
+    charged: split.charged,
+    factorys_own: split.excess + split.rounding,
+  }
 }

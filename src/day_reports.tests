@@ -1,7 +1,7 @@
 import calls { Edit }
 import test_tabs { BrowserTab, css }
 import server/scenarios
-import ./helpers { enter_steps, with_figures, with_runs }
+import ./helpers { enter_steps, with_figures, with_history, with_runs }
 import ./main { play }
 import ./sheet { cleaning }
 import ./sheets
@@ -74,5 +74,21 @@ test "a brand that didn't run can't be given a stand-alone cost" {
     expect factory.pat.send(
       Server.sheets.set_stand_alone(factory.friday, idle, Edit.of(none, some(90)))
     ) fails e and e.message == "That brand has no run on this day."
+  })
+}
+
+test "closed days leave the cards, and are added up by month" with test_tabs {
+  play(() => {
+    tab = with_history().pat.open_tab("/days")
+    expect tab.texts(css(".day-cards h2")) == ["Feb 1, 2027", "Jan 31, 2027"]
+    expect tab.is_visible("Closed days, February 2027")
+    expect tab.texts(css(".stats dd")) == ["$890.00", "$850.00", "$40.00"]
+    expect tab.texts(css("tbody td")) == [
+      "Feb 28, 2027", "Line 1", "$290.00", "$250.00", "$40.00",
+      "Feb 26, 2027", "Line 1", "$600.00", "$600.00", "$0.00",
+    ]
+
+    tab.click("Next month")
+    expect tab.is_visible("No day in this month has been closed.")
   })
 }

@@ -1,16 +1,20 @@
 // The planners' first screen, which lists the days.
 import icons { Icon }
 import locale
+import time { YearMonth }
 import ../../src/day_reports { Report }
 import ./amounts { dollars }
 import ./badges { StageBadge }
+import ./closed_days { ClosedDays }
 import ./day_forms { StartDialog }
 import ./layout { Shell }
+import ./month_picker { MonthPicker }
 import ./review_panel { next_in_words }
 import ./split_chart { PaidBar }
 
-view DaysScreen() at "/days" in Shell {
+view DaysScreen(month: YearMonth? = none) at "/days" in Shell {
   live open_days = await Server.day_reports.open()
+  live closed = await Server.day_reports.closed(month)
   var is_starting = false
 
   <title>"Days"</title>
@@ -29,6 +33,8 @@ view DaysScreen() at "/days" in Shell {
   <ul class="day-cards">
     for report in @open_days key report.entry.id { <DayCard report={report}/> }
   </ul>
+  <MonthPicker month={@closed.month} prefix="Closed days, "/>
+  <ClosedDays rows={@closed.days}/>
   if @is_starting { <StartDialog on.close={@is_starting = false}/> }
 }
 

@@ -41,3 +41,4 @@
 - A brand whose runs are all taken off a day that was sent keeps its statement, corrected to nothing.
 - A buyer can still question a charge after accepting it. Accepting withdraws an unanswered question.
 - A cost is from $0 to $1,000,000. A day has up to 200 runs and cleanings, and a statement takes up to 50 questions.
+- An answer or a line's name isn't sent to a brand if it spells out another brand's name, or a recipe that another ran that day. A name that's part of one of the brand's own is allowed.

@@ -5,6 +5,7 @@ import server/private_rows { Private }
 import ./access
 import ./billing { Bill }
 import ./days { Entry }
+import ./discretion
 import ./state { Day, State }
 import ./statement { Stamp, Statement }
 
@@ -22,6 +23,10 @@ export mutation send(planner: Staff, edit db: State, edit tx: Tx, seen: Seen<Ent
   }
 
   bills = unsent_bills(saved, access.statements_of_day(db, planner, id))
+  for brand_id, _ in bills {
+    discretion.check_text(db, planner, saved, brand_id, "The line's name", saved.heading.line)
+  }
+
   deliver_all(planner, edit db, id, bills, Stamp { user_id: tx.user_id, at: tx.now })
   db.put_day(id, Day { ..saved, stage: :in_review })
 }

@@ -6,6 +6,7 @@ import ../share/names { Message }
 import ./access
 import ./account
 import ./billing { Bill }
+import ./discretion
 import ./state { State }
 import ./statement { Act, Stamp, Statement }
 
@@ -96,6 +97,14 @@ export mutation answer(
 
   seen.check_unchanged(Version(brand_id, day_id, saved))
 
+  discretion.check_text(
+    db,
+    planner,
+    access.any_day(db, planner, day_id),
+    brand_id,
+    "Your answer",
+    reply,
+  )
   saved.answer(reply, Stamp { user_id: planner.id, at: tx.now })
   db.put_statement(brand_id, day_id, saved)
 }

@@ -85,7 +85,12 @@ view AnswerForm(version: Version) {
       form.reset()
     }
   >
-    <div><label>"Your answer" <textarea name="reply" rows="3" required></textarea></label></div>
+    <div>
+      <label>"Your answer" <textarea name="reply" rows="3" required></textarea></label>
+      <small class="muted">
+        "The buyer will read this, so don't name other brands or their recipes."
+      </small>
+    </div>
     <footer><button class="primary">"Send answer"</button></footer>
   </form>
 }

@@ -1,0 +1,41 @@
+import calls { Edit }
+import server/scenarios
+import ./days { heading }
+import ./helpers { buyer, with_figures, with_statements }
+import ./main { play }
+import ./statements
+
+test "a name is found however it's written, but not inside another word" {
+  expect mentions(each("It was ALDER's run.", "Alder’s", "(alder)"), "Alder")
+  expect mentions("after the creme-brulee", "Crème  brûlée")
+  expect not mentions("Ask Calderon.", "Alder")
+  expect not mentions("?", "!")
+}
+
+test "a brand may be told its own names, but not a rival's longer one" {
+  names: List<Text> = ["Lasagna", "Beef lasagna"]
+  expect first_slip("Your beef lasagna", names, ["Beef lasagna"]) is none
+  expect first_slip("Their beef lasagna", names, ["Lasagna"]) == "Beef lasagna"
+}
+
+test "an answer that names another brand or its recipe isn't sent" with scenarios {
+  play(() => {
+    factory = with_statements()
+    buyer("tess", factory.tiffin)
+      .send(Server.statements.ask(factory.tiffin, factory.friday, "Was it Alder?"))
+    expect factory.answer(factory.tiffin, "Yes, alder.") fails e
+      and e.message == "Your answer mentions “Alder”, which Tiffin mustn't see. Please reword it."
+    expect factory.answer(factory.tiffin, "A fish pie ran last.") fails e
+      and e.message.contains("“Fish pie”")
+    factory.answer(factory.tiffin, "Tiffin's korma has nuts.")
+  })
+}
+
+test "a day isn't sent if its line is named after a brand" with scenarios {
+  play(() => {
+    factory = with_figures()
+    change = Edit.of(factory.entry().heading, heading("2027-02-26", "Alder line"))
+    _ = factory.pat.send(Server.days.set_heading(factory.friday, change))
+    expect factory.send() fails e and e.message.starts_with("The line's name mentions “Alder”")
+  })
+}

@@ -45,7 +45,7 @@ table needs_attention(status: Status, is_planner: Bool) -> Bool {
   _                                | _     => false
 }
 
-fn describe(db: State, user: User, brand_id: Str, day_id: Str, now: Moment) -> Charge {
+pub fn describe(db: State, user: User, brand_id: Str, day_id: Str, now: Moment) -> Charge {
   saved = access.visible_statement(db, user, brand_id, day_id)
   bill = saved.bill
   Charge {

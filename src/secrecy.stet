@@ -1,0 +1,64 @@
+// Proofs that what a buyer is shown doesn't depend on other brands' names or on the days' sheets,
+// which is where the recipes are. Nothing calls these functions, and `stet prove` checks them.
+import server/backend { Now, User }
+import server/private_rows { Private }
+import ./access
+import ./charges
+import ./state { Brand, Day, State }
+import ./statements
+
+// Any other name for one brand, and any other sheet for one day.
+pub data Secrets { brand_id: Text, brand: Brand, day_id: Text, day: Day }
+
+fn Secrets.are_kept_from(self, db: State, user: User) -> Bool {
+  not access.is_planner(user)
+    and db.buyers.get(user.id) != @brand_id
+    and db.brands.get(@brand_id)?.owner == @brand_id
+}
+
+fn Secrets.save(self, edit db: State) {
+  db.brands.put(@brand_id, Private(@brand_id, @brand))
+  db.put_day(@day_id, @day)
+}
+
+pub fn statement_keeps_secrets(
+  edit db: State,
+  secrets: Secrets,
+  user: User,
+  now: Now,
+  brand_id: Text,
+  day_id: Text,
+) -> ProofOnly<Bool> fails nothing {
+  claim result
+
+  if not secrets.are_kept_from(db, user) { return proof_only(true) }
+  before = outcome(() => statements.one(user, db, now, brand_id, day_id))
+  secrets.save(edit db)
+  after = outcome(() => statements.one(user, db, now, brand_id, day_id))
+  proof_only(identical(before, after))
+}
+
+// This covers each row of a list. Which rows are listed is left to secrecy.tests.
+pub fn row_keeps_secrets(
+  edit db: State,
+  secrets: Secrets,
+  user: User,
+  now: Now,
+  brand_id: Text,
+  day_id: Text,
+) -> ProofOnly<Bool> fails nothing {
+  claim result
+
+  if not secrets.are_kept_from(db, user) { return proof_only(true) }
+  before = outcome(() => charges.describe(db, user, brand_id, day_id, now))
+  secrets.save(edit db)
+  after = outcome(() => charges.describe(db, user, brand_id, day_id, now))
+  proof_only(identical(before, after))
+}
+
+// A refusal could give a secret away too, so refusals are compared as well as replies.
+type Outcome<T, E> = replied(T) | refused(E)
+
+fn outcome<T, E>(call: fn() -> T fails E) -> Outcome<T, E> {
+  :replied(call() catch failure { return :refused(failure) })
+}

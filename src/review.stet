@@ -6,6 +6,7 @@ import ./access
 import ./billing { Bill }
 import ./days { Entry }
 import ./discretion
+import ./notices { News, Notice }
 import ./state { Day, State }
 import ./statement { Stamp, Statement }
 
@@ -25,6 +26,13 @@ export mutation send(planner: Staff, edit db: State, edit tx: Tx, seen: Seen<Ent
   bills = unsent_bills(saved, access.statements_of_day(db, planner, id))
   for brand_id, _ in bills {
     discretion.check_text(db, planner, saved, brand_id, "The line's name", saved.heading.line)
+    news: News = if db.statements.has((brand_id, id)) { :corrected } else { :sent }
+    notices.tell_buyers(db, edit tx, Notice {
+      news,
+      brand_id,
+      day_id: id,
+      date: saved.heading.date,
+    })
   }
 
   deliver_all(planner, edit db, id, bills, Stamp { user_id: tx.user_id, at: tx.now })

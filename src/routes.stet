@@ -8,6 +8,7 @@ import ./charges
 import ./closing
 import ./day_reports
 import ./days
+import ./notices
 import ./people
 import ./reset
 import ./review
@@ -37,6 +38,7 @@ pub fn add(edit router: backend.Router) {
   statements.add_routes(edit router)
   backend.add_sign_out(edit router, database)
   router.background(() => account_mail.send_links(database))
+  router.background(() => notices.send_all())
 }
 
 // Says who sent each request.

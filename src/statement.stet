@@ -34,6 +34,11 @@ pub fn Statement.new(bill: Bill, stamp: Stamp) -> Statement {
 
 pub fn Statement.deadline(self) -> Moment { @sent_at + 1h * review_hours }
 
+// The planner who sent the latest bill.
+pub fn Statement.sender_id(self) -> Text? {
+  @history.last_where(event => event.act is :sent(_) | :corrected(_))?.stamp.user_id
+}
+
 // Whether this brand no longer holds its day open.
 pub fn Statement.is_settled(self, now: Moment) -> Bool {
   match @standing {

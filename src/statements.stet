@@ -7,6 +7,7 @@ import ./access
 import ./account
 import ./billing { Bill }
 import ./discretion
+import ./notices { Notice }
 import ./state { State }
 import ./statement { Act, Stamp, Statement }
 
@@ -66,6 +67,15 @@ export mutation ask(
     )
   }
 
+  if saved.standing is not :questioned and saved.sender_id() is some(planner_id) {
+    notices.tell(edit tx, planner_id, Notice {
+      news: :questioned,
+      brand_id,
+      day_id,
+      date: saved.bill.heading.date,
+    })
+  }
+
   saved.ask(question, Stamp { user_id: user.id, at: tx.now })
   db.put_statement(brand_id, day_id, saved)
 }
@@ -105,6 +115,13 @@ export mutation answer(
     "Your answer",
     reply,
   )
+  notices.tell_buyers(db, edit tx, Notice {
+    news: :answered,
+    brand_id,
+    day_id,
+    date: saved.bill.heading.date,
+  })
+
   saved.answer(reply, Stamp { user_id: planner.id, at: tx.now })
   db.put_statement(brand_id, day_id, saved)
 }

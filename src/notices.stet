@@ -1,0 +1,82 @@
+// Mail that tells someone when a statement needs them. It has only a date and a link, so the
+// figures and the messages stay behind the sign-in.
+import error
+import json { Json }
+import smtp
+import time
+import server/backend { Tx }
+import server/jobs
+import server/mail
+import ../share/day { review_hours }
+import ./mail_settings { Mailer }
+import ./state { database, State }
+
+pub type News = sent | corrected | questioned | answered
+
+pub data Notice { news: News, brand_id: Text, day_id: Text, date: time.Date }
+
+data Letter { user_id: Text, notice: Notice }
+
+Letter is Json { is_saved = true }
+
+data Outbox {}
+
+Outbox is jobs.Queue {
+  name = "notices"
+  Value = Letter
+}
+
+// The mail is queued in the change that it's about, so a crash can't save one without the other.
+pub fn tell(edit tx: Tx, user_id: Str, notice: Notice) {
+  Outbox {}.add(edit tx, notice.brand_id, Letter { user_id, notice })
+}
+
+pub fn tell_buyers(db: State, edit tx: Tx, notice: Notice) {
+  for user_id in db.buyers.all_with_key(it => it.brand, notice.brand_id).keys() {
+    tell(edit tx, user_id, notice)
+  }
+}
+
+// Sends the notices until the server stops. `send_links` logs what's wrong with the settings.
+pub fn send_all() {
+  mailer = mail_settings.mailer() catch _ { return }
+  site_url = mail_settings.site_url() catch _ { return }
+  Outbox {}.run_calls(database, :one_peer, job => send(mailer, site_url, job))
+}
+
+fn send(mailer: Mailer, site_url: Href, job: jobs.Job<Letter>) {
+  member = database.members().get(job.value.user_id) else return
+  if member.disabled { return }
+  address =
+    smtp.Address.parse_international(member.name) else fail jobs.give_up(error.other("bad address"))
+
+  Notice { news, brand_id, day_id, date } = job.value.notice
+  link: Href = "{site_url}/charges/{brand_id}/{day_id}"
+  message = smtp.Mail {
+    sender: smtp.Mailbox { name: "Washdown", address: mailer.sender },
+    to: [smtp.Mailbox { name: "", address }],
+    subject: subject(news, date),
+    text: "{link}\n\n{advice(news)}\n",
+  }
+
+  with mail.Transport = mailer.relay {
+    jobs.require_sent(mail.try_send(job.idempotency_key, message))
+  }
+}
+
+fn subject(news: News, date: time.Date) -> Text {
+  match news {
+    :sent => "Your cleaning charge for {date}"
+    :corrected => "Your statement for {date} has been corrected"
+    :questioned => "A buyer has questioned the charge for {date}"
+    :answered => "The factory has answered your question about {date}"
+  }
+}
+
+fn advice(news: News) -> Text {
+  match news {
+    :sent | :corrected => "You have at least {review_hours} hours to accept or question it."
+    :questioned => "The day can't be closed until that's answered."
+    :answered => "You can accept the charge, or ask again until the day is closed."
+  }
+}

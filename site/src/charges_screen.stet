@@ -41,7 +41,11 @@ view ChargesScreen(month: YearMonth? = none) at "/charges" in Shell {
       </div>
     }
     <MonthPicker month={@found.month}/>
-    <ChargesTable rows={@found.charges} shows_brand={@me.is_planner}/>
+    <ChargesTable
+      rows={@found.charges}
+      file_name="charges-{@found.month}.csv"
+      shows_brand={@me.is_planner}
+    />
   }
 }
 

@@ -1,10 +1,13 @@
 // A month's charges, under totals that follow the table's search and filters.
+import browser
+import icons { Icon }
 import locale
 import extra/data_table { Column, FilterOption }
 import ../../share/day { Status }
 import ../../src/charges { Charge }
 import ./amounts { dollars }
 import ./badges { StatusBadge }
+import ./charges_file { as_csv }
 
 fn columns(shows_brand: Bool) -> List<Column> {
   statuses = Status.all.map(status => FilterOption { value: status.name, label: status.label })
@@ -22,7 +25,7 @@ fn columns(shows_brand: Bool) -> List<Column> {
   all_columns.filter(column => shows_brand or column.field != "brand_name")
 }
 
-pub view ChargesTable(rows: List<Charge>, shows_brand: Bool) {
+pub view ChargesTable(rows: List<Charge>, shows_brand: Bool, file_name: Text) {
   live table = data_table.table(
     rows,
     row => "{row.brand_id}/{row.day_id}",
@@ -36,6 +39,15 @@ pub view ChargesTable(rows: List<Charge>, shows_brand: Bool) {
     label="The month's charges"
     empty="There are no charges in this month."
   >
+    view buttons() {
+      <button
+        class="ghost"
+        disabled={rows.is_empty()}
+        on.click={Files.download(File([as_csv(@table.matching_rows())], file_name))}
+      >
+        <Icon name={icons.download}/>"Download CSV"
+      </button>
+    }
     view cell(row, field) {
       match field {
         "date" => <a class="row-link" href="/charges/{row.brand_id}/{row.day_id}">

@@ -3,7 +3,7 @@ import locale
 import time { YearMonth }
 
 // A heading that names the month, with links to the months on either side of it.
-pub view MonthPicker(month: YearMonth, prefix: Str = "", children: view()) {
+pub view MonthPicker(month: YearMonth, prefix: Str = "") {
   <div class="row month">
     <h2>"{prefix}{locale.date(month.first_day(), :month_and_year)}"</h2>
     if month.plus_months(-1) is some(earlier) {
@@ -16,6 +16,5 @@ pub view MonthPicker(month: YearMonth, prefix: Str = "", children: view()) {
         <Icon name={icons.chevron_right}/>
       </a>
     }
-    children()
   </div>
 }

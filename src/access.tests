@@ -59,8 +59,9 @@ fn set_up_users(name: Str) -> Customer {
     people: [buyer],
     staff: [copy admin, copy planner],  // They may see every user's data.
     staff_only: [
-      "/_calls/people/*", "/_calls/brands/*", "/_calls/days/*", "/_calls/closing/*",
-      "/_calls/review/*", "/_calls/sheets/*", "/_calls/statements/answer", "/_calls/day_reports/*",
+      "/_calls/people/*", "/_calls/brands/*", "/_calls/days/*", "/_calls/suggestions/*",
+      "/_calls/closing/*", "/_calls/review/*", "/_calls/sheets/*", "/_calls/statements/answer",
+      "/_calls/day_reports/*",
     ],
     refused: [(signed_out, "/_calls/account/me"), (planner, only_for_admins)],
     leavers: [(leaver, admin.new_call(Server.people.set_disabled(leaver_id, true)))],

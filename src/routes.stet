@@ -15,6 +15,7 @@ import ./review
 import ./sheets
 import ./state { database }
 import ./statements
+import ./suggestions
 
 // To keep one user from filling the server, add `calls_per_tenant` (`stet doc OVERLOAD`).
 pub fn config() -> http.Config {
@@ -36,6 +37,7 @@ pub fn add(edit router: backend.Router) {
   review.add_routes(edit router)
   sheets.add_routes(edit router)
   statements.add_routes(edit router)
+  suggestions.add_routes(edit router)
   backend.add_sign_out(edit router, database)
   router.background(() => account_mail.send_links(database))
   router.background(() => notices.send_all())

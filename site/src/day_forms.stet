@@ -5,8 +5,10 @@ import router
 import widgets/dialog { Dialog }
 import ../../src/days { Entry }
 import ./layout { DialogButtons, Field }
+import ./suggesting { SuggestingInput }
 
-pub view StartDialog(on.close) {
+pub view StartDialog(lines: List<Text>, on.close) {
+  var line: Text = lines.first() else "Line 1"
   var today = locale.local_date(Clock.now())
 
   <Dialog aria-label="Start a day" on.close={on.close()}>
@@ -19,7 +21,10 @@ pub view StartDialog(on.close) {
       }
     >
       <Field label="Date" name="date" type="date" value={@today} required/>
-      <Field label="Line" name="line" value="Line 1" required/>
+      <div>
+        <label for="line">"Line"</label>
+        <SuggestingInput id="line" name="line" text={edit @line} known={lines} required/>
+      </div>
       <p class="muted">"Buyers will see the line's name."</p>
       <DialogButtons accept="Start the day" on.cancel={on.close()}/>
     </form>

@@ -3,6 +3,7 @@ import icons { Icon }
 import locale
 import time { YearMonth }
 import ../../src/day_reports { Report }
+import ../../src/suggestions
 import ./amounts { dollars }
 import ./badges { StageBadge }
 import ./closed_days { ClosedDays }
@@ -15,6 +16,7 @@ import ./split_chart { PaidBar }
 view DaysScreen(month: YearMonth? = none) at "/days" in Shell {
   live open_days = await Server.day_reports.open()
   live closed = await Server.day_reports.closed(month)
+  live recent = await Server.suggestions.recent()
   var is_starting = false
 
   <title>"Days"</title>
@@ -35,7 +37,9 @@ view DaysScreen(month: YearMonth? = none) at "/days" in Shell {
   </ul>
   <MonthPicker month={@closed.month} prefix="Closed days, "/>
   <ClosedDays rows={@closed.days}/>
-  if @is_starting { <StartDialog on.close={@is_starting = false}/> }
+  if @is_starting {
+    <StartDialog lines={@recent.lines} on.close={@is_starting = false}/>
+  }
 }
 
 view DayCard(report: Report) {

@@ -4,11 +4,19 @@ import widgets/dialog { Dialog }
 import ../../share/work { CleaningKind, Step }
 import ../../src/brands { Brand }
 import ../../src/sheets
+import ../../src/suggestions
 import ./amounts { CostInput }
 import ./brand_label { BrandOptions }
 import ./layout { DialogButtons, Field }
+import ./suggesting { SuggestingInput }
 
 pub view NewRunForm(day_id: Text, choices: List<Brand>) {
+  live recent = Server.suggestions.recent()
+  var brand_id = ""
+  var recipe = ""
+  live recipes =
+    (@recent?.runs else []).filter(run => run.brand_id == @brand_id).map(run => Text(run.recipe))
+
   if choices.is_empty() {
     <p class="alert">
       <span>"Before you can enter a run, " <a href="/brands">"add its brand"</a> "."</span>
@@ -18,16 +26,23 @@ pub view NewRunForm(day_id: Text, choices: List<Brand>) {
       class="add-step"
       on.submit={
         await Server.sheets.add_run(day_id, form)
-        form.reset()
+        (@brand_id, @recipe) = ("", "")
       }
     >
       <div>
-        <select name="brand_id" aria-label="Brand of the new run" required>
+        <select name="brand_id" aria-label="Brand of the new run" value={edit @brand_id} required>
           <BrandOptions choices={choices}/>
         </select>
       </div>
       <div>
-        <input name="recipe" aria-label="Recipe of the new run" placeholder="Recipe" required/>
+        <SuggestingInput
+          text={edit @recipe}
+          known={@recipes}
+          name="recipe"
+          aria-label="Recipe of the new run"
+          placeholder="Recipe"
+          required
+        />
       </div>
       <button>"Add run"</button>
     </form>
@@ -35,16 +50,32 @@ pub view NewRunForm(day_id: Text, choices: List<Brand>) {
 }
 
 pub view NewCleaningForm(day_id: Text) {
+  live recent = Server.suggestions.recent()
+  var kind = CleaningKind.rinse
+  live last_cost = (@recent?.cleanings else []).first_where(done => done.kind == @kind)?.cost
+
   <form
     class="add-step"
     on.submit={
+      // allow(unchecked-edit): the last cost is only a suggestion for a new cleaning.
       await Server.sheets.add_cleaning(day_id, form)
       form.reset()
+      @kind = :rinse
     }
   >
-    <div><select name="kind" aria-label="Kind of the new cleaning"><KindOptions/></select></div>
     <div>
-      <CostInput name="cost" aria-label="Cost of the new cleaning" placeholder="Cost" required/>
+      <select name="kind" aria-label="Kind of the new cleaning" value={edit @kind}>
+        <KindOptions/>
+      </select>
+    </div>
+    <div>
+      <CostInput
+        name="cost"
+        value={@last_cost}
+        aria-label="Cost of the new cleaning"
+        placeholder="Cost"
+        required
+      />
     </div>
     <button>"Add cleaning"</button>
   </form>

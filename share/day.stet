@@ -20,6 +20,6 @@ pub table Status | label: Str {
   questioned     | "Questioned"
   answered       | "Answered"
   accepted       | "Accepted"
-  lapsed         | "Review time over"
+  lapsed         | "Closing soon"
   closed         | "Closed"
 }

@@ -17,6 +17,9 @@
 
 /* The frame */
 .account { color: inherit; text-decoration: none }
+main > .stats { margin-block: 1.5rem }
+hgroup .badge { margin-inline-start: .25rem }
+.list small.warning { color: var(--warning) }
 .month { --gap: .25rem; margin-top: 2.25rem }
 .month h2 { margin-inline-end: .5rem }
 
@@ -40,8 +43,10 @@
 @media (min-width: 68rem) { .day-columns { grid-template-columns: minmax(0, 2fr) minmax(0, 3fr) } .day-columns.even { grid-template-columns: repeat(2, minmax(0, 1fr)) } }
 .day-columns .stack > .later { margin-top: 1.5rem }
 .next-step { display: flex; flex-wrap: wrap; align-items: center; justify-content: space-between; gap: .5rem 1rem; min-height: 3.25rem; padding: .625rem 1rem; border-radius: var(--radius); background: var(--selected); font-weight: 550 }
+.next-step > p { max-width: none; margin: 0 }
 .next-step.urgent { background: var(--warning-soft) }
-:is(.sent, .to-do) .number { min-width: 6rem; text-align: end }
+:is(.sent, .to-do) .number { min-width: 4.5rem; text-align: end }
+.to-do { margin-block: .25rem -.5rem }
 .timeline { display: grid; gap: .375rem; padding: 0; list-style: none }
 .timeline > li { padding: .375rem .5rem; border: 1px solid var(--border); border-radius: var(--radius) }
 .timeline > li:has(.cleaning) { border-color: transparent; background: var(--selected) }
@@ -64,19 +69,24 @@
 .chart p { max-width: none; margin: 0 }
 .chart .bar + p { margin-top: .625rem }
 .bar { display: flex; margin: 0; height: 2rem; overflow: hidden; border-radius: var(--radius); background: var(--secondary); print-color-adjust: exact }
-.bar > div { display: flex; align-items: center; overflow: hidden; color: #10151a; background: oklch(.8 .1 var(--hue)); box-shadow: inset -2px 0 var(--background) }
+.bar > div { container-type: inline-size; display: flex; align-items: center; overflow: hidden; color: #10151a; background: oklch(.8 .1 var(--hue)); box-shadow: inset -2px 0 var(--background) }
 .bar > div > span { overflow: hidden; padding-inline: .5rem; font-size: .8rem; font-weight: 550; white-space: nowrap; text-overflow: ellipsis }
+@container (max-width: 2.75rem) { .bar > div > span { display: none } }
 .bar > .factory { background: repeating-linear-gradient(135deg, #d5dbe1 0 6px, #b9c2cb 6px 12px) }
 .bar > .paid { color: var(--primary-foreground); background: var(--primary) }
 .bar > .saved { background: oklch(.85 .11 155); box-shadow: none }
 
 /* A statement */
 .workings > li:last-child { font-weight: 650 }
-.workings small { font-weight: normal }
+.workings small { font-weight: normal; white-space: normal }
 .history { padding: 0 0 0 .25rem; list-style: none }
 .history > li { position: relative; margin: 0; padding: 0 0 1rem 1.125rem; border-inline-start: 2px solid var(--border) }
 .history > li:last-child { padding-bottom: .25rem; border-color: transparent }
 .history > li::before { content: ""; position: absolute; inset: .3rem auto auto -6px; width: 10px; height: 10px; border-radius: 50%; background: var(--ring) }
-.message { width: fit-content; margin-top: .375rem; padding: .5rem .75rem; border-radius: var(--radius); background: var(--secondary); white-space: pre-wrap; overflow-wrap: anywhere }
+.history .act { display: inline; margin-inline-end: .5rem }
+.history small { display: inline-block }
+.history + form { max-width: none }
+.history + form > footer { margin: 0; padding: 0; border: 0 }
+.message { width: fit-content; margin: .375rem 0 0; padding: .5rem .75rem; border-radius: var(--radius); background: var(--secondary); white-space: pre-wrap; overflow-wrap: anywhere }
 .message.reply { background: var(--selected) }
 @media print { main form:not(.stand-alone), .next-step button, main > header :is(button, .button) { display: none } }

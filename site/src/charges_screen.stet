@@ -29,7 +29,7 @@ view ChargesScreen(month: YearMonth? = none) at "/charges" in Shell {
     <p class="empty">"You haven't been given a brand yet. Ask the factory's planner."</p>
   } else {
     if not @to_do.is_empty() {
-      <div class="card stack">
+      <div class="card">
         <h2>
           if @me.is_planner { "Questions to answer" } else { "For you to review" }
         </h2>

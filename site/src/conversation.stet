@@ -12,8 +12,12 @@ pub view Verdict(shown: ShownStatement) {
   <div class="next-step" class.urgent={shown.status is :questioned}>
     <p>{status_in_words(shown)}</p>
     if shown.may_ask and shown.status is not :accepted {
-      <button class="primary" on.click={await Server.statements.accept(@decision.seen)}>
+      <button
+        class.primary={shown.status is not :questioned}
+        on.click={await Server.statements.accept(@decision.seen)}
+      >
         "Accept {dollars(shown.version.bill.charge)}"
+        if shown.status is :questioned { " and withdraw the question" }
       </button>
     }
   </div>

@@ -22,10 +22,11 @@ pub view StartDialog(lines: List<Text>, on.close) {
     >
       <Field label="Date" name="date" type="date" value={@today} required/>
       <div>
-        <label for="line">"Line"</label>
-        <SuggestingInput id="line" name="line" text={edit @line} known={lines} required/>
+        <label>
+          "Line" <SuggestingInput name="line" text={edit @line} known={lines} required/>
+        </label>
+        <small class="muted">"Buyers will see the line's name."</small>
       </div>
-      <p class="muted">"Buyers will see the line's name."</p>
       <DialogButtons accept="Start the day" on.cancel={on.close()}/>
     </form>
   </Dialog>

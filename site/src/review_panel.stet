@@ -19,7 +19,7 @@ pub fn next_in_words(next: Next) -> Text {
     :send_corrections => "The buyers haven't been sent your changes."
     :answer(count) => "{count.with_noun("brand is", "brands are")} waiting for an answer."
     :wait(until) => "Buyers have until {locale.date_time(until)} to review it."
-    :close => "Every brand has had its say, so the day can be closed."
+    :close => "The review is over. Ready to close."
     :nothing => "This day has been closed, and its charges are final."
   }
 }

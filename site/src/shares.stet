@@ -8,20 +8,15 @@ import ./amounts { CostInput, dollars, dollars_or_dash }
 import ./brand_label { BrandLabel }
 
 const columns = [
-  data_table.column("brand.name", "Brand"),
+  data_table.column("brand.name", "Brand", cell_class: "wrap"),
   data_table.column("stand_alone", "Stand-alone cost"),
   data_table.column("charge", "Charge"),
   data_table.column("saving", "Saved"),
 ]
 
 pub view Shares(report: Report) {
-  live table = data_table.table(
-    report.shares,
-    share => share.brand.id,
-    columns,
-    default_sort: "brand.name",
-    is_paged: false,
-  )
+  live table =
+    data_table.table(report.shares, share => share.brand.id, columns, default_sort: "brand.name")
 
   <data_table.Table
     table={@table}
@@ -42,6 +37,7 @@ pub view Shares(report: Report) {
       }
     }
   </data_table.Table>
+  if @table.page_count > 1 { <data_table.Footer table={@table}/> }
 }
 
 view StandAloneForm(day_id: Text, share: Share) {
@@ -55,7 +51,6 @@ view StandAloneForm(day_id: Text, share: Share) {
   >
     <div><CostInput aria-label="Stand-alone cost for {share.brand.name}" value={edit @draft}/></div>
     <button
-      class="small"
       class.primary={@draft.value() != share.stand_alone}
       aria-label="Save cost for {share.brand.name}"
     >

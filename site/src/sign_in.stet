@@ -8,7 +8,7 @@ pub view Welcome() {
   <main class="welcome">
     <div class="stack pitch">
       <Icon name={icons.droplets}/>
-      <h1>"Share the line. Share the washdown."</h1>
+      <h1>"Share the line." <br/> "Share the washdown."</h1>
       <p class="muted">
         "Each day's cleaning is divided among the brands that ran. You never pay more than you would have alone, and your place in the day's order makes no difference."
       </p>

@@ -1,5 +1,6 @@
 // Sending a day's statements to its buyers. This is only for planners.
 import calls { Seen }
+import time
 import server/backend { Staff, Tx }
 import server/private_rows { Private }
 import ./access
@@ -15,13 +16,7 @@ export mutation send(planner: Staff, edit db: State, edit tx: Tx, seen: Seen<Ent
   id = seen.value.id
   saved = access.open_day(db, planner, id)
   seen.check_unchanged(Entry(id, saved))
-  if saved.sheet.brand_ids().is_empty() and saved.stage is :draft {
-    fail calls.invalid("Enter the day's runs first.")
-  }
-
-  if saved.sheet.lacks_figures() {
-    fail calls.invalid("Enter every brand's stand-alone cost first.")
-  }
+  check_is_ready(saved, tx.now)
 
   bills = unsent_bills(saved, access.statements_of_day(db, planner, id))
   for brand_id, _ in bills {
@@ -37,6 +32,23 @@ export mutation send(planner: Staff, edit db: State, edit tx: Tx, seen: Seen<Ent
 
   deliver_all(planner, edit db, id, bills, Stamp { user_id: tx.user_id, at: tx.now })
   db.put_day(id, Day { ..saved, stage: :in_review })
+}
+
+// A day that was sent by mistake may be left with no runs, so as to correct every charge to
+// nothing.
+fn check_is_ready(saved: Day, now: Moment) {
+  if saved.sheet.brand_ids().is_empty() and saved.stage is :draft {
+    fail calls.invalid("Enter the day's runs first.")
+  }
+
+  if saved.sheet.lacks_figures() {
+    fail calls.invalid("Enter every brand's stand-alone cost first.")
+  }
+
+  // The server doesn't know the factory's time zone, but none is over 14 hours ahead of UTC.
+  if saved.heading.date > time.date(now + 14h) {
+    fail calls.invalid("This day hasn't happened yet. Check its date.")
+  }
 }
 
 fn deliver_all(planner: Staff, edit db: State, day_id: Str, bills: Map<Text, Bill>, stamp: Stamp) {

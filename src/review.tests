@@ -1,3 +1,4 @@
+import calls { Edit }
 import test_tabs { css }
 import server/scenarios { anonymous }
 import ./helpers { buyer, with_figures, with_runs, with_statements }
@@ -82,5 +83,17 @@ test "a planner sends a day, and is reminded to send a later change" with test_t
     tab.click("Send corrections")
     tab.click("Statement for Alder")
     expect tab.is_visible("This brand's runs were taken off the day, so there's nothing to pay.")
+  })
+}
+
+test "a day isn't sent if it's empty, or hasn't happened yet" {
+  play(() => {
+    factory = with_figures()
+    change = Edit.of(factory.entry().heading, days.heading(each("2027-03-02", "9999-12-31")))
+    _ = factory.pat.send(Server.days.set_heading(factory.friday, change))
+    expect factory.send() fails e and e.message == "This day hasn't happened yet. Check its date."
+    expect helpers.send_day(factory.pat, days.heading("2027-02-01"), [], 60) fails e
+      and e.message == "Enter the day's runs first."
+    _ = helpers.send_day(factory.pat, days.heading("2027-03-01"), [(factory.alder, "Stew", 90)], 60)
   })
 }

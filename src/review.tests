@@ -69,7 +69,9 @@ test "a day that was sent by mistake can be corrected to nothing" {
 test "a planner sends a day, and is reminded to send a later change" with test_tabs {
   play(() => {
     factory = with_figures()
+    _ = buyer("tess", factory.tiffin)
     tab = factory.pat.open_tab("/days/{factory.friday}")
+    expect tab.has_text(css(".alert"), "no buyer to review the charge for Alder and Casa Verde.")
     tab.click("Send statements")
     expect tab.has_text(css(".next-step"), "Buyers have until Mar 4, 2027")
 

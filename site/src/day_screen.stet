@@ -7,10 +7,11 @@ import widgets/dialog
 import ../../src/brands
 import ../../src/day_reports
 import ../../src/days { Entry }
+import ../../src/people
 import ./badges { StageBadge }
 import ./day_forms { HeadingDialog }
 import ./layout { Shell }
-import ./review_panel { NextStep, SentStatements }
+import ./review_panel { MissingBuyers, NextStep, SentStatements }
 import ./shares { Shares }
 import ./split_chart { SplitChart, Totals }
 import ./timeline { Timeline }
@@ -18,6 +19,7 @@ import ./timeline { Timeline }
 view DayScreen(id: Text) at "/days/{id}" in Shell {
   live report = await Server.day_reports.one(id)
   live all_brands = await Server.brands.list()
+  live everyone = await Server.people.list()
   live entry = @report.entry
 
   <title>"{locale.date(@entry.heading.date)}, {@entry.heading.line}"</title>
@@ -40,6 +42,7 @@ view DayScreen(id: Text) at "/days/{id}" in Shell {
       <p class="muted">
         "A stand-alone cost is what a brand's cleanup would have cost if it had run alone. The real cleaning is shared in proportion to those, so the order of the runs plays no part."
       </p>
+      <MissingBuyers report={@report} everyone={@everyone}/>
       <Shares report={@report}/>
       if @report.split is some(split) { <SplitChart shares={@report.shares} split={split}/> }
       if not @report.statements.is_empty() {

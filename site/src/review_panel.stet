@@ -6,6 +6,7 @@ import widgets/toasts
 import ../../share/day { review_hours }
 import ../../src/closing { Next }
 import ../../src/day_reports { Report }
+import ../../src/people { Person }
 import ../../src/review
 import ./amounts { dollars }
 import ./badges { StatusBadge }
@@ -58,6 +59,22 @@ pub view NextStep(report: Report) {
       else => {}
     }
   </div>
+}
+
+// The review time runs even for a brand that has nobody to read its statement.
+pub view MissingBuyers(report: Report, everyone: List<Person>) {
+  live unheard = report.shares
+    .filter(share => not everyone.any(it => it.brand_id == share.brand.id and not it.is_disabled))
+    .map(share => Text(share.brand.name))
+
+  if report.entry.stage is not :closed and not @unheard.is_empty() {
+    <p class="alert warning">
+      <span>
+        "There's no buyer to review the charge for {locale.list(@unheard)}. "
+        <a href="/brands">"Invite one"</a>
+      </span>
+    </p>
+  }
 }
 
 pub view SentStatements(report: Report) {

@@ -61,6 +61,23 @@ pub State is saved_state.Stored {
       bills_follow_sheets(before, after),
     )
   }
+
+  // Who can read a row rests on these, so a new release tests them on the rows that it starts with.
+  fn invariants(before: State, after: State, edit checks: saved_state.Checks) {
+    is_rightly_owned = after.days.all_new_values(
+      before.days,
+      row => row.owner,
+      owner => owner == factory,
+    ) and after.brands.all_changes(before.brands, (id, _, row) => row?.owner == id)
+    kept_owners =
+      checks.keeps_rule("the factory owns the days, and each brand its name", is_rightly_owned)
+    proved require kept_owners
+
+    has_real_brand =
+      after.buyers.all_new_values(before.buyers, id => copy id, id => after.brands.has(id))
+    kept_brands = checks.keeps_rule("a buyer works for a real brand", has_real_brand)
+    proved require kept_brands
+  }
 }
 
 fn leaves_records_alone(before: State, after: State) -> Bool {

@@ -29,8 +29,10 @@ test "only a planner adds a brand" {
 }
 
 test "only a planner says which brand a buyer works for" {
-  expect broken_rule(State {}, "pat", db => db.buyers.put("ann", "alder")) == ""
-  expect broken_rule(State {}, "ann", db => db.buyers.put("ann", "alder"))
+  var before = State {}
+  before.brands.put("alder", Private("alder", Brand { name: "Alder", hue: 0 }))
+  expect broken_rule(before, "pat", db => db.buyers.put("ann", "alder")) == ""
+  expect broken_rule(before, "ann", db => db.buyers.put("ann", "alder"))
     == "only a planner changes the factory's records"
 }
 
@@ -154,4 +156,14 @@ test "a day and its statements are closed together" {
     edit_statement(edit db, saved => { saved.is_closed = true })
     db.put_day("friday", day_at(:closed))
   })
+}
+
+test "no buyer is given the factory's rows, or another brand's name" {
+  rule = "the factory owns the days, and each brand its name"
+  misfiled = Private("tiffin", Brand { name: "Alder", hue: 0 })
+  expect broken_rule(State {}, "pat", db => db.brands.put("alder", misfiled)) == rule
+  expect broken_rule(State {}, "pat", db => db.days.put("friday", Private("alder", day_at(:draft))))
+    == rule
+  expect broken_rule(State {}, "pat", db => db.buyers.put("ann", factory))
+    == "a buyer works for a real brand"
 }

@@ -14,6 +14,9 @@ test "a buyer's first screen has their own charges, a month at a time" with test
     tab = buyer("tess", factory.tiffin).open_tab("/")
     expect tab.texts(css("header nav a")) == ["Charges"]
     expect tab.texts(css(".to-do a")) == ["Jan 31, 2027, Line 1", "Feb 1, 2027, Line 1"]
+    expect tab.texts(css(".to-do .number")) == ["$20.00", "$45.00"]
+    expect tab.texts(css("tbody tr:last-child td"))
+      == ["Feb 1, 2027", "Line 1", "Dal", "Closing soon", "$60.00", "$15.00", "$45.00"]
     expect tab.texts(css(".charge")) == ["$100.00", "$300.00", "$45.00"]
     expect tab.texts(css(".saving")) == ["$0.00", "$200.00", "$15.00"]
     expect tab.texts(css(".stats dd"))

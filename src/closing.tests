@@ -26,6 +26,10 @@ test "a day can be closed as soon as every brand has accepted" with test_tabs {
     expect tab.texts(css(".sent .badge")) == ["Closed", "Closed", "Closed"]
     expect tab.texts(css(".charge")) == ["$180.00", "$120.00", "$300.00"]
     expect tab.count(css("main form")) == 0
+
+    theirs = buyer("tess", factory.tiffin).open_tab("/charges/{factory.tiffin}/{factory.friday}")
+    expect theirs.is_visible("The day has been closed, so this charge is final.")
+    expect theirs.count(css("main button")) == 0
   })
 }
 

@@ -81,6 +81,7 @@ test "closed days leave the cards, and are added up by month" with test_tabs {
   play(() => {
     tab = with_history().pat.open_tab("/days")
     expect tab.texts(css(".day-cards h2")) == ["Feb 1, 2027", "Jan 31, 2027"]
+    expect has_part(tab, "Alder: $105.00", "70") and has_part(tab, "Tiffin: $45.00", "30")
     expect tab.is_visible("Closed days, February 2027")
     expect tab.texts(css(".stats dd")) == ["$890.00", "$850.00", "$40.00"]
     expect tab.texts(css("tbody td")) == [
@@ -90,5 +91,16 @@ test "closed days leave the cards, and are added up by month" with test_tabs {
 
     tab.click("Next month")
     expect tab.is_visible("No day in this month has been closed.")
+  })
+}
+
+test "a closed day's odd cents are counted as the factory's own" {
+  play(() => {
+    factory = with_figures()
+    factory.set_figure(factory.verde, 300)
+    factory.send()
+    scenarios.wait(73h)
+    factory.close()
+    expect factory.pat.send(Server.day_reports.closed(none)).days[0].factorys_own == 0.02
   })
 }

@@ -12,6 +12,8 @@ test "a buyer sees their charge, their saving and the arithmetic" with test_tabs
     tab = buyer("tess", factory.tiffin).open_tab("/charges/{factory.tiffin}/{factory.friday}")
     expect tab.texts(css(".stats dd")) == ["$300.00", "$200.00", "$500.00"]
     expect tab.texts(css(".bar .saved")) == ["40% saved"]
+    expect tab.attribute(css(".bar .paid"), "style")?.contains("width: 60") == true
+    expect tab.has_text(css(".next-step"), "until at least Mar 4, 2027")
     expect tab.texts(css(".workings .number")) == ["$600.00", "$1,000.00", "$500.00", "$300.00"]
     expect tab.is_visible("2 rinses and 1 full wash")
     expect tab.is_visible("To clean up after Dal and Korma")

@@ -25,6 +25,7 @@ pub view NewRunForm(day_id: Text, choices: List<Brand>) {
     <form
       class="add-step"
       on.submit={
+        // allow(unchecked-edit): this adds a run, and its fields start blank.
         await Server.sheets.add_run(day_id, form)
         (@brand_id, @recipe) = ("", "")
       }

@@ -11,7 +11,7 @@ NOTES.md has the rules, and the questions that the brief left open.
 ## Starting it
     ADMIN_EMAIL=you@example.com ADMIN_PASSWORD=choose-a-long-one stet run --watch
 
-That needs Node 22.15 or later. Sign in at http://127.0.0.1:8081, add your brands, and invite their buyers. Without mail settings, each mail is printed, with its link. The server also starts with no settings at all, but nobody can sign in until it's been given an admin.
+That needs Node 22.15 or later. Sign in at http://127.0.0.1:8081, add your brands, and invite their buyers. `stet run` prints each mail, with its link, and a built server does that if you set SMTP=log. The server also starts with no settings at all, but nobody can sign in until it's been given an admin.
 
 Planners invite and disable buyers. Admins also give roles, and can demote or disable each other. Whoever can invite could invite a second address of their own as a brand's buyer, so each statement names who accepted it.
 

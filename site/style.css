@@ -59,9 +59,11 @@ hgroup .badge { margin-inline-start: .25rem }
 .add-step { display: grid; grid-template-columns: minmax(0, 5fr) minmax(0, 6fr) 7.5rem; gap: .5rem; align-items: start }
 .add-step :is(select, input, button) { width: 100% }
 .add-step .form-error { grid-column: 1 / -1 }
+.day-columns .alert { max-width: none }
 .cost input { min-width: 0; font-variant-numeric: tabular-nums }
 .stand-alone { display: grid; grid-template-columns: 7rem auto; justify-content: end; align-items: center; gap: .375rem; padding-block: .25rem; white-space: normal }
 .stand-alone > :nth-child(n + 3) { grid-column: 1 / -1 }
+.stand-alone .field-error { display: block; width: 11rem; text-align: start }
 .stand-alone input { text-align: end }
 
 /* Bars */

@@ -23,7 +23,7 @@ test "a planner adds, corrects and removes runs and cleanings" with test_tabs {
     tab.click("Add cleaning")
 
     tab.click("Edit Full wash")
-    tab.type("Cost", "1200")
+    tab.type("Cost in dollars", "1200")
     tab.click("Save")
     tab.click("Edit Dal")
     tab.type("Brand", "Casa Verde")

@@ -12,8 +12,9 @@ pub fn percent_of(part: Money, whole: Money) -> F64 {
   if whole == 0 { 0.0 } else { 100.0 * F64(part.units) / F64(whole.units) }
 }
 
+// The box is a label, so that a message about the field goes below it and not inside it.
 pub view CostInput(...input) {
-  <span class="input cost">
+  <label class="input cost">
     <span>"$"</span><input inputmode="decimal" autocomplete="off" .../>
-  </span>
+  </label>
 }

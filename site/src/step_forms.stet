@@ -105,11 +105,12 @@ pub view StepDialog(day_id: Text, step: Step, choices: List<Brand>, on.close) {
         <Field label="Recipe" value={edit @draft.run.recipe} required/>
       } else {
         <label>"Kind" <select value={edit @draft.cleaning.kind}><KindOptions/></select></label>
-        <div>
-          <label>
-            "Cost" <CostInput aria-label="Cost" value={edit @draft.cleaning.cost} required/>
-          </label>
-        </div>
+        <Field
+          label="Cost in dollars"
+          inputmode="decimal"
+          value={edit @draft.cleaning.cost}
+          required
+        />
       }
       <DialogButtons accept="Save" on.cancel={on.close()}/>
     </form>

@@ -15,9 +15,9 @@ pub fn Entry.new(id: Str, saved: Day) -> Entry {
   Entry { id, heading: saved.heading, sheet: saved.sheet, stage: saved.stage }
 }
 
-export mutation start(_: Staff, edit db: State, edit tx: Tx, heading: Heading) -> Text {
+export mutation start(planner: Staff, edit db: State, edit tx: Tx, heading: Heading) -> Text {
   id = tx.new_id()
-  check_slot_is_free(db, id, heading)
+  check_slot_is_free(db, planner, id, heading)
   db.days.insert(id, Private(state.factory, Day { heading }))
   id
 }
@@ -30,7 +30,7 @@ export mutation set_heading(
 ) -> Heading {
   saved = access.open_day(db, planner, id)
   heading = change.over(saved.heading)
-  check_slot_is_free(db, id, heading)
+  check_slot_is_free(db, planner, id, heading)
   db.put_day(id, Day { ..saved, heading })
   heading
 }
@@ -46,8 +46,19 @@ export mutation delete(planner: Staff, edit db: State, seen: Seen<Entry>) {
   db.days.remove(id)
 }
 
-fn check_slot_is_free(db: State, id: Str, heading: Heading) {
-  if db.days.find(it => it.slot, state.slot_of(heading)) is some((other_id, _)) and other_id != id {
+// A day that's moved after it was sent also holds its old slot, until its buyers have been told.
+pub fn check_slot_is_free(db: State, planner: Staff, id: Str, heading: Heading) {
+  slot = state.slot_of(heading)
+  if db.days.find(it => it.slot, slot) is some((other_id, _)) and other_id != id {
     fail calls.invalid("{heading.line} already has a day for that date.")
+  }
+
+  billed = db.statements.all_with_key(it => it.slot, slot).keys()
+  if billed.first_where(key => key.1 != id) is some((_, other_id)) {
+    moved = access.any_day(db, planner, other_id).heading
+    fail calls.invalid(
+      "Buyers still have statements for {heading.line} on that date, from the day that's now "
+        + "{moved.line} on {moved.date}. Send its corrections first."
+    )
   }
 }

@@ -3,7 +3,9 @@ import test_tabs { BrowserTab, css }
 import time
 import server/scenarios
 import ./account { signed_in }
+import ./charges
 import ./day_reports
+import ./helpers { buyer, send_day, with_statements }
 import ./main { play }
 
 pub fn heading(date: Str, line: Str = "Line 1") -> Heading {
@@ -51,5 +53,38 @@ test "of three calls that start the same day at once, one succeeds" with scenari
       _ = admin.send(Server.days.start(heading("2027-02-26", "Line 2")))
       expect admin.send(Server.day_reports.open()).size == 2
     })
+  })
+}
+
+test "a sent day holds its old date and line until its corrections are sent" with scenarios {
+  play(() => {
+    factory = with_statements()
+    (pat, tess) = (copy factory.pat, buyer("tess", factory.tiffin))
+    moved = each(heading("2027-02-25"), heading("2027-02-26", "Line 2"))
+    _ = pat.send(Server.days.set_heading(factory.friday, Edit.of(heading("2027-02-26"), moved)))
+
+    (again, spare) = (heading("2027-02-26", "LINE 1"), heading("2027-02-01"))
+    refusal = "Buyers still have statements for LINE 1 on that date, from the day that's now "
+      + "{moved.line} on {moved.date}. Send its corrections first."
+    expect send_day(pat, again, [(factory.tiffin, "Dal", 90)], 60) fails e and e.message == refusal
+    other_id = pat.send(Server.days.start(spare))
+    expect pat.send(Server.days.set_heading(other_id, Edit.of(spare, again))) fails e
+      and e.message == refusal
+
+    factory.send()
+    _ = send_day(pat, again, [(factory.tiffin, "Dal", 90)], 60)
+    listed = tess.send(Server.charges.of_month(none)).charges
+    expect listed.map(it => "{it.date} {it.line} {it.charge}")
+      == ["{moved.date} {moved.line} 300.00", "2027-02-26 LINE 1 60.00"]
+  })
+}
+
+test "a sent day that was moved by mistake can be moved back" with scenarios {
+  play(() => {
+    factory = with_statements()
+    (friday, thursday) = (heading("2027-02-26"), heading("2027-02-25"))
+    _ = factory.pat.send(Server.days.set_heading(factory.friday, Edit.of(friday, thursday)))
+    _ = factory.pat.send(Server.days.set_heading(factory.friday, Edit.of(thursday, friday)))
+    expect factory.report().next is :wait(_)
   })
 }

@@ -18,6 +18,9 @@ export mutation send(planner: Staff, edit db: State, edit tx: Tx, seen: Seen<Ent
   seen.check_unchanged(Entry(id, saved))
   check_is_ready(saved, tx.now)
 
+  // An earlier release let a day be started in a slot that another day's statements still had.
+  days.check_slot_is_free(db, planner, id, saved.heading)
+
   bills = unsent_bills(saved, access.statements_of_day(db, planner, id))
   for brand_id, _ in bills {
     discretion.check_text(db, planner, saved, brand_id, "The line's name", saved.heading.line)

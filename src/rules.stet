@@ -55,6 +55,7 @@ pub State is saved_state.Stored {
     )
     proved require kept_say
 
+    tx.guard_rule("a line and date are billed by just one day", bills_once(before, after))
     tx.guard_rule("a day and its statements are closed together", close_together(before, after))
     tx.guard_rule(
       "what's sent or closed is what the day's figures give",
@@ -173,6 +174,16 @@ fn bills_follow_sheets(before: State, after: State) -> Bool {
     now = inside(new_row else return true)
     if old_row is some(was) and inside(was).bill == now.bill and not now.is_closed { return true }
     after.days.get(key.1) is some(row) and now.bill == inside(row).bill_for(key.0)
+  })
+}
+
+// This looks at what buyers were sent, since a day may have been moved since then.
+fn bills_once(before: State, after: State) -> Bool {
+  after.statements.all_changes(before.statements, (key, old_row, new_row) => {
+    now = inside(new_row else return true)
+    if old_row is some(was) and inside(was).bill == now.bill { return true }
+    billed = after.statements.all_with_key(it => it.slot, slot_of(now.bill.heading)).keys()
+    billed.all(other => other.1 == key.1)
   })
 }
 

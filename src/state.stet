@@ -42,7 +42,8 @@ pub DayIndexes is store.Indexes<Text, Private<Day>> {
   }
 }
 
-// No two days have the same slot, so nobody is charged twice for one line and date.
+// No two days have the same slot, and nor do two days' statements. So nobody is charged twice for
+// one line and date.
 pub fn slot_of(heading: Heading) -> (time.Date, Text) {
   (heading.date, unicode.name_key(heading.line))
 }
@@ -54,6 +55,7 @@ pub const factory = "factory"
 // lists never have to skip another brand's rows.
 pub data StatementIndexes {
   day: store.Index<Text>,
+  slot: store.Index<(time.Date, Text)>,
   dated: store.Index<(Text, time.Date)>,
   open: store.Index<(Text, time.Date)>,
 }
@@ -63,6 +65,7 @@ pub StatementIndexes is store.Indexes<(Text, Text), Private<Statement>> {
     (brand_id, day_id) = key
     Statement { bill, is_closed, .. } = stored.read_for_index(@dated)
     @day.add(day_id)
+    @slot.add(slot_of(bill.heading))
     @dated.add((brand_id, bill.heading.date))
     @dated.add((factory, bill.heading.date))
     if is_closed { return }

@@ -167,3 +167,21 @@ test "no buyer is given the factory's rows, or another brand's name" {
   expect broken_rule(State {}, "pat", db => db.buyers.put("ann", factory))
     == "a buyer works for a real brand"
 }
+
+test "a line and date are billed by just one day, even after that day has been moved" {
+  var before = state_in_review()
+  before.put_day("friday", Day { ..day_at(:in_review), heading: heading("2027-02-25") })
+  expect broken_rule(before, "pat", db => send_another(edit db, heading("2027-02-26", "LINE 1")))
+    == "a line and date are billed by just one day"
+  free = each(heading("2027-02-26", "Line 2"), heading("2027-02-27"))
+  expect broken_rule(before, "pat", db => send_another(edit db, free)) == ""
+}
+
+fn send_another(edit db: State, named: Heading) {
+  another = Day { ..day_at(:in_review), heading: named }
+  db.put_day("another", another)
+  for brand_id in another.sheet.brand_ids() {
+    stamp = Stamp { user_id: "pat", at: present }
+    db.put_statement(brand_id, "another", Statement(another.bill_for(brand_id), stamp))
+  }
+}

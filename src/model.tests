@@ -1,20 +1,38 @@
-// Plays generated stories of one day against the server, and against a plain model of NOTES.md.
-import server/scenarios { TestClient, wait }
-import ../share/money { Money }
-import ./helpers { Factory, buyer, enter_steps, with_statements }
-import ./main { play }
-import ./sheet { cleaning }
-import ./sheets
-import ./statements
+// A plain model of NOTES.md, for two days and three brands. stories.tests compares the server with
+// it, so it uses none of the server's code. Amounts are in cents.
+import ../share/day { Status }
+import ../share/work { CleaningKind }
 
-type Who = Int where 0 <= it <= 2
-type Position = Int where 0 <= it <= 6
-type Cents = Int where 0 <= it <= 90_000
+pub type Who = tiffin | alder | verde
+pub type Which = first | second
+pub type Cents = Int where 0 <= it <= 90_000
 
-type Move =
+// This wraps around, so that it names a step of any day that has one.
+pub type Position = Int where 0 <= it <= 7
+
+pub type Dish = curry | pie | stew
+
+// Places that have the same `slot` are the same line and date.
+pub table Place | date: Str    | line: Str | slot: Int {
+  friday        | "2027-02-26" | "Line 1"  | 0
+  in_capitals   | "2027-02-26" | "LINE 1"  | 0
+  other_line    | "2027-02-26" | "Line 2"  | 1
+  january       | "2027-01-31" | "Line 1"  | 2
+}
+
+pub type Job = run(Who, Dish) | clean(CleaningKind, Cents)
+
+pub type Move =
+  | start(Place)
+  | move_to(Place)
+  | delete
+  | add(Job)
+  | change(Position, Job)
+  | remove(Position)
+  | put_last(Position)
+  | take_off(Who)
   | set_figure(Who, Cents)
-  | rinse(Cents)
-  | reorder(Position)
+  | clear_figure(Who)
   | send
   | ask(Who)
   | answer(Who)
@@ -22,103 +40,166 @@ type Move =
   | wait_40_hours
   | close
 
-// Amounts are in cents, and each list has Tiffin, Alder and Casa Verde in that order.
-data Figures {
-  cleaning: Int = 60_000,
-  rinses: Int = 2,
-  alone: List<Int> = [50_000, 30_000, 20_000],
+pub data Bill {
+  place: Place,
+  dishes: List<Text> = [],
+  alone: Int = 0,
+  cleaning: Int = 0,
+  combined: Int = 0,
+  rinses: Int = 0,
+  washes: Int = 0,
 }
 
-// All that can differ between two bills for one brand.
-fn Figures.bill(self, who: Who) -> (Int, Int, Int, Int) {
-  (@cleaning, @rinses, @alone[who], @alone.sum())
+pub fn Bill.charge(self) -> Int {
+  if @alone == 0 { 0 } else { min(@alone, @cleaning * @alone / @combined) }
 }
 
-fn Figures.charge(self, who: Who) -> Int {
-  if @alone[who] == 0 { 0 } else { min(@alone[who], @cleaning * @alone[who] / @alone.sum()) }
+pub data Review {
+  bill: Bill,
+  history: List<Text>,
+  hours: Int = 0,
+  has_asked: Bool = false,
+  has_fresh_answer: Bool = false,
+  has_accepted: Bool = false,
 }
 
-data Review { hours: Int = 0, has_asked: Bool = false, has_accepted: Bool = false }
-
-data Model {
-  entered: Figures = Figures {},
-  sent: Figures = Figures {},
-  reviews: List<Review> = List.filled(3, Review {}),
+pub data Day {
+  place: Place,
+  jobs: List<Job> = [],
+  alone: Map<Who, Int> = Map(),
+  reviews: Map<Who, Review> = Map(),
   is_closed: Bool = false,
 }
 
-fn Model.allows(self, move: Move) -> Bool {
-  match move {
-    :wait_40_hours => true
-    :answer(who) => @reviews[who].has_asked
-    :close => not @is_closed
-      and @entered == @sent
-      and @reviews.all(it => not it.has_asked and (it.has_accepted or it.hours >= 72))
-    else => not @is_closed
+fn Day.dishes(self, who: Who) -> List<Text> {
+  var names = List<Text>()
+  for job in @jobs {
+    if job is :run(brand, dish) and brand == who { names.push(dish.name) }
+  }
+
+  names.sorted()
+}
+
+pub fn Day.has_run(self, who: Who) -> Bool { not @dishes(who).is_empty() }
+pub fn Day.lacks_figure(self, who: Who) -> Bool { @has_run(who) and not @alone.has(who) }
+fn Day.is_sent(self) -> Bool { @reviews.size > 0 }
+
+pub fn Day.cleaning(self) -> Int {
+  @jobs.sum(job => if job is :clean(_, cents) { cents } else { 0 })
+}
+
+fn Day.bill(self, who: Who) -> Bill {
+  alone = @alone.get(who) else return Bill { place: @place }
+  Bill {
+    place: @place,
+    dishes: @dishes(who),
+    alone,
+    cleaning: @cleaning(),
+    combined: @alone.values().sum(),
+    rinses: @jobs.count(job => job is :clean(:rinse, _)),
+    washes: @jobs.count(job => job is :clean(:full_wash, _)),
   }
 }
 
-fn Model.apply(edit self, move: Move) {
-  match move {
-    :set_figure(who, cents) => @entered.alone[who] = cents
-    :rinse(cents) => {
-      @entered.cleaning += cents
-      @entered.rinses += 1
-    }
-    :reorder(_) => {}
-    :send => {
-      for who in 0..3 {
-        if @entered.bill(who) != @sent.bill(who) {
-          @reviews[who] = Review { has_asked: @reviews[who].has_asked }
-        }
-      }
-
-      @sent = @entered
-    }
-    :ask(who) => @reviews[who] = Review { hours: @reviews[who].hours, has_asked: true }
-    :answer(who) => @reviews[who].has_asked = false
-    :accept(who) => @reviews[who] = Review { hours: @reviews[who].hours, has_accepted: true }
-    :wait_40_hours => for edit it in @reviews { it.hours += 40 }
-    :close => @is_closed = true
-  }
+pub fn Day.status(self, review: Review) -> Status {
+  if @is_closed { return :closed }
+  if review.has_asked { return :questioned }
+  if review.has_accepted { return :accepted }
+  if review.has_fresh_answer { return :answered }
+  if review.hours >= 72 { :lapsed } else { :waiting }
 }
 
-fn perform(factory: Factory, ids: [Text], buyers: [TestClient], move: Move) {
-  match move {
-    :set_figure(who, cents) => factory.set_figure(ids[who], Money.units(cents))
-    :rinse(cents) =>
-      enter_steps(factory.pat, factory.friday, [cleaning(:rinse, Money.units(cents))])
-    :reorder(at) => factory.pat.send(
-      Server.sheets.move_step(factory.friday, factory.entry().sheet.steps[at].id, none)
-    )
-    :send => factory.send()
-    :ask(who) => buyers[who].send(Server.statements.ask(ids[who], factory.friday, "Why?"))
-    :answer(who) => factory.answer(ids[who], "Because.")
-    :accept(who) => buyers[who].send(Server.statements.accept(factory.seen(ids[who])))
-    :wait_40_hours => wait(40h)
-    :close => factory.close()
-  }
-}
+pub data Model { days: Map<Which, Day> = Map() }
 
-type Story = List<Move> where it.size <= 16
-
-test "the server allows and charges what the model does" (story: Story) with scenarios {
-  set_time_limit(5m)
-  play(() => {
-    factory = with_statements()
-    ids = [copy factory.tiffin, copy factory.alder, copy factory.verde]
-    buyers = List.filled_by(3, who => buyer("buyer{who}", ids[who]))
-    var model = Model {}
-    ending: List<Move> = [:close, :wait_40_hours, :close, :wait_40_hours, :close]
-    for move in story + ending {
-      is_refused = perform(factory, ids, buyers, move) fails e and e.kind is :invalid
-      expect is_refused != model.allows(move)
-      if not is_refused { model.apply(move) }
-      for who in 0..3 {
-        shown = factory.statement(ids[who])
-        expect shown.version.bill.charge.units == model.sent.charge(who)
-        expect (shown.status is :closed) == model.is_closed
-      }
-    }
+fn Model.is_free(self, place: Place, which: Which) -> Bool {
+  @days.all((other, day) => {
+    other == which
+      or (day.place.slot != place.slot
+        and day.reviews.all((_, it) => it.bill.place.slot != place.slot))
   })
+}
+
+pub fn Model.allows(self, which: Which, move: Move) -> Bool {
+  if move is :wait_40_hours { return true }
+  day = @days.get(which) else return move is :start(place) and @is_free(place, which)
+  if day.is_closed { return false }
+
+  has_figures = not Who.all.any(who => day.lacks_figure(who))
+  match move {
+    :start(_) => false
+    :move_to(place) => @is_free(place, which)
+    :delete => not day.is_sent()
+    :add(_) | :wait_40_hours => true
+    :change(_, _) | :remove(_) | :put_last(_) => not day.jobs.is_empty()
+    :take_off(who) | :set_figure(who, _) | :clear_figure(who) => day.has_run(who)
+    :send => has_figures and (day.is_sent() or day.alone.size > 0)
+    :ask(who) | :accept(who) => day.reviews.has(who)
+    :answer(who) => day.reviews.get(who)?.has_asked == true
+    :close => has_figures and day.is_sent() and Who.all.all(who => day.has_had_say(who))
+  }
+}
+
+fn Day.has_had_say(self, who: Who) -> Bool {
+  review = @reviews.get(who) else return not @has_run(who)
+  review.bill == @bill(who) and not review.has_asked and (review.has_accepted or review.hours >= 72)
+}
+
+pub fn Model.apply(edit self, which: Which, move: Move) {
+  match move {
+    :start(place) => @days[which] = Day { place }
+    :delete => _ = @days.swap_remove(which)
+    :wait_40_hours => for _, edit day in @days {
+      for _, edit review in day.reviews { review.hours += 40 }
+    }
+    else => @days[which].apply(move)
+  }
+}
+
+fn Day.apply(edit self, move: Move) {
+  match move {
+    :start(_) | :delete | :wait_40_hours => panic("Model.apply does those")
+    :move_to(place) => @place = place
+    :add(job) => @jobs.push(job)
+    :change(at, job) => @jobs[at % @jobs.size] = job
+    :remove(at) => _ = @jobs.remove(at % @jobs.size)
+    :put_last(at) => {
+      job = @jobs.remove(at % @jobs.size)
+      @jobs.push(job)
+    }
+    :take_off(who) => @jobs.retain(job => not (job is :run(brand, _) and brand == who))
+    :set_figure(who, cents) => @alone[who] = cents
+    :clear_figure(who) => _ = @alone.swap_remove(who)
+    :send => for who in Who.all { @send_to(who) }
+    :ask(who) | :answer(who) | :accept(who) => {
+      edit review = @reviews[who]
+      if move is :accept(_) and review.has_accepted { return }
+      review.has_asked = move is :ask(_)
+      review.has_fresh_answer = move is :answer(_)
+      review.has_accepted = move is :accept(_)
+      review.history.push(match move {
+        :ask(_) => "{who.name} asked Why?"
+        :answer(_) => "pat answered Because."
+        else => "{who.name} accepted {review.bill.charge()}"
+      })
+    }
+    :close => {
+      @is_closed = true
+      for _, edit review in @reviews { review.history.push("pat closed") }
+    }
+  }
+
+  for who in Who.all {
+    if not @has_run(who) { _ = @alone.swap_remove(who) }
+  }
+}
+
+fn Day.send_to(edit self, who: Who) {
+  bill = @bill(who)
+  if @reviews.get(who) is some(earlier) {
+    if earlier.bill == bill { return }
+    history = earlier.history + [Text("pat corrected {bill.charge()}")]
+    @reviews[who] = Review { bill, history, has_asked: earlier.has_asked }
+  } else if @has_run(who) {
+    @reviews[who] = Review { bill, history: ["pat sent {bill.charge()}"] }
+  }
 }

@@ -7,7 +7,7 @@ import ./access
 import ./days { Entry }
 import ./review
 import ./state { Day, State }
-import ./statement { Stamp, Statement }
+import ./statement { Event, Stamp, Statement }
 
 // What has to happen next to a day.
 pub type Next =
@@ -61,7 +61,7 @@ fn close_statements(planner: Staff, edit db: State, day_id: Str, brand_ids: [Tex
     // Each statement is either as it was, or was settled and has only been closed.
     invariant every key: (Text, Text) {
       identical(db.statements.row(key), (old db).statements.row(key))
-        or is_closing(planner, (old db).statements.row(key), db.statements.row(key), stamp.at)
+        or is_closing(planner, (old db).statements.row(key), db.statements.row(key), stamp)
     }
 
     stored = db.statements.get((brand_id, day_id)) else panic("it has just been listed")
@@ -76,14 +76,15 @@ spec fn is_closing(
   planner: Staff,
   old_row: Private<Statement>?,
   new_row: Private<Statement>?,
-  at: Moment,
+  stamp: Stamp,
 ) -> Bool {
   earlier = old_row else return false
   closed = new_row else return false
   was = access.read_as_planner(planner, earlier)
   now = access.read_as_planner(planner, closed)
   not was.is_closed
-    and was.is_settled(at)
+    and was.is_settled(stamp.at)
+    and now.is_closed
     and (now.bill, now.sent_at, now.standing) == (was.bill, was.sent_at, was.standing)
-    and now.continues(was)
+    and now.history == was.history + [Event { stamp, act: :closed }]
 }

@@ -9,7 +9,7 @@ import ./days { Entry }
 import ./discretion
 import ./notices { News, Notice }
 import ./state { Day, State }
-import ./statement { Stamp, Statement }
+import ./statement { Event, Stamp, Statement }
 
 // The first call sends every brand its statement. A later one corrects those that have changed.
 export mutation send(planner: Staff, edit db: State, edit tx: Tx, seen: Seen<Entry>) {
@@ -59,7 +59,8 @@ fn deliver_all(planner: Staff, edit db: State, day_id: Str, bills: Map<Text, Bil
     // Each statement is either as it was, or is up for a fresh review with its history kept.
     invariant every key: (Text, Text) {
       identical(db.statements.row(key), (old db).statements.row(key))
-        or is_delivery(planner, (old db).statements.row(key), db.statements.row(key), stamp.at)
+        or (not _rest.has(key.0)
+          and is_delivery(planner, (old db).statements.row(key), db.statements.row(key), stamp))
     }
 
     deliver(planner, edit db, day_id, brand_id, bill, stamp)
@@ -70,17 +71,19 @@ spec fn is_delivery(
   planner: Staff,
   old_row: Private<Statement>?,
   new_row: Private<Statement>?,
-  at: Moment,
+  stamp: Stamp,
 ) -> Bool {
   delivered = new_row else return false
   now = access.read_as_planner(planner, delivered)
-  if now.is_closed or now.sent_at != at or now.standing is :accepted { return false }
+  if now.is_closed or now.sent_at != stamp.at { return false }
 
-  earlier = old_row else return now.standing is :waiting
+  earlier = old_row
+    else return now.standing is :waiting
+      and now.history == [Event { stamp, act: :sent(now.bill.charge) }]
   was = access.read_as_planner(planner, earlier)
   not was.is_closed
-    and (now.standing is :waiting or now.standing == was.standing)
-    and now.continues(was)
+    and now.standing == (if was.standing is :questioned { was.standing } else { :waiting })
+    and now.history == was.history + [Event { stamp, act: :corrected(now.bill.charge) }]
 }
 
 fn deliver(planner: Staff, edit db: State, day_id: Str, brand_id: Str, bill: Bill, stamp: Stamp) {

@@ -43,6 +43,12 @@ pub State is saved_state.Stored {
     )
     proved require kept_history
 
+    kept_names = tx.keeps_rule(
+      "nothing is recorded in someone else's name, or at another time",
+      signs_as_self(before, after, Stamp { user_id: tx.user_id, at: tx.now }, is_planner),
+    )
+    proved require kept_names
+
     kept_review = tx.keeps_rule(
       "a new or corrected bill is reviewed afresh",
       reviews_restart(before, after, tx.now),
@@ -61,6 +67,18 @@ pub State is saved_state.Stored {
       "what's sent or closed is what the day's figures give",
       bills_follow_sheets(before, after),
     )
+
+    kept_questions = tx.keeps_rule(
+      "an unanswered question keeps its statement marked and open",
+      questions_stay_open(before, after),
+    )
+    proved require kept_questions
+
+    kept_record = tx.keeps_rule(
+      "a statement changes only as its history says",
+      changes_are_recorded(before, after),
+    )
+    proved require kept_record
   }
 
   // Who can read a row rests on these, so a new release tests them on the rows that it starts with.
@@ -134,6 +152,46 @@ fn history_only_grows(before: State, after: State) -> Bool {
   })
 }
 
+// Each change adds just one event, so this covers them all. A planner can't add a question or an
+// acceptance, and a buyer can't add anything else.
+fn signs_as_self(before: State, after: State, stamp: Stamp, is_planner: Bool) -> Bool {
+  after.statements.all_changes(before.statements, (_, old_row, new_row) => {
+    now = inside(new_row else return true)
+    if old_row is some(was) and inside(was).history.size == now.history.size { return true }
+    added = now.history.last() else return false
+    added.stamp == stamp and (added.act is :asked(_) | :accepted(_)) != is_planner
+  })
+}
+
+fn changes_are_recorded(before: State, after: State) -> Bool {
+  after.statements.all_changes(before.statements, (_, old_row, new_row) => {
+    now = inside(new_row else return true)
+    act = now.history.last()?.act else return false
+    if old_row is some(was) {
+      now.history.size == inside(was).history.size + 1 and explains(act, inside(was), now)
+    } else {
+      now.history.size == 1 and act == :sent(now.bill.charge) and now.standing is :waiting
+    }
+  })
+}
+
+fn explains(act: Act, was: Statement, now: Statement) -> Bool {
+  is_as_sent = now.bill == was.bill and now.sent_at == was.sent_at
+  (is_as_sent or act is :corrected(_)) and now.is_closed == (act is :closed) and match act {
+    :sent(_) => false
+    :corrected(charge) => charge == now.bill.charge
+      and if was.standing is :questioned {
+        now.standing is :questioned
+      } else {
+        now.standing is :waiting
+      }
+    :asked(_) => now.standing is :questioned
+    :answered(_) => was.standing is :questioned and now.standing is :answered
+    :accepted(charge) => charge == now.bill.charge and now.standing is :accepted
+    :closed => now.standing == was.standing
+  }
+}
+
 fn reviews_restart(before: State, after: State, at: Moment) -> Bool {
   after.statements.all_changes(before.statements, (_, old_row, new_row) => {
     now = inside(new_row else return true)
@@ -153,6 +211,25 @@ fn closes_only_settled(before: State, after: State, at: Moment) -> Bool {
       and was.standing is not :questioned
       and (was.standing is :accepted or at >= was.sent_at + 72h)
   })
+}
+
+// A proof starts from any rows at all, so this lets off one that was wrong already. Every new row
+// has to be right, and none that's right can go wrong.
+fn questions_stay_open(before: State, after: State) -> Bool {
+  after.statements.all_changes(before.statements, (_, old_row, new_row) => {
+    heeds_questions(inside(new_row else return true))
+      or (old_row is some(was) and not heeds_questions(inside(was)))
+  })
+}
+
+fn heeds_questions(saved: Statement) -> Bool {
+  last_word =
+    saved.history.last_where(event => event.act is :asked(_) | :answered(_) | :accepted(_))
+  if last_word?.act is some(:asked(_)) {
+    saved.standing is :questioned and not saved.is_closed
+  } else {
+    saved.standing is not :questioned
+  }
 }
 
 fn close_together(before: State, after: State) -> Bool {

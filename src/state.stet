@@ -13,7 +13,7 @@ import ../share/names { BrandName, UserName }
 import ./billing { Bill }
 import ./roles { Role }
 import ./sheet { Sheet }
-import ./statement { Statement }
+import ./statement { Act, Stamp, Statement }
 
 // `hue` is the brand's color on the planners' screens, in degrees.
 pub data Brand { name: BrandName, hue: Int }

@@ -2,9 +2,11 @@
 // would notice if a rule were weakened or removed.
 import ./days { heading }
 import ./sheet { sample_sheet }
-import ./statement { Stamp, Standing }
+import ./statement { Event, Standing }
 
 const present = Moment.epoch() + 100h
+
+fn by(user_id: Str) -> Stamp { Stamp { user_id, at: present } }
 
 // Returns the name of the rule that stops this edit, or "" if none does. Pat is the only planner.
 fn broken_rule(before: State, user_id: Str, make_edit: fn(edit State)) -> Text {
@@ -129,7 +131,10 @@ test "a statement isn't backdated, and a correction doesn't keep an acceptance" 
 test "only a brand's own buyer accepts or questions its charge" {
   rule = "only a brand's own buyer accepts or questions its charge"
   response = each(Standing.accepted, Standing.questioned)
-  expect rule_against(state_in_review(), "tess", saved => { saved.standing = response }) == ""
+  expect rule_against(state_in_review(), "tess", saved => {
+    if response is :accepted { saved.accept(by("tess")) } else { saved.ask("Why?", by("tess")) }
+  }) == ""
+
   expect rule_against(state_in_review(), each("al", "pat", "nobody"), saved => {
     saved.standing = response
   }) == rule
@@ -181,7 +186,62 @@ fn send_another(edit db: State, named: Heading) {
   another = Day { ..day_at(:in_review), heading: named }
   db.put_day("another", another)
   for brand_id in another.sheet.brand_ids() {
-    stamp = Stamp { user_id: "pat", at: present }
-    db.put_statement(brand_id, "another", Statement(another.bill_for(brand_id), stamp))
+    db.put_statement(brand_id, "another", Statement(another.bill_for(brand_id), by("pat")))
   }
+}
+
+test "nothing is recorded in someone else's name, or at another time" {
+  (before, rule) =
+    (state_in_review(), "nothing is recorded in someone else's name, or at another time")
+  expect rule_against(before, "tess", saved => saved.accept(by("tom"))) == rule
+  expect rule_against(before, "tess", saved => saved.accept(Stamp {
+    user_id: "tess",
+    at: present - 1h,
+  })) == rule
+
+  expect rule_against(before, "pat", saved => saved.correct(copy saved.bill, by("tess"))) == rule
+
+  // A planner can't accept or ask in the buyer's name, or in their own.
+  forged = Event { stamp: by(each("tess", "pat")), act: each(Act.accepted(375), Act.asked("Why?")) }
+  expect rule_against(before, "pat", saved => saved.history.push(forged)) == rule
+}
+
+test "a question's mark comes off only with an answer, or the buyer's acceptance" {
+  var before = state_in_review()
+  edit_statement(edit before, saved => {
+    saved.accept(by("tess"))
+    saved.ask("Why?", by("tess"))
+  })
+
+  expect rule_against(before, "pat", saved => saved.answer("Nuts.", by("pat"))) == ""
+  expect rule_against(before, "tess", saved => saved.accept(by("tess"))) == ""
+
+  (rule, unmarked) = (
+    "an unanswered question keeps its statement marked and open",
+    each(Standing.waiting, Standing.answered),
+  )
+  expect rule_against(before, "pat", saved => { saved.standing = unmarked }) == rule
+  expect rule == rule_against(before, "pat", saved => {
+    saved.correct(copy saved.bill, by("pat"))
+    saved.standing = unmarked
+  })
+}
+
+test "a history says just what happened" {
+  (before, rule) = (state_in_review(), "a statement changes only as its history says")
+  expect rule_against(before, "tess", saved => { saved.standing = :accepted }) == rule
+  expect rule_against(before, "pat", saved => { saved.sent_at = present }) == rule
+  expect rule_against(before, "pat", saved => saved.answer("Unasked.", by("pat"))) == rule
+  untrue = Event { stamp: by("pat"), act: each(Act.closed, Act.sent(375), Act.corrected(1)) }
+  expect rule_against(before, "pat", saved => saved.history.push(untrue)) == rule
+  expect rule == rule_against(before, "tess", saved => {
+    saved.accept(by("tess"))
+    saved.history[1].act = :accepted(1)
+  })
+
+  // A forged event can't hide behind a true one.
+  expect rule == rule_against(before, "pat", saved => {
+    saved.accept(by("tess"))
+    saved.correct(copy saved.bill, by("pat"))
+  })
 }

@@ -76,7 +76,7 @@ export mutation ask(
     })
   }
 
-  saved.ask(question, Stamp { user_id: user.id, at: tx.now })
+  saved.ask(question, Stamp { user_id: tx.user_id, at: tx.now })
   db.put_statement(brand_id, day_id, saved)
 }
 
@@ -87,7 +87,7 @@ export mutation accept(user: User, edit db: State, edit tx: Tx, seen: Seen<Versi
   seen.check_unchanged(Version(brand_id, day_id, saved))
   if saved.standing is :accepted { return }
 
-  saved.accept(Stamp { user_id: user.id, at: tx.now })
+  saved.accept(Stamp { user_id: tx.user_id, at: tx.now })
   db.put_statement(brand_id, day_id, saved)
 }
 
@@ -122,7 +122,7 @@ export mutation answer(
     date: saved.bill.heading.date,
   })
 
-  saved.answer(reply, Stamp { user_id: planner.id, at: tx.now })
+  saved.answer(reply, Stamp { user_id: tx.user_id, at: tx.now })
   db.put_statement(brand_id, day_id, saved)
 }
 

@@ -2,7 +2,7 @@
 import ../share/day { Heading }
 import ../share/money { Cost, Money }
 import ../share/work { CleaningKind, Step }
-import ./sharing { Pool }
+import ./sharing { Pool, Split }
 import ./sheet { Sheet }
 
 // The pool and the counts are the whole day's, so that a buyer can check the arithmetic.
@@ -20,6 +20,16 @@ pub data Bill {
 pub fn bill_for(heading: Heading, entered: Sheet, brand_id: Str) -> Bill {
   claim result.charge == (entered.charge(brand_id) else 0)
   claim result.stand_alone == (entered.stand_alone.get(brand_id) else 0)
+  claim result.heading == heading
+
+  // A bill's totals are its day's real ones, and its charge is the brand's proportion of those.
+  spec cleaning = cleaning_done(entered)
+  spec combined = entered.stand_alone.values().sum(cost => cost.units)
+  claim if entered.stand_alone.get(brand_id) is some(alone) {
+    result.pool.cleaning.units == cleaning
+      and result.pool.combined.units == combined
+      and is_proportion(result.charge.units, alone.units, cleaning, combined)
+  }
 
   // No other brand's recipe is ever on a bill.
   claim every recipe in result.recipes { is_recipe_of(entered.steps, brand_id, recipe) }
@@ -34,6 +44,58 @@ pub fn bill_for(heading: Heading, entered: Sheet, brand_id: Str) -> Bill {
     pool,
     rinses: count_of(entered.steps, :rinse),
     full_washes: count_of(entered.steps, :full_wash),
+  }
+}
+
+// This doesn't use `Sheet.cleaning_cost`, so that a slip there would break the proof. It's in
+// cents.
+pub spec fn cleaning_done(entered: Sheet) -> Int {
+  entered.steps.sum(step => if step.work is :cleaning(done) { done.cost.units } else { 0 })
+}
+
+spec fn is_proportion(charge: Int, alone: Int, cleaning: Int, combined: Int) -> Bool {
+  if cleaning >= combined { return charge == alone }
+  charge * combined <= alone * cleaning < (charge + 1) * combined
+}
+
+// The bills that a sheet gives and the factory's own part add up to the cleaning that was done.
+// `brand_ids` may also have brands that were taken off the day.
+pub proof fn bills_add_up(
+  heading: Heading,
+  entered: Sheet,
+  split: Split,
+  brand_ids: [Text],
+  charged: fn(Text) -> Int,
+) {
+  require split == entered.split()
+  require brand_ids.all_distinct(id => id)
+  require every id, _ in entered.stand_alone { brand_ids.has(id) }
+  require every id in brand_ids { charged(id) == bill_for(heading, entered, id).charge.units }
+
+  claim brand_ids.sum(charged) + split.excess.units + split.rounding.units == cleaning_done(entered)
+
+  figures = entered.stand_alone
+  prove every id in brand_ids {
+    charged(id) == if figures.get(id) is some(cost) { split.pool.charge(cost).units } else { 0 }
+  }
+
+  zeros_add_nothing(brand_ids, figures.keys(), charged)
+  prove figures.keys().sum(charged) == figures.values().sum(cost => split.pool.charge(cost).units)
+}
+
+proof fn zeros_add_nothing(ids: [Text], paying: [Text], amount: fn(Text) -> Int) {
+  require ids.all_distinct(id => id) and paying.all_distinct(id => id)
+  require every id in paying { ids.has(id) }
+  require every id in ids { paying.has(id) or amount(id) == 0 }
+
+  claim ids.sum(amount) == paying.sum(amount)
+
+  if ids.last() is some(last) {
+    if paying.find(last) is some(at) {
+      zeros_add_nothing(ids[..ids.size - 1], paying.without(at), amount)
+    } else {
+      zeros_add_nothing(ids[..ids.size - 1], paying, amount)
+    }
   }
 }
 

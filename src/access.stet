@@ -126,9 +126,23 @@ pub fn open_day(db: State, planner: Staff, id: Str) -> Day {
 
 // The statements that have been sent for a day, by brand id.
 pub fn statements_of_day(db: State, planner: Staff, day_id: Str) -> Map<Text, Statement> {
+  claim every brand_id: Text {
+    if db.statements.row((brand_id, day_id)) is some(stored) {
+      result.get(brand_id) == read_as_planner(planner, stored)
+    } else {
+      not result.has(brand_id)
+    }
+  }
+
   var found = Map<Text, Statement>()
-  for row in db.statements.all_with_key(it => it.day, day_id) {
-    found[row.key().0] = read_as_planner(planner, row.value())
+  rows = db.statements.all_with_key(it => it.day, day_id).to_list()
+  for done, (key, stored) in rows {
+    invariant every row in rows[..done] { found.has(row.0.0) }
+    invariant every brand_id, sent in found {
+      db.statements.row((brand_id, day_id)) is some(row) and sent == read_as_planner(planner, row)
+    }
+
+    found[key.0] = read_as_planner(planner, stored)
   }
 
   found

@@ -8,6 +8,7 @@ import ./days { Entry }
 import ./review
 import ./state { Day, State }
 import ./statement { Event, Stamp, Statement }
+import ./billing
 
 // What has to happen next to a day.
 pub type Next =
@@ -22,6 +23,12 @@ pub type Next =
 
 // The page offers Close, and the server allows it, by this one answer.
 pub fn next_for(saved: Day, sent: Map<Text, Statement>, now: Moment) -> Next {
+  claim if result is :close {
+    every brand_id, it in sent {
+      it.bill == billing.bill_for(saved.heading, saved.sheet, brand_id)
+    }
+  }
+
   if saved.stage is :closed { return :nothing }
   if saved.sheet.lacks_figures() { return :enter_figures }
   if saved.stage is :draft {
@@ -57,11 +64,22 @@ export mutation close(planner: Staff, edit db: State, edit tx: Tx, seen: Seen<En
 }
 
 fn close_statements(planner: Staff, edit db: State, day_id: Str, brand_ids: [Text], stamp: Stamp) {
-  for brand_id in brand_ids {
-    // Each statement is either as it was, or was settled and has only been closed.
-    invariant every key: (Text, Text) {
+  claim every key: (Text, Text) {
+    if key.1 == day_id and brand_ids.has(key.0) {
+      is_closing(planner, key.0, (old db).statements.row(key), db.statements.row(key), stamp)
+    } else {
       identical(db.statements.row(key), (old db).statements.row(key))
-        or is_closing(planner, (old db).statements.row(key), db.statements.row(key), stamp)
+    }
+  }
+
+  for done, brand_id in brand_ids {
+    // The statements so far were settled and have only been closed. Every other is as it was.
+    invariant every key: (Text, Text) {
+      if key.1 == day_id and brand_ids[..done].has(key.0) {
+        is_closing(planner, key.0, (old db).statements.row(key), db.statements.row(key), stamp)
+      } else {
+        identical(db.statements.row(key), (old db).statements.row(key))
+      }
     }
 
     stored = db.statements.get((brand_id, day_id)) else panic("it has just been listed")
@@ -74,6 +92,7 @@ fn close_statements(planner: Staff, edit db: State, day_id: Str, brand_ids: [Tex
 
 spec fn is_closing(
   planner: Staff,
+  brand_id: Str,
   old_row: Private<Statement>?,
   new_row: Private<Statement>?,
   stamp: Stamp,
@@ -82,7 +101,8 @@ spec fn is_closing(
   closed = new_row else return false
   was = access.read_as_planner(planner, earlier)
   now = access.read_as_planner(planner, closed)
-  not was.is_closed
+  closed.owner == brand_id
+    and not was.is_closed
     and was.is_settled(stamp.at)
     and now.is_closed
     and (now.bill, now.sent_at, now.standing) == (was.bill, was.sent_at, was.standing)

@@ -4,7 +4,7 @@ import time
 import server/backend { Staff, Tx }
 import server/private_rows { Private }
 import ./access
-import ./billing { Bill }
+import ./billing { Bill, bill_for }
 import ./days { Entry }
 import ./discretion
 import ./notices { News, Notice }
@@ -22,19 +22,17 @@ export mutation send(planner: Staff, edit db: State, edit tx: Tx, seen: Seen<Ent
   days.check_slot_is_free(db, planner, id, saved.heading)
 
   bills = unsent_bills(saved, access.statements_of_day(db, planner, id))
-  for brand_id, _ in bills {
-    discretion.check_text(db, planner, saved, brand_id, "The line's name", saved.heading.line)
-    news: News = if db.statements.has((brand_id, id)) { :corrected } else { :sent }
-    notices.tell_buyers(db, edit tx, Notice {
-      news,
-      brand_id,
-      day_id: id,
-      date: saved.heading.date,
-    })
-  }
-
+  announce(db, planner, edit tx, id, saved, bills.keys())
   deliver_all(planner, edit db, id, bills, Stamp { user_id: tx.user_id, at: tx.now })
   db.put_day(id, Day { ..saved, stage: :in_review })
+}
+
+fn announce(db: State, planner: Staff, edit tx: Tx, day_id: Str, saved: Day, brand_ids: [Text]) {
+  for brand_id in brand_ids {
+    discretion.check_text(db, planner, saved, brand_id, "The line's name", saved.heading.line)
+    news: News = if db.statements.has((brand_id, day_id)) { :corrected } else { :sent }
+    notices.tell_buyers(db, edit tx, Notice { news, brand_id, day_id, date: saved.heading.date })
+  }
 }
 
 // A day that was sent by mistake may be left with no runs, so as to correct every charge to
@@ -55,27 +53,36 @@ fn check_is_ready(saved: Day, now: Moment) {
 }
 
 fn deliver_all(planner: Staff, edit db: State, day_id: Str, bills: Map<Text, Bill>, stamp: Stamp) {
+  claim every key: (Text, Text) {
+    due = if key.1 == day_id { bills.get(key.0) } else { none }
+    is_delivery(planner, key.0, (old db).statements.row(key), db.statements.row(key), due, stamp)
+  }
+
   for brand_id, bill in bills {
-    // Each statement is either as it was, or is up for a fresh review with its history kept.
     invariant every key: (Text, Text) {
-      identical(db.statements.row(key), (old db).statements.row(key))
-        or (not _rest.has(key.0)
-          and is_delivery(planner, (old db).statements.row(key), db.statements.row(key), stamp))
+      due = if key.1 == day_id and not _rest.has(key.0) { bills.get(key.0) } else { none }
+      is_delivery(planner, key.0, (old db).statements.row(key), db.statements.row(key), due, stamp)
     }
 
     deliver(planner, edit db, day_id, brand_id, bill, stamp)
   }
 }
 
+// A statement that's due a bill is up for a fresh review, with its history kept. Any other is as it
+// was.
 spec fn is_delivery(
   planner: Staff,
+  brand_id: Str,
   old_row: Private<Statement>?,
   new_row: Private<Statement>?,
+  bill: Bill?,
   stamp: Stamp,
 ) -> Bool {
+  due = bill else return identical(new_row, old_row)
   delivered = new_row else return false
+  if delivered.owner != brand_id { return false }
   now = access.read_as_planner(planner, delivered)
-  if now.is_closed or now.sent_at != stamp.at { return false }
+  if now.bill != due or now.is_closed or now.sent_at != stamp.at { return false }
 
   earlier = old_row
     else return now.standing is :waiting
@@ -100,9 +107,21 @@ fn deliver(planner: Staff, edit db: State, day_id: Str, brand_id: Str, bill: Bil
 // The bills that differ from what was last sent, by brand id. A brand that has been taken off the
 // day since then is due an empty one.
 pub fn unsent_bills(saved: Day, sent: Map<Text, Statement>) -> Map<Text, Bill> {
+  claim every id, bill in result { bill == bill_for(saved.heading, saved.sheet, id) }
+  claim every _, bill in result { identical(bill.heading, saved.heading) }
+  claim every id, earlier in sent {
+    result.has(id) or earlier.bill == bill_for(saved.heading, saved.sheet, id)
+  }
+
   var bills = Map<Text, Bill>()
-  for brand_id in saved.sheet.brand_ids() + sent.keys() {
-    bill = saved.bill_for(brand_id)
+  brand_ids = saved.sheet.brand_ids() + sent.keys()
+  for done, brand_id in brand_ids {
+    invariant every id, due in bills { due == bill_for(saved.heading, saved.sheet, id) }
+    invariant every id in brand_ids[..done] {
+      bills.has(id) or sent.get(id)?.bill == bill_for(saved.heading, saved.sheet, id)
+    }
+
+    bill = bill_for(saved.heading, saved.sheet, brand_id)
     if sent.get(brand_id)?.bill != bill { bills[brand_id] = bill }
   }
 

@@ -61,12 +61,17 @@ pub State is saved_state.Stored {
     )
     proved require kept_say
 
-    tx.guard_rule("a line and date are billed by just one day", bills_once(before, after))
+    kept_once =
+      tx.keeps_rule("a line and date are billed by just one day", bills_once(before, after))
+    proved require kept_once
+
     tx.guard_rule("a day and its statements are closed together", close_together(before, after))
-    tx.guard_rule(
+
+    kept_bills = tx.keeps_rule(
       "what's sent or closed is what the day's figures give",
       bills_follow_sheets(before, after),
     )
+    proved require kept_bills
 
     kept_questions = tx.keeps_rule(
       "an unanswered question keeps its statement marked and open",
@@ -250,7 +255,8 @@ fn bills_follow_sheets(before: State, after: State) -> Bool {
   after.statements.all_changes(before.statements, (key, old_row, new_row) => {
     now = inside(new_row else return true)
     if old_row is some(was) and inside(was).bill == now.bill and not now.is_closed { return true }
-    after.days.get(key.1) is some(row) and now.bill == inside(row).bill_for(key.0)
+    row = after.days.get(key.1) else return false
+    now.bill == billing.bill_for(inside(row).heading, inside(row).sheet, key.0)
   })
 }
 
@@ -259,9 +265,18 @@ fn bills_once(before: State, after: State) -> Bool {
   after.statements.all_changes(before.statements, (key, old_row, new_row) => {
     now = inside(new_row else return true)
     if old_row is some(was) and inside(was).bill == now.bill { return true }
-    billed = after.statements.all_with_key(it => it.slot, slot_of(now.bill.heading)).keys()
-    billed.all(other => other.1 == key.1)
+    is_only_billed_by(after, key.1, now.bill.heading)
   })
+}
+
+fn is_only_billed_by(db: State, day_id: Str, heading: Heading) -> Bool {
+  claim result or any key: (Text, Text) {
+    key.1 != day_id
+      and db.statements.row(key) is some(row)
+      and slot_of(inside(row).bill.heading) == slot_of(heading)
+  }
+
+  db.statements.all_with_key(it => it.slot, slot_of(heading)).keys().all(key => key.1 == day_id)
 }
 
 // The rules read every owner's rows. A claim in main.stet keeps any other code from using this.

@@ -26,8 +26,6 @@ pub BuyerIndexes is store.Indexes<Text, Text> {
 
 pub data Day { heading: Heading, sheet: Sheet = Sheet {}, stage: Stage = :draft }
 
-pub fn Day.bill_for(self, brand_id: Str) -> Bill { billing.bill_for(@heading, @sheet, brand_id) }
-
 pub data DayIndexes {
   slot: store.Index<(time.Date, Text)>,
   open: store.Index<time.Date>,

@@ -3,6 +3,7 @@ import calls { Seen }
 import server/backend { Staff, Tx }
 import server/private_rows { Private }
 import ../share/day { review_hours }
+import ../share/work { has_run }
 import ./access
 import ./days { Entry }
 import ./review
@@ -23,6 +24,16 @@ pub type Next =
 
 // The page offers Close, and the server allows it, by this one answer.
 pub fn next_for(saved: Day, sent: Map<Text, Statement>, now: Moment) -> Next {
+  claim if result is :close {
+    every id: Text {
+      if has_run(saved.sheet.steps, id) { sent.has(id) }
+    }
+  }
+
+  claim if result is :close {
+    every id, _ in saved.sheet.stand_alone { sent.has(id) }
+  }
+
   claim if result is :close {
     every brand_id, it in sent {
       it.bill == billing.bill_for(saved.heading, saved.sheet, brand_id)
@@ -60,6 +71,7 @@ export mutation close(planner: Staff, edit db: State, edit tx: Tx, seen: Seen<En
   }
 
   close_statements(planner, edit db, id, sent.keys(), Stamp { user_id: tx.user_id, at: tx.now })
+  prove state.is_fully_billed(db.statements, id, saved.heading, saved.sheet)
   db.put_day(id, Day { ..saved, stage: :closed })
 }
 

@@ -48,14 +48,7 @@ export mutation delete(planner: Staff, edit db: State, seen: Seen<Entry>) {
 
 // A day that's moved after it was sent also holds its old slot, until its buyers have been told.
 pub fn check_slot_is_free(db: State, planner: Staff, id: Str, heading: Heading) {
-  claim if succeeds {
-    every key: (Text, Text) {
-      if key.1 != id and db.statements.row(key) is some(stored) {
-        state.slot_of(access.read_as_planner(planner, stored).bill.heading)
-          != state.slot_of(heading)
-      }
-    }
-  }
+  claim if succeeds { state.no_other_day_bills(db.statements, id, heading) }
 
   slot = state.slot_of(heading)
   if db.days.find(it => it.slot, slot) is some((other_id, _)) and other_id != id {

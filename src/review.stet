@@ -3,6 +3,7 @@ import calls { Seen }
 import time
 import server/backend { Staff, Tx }
 import server/private_rows { Private }
+import ../share/work { has_run }
 import ./access
 import ./billing { Bill, bill_for }
 import ./days { Entry }
@@ -24,6 +25,8 @@ export mutation send(planner: Staff, edit db: State, edit tx: Tx, seen: Seen<Ent
   bills = unsent_bills(saved, access.statements_of_day(db, planner, id))
   announce(db, planner, edit tx, id, saved, bills.keys())
   deliver_all(planner, edit db, id, bills, Stamp { user_id: tx.user_id, at: tx.now })
+  prove state.no_other_day_bills(db.statements, id, saved.heading)
+  prove state.is_fully_billed(db.statements, id, saved.heading, saved.sheet)
   db.put_day(id, Day { ..saved, stage: :in_review })
 }
 
@@ -109,6 +112,11 @@ fn deliver(planner: Staff, edit db: State, day_id: Str, brand_id: Str, bill: Bil
 pub fn unsent_bills(saved: Day, sent: Map<Text, Statement>) -> Map<Text, Bill> {
   claim every id, bill in result { bill == bill_for(saved.heading, saved.sheet, id) }
   claim every _, bill in result { identical(bill.heading, saved.heading) }
+  claim every id: Text {
+    if has_run(saved.sheet.steps, id) { result.has(id) or sent.has(id) }
+  }
+
+  claim every id, _ in saved.sheet.stand_alone { result.has(id) or sent.has(id) }
   claim every id, earlier in sent {
     result.has(id) or earlier.bill == bill_for(saved.heading, saved.sheet, id)
   }

@@ -10,6 +10,8 @@ pub data Sheet { steps: List<Step> = [], stand_alone: Map<Text, Cost> = Map() }
 
 // The brands that ran, in an order that doesn't depend on when they did.
 pub fn Sheet.brand_ids(self) -> List<Text> {
+  claim every id: Text { result.has(id) == has_run(@steps, id) }
+
   var ids = List<Text>()
   for step in @steps {
     if step.run() is some(run) and not ids.has(run.brand_id) { ids.push(run.brand_id) }

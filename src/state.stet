@@ -72,6 +72,9 @@ pub StatementIndexes is store.Indexes<(Text, Text), Private<Statement>> {
   }
 }
 
+pub type Statements =
+  store.Table<(Text, Text), Private<Statement>, store.InMemory, StatementIndexes>
+
 pub type State {
   // By user id. Show these to others, and not email addresses.
   pub names: store.Table<Text, UserName> = store.Table(),
@@ -86,8 +89,7 @@ pub type State {
   pub days: store.Table<Text, Private<Day>, store.InMemory, DayIndexes> = store.Table(),
 
   // By brand id and day id. Each brand owns its statements.
-  pub statements: store.Table<(Text, Text), Private<Statement>, store.InMemory, StatementIndexes> =
-    store.Table(),
+  pub statements: Statements = store.Table(),
 }
 
 pub State is store.Tables
@@ -95,6 +97,11 @@ pub State is store.Tables
 pub fn State.put_day(edit self, id: Str, take saved: Day) { @days.put(id, Private(factory, saved)) }
 
 pub fn State.put_statement(edit self, brand_id: Str, day_id: Str, take saved: Statement) {
+  claim @statements.differs_only_at(old @statements, (brand_id, day_id))
+  claim @statements.row((brand_id, day_id)) is some(row)
+    and row.owner == brand_id
+    and identical(inside(row), old saved)
+
   @statements.put((brand_id, day_id), Private(brand_id, saved))
 }
 

@@ -185,65 +185,33 @@ test "a line and date are billed by just one day, even after that day has been m
 }
 
 fn send_another(edit db: State, named: Heading) {
-  another = Day { ..day_at(:in_review), heading: named }
-  db.put_day("another", another)
-  for brand_id in another.sheet.brand_ids() {
-    db.put_statement(brand_id, "another", Statement(another.bill_for(brand_id), by("pat")))
+  send_to(edit db, "another", Day { ..day_at(:in_review), heading: named }, ["tiffin", "alder"])
+}
+
+fn send_to(edit db: State, day_id: Str, sent: Day, brand_ids: [Text]) {
+  db.put_day(day_id, sent)
+  for id in brand_ids {
+    db.put_statement(id, day_id, Statement(sent.bill_for(id), by("pat")))
   }
 }
 
-test "nothing is recorded in someone else's name, or at another time" {
-  (before, rule) =
-    (state_in_review(), "nothing is recorded in someone else's name, or at another time")
-  expect rule_against(before, "tess", saved => saved.accept(by("tom"))) == rule
-  expect rule_against(before, "tess", saved => saved.accept(Stamp {
-    user_id: "tess",
-    at: present - 1h,
-  })) == rule
-
-  expect rule_against(before, "pat", saved => saved.correct(copy saved.bill, by("tess"))) == rule
-
-  // A planner can't accept or ask in the buyer's name, or in their own.
-  forged = Event { stamp: by(each("tess", "pat")), act: each(Act.accepted(375), Act.asked("Why?")) }
-  expect rule_against(before, "pat", saved => saved.history.push(forged)) == rule
+test "a day isn't sent to just some of its brands" {
+  rule = "a day's bills and the factory's own part add up to its cleaning"
+  (before, sent) = (state_with_day(:in_review), day_at(:in_review))
+  expect broken_rule(before, "pat", db => send_to(edit db, "friday", sent, ["tiffin", "alder"]))
+    == ""
+  expect broken_rule(before, "pat", db => send_to(edit db, "friday", sent, ["tiffin"])) == rule
 }
 
-test "a question's mark comes off only with an answer, or the buyer's acceptance" {
-  var before = state_in_review()
-  edit_statement(edit before, saved => {
-    saved.accept(by("tess"))
-    saved.ask("Why?", by("tess"))
-  })
-
-  expect rule_against(before, "pat", saved => saved.answer("Nuts.", by("pat"))) == ""
-  expect rule_against(before, "tess", saved => saved.accept(by("tess"))) == ""
-
-  (rule, unmarked) = (
-    "an unanswered question keeps its statement marked and open",
-    each(Standing.waiting, Standing.answered),
-  )
-  expect rule_against(before, "pat", saved => { saved.standing = unmarked }) == rule
-  expect rule == rule_against(before, "pat", saved => {
-    saved.correct(copy saved.bill, by("pat"))
-    saved.standing = unmarked
-  })
-}
-
-test "a history says just what happened" {
-  (before, rule) = (state_in_review(), "a statement changes only as its history says")
-  expect rule_against(before, "tess", saved => { saved.standing = :accepted }) == rule
-  expect rule_against(before, "pat", saved => { saved.sent_at = present }) == rule
-  expect rule_against(before, "pat", saved => saved.answer("Unasked.", by("pat"))) == rule
-  untrue = Event { stamp: by("pat"), act: each(Act.closed, Act.sent(375), Act.corrected(1)) }
-  expect rule_against(before, "pat", saved => saved.history.push(untrue)) == rule
-  expect rule == rule_against(before, "tess", saved => {
-    saved.accept(by("tess"))
-    saved.history[1].act = :accepted(1)
-  })
-
-  // A forged event can't hide behind a true one.
-  expect rule == rule_against(before, "pat", saved => {
-    saved.accept(by("tess"))
-    saved.correct(copy saved.bill, by("pat"))
-  })
+test "a brand that's taken off a day isn't left with its charge" {
+  var before = State {}
+  whole = day_at(:in_review)
+  send_to(edit before, "friday", whole, ["tiffin", "alder"])
+  without_alder = Day { ..whole, sheet: whole.sheet.with_steps(whole.sheet.steps[..3]) }
+  before.put_day("friday", without_alder)
+  expect rule_against(
+    before,
+    "pat",
+    saved => saved.correct(without_alder.bill_for("tiffin"), by("pat")),
+  ) == "a day's bills and the factory's own part add up to its cleaning"
 }

@@ -72,6 +72,12 @@ export mutation close(planner: Staff, edit db: State, edit tx: Tx, seen: Seen<En
 
   close_statements(planner, edit db, id, sent.keys(), Stamp { user_id: tx.user_id, at: tx.now })
   prove state.is_fully_billed(db.statements, id, saved.heading, saved.sheet)
+  prove every brand_id: Text {
+    if db.statements.row((brand_id, id)) is some(row) {
+      access.read_as_planner(planner, row).is_closed
+    }
+  }
+
   db.put_day(id, Day { ..saved, stage: :closed })
 }
 

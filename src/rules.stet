@@ -66,6 +66,9 @@ pub State is saved_state.Stored {
     proved require kept_once
 
     tx.guard_rule("a day and its statements are closed together", close_together(before, after))
+    if not tx.skips_proof {
+      proved require if before.days_match_statements() { after.days_match_statements() }
+    }
 
     kept_bills = tx.keeps_rule(
       "what's sent or closed is what the day's figures give",
@@ -256,6 +259,29 @@ fn is_in_step(db: State, day_id: Str) -> Bool {
   sent.all(it => inside(it).is_closed)
     and inside(row).sheet.brand_ids().all(id => db.statements.has((id, day_id)))
 }
+
+// What `close_together` guards, said of all the rows. A draft has no statements, so deleting one
+// leaves none behind.
+spec fn State.days_match_statements(self) -> Bool {
+  statements_match = every key: (Text, Text) {
+    if @statements.row(key) is some(sent) {
+      @days.row(key.1) is some(row)
+        and inside(row).stage == if inside(sent).is_closed { Stage.closed } else { Stage.in_review }
+    }
+  }
+
+  none_are_missing = every key: (Text, Text) {
+    if @days.row(key.1) is some(row)
+        and inside(row).stage is :closed
+        and has_run(inside(row).sheet.steps, key.0) {
+      @statements.row(key) is not none
+    }
+  }
+
+  statements_match and none_are_missing
+}
+
+pub proof fn new_state_matches() { claim State {}.days_match_statements() }
 
 fn bills_follow_sheets(before: State, after: State) -> Bool {
   after.statements.all_changes(before.statements, (key, old_row, new_row) => {

@@ -10,6 +10,7 @@ import server/saved_state
 import server/store
 import ../share/day { Heading, Stage }
 import ../share/names { BrandName, UserName }
+import ../share/work { has_run }
 import ./billing { Bill }
 import ./roles { Role }
 import ./sheet { Sheet }

@@ -27,23 +27,27 @@ pub fn read_as_user<T>(db: State, user: User, stored: Private<T>) -> read T? {
 
 // The brand that the user buys for, if they've been given one.
 pub fn own_brand(db: State, user: User) -> Brand? {
-  stored = try db.brands.get(try db.buyers.get(user.id))
+  find_brand(db, user, try db.buyers.get(user.id))
+}
+
+pub fn find_brand(db: State, user: User, id: Str) -> Brand? {
+  stored = try db.brands.get(id)
   read_as_user(db, user, stored)
 }
 
 pub fn brand_name(db: State, user: User, id: Str) -> Text {
-  stored = db.brands.get(id) else fail calls.not_found()
-  read_as_user(db, user, stored)?.name else fail calls.not_found()
+  find_brand(db, user, id)?.name else fail calls.not_found()
+}
+
+pub fn find_statement(db: State, user: User, brand_id: Str, day_id: Str) -> Statement? {
+  stored = try db.statements.get((brand_id, day_id))
+  read_as_user(db, user, stored)
 }
 
 // Another brand's statement is refused in the same words as one that doesn't exist.
 pub fn visible_statement(db: State, user: User, brand_id: Str, day_id: Str) -> Statement {
-  if db.statements.get((brand_id, day_id)) is some(stored)
-      and read_as_user(db, user, stored) is some(found) {
-    return found
-  }
-
-  fail calls.not_found("You have no such statement.")
+  find_statement(db, user, brand_id, day_id)
+    else fail calls.not_found("You have no such statement.")
 }
 
 // What the user's lists of statements are indexed under.

@@ -1,4 +1,5 @@
 // Lists of statements. A buyer gets their own brand's, and a planner gets every brand's.
+import calls
 import fields
 import time { YearMonth }
 import server/backend { Now, User }
@@ -29,13 +30,12 @@ export query of_month(user: User, db: State, now: Now, month: YearMonth?) -> Mon
   latest = access.latest_statement_date(db, user) else time.date(now)
   chosen = month else latest.year_month()
   keys = access.statement_keys_in(db, user, chosen)
-  MonthOfCharges { month: chosen, charges: keys.map(key => describe(db, user, key.0, key.1, now)) }
+  MonthOfCharges { month: chosen, charges: describe_all(db, user, keys, now) }
 }
 
 // Gives the charges that this user should look at, from any month.
 export query to_do(user: User, db: State, now: Now) -> List<Charge> {
-  access.open_statement_keys(db, user)
-    .map(key => describe(db, user, key.0, key.1, now))
+  describe_all(db, user, access.open_statement_keys(db, user), now)
     .filter(charge => needs_attention(charge.status, is_planner: access.is_planner(user)))
 }
 
@@ -45,13 +45,24 @@ table needs_attention(status: Status, is_planner: Bool) -> Bool {
   _                                | _     => false
 }
 
-pub fn describe(db: State, user: User, brand_id: Str, day_id: Str, now: Moment) -> Charge {
-  saved = access.visible_statement(db, user, brand_id, day_id)
+// The rows are fetched by a `map` that can't fail, since secrecy.stet's proofs can follow that.
+fn describe_all(db: State, user: User, keys: [(Text, Text)], now: Moment) -> List<Charge> {
+  all_found(keys.map(key => describe(db, user, key.0, key.1, now)))
+}
+
+fn all_found(take rows: List<Charge?>) -> List<Charge> {
+  var found = List<Charge>()
+  for row in take rows { found.push(row else fail calls.not_found()) }
+  found
+}
+
+fn describe(db: State, user: User, brand_id: Str, day_id: Str, now: Moment) -> Charge? {
+  saved = try access.find_statement(db, user, brand_id, day_id)
   bill = saved.bill
   Charge {
     brand_id,
     day_id,
-    brand_name: access.brand_name(db, user, brand_id),
+    brand_name: (try access.find_brand(db, user, brand_id)).name,
     date: bill.heading.date,
     line: bill.heading.line,
     recipes: bill.recipes.join(", "),

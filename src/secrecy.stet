@@ -1,8 +1,10 @@
 // Proofs that what a buyer is shown doesn't depend on other brands' names or on the days' sheets,
 // which is where the recipes are. Nothing calls these functions, and `stet prove` checks them.
+import time { YearMonth }
 import server/backend { Now, User }
 import server/private_rows { Private }
 import ./access
+import ./account
 import ./charges
 import ./state { Brand, Day, State }
 import ./statements
@@ -38,21 +40,45 @@ pub fn statement_keeps_secrets(
   proof_only(identical(before, after))
 }
 
-// This covers each row of a list. Which rows are listed is left to secrecy.tests.
-pub fn row_keeps_secrets(
+pub fn month_keeps_secrets(
   edit db: State,
   secrets: Secrets,
   user: User,
   now: Now,
-  brand_id: Text,
-  day_id: Text,
+  month: YearMonth?,
 ) -> ProofOnly<Bool> fails nothing {
   claim result
 
   if not secrets.are_kept_from(db, user) { return proof_only(true) }
-  before = outcome(() => charges.describe(db, user, brand_id, day_id, now))
+  before = outcome(() => charges.of_month(user, db, now, month))
   secrets.save(edit db)
-  after = outcome(() => charges.describe(db, user, brand_id, day_id, now))
+  after = outcome(() => charges.of_month(user, db, now, month))
+  proof_only(identical(before, after))
+}
+
+pub fn to_do_keeps_secrets(
+  edit db: State,
+  secrets: Secrets,
+  user: User,
+  now: Now,
+) -> ProofOnly<Bool> fails nothing {
+  claim result
+
+  if not secrets.are_kept_from(db, user) { return proof_only(true) }
+  before = outcome(() => charges.to_do(user, db, now))
+  secrets.save(edit db)
+  after = outcome(() => charges.to_do(user, db, now))
+  proof_only(identical(before, after))
+}
+
+pub fn account_keeps_secrets(edit db: State, secrets: Secrets, user: User) -> ProofOnly<Bool>
+    fails nothing {
+  claim result
+
+  if not secrets.are_kept_from(db, user) { return proof_only(true) }
+  before = outcome(() => account.me(user, db))
+  secrets.save(edit db)
+  after = outcome(() => account.me(user, db))
   proof_only(identical(before, after))
 }
 

@@ -55,16 +55,27 @@ fn scope(db: State, user: User) -> Text? {
   if is_planner(user) { state.factory } else { db.buyers.get(user.id) }
 }
 
+// No buyer has the factory's id, since each works for a real brand.
+spec fn is_in_scope(db: State, user: User, brand_id: Str) -> Bool {
+  user.role >= Role.planner.rank()
+    or (db.buyers.row(user.id) is some(own_id) and (own_id == brand_id or own_id == state.factory))
+}
+
 pub fn statement_keys_in(db: State, user: User, month: YearMonth) -> List<(Text, Text)> {
+  claim every key in result { is_in_scope(db, user, key.0) }
+
   owner = scope(db, user) else return []
   db.statements
     .all_by(it => it.dated)
+    .under(owner)
     .from((owner, month.first_day()))
     .through((owner, month.last_day()))
     .keys()
 }
 
 pub fn open_statement_keys(db: State, user: User) -> List<(Text, Text)> {
+  claim every key in result { is_in_scope(db, user, key.0) }
+
   owner = scope(db, user) else return []
   db.statements.all_by(it => it.open).under(owner).keys()
 }

@@ -27,6 +27,10 @@ pub data MonthOfCharges { month: YearMonth, charges: List<Charge> }
 
 // With no month, this gives the latest one that has a charge.
 export query of_month(user: User, db: State, now: Now, month: YearMonth?) -> MonthOfCharges {
+  claim if succeeds {
+    every row in result.charges { shows_saved_bill(db, row) }
+  }
+
   latest = access.latest_statement_date(db, user) else time.date(now)
   chosen = month else latest.year_month()
   keys = access.statement_keys_in(db, user, chosen)
@@ -35,8 +39,22 @@ export query of_month(user: User, db: State, now: Now, month: YearMonth?) -> Mon
 
 // Gives the charges that this user should look at, from any month.
 export query to_do(user: User, db: State, now: Now) -> List<Charge> {
+  claim if succeeds {
+    every row in result { shows_saved_bill(db, row) }
+  }
+
   describe_all(db, user, access.open_statement_keys(db, user), now)
     .filter(charge => needs_attention(charge.status, is_planner: access.is_planner(user)))
+}
+
+spec fn shows_saved_bill(db: State, row: Charge) -> Bool {
+  saved = db.saved_statement((row.brand_id, row.day_id)) else return false
+  bill = saved.bill
+  row.date == bill.heading.date
+    and row.line == bill.heading.line
+    and row.stand_alone == bill.stand_alone
+    and row.charge == bill.charge
+    and row.saving == bill.stand_alone - bill.charge
 }
 
 table needs_attention(status: Status, is_planner: Bool) -> Bool {
@@ -51,12 +69,18 @@ fn describe_all(db: State, user: User, keys: [(Text, Text)], now: Moment) -> Lis
 }
 
 fn all_found(take rows: List<Charge?>) -> List<Charge> {
+  claim if succeeds {
+    every row in result { (old rows).has(row) }
+  }
+
   var found = List<Charge>()
   for row in take rows { found.push(row else fail calls.not_found()) }
   found
 }
 
 fn describe(db: State, user: User, brand_id: Str, day_id: Str, now: Moment) -> Charge? {
+  claim if result is some(row) { shows_saved_bill(db, row) }
+
   saved = try access.find_statement(db, user, brand_id, day_id)
   bill = saved.bill
   Charge {

@@ -2,11 +2,13 @@ import calls { Edit }
 import server/scenarios { anonymous }
 import server/two_worlds
 import ./brands
-import ./helpers { buyer, enter_steps, with_figures }
+import ./helpers { buyer, enter_steps, send_day, with_figures }
 import ./main { play }
 import ./sheet { run }
 import ./closing
-import ./days
+import ./charges
+import ./days { heading }
+import ./statements
 
 // This plays the scene twice, with different secrets. The outsiders then try every route, including
 // any that's added later, and the test fails if one of their replies differs.
@@ -42,4 +44,22 @@ fn enter_secrets(
   factory.send()
   al.send(Server.statements.ask(factory.alder, factory.friday, "Is that for {recipe}?"))
   factory.pat.post_call(Server.brands.rename(factory.alder, Edit.of("Alder", name)))
+}
+
+// Tiffin's only statement is in January, so a later one of Alder's mustn't change the month shown.
+test "a buyer's lists don't tell them when a rival ran without them" with scenarios {
+  play(() => {
+    factory = with_figures()
+    (tess, al) = (buyer("tess", factory.tiffin), buyer("al", factory.alder))
+    _ = send_day(factory.pat, heading("2027-01-15"), [(factory.tiffin, "Dal", 90)], 60)
+    (month, to_do) = (tess.send(Server.charges.of_month(none)), tess.send(Server.charges.to_do()))
+    expect month.charges.map(it => it.charge) == [60] and to_do == month.charges
+
+    for date in ["2026-12-31", "2027-01-01", "2027-01-15", "2027-01-31", "2027-02-01"] {
+      id = send_day(factory.pat, heading(date, "Line 2"), [(factory.alder, "Stew", 90)], 70)
+      expect tess.send(Server.charges.to_do()) == to_do
+      al.send(Server.statements.ask(factory.alder, id, "Why?"))
+      expect tess.send(Server.charges.of_month(none)) == month
+    }
+  })
 }

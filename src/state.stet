@@ -106,6 +106,12 @@ pub fn State.put_statement(edit self, brand_id: Str, day_id: Str, take saved: St
   @statements.put((brand_id, day_id), Private(brand_id, saved))
 }
 
+// A statement as it's saved, whoever owns it. Only proofs can call this.
+pub spec fn State.saved_statement(self, key: (Text, Text)) -> Statement? {
+  row = try @statements.row(key)
+  inside(row)
+}
+
 pub const database = saved_state.Database<State>.new()
 
 // Users sign in with an email address that they've shown is theirs. Their session is in a cookie.

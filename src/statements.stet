@@ -35,6 +35,10 @@ pub data ShownStatement {
 }
 
 export query one(user: User, db: State, now: Now, brand_id: Text, day_id: Text) -> ShownStatement {
+  claim if succeeds {
+    db.saved_statement((brand_id, day_id))?.bill == result.version.bill
+  }
+
   saved = access.visible_statement(db, user, brand_id, day_id)
   ShownStatement {
     version: Version(brand_id, day_id, saved),

@@ -5,11 +5,11 @@ import server/private_rows { Private }
 import ../share/day { review_hours }
 import ../share/work { has_run }
 import ./access
+import ./billing { bill_for }
 import ./days { Entry }
 import ./review
 import ./state { Day, State }
 import ./statement { Event, Stamp, Statement }
-import ./billing
 
 // What has to happen next to a day.
 pub type Next =
@@ -24,21 +24,11 @@ pub type Next =
 
 // The page offers Close, and the server allows it, by this one answer.
 pub fn next_for(saved: Day, sent: Map<Text, Statement>, now: Moment) -> Next {
-  claim if result is :close {
-    every id: Text {
-      if has_run(saved.sheet.steps, id) { sent.has(id) }
-    }
-  }
-
-  claim if result is :close {
-    every id, _ in saved.sheet.stand_alone { sent.has(id) }
-  }
-
-  claim if result is :close {
-    every brand_id, it in sent {
-      it.bill == billing.bill_for(saved.heading, saved.sheet, brand_id)
-    }
-  }
+  // A day isn't closed until every brand that ran has been sent its present figures.
+  spec none_left_out = every id: Text { sent.has(id) or not has_run(saved.sheet.steps, id) }
+  spec all_figures_sent = every id, _ in saved.sheet.stand_alone { sent.has(id) }
+  spec all_up_to_date = every id, it in sent { it.bill == bill_for(saved.heading, saved.sheet, id) }
+  claim if result is :close { none_left_out and all_figures_sent and all_up_to_date }
 
   if saved.stage is :closed { return :nothing }
   if saved.sheet.lacks_figures() { return :enter_figures }
@@ -82,6 +72,7 @@ export mutation close(planner: Staff, edit db: State, edit tx: Tx, seen: Seen<En
 }
 
 fn close_statements(planner: Staff, edit db: State, day_id: Str, brand_ids: [Text], stamp: Stamp) {
+  // These statements were settled and have only been closed. Every other is as it was.
   claim every key: (Text, Text) {
     if key.1 == day_id and brand_ids.has(key.0) {
       is_closing(planner, key.0, (old db).statements.row(key), db.statements.row(key), stamp)
@@ -91,7 +82,6 @@ fn close_statements(planner: Staff, edit db: State, day_id: Str, brand_ids: [Tex
   }
 
   for done, brand_id in brand_ids {
-    // The statements so far were settled and have only been closed. Every other is as it was.
     invariant every key: (Text, Text) {
       if key.1 == day_id and brand_ids[..done].has(key.0) {
         is_closing(planner, key.0, (old db).statements.row(key), db.statements.row(key), stamp)

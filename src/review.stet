@@ -112,6 +112,8 @@ fn deliver(planner: Staff, edit db: State, day_id: Str, brand_id: Str, bill: Bil
 pub fn unsent_bills(saved: Day, sent: Map<Text, Statement>) -> Map<Text, Bill> {
   claim every id, bill in result { bill == bill_for(saved.heading, saved.sheet, id) }
   claim every _, bill in result { identical(bill.heading, saved.heading) }
+
+  // No brand is left out, and none is left with a bill that's out of date.
   claim every id: Text {
     if has_run(saved.sheet.steps, id) { result.has(id) or sent.has(id) }
   }

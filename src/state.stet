@@ -1,6 +1,7 @@
 // What the server saves. Rows are held in memory, and each change is synced to a log on disk before
 // the reply is sent. rules.stet has the rules that every change has to follow.
 part rules
+part bill_rules
 
 import time
 import unicode
@@ -14,7 +15,7 @@ import ../share/work { has_run }
 import ./billing { Bill }
 import ./roles { Role }
 import ./sheet { Sheet }
-import ./statement { Act, Stamp, Statement }
+import ./statement { Act, Stamp, Standing, Statement }
 
 // `hue` is the brand's color on the planners' screens, in degrees.
 pub data Brand { name: BrandName, hue: Int }

@@ -2,7 +2,7 @@
 // would notice if a rule were weakened or removed.
 import ./days { heading }
 import ./sheet { sample_sheet }
-import ./statement { Event, Standing }
+import ./statement { Event }
 
 const present = Moment.epoch() + 100h
 

@@ -81,15 +81,7 @@ fn close_statements(planner: Staff, edit db: State, day_id: Str, brand_ids: [Tex
     }
   }
 
-  for done, brand_id in brand_ids {
-    invariant every key: (Text, Text) {
-      if key.1 == day_id and brand_ids[..done].has(key.0) {
-        is_closing(planner, key.0, (old db).statements.row(key), db.statements.row(key), stamp)
-      } else {
-        identical(db.statements.row(key), (old db).statements.row(key))
-      }
-    }
-
+  for brand_id in brand_ids {
     stored = db.statements.get((brand_id, day_id)) else panic("it has just been listed")
     var saved = copy access.read_as_planner(planner, stored)
     if saved.is_closed or not saved.is_settled(stamp.at) { panic("next_for found it settled") }

@@ -56,6 +56,14 @@ pub fn check_slot_is_free(db: State, planner: Staff, id: Str, heading: Heading) 
   }
 
   billed = db.statements.all_with_key(it => it.slot, slot).keys()
+
+  // The index misses no statement. Saying so makes the proof steadier.
+  prove every key: (Text, Text) {
+    if db.saved_statement(key) is some(sent) and state.slot_of(sent.bill.heading) == slot {
+      billed.has(key)
+    }
+  }
+
   if billed.first_where(key => key.1 != id) is some((_, other_id)) {
     moved = access.any_day(db, planner, other_id).heading
     fail calls.invalid(

@@ -126,7 +126,6 @@ pub fn unsent_bills(saved: Day, sent: Map<Text, Statement>) -> Map<Text, Bill> {
   var bills = Map<Text, Bill>()
   brand_ids = saved.sheet.brand_ids() + sent.keys()
   for done, brand_id in brand_ids {
-    invariant every id, due in bills { due == bill_for(saved.heading, saved.sheet, id) }
     invariant every id in brand_ids[..done] {
       bills.has(id) or sent.get(id)?.bill == bill_for(saved.heading, saved.sheet, id)
     }

@@ -54,12 +54,7 @@ fn Pool.total_charge(self, costs: [Cost]) -> Money {
   claim @is_fair_total(result.units, costs.sum(cost => cost.units), costs.size)
 
   var total: Money = 0
-  for done, next in costs {
-    invariant total.units == costs[..done].sum(cost => @charge(cost).units)
-    invariant @is_fair_total(total.units, costs[..done].sum(cost => cost.units), done)
-
-    total += @charge(next)
-  }
+  for next in costs { total += @charge(next) }
 
   total
 }

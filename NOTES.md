@@ -22,7 +22,7 @@
 - No brand pays more than its stand-alone cost.
 - What the brands don't pay is shown as the factory's own, so every cent is accounted for.
 - Reordering runs without changing the total never changes a charge.
-- What's sent to the buyers is what the day's figures give.
+- What's sent to the buyers is what the day's figures give. A day is sent to all of its brands at once, so its bills and the factory's own part add up to its cleaning.
 
 ### Closing a day
 - A day isn't closed while a question is unanswered.
@@ -31,11 +31,12 @@
 - A corrected statement has to be accepted afresh, and its 72 hours start again.
 - A closed day never changes, and nor do its statements.
 - A day that has been sent isn't deleted, and nothing that was said about a statement is ever changed or removed.
+- Each change to a statement is recorded in its history, in the name of whoever made it.
 - Nobody is charged twice. A line has one day for each date, and all the statements for a line and date come from one day.
 
 ## Other rules
 - A day is one line's work on one date. Lines' names, like brands', are compared without regard to case.
-- A sent day whose date or line is changed holds the old one too, until its corrections are sent. No other day can be started there, moved there or sent from there meanwhile.
+- A sent day whose date or line is changed holds the old one too, until its corrections are sent. No other day can be started there, moved there or sent from there meanwhile. So to swap two sent days, first send one under a spare line's name.
 - A brand has one stand-alone cost for a day, however many runs it has. The figure goes when its last run does.
 - Buyers see nothing of a day until it's sent, and see later edits only when those are sent as corrections.
 - A day can be sent once its date has come, it has a run, and every brand in it has a stand-alone cost.

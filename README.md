@@ -18,27 +18,39 @@ Planners invite and disable buyers. Admins also give roles, and can demote or di
 ## What's proved, and what's tested
 `stet prove --thorough` checks the proofs, and `stet test --thorough --scripts` runs the tests. The proofs take Stet's own store and sign-in on trust.
 
-**Proved of the arithmetic** (src/sharing.stet, sheet.stet and billing.stet):
+**Proved of each bill** (src/sharing.stet, sheet.stet and billing.stet):
+- Its totals are the sum of its day's cleanings, and the sum of that day's stand-alone costs. A brand that was taken off the day is charged nothing.
 - No brand pays more than its stand-alone cost. If sharing saved anything, it pays its proportion of the cleaning, rounded down to a cent.
-- The charges and the factory's own part add up to the cleaning. The factory pays just the excess, and at most a cent for each brand.
+- The factory's own part is just the excess, and at most a cent for each brand.
 - Moving a run or a cleaning changes no charge. Nor does any other change that keeps the total and the stand-alone costs.
 - A brand's bill lists only recipes that were entered for that brand.
 
-Adding up the day's cleanings, and saving what the planner typed, are only tested.
+Saving what the planner typed is only tested. So is that a day isn't sent while a stand-alone cost is missing.
 
-**Proved of every change to the saved data** (src/rules.stet):
+**Proved of every change to the saved data,** and also checked as each one is saved (src/rules.stet and bill_rules.stet):
 - Only a planner changes brands, days or bills, or says which brand a buyer works for.
-- Only a brand's own buyer can mark its statement as accepted or questioned.
-- A statement isn't closed while it's marked as questioned, or before it's been accepted or is 72 hours old. A corrected bill loses its acceptance, and starts those hours again.
+- A bill that's sent or closed is what its day's figures then give, and that day's saved bills and the factory's own part add up to its cleaning.
+- No bill is sent for a line and date while another day has a statement for them. That lines' names are compared without regard to case is only tested.
+- Only a brand's own buyer can accept or question its statement.
+- Each change to a statement adds one event to its history, which says what was done, by whom and when. Nobody can add one in another's name.
+- A question keeps its statement open until a planner's answer or the buyer's acceptance follows it in the history.
+- A statement isn't closed before it's been accepted or is 72 hours old. A corrected bill loses its acceptance, and starts those hours again.
+- A day and its statements are closed together, and by then every brand that ran has one.
 - A closed day or statement never changes. A day that has been sent isn't deleted, and a statement's history is only added to.
 
-That a question marks its statement until it's answered or withdrawn is only tested. So is that what should be allowed goes through.
+That what should be allowed goes through is only tested. These proofs don't vouch for rows that an earlier release saved. The first release could bill a line and date twice, if a sent day was moved. Sending the moved day's corrections mends that, and it can't be closed until then.
 
-**Proved of what buyers see** (src/access.stet and secrecy.stet): the function that opens saved rows for a buyer opens only their own brand's. A statement, and each row of a list of charges, is the same whatever another brand is called and whatever the days' sheets now say. This doesn't cover what a planner types into an answer, a line's name or a recipe. The first two are screened for rivals' names, which is only tested, and can't catch a hint.
+**Proved of what buyers see** (src/access.stet, secrecy.stet, charges.stet and statements.stet):
+- The function that opens saved rows for a buyer opens only their own brand's, and their lists never look up another brand's statement.
+- A statement, a month's whole list, the to-do list and the buyer's own details are the same whatever another brand is called, and whatever the days' sheets now say. So are the refusals.
+- What a buyer gets on asking for any one statement is also the same whatever a rival has been sent or has said.
+- A statement has its saved bill, and each row of a list has that bill's date, line and amounts.
 
-**Checked on every change, but not proved:** a bill that's sent or closed is what the day's figures give, a day and its statements are closed together, and a line has one day for each date.
+It's only tested that a list misses none of the buyer's statements, and that a rival's statements don't affect its order or the month that it opens on. Nor do these proofs cover what a planner types into an answer, a line's name or a recipe. The first two are screened for rivals' names, which is only tested, and can't catch a hint.
 
-**Only tested:** that no route at all tells a buyer a rival's name, recipe or question; all that the page shows; the mail and the spreadsheet; and out-of-date screens, races, lost replies and crashes. Generated stories of a day are compared with a plain model in src/model.tests.
+**Checked on every change, but not proved:** a line has one day for each date, counting drafts.
+
+**Only tested:** that no route at all tells a buyer a rival's name, recipe or question; the planners' reports; all that the page shows; the mail and the spreadsheet; and out-of-date screens, races, lost replies and crashes. src/stories.tests plays generated stories of two days, in which runs, brands, dates and lines change, and compares every statement and buyer's list with the plain model in src/model.tests.
 
 ## Finding your way
 - src/ is the server. Start at sharing.stet, then state.stet, rules.stet and access.stet. routes.stet lists the files that the page calls.

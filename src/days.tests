@@ -88,3 +88,12 @@ test "a sent day that was moved by mistake can be moved back" with scenarios {
     expect factory.report().next is :wait(_)
   })
 }
+
+test "a stray space in a line's name doesn't let its day be billed again" with scenarios {
+  play(() => {
+    factory = with_statements()
+    again = heading("2027-02-26", "Line  1")
+    expect send_day(factory.pat, again, [(factory.tiffin, "Dal", 90)], 60) fails e
+      and e.message == "Line  1 already has a day for that date."
+  })
+}

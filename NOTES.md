@@ -35,7 +35,7 @@
 - Nobody is charged twice. A line has one day for each date, and all the statements for a line and date come from one day.
 
 ## Other rules
-- A day is one line's work on one date. Lines' names, like brands', are compared without regard to case.
+- A day is one line's work on one date. Lines' names, like brands', are compared without regard to case, extra spaces or characters that aren't drawn.
 - A sent day whose date or line is changed holds the old one too, until its corrections are sent. No other day can be started there, moved there or sent from there meanwhile. So to swap two sent days, first send one under a spare line's name.
 - A brand has one stand-alone cost for a day, however many runs it has. The figure goes when its last run does.
 - Buyers see nothing of a day until it's sent, and see later edits only when those are sent as corrections.

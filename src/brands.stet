@@ -5,6 +5,7 @@ import server/backend { Staff, Tx }
 import server/private_rows { Private }
 import ../share/names { BrandName }
 import ./access
+import ./lookalikes
 import ./state { State }
 
 pub data Brand { key id: Text, name: BrandName, hue: Int }
@@ -44,7 +45,7 @@ export mutation rename(
 
 fn check_name_is_free(db: State, planner: Staff, id: Str, name: Str) {
   for other_id, other in access.brands(db, planner) {
-    if other_id != id and unicode.name_key(other.name) == unicode.name_key(name) {
+    if other_id != id and lookalikes.key(other.name) == lookalikes.key(name) {
       fail calls.invalid("There's already a brand called {other.name}.")
     }
   }

@@ -51,7 +51,7 @@ pub fn check_slot_is_free(db: State, planner: Staff, id: Str, heading: Heading) 
   claim if succeeds { state.no_other_day_bills(db.statements, id, heading) }
 
   slot = state.slot_of(heading)
-  if db.days.find(it => it.slot, slot) is some((other_id, _)) and other_id != id {
+  if db.days.all_with_key(it => it.slot, slot).keys().any(other_id => other_id != id) {
     fail calls.invalid("{heading.line} already has a day for that date.")
   }
 

@@ -61,6 +61,8 @@ pub State is saved_state.Stored {
     )
     proved require kept_say
 
+    tx.guard_rule("a line has one day for each date", takes_free_slots(before, after))
+
     kept_once =
       tx.keeps_rule("a line and date are billed by just one day", bills_once(before, after))
     proved require kept_once
@@ -153,6 +155,14 @@ fn days_stay_sent(before: State, after: State) -> Bool {
 
 fn is_sent(row: Private<Day>?) -> Bool {
   row is some(stored) and inside(stored).stage is not :draft
+}
+
+fn takes_free_slots(before: State, after: State) -> Bool {
+  after.days.all_new_values(
+    before.days,
+    row => slot_of(inside(row).heading),
+    slot => after.days.count_by(it => it.slot, slot) == 1,
+  )
 }
 
 fn owners_stay(before: State, after: State) -> Bool {

@@ -4,7 +4,6 @@ part rules
 part bill_rules
 
 import time
-import unicode
 import server/members
 import server/private_rows { Private }
 import server/saved_state
@@ -13,6 +12,7 @@ import ../share/day { Heading, Stage }
 import ../share/names { BrandName, UserName }
 import ../share/work { has_run }
 import ./billing { Bill }
+import ./lookalikes
 import ./roles { Role }
 import ./sheet { Sheet }
 import ./statement { Act, Stamp, Standing, Statement }
@@ -37,15 +37,17 @@ pub data DayIndexes {
 pub DayIndexes is store.Indexes<Text, Private<Day>> {
   fn add_keys(edit self, _id: Text, stored: Private<Day>) {
     Day { heading, stage, .. } = stored.read_for_index(@slot)
-    @slot.add_unique(slot_of(heading))
+
+    // A rule keeps slots apart, and not `add_unique`, since an earlier release let days share one.
+    @slot.add(slot_of(heading))
     if stage is :closed { @closed.add(heading.date) } else { @open.add(heading.date) }
   }
 }
 
-// No two days have the same slot, and nor do two days' statements. So nobody is charged twice for
-// one line and date.
+// No day is given another's slot, and nor are its statements. So nobody is charged twice for one
+// line and date.
 pub fn slot_of(heading: Heading) -> (time.Date, Text) {
-  (heading.date, unicode.name_key(heading.line))
+  (heading.date, lookalikes.key(heading.line))
 }
 
 // The owner of the rows that no buyer may read. No brand has this id.

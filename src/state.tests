@@ -175,6 +175,17 @@ test "no buyer is given the factory's rows, or another brand's name" {
     == "a buyer works for a real brand"
 }
 
+test "a day isn't given another's line and date, but two that already share them can be mended" {
+  var before = state_with_day(:draft)
+  twin = Day { heading: heading("2027-02-26", "Line  1") }
+  expect broken_rule(before, "pat", db => db.put_day("twin", twin))
+    == "a line has one day for each date"
+
+  before.put_day("twin", twin)
+  edited = each(Day { ..twin, sheet: sample_sheet() }, Day { heading: heading("2027-02-25") })
+  expect broken_rule(before, "pat", db => db.put_day("twin", edited)) == ""
+}
+
 test "a line and date are billed by just one day, even after that day has been moved" {
   var before = state_in_review()
   before.put_day("friday", Day { ..day_at(:in_review), heading: heading("2027-02-25") })

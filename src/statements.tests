@@ -110,3 +110,19 @@ test "a statement takes 50 questions" {
     expect tess.send(asking) fails e and e.message.contains("more than 50 questions")
   })
 }
+
+test "a corrected charge can be questioned, even if the old one had its 50 questions" {
+  play(() => {
+    factory = with_statements()
+    tess = buyer("tess", factory.tiffin)
+    asking = Server.statements.ask(factory.tiffin, factory.friday, "Why?")
+    for _ in 0..50 { tess.send(asking) }
+    factory.answer(factory.tiffin, "Nuts.")
+    factory.set_figure(factory.tiffin, 5_500)
+    factory.send()
+    expect factory.statement(factory.tiffin).version.bill.charge == 550
+
+    for _ in 0..50 { tess.send(asking) }
+    expect tess.send(asking) fails e and e.message.contains("more than 50 questions")
+  })
+}

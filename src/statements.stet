@@ -9,7 +9,7 @@ import ./billing { Bill }
 import ./discretion
 import ./notices { Notice }
 import ./state { State }
-import ./statement { Act, Stamp, Statement }
+import ./statement { Act, Stamp, Standing, Statement }
 
 // This keeps one buyer from making a statement grow without end.
 const max_questions = 50
@@ -63,6 +63,15 @@ export mutation ask(
   day_id: Text,
   question: Message,
 ) {
+  // Until its day is closed, a bill that nobody has questioned can be, whatever came before it.
+  claim if (old db).statements.row((brand_id, day_id))?.owner == brand_id
+      and (old db).saved_statement((brand_id, day_id)) is some(sent)
+      and access.buys_for(old db, user, brand_id)
+      and not sent.is_closed
+      and has_unquestioned_bill(sent) {
+    succeeds and db.saved_statement((brand_id, day_id))?.standing == Standing.questioned
+  }
+
   var saved = access.own_statement(db, user, brand_id, day_id)
   check_is_open(saved)
   if saved.history.count(event => event.act is :asked(_)) >= max_questions {
@@ -82,6 +91,13 @@ export mutation ask(
 
   saved.ask(question, Stamp { user_id: tx.user_id, at: tx.now })
   db.put_statement(brand_id, day_id, saved)
+}
+
+spec fn has_unquestioned_bill(sent: Statement) -> Bool {
+  any at, billed in sent.history {
+    billed.act is :sent(_) | :corrected(_)
+      and every later in sent.history[at..] { later.act is not :asked(_) }
+  }
 }
 
 export mutation accept(user: User, edit db: State, edit tx: Tx, seen: Seen<Version>) {

@@ -40,10 +40,11 @@ Saving what the planner typed is only tested. So is that a day isn't sent while 
 
 That what should be allowed goes through is only tested. These proofs don't vouch for rows that an earlier release saved. The first release could bill a line and date twice, if a sent day was moved. Sending the moved day's corrections mends that, and it can't be closed until then.
 
-**Proved of what buyers see** (src/access.stet, secrecy.stet, charges.stet and statements.stet):
+**Proved of what buyers see and can do** (src/access.stet, secrecy.stet, charges.stet and statements.stet):
 - The function that opens saved rows for a buyer opens only their own brand's, and their lists never look up another brand's statement.
 - A statement, a month's whole list, the to-do list and the buyer's own details are the same whatever another brand is called, and whatever the days' sheets now say. So are the refusals.
 - What a buyer gets on asking for any one statement is also the same whatever a rival has been sent or has said.
+- While its day is open, a brand's buyer can question any bill that hasn't been questioned yet, including a corrected one.
 - A statement has its saved bill, and each row of a list has that bill's date, line and amounts.
 
 It's only tested that a list misses none of the buyer's statements, and that a rival's statements don't affect its order or the month that it opens on. Nor do these proofs cover what a planner types into an answer, a line's name or a recipe. The first two are screened for rivals' names, which is only tested, and can't catch a hint.

@@ -39,6 +39,13 @@ pub fn Statement.sender_id(self) -> Text? {
   @history.last_where(event => event.act is :sent(_) | :corrected(_))?.stamp.user_id
 }
 
+// How many questions have been asked since the latest bill was sent.
+pub fn Statement.questions_on_bill(self) -> Int {
+  billed_at = @history.find_last_where(event => event.act is :sent(_) | :corrected(_))
+    else panic("a history begins with a bill")
+  @history[billed_at..].count(event => event.act is :asked(_))
+}
+
 // Whether this brand no longer holds its day open.
 pub fn Statement.is_settled(self, now: Moment) -> Bool {
   match @standing {

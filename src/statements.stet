@@ -11,7 +11,8 @@ import ./notices { Notice }
 import ./state { State }
 import ./statement { Act, Stamp, Standing, Statement }
 
-// This keeps one buyer from making a statement grow without end.
+// This keeps one buyer from making a statement grow without end. A correction starts the count
+// again.
 const max_questions = 50
 
 // A statement as someone saw it. They pass this back to accept or answer it, so that they can't do
@@ -74,9 +75,9 @@ export mutation ask(
 
   var saved = access.own_statement(db, user, brand_id, day_id)
   check_is_open(saved)
-  if saved.history.count(event => event.act is :asked(_)) >= max_questions {
+  if saved.questions_on_bill() >= max_questions {
     fail calls.invalid(
-      "A statement can't take more than {max_questions} questions. Please call the factory."
+      "A charge can't take more than {max_questions} questions. Please call the factory."
     )
   }
 

@@ -1,7 +1,9 @@
+import calls { Edit }
 import server/scenarios { Checkpoint, checkpoint, last_as_reply, wait }
-import ./helpers { buyer, with_figures }
+import ./account { signed_in }
+import ./helpers { buyer, with_figures, with_statements }
 import ./main { play }
-import ./people { invited }
+import ./people { id_of, invited }
 import ./statements
 
 fn mail_count(since: Checkpoint, name: Str) -> Int {
@@ -29,5 +31,18 @@ test "each person is mailed once when a statement needs them" with scenarios {
     factory.set_figure(factory.tiffin, 450)
     factory.send()
     expect ["pat", "tess", "al", "gone"].map(name => mail_count(since, name)) == [1, 3, 2, 0]
+  })
+}
+
+test "a question goes to the factory, and not to a planner who now buys for a rival"
+    with scenarios {
+  play(() => {
+    (factory, admin) = (with_statements(), signed_in("admin"))
+    (tess, pat_id) = (buyer("tess", factory.tiffin), id_of(admin, "pat"))
+    admin.send(Server.people.set_role(pat_id, :buyer))
+    _ = admin.send(Server.people.set_brand(pat_id, Edit.of(none, some(factory.alder))))
+    since = checkpoint()
+    tess.send(Server.statements.ask(factory.tiffin, factory.friday, "Why?"))
+    expect ["pat", "admin"].map(name => mail_count(since, name)) == [0, 1]
   })
 }

@@ -1,5 +1,5 @@
 import calls { Edit }
-import server/scenarios { Checkpoint, checkpoint, last_as_reply, wait }
+import server/scenarios { Checkpoint, checkpoint, last_as_reply, set_peer, wait }
 import ./account { signed_in }
 import ./helpers { buyer, with_figures, with_statements }
 import ./main { play }
@@ -44,5 +44,59 @@ test "a question goes to the factory, and not to a planner who now buys for a ri
     since = checkpoint()
     tess.send(Server.statements.ask(factory.tiffin, factory.friday, "Why?"))
     expect ["pat", "admin"].map(name => mail_count(since, name)) == [0, 1]
+  })
+}
+
+// What can happen to someone's account. Moving makes them a buyer for Alder.
+type Fate = stays | disabled | loses_access | moves
+
+fn befall(fate: Fate, name: Str, factory: helpers.Factory) {
+  admin = signed_in("admin")
+  id = id_of(admin, name)
+  match fate {
+    :stays => {}
+    :disabled => admin.send(Server.people.set_disabled(id, true))
+    :loses_access | :moves => {
+      admin.send(Server.people.set_role(id, :buyer))
+      was = admin.send(Server.people.list()).first_where(it => it.id == id)?.brand_id
+      now = if fate is :moves { some(factory.alder) } else { none }
+      _ = admin.send(Server.people.set_brand(id, Edit.of(was, now)))
+    }
+  }
+}
+
+// The relay is down at first, so that each kind of mail is waiting when its reader's account
+// changes.
+test "mail reaches just those who can open its link, and a question always reaches the factory" (
+  tess_fate: Fate,
+  pat_fate: Fate,
+  quinn_fate: Fate,
+) with scenarios {
+  play(() => {
+    factory = with_figures()
+    (tess, _) = (buyer("tess", factory.tiffin), buyer("tom", factory.tiffin))
+    _ = invited("quinn", :planner)
+    wait(30s)
+    set_peer("smtp", :down)
+    factory.send()
+    tess.send(Server.statements.ask(factory.tiffin, factory.friday, "Why?"))
+    factory.answer(factory.tiffin, "Nuts.")
+    factory.set_figure(factory.tiffin, 450)
+    factory.send()
+    for (fate, name) in [(tess_fate, "tess"), (pat_fate, "pat"), (quinn_fate, "quinn")] {
+      befall(fate, name, factory)
+    }
+
+    since = checkpoint()
+    set_peer("smtp", :ok)
+    wait(30m)
+    expect mail_count(since, "tom") == 3
+    expect mail_count(since, "tess") == if tess_fate is :stays { 3 } else { 0 }
+
+    is_sender_here = pat_fate is :stays
+    expect ["pat", "quinn", "admin"].map(name => mail_count(since, name))
+      == [is_sender_here, not is_sender_here and quinn_fate is :stays, not is_sender_here].map(
+        is_told => if is_told { 1 } else { 0 }
+      )
   })
 }

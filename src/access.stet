@@ -3,6 +3,7 @@
 import calls
 import time { YearMonth }
 import server/backend { Staff, User }
+import server/members { Member }
 import server/private_rows { Private }
 import ./roles { Role }
 import ./state { Brand, Day, State }
@@ -100,6 +101,16 @@ pub fn own_statement(db: State, user: User, brand_id: Str, day_id: Str) -> State
   }
 
   found
+}
+
+// ## For mail
+
+pub fn may_answer(member: Member) -> Bool {
+  not member.disabled and member.role >= Role.planner.rank()
+}
+
+pub fn may_review(db: State, member: Member, brand_id: Str) -> Bool {
+  not member.disabled and db.buyers.get(member.id) == brand_id
 }
 
 // ## For planners

@@ -7,7 +7,9 @@ import time
 import server/backend { Tx }
 import server/jobs
 import server/mail
+import server/members { Member }
 import ../share/day { review_hours }
+import ./access
 import ./mail_settings { Mailer }
 import ./state { database, State }
 
@@ -41,12 +43,32 @@ pub fn tell_buyers(db: State, edit tx: Tx, notice: Notice) {
 pub fn send_all() {
   mailer = mail_settings.mailer() catch _ { return }
   site_url = mail_settings.site_url() catch _ { return }
-  Outbox {}.run_calls(database, :one_peer, job => send(mailer, site_url, job))
+  Outbox {}.run(database, :one_peer, job => deliver(mailer, site_url, job), pass_on)
 }
 
-fn send(mailer: Mailer, site_url: Href, job: jobs.Job<Letter>) {
-  member = database.members().get(job.value.user_id) else return
-  if member.disabled { return }
+// The reader is checked at each try, since they may have left or moved while the letter waited.
+// Returns the ids of those who should get it in their place.
+fn deliver(mailer: Mailer, site_url: Href, job: jobs.Job<Letter>) -> List<Text> {
+  Letter { user_id, notice } = job.value
+  if database.members().get(user_id) is some(member) and is_reader(member, notice) {
+    send(mailer, site_url, member, job)
+    return []
+  }
+
+  if notice.news is not :questioned { return [] }
+  database.members().list().items.filter(access.may_answer).map(planner => copy planner.id)
+}
+
+fn is_reader(member: Member, notice: Notice) -> Bool {
+  if notice.news is :questioned { return access.may_answer(member) }
+  access.may_review(database.state(), member, notice.brand_id)
+}
+
+fn pass_on(edit _db: State, edit tx: Tx, letter: Letter, user_ids: List<Text>) {
+  for user_id in user_ids { tell(edit tx, user_id, letter.notice) }
+}
+
+fn send(mailer: Mailer, site_url: Href, member: Member, job: jobs.Job<Letter>) {
   address =
     smtp.Address.parse_international(member.name) else fail jobs.give_up(error.other("bad address"))
 

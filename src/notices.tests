@@ -100,3 +100,24 @@ test "mail reaches just those who can open its link, and a question always reach
       )
   })
 }
+
+// Returns the last line of the mail that Tess gets for a bill, once the relay is back.
+fn advice_after(outage: Duration, factory: helpers.Factory) -> Text {
+  wait(30s)
+  set_peer("smtp", :down)
+  factory.send()
+  wait(outage)
+  since = checkpoint()
+  set_peer("smtp", :ok)
+  wait(30m)
+  last_as_reply(since.outgoing_calls("MAIL tess@example.com")).body.lines()[2]
+}
+
+test "a mail that's two days late doesn't promise three more" with scenarios {
+  play(() => {
+    factory = with_figures()
+    _ = buyer("tess", factory.tiffin)
+    expect advice_after(48h, factory)
+      .starts_with("You can accept or question it until at least Thu, 04 Mar 2027 09:0")
+  })
+}

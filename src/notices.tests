@@ -121,3 +121,21 @@ test "a mail that's two days late doesn't promise three more" with scenarios {
       .starts_with("You can accept or question it until at least Thu, 04 Mar 2027 09:0")
   })
 }
+
+type Outage = Int where 1 <= it <= 70
+
+test "a bill's mail names its statement's own deadline" (hours: Outage, is_correction: Bool)
+    with scenarios {
+  play(() => {
+    factory = with_figures()
+    _ = buyer("tess", factory.tiffin)
+    if is_correction {
+      factory.send()
+      wait(5h)
+      factory.set_figure(factory.tiffin, 450)
+    }
+
+    said = advice_after(1h * hours, factory)
+    expect said.contains(time.format_http(factory.statement(factory.tiffin).deadline))
+  })
+}

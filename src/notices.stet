@@ -1,4 +1,4 @@
-// Mail that tells someone when a statement needs them. It has only a date and a link, so the
+// Mail that tells someone when a statement needs them. It has only dates and a link, so the
 // figures and the messages stay behind the sign-in.
 import error
 import json { Json }
@@ -78,7 +78,7 @@ fn send(mailer: Mailer, site_url: Href, member: Member, job: jobs.Job<Letter>) {
     sender: smtp.Mailbox { name: "Washdown", address: mailer.sender },
     to: [smtp.Mailbox { name: "", address }],
     subject: subject(news, date),
-    text: "{link}\n\n{advice(news)}\n",
+    text: "{link}\n\n{advice(news, job.added_at)}\n",
   }
 
   with mail.Transport = mailer.relay {
@@ -95,9 +95,11 @@ fn subject(news: News, date: time.Date) -> Text {
   }
 }
 
-fn advice(news: News) -> Text {
+// A mail may be days late, so it names the deadline and not the time that's left.
+fn advice(news: News, queued_at: Moment) -> Text {
+  deadline = time.format_http(queued_at + 1h * review_hours)
   match news {
-    :sent | :corrected => "You have at least {review_hours} hours to accept or question it."
+    :sent | :corrected => "You can accept or question it until at least {deadline}."
     :questioned => "The day can't be closed until that's answered."
     :answered => "You can accept the charge, or ask again until the day is closed."
   }

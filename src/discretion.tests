@@ -1,7 +1,7 @@
 import calls { Edit }
 import server/scenarios
 import ./days { heading }
-import ./helpers { buyer, with_figures, with_statements }
+import ./helpers { buyer, send_day, with_figures, with_statements }
 import ./main { play }
 import ./statements
 
@@ -37,5 +37,16 @@ test "a day isn't sent if its line is named after a brand" with scenarios {
     change = Edit.of(factory.entry().heading, heading("2027-02-26", "Alder line"))
     _ = factory.pat.send(Server.days.set_heading(factory.friday, change))
     expect factory.send() fails e and e.message.starts_with("The line's name mentions “Alder”")
+  })
+}
+
+test "an answer doesn't name what a rival ran the day before" with scenarios {
+  play(() => {
+    factory = with_statements()
+    _ = send_day(factory.pat, heading("2027-02-25"), [(factory.alder, "Lamb tagine", 90)], 60)
+    buyer("tess", factory.tiffin)
+      .send(Server.statements.ask(factory.tiffin, factory.friday, "Why?"))
+    expect factory.answer(factory.tiffin, "The line still had lamb tagine on it.") fails e
+      and e.message.contains("“Lamb tagine”")
   })
 }

@@ -1,0 +1,95 @@
+// A planner types a name into something that Tiffin's buyer reads. She may see it just if it isn't
+// a rival's.
+import calls { Edit, Seen }
+import server/scenarios { TestClient, wait }
+import ./brands
+import ./closing
+import ./day_reports
+import ./days { Entry, heading }
+import ./helpers { buyer, enter_steps, send_day }
+import ./main { play }
+import ./people { invited }
+import ./review
+import ./sheet { run }
+import ./statements { ShownStatement }
+import ./sheets
+
+type Owner = tiffin | alder | nobody
+type Source = brand_name | this_day | other_line | closed_day | draft
+type Place = answer | line_name
+
+const name = "Lamb tagine"
+
+// Only Tiffin ran on Friday, and Tess has questioned its charge.
+data Scene { pat: TestClient, tess: TestClient, tiffin: Text, friday: Text }
+
+fn Scene.new() -> Scene {
+  (pat, _) = invited("pat", :planner)
+  tiffin = pat.send(Server.brands.add("Tiffin"))
+  friday = send_day(pat, heading("2027-02-26"), [(tiffin, "Dal", 90)], 60)
+  tess = buyer("tess", tiffin)
+  tess.send(Server.statements.ask(tiffin, friday, "Why?"))
+  Scene { pat, tess, tiffin, friday }
+}
+
+fn Scene.entry(self, id: Str) -> Entry { @pat.send(Server.day_reports.one(id)).entry }
+fn Scene.statement(self) -> ShownStatement { @tess.send(Server.statements.one(@tiffin, @friday)) }
+
+fn Scene.give_name(self, brand_id: Str, source: Source) {
+  match source {
+    :brand_name => {
+      was = if brand_id == @tiffin { "Tiffin" } else { "Alder" }
+      _ = @pat.send(Server.brands.rename(brand_id, Edit.of(was, name)))
+    }
+    :this_day => {
+      enter_steps(@pat, @friday, [run(brand_id, name)])
+      change = Edit.of(@entry(@friday).sheet.stand_alone.get(brand_id), some(90))
+      _ = @pat.send(Server.sheets.set_stand_alone(@friday, brand_id, change))
+    }
+    :other_line => _ = send_day(@pat, heading("2027-02-26", "Line 2"), [(brand_id, name, 90)], 60)
+    :closed_day => {
+      id = send_day(@pat, heading("2025-06-01"), [(brand_id, name, 90)], 60)
+      wait(73h)
+      @pat.send(Server.closing.close(Seen.of(@entry(id))))
+    }
+    :draft =>
+      enter_steps(@pat, @pat.send(Server.days.start(heading("2027-03-09"))), [run(brand_id, name)])
+  }
+}
+
+fn Scene.type_into(self, place: Place, text: Str) {
+  match place {
+    :answer => @pat.send(Server.statements.answer(Seen.of(@statement().version), text))
+    :line_name => {
+      change = Edit.of(heading("2027-02-26"), heading("2027-02-26", text))
+      _ = @pat.send(Server.days.set_heading(@friday, change))
+      @pat.send(Server.review.send(Seen.of(@entry(@friday))))
+    }
+  }
+}
+
+fn Scene.shows(self, text: Str) -> Bool {
+  shown = @statement()
+  shown.version.bill.heading.line == text or shown.history.any(it => it.act == :answered(text))
+}
+
+test "what a planner types reaches a buyer unless it has a rival's name or recipe" (
+  owner: Owner,
+  source: Source,
+  place: Place,
+) with scenarios {
+  play(() => {
+    scene = Scene()
+    alder = scene.pat.send(Server.brands.add("Alder"))
+    match owner {
+      :tiffin => scene.give_name(scene.tiffin, source)
+      :alder => scene.give_name(alder, source)
+      :nobody => {}
+    }
+
+    text: Text = "After {name} ran"
+    is_refused = scene.type_into(place, text) fails e and e.message.contains("“{name}”")
+    expect is_refused == (owner is :alder)
+    expect scene.shows(text) != is_refused
+  })
+}

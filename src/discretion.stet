@@ -4,35 +4,57 @@ import calls
 import text_search
 import unicode
 import server/backend { Staff }
+import ../share/work { Run }
 import ./access
 import ./billing
 import ./state { Day, State }
 
-// Refuses `text` if it names another brand, or a recipe that one ran on this day. `what` says what
-// the text is, as in "Your answer".
-pub fn check_text(db: State, planner: Staff, saved: Day, brand_id: Str, what: Str, text: Str) {
-  reader = access.brand(db, planner, brand_id).name
-  own_names = billing.recipes_of(saved.sheet.steps, brand_id) + [Text(reader)]
-  all_names = access.brands(db, planner).map((_, brand) => Text(brand.name))
-    + saved.sheet.steps.filter_map(step => step.run().map(run => Text(run.recipe)))
+// `words` is what's looked for, and `text` is how it was entered.
+data Name { brand_id: Text, text: Text, words: Text }
 
-  if first_slip(text, all_names, own_names) is some(name) {
-    fail calls.invalid("{what} mentions “{name}”, which {reader} mustn't see. Please reword it.")
+fn Name.new(brand_id: Str, text: Str) -> Name { Name { brand_id, text, words: spaced_words(text) } }
+
+// Every brand's name, and every recipe on any day.
+pub type Screen { brands: Map<Text, Name>, recipes: List<Name> }
+
+// This reads all the days, so make just one for a call.
+pub fn Screen.new(db: State, planner: Staff) -> Screen {
+  var brands = Map<Text, Name>(), runs = Set<Run>()
+  for id, brand in access.brands(db, planner) { brands[id] = Name(id, brand.name) }
+  for row in db.days.all() {
+    for step in access.read_as_planner(planner, row.value()).sheet.steps {
+      if step.work is :run(run) { runs.add(run) }
+    }
   }
+
+  var recipes = List<Name>()
+  for run in runs { recipes.push(Name(run.brand_id, run.recipe)) }
+  Screen { brands, recipes }
+}
+
+// Refuses `text` if it names another brand, or one of their recipes. `what` says what the text is,
+// as in "Your answer".
+pub fn Screen.check_text(self, saved: Day, brand_id: Str, what: Str, text: Str) {
+  reader = @brands[brand_id].text
+  own_names = billing.recipes_of(saved.sheet.steps, brand_id) + [reader]
+  slip = first_slip(text, @brands.values(), brand_id, own_names)
+    else first_slip(text, @recipes, brand_id, own_names)
+    else return
+  fail calls.invalid("{what} mentions “{slip}”, which {reader} mustn't see. Please reword it.")
 }
 
 // A name that's part of one of the brand's own is no secret from it.
-fn first_slip(text: Str, all_names: [Text], own_names: [Text]) -> Text? {
-  all_names.first_where(
-    name => mentions(text, name) and not own_names.any(own => mentions(own, name))
-  )
+fn first_slip(text: Str, names: [Name], brand_id: Str, own_names: [Text]) -> Text? {
+  words = spaced_words(text)
+  names.first_where(name => {
+    name.brand_id != brand_id
+      and name.is_in(words)
+      and not own_names.any(own => name.is_in(spaced_words(own)))
+  })?.text
 }
 
 // Compares whole words, without regard to case, accents or punctuation.
-fn mentions(text: Str, name: Str) -> Bool {
-  wanted = spaced_words(name)
-  not wanted.is_blank() and spaced_words(text).contains(wanted)
-}
+fn Name.is_in(self, words: Str) -> Bool { not @words.is_blank() and words.contains(@words) }
 
 fn spaced_words(text: Str) -> Text {
   folded = text_search.fold(text)

@@ -5,6 +5,8 @@ import ./helpers { buyer, send_day, with_figures, with_statements }
 import ./main { play }
 import ./statements
 
+fn mentions(text: Str, name: Str) -> Bool { Name("rival", name).is_in(spaced_words(text)) }
+
 test "a name is found however it's written, but not inside another word" {
   expect mentions(each("It was ALDER's run.", "Alder’s", "(alder)"), "Alder")
   expect mentions("after the creme-brulee", "Crème  brûlée")
@@ -13,9 +15,9 @@ test "a name is found however it's written, but not inside another word" {
 }
 
 test "a brand may be told its own names, but not a rival's longer one" {
-  names: List<Text> = ["Lasagna", "Beef lasagna"]
-  expect first_slip("Your beef lasagna", names, ["Beef lasagna"]) is none
-  expect first_slip("Their beef lasagna", names, ["Lasagna"]) == "Beef lasagna"
+  names = [Name("rival", "Lasagna"), Name("rival", "Beef lasagna")]
+  expect first_slip("Your beef lasagna", names, "own", ["Beef lasagna"]) is none
+  expect first_slip("Their beef lasagna", names, "own", ["Lasagna"]) == "Beef lasagna"
 }
 
 test "an answer that names another brand or its recipe isn't sent" with scenarios {

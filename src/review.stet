@@ -7,7 +7,7 @@ import ../share/work { has_run }
 import ./access
 import ./billing { Bill, bill_for }
 import ./days { Entry }
-import ./discretion
+import ./discretion { Screen }
 import ./notices { News, Notice }
 import ./state { Day, State }
 import ./statement { Event, Stamp, Statement }
@@ -31,8 +31,9 @@ export mutation send(planner: Staff, edit db: State, edit tx: Tx, seen: Seen<Ent
 }
 
 fn announce(db: State, planner: Staff, edit tx: Tx, day_id: Str, saved: Day, brand_ids: [Text]) {
+  screen = Screen(db, planner)
   for brand_id in brand_ids {
-    discretion.check_text(db, planner, saved, brand_id, "The line's name", saved.heading.line)
+    screen.check_text(saved, brand_id, "The line's name", saved.heading.line)
     news: News = if db.statements.has((brand_id, day_id)) { :corrected } else { :sent }
     notices.tell_buyers(db, edit tx, Notice { news, brand_id, day_id, date: saved.heading.date })
   }

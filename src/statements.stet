@@ -6,7 +6,7 @@ import ../share/names { Message }
 import ./access
 import ./account
 import ./billing { Bill }
-import ./discretion
+import ./discretion { Screen }
 import ./notices { Notice }
 import ./state { State }
 import ./statement { Act, Stamp, Standing, Statement }
@@ -128,14 +128,7 @@ export mutation answer(
 
   seen.check_unchanged(Version(brand_id, day_id, saved))
 
-  discretion.check_text(
-    db,
-    planner,
-    access.any_day(db, planner, day_id),
-    brand_id,
-    "Your answer",
-    reply,
-  )
+  Screen(db, planner).check_text(access.any_day(db, planner, day_id), brand_id, "Your answer", reply)
   notices.tell_buyers(db, edit tx, Notice {
     news: :answered,
     brand_id,

@@ -1,8 +1,9 @@
 import calls { Edit }
 import server/scenarios
 import ./days { heading }
-import ./helpers { buyer, send_day, with_figures, with_statements }
+import ./helpers { buyer, enter_steps, send_day, with_figures, with_statements }
 import ./main { play }
+import ./sheet { run }
 import ./statements
 
 fn mentions(text: Str, name: Str) -> Bool { Name("rival", name).is_in(spaced_words(text)) }
@@ -50,5 +51,15 @@ test "an answer doesn't name what a rival ran the day before" with scenarios {
       .send(Server.statements.ask(factory.tiffin, factory.friday, "Why?"))
     expect factory.answer(factory.tiffin, "The line still had lamb tagine on it.") fails e
       and e.message.contains("“Lamb tagine”")
+  })
+}
+
+test "a day isn't sent if a brand's recipe names a rival" with scenarios {
+  play(() => {
+    factory = with_figures()
+    enter_steps(factory.pat, factory.friday, [run(factory.tiffin, "Alder stew")])
+    expect factory.send() fails e
+      and e.message
+        == "The recipe “Alder stew” mentions “Alder”, which Tiffin mustn't see. Please reword it."
   })
 }

@@ -16,7 +16,7 @@ import ./sheets
 
 type Owner = tiffin | alder | nobody
 type Source = brand_name | this_day | other_line | closed_day | draft
-type Place = answer | line_name
+type Place = answer | line_name | recipe
 
 const name = "Lamb tagine"
 
@@ -63,14 +63,18 @@ fn Scene.type_into(self, place: Place, text: Str) {
     :line_name => {
       change = Edit.of(heading("2027-02-26"), heading("2027-02-26", text))
       _ = @pat.send(Server.days.set_heading(@friday, change))
-      @pat.send(Server.review.send(Seen.of(@entry(@friday))))
     }
+    :recipe => enter_steps(@pat, @friday, [run(@tiffin, text)])
   }
+
+  if place is not :answer { @pat.send(Server.review.send(Seen.of(@entry(@friday)))) }
 }
 
 fn Scene.shows(self, text: Str) -> Bool {
   shown = @statement()
-  shown.version.bill.heading.line == text or shown.history.any(it => it.act == :answered(text))
+  shown.version.bill.heading.line == text
+    or shown.version.bill.recipes.has(text)
+    or shown.history.any(it => it.act == :answered(text))
 }
 
 test "what a planner types reaches a buyer unless it has a rival's name or recipe" (
@@ -89,7 +93,10 @@ test "what a planner types reaches a buyer unless it has a rival's name or recip
 
     text: Text = "After {name} ran"
     is_refused = scene.type_into(place, text) fails e and e.message.contains("“{name}”")
-    expect is_refused == (owner is :alder)
+
+    // Two brands may well cook the same dish.
+    is_shared_dish = place is :recipe and source is not :brand_name
+    expect is_refused == (owner is :alder and not is_shared_dish)
     expect scene.shows(text) != is_refused
   })
 }

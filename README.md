@@ -47,7 +47,7 @@ That what should be allowed goes through is only tested. These proofs don't vouc
 - While its day is open, a brand's buyer can question any bill that hasn't been questioned yet, including a corrected one.
 - A statement has its saved bill, and each row of a list has that bill's date, line and amounts.
 
-It's only tested that a list misses none of the buyer's statements, and that a rival's statements don't affect its order or the month that it opens on. Nor do these proofs cover what a planner types into an answer, a line's name or a recipe. The first two are screened for rivals' names, which is only tested, and can't catch a hint.
+It's only tested that a list misses none of the buyer's statements, and that a rival's statements don't affect its order or the month that it opens on. Nor do these proofs cover what a planner types into an answer, a line's name or a recipe. Those are screened for rivals' names, and the first two for their recipes. That's only tested, and can't catch a hint.
 
 **Checked on every change, but not proved:** a line has one day for each date, counting drafts.
 

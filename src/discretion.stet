@@ -1,5 +1,5 @@
-// Buyers read a planner's answers and the line's name, so a slip there could give away another
-// brand. This catches a name that's spelled out. It can't catch a hint or a misspelling.
+// Buyers read a planner's answers, the line's name and their own recipes, so a slip there could
+// give away another brand. This catches a name that's spelled out, but not a hint or a misspelling.
 import calls
 import text_search
 import unicode
@@ -35,11 +35,24 @@ pub fn Screen.new(db: State, planner: Staff) -> Screen {
 // Refuses `text` if it names another brand, or one of their recipes. `what` says what the text is,
 // as in "Your answer".
 pub fn Screen.check_text(self, saved: Day, brand_id: Str, what: Str, text: Str) {
+  @check_for_brands(brand_id, what, text)
+  own_names = billing.recipes_of(saved.sheet.steps, brand_id) + [@brands[brand_id].text]
+  if first_slip(text, @recipes, brand_id, own_names) is some(slip) { @refuse(brand_id, what, slip) }
+}
+
+// Two brands may cook the same dish, so a recipe is only refused if it names another brand.
+pub fn Screen.check_recipe(self, brand_id: Str, recipe: Str) {
+  @check_for_brands(brand_id, "The recipe “{recipe}”", recipe)
+}
+
+fn Screen.check_for_brands(self, brand_id: Str, what: Str, text: Str) {
+  if first_slip(text, @brands.values(), brand_id, [@brands[brand_id].text]) is some(slip) {
+    @refuse(brand_id, what, slip)
+  }
+}
+
+fn Screen.refuse(self, brand_id: Str, what: Str, slip: Str) {
   reader = @brands[brand_id].text
-  own_names = billing.recipes_of(saved.sheet.steps, brand_id) + [reader]
-  slip = first_slip(text, @brands.values(), brand_id, own_names)
-    else first_slip(text, @recipes, brand_id, own_names)
-    else return
   fail calls.invalid("{what} mentions “{slip}”, which {reader} mustn't see. Please reword it.")
 }
 

@@ -34,6 +34,10 @@ fn announce(db: State, planner: Staff, edit tx: Tx, day_id: Str, saved: Day, bra
   screen = Screen(db, planner)
   for brand_id in brand_ids {
     screen.check_text(saved, brand_id, "The line's name", saved.heading.line)
+    for recipe in billing.recipes_of(saved.sheet.steps, brand_id) {
+      screen.check_recipe(brand_id, recipe)
+    }
+
     news: News = if db.statements.has((brand_id, day_id)) { :corrected } else { :sent }
     notices.tell_buyers(db, edit tx, Notice { news, brand_id, day_id, date: saved.heading.date })
   }

@@ -5,6 +5,7 @@ import ./helpers { buyer, enter_steps, send_day, with_figures, with_statements }
 import ./main { play }
 import ./sheet { run }
 import ./statements
+import ./brands
 
 fn mentions(text: Str, name: Str) -> Bool { Name("rival", name).is_in(spaced_words(text)) }
 
@@ -61,5 +62,22 @@ test "a day isn't sent if a brand's recipe names a rival" with scenarios {
     expect factory.send() fails e
       and e.message
         == "The recipe “Alder stew” mentions “Alder”, which Tiffin mustn't see. Please reword it."
+  })
+}
+
+test "a rival's name isn't let through for its spacing, a plural, or being part of the reader's"
+    with scenarios {
+  play(() => {
+    factory = with_statements()
+    _ = factory.pat.send(Server.brands.add("Verde"))
+    buyer("vi", factory.verde).send(Server.statements.ask(factory.verde, factory.friday, "Why?"))
+    (reply, slip) = each(
+      ("The fish pies ran next.", "Fish pie"),
+      ("See fishpie.pdf.", "Fish pie"),
+      ("That was batch Alder2.", "Alder"),
+      ("Verde had the line before Casa Verde.", "Verde"),
+    )
+    expect factory.answer(factory.verde, reply) fails e and e.message.contains("“{slip}”")
+    factory.answer(factory.verde, "Casa Verde's chili stains.")
   })
 }

@@ -100,3 +100,45 @@ test "what a planner types reaches a buyer unless it has a rival's name or recip
     expect scene.shows(text) != is_refused
   })
 }
+
+// ## However it's written
+
+table Joint   | text: Str {
+  space       | " "
+  nothing     | ""
+  hyphen      | "-"
+  apostrophe  | "’"
+  soft_hyphen | "\u{ad}"
+}
+
+table Setting | before: Str | after: Str {
+  alone       | ""          | ""
+  in_words    | "After "    | " ran."
+  owning      | "It was "   | "'s turn"
+  plural      | "The "      | "s ran"
+  numbered    | "Batch 7"   | "2"
+  in_address  | "jo@"       | ".com"
+  in_japanese | "昨日は"    | "でした"
+}
+
+// The reader is called Tiffin, or else has the rival's name inside its own.
+test "a rival's name is found however it's joined, and only the reader's whole name excuses it" (
+  entered: Joint,
+  typed: Joint,
+  setting: Setting,
+  has_longer_name: Bool,
+) with scenarios {
+  play(() => {
+    scene = Scene()
+    rival: Text = "Casa{entered.text}Verde"
+    reader: Text = if has_longer_name { "Nueva Casa Verde" } else { "Tiffin" }
+    _ = scene.pat.send(Server.brands.add(rival))
+    _ = scene.pat.send(Server.brands.rename(scene.tiffin, Edit.of("Tiffin", reader)))
+
+    slip: Text = "For {reader}: {setting.before}casa{typed.text}verde{setting.after}"
+    expect scene.type_into(:answer, slip) fails e and e.message.contains("“{rival}”")
+    harmless: Text = "For {reader}: {setting.before}casa{typed.text}verdence{setting.after}"
+    scene.type_into(:answer, harmless)
+    expect scene.shows(harmless) and not scene.shows(slip)
+  })
+}

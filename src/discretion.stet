@@ -9,11 +9,6 @@ import ./access
 import ./billing
 import ./state { Day, State }
 
-// `words` is what's looked for, and `text` is how it was entered.
-data Name { brand_id: Text, text: Text, words: Text }
-
-fn Name.new(brand_id: Str, text: Str) -> Name { Name { brand_id, text, words: spaced_words(text) } }
-
 // Every brand's name, and every recipe on any day.
 pub type Screen { brands: Map<Text, Name>, recipes: List<Name> }
 
@@ -35,20 +30,14 @@ pub fn Screen.new(db: State, planner: Staff) -> Screen {
 // Refuses `text` if it names another brand, or one of their recipes. `what` says what the text is,
 // as in "Your answer".
 pub fn Screen.check_text(self, saved: Day, brand_id: Str, what: Str, text: Str) {
-  @check_for_brands(brand_id, what, text)
-  own_names = billing.recipes_of(saved.sheet.steps, brand_id) + [@brands[brand_id].text]
-  if first_slip(text, @recipes, brand_id, own_names) is some(slip) { @refuse(brand_id, what, slip) }
+  own_recipes = billing.recipes_of(saved.sheet.steps, brand_id)
+  slip = @rival_in(text, brand_id) else @recipe_in(text, brand_id, own_recipes) else return
+  @refuse(brand_id, what, slip)
 }
 
 // Two brands may cook the same dish, so a recipe is only refused if it names another brand.
 pub fn Screen.check_recipe(self, brand_id: Str, recipe: Str) {
-  @check_for_brands(brand_id, "The recipe “{recipe}”", recipe)
-}
-
-fn Screen.check_for_brands(self, brand_id: Str, what: Str, text: Str) {
-  if first_slip(text, @brands.values(), brand_id, [@brands[brand_id].text]) is some(slip) {
-    @refuse(brand_id, what, slip)
-  }
+  if @rival_in(recipe, brand_id) is some(slip) { @refuse(brand_id, "The recipe “{recipe}”", slip) }
 }
 
 fn Screen.refuse(self, brand_id: Str, what: Str, slip: Str) {
@@ -56,23 +45,84 @@ fn Screen.refuse(self, brand_id: Str, what: Str, slip: Str) {
   fail calls.invalid("{what} mentions “{slip}”, which {reader} mustn't see. Please reword it.")
 }
 
-// A name that's part of one of the brand's own is no secret from it.
-fn first_slip(text: Str, names: [Name], brand_id: Str, own_names: [Text]) -> Text? {
-  words = spaced_words(text)
-  names.first_where(name => {
-    name.brand_id != brand_id
-      and name.is_in(words)
-      and not own_names.any(own => name.is_in(spaced_words(own)))
+// Casa Verde may read its own name, even if it has a rival called Verde.
+fn Screen.rival_in(self, text: Str, brand_id: Str) -> Text? {
+  words = words_of(text)
+  own_spans = @brands[brand_id].spans_in(words, endings: [""])
+  for id, rival in @brands {
+    if id == brand_id { continue }
+    for span in rival.spans_in(words) {
+      if not own_spans.any(own => own.from <= span.from and span.to <= own.to) { return rival.text }
+    }
+  }
+
+  none
+}
+
+// A recipe that's part of one of the brand's own, or of its name, is no secret from it.
+fn Screen.recipe_in(self, text: Str, brand_id: Str, own_recipes: [Text]) -> Text? {
+  words = words_of(text)
+  own_names = (own_recipes + [@brands[brand_id].text]).map(name => words_of(name))
+  @recipes.first_where(recipe => {
+    recipe.brand_id != brand_id
+      and recipe.is_in(words)
+      and not own_names.any(it => recipe.is_in(it))
   })?.text
 }
 
-// Compares whole words, without regard to case, accents or punctuation.
-fn Name.is_in(self, words: Str) -> Bool { not @words.is_blank() and words.contains(@words) }
+// ## Finding a name
 
-fn spaced_words(text: Str) -> Text {
-  folded = text_search.fold(text)
-  words = unicode
-    .split_where(folded, c => not unicode.is_word_char(c))
-    .filter(word => not word.is_empty())
-  " {words.join(" ")} "
+// `text` is how it was entered, and `letters` is what's looked for.
+data Name { brand_id: Text, text: Text, letters: Text }
+
+fn Name.new(brand_id: Str, text: Str) -> Name {
+  Name { brand_id, text, letters: words_of(text).join("") }
+}
+
+// The words from one position up to another.
+data Span { from: Int, to: Int }
+
+const plural_endings: List<Text> = ["", "s", "es"]
+
+fn Name.is_in(self, words: [Text]) -> Bool { not @spans_in(words).is_empty() }
+
+// Finds each row of whole words that spells the name, however it's broken up.
+fn Name.spans_in(self, words: [Text], endings: [Text] = plural_endings) -> List<Span> {
+  var spans = List<Span>()
+  if @letters.is_empty() { return spans }
+  for from in 0..words.size {
+    var rest: Str = @letters
+    for at in from..words.size {
+      if words[at].strip_prefix(rest) is some(ending) and endings.has(ending) {
+        spans.push(Span { from, to: at + 1 })
+        break
+      }
+
+      rest = rest.strip_prefix(words[at]) else break
+    }
+  }
+
+  spans
+}
+
+// Leaves out case, accents and punctuation.
+fn words_of(text: Str) -> List<Text> {
+  var words = List<Text>(), previous: Char = ' '
+  for next in text_search.fold(text).chars {
+    if unicode.is_word_char(next) {
+      if is_break(previous, next) { words.push("") }
+      words[words.size - 1].push_char(next)
+    }
+
+    previous = next
+  }
+
+  words
+}
+
+// A number is a word of its own. So is each wide character, as Chinese and Japanese have no spaces.
+fn is_break(previous: Char, next: Char) -> Bool {
+  not unicode.is_word_char(previous)
+    or unicode.is_digit(previous) != unicode.is_digit(next)
+    or max(unicode.char_width(previous), unicode.char_width(next)) > 1
 }

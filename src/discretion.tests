@@ -7,7 +7,7 @@ import ./sheet { run }
 import ./statements
 import ./brands
 
-fn mentions(text: Str, name: Str) -> Bool { Name("rival", name).is_in(spaced_words(text)) }
+fn mentions(text: Str, name: Str) -> Bool { Name("rival", name).is_in(words_of(text)) }
 
 test "a name is found however it's written, but not inside another word" {
   expect mentions(each("It was ALDER's run.", "Alder’s", "(alder)"), "Alder")
@@ -17,9 +17,13 @@ test "a name is found however it's written, but not inside another word" {
 }
 
 test "a brand may be told its own names, but not a rival's longer one" {
-  names = [Name("rival", "Lasagna"), Name("rival", "Beef lasagna")]
-  expect first_slip("Your beef lasagna", names, "own", ["Beef lasagna"]) is none
-  expect first_slip("Their beef lasagna", names, "own", ["Lasagna"]) == "Beef lasagna"
+  screen = Screen {
+    brands: Map.of([Name("own", "Tiffin")], name => (name.brand_id, name)),
+    recipes: [Name("rival", "Lasagna"), Name("rival", "Beef lasagna")],
+  }
+
+  expect screen.recipe_in("Your beef lasagna", "own", ["Beef lasagna"]) is none
+  expect screen.recipe_in("Their beef lasagna", "own", ["Lasagna"]) == "Beef lasagna"
 }
 
 test "an answer that names another brand or its recipe isn't sent" with scenarios {

@@ -99,3 +99,14 @@ test "a day isn't sent if it's empty, or hasn't happened yet" {
     _ = helpers.send_day(factory.pat, days.heading("2027-03-01"), [(factory.alder, "Stew", 90)], 60)
   })
 }
+
+test "a planner is warned of a brand whose only buyer never took up their invitation"
+    with test_tabs {
+  play(() => {
+    factory = with_figures()
+    _ = (buyer("al", factory.alder), buyer("vi", factory.verde))
+    factory.pat.send(Server.people.invite("tess", "tess@example.com", :buyer, factory.tiffin))
+    expect factory.pat.open_tab("/days/{factory.friday}").texts(css(".alert"))
+      == ["There's no buyer to review the charge for Tiffin. Invite one"]
+  })
+}

@@ -6,6 +6,8 @@ import ./main { play }
 import ./people { invited }
 import ./sheets
 import ./statements
+import ./account
+import ./reset
 
 with scenarios
 
@@ -108,5 +110,40 @@ test "a planner is warned of a brand whose only buyer never took up their invita
     factory.pat.send(Server.people.invite("tess", "tess@example.com", :buyer, factory.tiffin))
     expect factory.pat.open_tab("/days/{factory.friday}").texts(css(".alert"))
       == ["There's no buyer to review the charge for Tiffin. Invite one"]
+  })
+}
+
+type BuyerStep = joins | is_disabled | is_enabled | leaves | returns
+type BuyerSteps = List<BuyerStep> where it.size <= 4
+
+test "both screens warn of a brand just when nobody can open its statement" (steps: BuyerSteps)
+    with test_tabs {
+  set_time_limit(5m)
+  play(() => {
+    (factory, since) = (with_statements(), scenarios.checkpoint())
+    pat = copy factory.pat
+    pat.send(Server.people.invite("tess", "tess@example.com", :buyer, factory.tiffin))
+    (id, code) = (people.id_of(pat, "tess"), account.mailed_code("tess", since))
+    for step in steps {
+      brand_id = pat.send(Server.people.list()).first_where(it => it.id == id)?.brand_id
+      _ = match step {
+        :joins => anonymous().post_call(Server.reset.set_password(code, "a-password"))
+        :is_disabled => pat.post_call(Server.people.set_disabled(id, true))
+        :is_enabled => pat.post_call(Server.people.set_disabled(id, false))
+        :leaves => pat.post_call(Server.people.set_brand(id, Edit.of(brand_id, none)))
+        :returns =>
+          pat.post_call(Server.people.set_brand(id, Edit.of(brand_id, some(factory.tiffin))))
+      }
+    }
+
+    signing_in = anonymous().post_call(Server.account.sign_in("tess@example.com", "a-password"))
+    can_open = signing_in.status() == 200
+      and account.signed_in("tess")
+        .send(Server.statements.one(factory.tiffin, factory.friday)) succeeds
+
+    tab = pat.open_tab("/days/{factory.friday}")
+    expect tab.has_text(css(".alert"), "Tiffin") != can_open
+    tab.click("Brands")
+    expect tab.count(css("li .warning")) == if can_open { 2 } else { 3 }
   })
 }

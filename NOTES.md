@@ -45,4 +45,5 @@
 - A cost is from $0 to $1,000,000. A day has up to 200 runs and cleanings, and a statement takes up to 50 questions, and 50 more after each correction.
 - An answer or a line's name isn't sent to a brand if it spells out another brand's name, or a recipe that's entered for another on any day. Case, accents, spacing, punctuation and a plural's "s" make no difference. The brand's own whole name is allowed, and so is a recipe that's part of that name or of one that it ran that day.
 - A recipe isn't sent to its brand if it spells out another brand's name. It may match another's recipe.
+- Planners are warned of a brand that has no buyer who can sign in. An invitation that hasn't been taken up doesn't count.
 - A brand's buyers are mailed a link when its statement is sent, corrected or answered. A question is mailed to the planner who sent the statement, or to all the planners if that one has left. Mail that's waiting isn't sent to someone who has lost the statement meanwhile. The 72 hours run whether or not the mail arrives, and a bill's mail says when they end.

@@ -73,11 +73,14 @@ test "a planner invites a brand's buyer, and later moves them to another"
     tab.type("Their name", "tess")
     tab.type("Their email", "tess@example.com")
     tab.click("Send invitation")
-    expect tab.texts(css("li small")) == ["Nobody can see this brand's charges yet.", "tess"]
+    unseen = "Nobody can see this brand's charges yet."
+    expect tab.texts(css("li small")) == [unseen, unseen, "tess (invited)"]
 
     anonymous().send(Server.reset.set_password(mailed_code("tess", since), "a-password"))
     tess = signed_in("tess")
     expect tess.send(Server.account.me()).brand_name == "Tiffin"
+    tab.reload()
+    expect tab.texts(css("li small")) == [unseen, "tess"]
 
     tab.click("People")
     tab.click("Change tess@example.com")

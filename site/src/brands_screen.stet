@@ -6,6 +6,7 @@ import ../../src/people { Person }
 import ./brand_label { BrandLabel }
 import ./layout { Shell }
 import ./people_forms { InviteDialog }
+import ./review_panel { can_be_reviewed }
 
 view BrandsScreen() at "/brands" in Shell {
   live all_brands = await Server.brands.list()
@@ -49,11 +50,10 @@ view BrandRow(brand: Brand, buyers: List<Person>) {
     } else {
       <div>
         <BrandLabel brand={brand}/>
-        if buyers.is_empty() {
+        if not can_be_reviewed(brand.id, buyers) {
           <small class="warning">"Nobody can see this brand's charges yet."</small>
-        } else {
-          <small>{locale.list(buyers.map(buyer => buyer.name))}</small>
         }
+        if not buyers.is_empty() { <small>{locale.list(buyers.map(label_of))}</small> }
       </div>
       <button
         class="ghost"
@@ -75,6 +75,10 @@ view BrandRow(brand: Brand, buyers: List<Person>) {
       />
     }
   </li>
+}
+
+fn label_of(buyer: Person) -> Text {
+  if buyer.is_invited { "{buyer.name} (invited)" } else { buyer.name }
 }
 
 view RenameForm(brand: Brand, on.close) {

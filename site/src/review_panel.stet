@@ -61,10 +61,15 @@ pub view NextStep(report: Report) {
   </div>
 }
 
+// An invitation doesn't count, since it may have gone astray or expired.
+pub fn can_be_reviewed(brand_id: Str, people: [Person]) -> Bool {
+  people.any(it => it.brand_id == brand_id and not it.is_disabled and not it.is_invited)
+}
+
 // The review time runs even for a brand that has nobody to read its statement.
 pub view MissingBuyers(report: Report, everyone: List<Person>) {
   live unheard = report.shares
-    .filter(share => not everyone.any(it => it.brand_id == share.brand.id and not it.is_disabled))
+    .filter(share => not can_be_reviewed(share.brand.id, everyone))
     .map(share => Text(share.brand.name))
 
   if report.entry.stage is not :closed and not @unheard.is_empty() {

@@ -131,3 +131,19 @@ test "a day is closed whole or not at all, even if the server crashes or its dis
     )
   })
 }
+
+test "a day that's closed with no brands left shows its cleaning as the factory's own"
+    with test_tabs {
+  play(() => {
+    factory = with_statements()
+    for step in factory.entry().sheet.steps.filter(it => it.run() is not none) {
+      factory.pat.send(Server.sheets.remove_step(factory.friday, Seen.of(step)))
+    }
+
+    factory.send()
+    wait(73h)
+    factory.close()
+    expect factory.pat.open_tab("/days/{factory.friday}").texts(css(".stats dd"))
+      == ["$600.00", "$0.00", "$600.00", "Beyond the stand-alone costs", "$0.00"]
+  })
+}

@@ -40,6 +40,11 @@ export query open(planner: Staff, db: State, now: Now) -> List<Report> {
 }
 
 fn report(db: State, planner: Staff, id: Str, now: Moment) -> Report {
+  // Whenever a day could be sent or closed, its report says who pays for all of its cleaning.
+  claim if succeeds and result.next is :send | :send_corrections | :answer(_) | :wait(_) | :close {
+    result.split is some(paid) and paid.charged + paid.excess + paid.rounding == result.cleaning
+  }
+
   saved = access.any_day(db, planner, id)
   sent = access.statements_of_day(db, planner, id)
   split = if saved.sheet.is_complete() { some(saved.sheet.split()) } else { none }

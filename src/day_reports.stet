@@ -47,7 +47,15 @@ fn report(db: State, planner: Staff, id: Str, now: Moment) -> Report {
 
   saved = access.any_day(db, planner, id)
   sent = access.statements_of_day(db, planner, id)
-  split = if saved.sheet.is_complete() { some(saved.sheet.split()) } else { none }
+
+  // A day that has been sent may be left with no runs, and then the factory pays for it all.
+  is_known = if saved.stage is :draft {
+    saved.sheet.is_complete()
+  } else {
+    not saved.sheet.lacks_figures()
+  }
+
+  split = if is_known { some(saved.sheet.split()) } else { none }
   shares = saved.sheet.brand_ids().map(brand_id => {
     share_of(brands.get(db, planner, brand_id), saved.sheet.stand_alone.get(brand_id), split)
   })

@@ -147,3 +147,15 @@ test "both screens warn of a brand just when nobody can open its statement" (ste
     expect tab.count(css("li .warning")) == if can_open { 2 } else { 3 }
   })
 }
+
+test "a day can't be sent while its screen shows a figure that hasn't been saved" with test_tabs {
+  play(() => {
+    factory = with_figures()
+    tab = factory.pat.open_tab("/days/{factory.friday}")
+    tab.type("Stand-alone cost for Alder", "100")
+    expect tab.texts(css(".next-step")) == ["Save the stand-alone cost for Alder."]
+    tab.click("Save cost for Alder")
+    tab.click("Send statements")
+    expect factory.statement(factory.alder).version.bill.charge == 75
+  })
+}

@@ -159,3 +159,34 @@ test "a day can't be sent while its screen shows a figure that hasn't been saved
     expect factory.statement(factory.alder).version.bill.charge == 75
   })
 }
+
+table Typed | text: Str {
+  same      | "300"
+  other     | "100"
+  blank     | ""
+  mistyped  | "3OO"
+}
+
+type Readiness = to_send | to_correct | to_close
+
+test "a day's next step is offered just when the figures on its screen are the saved ones" (
+  readiness: Readiness,
+  earlier: Typed,
+  last: Typed,
+) with test_tabs {
+  set_time_limit(5m)
+  play(() => {
+    factory = with_figures()
+    if readiness is not :to_send { factory.send() }
+    if readiness is :to_correct { factory.set_figure(factory.verde, 400) }
+    if readiness is :to_close { scenarios.wait(73h) }
+
+    tab = factory.pat.open_tab("/days/{factory.friday}")
+    for typed in [earlier, last] { tab.type("Stand-alone cost for Alder", typed.text) }
+    expect tab.count(css(".next-step button")) == if last is :same { 1 } else { 0 }
+
+    // A figure that was never saved goes with its brand's last run.
+    tab.click("Remove Fish pie")
+    expect tab.count(css(".next-step button")) == 1
+  })
+}

@@ -40,6 +40,7 @@
 - A brand has one stand-alone cost for a day, however many runs it has. The figure goes when its last run does.
 - Buyers see nothing of a day until it's sent, and see later edits only when those are sent as corrections.
 - A day can be sent once its date has come, it has a run, and every brand in it has a stand-alone cost.
+- A day's screen doesn't offer to send or close it while a stand-alone cost there has been changed but not saved.
 - A brand whose runs are all taken off a day that was sent keeps its statement, corrected to nothing.
 - A buyer can still question a charge after accepting it. Accepting withdraws an unanswered question, and accepting twice in a row is recorded once.
 - A cost is from $0 to $1,000,000. A day has up to 200 runs and cleanings, and a statement takes up to 50 questions, and 50 more after each correction.

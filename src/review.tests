@@ -190,3 +190,19 @@ test "a day's next step is offered just when the figures on its screen are the s
     expect tab.count(css(".next-step button")) == 1
   })
 }
+
+test "a colleague's figure isn't taken for unsaved typing, but typing that's put back is"
+    with test_tabs {
+  play(() => {
+    factory = with_figures()
+    tab = factory.pat.open_tab("/days/{factory.friday}")
+    factory.set_figure(factory.alder, 100)
+    expect scenarios.becomes_true(15s, () => tab.value("Stand-alone cost for Alder") == "100.00")
+    expect tab.is_visible("Send statements")
+
+    tab.type("Stand-alone cost for Alder", "90")
+    scenarios.wait(5s)
+    tab.reload()
+    expect tab.value("Stand-alone cost for Alder") == "90" and not tab.is_visible("Send statements")
+  })
+}

@@ -22,6 +22,12 @@ view DayScreen(id: Text) at "/days/{id}" in Shell {
   live everyone = await Server.people.list()
   live entry = @report.entry
 
+  // By brand id, whether its stand-alone cost has been changed on this screen and not yet saved.
+  var is_unsaved = Map<Text, Bool>()
+  live unsaved = @report.shares
+    .filter(share => @is_unsaved.get(share.brand.id) == true)
+    .map(share => Text(share.brand.name))
+
   <title>"{locale.date(@entry.heading.date)}, {@entry.heading.line}"</title>
   <header>
     <hgroup>
@@ -30,7 +36,12 @@ view DayScreen(id: Text) at "/days/{id}" in Shell {
     </hgroup>
     if @entry.stage is not :closed { <DayButtons entry={@entry}/> }
   </header>
-  <NextStep report={@report}/>
+  // Sending or closing would use the saved figures, and not the ones on the screen.
+  if @unsaved.is_empty() or @entry.stage is :closed {
+    <NextStep report={@report}/>
+  } else {
+    <div class="next-step"><p>"Save the stand-alone cost for {locale.list(@unsaved)}."</p></div>
+  }
   <Totals report={@report}/>
   <div class="day-columns">
     <section class="stack">
@@ -43,7 +54,7 @@ view DayScreen(id: Text) at "/days/{id}" in Shell {
         "A stand-alone cost is what a brand's cleanup would have cost if it had run alone. The real cleaning is shared in proportion to those, so the order of the runs plays no part."
       </p>
       <MissingBuyers report={@report} everyone={@everyone}/>
-      <Shares report={@report}/>
+      <Shares report={@report} is_unsaved={edit @is_unsaved}/>
       if @report.split is some(split) { <SplitChart shares={@report.shares} split={split}/> }
       if not @report.statements.is_empty() {
         <h2 class="later">"Statements sent"</h2>

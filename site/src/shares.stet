@@ -14,7 +14,7 @@ const columns = [
   data_table.column("saving", "Saved"),
 ]
 
-pub view Shares(report: Report) {
+pub view Shares(report: Report, edit is_unsaved: Map<Text, Bool>) {
   live table =
     data_table.table(report.shares, share => share.brand.id, columns, default_sort: "brand.name")
 
@@ -30,7 +30,7 @@ pub view Shares(report: Report) {
         "stand_alone" => if report.entry.stage is :closed {
           {dollars_or_dash(share.stand_alone)}
         } else {
-          <StandAloneForm day_id={report.entry.id} share={share}/>
+          <StandAloneForm day_id={report.entry.id} share={share} is_unsaved={edit @is_unsaved}/>
         }
         "charge" => <strong class="charge">{dollars_or_dash(share.charge)}</strong>
         else => <span class="saving">{dollars_or_dash(share.saving)}</span>
@@ -40,8 +40,15 @@ pub view Shares(report: Report) {
   if @table.page_count > 1 { <data_table.Footer table={@table}/> }
 }
 
-view StandAloneForm(day_id: Text, share: Share) {
+view StandAloneForm(day_id: Text, share: Share, edit is_unsaved: Map<Text, Bool>) {
   var draft = Draft.of(share.stand_alone)
+  live is_changed = @draft.value() != share.stand_alone
+
+  task report_change {
+    restart on @is_changed
+
+    @is_unsaved[share.brand.id] = @is_changed
+  }
 
   <form
     class="stand-alone"
@@ -51,7 +58,7 @@ view StandAloneForm(day_id: Text, share: Share) {
   >
     <div><CostInput aria-label="Stand-alone cost for {share.brand.name}" value={edit @draft}/></div>
     <button
-      class.primary={@draft.value() != share.stand_alone}
+      class.primary={@is_changed}
       aria-label="Save cost for {share.brand.name}"
     >
       "Save"

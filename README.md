@@ -25,11 +25,11 @@ Planners invite and disable buyers. Admins also give roles, and can demote or di
 - Moving a run or a cleaning changes no charge. Nor does any other change that keeps the total and the stand-alone costs.
 - A brand's bill lists only recipes that were entered for that brand.
 
-Saving what the planner typed is only tested. So is that a day isn't sent while a stand-alone cost is missing.
+Saving what the planner typed is only tested.
 
 **Proved of every change to the saved data,** and also checked as each one is saved (src/rules.stet and bill_rules.stet):
 - Only a planner changes brands, days or bills, or says which brand a buyer works for.
-- A bill that's sent or closed is what its day's figures then give, and that day's saved bills and the factory's own part add up to its cleaning.
+- A bill that's sent or closed is what its day's figures then give, and that day's saved bills and the factory's own part add up to its cleaning. Every brand that ran has a stand-alone cost by then.
 - No bill is sent for a line and date while another day has a statement for them. That two names which look alike count as one line is only tested.
 - Only a brand's own buyer can accept or question its statement.
 - Each change to a statement adds one event to its history, which says what was done, by whom and when. Nobody can add one in another's name.

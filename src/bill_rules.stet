@@ -6,7 +6,10 @@ fn bills_follow_sheets(before: State, after: State) -> Bool {
     now = inside(new_row else return true)
     if has_bill(old_row, now.bill) and not now.is_closed { return true }
     row = after.days.get(key.1) else return false
-    now.bill == billing.bill_for(inside(row).heading, inside(row).sheet, key.0)
+
+    // A brand with no figure would pay nothing, and the others would pay its share.
+    not inside(row).sheet.lacks_figures()
+      and now.bill == billing.bill_for(inside(row).heading, inside(row).sheet, key.0)
   })
 }
 

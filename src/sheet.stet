@@ -20,7 +20,13 @@ pub fn Sheet.brand_ids(self) -> List<Text> {
   ids.sorted()
 }
 
-pub fn Sheet.lacks_figures(self) -> Bool { @brand_ids().any(id => not @stand_alone.has(id)) }
+pub fn Sheet.lacks_figures(self) -> Bool {
+  claim if not result {
+    every id: Text { @stand_alone.has(id) or not has_run(@steps, id) }
+  }
+
+  @brand_ids().any(id => not @stand_alone.has(id))
+}
 
 // Whether there's a run, and a stand-alone cost for every brand that ran.
 pub fn Sheet.is_complete(self) -> Bool { not @brand_ids().is_empty() and not @lacks_figures() }
@@ -69,8 +75,11 @@ pub fn Sheet.with_move(self, from: Int, to: Int) -> Sheet {
 
 // A new order may need other cleanings. So long as those come to the same total, no charge changes.
 pub proof fn only_the_total_matters(first: Sheet, second: Sheet, brand_id: Text) {
-  require identical(first.stand_alone, second.stand_alone)
+  require first.stand_alone == second.stand_alone
   require first.cleaning_cost() == second.cleaning_cost()
 
   claim first.charge(brand_id) == second.charge(brand_id)
+
+  // The figures may have been entered in another order.
+  permutation_of_equal_maps(first.stand_alone, second.stand_alone)
 }

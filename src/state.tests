@@ -214,6 +214,13 @@ test "a day isn't sent to just some of its brands" {
   expect broken_rule(before, "pat", db => send_to(edit db, "friday", sent, ["tiffin"])) == rule
 }
 
+test "a day isn't sent while a brand that ran has no figure" {
+  var sent = day_at(:in_review)
+  _ = sent.sheet.stand_alone.swap_remove("alder")
+  expect broken_rule(State {}, "pat", db => send_to(edit db, "friday", sent, ["tiffin", "alder"]))
+    == "what's sent or closed is what the day's figures give"
+}
+
 test "a brand that's taken off a day isn't left with its charge" {
   var before = State {}
   whole = day_at(:in_review)

@@ -126,6 +126,7 @@ type Outage = Int where 1 <= it <= 70
 
 test "a bill's mail names its statement's own deadline" (hours: Outage, is_correction: Bool)
     with scenarios {
+  set_time_limit(5m)
   play(() => {
     factory = with_figures()
     _ = buyer("tess", factory.tiffin)

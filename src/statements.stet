@@ -128,7 +128,8 @@ export mutation answer(
 
   seen.check_unchanged(Version(brand_id, day_id, saved))
 
-  Screen(db, planner).check_text(access.any_day(db, planner, day_id), brand_id, "Your answer", reply)
+  Screen(db, planner)
+    .check_text(access.any_day(db, planner, day_id), brand_id, "Your answer", reply)
   notices.tell_buyers(db, edit tx, Notice {
     news: :answered,
     brand_id,

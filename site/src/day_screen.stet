@@ -36,6 +36,7 @@ view DayScreen(id: Text) at "/days/{id}" in Shell {
     </hgroup>
     if @entry.stage is not :closed { <DayButtons entry={@entry}/> }
   </header>
+
   // Sending or closing would use the saved figures, and not the ones on the screen.
   if @unsaved.is_empty() or @entry.stage is :closed {
     <NextStep report={@report}/>

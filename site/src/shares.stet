@@ -57,10 +57,7 @@ view StandAloneForm(day_id: Text, share: Share, edit is_unsaved: Map<Text, Bool>
     on.submit={await Server.sheets.set_stand_alone(day_id, share.brand.id, form)}
   >
     <div><CostInput aria-label="Stand-alone cost for {share.brand.name}" value={edit @draft}/></div>
-    <button
-      class.primary={@is_changed}
-      aria-label="Save cost for {share.brand.name}"
-    >
+    <button class.primary={@is_changed} aria-label="Save cost for {share.brand.name}">
       "Save"
     </button>
   </form>

@@ -1,6 +1,10 @@
 # Notes
 
 ## Open questions
+- **Must brands be protected from a dishonest planner?** Today they aren't. A planner can invite a second address of their own as a brand's buyer, under the real buyer's name, and accept with it. That withdraws any question and ends the 72 hours, and the history shows only the name. A planner can also disable a brand's buyer until the 72 hours are up. The alternative is that a brand's own buyers approve each change to who speaks for it, or that accepting never shortens the 72 hours.
+- **May a day be closed on a brand that has nobody to read its statement?** It may, and the planner is warned. Refusing would let a brand put off its charges by never joining.
+- **How strict should the screen for rivals' names be?** It refuses innocent words that are also a rival's name or recipe, such as "Pizza line" if a rival has ever run "Pizza", and the planner has to reword them. It doesn't know a brand's former name, or a recipe that has been taken off every day, and it doesn't look at people's names, such as "Pat (Alder account)". Nor can it tell that a rival's dish was entered under the wrong brand, since two brands may cook the same one. Keeping a list of each brand's names and recipes would close most of that.
+- **Should lines be chosen from a list?** They're typed, so "Line 1" and "Line one" are two lines, and each can be billed for the same date.
 - **How long does a buyer get to question a charge?** The brief only says "before the day is closed", which a planner could make no time at all. Each brand gets 72 hours from when its statement is sent, unless it accepts sooner.
 - **Who pays the odd cents?** Each charge is rounded down, and the factory pays what's left, which is under a cent for each brand. Giving a cent to one brand would need a tie-break, and two brands with the same figure would then pay different amounts.
 - **May a buyer see the day's totals?** They see what the cleaning cost and the sum of the stand-alone costs, since they can't check their charge without those. On a day with two brands, that tells them the other's stand-alone cost, though not whose it is.
@@ -14,8 +18,8 @@
 - A **buyer** works for one brand. They see that brand's statements, and can accept or question them.
 - A **planner** sees everything. Only planners add brands, say which brand a buyer works for, enter days, send statements, answer questions and close days.
 - An **admin** is a planner who can also give out roles.
-- Buyers can't see other brands' names or recipes.
-- Only a brand's own buyer can accept or question its charge. The factory can't do it for them.
+- Buyers can't see other brands' names or recipes, or get mail about their statements.
+- Only a brand's own buyer can accept or question its charge. No planner's or admin's account can do it for them.
 
 ### Money
 - The cleaning that was done is shared in proportion to the brands' stand-alone costs.

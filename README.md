@@ -13,7 +13,7 @@ NOTES.md has the rules, and the questions that the brief left open.
 
 That needs Node 22.15 or later. Sign in at http://127.0.0.1:8081, add your brands, and invite their buyers. `stet run` prints each mail, with its link, and a built server does that if you set SMTP=log. The server also starts with no settings at all, but nobody can sign in until it's been given an admin.
 
-Planners invite and disable buyers. Admins also give roles, and can demote or disable each other. Whoever can invite could invite a second address of their own as a brand's buyer, so each statement names who accepted it.
+Planners invite and disable buyers. Admins also give roles, and can demote or disable each other. Give the planner's role only to people whom the brands can trust, since planners decide who a brand's buyers are, and what they're called (NOTES.md).
 
 ## What's proved, and what's tested
 `stet prove --thorough` checks the proofs, and `stet test --thorough --scripts` runs the tests. The proofs take Stet's own store and sign-in on trust.
@@ -31,14 +31,14 @@ Saving what the planner typed is only tested.
 - Only a planner changes brands, days or bills, or says which brand a buyer works for.
 - A bill that's sent or closed is what its day's figures then give, and that day's saved bills and the factory's own part add up to its cleaning. Every brand that ran has a stand-alone cost by then.
 - No bill is sent for a line and date while another day has a statement for them. That two names which look alike count as one line is only tested.
-- Only a brand's own buyer can accept or question its statement.
+- Only a brand's own buyer can accept or question its statement. That means an account that a planner has given to the brand, whoever is behind it.
 - Each change to a statement adds one event to its history, which says what was done, by whom and when. Nobody can add one in another's name.
 - A question keeps its statement open until a planner's answer or the buyer's acceptance follows it in the history.
 - A statement isn't closed before it's been accepted or is 72 hours old. A corrected bill loses its acceptance, and starts those hours again.
 - A day and its statements are closed together, and by then every brand that ran has one.
 - A closed day or statement never changes. A day that has been sent isn't deleted, and a statement's history is only added to.
 
-That what should be allowed goes through is only tested. These proofs don't vouch for rows that an earlier release saved. The first release could bill a line and date twice, if a sent day was moved. Sending the moved day's corrections mends that, and it can't be closed until then.
+That what should be allowed goes through is only tested, apart from a bill's first question. These proofs don't vouch for rows that an earlier release saved. The first release could bill a line and date twice, if a sent day was moved. Sending the moved day's corrections mends that, and it can't be closed until then. Earlier releases also took names such as "Line 1" with one space and with two for different lines. Two days that were saved that way can both be closed, but neither can be sent or corrected until one is moved.
 
 **Proved of what buyers see and can do** (src/access.stet, secrecy.stet, charges.stet and statements.stet):
 - The function that opens saved rows for a buyer opens only their own brand's, and their lists never look up another brand's statement.
@@ -47,11 +47,13 @@ That what should be allowed goes through is only tested. These proofs don't vouc
 - While its day is open, a brand's buyer can question any bill that hasn't been questioned yet, including a corrected one.
 - A statement has its saved bill, and each row of a list has that bill's date, line and amounts.
 
-It's only tested that a list misses none of the buyer's statements, and that a rival's statements don't affect its order or the month that it opens on. Nor do these proofs cover what a planner types into an answer, a line's name or a recipe. Those are screened for rivals' names, and the first two for their recipes. That's only tested, and can't catch a hint.
+It's only tested that a list misses none of the buyer's statements, and that a rival's statements don't affect its order or the month that it opens on. Nor do these proofs cover what a planner types into an answer, a line's name, a recipe or a person's name. The first three are screened for rivals' names, and the first two for their recipes. That's only tested, and NOTES.md says what gets past it.
 
-**Checked on every change, but not proved:** a line has one day for each date, counting drafts.
+**Proved of a day's report** (src/day_reports.stet): whenever the day is ready to send or is with its buyers with every figure entered, the brands' charges and the factory's own part add up to its cleaning.
 
-**Only tested:** that no route at all tells a buyer a rival's name, recipe or question; the planners' reports; all that the page shows; the mail and the spreadsheet; and out-of-date screens, races, lost replies and crashes. src/stories.tests plays generated stories of two days, in which runs, brands, dates and lines change, and compares every statement and buyer's list with the plain model in src/model.tests.
+**Checked on every change, but not proved:** no day is given a line and date that another has, counting drafts.
+
+**Only tested:** that no route at all tells a buyer a rival's name, recipe or question; the rest of the planners' reports; all that the page shows; the mail and the spreadsheet; and out-of-date screens, races, lost replies and crashes. src/stories.tests plays generated stories of two days, in which runs, brands, dates and lines change, and compares every statement and buyer's list with the plain model in src/model.tests.
 
 ## Finding your way
 - src/ is the server. Start at sharing.stet, then state.stet, rules.stet and access.stet. routes.stet lists the files that the page calls.

@@ -1,16 +1,7 @@
 # Notes
 
 ## Open questions
-- **Must brands be protected from a dishonest planner?** Today they aren't. A planner can invite a second address of their own as a brand's buyer, under the real buyer's name, and accept with it. That withdraws any question and ends the 72 hours, and the history shows only the name. A planner can also disable a brand's buyer until the 72 hours are up. The alternative is that a brand's own buyers approve each change to who speaks for it, or that accepting never shortens the 72 hours.
-- **May a day be closed on a brand that has nobody to read its statement?** It may, and the planner is warned. Refusing would let a brand put off its charges by never joining.
-- **How strict should the screen for rivals' names be?** It refuses innocent words that are also a rival's name or recipe, such as "Pizza line" if a rival has ever run "Pizza", and the planner has to reword them. It doesn't know a brand's former name, or a recipe that has been taken off every day, and it doesn't look at people's names, such as "Pat (Alder account)". Nor can it tell that a rival's dish was entered under the wrong brand, since two brands may cook the same one. Keeping a list of each brand's names and recipes would close most of that.
-- **Should lines be chosen from a list?** They're typed, so "Line 1" and "Line one" are two lines, and each can be billed for the same date.
-- **How long does a buyer get to question a charge?** The brief only says "before the day is closed", which a planner could make no time at all. Each brand gets 72 hours from when its statement is sent, unless it accepts sooner.
-- **Who pays the odd cents?** Each charge is rounded down, and the factory pays what's left, which is under a cent for each brand. Giving a cent to one brand would need a tie-break, and two brands with the same figure would then pay different amounts.
-- **May a buyer see the day's totals?** They see what the cleaning cost and the sum of the stand-alone costs, since they can't check their charge without those. On a day with two brands, that tells them the other's stand-alone cost, though not whose it is.
-- **Who has the last word?** The factory does. A question has to be answered, but the buyer needn't agree with the answer, and an answer doesn't restart the 72 hours.
-- **Can a closed day be reopened?** No. A mistake that's found later has to be settled outside the app.
-- **Which currency?** US dollars.
+None.
 
 ## Rules that must always hold
 ### Who may see and do what
@@ -33,13 +24,17 @@
 - A day isn't closed until each brand has accepted its statement, or has had it for 72 hours.
 - A day isn't closed on figures that its buyers haven't been sent.
 - A corrected statement has to be accepted afresh, and its 72 hours start again.
-- A closed day never changes, and nor do its statements.
+- A closed day never changes, and nor do its statements. It can't be reopened, so a mistake that's found later is settled outside the app.
 - A day that has been sent isn't deleted, and nothing that was said about a statement is ever changed or removed.
 - Each change to a statement is recorded in its history, in the name of whoever made it.
 - Nobody is charged twice. A line has one day for each date, and all the statements for a line and date come from one day.
 
 ## Other rules
-- A day is one line's work on one date. Lines' names, like brands', are compared without regard to case, extra spaces or characters that aren't drawn.
+- Planners are trusted staff. The app can't tell who is behind an address, and a brand doesn't approve its buyers.
+- The factory has the last word. A question has to be answered, but the buyer needn't agree with the answer.
+- Amounts are in US dollars. Each charge is rounded down, and the factory pays the odd cents.
+- A buyer sees what the day's cleaning cost and the sum of its stand-alone costs. On a day with two brands, that tells them the other's stand-alone cost, though not whose it is.
+- A day is one line's work on one date. Lines' names, like brands', are compared without regard to case, extra spaces or characters that aren't drawn. Lines are typed, so "Line 1" and "Line one" are two lines, and each can be billed for the same date.
 - A sent day whose date or line is changed holds the old one too, until its corrections are sent. No other day can be started there, moved there or sent from there meanwhile. So to swap two sent days, first send one under a spare line's name.
 - A brand has one stand-alone cost for a day, however many runs it has. The figure goes when its last run does.
 - Buyers see nothing of a day until it's sent, and see later edits only when those are sent as corrections.
@@ -50,5 +45,6 @@
 - A cost is from $0 to $1,000,000. A day has up to 200 runs and cleanings, and a statement takes up to 50 questions, and 50 more after each correction.
 - An answer or a line's name isn't sent to a brand if it spells out another brand's name, or a recipe that's entered for another on any day. Case, accents, spacing, punctuation and a plural's "s" make no difference. The brand's own whole name is allowed, and so is a recipe that's part of that name or of one that it ran that day.
 - A recipe isn't sent to its brand if it spells out another brand's name. It may match another's recipe.
-- Planners are warned of a brand that has no buyer who can sign in. An invitation that hasn't been taken up doesn't count.
+- That screen also refuses innocent words, such as "Pizza line" if a rival has ever run "Pizza". It doesn't know a brand's former name, a recipe that has been taken off every day, or that a rival's dish was entered under the wrong brand. Nor does it look at people's names on a statement, such as "Pat (Alder account)".
+- Planners are warned of a brand that has no buyer who can sign in. An invitation that hasn't been taken up doesn't count. A day can still be closed on such a brand.
 - A brand's buyers are mailed a link when its statement is sent, corrected or answered. A question is mailed to the planner who sent the statement, or to all the planners if that one has left. Mail that's waiting isn't sent to someone who has lost the statement meanwhile. The 72 hours run whether or not the mail arrives, and a bill's mail says when they end.

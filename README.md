@@ -6,7 +6,7 @@ A frozen meal factory uses this to divide each day's cleaning among the brands t
 2. The planner sends the statements. Each brand's **buyer** sees their charge, what sharing saved them and the arithmetic, and accepts or questions it.
 3. When every question is answered, and each brand has accepted or had 72 hours, the planner closes the day. A month's charges can be downloaded for invoicing.
 
-NOTES.md has the rules, and the questions that the brief left open.
+NOTES.md has the rules.
 
 ## Starting it
     ADMIN_EMAIL=you@example.com ADMIN_PASSWORD=choose-a-long-one stet run --watch

@@ -7,10 +7,11 @@ import ./reset
 import ./roles { Role }
 import ./brands
 
-// Returns someone whom the admin has invited, and their account's id.
-pub fn invited(name: Str, role: Role = :buyer, brand_id: Text? = none) -> (TestClient, Text) {
+// Returns someone whom the admin has invited, and their account's id. Their address is made from
+// `name`, which is also what others see unless they're `called` something else.
+pub fn invited(name: Str, role: Role = :buyer, brand_id: Text? = none, called: Str? = none) -> (TestClient, Text) {
   (admin, since) = (signed_in("admin"), checkpoint())
-  admin.send(Server.people.invite(name, "{name}@example.com", role, brand_id))
+  admin.send(Server.people.invite(called else name, "{name}@example.com", role, brand_id))
   anonymous().send(Server.reset.set_password(mailed_code(name, since), "a-password"))
   (signed_in(name), id_of(admin, name))
 }

@@ -95,6 +95,12 @@ pub State is saved_state.Stored {
       changes_are_recorded(before, after),
     )
     proved require kept_record
+
+    kept_askers = tx.keeps_rule(
+      "a question is only withdrawn by the account that asked it",
+      only_askers_withdraw(before, after),
+    )
+    proved require kept_askers
   }
 
   // Who can read a row rests on these, so a new release tests them on the rows that it starts with.
@@ -256,6 +262,22 @@ fn heeds_questions(saved: Statement) -> Bool {
   } else {
     saved.standing is not :questioned
   }
+}
+
+// Looking back from an acceptance, an answer or an earlier acceptance has to come before any
+// question of another account's.
+fn only_askers_withdraw(before: State, after: State) -> Bool {
+  after.statements.all_changes(before.statements, (_, old_row, new_row) => {
+    (some(was), some(now)) = (old_row, new_row) else return true
+    added = inside(now).history.last() else return false
+    if added.act is not :accepted(_) { return true }
+    last_word = inside(was).history.last_where(event => {
+      event.act is :answered(_) | :accepted(_)
+        or (event.act is :asked(_) and event.stamp.user_id != added.stamp.user_id)
+    })
+
+    last_word?.act is not some(:asked(_))
+  })
 }
 
 fn close_together(before: State, after: State) -> Bool {

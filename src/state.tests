@@ -153,6 +153,22 @@ test "a statement isn't closed early, or over a question" {
   expect rule_against(before, "pat", saved => { saved.is_closed = true }) == rule
 }
 
+test "a question is only withdrawn by the account that asked it" {
+  rule = "a question is only withdrawn by the account that asked it"
+  var before = state_in_review()
+  before.buyers.put("tom", "tiffin")
+  edit_statement(edit before, saved => saved.ask("Why?", by("tess")))
+  expect rule_against(before, "tess", saved => saved.accept(by("tess"))) == ""
+  expect rule_against(before, "tom", saved => saved.accept(by("tom"))) == rule
+
+  edit_statement(edit before, saved => saved.ask("Yes, why?", by("tom")))
+  accepter = each("tess", "tom")
+  expect rule_against(before, accepter, saved => saved.accept(by(accepter))) == rule
+
+  edit_statement(edit before, saved => saved.answer("Nuts.", by("pat")))
+  expect rule_against(before, accepter, saved => saved.accept(by(accepter))) == ""
+}
+
 test "a day and its statements are closed together" {
   (before, rule) = (state_in_review(age: 72h), "a day and its statements are closed together")
   expect rule_against(before, "pat", saved => { saved.is_closed = true }) == rule

@@ -1,7 +1,7 @@
 # Notes
 
 ## Open questions
-None.
+- **Should a question that a colleague wiped out under an earlier release come back, if its day is still open?** It doesn't. That acceptance stands, as everyone was shown, and the asker can ask again until the day is closed.
 
 ## Rules that must always hold
 ### Who may see and do what
@@ -21,6 +21,7 @@ None.
 
 ### Closing a day
 - A day isn't closed while a question is unanswered.
+- A question ends only by a planner's answer, or by the acceptance of the account that asked it.
 - A day isn't closed until each brand has accepted its statement, or has had it for 72 hours.
 - A day isn't closed on figures that its buyers haven't been sent.
 - A corrected statement has to be accepted afresh, and its 72 hours start again.
@@ -41,7 +42,8 @@ None.
 - A day can be sent once its date has come, it has a run, and every brand in it has a stand-alone cost.
 - A day's screen doesn't offer to send or close it while a stand-alone cost there has been changed but not saved.
 - A brand whose runs are all taken off a day that was sent keeps its statement, corrected to nothing.
-- A buyer can still question a charge after accepting it. Accepting withdraws an unanswered question, and accepting twice in a row is recorded once.
+- A buyer can still question a charge after accepting it. Accepting twice in a row is recorded once.
+- A buyer can't accept while another account's question is waiting, even if that account has been disabled or moved, or the bill has been corrected. Their screen says so. Accepting withdraws the waiting questions if they're all the buyer's own, and one answer answers them all.
 - A cost is from $0 to $1,000,000. A day has up to 200 runs and cleanings, and a statement takes up to 50 questions, and 50 more after each correction.
 - An answer or a line's name isn't sent to a brand if it spells out another brand's name, or a recipe that's entered for another on any day. Case, accents, spacing, punctuation and a plural's "s" make no difference. The brand's own whole name is allowed, and so is a recipe that's part of that name or of one that it ran that day.
 - A recipe isn't sent to its brand if it spells out another brand's name. It may match another's recipe.

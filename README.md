@@ -33,7 +33,7 @@ Saving what the planner typed is only tested.
 - No bill is sent for a line and date while another day has a statement for them. That two names which look alike count as one line is only tested.
 - Only a brand's own buyer can accept or question its statement. That means an account that a planner has given to the brand, whoever is behind it.
 - Each change to a statement adds one event to its history, which says what was done, by whom and when. Nobody can add one in another's name.
-- A question keeps its statement open until a planner's answer or the buyer's acceptance follows it in the history.
+- A question keeps its statement open until a planner's answer follows it in the history, or an acceptance by the account that asked it. No other account can accept meanwhile.
 - A statement isn't closed before it's been accepted or is 72 hours old. A corrected bill loses its acceptance, and starts those hours again.
 - A day and its statements are closed together, and by then every brand that ran has one.
 - A closed day or statement never changes. A day that has been sent isn't deleted, and a statement's history is only added to.

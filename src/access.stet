@@ -103,6 +103,12 @@ pub fn own_statement(db: State, user: User, brand_id: Str, day_id: Str) -> State
   found
 }
 
+// Whether a question that isn't theirs to withdraw keeps this buyer from accepting. That goes by the
+// account that asked, whatever has become of it.
+pub fn awaits_colleague(user: User, saved: Statement) -> Bool {
+  not is_planner(user) and saved.awaits_other_than(user.id)
+}
+
 // ## For mail
 
 pub fn may_answer(member: Member) -> Bool {

@@ -46,6 +46,12 @@ pub fn Statement.questions_on_bill(self) -> Int {
   @history[billed_at..].count(event => event.act is :asked(_))
 }
 
+// Whether a question from anyone but this user is waiting for an answer.
+pub fn Statement.awaits_other_than(self, user_id: Str) -> Bool {
+  ended_at = @history.find_last_where(event => event.act is :answered(_) | :accepted(_)) else 0
+  @history[ended_at..].any(event => event.act is :asked(_) and event.stamp.user_id != user_id)
+}
+
 // Whether this brand no longer holds its day open.
 pub fn Statement.is_settled(self, now: Moment) -> Bool {
   match @standing {

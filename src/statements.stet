@@ -33,6 +33,7 @@ pub data ShownStatement {
   history: List<ShownEvent>,
   may_ask: Bool,
   may_answer: Bool,
+  awaits_colleague: Bool,
 }
 
 export query one(user: User, db: State, now: Now, brand_id: Text, day_id: Text) -> ShownStatement {
@@ -53,6 +54,7 @@ export query one(user: User, db: State, now: Now, brand_id: Text, day_id: Text) 
     }),
     may_ask: access.buys_for(db, user, brand_id) and not saved.is_closed,
     may_answer: access.is_planner(user) and saved.standing is :questioned,
+    awaits_colleague: access.awaits_colleague(user, saved),
   }
 }
 
@@ -107,6 +109,9 @@ export mutation accept(user: User, edit db: State, edit tx: Tx, seen: Seen<Versi
   check_is_open(saved)
   seen.check_unchanged(Version(brand_id, day_id, saved))
   if saved.standing is :accepted { return }
+  if access.awaits_colleague(user, saved) {
+    fail calls.invalid("A colleague's question is waiting. You can accept once it's been answered.")
+  }
 
   saved.accept(Stamp { user_id: tx.user_id, at: tx.now })
   db.put_statement(brand_id, day_id, saved)

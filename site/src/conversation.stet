@@ -11,7 +11,7 @@ pub view Verdict(shown: ShownStatement) {
 
   <div class="next-step" class.urgent={shown.status is :questioned}>
     <p>{status_in_words(shown)}</p>
-    if shown.may_ask and shown.status is not :accepted {
+    if shown.may_ask and shown.status is not :accepted and not shown.awaits_colleague {
       <button
         class.primary={shown.status is not :questioned}
         on.click={await Server.statements.accept(@decision.seen)}
@@ -26,6 +26,8 @@ pub view Verdict(shown: ShownStatement) {
 fn status_in_words(shown: ShownStatement) -> Text {
   match shown.status {
     :waiting => "This charge can be questioned until at least {locale.date_time(shown.deadline)}."
+    :questioned if shown.awaits_colleague =>
+      "A colleague's question is waiting. You can accept once the factory has answered."
     :questioned => "The day can't be closed until the factory has answered."
     :answered => "The factory has answered. Without another question, the day can be closed from {locale.date_time(shown.deadline)}."
     :accepted =>

@@ -1,7 +1,8 @@
 // A brand's say in its charge: whose questions hold a day open, and for how long.
-import calls { Seen }
+import calls { Edit, Seen }
 import test_tabs { css }
-import server/scenarios { TestClient, checkpoint, wait }
+import time
+import server/scenarios { TestClient, checkpoint, last_as_reply, wait }
 import ./brands
 import ./closing
 import ./day_reports { Report }
@@ -9,7 +10,11 @@ import ./days { heading }
 import ./helpers { buyer, send_day }
 import ./main { play }
 import ./people { id_of, invited }
+import ./review
+import ./sheet { cleaning }
+import ./sheets
 import ./statements { ShownStatement }
+import ../share/money { Cost }
 
 with scenarios
 
@@ -44,8 +49,10 @@ fn Scene.new(toms_name: Str = "Tom") -> Scene {
   scene
 }
 
+fn server_time() -> Moment { Moment.epoch() + Duration.from_ms(checkpoint().at) }
+
 fn Scene.hour(self, hour: Int) -> Moment { @sent_at + 1h * hour }
-fn Scene.wait_until(self, hour: Int) { wait(Duration.from_ms(@hour(hour).ms() - checkpoint().at)) }
+fn Scene.wait_until(self, hour: Int) { wait(@hour(hour) - server_time()) }
 fn Scene.address(self) -> Text { "/charges/{@tiffin}/{@day_id}" }
 fn Scene.report(self) -> Report { @pat.send(Server.day_reports.one(@day_id)) }
 fn Scene.statement(self) -> ShownStatement { @pat.send(Server.statements.one(@tiffin, @day_id)) }
@@ -66,6 +73,14 @@ fn Scene.accept(self, accepter: TestClient) {
 fn Scene.accept_for_alder(self) {
   shown = @al.send(Server.statements.one(@alder, @day_id))
   @al.send(Server.statements.accept(Seen.of(shown.version)))
+}
+
+fn Scene.correct_wash(self, cost: Cost) {
+  wash = copy (@report().entry.sheet.steps.last() else panic("the day has steps"))
+  change = Edit.of(wash.work, cleaning(:full_wash, cost))
+  _ = @pat.send(Server.sheets.change_step(@day_id, wash.id, change))
+  @pat.send(Server.review.send(Seen.of(@report().entry)))
+  @accept_for_alder()
 }
 
 // ## Whose question it is
@@ -126,5 +141,85 @@ test "a buyer is told that a colleague's question is waiting, and isn't offered 
     scene.answer()
     tom.reload()
     expect tom.texts(css(".next-step button")) == ["Accept $375.00"]
+  })
+}
+
+// ## Time to reply
+
+const any_time = "The day may be closed at any time"
+
+// Tess asks at one hour and Pat answers at another. Returns the mail that she gets for that.
+fn Scene.exchange(self, asked: Int, answered: Int) -> Text {
+  @wait_until(asked)
+  @ask(@tess)
+  @wait_until(answered)
+  since = checkpoint()
+  @answer()
+  wait(10s)
+  last_as_reply(since.outgoing_calls("MAIL tess@example.com")).body
+}
+
+// Each call takes a few milliseconds, so a deadline falls just after its hour.
+fn Scene.expect_deadline(self, hour: Int) {
+  deadline = @statement().deadline
+  expect @hour(hour) <= deadline < @hour(hour) + 1s
+  expect @report().next == :wait(deadline)
+}
+
+fn Scene.expect_closing_from(self, hour: Int) {
+  @expect_deadline(hour)
+  wait(@statement().deadline - server_time() - 1m)
+  expect @close() fails e and e.message.starts_with("Each brand has to accept")
+  wait(1m)
+  @close()
+}
+
+test "a late answer leaves 24 hours to reply, and a second one adds none" {
+  play(() => {
+    scene = Scene()
+    first = scene.exchange(70, 80)
+    scene.expect_deadline(104)
+    expect first.contains(time.format_http(scene.statement().deadline))
+    expect scene.exchange(90, 103) == first
+    scene.expect_closing_from(104)
+  })
+}
+
+test "an early answer leaves the 72 hours as they were, and is still the first" {
+  play(() => {
+    scene = Scene()
+    expect scene.exchange(1, 2).contains(time.format_http(scene.hour(72)))
+    scene.expect_deadline(72)
+    expect scene.exchange(71, 80).contains(any_time)
+    scene.close()
+  })
+}
+
+test "the first answer after a correction leaves 24 hours too" {
+  play(() => {
+    scene = Scene()
+    _ = scene.exchange(1, 2)
+    scene.wait_until(10)
+    scene.correct_wash(400)
+    expect scene.report().statements.map(it => it.charge) == [150, 250]
+    scene.expect_deadline(82)
+    _ = scene.exchange(81, 90)
+    scene.expect_closing_from(114)
+  })
+}
+
+test "the statement, the to-do list and the day's screen follow a late answer" with test_tabs {
+  play(() => {
+    scene = Scene()
+    _ = scene.exchange(70, 80)
+    (tess, pat) = (scene.tess.open_tab(scene.address()), scene.pat.open_tab("/days/{scene.day_id}"))
+    for tab in [tess, pat] { expect tab.has_text(css(".next-step"), "Mar 5, 2027, 5:00") }
+    tess.visit("/charges")
+    expect tess.texts(css(".to-do .badge")) == ["Answered"]
+
+    for tab in [tess, pat] { tab.close() }
+    scene.wait_until(105)
+    expect scene.tess.open_tab("/charges").texts(css(".to-do .badge"))
+      == ["Answered", "Closing soon"]
   })
 }

@@ -58,9 +58,15 @@ pub data Review {
   bill: Bill,
   history: List<Text>,
   hours: Int = 0,
+  first_answer_hour: Int? = none,
   has_asked: Bool = false,
   has_fresh_answer: Bool = false,
   has_accepted: Bool = false,
+}
+
+// In hours since the bill was sent.
+pub fn Review.deadline(self) -> Int {
+  if @first_answer_hour is some(hour) { max(72, hour + 24) } else { 72 }
 }
 
 pub data Day {
@@ -106,7 +112,7 @@ pub fn Day.status(self, review: Review) -> Status {
   if review.has_asked { return :questioned }
   if review.has_accepted { return :accepted }
   if review.has_fresh_answer { return :answered }
-  if review.hours >= 72 { :lapsed } else { :waiting }
+  if review.hours >= review.deadline() { :lapsed } else { :waiting }
 }
 
 pub data Model { days: Map<Which, Day> = Map() }
@@ -141,7 +147,7 @@ pub fn Model.allows(self, which: Which, move: Move) -> Bool {
 
 fn Day.has_had_say(self, who: Who) -> Bool {
   review = @reviews.get(who) else return not @has_run(who)
-  review.bill == @bill(who) and not review.has_asked and (review.has_accepted or review.hours >= 72)
+  review.bill == @bill(who) and not review.has_asked and (review.has_accepted or review.hours >= review.deadline())
 }
 
 pub fn Model.apply(edit self, which: Which, move: Move) {
@@ -176,6 +182,7 @@ fn Day.apply(edit self, move: Move) {
       review.has_asked = move is :ask(_)
       review.has_fresh_answer = move is :answer(_)
       review.has_accepted = move is :accept(_)
+      if move is :answer(_) { review.first_answer_hour = review.first_answer_hour else review.hours }
       review.history.push(match move {
         :ask(_) => "{who.name} asked Why?"
         :answer(_) => "pat answered Because."

@@ -241,8 +241,16 @@ fn closes_only_settled(before: State, after: State, at: Moment) -> Bool {
     was = inside(old_row else return false)
     was.bill == now.bill
       and was.standing is not :questioned
-      and (was.standing is :accepted or at >= was.sent_at + 72h)
+      and (was.standing is :accepted or (at >= was.sent_at + 72h and could_reply(was, at)))
   })
+}
+
+// Whether the latest bill's first answer, if it has had one, is 24 hours old.
+fn could_reply(saved: Statement, at: Moment) -> Bool {
+  billed_at = saved.history.find_last_where(event => event.act is :sent(_) | :corrected(_)) else 0
+  first =
+    saved.history[billed_at..].first_where(event => event.act is :answered(_)) else return true
+  at >= first.stamp.at + 24h
 }
 
 // A proof starts from any rows at all, so this lets off one that was wrong already. Every new row

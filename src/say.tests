@@ -2,7 +2,7 @@
 import calls { Edit, Seen }
 import test_tabs { css }
 import time
-import server/scenarios { TestClient, checkpoint, last_as_reply, wait }
+import server/scenarios { TestClient, checkpoint, last_as_reply, set_peer, wait }
 import ./brands
 import ./closing
 import ./day_reports { Report }
@@ -221,5 +221,148 @@ test "the statement, the to-do list and the day's screen follow a late answer" w
     scene.wait_until(105)
     expect scene.tess.open_tab("/charges").texts(css(".to-do .badge"))
       == ["Answered", "Closing soon"]
+  })
+}
+
+// What happens while an answer's mail waits for the relay.
+type Meanwhile = nothing | asked_again | accepted | corrected
+type Hours = Int where 1 <= it <= 70
+
+test "an answer's mail gives the deadline as it stands when the mail goes" (
+  asked: Hours,
+  delay: Hours,
+  outage: Hours,
+  meanwhile: Meanwhile,
+) {
+  set_time_limit(5m)
+  play(() => {
+    scene = Scene()
+    scene.wait_until(asked)
+    scene.ask(scene.tess)
+    scene.wait_until(asked + delay)
+    set_peer("smtp", :down)
+    scene.answer()
+    match meanwhile {
+      :nothing => {}
+      :asked_again => scene.ask(scene.tom)
+      :accepted => scene.accept(scene.tom)
+      :corrected => scene.correct_wash(400)
+    }
+
+    wait(1h * outage)
+    since = checkpoint()
+    set_peer("smtp", :ok)
+    wait(30m)
+    [mail] = since.outgoing_calls("MAIL tess@example.com").filter(it => it.contains("has answered"))
+      else panic("one answer makes one mail")
+
+    answered = asked + delay
+    deadline = if meanwhile is :corrected { answered + 72 } else { max(72, answered + 24) }
+    is_over = meanwhile is :accepted or answered + outage >= deadline
+    expect mail.body.contains(any_time) == is_over
+    expect mail.body.contains(time.format_http(scene.statement().deadline)) != is_over
+  })
+}
+
+// ## Any conversation
+
+type Buyer = tess | tom
+type Pause = Int where 0 <= it <= 80
+type Move = answer | accept(Buyer) | ask(Buyer) | correct
+
+// A plain model of Tiffin's statement, which uses none of the server's code. Times are in hours.
+data Model {
+  hour: Int = 0,
+  deadline: Int = 72,
+  askers: List<Buyer> = [],
+  was_answered: Bool = false,
+  has_accepted: Bool = false,
+}
+
+fn Model.allows(self, move: Move) -> Bool {
+  match move {
+    :ask(_) | :correct => true
+    :accept(who) => @askers.all(asker => asker == who)
+    :answer => not @askers.is_empty()
+  }
+}
+
+fn Model.apply(edit self, move: Move) {
+  @has_accepted = move is :accept(_)
+  match move {
+    :ask(who) => @askers.push(who)
+    :accept(_) => @askers.clear()
+    :answer => {
+      if not @was_answered { @deadline = max(@deadline, @hour + 24) }
+      @was_answered = true
+      @askers.clear()
+    }
+    :correct => {
+      @deadline = @hour + 72
+      @was_answered = false
+    }
+  }
+}
+
+fn Model.may_close(self) -> Bool { @askers.is_empty() and (@has_accepted or @hour >= @deadline) }
+
+fn Scene.client(self, who: Buyer) -> TestClient {
+  if who is :tess { @tess } else { @tom }
+}
+
+fn Scene.perform(self, move: Move) {
+  match move {
+    :ask(who) => @ask(@client(who))
+    :accept(who) => @accept(@client(who))
+    :answer => @answer()
+    :correct => @correct_wash(@report().cleaning - 10)
+  }
+}
+
+fn Scene.check(self, expected: Model) {
+  expect (@report().next is :close) == expected.may_close()
+  for who in Buyer.all {
+    shown = @client(who).send(Server.statements.one(@tiffin, @day_id))
+    expect @hour(expected.deadline) <= shown.deadline < @hour(expected.deadline) + 1m
+    expect (shown.status is :questioned) != expected.askers.is_empty()
+    expect shown.awaits_colleague != expected.allows(:accept(who))
+  }
+}
+
+// Most turns begin with a question, since a late answer would be rare if each move were drawn
+// alone.
+table Opening | askers: [Buyer] {
+  by_tess     | [:tess]
+  by_tom      | [:tom]
+  by_both     | [:tess, :tom]
+  silent      | []
+}
+
+data Turn { opening: Opening, delay: Pause, move: Move, pause: Pause }
+
+type Conversation = List<Turn> where 3 <= it.size <= 10
+
+fn Scene.take_step(self, edit expected: Model, move: Move, pause: Pause) {
+  is_refused = @perform(move) fails e and e.kind is :invalid
+  expect is_refused != expected.allows(move)
+  if not is_refused { expected.apply(move) }
+  wait(1h * pause)
+  expected.hour += pause
+  @check(expected)
+}
+
+test "two buyers may accept, and their day may be closed, just when the model says" (
+  conversation: Conversation,
+) {
+  set_time_limit(5m)
+  play(() => {
+    scene = Scene()
+    var expected = Model {}
+    for turn in conversation {
+      for who in turn.opening.askers { scene.take_step(edit expected, :ask(who), turn.delay) }
+      scene.take_step(edit expected, turn.move, turn.pause)
+    }
+
+    expect (scene.close() fails e and e.kind is :invalid) != expected.may_close()
   })
 }

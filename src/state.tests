@@ -153,6 +153,21 @@ test "a statement isn't closed early, or over a question" {
   expect rule_against(before, "pat", saved => { saved.is_closed = true }) == rule
 }
 
+test "a statement isn't closed within 24 hours of its bill's first answer" {
+  age = each(24h - 1ms, 24h)
+  var before = state_in_review(age: 99h)
+  for answered_at in [present - age, present] {
+    edit_statement(edit before, saved => {
+      saved.ask("Why?", Stamp { user_id: "tess", at: answered_at })
+      saved.answer("No.", Stamp { user_id: "pat", at: answered_at })
+    })
+  }
+
+  expect (rule_against(before, "pat", saved => { saved.is_closed = true })
+      == "a statement isn't closed until its brand has had its say")
+    == (age < 24h)
+}
+
 test "a question is only withdrawn by the account that asked it" {
   rule = "a question is only withdrawn by the account that asked it"
   var before = state_in_review()

@@ -288,6 +288,16 @@ test "a brand with an open question is taken off a day, and later put back" {
   })
 }
 
+test "a late answer holds its day open for longer" {
+  play(() => {
+    var scene = Scene()
+    scene.play(:first, [:ask(:alder), :wait_40_hours, :wait_40_hours, :answer(:alder), :close])
+    expect not scene.expected.days[:first].is_closed
+    scene.play(:first, [:wait_40_hours, :ask(:alder), :answer(:alder), :close])
+    expect scene.expected.days[:first].is_closed
+  })
+}
+
 test "two sent days trade places, by way of a third" {
   play(() => {
     var scene = Scene()

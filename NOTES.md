@@ -22,7 +22,7 @@
 ### Closing a day
 - A day isn't closed while a question is unanswered.
 - A question ends only by a planner's answer, or by the acceptance of the account that asked it.
-- A day isn't closed until each brand has accepted its statement, or has had it for 72 hours.
+- Unless a brand has accepted, its day isn't closed within 72 hours of its bill, or within 24 hours of the first answer after that bill.
 - A day isn't closed on figures that its buyers haven't been sent.
 - A corrected statement has to be accepted afresh, and its 72 hours start again.
 - A closed day never changes, and nor do its statements. It can't be reopened, so a mistake that's found later is settled outside the app.
@@ -44,9 +44,11 @@
 - A brand whose runs are all taken off a day that was sent keeps its statement, corrected to nothing.
 - A buyer can still question a charge after accepting it. Accepting twice in a row is recorded once.
 - A buyer can't accept while another account's question is waiting, even if that account has been disabled or moved, or the bill has been corrected. Their screen says so. Accepting withdraws the waiting questions if they're all the buyer's own, and one answer answers them all.
+- A statement's deadline is the later of those two times. Further answers on the same bill add no time, and accepting settles it at once. Past its deadline, an answered statement is also marked "Closing soon" on the to-do list.
 - A cost is from $0 to $1,000,000. A day has up to 200 runs and cleanings, and a statement takes up to 50 questions, and 50 more after each correction.
 - An answer or a line's name isn't sent to a brand if it spells out another brand's name, or a recipe that's entered for another on any day. Case, accents, spacing, punctuation and a plural's "s" make no difference. The brand's own whole name is allowed, and so is a recipe that's part of that name or of one that it ran that day.
 - A recipe isn't sent to its brand if it spells out another brand's name. It may match another's recipe.
 - That screen also refuses innocent words, such as "Pizza line" if a rival has ever run "Pizza". It doesn't know a brand's former name, a recipe that has been taken off every day, or that a rival's dish was entered under the wrong brand. Nor does it look at people's names on a statement, such as "Pat (Alder account)".
 - Planners are warned of a brand that has no buyer who can sign in. An invitation that hasn't been taken up doesn't count. A day can still be closed on such a brand.
 - A brand's buyers are mailed a link when its statement is sent, corrected or answered. A question is mailed to the planner who sent the statement, or to all the planners if that one has left. Mail that's waiting isn't sent to someone who has lost the statement meanwhile. The 72 hours run whether or not the mail arrives, and a bill's mail says when they end.
+- An answer's mail gives the deadline as it stands when the mail goes. If that has passed, or the brand has accepted by then, it says that the day may be closed at any time.

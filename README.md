@@ -4,7 +4,7 @@ A frozen meal factory uses this to divide each day's cleaning among the brands t
 
 1. A **planner** enters a line's runs, the rinses and washes that were done, and each brand's stand-alone cost. The real cost is shared in proportion to those figures.
 2. The planner sends the statements. Each brand's **buyer** sees their charge, what sharing saved them and the arithmetic, and accepts or questions it.
-3. When every question is answered, and each brand has accepted or had 72 hours, the planner closes the day. A month's charges can be downloaded for invoicing.
+3. When every question is answered, and each brand has accepted or had 72 hours (and 24 since its bill's first answer), the planner closes the day. A month's charges can be downloaded for invoicing.
 
 NOTES.md has the rules.
 
@@ -34,14 +34,14 @@ Saving what the planner typed is only tested.
 - Only a brand's own buyer can accept or question its statement. That means an account that a planner has given to the brand, whoever is behind it.
 - Each change to a statement adds one event to its history, which says what was done, by whom and when. Nobody can add one in another's name.
 - A question keeps its statement open until a planner's answer follows it in the history, or an acceptance by the account that asked it. No other account can accept meanwhile.
-- A statement isn't closed before it's been accepted or is 72 hours old. A corrected bill loses its acceptance, and starts those hours again.
+- Unless it's been accepted, a statement isn't closed within 72 hours of its bill, or within 24 hours of the first answer after that bill. A corrected bill loses its acceptance, and starts those hours again.
 - A day and its statements are closed together, and by then every brand that ran has one.
 - A closed day or statement never changes. A day that has been sent isn't deleted, and a statement's history is only added to.
 
 That what should be allowed goes through is only tested, apart from a bill's first question. These proofs don't vouch for rows that an earlier release saved. The first release could bill a line and date twice, if a sent day was moved. Sending the moved day's corrections mends that, and it can't be closed until then. Earlier releases also took names such as "Line 1" with one space and with two for different lines. Two days that were saved that way can both be closed, but neither can be sent or corrected until one is moved.
 
 **Proved of what buyers see and can do** (src/access.stet, secrecy.stet, charges.stet and statements.stet):
-- The function that opens saved rows for a buyer opens only their own brand's, and their lists never look up another brand's statement.
+- The functions that open saved rows for a buyer, or for their mail, open only their own brand's, and their lists never look up another brand's statement.
 - A statement, a month's whole list, the to-do list and the buyer's own details are the same whatever another brand is called, and whatever the days' sheets now say. So are the refusals.
 - What a buyer gets on asking for any one statement is also the same whatever a rival has been sent or has said.
 - While its day is open, a brand's buyer can question any bill that hasn't been questioned yet, including a corrected one.

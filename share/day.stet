@@ -14,6 +14,9 @@ pub table Stage | label: Str {
 // How long a brand has to question a statement before its day can be closed without it.
 pub const review_hours = 72
 
+// A bill's first answer leaves its brand at least this long to reply.
+pub const reply_hours = 24
+
 // Where one brand's statement has got to.
 pub table Status | label: Str {
   waiting        | "To review"

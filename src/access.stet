@@ -103,8 +103,8 @@ pub fn own_statement(db: State, user: User, brand_id: Str, day_id: Str) -> State
   found
 }
 
-// Whether a question that isn't theirs to withdraw keeps this buyer from accepting. That goes by the
-// account that asked, whatever has become of it.
+// Whether a question that isn't theirs to withdraw keeps this buyer from accepting. That goes by
+// the account that asked, whatever has become of it.
 pub fn awaits_colleague(user: User, saved: Statement) -> Bool {
   not is_planner(user) and saved.awaits_other_than(user.id)
 }
@@ -117,6 +117,18 @@ pub fn may_answer(member: Member) -> Bool {
 
 pub fn may_review(db: State, member: Member, brand_id: Str) -> Bool {
   not member.disabled and db.buyers.get(member.id) == brand_id
+}
+
+// Gives `Statement.safe_until`, which is all that a mail may learn of a statement.
+pub fn safe_until(db: State, member: Member, brand_id: Str, day_id: Str, now: Moment) -> Moment? {
+  claim if result is not none {
+    db.statements.row((brand_id, day_id)) is some(row)
+      and db.buyers.row(member.id) == some(row.owner)
+  }
+
+  stored = try db.statements.get((brand_id, day_id))
+  saved = try stored.read(private_rows.read_as(try db.buyers.get(member.id)))
+  saved.safe_until(now)
 }
 
 // ## For planners

@@ -19,6 +19,7 @@ pub data Charge {
   charge: Money,
   saving: Money,
   status: Status,
+  is_past_deadline: Bool,
 }
 
 pub Charge is fields.Fields
@@ -94,5 +95,6 @@ fn describe(db: State, user: User, brand_id: Str, day_id: Str, now: Moment) -> C
     charge: bill.charge,
     saving: bill.stand_alone - bill.charge,
     status: saved.status(now),
+    is_past_deadline: now >= saved.deadline(),
   }
 }

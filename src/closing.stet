@@ -2,7 +2,7 @@
 import calls { Seen }
 import server/backend { Staff, Tx }
 import server/private_rows { Private }
-import ../share/day { review_hours }
+import ../share/day { reply_hours, review_hours }
 import ../share/work { has_run }
 import ./access
 import ./billing { bill_for }
@@ -55,7 +55,7 @@ export mutation close(planner: Staff, edit db: State, edit tx: Tx, seen: Seen<En
     :answer(_) =>
       fail calls.invalid("A buyer has asked a question. Answer it before you close the day.")
     :wait(_) => fail calls.invalid(
-      "Each brand has to accept its statement first, or have had it for {review_hours} hours."
+      "Each brand has to accept its statement first, or have had it for {review_hours} hours, and any first answer for {reply_hours}."
     )
     else => fail calls.invalid("The buyers haven't been sent these figures yet.")
   }

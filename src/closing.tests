@@ -63,6 +63,8 @@ test "a question holds the day open even after the deadline, and through a resta
     start([])
     expect factory.close() fails e and e.message.starts_with("A buyer has asked a question.")
     factory.answer(factory.tiffin, "Nuts.")
+    expect factory.close() fails e and e.message.starts_with("Each brand has to accept")
+    wait(24h)
     factory.close()
   })
 }

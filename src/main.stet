@@ -22,6 +22,7 @@ import ./state { database }
 claim never uses private_rows.read_as except [
   access.read_as_planner,
   access.read_as_user,
+  access.safe_until,
   state.State.rules,
 ]
 

@@ -147,7 +147,9 @@ pub fn Model.allows(self, which: Which, move: Move) -> Bool {
 
 fn Day.has_had_say(self, who: Who) -> Bool {
   review = @reviews.get(who) else return not @has_run(who)
-  review.bill == @bill(who) and not review.has_asked and (review.has_accepted or review.hours >= review.deadline())
+  review.bill == @bill(who)
+    and not review.has_asked
+    and (review.has_accepted or review.hours >= review.deadline())
 }
 
 pub fn Model.apply(edit self, which: Which, move: Move) {
@@ -182,7 +184,10 @@ fn Day.apply(edit self, move: Move) {
       review.has_asked = move is :ask(_)
       review.has_fresh_answer = move is :answer(_)
       review.has_accepted = move is :accept(_)
-      if move is :answer(_) { review.first_answer_hour = review.first_answer_hour else review.hours }
+      if move is :answer(_) {
+        review.first_answer_hour = review.first_answer_hour else review.hours
+      }
+
       review.history.push(match move {
         :ask(_) => "{who.name} asked Why?"
         :answer(_) => "pat answered Because."

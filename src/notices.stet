@@ -78,7 +78,7 @@ fn send(mailer: Mailer, site_url: Href, member: Member, job: jobs.Job<Letter>) {
     sender: smtp.Mailbox { name: "Washdown", address: mailer.sender },
     to: [smtp.Mailbox { name: "", address }],
     subject: subject(news, date),
-    text: "{link}\n\n{advice(news, job.added_at)}\n",
+    text: "{link}\n\n{advice(member, job.value.notice, job.added_at)}\n",
   }
 
   with mail.Transport = mailer.relay {
@@ -96,11 +96,25 @@ fn subject(news: News, date: time.Date) -> Text {
 }
 
 // A mail may be days late, so it names the deadline and not the time that's left.
-fn advice(news: News, queued_at: Moment) -> Text {
+fn advice(member: Member, notice: Notice, queued_at: Moment) -> Text {
   deadline = time.format_http(queued_at + 1h * review_hours)
-  match news {
+  match notice.news {
     :sent | :corrected => "You can accept or question it until at least {deadline}."
     :questioned => "The day can't be closed until that's answered."
-    :answered => "You can accept the charge, or ask again until the day is closed."
+    :answered => advice_on_answer(member, notice)
   }
+}
+
+// The deadline is read at each try, since it may have passed or moved while the letter waited.
+// Tries share a key all the same, as a mailbox only hides a later one if it already has the
+// answer's mail.
+fn advice_on_answer(member: Member, notice: Notice) -> Text {
+  deadline = access.safe_until(
+    database.state(),
+    member,
+    notice.brand_id,
+    notice.day_id,
+    Clock.now(),
+  ) else return "The day may be closed at any time now. If it's still open, you can ask again."
+  "You can accept the charge, or ask again until at least {time.format_http(deadline)}."
 }

@@ -9,7 +9,12 @@ import ./brands
 
 // Returns someone whom the admin has invited, and their account's id. Their address is made from
 // `name`, which is also what others see unless they're `called` something else.
-pub fn invited(name: Str, role: Role = :buyer, brand_id: Text? = none, called: Str? = none) -> (TestClient, Text) {
+pub fn invited(
+  name: Str,
+  role: Role = :buyer,
+  brand_id: Text? = none,
+  called: Str? = none,
+) -> (TestClient, Text) {
   (admin, since) = (signed_in("admin"), checkpoint())
   admin.send(Server.people.invite(called else name, "{name}@example.com", role, brand_id))
   anonymous().send(Server.reset.set_password(mailed_code(name, since), "a-password"))

@@ -1,5 +1,5 @@
 // A statement is the bill that a brand was last sent for a day, and all that's been said about it.
-import ../share/day { review_hours, Status }
+import ../share/day { reply_hours, review_hours, Status }
 import ../share/money { Money }
 import ../share/names { Message }
 import ./billing { Bill }
@@ -32,7 +32,17 @@ pub fn Statement.new(bill: Bill, stamp: Stamp) -> Statement {
   Statement { bill, sent_at: stamp.at, history: [Event { stamp, act: :sent(bill.charge) }] }
 }
 
-pub fn Statement.deadline(self) -> Moment { @sent_at + 1h * review_hours }
+// Only a bill's first answer adds time, so that one buyer can't hold up everyone's invoices.
+pub fn Statement.deadline(self) -> Moment {
+  review_end = @sent_at + 1h * review_hours
+  answer = @since_bill().first_where(event => event.act is :answered(_)) else return review_end
+  max(review_end, answer.stamp.at + 1h * reply_hours)
+}
+
+// The deadline, if the day can't be closed on this brand before then.
+pub fn Statement.safe_until(self, now: Moment) -> Moment? {
+  if @is_closed or @standing is :accepted or now >= @deadline() { none } else { @deadline() }
+}
 
 // The planner who sent the latest bill.
 pub fn Statement.sender_id(self) -> Text? {
@@ -41,9 +51,14 @@ pub fn Statement.sender_id(self) -> Text? {
 
 // How many questions have been asked since the latest bill was sent.
 pub fn Statement.questions_on_bill(self) -> Int {
+  @since_bill().count(event => event.act is :asked(_))
+}
+
+// The history from the latest bill on.
+fn Statement.since_bill(self) -> [Event] {
   billed_at = @history.find_last_where(event => event.act is :sent(_) | :corrected(_))
     else panic("a history begins with a bill")
-  @history[billed_at..].count(event => event.act is :asked(_))
+  @history[billed_at..]
 }
 
 // Whether a question from anyone but this user is waiting for an answer.

@@ -22,7 +22,7 @@ test "a question unsettles a statement until it's answered, even if it's correct
   sent.correct(bill_of(250), after(3h))
   expect not sent.is_settled(after(1000h).at)
   sent.answer("It was a slip.", after(1000h))
-  expect sent.is_settled(after(1000h).at)
+  expect not sent.is_settled(after(1024h - 1ms).at) and sent.is_settled(after(1024h).at)
 }
 
 test "a correction ends an acceptance, and restarts the 72 hours" {

@@ -60,6 +60,7 @@ view ToDoRow(charge: Charge, shows_brand: Bool) {
       </small>
     </div>
     <StatusBadge status={charge.status}/>
+    if charge.status is :answered and charge.is_past_deadline { <StatusBadge status={:lapsed}/> }
     <strong class="number">{dollars(charge.charge)}</strong>
   </li>
 }

@@ -1,9 +1,12 @@
 import calls { Edit }
-import server/scenarios { Checkpoint, TestClient, checkpoint, set_peer, wait }
+import tasks
+import server/scenarios { Checkpoint, TestClient, anonymous, checkpoint, set_peer, wait }
+import ./account { mailed_code }
 import ./brands
 import ./helpers { buyer }
 import ./main { play }
-import ./people { id_of, invited }
+import ./people { Person, id_of, invited }
+import ./reset
 import ./roles { Role }
 
 with scenarios
@@ -79,6 +82,123 @@ test "mail that's waiting still reaches a buyer who is disabled, and says when i
     expect news(since, ["tess", "tom"]) == [[added, removed_you], [added, removed]]
     for mail in since.outgoing_calls("MAIL tess@example.com") {
       expect mail.body.contains("on Mon, 01 Mar 2027 09:00:")
+    }
+  })
+}
+
+test "when two planners disable a brand's two buyers at once, just the later one hears of both" {
+  play(() => {
+    scene = Scene()
+    planners = [copy scene.pat, invited("quinn", :planner, called: "Pat").0]
+    ids = ["tess", "tom"].map(name => id_of(scene.pat, name))
+    simulate(only: [], () => {
+      since = checkpoint()
+      _ = tasks.map_index(2, i => planners[i].post_call(Server.people.set_disabled(ids[i], true)))
+      expect news(since, ["tess", "tom"]).sorted() == [[removed, removed_you], [removed_you]]
+    })
+  })
+}
+
+table Naming  | typed: Str                | shown: Str {
+  plain       | "Pat Alderman"            | "Pat Alderman"
+  with_rival  | "Pat Lee (Alder account)" | "Pat Lee"
+  with_own    | "Pat, for TIFFIN"         | "Pat, for"
+  spaced_out  | "Pat Al der"              | "Pat"
+  rival_first | "Alder's planner"         | "A planner"
+}
+
+test "a planner's name doesn't carry a brand's into the mail" {
+  naming = each(Naming.all)
+  play(() => {
+    scene = Scene(planners_name: naming.typed)
+    since = checkpoint()
+    scene.invite_tia()
+    expect news(since, ["tess"]) == [["{naming.shown} added a buyer"]]
+  })
+}
+
+// ## Every change, to every kind of account
+
+type Place = tiffin | alder | nowhere | factory
+type Change = invite(Place) | move_to(Place) | make(Role) | disable | enable | withdraw
+
+const changes: List<Change> = [
+  :invite(:tiffin), :invite(:alder), :invite(:nowhere), :invite(:factory),
+  :move_to(:tiffin), :move_to(:alder), :move_to(:nowhere),
+  :make(:buyer), :make(:planner), :disable, :enable, :withdraw,
+]
+
+fn Scene.brand_at(self, place: Place) -> Text? {
+  match place {
+    :tiffin => @tiffin
+    :alder => @alder
+    :nowhere | :factory => none
+  }
+}
+
+fn Scene.everyone(self) -> List<Person> { @pat.send(Server.people.list()) }
+
+fn Scene.change(self, name: Str, change: Change) {
+  email: Text = "{name}@example.com"
+  found = @everyone().first_where(it => it.email == email)
+  id = found?.id else "nobody"
+  match change {
+    :invite(place) => {
+      role: Role = if place is :factory { :planner } else { :buyer }
+      @pat.send(Server.people.invite(name, email, role, @brand_at(place)))
+    }
+    :move_to(place) =>
+      _ = @pat.send(Server.people.set_brand(id, Edit.of(found?.brand_id, @brand_at(place))))
+    :make(role) => @pat.send(Server.people.set_role(id, role))
+    :disable | :enable => @pat.send(Server.people.set_disabled(id, change is :disable))
+    :withdraw => @pat.send(Server.people.withdraw(id))
+  }
+}
+
+fn buyers_of(brand_id: Text?, everyone: [Person]) -> List<Text> {
+  everyone.filter(it => it.brand_id == brand_id and not it.is_disabled).map(it => copy it.id)
+}
+
+// What a reader should hear, going only by the planners' list before and after a change.
+fn news_for(reader: Person, before: [Person], after: [Person]) -> List<Text> {
+  if reader.brand_id is none or reader.is_invited or reader.is_disabled { return [] }
+  (was, now) = (buyers_of(reader.brand_id, before), buyers_of(reader.brand_id, after))
+  if not now.has(reader.id) { return [removed_you] }
+  if now.size > was.size { return [added] }
+  if now.size < was.size { [removed] } else { [] }
+}
+
+type Progress = unknown | invited | joined
+
+// Each change is made to an account of its own, which then stays as a bystander.
+test "a change is mailed to just those who could sign in for a brand that gains or loses by it" {
+  set_time_limit(5m)
+  progress = each(Progress.all)
+  place = each(Place.tiffin, Place.nowhere, Place.factory)
+  is_disabled = each(false, true)
+  if progress is :unknown and (is_disabled or place is not :nowhere) { return }
+
+  play(() => {
+    scene = Scene(role: :admin)
+    for i, change in changes {
+      name: Text = "tia{i}"
+      if progress is not :unknown {
+        start = checkpoint()
+        scene.change(name, :invite(place))
+        if progress is :joined {
+          anonymous().send(Server.reset.set_password(mailed_code(name, start), "a-password"))
+        }
+
+        if is_disabled { scene.change(name, :disable) }
+      }
+
+      wait(30s)
+      (before, since) = (scene.everyone(), checkpoint())
+      scene.change(name, change) catch e { expect e.kind is :not_found | :invalid }
+      after = if change is :withdraw { copy before } else { scene.everyone() }
+      heard = news(since, before.map(it => it.email.cut('@').0))
+      expect heard.map(mails => mails.filter(it => it != invitation))
+        == before.map(reader => news_for(reader, before, after))
     }
   })
 }

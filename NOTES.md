@@ -9,7 +9,7 @@
 - A **buyer** works for one brand. They see that brand's statements, and can accept or question them.
 - A **planner** sees everything. Only planners add brands, say which brand a buyer works for, enter days, send statements, answer questions and close days.
 - An **admin** is a planner who can also give out roles.
-- Buyers can't see other brands' names or recipes, or get mail about their statements.
+- Buyers can't see other brands' names or recipes. No mail gives a buyer another brand's name, or news of its statements.
 - Only a brand's own buyer can accept or question its charge. No planner's or admin's account can do it for them.
 
 ### Money
@@ -50,5 +50,9 @@
 - A recipe isn't sent to its brand if it spells out another brand's name. It may match another's recipe.
 - That screen also refuses innocent words, such as "Pizza line" if a rival has ever run "Pizza". It doesn't know a brand's former name, a recipe that has been taken off every day, or that a rival's dish was entered under the wrong brand. Nor does it look at people's names on a statement, such as "Pat (Alder account)".
 - Planners are warned of a brand that has no buyer who can sign in. An invitation that hasn't been taken up doesn't count. A day can still be closed on such a brand.
-- A brand's buyers are mailed a link when its statement is sent, corrected or answered. A question is mailed to the planner who sent the statement, or to all the planners if that one has left. Mail that's waiting isn't sent to someone who has lost the statement meanwhile. The 72 hours run whether or not the mail arrives, and a bill's mail says when they end.
+- A brand's buyers are mailed a link when its statement is sent, corrected or answered. A question is mailed to the planner who sent the statement, or to all the planners if that one has left. Such mail that's waiting isn't sent to someone who has lost the statement meanwhile. The 72 hours run whether or not the mail arrives, and a bill's mail says when they end.
 - An answer's mail gives the deadline as it stands when the mail goes. If that has passed, or the brand has accepted by then, it says that the day may be closed at any time.
+- When a brand gains a buyer (invited, moved to it or enabled) or loses one (disabled, moved away or given another role), everyone who could sign in as its buyer just before is mailed, including whoever is losing that. The mail says that a buyer was added or removed, or that the reader was removed, and who did it and when. It names no brand, buyer or buyer's address, and it's still sent if its reader loses access while it waits.
+- No such mail goes for sending the same invitation again, withdrawing one, or a change that changes nothing. Inviting someone again for another brand or role counts as a move. A disabled account is no brand's buyer, so moving it mails nobody until it's enabled.
+- In that mail, a planner's name is cut short of any brand's name in it, so "Pat (Alder account)" is "Pat". If nothing is left, it says "A planner".
+- Mail that the relay hasn't taken after three days is given up.

@@ -13,7 +13,9 @@ NOTES.md has the rules.
 
 That needs Node 22.15 or later. Sign in at http://127.0.0.1:8081, add your brands, and invite their buyers. `stet run` prints each mail, with its link, and a built server does that if you set SMTP=log. The server also starts with no settings at all, but nobody can sign in until it's been given an admin.
 
-Planners invite and disable buyers. Admins also give roles, and can demote or disable each other. Give the planner's role only to people whom the brands can trust, since planners decide who a brand's buyers are, and what they're called (NOTES.md).
+Planners invite and disable buyers. Admins also give roles, and can demote or disable each other. A brand's buyers are mailed whenever it gains or loses one.
+
+**Planners are trusted staff, and the app can't tell who is behind an address.** A planner could invite a second address of their own as a brand's buyer, under any name, and accept with it whenever no other account's question is waiting. They could also disable a buyer until the deadline has passed. The brand's buyers are mailed about both, but can't stop either. So give that role only to people whom the brands can trust.
 
 ## What's proved, and what's tested
 `stet prove --thorough` checks the proofs, and `stet test --thorough --scripts` runs the tests. The proofs take Stet's own store and sign-in on trust.
@@ -53,7 +55,7 @@ It's only tested that a list misses none of the buyer's statements, and that a r
 
 **Checked on every change, but not proved:** no day is given a line and date that another has, counting drafts.
 
-**Only tested:** that no route at all tells a buyer a rival's name, recipe or question; the rest of the planners' reports; all that the page shows; the mail and the spreadsheet; and out-of-date screens, races, lost replies and crashes. src/stories.tests plays generated stories of two days, in which runs, brands, dates and lines change, and compares every statement and buyer's list with the plain model in src/model.tests.
+**Only tested:** that no route at all tells a buyer a rival's name, recipe or question; the rest of the planners' reports; all that the page shows; the mail, including who is told of a change of buyers and that it names no rival; the spreadsheet; and out-of-date screens, races, lost replies and crashes. src/stories.tests plays generated stories of two days, in which runs, brands, dates and lines change, and compares every statement and buyer's list with the plain model in src/model.tests. src/say.tests does the same for two buyers' questions and their deadline.
 
 ## Finding your way
 - src/ is the server. Start at sharing.stet, then state.stet, rules.stet and access.stet. routes.stet lists the files that the page calls.

@@ -111,6 +111,8 @@ pub fn awaits_colleague(user: User, saved: Statement) -> Bool {
 
 // ## For mail
 
+pub fn can_sign_in(member: Member) -> Bool { not member.disabled and not member.invited }
+
 pub fn may_answer(member: Member) -> Bool {
   not member.disabled and member.role >= Role.planner.rank()
 }

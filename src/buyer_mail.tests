@@ -13,7 +13,7 @@ with scenarios
 
 const added = "Pat added a buyer"
 const removed = "Pat removed a buyer"
-const removed_you = "Pat removed you"
+const removed_you = "Pat removed you as a buyer"
 const invitation = "invitation"
 
 // Al buys for Alder, and Tess and Tom for Tiffin. No mail is waiting.
@@ -100,7 +100,7 @@ test "when two planners disable a brand's two buyers at once, just the later one
 }
 
 table Naming  | typed: Str                | shown: Str {
-  plain       | "Pat Alderman"            | "Pat Alderman"
+  plain       | "Pat Tiffany"             | "Pat Tiffany"
   with_rival  | "Pat Lee (Alder account)" | "Pat Lee"
   with_own    | "Pat, for TIFFIN"         | "Pat, for"
   spaced_out  | "Pat Al der"              | "Pat"

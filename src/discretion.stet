@@ -70,6 +70,20 @@ fn Screen.recipe_in(self, text: Str, brand_id: Str, own_recipes: [Text]) -> Text
   })?.text
 }
 
+// Cuts `text` short of the first brand that it names, so "Pat (Alder account)" gives "Pat". Returns
+// none if that leaves nothing.
+pub fn before_any_brand(db: State, planner: Staff, text: Str) -> Text? {
+  words = words_of(text)
+  spans = access.brands(db, planner)
+    .map((id, brand) => Name(id, brand.name))
+    .flat_map(name => name.spans_in(words))
+  first = spans.map(span => span.from).min() else return text
+
+  var kept = unicode.words(text)
+  while words_of(kept.join(" ")).size > first { _ = kept.pop() }
+  if first == 0 or kept.is_empty() { none } else { kept.join(" ") }
+}
+
 // ## Finding a name
 
 // `text` is how it was entered, and `letters` is what's looked for.

@@ -69,21 +69,25 @@ fn pass_on(edit _db: State, edit tx: Tx, letter: Letter, user_ids: List<Text>) {
 }
 
 fn send(mailer: Mailer, site_url: Href, member: Member, job: jobs.Job<Letter>) {
+  Notice { news, brand_id, day_id, date } = job.value.notice
+  link: Href = "{site_url}/charges/{brand_id}/{day_id}"
+  text: Text = "{link}\n\n{advice(member, job.value.notice, job.added_at)}\n"
+  send_text(mailer, member, job.idempotency_key, subject(news, date), text)
+}
+
+// Call this in a job, which is tried again if the relay doesn't take the mail.
+pub fn send_text(mailer: Mailer, member: Member, key: Str, title: Str, text: Str) {
   address =
     smtp.Address.parse_international(member.name) else fail jobs.give_up(error.other("bad address"))
 
-  Notice { news, brand_id, day_id, date } = job.value.notice
-  link: Href = "{site_url}/charges/{brand_id}/{day_id}"
   message = smtp.Mail {
     sender: smtp.Mailbox { name: "Washdown", address: mailer.sender },
     to: [smtp.Mailbox { name: "", address }],
-    subject: subject(news, date),
-    text: "{link}\n\n{advice(member, job.value.notice, job.added_at)}\n",
+    subject: title,
+    text,
   }
 
-  with mail.Transport = mailer.relay {
-    jobs.require_sent(mail.try_send(job.idempotency_key, message))
-  }
+  with mail.Transport = mailer.relay { jobs.require_sent(mail.try_send(key, message)) }
 }
 
 fn subject(news: News, date: time.Date) -> Text {

@@ -6,9 +6,11 @@ import ./main { play }
 import ./people { id_of, invited }
 import ./statements
 
+// This leaves out the mail about who a brand's buyers are, which buyer_mail.tests counts.
 fn mail_count(since: Checkpoint, name: Str) -> Int {
   wait(30s)
-  since.outgoing_calls("MAIL {name}@example.com").size
+  since.outgoing_calls("MAIL {name}@example.com")
+    .count(it => not it.body.contains("a buyer for your brand"))
 }
 
 test "each person is mailed once when a statement needs them" with scenarios {

@@ -12,6 +12,7 @@ import ../share/names { UserName }
 import ./access
 import ./account
 import ./account_mail
+import ./buyer_mail { Seat }
 import ./roles
 import ./roles { Role }
 import ./state { database, State }
@@ -73,9 +74,11 @@ Invitation is backend.Change {
   fn save(self, staff: Staff, edit db: State, edit tx: Tx) {
     if @role is not :buyer { roles.check_at_least(staff.role, :admin) }
     member = password_reset.invite(edit tx, @email, members.as_staff(staff), database)
+    was = Seat(db, tx, member.id)
     members.set_role(edit tx, member.id, @role.rank(), members.as_staff(staff), database)
     db.names.put(member.id, @name)
     link(edit db, staff, member.id, if @role is :buyer { @brand_id } else { none })
+    buyer_mail.announce(db, staff, edit tx, was)
   }
 }
 
@@ -88,8 +91,10 @@ export mutation withdraw(staff: Staff, edit db: State, edit tx: Tx, id: Text) {
 
 export mutation set_role(staff: Staff, edit db: State, edit tx: Tx, id: Text, role: Role) {
   roles.check_at_least(staff.role, :admin)
+  was = Seat(db, tx, id)
   members.set_role(edit tx, id, role.rank(), members.as_staff(staff), database)
   if role is not :buyer { db.buyers.remove(id) }
+  buyer_mail.announce(db, staff, edit tx, was)
 }
 
 // From then on, the buyer sees all of the new brand's statements, and none of the old one's.
@@ -106,7 +111,9 @@ export mutation set_brand(
   }
 
   brand_id = change.over(db.buyers.get(id))
+  was = Seat(db, tx, id)
   link(edit db, staff, id, brand_id)
+  buyer_mail.announce(db, staff, edit tx, was)
   brand_id
 }
 
@@ -122,14 +129,17 @@ fn link(edit db: State, staff: Staff, user_id: Str, brand_id: Text?) {
 // For someone who has left. They're signed out and can't sign in, and their rows stay.
 export mutation set_disabled(
   staff: Staff,
-  edit _db: State,
+  edit db: State,
   edit tx: Tx,
   id: Text,
   is_disabled: Bool,
 ) {
+  was = Seat(db, tx, id)
   if is_disabled {
     members.disable(edit tx, id, members.as_staff(staff), database)
   } else {
     members.enable(edit tx, id, members.as_staff(staff), database)
   }
+
+  buyer_mail.announce(db, staff, edit tx, was)
 }

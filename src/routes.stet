@@ -4,6 +4,7 @@ import server/http
 import ./account
 import ./account_mail
 import ./brands
+import ./buyer_mail
 import ./charges
 import ./closing
 import ./day_reports
@@ -41,6 +42,7 @@ pub fn add(edit router: backend.Router) {
   backend.add_sign_out(edit router, database)
   router.background(() => account_mail.send_links(database))
   router.background(() => notices.send_all())
+  router.background(() => buyer_mail.send_all())
 }
 
 // Says who sent each request.

@@ -1,0 +1,99 @@
+// Mail that tells a brand's buyers when it gains or loses one. It names no brand and no buyer, so
+// it's still sent to a reader who has left or moved while it waited.
+import json { Json }
+import time
+import server/backend { Staff, Tx }
+import server/jobs
+import ./access
+import ./account
+import ./discretion
+import ./mail_settings { Mailer }
+import ./notices
+import ./state { database, State }
+
+type News = added | removed | removed_reader
+
+data Letter { user_id: Text, news: News, planner_name: Text }
+
+Letter is Json { is_saved = true }
+
+data Outbox {}
+
+Outbox is jobs.Queue {
+  name = "buyer_mail"
+  Value = Letter
+}
+
+// The brand that an account counts as a buyer for. An invited one counts before it can sign in, and
+// a disabled one doesn't count.
+pub type Seat { user_id: Text, brand_id: Text?, can_sign_in: Bool }
+
+pub fn Seat.new(db: State, tx: Tx, user_id: Str) -> Seat {
+  member = tx.members.get(user_id) else return Seat { user_id, brand_id: none, can_sign_in: false }
+  brand_id = if member.disabled { none } else { db.buyers.get(user_id) }
+  Seat { user_id, brand_id, can_sign_in: access.can_sign_in(member) }
+}
+
+// Call this after changing an account, with the seat that it had before.
+pub fn announce(db: State, planner: Staff, edit tx: Tx, was: Seat) {
+  now = Seat(db, tx, was.user_id)
+  if now.brand_id == was.brand_id { return }
+
+  planner_name =
+    discretion.before_any_brand(db, planner, account.name_of(db, planner.id)) else "A planner"
+  if was.brand_id is some(brand_id) {
+    tell_colleagues(db, edit tx, brand_id, was.user_id, :removed, planner_name)
+    if was.can_sign_in {
+      Outbox {}.add(edit tx, brand_id, Letter {
+        user_id: was.user_id,
+        news: :removed_reader,
+        planner_name,
+      })
+    }
+  }
+
+  if now.brand_id is some(brand_id) {
+    tell_colleagues(db, edit tx, brand_id, was.user_id, :added, planner_name)
+  }
+}
+
+fn tell_colleagues(
+  db: State,
+  edit tx: Tx,
+  brand_id: Str,
+  changed_id: Str,
+  news: News,
+  planner_name: Str,
+) {
+  for user_id in db.buyers.all_with_key(it => it.brand, brand_id).keys() {
+    if user_id != changed_id and Seat(db, tx, user_id).can_sign_in {
+      Outbox {}.add(edit tx, brand_id, Letter { user_id, news, planner_name })
+    }
+  }
+}
+
+// Sends the letters until the server stops. `send_links` logs what's wrong with the settings.
+pub fn send_all() {
+  mailer = mail_settings.mailer() catch _ { return }
+  Outbox {}.run_calls(database, :one_peer, job => deliver(mailer, job))
+}
+
+fn deliver(mailer: Mailer, job: jobs.Job<Letter>) {
+  Letter { user_id, news, planner_name } = job.value
+  reader = database.members().get(user_id) else panic("an account that has joined is never removed")
+  done: Text = "{planner_name} {deed(news)} for your brand on {time.format_http(job.added_at)}."
+  text: Text = "{done}\n\nIf you didn't expect that, please call the factory.\n"
+  notices.send_text(mailer, reader, job.idempotency_key, subject(news), text)
+}
+
+table subject(news: News) -> Str {
+  :added          => "A buyer was added for your brand"
+  :removed        => "A buyer was removed for your brand"
+  :removed_reader => "You were removed as a buyer"
+}
+
+table deed(news: News) -> Str {
+  :added          => "added a buyer"
+  :removed        => "removed a buyer"
+  :removed_reader => "removed you as a buyer"
+}

@@ -31,3 +31,25 @@ test "a correction ends an acceptance, and restarts the 72 hours" {
   sent.correct(bill_of(350), after(70h))
   expect not sent.is_settled(after(141h).at) and sent.is_settled(after(142h).at)
 }
+
+// An earlier release let any of a brand's buyers accept over a question.
+test "an acceptance that's already saved stands, and the question before it holds nobody back" {
+  var sent = Statement(bill_of(300), after(0s))
+  sent.ask("Why?", Stamp { ..after(1h), user_id: "tess" })
+  expect sent.awaits_other_than("tom") and not sent.awaits_other_than("tess")
+  sent.accept(Stamp { ..after(2h), user_id: "tom" })
+  expect sent.is_settled(after(2h).at)
+  sent.correct(bill_of(250), after(3h))
+  expect not sent.awaits_other_than("tom")
+}
+
+test "the answer to a question from before a correction is the new bill's first" {
+  var sent = Statement(bill_of(300), after(0s))
+  sent.ask("Why?", after(1h))
+  sent.answer("Nuts.", after(2h))
+  sent.ask("Really?", after(3h))
+  sent.correct(bill_of(250), after(10h))
+  expect sent.awaits_other_than("tom")
+  sent.answer("It was a slip.", after(90h))
+  expect sent.deadline() == after(114h).at
+}

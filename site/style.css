@@ -47,6 +47,7 @@ hgroup .badge { margin-inline-start: .25rem }
 .next-step.urgent { background: var(--warning-soft) }
 :is(.sent, .to-do) .number { min-width: 4.5rem; text-align: end }
 .to-do { margin-block: .25rem -.5rem }
+.to-do .statuses { display: grid; justify-items: end; gap: .25rem }
 .timeline { display: grid; gap: .375rem; padding: 0; list-style: none }
 .timeline > li { padding: .375rem .5rem; border: 1px solid var(--border); border-radius: var(--radius) }
 .timeline > li:has(.cleaning) { border-color: transparent; background: var(--selected) }

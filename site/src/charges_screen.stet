@@ -59,8 +59,10 @@ view ToDoRow(charge: Charge, shows_brand: Bool) {
         if shows_brand { {charge.brand_name} } else { {charge.recipes} }
       </small>
     </div>
-    <StatusBadge status={charge.status}/>
-    if charge.status is :answered and charge.is_past_deadline { <StatusBadge status={:lapsed}/> }
+    <span class="statuses">
+      <StatusBadge status={charge.status}/>
+      if charge.status is :answered and charge.is_past_deadline { <StatusBadge status={:lapsed}/> }
+    </span>
     <strong class="number">{dollars(charge.charge)}</strong>
   </li>
 }

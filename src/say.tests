@@ -1,5 +1,6 @@
 // A brand's say in its charge: whose questions hold a day open, and for how long.
 import calls { Edit, Seen }
+import tasks
 import test_tabs { css }
 import time
 import server/scenarios { TestClient, checkpoint, last_as_reply, set_peer, wait }
@@ -125,6 +126,21 @@ test "when two buyers have asked, neither can accept until one answer has covere
     scene.answer()
     scene.accept(scene.tess)
     scene.close()
+  })
+}
+
+test "a question that races a colleague's acceptance is left waiting" {
+  play(() => {
+    scene = Scene()
+    racers = [
+      (copy scene.tess, Server.statements.ask(scene.tiffin, scene.day_id, "Why $500?")),
+      (copy scene.tom, Server.statements.accept(Seen.of(scene.statement().version))),
+    ]
+
+    simulate(only: [], () => {
+      _ = tasks.map_index(2, i => racers[i].0.post_call(racers[i].1))
+      scene.expect_held_back(scene.tom)
+    })
   })
 }
 

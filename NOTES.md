@@ -44,7 +44,7 @@
 - A brand whose runs are all taken off a day that was sent keeps its statement, corrected to nothing.
 - A buyer can still question a charge after accepting it. Accepting twice in a row is recorded once.
 - A buyer can't accept while another account's question is waiting, even if that account has been disabled or moved, or the bill has been corrected. Their screen says so. Accepting withdraws the waiting questions if they're all the buyer's own, and one answer answers them all.
-- A statement's deadline is the later of those two times. Further answers on the same bill add no time, and accepting settles it at once. Past its deadline, an answered statement is also marked "Closing soon" on the to-do list.
+- A statement's deadline is the later of 72 hours after its bill and 24 hours after that bill's first answer. Further answers on the same bill add no time, and accepting settles it at once. Past its deadline, an answered statement is also marked "Closing soon" on the to-do list.
 - A cost is from $0 to $1,000,000. A day has up to 200 runs and cleanings, and a statement takes up to 50 questions, and 50 more after each correction.
 - An answer or a line's name isn't sent to a brand if it spells out another brand's name, or a recipe that's entered for another on any day. Case, accents, spacing, punctuation and a plural's "s" make no difference. The brand's own whole name is allowed, and so is a recipe that's part of that name or of one that it ran that day.
 - A recipe isn't sent to its brand if it spells out another brand's name. It may match another's recipe.

@@ -1,13 +1,13 @@
 # Notes
 
 ## Open questions
-- **Should a question that a colleague wiped out under an earlier release come back, if its day is still open?** It doesn't. That acceptance stands, as everyone was shown, and the asker can ask again until the day is closed.
+- **How should an amendment add a brand to a day whose line's name gives away a rival, such as "Alder line"?** It can't. The line can't be changed, and no buyer may see a rival's name or recipe, so sending is refused. A brand that has already been sent that line's name for the day still gets its adjustment.
 
 ## Rules that must always hold
 ### Who may see and do what
 - Nobody joins without an invitation, and a visitor sees only the sign-in form.
-- A **buyer** works for one brand. They see that brand's statements, and can accept or question them.
-- A **planner** sees everything. Only planners add brands, say which brand a buyer works for, enter days, send statements, answer questions and close days.
+- A **buyer** works for one brand. They see that brand's statements and adjustments, and can accept or question them.
+- A **planner** sees everything. Only planners add brands, say which brand a buyer works for, enter days, send statements, answer questions, and close and amend days.
 - An **admin** is a planner who can also give out roles.
 - Buyers can't see other brands' names or recipes. No mail gives a buyer another brand's name, or news of its statements.
 - Only a brand's own buyer can accept or question its charge. No planner's or admin's account can do it for them.
@@ -18,6 +18,7 @@
 - What the brands don't pay is shown as the factory's own, so every cent is accounted for.
 - Reordering runs without changing the total never changes a charge.
 - What's sent to the buyers is what the day's figures give. A day is sent to all of its brands at once, so its bills and the factory's own part add up to its cleaning.
+- A brand's closed charge and closed adjustments for a day add up to exactly what the day's standing figures give it, so never to more than its stand-alone cost there. With the factory's own part, they add up to the standing cleaning.
 
 ### Closing a day
 - A day isn't closed while a question is unanswered.
@@ -25,10 +26,17 @@
 - Unless a brand has accepted, its day isn't closed within 72 hours of its bill, or within 24 hours of the first answer after that bill.
 - A day isn't closed on figures that its buyers haven't been sent.
 - A corrected statement has to be accepted afresh, and its 72 hours start again.
-- A closed day never changes, and nor do its statements. It can't be reopened, so a mistake that's found later is settled outside the app.
+- A closed day never changes, and nor do its statements. It can't be reopened, so a mistake that's found later is put right by an amendment.
 - A day that has been sent isn't deleted, and nothing that was said about a statement is ever changed or removed.
 - Each change to a statement is recorded in its history, in the name of whoever made it.
-- Nobody is charged twice. A line has one day for each date, and all the statements for a line and date come from one day.
+- Nobody is charged twice. A line has one day for each date, and all the statements for a line and date come from one day. Its amendments charge only the difference.
+
+### Amending a closed day
+- Every rule above about a day also holds of an amendment, and every rule about a statement holds of an adjustment. So neither changes once it's closed.
+- A day's **standing figures** are those of its latest closed amendment, or else its own. An amendment begins with them, and keeps its day's date and line.
+- Only a closed day is amended. Its amendments are numbered from 1, and only one is open at a time.
+- An amendment is sent with a reason, and all at once to each brand whose bill would differ from its standing one. An adjustment's amount is the brand's new charge, less all that it has been charged for the day.
+- An adjustment stays in the month (UTC) in which it was first sent to its brand.
 
 ## Other rules
 - Planners are trusted staff. The app can't tell who is behind an address, and a brand doesn't approve its buyers.
@@ -44,9 +52,10 @@
 - A brand whose runs are all taken off a day that was sent keeps its statement, corrected to nothing.
 - A buyer can still question a charge after accepting it. Accepting twice in a row is recorded once.
 - A buyer can't accept while another account's question is waiting, even if that account has been disabled or moved, or the bill has been corrected. Their screen says so. Accepting withdraws the waiting questions if they're all the buyer's own, and one answer answers them all.
+- If a colleague accepted over a question under an earlier release, that acceptance stands. The asker can ask again until the day is closed.
 - A statement's deadline is the later of 72 hours after its bill and 24 hours after that bill's first answer. Further answers on the same bill add no time, and accepting settles it at once. Past its deadline, an answered statement is also marked "Closing soon" on the to-do list.
 - A cost is from $0 to $1,000,000. A day has up to 200 runs and cleanings, and a statement takes up to 50 questions, and 50 more after each correction.
-- An answer or a line's name isn't sent to a brand if it spells out another brand's name, or a recipe that's entered for another on any day. Case, accents, spacing, punctuation and a plural's "s" make no difference. The brand's own whole name is allowed, and so is a recipe that's part of that name or of one that it ran that day.
+- An answer, an amendment's reason or a line's name isn't sent to a brand if it spells out another brand's name, or a recipe that's entered for another on any day or amendment, even a draft. Case, accents, spacing, punctuation and a plural's "s" make no difference. The brand's own whole name is allowed, and so is a recipe that's part of that name or of one that it ran that day. For an amendment, that goes by the amended runs.
 - A recipe isn't sent to its brand if it spells out another brand's name. It may match another's recipe.
 - That screen also refuses innocent words, such as "Pizza line" if a rival has ever run "Pizza". It doesn't know a brand's former name, a recipe that has been taken off every day, or that a rival's dish was entered under the wrong brand. Nor does it look at people's names on a statement, such as "Pat (Alder account)".
 - Planners are warned of a brand that has no buyer who can sign in. An invitation that hasn't been taken up doesn't count. A day can still be closed on such a brand.
@@ -56,3 +65,15 @@
 - No such mail goes for sending the same invitation again, withdrawing one, or a change that changes nothing. Inviting someone again for another brand or role counts as a move. A disabled account is no brand's buyer, so moving it mails nobody until it's enabled.
 - In that mail, a planner's name is cut short of any brand's name in it, so "Pat (Alder account)" is "Pat". If nothing is left, it says "A planner".
 - Mail that the relay hasn't taken after three days is given up.
+
+### Amendments
+- An amendment's runs, cleanings and stand-alone costs are edited as an open day's are, within the same limits. Its reason has up to 2,000 characters, and has to be saved before the screen offers to send or close it.
+- A draft that changes no bill can't be sent. One that takes every run off can. A deleted draft's number is used again.
+- A bill also differs if only its recipes, the day's totals or the number of rinses or washes do. Its adjustment is then $0.00.
+- A brand that's taken off is credited everything, and sees none of the new totals. Later amendments that leave it off send it nothing.
+- A brand that has been sent an adjustment keeps it, even if corrections bring it back to $0.00.
+- Changing the reason is a correction for every brand that has an adjustment. Like the rest of a corrected bill, the earlier reason is no longer shown.
+- An adjustment has its amendment's number, so a brand that got nothing from amendment 1 may have only an "Adjustment 2".
+- An adjustment's row has the day's date and line, its new recipes, and the differences in its three amounts. A month with an open adjustment says that it isn't final yet, even if the open amounts come to $0.00.
+- The list of closed days shows their standing figures. A day is marked "Amended" once a closed amendment has changed a bill or the cleaning, so not by one that was corrected back to the figures that it began with.
+- The forms' suggestions come from recent days, and not from amendments.

@@ -1,8 +1,11 @@
 // A day is one line's work on one date.
 import time
-import ./names { LineName }
+import ./names { LineName, Message }
 
 pub data Heading { date: time.Date, line: LineName }
+
+// An amendment puts a closed day right. A day's amendments are numbered from 1.
+pub data Amendment { day_id: Text, number: Int, reason: Message? = none }
 
 // Buyers see nothing of a draft. Sending their statements puts the day in review.
 pub table Stage | label: Str {

@@ -160,11 +160,16 @@ pub fn any_day(db: State, planner: Staff, id: Str) -> Day {
   read_as_planner(planner, stored)
 }
 
-// Returns a day that may still be changed.
+// The ids of a day's amendments, from the first to the latest.
+pub fn amendment_ids(db: State, _planner: Staff, day_id: Str) -> List<Text> {
+  db.days.all_by(it => it.amendments).under(day_id).keys()
+}
+
+// Returns a day or an amendment that may still be changed.
 pub fn open_day(db: State, planner: Staff, id: Str) -> Day {
   saved = any_day(db, planner, id)
   if saved.stage is :closed {
-    fail calls.invalid("This day has been closed, so it can't be changed.")
+    fail calls.invalid("This {saved.noun()} has been closed, so it can't be changed.")
   }
 
   saved

@@ -61,7 +61,7 @@ fn set_up_users(name: Str) -> Customer {
     staff_only: [
       "/_calls/people/*", "/_calls/brands/*", "/_calls/days/*", "/_calls/suggestions/*",
       "/_calls/closing/*", "/_calls/review/*", "/_calls/sheets/*", "/_calls/statements/answer",
-      "/_calls/day_reports/*",
+      "/_calls/day_reports/*", "/_calls/amendments/*",
     ],
     refused: [(signed_out, "/_calls/account/me"), (planner, only_for_admins)],
     leavers: [(leaver, admin.new_call(Server.people.set_disabled(leaver_id, true)))],

@@ -2,17 +2,23 @@
 import calls { Edit, Seen }
 import server/backend { Staff, Tx }
 import server/private_rows { Private }
-import ../share/day { Heading, Stage }
+import ../share/day { Amendment, Heading, Stage }
 import ./access
 import ./sheet { Sheet }
 import ./state { Day, State }
 
 // All that has been entered about a day. A planner who decides something about the day passes this
 // back, and is refused if a colleague has changed it meanwhile.
-pub data Entry { key id: Text, heading: Heading, sheet: Sheet, stage: Stage }
+pub data Entry { key id: Text, heading: Heading, sheet: Sheet, stage: Stage, amendment: Amendment? }
 
 pub fn Entry.new(id: Str, saved: Day) -> Entry {
-  Entry { id, heading: saved.heading, sheet: saved.sheet, stage: saved.stage }
+  Entry {
+    id,
+    heading: saved.heading,
+    sheet: saved.sheet,
+    stage: saved.stage,
+    amendment: saved.amends?.amendment,
+  }
 }
 
 export mutation start(planner: Staff, edit db: State, edit tx: Tx, heading: Heading) -> Text {
@@ -29,6 +35,10 @@ export mutation set_heading(
   change: Edit<Heading>,
 ) -> Heading {
   saved = access.open_day(db, planner, id)
+  if saved.amends is not none {
+    fail calls.invalid("An amendment keeps its day's date and line.")
+  }
+
   heading = change.over(saved.heading)
   check_slot_is_free(db, planner, id, heading)
   db.put_day(id, Day { ..saved, heading })
@@ -39,7 +49,7 @@ export mutation delete(planner: Staff, edit db: State, seen: Seen<Entry>) {
   id = seen.value.id
   saved = access.open_day(db, planner, id)
   if saved.stage is not :draft {
-    fail calls.invalid("This day has been sent to its buyers, so it can't be deleted.")
+    fail calls.invalid("This {saved.noun()} has been sent to its buyers, so it can't be deleted.")
   }
 
   seen.check_unchanged(Entry(id, saved))

@@ -3,6 +3,7 @@ import server/backend
 import server/http
 import ./account
 import ./account_mail
+import ./amendments
 import ./brands
 import ./buyer_mail
 import ./charges
@@ -28,6 +29,7 @@ pub fn config() -> http.Config {
 // A file's add_routes serves its queries and mutations.
 pub fn add(edit router: backend.Router) {
   account.add_routes(edit router)
+  amendments.add_routes(edit router)
   brands.add_routes(edit router)
   charges.add_routes(edit router)
   closing.add_routes(edit router)

@@ -101,6 +101,12 @@ pub State is saved_state.Stored {
       only_askers_withdraw(before, after),
     )
     proved require kept_askers
+
+    kept_order = tx.keeps_rule(
+      "an amendment follows on from its closed day's standing figures",
+      amendments_follow_on(before, after),
+    )
+    proved require kept_order
   }
 
   // Who can read a row rests on these, so a new release tests them on the rows that it starts with.
@@ -166,8 +172,8 @@ fn is_sent(row: Private<Day>?) -> Bool {
 fn takes_free_slots(before: State, after: State) -> Bool {
   after.days.all_new_values(
     before.days,
-    row => slot_of(inside(row).heading),
-    slot => after.days.count_by(it => it.slot, slot) == 1,
+    row => if inside(row).amends is none { some(slot_of(inside(row).heading)) } else { none },
+    taken => taken is not some(slot) or after.days.count_by(it => it.slot, slot) == 1,
   )
 }
 

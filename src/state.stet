@@ -2,13 +2,14 @@
 // the reply is sent. rules.stet has the rules that every change has to follow.
 part rules
 part bill_rules
+part amendment_rules
 
 import time
 import server/members
 import server/private_rows { Private }
 import server/saved_state
 import server/store
-import ../share/day { Heading, Stage }
+import ../share/day { Amendment, Heading, Stage }
 import ../share/names { BrandName, UserName }
 import ../share/work { has_run }
 import ./billing { Bill }
@@ -26,21 +27,43 @@ pub BuyerIndexes is store.Indexes<Text, Text> {
   fn add_keys(edit self, _user_id: Text, brand_id: Text) { @brand.add(brand_id) }
 }
 
-pub data Day { heading: Heading, sheet: Sheet = Sheet {}, stage: Stage = :draft }
+// An amendment is saved as a Day too, under an id of its own, and its adjustments are saved as
+// statements. So they're entered, reviewed and closed by the same code, and under the same rules.
+pub data Day {
+  heading: Heading,
+  sheet: Sheet = Sheet {},
+  stage: Stage = :draft,
+  amends: Amends? = none,
+}
+
+// `earlier` is a copy of the standing figures that the amendment began with. They're those of the
+// row `earlier_id`, which is the day itself or else its previous amendment.
+pub data Amends { amendment: Amendment, earlier_id: Text, earlier: Sheet }
+
+// What a message calls it.
+pub fn Day.noun(self) -> Literal {
+  if @amends is none { "day" } else { "amendment" }
+}
 
 pub data DayIndexes {
   slot: store.Index<(time.Date, Text)>,
   open: store.Index<time.Date>,
   closed: store.Index<time.Date>,
+  amendments: store.Index<(Text, Int)>,
 }
 
 pub DayIndexes is store.Indexes<Text, Private<Day>> {
   fn add_keys(edit self, _id: Text, stored: Private<Day>) {
-    Day { heading, stage, .. } = stored.read_for_index(@slot)
+    Day { heading, stage, amends, .. } = stored.read_for_index(@slot)
+    if stage is not :closed { @open.add(heading.date) }
+    if amends is some(it) {
+      @amendments.add_unique((it.amendment.day_id, it.amendment.number))
+      return
+    }
 
     // A rule keeps slots apart, and not `add_unique`, since an earlier release let days share one.
     @slot.add(slot_of(heading))
-    if stage is :closed { @closed.add(heading.date) } else { @open.add(heading.date) }
+    if stage is :closed { @closed.add(heading.date) }
   }
 }
 
@@ -89,7 +112,7 @@ pub type State {
   // The id of the brand that each buyer works for, by user id.
   pub buyers: store.Table<Text, Text, store.InMemory, BuyerIndexes> = store.Table(),
 
-  // By id. These have every brand's recipes in them, so the factory owns them.
+  // Days and amendments, by id. These have every brand's recipes in them, so the factory owns them.
   pub days: store.Table<Text, Private<Day>, store.InMemory, DayIndexes> = store.Table(),
 
   // By brand id and day id. Each brand owns its statements.

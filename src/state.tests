@@ -264,3 +264,48 @@ test "a brand that's taken off a day isn't left with its charge" {
     saved => saved.correct(without_alder.bill_for("tiffin"), by("pat")),
   ) == "a day's bills and the factory's own part add up to its cleaning"
 }
+
+// ## Amendments
+
+// Amendment 1 to Friday, as it's started.
+fn new_amendment() -> Day {
+  amendment = Amendment { day_id: "friday", number: 1, reason: "A slip" }
+  Day {
+    ..day_at(:draft),
+    amends: Amends { amendment, earlier_id: "friday", earlier: sample_sheet() },
+  }
+}
+
+fn with_amends(saved: Day, make_edit: fn(edit Amends)) -> Day {
+  var amends = saved.amends else panic("it's an amendment")
+  make_edit(edit amends)
+  Day { ..saved, amends }
+}
+
+test "an amendment follows on from its closed day's standing figures" {
+  rule = "an amendment follows on from its closed day's standing figures"
+  (closed, right) = (state_with_day(:closed), new_amendment())
+  expect broken_rule(closed, "pat", db => db.put_day("first", right)) == ""
+  expect broken_rule(state_with_day(:in_review), "pat", db => db.put_day("first", right)) == rule
+
+  var started = copy closed
+  started.put_day("first", right)
+  wrong = each(
+    Day { ..right, heading: heading("2027-02-25") },
+    with_amends(right, amends => { amends.earlier = Sheet {} }),
+    with_amends(right, amends => { amends.earlier_id = "thursday" }),
+    with_amends(right, amends => { amends.amendment.day_id = "thursday" }),
+    with_amends(right, amends => { amends.amendment.number = 2 }),
+  )
+
+  for before in [closed, copy started] {
+    expect broken_rule(before, "pat", db => db.put_day("first", wrong)) == rule
+  }
+
+  second = with_amends(right, amends => {
+    amends.earlier_id = "first"
+    amends.amendment.number = 2
+  })
+
+  expect broken_rule(started, "pat", db => db.put_day("second", second)) == rule
+}

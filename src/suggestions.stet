@@ -10,9 +10,14 @@ const days_to_recall = 60
 pub data Recent { lines: List<Text> = [], runs: List<Run> = [], cleanings: List<Cleaning> = [] }
 
 export query recent(planner: Staff, db: State) -> Recent {
-  var found = Recent {}
-  for id in db.days.all().reversed().limit(days_to_recall).keys() {
-    saved = access.any_day(db, planner, id)
+  var found = Recent {}, days_seen = 0
+  for row in db.days.all().reversed() {
+    if days_seen == days_to_recall { break }
+    saved = access.any_day(db, planner, row.key())
+
+    // An amendment repeats an old day's line and costs.
+    if saved.amends is not none { continue }
+    days_seen += 1
     if not found.lines.has(saved.heading.line) { found.lines.push(saved.heading.line) }
     for step in reverse saved.sheet.steps {
       match step.work {

@@ -9,7 +9,8 @@ fn bills_follow_sheets(before: State, after: State) -> Bool {
 
     // A brand with no figure would pay nothing, and the others would pay its share.
     not inside(row).sheet.lacks_figures()
-      and now.bill == billing.bill_for(inside(row).heading, inside(row).sheet, key.0)
+      and not inside(row).lacks_reason()
+      and now.bill == inside(row).bill_for(key.0)
   })
 }
 
@@ -23,21 +24,31 @@ fn totals_add_up(before: State, after: State) -> Bool {
     now = inside(new_row else return true)
     if has_bill(old_row, now.bill) and not now.is_closed { return true }
     row = after.days.get(key.1) else return false
-    is_accounted_for(after.statements, key.1, inside(row).heading, inside(row).sheet)
+    is_accounted_for(after.statements, key.1, inside(row))
   })
 }
 
-fn is_accounted_for(sent: Statements, day_id: Str, heading: Heading, entered: Sheet) -> Bool {
-  claim if is_fully_billed(sent, day_id, heading, entered) { result }
+fn is_accounted_for(sent: Statements, day_id: Str, saved: Day) -> Bool {
+  claim if is_fully_billed(sent, day_id, saved) { result }
 
-  split = entered.split()
-  brand_ids = brands_billed(sent, day_id)
-  charged = brand_ids.sum(id => cents_charged(sent, id, day_id))
-  proof if is_fully_billed(sent, day_id, heading, entered) {
-    billing.bills_add_up(heading, entered, split, brand_ids, id => cents_charged(sent, id, day_id))
+  split = saved.sheet.split()
+  var brand_ids = brands_billed(sent, day_id)
+  for id in saved.brand_ids() {
+    if not brand_ids.has(id) { brand_ids.push(id) }
   }
 
-  charged + split.excess.units + split.rounding.units == entered.cleaning_cost().units
+  charged = brand_ids.sum(id => cents_charged(sent, id, day_id, saved))
+  proof if is_fully_billed(sent, day_id, saved) {
+    billing.bills_add_up(
+      saved.heading,
+      saved.sheet,
+      split,
+      brand_ids,
+      id => cents_charged(sent, id, day_id, saved),
+    )
+  }
+
+  charged + split.excess.units + split.rounding.units == saved.sheet.cleaning_cost().units
 }
 
 fn brands_billed(sent: Statements, day_id: Str) -> List<Text> {
@@ -47,33 +58,35 @@ fn brands_billed(sent: Statements, day_id: Str) -> List<Text> {
   sent.all_with_key(it => it.day, day_id).keys().map(key => copy key.0)
 }
 
-fn cents_charged(sent: Statements, brand_id: Str, day_id: Str) -> Int {
-  sent.read((brand_id, day_id), row => inside(row).bill.charge.units) else 0
+// A brand that an amendment sends nothing keeps its earlier charge.
+fn cents_charged(sent: Statements, brand_id: Str, day_id: Str, saved: Day) -> Int {
+  if sent.read((brand_id, day_id), row => inside(row).bill.charge.units) is some(cents) {
+    return cents
+  }
+
+  amends = saved.amends else return 0
+  amends.earlier.charge(brand_id)?.units else 0
 }
 
 // Whether each of a day's statements has the bill that this sheet gives, and no brand lacks one.
-pub spec fn is_fully_billed(
-  sent: Statements,
-  day_id: Str,
-  heading: Heading,
-  entered: Sheet,
-) -> Bool {
+pub spec fn is_fully_billed(sent: Statements, day_id: Str, saved: Day) -> Bool {
   opaque
 
   every brand_id: Text {
     if sent.row((brand_id, day_id)) is some(row) {
-      inside(row).bill == billing.bill_for(heading, entered, brand_id)
+      inside(row).bill == saved.bill_for(brand_id)
     } else {
-      not entered.stand_alone.has(brand_id)
+      not saved.concerns(brand_id)
     }
   }
 }
 
-// This looks at what buyers were sent, since a day may have been moved since then.
+// This looks at what buyers were sent, since a day may have been moved since then. An adjustment
+// doesn't bill its day again, as it's only for the difference.
 fn bills_once(before: State, after: State) -> Bool {
   after.statements.all_changes(before.statements, (key, old_row, new_row) => {
     now = inside(new_row else return true)
-    if has_bill(old_row, now.bill) { return true }
+    if has_bill(old_row, now.bill) or now.bill.adjustment is not none { return true }
     is_only_billed_by(after.statements, key.1, now.bill.heading)
   })
 }
@@ -88,7 +101,7 @@ pub spec fn no_other_day_bills(sent: Statements, day_id: Str, heading: Heading) 
   opaque
 
   every key: (Text, Text) {
-    if key.1 != day_id and sent.row(key) is some(row) {
+    if key.1 != day_id and sent.row(key) is some(row) and inside(row).bill.adjustment is none {
       slot_of(inside(row).bill.heading) != slot_of(heading)
     }
   }

@@ -1,5 +1,5 @@
 // What one brand is told about one day. This is the only way from a day's sheet to a buyer.
-import ../share/day { Heading }
+import ../share/day { Amendment, Heading }
 import ../share/money { Cost, Money }
 import ../share/work { CleaningKind, Step }
 import ./sharing { Pool, Split }
@@ -14,7 +14,25 @@ pub data Bill {
   pool: Pool = Pool { cleaning: 0, combined: 0 },
   rinses: Int = 0,
   full_washes: Int = 0,
+  adjustment: Adjustment? = none,
 } where 0 <= charge <= stand_alone
+
+// An adjustment's bill has the amended figures in full, and these are the ones that they replace.
+pub data Adjustment { amendment: Amendment, stand_alone_so_far: Cost, charge_so_far: Money }
+
+// What's invoiced. For an adjustment that's the difference, and a credit is negative.
+pub fn Bill.amount(self) -> Money { @charge - (@adjustment?.charge_so_far else 0) }
+
+// What a message calls the thing that the bill came from.
+pub fn Bill.source(self) -> Literal {
+  if @adjustment is none { "day" } else { "amendment" }
+}
+
+// Of the earlier figures, an adjustment tells a brand only its own.
+pub fn Bill.adjusting(self, earlier: Bill, amendment: Amendment) -> Bill {
+  adjustment = Adjustment { amendment, stand_alone_so_far: earlier.stand_alone, charge_so_far: earlier.charge }
+  Bill { ..self, adjustment }
+}
 
 // A brand that isn't on the sheet gets an empty bill, which tells it nothing of the day.
 pub fn bill_for(heading: Heading, entered: Sheet, brand_id: Str) -> Bill {

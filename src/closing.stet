@@ -1,11 +1,9 @@
-// Closing a day, which makes its charges final. This is only for planners.
+// Closing a day or an amendment, which makes its charges final. This is only for planners.
 import calls { Seen }
 import server/backend { Staff, Tx }
 import server/private_rows { Private }
 import ../share/day { reply_hours, review_hours }
-import ../share/work { has_run }
 import ./access
-import ./billing { bill_for }
 import ./days { Entry }
 import ./review
 import ./state { Day, State }
@@ -15,6 +13,8 @@ import ./statement { Event, Stamp, Statement }
 pub type Next =
   | enter_runs
   | enter_figures
+  | change_figures
+  | enter_reason
   | send
   | send_corrections
   | answer(brands: Int)
@@ -24,18 +24,23 @@ pub type Next =
 
 // The page offers Close, and the server allows it, by this one answer.
 pub fn next_for(saved: Day, sent: Map<Text, Statement>, now: Moment) -> Next {
-  // A day isn't closed until every brand that ran has been sent its present figures.
-  spec none_left_out = every id: Text { sent.has(id) or not has_run(saved.sheet.steps, id) }
-  spec all_figures_sent = every id, _ in saved.sheet.stand_alone { sent.has(id) }
-  spec all_up_to_date = every id, it in sent { it.bill == bill_for(saved.heading, saved.sheet, id) }
+  // A day isn't closed until every brand that it concerns has been sent its present figures.
+  spec none_left_out = every id: Text { sent.has(id) or not saved.concerns(id) }
+  spec all_figures_sent = every id, _ in saved.sheet.stand_alone {
+    sent.has(id) or saved.amends is not none
+  }
+
+  spec all_up_to_date = every id, it in sent { it.bill == saved.bill_for(id) }
   claim if result is :close { none_left_out and all_figures_sent and all_up_to_date }
 
   if saved.stage is :closed { return :nothing }
   if saved.sheet.lacks_figures() { return :enter_figures }
-  if saved.stage is :draft {
-    return if saved.sheet.is_complete() { :send } else { :enter_runs }
+  if saved.stage is :draft and saved.brands_concerned().is_empty() {
+    return if saved.amends is none { :enter_runs } else { :change_figures }
   }
 
+  if saved.lacks_reason() { return :enter_reason }
+  if saved.stage is :draft { return :send }
   if review.unsent_bills(saved, sent).size > 0 { return :send_corrections }
 
   questions = sent.count((_, it) => it.standing is :questioned)
@@ -52,16 +57,20 @@ export mutation close(planner: Staff, edit db: State, edit tx: Tx, seen: Seen<En
   sent = access.statements_of_day(db, planner, id)
   match next_for(saved, sent, tx.now) {
     :close => {}
-    :answer(_) =>
-      fail calls.invalid("A buyer has asked a question. Answer it before you close the day.")
-    :wait(_) => fail calls.invalid(
-      "Each brand has to accept its statement first, or have had it for {review_hours} hours, and any first answer for {reply_hours}."
+    :answer(_) => fail calls.invalid(
+      "A buyer has asked a question. Answer it before you close the {saved.noun()}."
     )
+    :wait(_) => {
+      what = if saved.amends is none { "statement" } else { "adjustment" }
+      fail calls.invalid(
+        "Each brand has to accept its {what} first, or have had it for {review_hours} hours, and any first answer for {reply_hours}."
+      )
+    }
     else => fail calls.invalid("The buyers haven't been sent these figures yet.")
   }
 
   close_statements(planner, edit db, id, sent.keys(), Stamp { user_id: tx.user_id, at: tx.now })
-  prove state.is_fully_billed(db.statements, id, saved.heading, saved.sheet)
+  prove state.is_fully_billed(db.statements, id, saved)
   prove every brand_id: Text {
     if db.statements.row((brand_id, id)) is some(row) {
       access.read_as_planner(planner, row).is_closed

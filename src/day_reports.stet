@@ -16,7 +16,7 @@ pub data Share { brand: Brand, stand_alone: Cost?, charge: Money? = none, saving
 
 pub Share is fields.Fields
 
-// `charge` is as the brand was last sent it, which may be behind the sheet.
+// `charge` is the amount that the brand was last sent, which may be behind the sheet.
 pub data SentStatement { brand: Brand, charge: Money, status: Status }
 
 // One missing figure would make every charge wrong, so until the sheet is complete there's no
@@ -48,8 +48,8 @@ fn report(db: State, planner: Staff, id: Str, now: Moment) -> Report {
   saved = access.any_day(db, planner, id)
   sent = access.statements_of_day(db, planner, id)
 
-  // A day that has been sent may be left with no runs, and then the factory pays for it all.
-  is_known = if saved.stage is :draft {
+  // An amendment or a sent day may be left with no runs, and then the factory pays for it all.
+  is_known = if saved.stage is :draft and saved.amends is none {
     saved.sheet.is_complete()
   } else {
     not saved.sheet.lacks_figures()
@@ -62,7 +62,7 @@ fn report(db: State, planner: Staff, id: Str, now: Moment) -> Report {
 
   statements = sent.map((brand_id, it) => SentStatement {
     brand: brands.get(db, planner, brand_id),
-    charge: it.bill.charge,
+    charge: it.bill.amount(),
     status: it.status(now),
   })
 

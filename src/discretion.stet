@@ -1,5 +1,6 @@
-// Buyers read a planner's answers, the line's name and their own recipes, so a slip there could
-// give away another brand. This catches a name that's spelled out, but not a hint or a misspelling.
+// Buyers read a planner's answers and reasons, the line's name and their own recipes, so a slip
+// there could give away another brand. This catches a name that's spelled out, but not a hint or a
+// misspelling.
 import calls
 import text_search
 import unicode
@@ -9,7 +10,7 @@ import ./access
 import ./billing
 import ./state { Day, State }
 
-// Every brand's name, and every recipe on any day.
+// Every brand's name, and every recipe on any day or amendment.
 pub type Screen { brands: Map<Text, Name>, recipes: List<Name> }
 
 // This reads all the days, so make just one for a call.
@@ -30,9 +31,18 @@ pub fn Screen.new(db: State, planner: Staff) -> Screen {
 // Refuses `text` if it names another brand, or one of their recipes. `what` says what the text is,
 // as in "Your answer".
 pub fn Screen.check_text(self, saved: Day, brand_id: Str, what: Str, text: Str) {
-  own_recipes = billing.recipes_of(saved.sheet.steps, brand_id)
-  slip = @rival_in(text, brand_id) else @recipe_in(text, brand_id, own_recipes) else return
-  @refuse(brand_id, what, slip)
+  if @slip_in(saved, brand_id, text) is some(slip) { @refuse(brand_id, what, slip) }
+}
+
+pub fn Screen.check_line(self, saved: Day, brand_id: Str) {
+  slip = @slip_in(saved, brand_id, saved.heading.line) else return
+  advice = if saved.amends is none {
+    reword
+  } else {
+    "It can't be changed, so that brand can't be added."
+  }
+
+  @refuse(brand_id, "The line's name", slip, advice)
 }
 
 // Two brands may cook the same dish, so a recipe is only refused if it names another brand.
@@ -40,9 +50,16 @@ pub fn Screen.check_recipe(self, brand_id: Str, recipe: Str) {
   if @rival_in(recipe, brand_id) is some(slip) { @refuse(brand_id, "The recipe “{recipe}”", slip) }
 }
 
-fn Screen.refuse(self, brand_id: Str, what: Str, slip: Str) {
+const reword = "Please reword it."
+
+fn Screen.refuse(self, brand_id: Str, what: Str, slip: Str, advice: Str = reword) {
   reader = @brands[brand_id].text
-  fail calls.invalid("{what} mentions “{slip}”, which {reader} mustn't see. Please reword it.")
+  fail calls.invalid("{what} mentions “{slip}”, which {reader} mustn't see. {advice}")
+}
+
+fn Screen.slip_in(self, saved: Day, brand_id: Str, text: Str) -> Text? {
+  if @rival_in(text, brand_id) is some(name) { return name }
+  @recipe_in(text, brand_id, billing.recipes_of(saved.sheet.steps, brand_id))
 }
 
 // Casa Verde may read its own name, even if it has a rival called Verde.

@@ -1,11 +1,11 @@
-// Sending a day's statements to its buyers. This is only for planners.
+// Sending a day's statements, or an amendment's adjustments, to its buyers. This is only for
+// planners.
 import calls { Seen }
 import time
 import server/backend { Staff, Tx }
 import server/private_rows { Private }
-import ../share/work { has_run }
 import ./access
-import ./billing { Bill, bill_for }
+import ./billing { Bill }
 import ./days { Entry }
 import ./discretion { Screen }
 import ./notices { News, Notice }
@@ -20,20 +20,24 @@ export mutation send(planner: Staff, edit db: State, edit tx: Tx, seen: Seen<Ent
   check_is_ready(saved, tx.now)
 
   // An earlier release let a day be started in a slot that another day's statements still had.
-  days.check_slot_is_free(db, planner, id, saved.heading)
+  if saved.amends is none { days.check_slot_is_free(db, planner, id, saved.heading) }
 
   bills = unsent_bills(saved, access.statements_of_day(db, planner, id))
   announce(db, planner, edit tx, id, saved, bills.keys())
   deliver_all(planner, edit db, id, bills, Stamp { user_id: tx.user_id, at: tx.now })
-  prove state.no_other_day_bills(db.statements, id, saved.heading)
-  prove state.is_fully_billed(db.statements, id, saved.heading, saved.sheet)
+  prove saved.amends is not none or state.no_other_day_bills(db.statements, id, saved.heading)
+  prove state.is_fully_billed(db.statements, id, saved)
   db.put_day(id, Day { ..saved, stage: :in_review })
 }
 
 fn announce(db: State, planner: Staff, edit tx: Tx, day_id: Str, saved: Day, brand_ids: [Text]) {
   screen = Screen(db, planner)
   for brand_id in brand_ids {
-    screen.check_text(saved, brand_id, "The line's name", saved.heading.line)
+    if not has_final_line(db, planner, saved, brand_id) { screen.check_line(saved, brand_id) }
+    if saved.amends?.amendment.reason is some(reason) {
+      screen.check_text(saved, brand_id, "The reason", reason)
+    }
+
     for recipe in billing.recipes_of(saved.sheet.steps, brand_id) {
       screen.check_recipe(brand_id, recipe)
     }
@@ -43,15 +47,29 @@ fn announce(db: State, planner: Staff, edit tx: Tx, day_id: Str, saved: Day, bra
   }
 }
 
+// Whether this is an amendment, and the brand has already been sent its line's name for the day.
+// That can't be reworded, so screening it again could only keep the brand from its adjustment.
+fn has_final_line(db: State, planner: Staff, saved: Day, brand_id: Str) -> Bool {
+  day_id = saved.amends?.amendment.day_id else return false
+  ([day_id] + access.amendment_ids(db, planner, day_id)).any(
+    id => db.statements.has((brand_id, id))
+  )
+}
+
 // A day that was sent by mistake may be left with no runs, so as to correct every charge to
 // nothing.
 fn check_is_ready(saved: Day, now: Moment) {
-  if saved.sheet.brand_ids().is_empty() and saved.stage is :draft {
-    fail calls.invalid("Enter the day's runs first.")
-  }
-
   if saved.sheet.lacks_figures() {
     fail calls.invalid("Enter every brand's stand-alone cost first.")
+  }
+
+  if saved.stage is :draft and saved.brands_concerned().is_empty() {
+    if saved.amends is none { fail calls.invalid("Enter the day's runs first.") }
+    fail calls.invalid("This amendment changes no bill, so there's nothing to send.")
+  }
+
+  if saved.lacks_reason() {
+    fail calls.invalid("Give the reason for this amendment first.")
   }
 
   // The server doesn't know the factory's time zone, but none is over 14 hours ahead of UTC.
@@ -115,27 +133,28 @@ fn deliver(planner: Staff, edit db: State, day_id: Str, brand_id: Str, bill: Bil
 // The bills that differ from what was last sent, by brand id. A brand that has been taken off the
 // day since then is due an empty one.
 pub fn unsent_bills(saved: Day, sent: Map<Text, Statement>) -> Map<Text, Bill> {
-  claim every id, bill in result { bill == bill_for(saved.heading, saved.sheet, id) }
+  claim every id, bill in result { bill == saved.bill_for(id) }
   claim every _, bill in result { identical(bill.heading, saved.heading) }
 
   // No brand is left out, and none is left with a bill that's out of date.
   claim every id: Text {
-    if has_run(saved.sheet.steps, id) { result.has(id) or sent.has(id) }
+    if saved.concerns(id) { result.has(id) or sent.has(id) }
   }
 
-  claim every id, _ in saved.sheet.stand_alone { result.has(id) or sent.has(id) }
-  claim every id, earlier in sent {
-    result.has(id) or earlier.bill == bill_for(saved.heading, saved.sheet, id)
+  claim every id, _ in saved.sheet.stand_alone {
+    result.has(id) or sent.has(id) or saved.amends is not none
   }
+
+  claim every id, earlier in sent { result.has(id) or earlier.bill == saved.bill_for(id) }
 
   var bills = Map<Text, Bill>()
-  brand_ids = saved.sheet.brand_ids() + sent.keys()
+  brand_ids = saved.brands_concerned() + sent.keys()
   for done, brand_id in brand_ids {
     invariant every id in brand_ids[..done] {
-      bills.has(id) or sent.get(id)?.bill == bill_for(saved.heading, saved.sheet, id)
+      bills.has(id) or sent.get(id)?.bill == saved.bill_for(id)
     }
 
-    bill = bill_for(saved.heading, saved.sheet, brand_id)
+    bill = saved.bill_for(brand_id)
     if sent.get(brand_id)?.bill != bill { bills[brand_id] = bill }
   }
 

@@ -299,13 +299,13 @@ fn close_together(before: State, after: State) -> Bool {
     and after.statements.all_changes(before.statements, (key, _, _) => is_in_step(after, key.1))
 }
 
-// A day's statements are closed just when it is, and by then every brand that ran has one.
+// A day's statements are closed just when it is, and by then every brand that it concerns has one.
 fn is_in_step(db: State, day_id: Str) -> Bool {
   sent = db.statements.all_with_key(it => it.day, day_id).values()
   row = db.days.get(day_id) else return sent.is_empty()
   if inside(row).stage is not :closed { return sent.all(it => not inside(it).is_closed) }
   sent.all(it => inside(it).is_closed)
-    and inside(row).sheet.brand_ids().all(id => db.statements.has((id, day_id)))
+    and inside(row).brands_concerned().all(id => db.statements.has((id, day_id)))
 }
 
 // What `close_together` guards, said of all the rows. A draft has no statements, so deleting one
@@ -321,7 +321,7 @@ spec fn State.days_match_statements(self) -> Bool {
   none_are_missing = every key: (Text, Text) {
     if @days.row(key.1) is some(row)
         and inside(row).stage is :closed
-        and has_run(inside(row).sheet.steps, key.0) {
+        and inside(row).concerns(key.0) {
       @statements.row(key) is not none
     }
   }

@@ -45,6 +45,35 @@ pub fn Day.noun(self) -> Literal {
   if @amends is none { "day" } else { "amendment" }
 }
 
+pub fn Day.lacks_reason(self) -> Bool { @amends is some(it) and it.amendment.reason is none }
+
+pub fn Day.bill_for(self, brand_id: Str) -> Bill {
+  bill = billing.bill_for(@heading, @sheet, brand_id)
+  amends = @amends else return bill
+  bill.adjusting(billing.bill_for(@heading, amends.earlier, brand_id), amends.amendment)
+}
+
+// Whether a brand has to be sent a bill. An amendment leaves out those whose bills it doesn't
+// change.
+pub fn Day.concerns(self, brand_id: Str) -> Bool {
+  amends = @amends else return has_run(@sheet.steps, brand_id)
+  billing.bill_for(@heading, @sheet, brand_id)
+    != billing.bill_for(@heading, amends.earlier, brand_id)
+}
+
+// The brands that ran, and then those that an amendment takes off.
+pub fn Day.brand_ids(self) -> List<Text> {
+  ran = @sheet.brand_ids()
+  amends = @amends else return ran
+  ran + amends.earlier.brand_ids().filter(id => not ran.has(id))
+}
+
+pub fn Day.brands_concerned(self) -> List<Text> {
+  claim every id: Text { result.has(id) == @concerns(id) }
+
+  @brand_ids().filter(id => @concerns(id))
+}
+
 pub data DayIndexes {
   slot: store.Index<(time.Date, Text)>,
   open: store.Index<time.Date>,
@@ -90,7 +119,7 @@ pub StatementIndexes is store.Indexes<(Text, Text), Private<Statement>> {
     (brand_id, day_id) = key
     Statement { bill, is_closed, .. } = stored.read_for_index(@dated)
     @day.add(day_id)
-    @slot.add(slot_of(bill.heading))
+    if bill.adjustment is none { @slot.add(slot_of(bill.heading)) }
     @dated.add((brand_id, bill.heading.date))
     @dated.add((factory, bill.heading.date))
     if is_closed { return }
@@ -115,7 +144,7 @@ pub type State {
   // Days and amendments, by id. These have every brand's recipes in them, so the factory owns them.
   pub days: store.Table<Text, Private<Day>, store.InMemory, DayIndexes> = store.Table(),
 
-  // By brand id and day id. Each brand owns its statements.
+  // By brand id and the id of a day or an amendment. Each brand owns its statements.
   pub statements: Statements = store.Table(),
 }
 

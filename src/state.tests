@@ -42,8 +42,6 @@ fn day_at(stage: Stage) -> Day {
   Day { heading: heading("2027-02-26"), sheet: sample_sheet(), stage }
 }
 
-fn Day.bill_for(self, brand_id: Str) -> Bill { billing.bill_for(@heading, @sheet, brand_id) }
-
 fn state_with_day(stage: Stage) -> State {
   var db = State {}
   db.put_day("friday", day_at(stage))
@@ -308,4 +306,41 @@ test "an amendment follows on from its closed day's standing figures" {
   })
 
   expect broken_rule(started, "pat", db => db.put_day("second", second)) == rule
+}
+
+// Takes Alder off Friday, so Tiffin pays its whole stand-alone cost.
+fn amendment_without_alder() -> Day {
+  whole = sample_sheet()
+  Day { ..new_amendment(), sheet: whole.with_steps(whole.steps[..3]), stage: :in_review }
+}
+
+test "an amendment goes to every brand that it concerns, and with its reason" {
+  var before = state_with_day(:closed)
+  before.put_day("first", new_amendment())
+  sent = amendment_without_alder()
+  expect broken_rule(before, "pat", db => send_to(edit db, "first", sent, ["tiffin", "alder"]))
+    == ""
+  expect broken_rule(before, "pat", db => send_to(edit db, "first", sent, [
+    each("tiffin", "alder"),
+  ])) == "a day's bills and the factory's own part add up to its cleaning"
+
+  unexplained = with_amends(sent, amends => { amends.amendment.reason = none })
+  expect broken_rule(before, "pat", db => send_to(edit db, "first", unexplained, [
+    "tiffin", "alder",
+  ])) == "what's sent or closed is what the day's figures give"
+}
+
+test "an amendment doesn't bill its day again in full" {
+  var before = state_with_day(:closed)
+  sent = amendment_without_alder()
+  before.put_day("first", sent)
+  expect broken_rule(before, "pat", db => {
+    for id in ["tiffin", "alder"] {
+      db.put_statement(
+        id,
+        "first",
+        Statement(Bill { ..sent.bill_for(id), adjustment: none }, by("pat")),
+      )
+    }
+  }) == "what's sent or closed is what the day's figures give"
 }

@@ -1,4 +1,5 @@
-// One brand's statement for one day. Its buyers and the planners all see the same thing.
+// One brand's statement for one day. Its buyers and the planners all see the same thing. For an
+// adjustment, `day_id` is its amendment's id.
 import calls { Seen }
 import server/backend { Now, Staff, Tx, User }
 import ../share/day { Status }
@@ -148,6 +149,6 @@ export mutation answer(
 
 fn check_is_open(saved: Statement) {
   if saved.is_closed {
-    fail calls.invalid("This day has been closed, so its charges are final.")
+    fail calls.invalid("This {saved.bill.source()} has been closed, so its charges are final.")
   }
 }

@@ -16,6 +16,8 @@ pub fn next_in_words(next: Next) -> Text {
   match next {
     :enter_runs => "Enter the day's runs and cleanings."
     :enter_figures => "Enter each brand's stand-alone cost."
+    :change_figures => "Change what was wrong. So far, no brand's bill would differ."
+    :enter_reason => "Give the reason for this amendment."
     :send => "Ready to send to the buyers."
     :send_corrections => "The buyers haven't been sent your changes."
     :answer(count) => "{count.with_noun("brand is", "brands are")} waiting for an answer."

@@ -19,6 +19,7 @@
 .account { color: inherit; text-decoration: none }
 main > .stats { margin-block: 1.5rem }
 hgroup .badge { margin-inline-start: .25rem }
+.badge.mark { margin-inline-start: .5rem }
 .list small.warning { color: var(--warning) }
 .month { --gap: .25rem; margin-top: 2.25rem }
 .month h2 { margin-inline-end: .5rem }

@@ -81,10 +81,18 @@ pub fn open_statement_keys(db: State, user: User) -> List<(Text, Text)> {
   db.statements.all_by(it => it.open).under(owner).keys()
 }
 
+// A brand's adjustments to one day, oldest first.
+pub fn adjustment_keys(db: State, user: User, brand_id: Str, day_id: Str) -> List<(Text, Text)> {
+  claim every key in result { is_in_scope(db, user, key.0) }
+
+  if not is_planner(user) and not buys_for(db, user, brand_id) { return [] }
+  db.statements.all_with_key(it => it.adjusts, (brand_id, day_id)).keys()
+}
+
 pub fn latest_statement_date(db: State, user: User) -> time.Date? {
   newest =
     db.statements.all_by(it => it.dated).under(try scope(db, user)).reversed().limit(1).values()
-  read_as_user(db, user, try newest.first())?.bill.heading.date
+  read_as_user(db, user, try newest.first())?.listed_on()
 }
 
 // ## For buyers

@@ -1,9 +1,10 @@
-// Amending a closed day, from the draft to the invoice.
+// Amending a closed day, from its draft to its closing.
 import calls { Seen }
 import tasks
 import server/scenarios { TestClient, checkpoint, wait }
 import ../share/money { Cost, Money }
 import ../share/work { Step, Work }
+import ./account { signed_in }
 import ./billing { Bill }
 import ./brands
 import ./charges
@@ -45,6 +46,12 @@ pub fn Scene.new(line: Str = "Line 1") -> Scene {
   wait(24h * 9)
   pat.send(Server.closing.close(Seen.of(pat.send(Server.day_reports.one(day_id)).entry)))
   Scene { pat, al, tess, vera, alder, tiffin, verde, day_id }
+}
+
+// A session lasts 30 days.
+pub fn Scene.sign_in_again(edit self) {
+  (@pat, @al) = (signed_in("pat"), signed_in("al"))
+  (@tess, @vera) = (signed_in("tess"), signed_in("vera"))
 }
 
 pub fn Scene.start(edit self) { @id = @pat.send(Server.amendments.start(@day_id)) }
@@ -108,7 +115,7 @@ pub fn Scene.settle(self) {
 }
 
 // What each brand has been sent, in the order of their names.
-fn Scene.amounts(self) -> List<Text> {
+pub fn Scene.amounts(self) -> List<Text> {
   @report().statements.map(it => Text("{it.brand.name} {it.charge}"))
 }
 

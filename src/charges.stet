@@ -1,4 +1,5 @@
-// Lists of statements. A buyer gets their own brand's, and a planner gets every brand's.
+// Lists of statements and adjustments. A buyer gets their own brand's, and a planner gets every
+// brand's.
 import calls
 import fields
 import time { YearMonth }
@@ -8,6 +9,7 @@ import ../share/money { Money }
 import ./access
 import ./state { State }
 
+// An adjustment has a `mark`, such as "Adjustment 1", and its three amounts are differences.
 pub data Charge {
   brand_id: Text,
   day_id: Text,
@@ -15,6 +17,7 @@ pub data Charge {
   date: time.Date,
   line: Text,
   recipes: Text,
+  mark: Text?,
   stand_alone: Money,
   charge: Money,
   saving: Money,
@@ -48,14 +51,32 @@ export query to_do(user: User, db: State, now: Now) -> List<Charge> {
     .filter(charge => needs_attention(charge.status, is_planner: access.is_planner(user)))
 }
 
+// Gives a brand's adjustments to one day.
+export query adjustments(
+  user: User,
+  db: State,
+  now: Now,
+  brand_id: Text,
+  day_id: Text,
+) -> List<Charge> {
+  claim if succeeds {
+    every row in result { shows_saved_bill(db, row) }
+  }
+
+  describe_all(db, user, access.adjustment_keys(db, user, brand_id, day_id), now)
+}
+
 spec fn shows_saved_bill(db: State, row: Charge) -> Bool {
   saved = db.saved_statement((row.brand_id, row.day_id)) else return false
   bill = saved.bill
+  alone_so_far = bill.adjustment?.stand_alone_so_far else 0
+  charge_so_far = bill.adjustment?.charge_so_far else 0
   row.date == bill.heading.date
     and row.line == bill.heading.line
-    and row.stand_alone == bill.stand_alone
-    and row.charge == bill.charge
-    and row.saving == bill.stand_alone - bill.charge
+    and (row.mark is none) == (bill.adjustment is none)
+    and row.stand_alone == bill.stand_alone - alone_so_far
+    and row.charge == bill.charge - charge_so_far
+    and row.saving == (bill.stand_alone - bill.charge) - (alone_so_far - charge_so_far)
 }
 
 table needs_attention(status: Status, is_planner: Bool) -> Bool {
@@ -84,6 +105,7 @@ fn describe(db: State, user: User, brand_id: Str, day_id: Str, now: Moment) -> C
 
   saved = try access.find_statement(db, user, brand_id, day_id)
   bill = saved.bill
+  stand_alone = bill.stand_alone - (bill.adjustment?.stand_alone_so_far else 0)
   Charge {
     brand_id,
     day_id,
@@ -91,9 +113,10 @@ fn describe(db: State, user: User, brand_id: Str, day_id: Str, now: Moment) -> C
     date: bill.heading.date,
     line: bill.heading.line,
     recipes: bill.recipes.join(", "),
-    stand_alone: bill.stand_alone,
-    charge: bill.charge,
-    saving: bill.stand_alone - bill.charge,
+    mark: bill.adjustment.map(it => Text("Adjustment {it.amendment.number}")),
+    stand_alone,
+    charge: bill.amount(),
+    saving: stand_alone - bill.amount(),
     status: saved.status(now),
     is_past_deadline: now >= saved.deadline(),
   }

@@ -27,7 +27,7 @@ test "a buyer's first screen has their own charges, a month at a time" with test
     tab.click("Download CSV")
     expect tab.downloads()[0].name == "charges-2027-01.csv"
     expect tab.downloads()[0].text().lines()[1..]
-      == ["2027-01-31,Tiffin,Line 1,Dal,Closing soon,50.00,30.00,20.00"]
+      == ["2027-01-31,Tiffin,Line 1,Dal,Closing soon,50.00,30.00,20.00,Statement"]
 
     tab.click("Previous month")
     expect tab.is_visible("There are no charges in this month.")

@@ -81,6 +81,23 @@ pub fn to_do_keeps_secrets(
   proof_only(identical(before, after))
 }
 
+pub fn adjustments_keep_secrets(
+  edit db: State,
+  secrets: Secrets,
+  user: User,
+  now: Now,
+  brand_id: Text,
+  day_id: Text,
+) -> ProofOnly<Bool> fails nothing {
+  claim result
+
+  if not secrets.are_kept_from(db, user) { return proof_only(true) }
+  before = outcome(() => charges.adjustments(user, db, now, brand_id, day_id))
+  secrets.save(edit db)
+  after = outcome(() => charges.adjustments(user, db, now, brand_id, day_id))
+  proof_only(identical(before, after))
+}
+
 pub fn account_keeps_secrets(edit db: State, secrets: Secrets, user: User) -> ProofOnly<Bool>
     fails nothing {
   claim result

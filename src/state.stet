@@ -112,16 +112,22 @@ pub data StatementIndexes {
   slot: store.Index<(time.Date, Text)>,
   dated: store.Index<(Text, time.Date)>,
   open: store.Index<(Text, time.Date)>,
+  adjusts: store.Index<(Text, Text)>,
 }
 
 pub StatementIndexes is store.Indexes<(Text, Text), Private<Statement>> {
   fn add_keys(edit self, key: (Text, Text), stored: Private<Statement>) {
     (brand_id, day_id) = key
-    Statement { bill, is_closed, .. } = stored.read_for_index(@dated)
+    saved = stored.read_for_index(@dated)
+    Statement { bill, is_closed, .. } = saved
     @day.add(day_id)
-    if bill.adjustment is none { @slot.add(slot_of(bill.heading)) }
-    @dated.add((brand_id, bill.heading.date))
-    @dated.add((factory, bill.heading.date))
+    match bill.adjustment {
+      none => @slot.add(slot_of(bill.heading))
+      some(it) => @adjusts.add((brand_id, it.amendment.day_id))
+    }
+
+    @dated.add((brand_id, saved.listed_on()))
+    @dated.add((factory, saved.listed_on()))
     if is_closed { return }
     @open.add((brand_id, bill.heading.date))
     @open.add((factory, bill.heading.date))

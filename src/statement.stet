@@ -1,4 +1,5 @@
 // A statement is the bill that a brand was last sent for a day, and all that's been said about it.
+import time
 import ../share/day { reply_hours, review_hours, Status }
 import ../share/money { Money }
 import ../share/names { Message }
@@ -42,6 +43,14 @@ pub fn Statement.deadline(self) -> Moment {
 // The deadline, if the day can't be closed on this brand before then.
 pub fn Statement.safe_until(self, now: Moment) -> Moment? {
   if @is_closed or @standing is :accepted or now >= @deadline() { none } else { @deadline() }
+}
+
+// This decides its month. An adjustment goes by when it was first sent, so that it never disturbs a
+// month that has been invoiced.
+pub fn Statement.listed_on(self) -> time.Date {
+  if @bill.adjustment is none { return @bill.heading.date }
+  first = @history.first() else panic("a history begins with a bill")
+  time.date(first.stamp.at)
 }
 
 // The planner who sent the latest bill.

@@ -3,20 +3,26 @@ import csv
 import ../../src/charges { Charge }
 
 pub fn as_csv(rows: [Charge]) -> Text {
-  var sheet = csv.Writer.for_people(',', [:general, :words, :words, :words])
-  sheet.write_row(["Date", "Brand", "Line", "Recipes", "Status", "If run alone", "Saved", "Charge"])
+  var text = ""
+  csv.add_exact_row(
+    edit text,
+    ["Date", "Brand", "Line", "Recipes", "Status", "If run alone", "Saved", "Charge", "Kind"],
+    ',',
+  )
+
+  // A writer for people keeps what was typed from running as a formula, but would put a credit in
+  // quotes. So the cells after those, which nobody typed, are added as they are.
+  var typed = csv.Writer.for_people(',', [:general, :words, :words, :words])
   for row in rows {
-    sheet.write_row([
-      "{row.date}",
-      row.brand_name,
-      row.line,
-      row.recipes,
-      row.status.label,
-      "{row.stand_alone}",
-      "{row.saving}",
-      "{row.charge}",
-    ])
+    typed.write_row(["{row.date}", row.brand_name, row.line, row.recipes, row.status.label])
+    written = typed.take_text()
+    text.add("{written.strip_suffix("\r\n") else panic("a row has its ending")},")
+    csv.add_exact_row(
+      edit text,
+      ["{row.stand_alone}", "{row.saving}", "{row.charge}", row.mark else "Statement"],
+      ',',
+    )
   }
 
-  sheet.take_text()
+  text
 }

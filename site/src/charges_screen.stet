@@ -54,6 +54,7 @@ view ToDoRow(charge: Charge, shows_brand: Bool) {
     <div>
       <a href="/charges/{charge.brand_id}/{charge.day_id}">
         "{locale.date(charge.date)}, {charge.line}"
+        if charge.mark is some(mark) { ", {mark}" }
       </a>
       <small>
         if shows_brand { {charge.brand_name} } else { {charge.recipes} }

@@ -14,7 +14,7 @@ fn columns(shows_brand: Bool) -> List<Column> {
   all_columns = [
     data_table.column("date", "Date"),
     data_table.column("brand_name", "Brand", filter: true),
-    data_table.column("line", "Line"),
+    data_table.column("line", "Line", also_shows: ["mark"]),
     data_table.column("recipes", "Recipes", cell_class: "wrap"),
     data_table.column("status", "Status", options: statuses),
     data_table.column("stand_alone", "If run alone"),
@@ -53,6 +53,10 @@ pub view ChargesTable(rows: List<Charge>, shows_brand: Bool, file_name: Text) {
         "date" => <a class="row-link" href="/charges/{row.brand_id}/{row.day_id}">
           {locale.date(row.date)}
         </a>
+        "line" => {
+          "{row.line}"
+          if row.mark is some(mark) { <span class="badge mark">{mark}</span> }
+        }
         "status" => <StatusBadge status={row.status}/>
         "stand_alone" => "{dollars(row.stand_alone)}"
         "saving" => <span class="saving">{dollars(row.saving)}</span>
@@ -64,16 +68,22 @@ pub view ChargesTable(rows: List<Charge>, shows_brand: Bool, file_name: Text) {
 }
 
 view Totals(rows: List<Charge>) {
-  live open_amount = rows.filter(row => row.status is not :closed).sum(row => row.charge)
+  live open_rows = rows.filter(row => row.status is not :closed)
+  live open_amount = @open_rows.sum(row => row.charge)
+  live saving = rows.sum(row => row.saving)
 
   <dl class="stats">
     <div>
       <dt>"Charged"</dt>
       <dd>{dollars(rows.sum(row => row.charge))}</dd>
-      if @open_amount > 0 { <dd>"{dollars(@open_amount)} isn't final yet"</dd> }
+      if @open_amount != 0 {
+        <dd>"{dollars(@open_amount)} isn't final yet"</dd>
+      } else if @open_rows.any(row => row.mark is not none) {
+        <dd>"This isn't final yet"</dd>
+      }
     </div>
     <div>
-      <dt>"Saved by sharing"</dt><dd class="success">{dollars(rows.sum(row => row.saving))}</dd>
+      <dt>"Saved by sharing"</dt><dd class.success={@saving >= 0}>{dollars(@saving)}</dd>
     </div>
     <div><dt>"Cost if run alone"</dt><dd>{dollars(rows.sum(row => row.stand_alone))}</dd></div>
   </dl>

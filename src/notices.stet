@@ -10,12 +10,29 @@ import server/mail
 import server/members { Member }
 import ../share/day { review_hours }
 import ./access
+import ./billing { Bill }
 import ./mail_settings { Mailer }
 import ./state { database, State }
 
 pub type News = sent | corrected | questioned | answered
 
-pub data Notice { news: News, brand_id: Text, day_id: Text, date: time.Date }
+pub data Notice {
+  news: News,
+  brand_id: Text,
+  day_id: Text,
+  date: time.Date,
+  is_adjustment: Bool = false,
+}
+
+pub fn Notice.new(news: News, brand_id: Str, day_id: Str, bill: Bill) -> Notice {
+  Notice {
+    news,
+    brand_id,
+    day_id,
+    date: bill.heading.date,
+    is_adjustment: bill.adjustment is not none,
+  }
+}
 
 data Letter { user_id: Text, notice: Notice }
 
@@ -69,10 +86,11 @@ fn pass_on(edit _db: State, edit tx: Tx, letter: Letter, user_ids: List<Text>) {
 }
 
 fn send(mailer: Mailer, site_url: Href, member: Member, job: jobs.Job<Letter>) {
-  Notice { news, brand_id, day_id, date } = job.value.notice
+  Notice { news, brand_id, day_id, date, is_adjustment } = job.value.notice
   link: Href = "{site_url}/charges/{brand_id}/{day_id}"
   text: Text = "{link}\n\n{advice(member, job.value.notice, job.added_at)}\n"
-  send_text(mailer, member, job.idempotency_key, subject(news, date), text)
+  title = if is_adjustment { adjustment_subject(news, date) } else { subject(news, date) }
+  send_text(mailer, member, job.idempotency_key, title, text)
 }
 
 // Call this in a job, which is tried again if the relay doesn't take the mail.
@@ -99,11 +117,23 @@ fn subject(news: News, date: time.Date) -> Text {
   }
 }
 
+fn adjustment_subject(news: News, date: time.Date) -> Text {
+  match news {
+    :sent => "An adjustment to your cleaning charge for {date}"
+    :corrected => "Your adjustment for {date} has been corrected"
+    :questioned => "A buyer has questioned the adjustment for {date}"
+    :answered => "The factory has answered your question about the adjustment for {date}"
+  }
+}
+
 // A mail may be days late, so it names the deadline and not the time that's left.
 fn advice(member: Member, notice: Notice, queued_at: Moment) -> Text {
   deadline = time.format_http(queued_at + 1h * review_hours)
   match notice.news {
+    :sent | :corrected if notice.is_adjustment =>
+      "You can accept or question the adjustment until at least {deadline}."
     :sent | :corrected => "You can accept or question it until at least {deadline}."
+    :questioned if notice.is_adjustment => "The adjustment can't be closed until that's answered."
     :questioned => "The day can't be closed until that's answered."
     :answered => advice_on_answer(member, notice)
   }
@@ -113,12 +143,19 @@ fn advice(member: Member, notice: Notice, queued_at: Moment) -> Text {
 // Tries share a key all the same, as a mailbox only hides a later one if it already has the
 // answer's mail.
 fn advice_on_answer(member: Member, notice: Notice) -> Text {
+  (closing, accepting) = if notice.is_adjustment {
+    ("adjustment", "adjustment")
+  } else {
+    ("day", "charge")
+  }
+
   deadline = access.safe_until(
     database.state(),
     member,
     notice.brand_id,
     notice.day_id,
     Clock.now(),
-  ) else return "The day may be closed at any time now. If it's still open, you can ask again."
-  "You can accept the charge, or ask again until at least {time.format_http(deadline)}."
+  )
+    else return "The {closing} may be closed at any time now. If it's still open, you can ask again."
+  "You can accept the {accepting}, or ask again until at least {time.format_http(deadline)}."
 }

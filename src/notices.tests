@@ -1,6 +1,7 @@
 import calls { Edit }
 import server/scenarios { Checkpoint, checkpoint, last_as_reply, set_peer, wait }
 import ./account { signed_in }
+import ./amendments { Scene }
 import ./helpers { buyer, with_figures, with_statements }
 import ./main { play }
 import ./people { id_of, invited }
@@ -140,5 +141,35 @@ test "a bill's mail names its statement's own deadline" (hours: Outage, is_corre
 
     said = advice_after(1h * hours, factory)
     expect said.contains(time.format_http(factory.statement(factory.tiffin).deadline))
+  })
+}
+
+test "each mail about an adjustment says that it is one, and links to it" with scenarios {
+  play(() => {
+    var scene = Scene()
+    since = checkpoint()
+    scene.amend_wash(400)
+    scene.tess.send(Server.statements.ask(scene.tiffin, scene.id, "Why?"))
+    seen = calls.Seen.of(scene.adjustment(scene.tiffin).version)
+    scene.pat.send(Server.statements.answer(seen, "It was shorter."))
+    scene.give_reason("The wash was shorter")
+    scene.send()
+    expect ["pat", "tess", "al", "vera"].map(name => mail_count(since, name)) == [1, 3, 2, 0]
+
+    mails = ["pat", "tess"].flat_map(name => since.outgoing_calls("MAIL {name}@example.com"))
+    for mail in mails {
+      lines = last_as_reply([mail]).body.lines()
+      expect lines[0] == "https://app.example/charges/{scene.tiffin}/{scene.id}"
+      expect lines[2].contains("adjustment")
+    }
+
+    for title in [
+      "An adjustment to your cleaning charge for 2027-02-26",
+      "A buyer has questioned the adjustment for 2027-02-26",
+      "The factory has answered your question about the adjustment",
+      "Your adjustment for 2027-02-26 has been corrected",
+    ] {
+      expect mails.count(it => it.contains(title)) == 1
+    }
   })
 }

@@ -23,16 +23,16 @@ export mutation send(planner: Staff, edit db: State, edit tx: Tx, seen: Seen<Ent
   if saved.amends is none { days.check_slot_is_free(db, planner, id, saved.heading) }
 
   bills = unsent_bills(saved, access.statements_of_day(db, planner, id))
-  announce(db, planner, edit tx, id, saved, bills.keys())
+  announce(db, planner, edit tx, id, saved, bills)
   deliver_all(planner, edit db, id, bills, Stamp { user_id: tx.user_id, at: tx.now })
   prove saved.amends is not none or state.no_other_day_bills(db.statements, id, saved.heading)
   prove state.is_fully_billed(db.statements, id, saved)
   db.put_day(id, Day { ..saved, stage: :in_review })
 }
 
-fn announce(db: State, planner: Staff, edit tx: Tx, day_id: Str, saved: Day, brand_ids: [Text]) {
+fn announce(db: State, planner: Staff, edit tx: Tx, day_id: Str, saved: Day, bills: Map<Text, Bill>) {
   screen = Screen(db, planner)
-  for brand_id in brand_ids {
+  for brand_id, bill in bills {
     if not has_final_line(db, planner, saved, brand_id) { screen.check_line(saved, brand_id) }
     if saved.amends?.amendment.reason is some(reason) {
       screen.check_text(saved, brand_id, "The reason", reason)
@@ -43,7 +43,7 @@ fn announce(db: State, planner: Staff, edit tx: Tx, day_id: Str, saved: Day, bra
     }
 
     news: News = if db.statements.has((brand_id, day_id)) { :corrected } else { :sent }
-    notices.tell_buyers(db, edit tx, Notice { news, brand_id, day_id, date: saved.heading.date })
+    notices.tell_buyers(db, edit tx, Notice(news, brand_id, day_id, bill))
   }
 }
 

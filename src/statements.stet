@@ -85,12 +85,7 @@ export mutation ask(
   }
 
   if saved.standing is not :questioned and saved.sender_id() is some(planner_id) {
-    notices.tell(edit tx, planner_id, Notice {
-      news: :questioned,
-      brand_id,
-      day_id,
-      date: saved.bill.heading.date,
-    })
+    notices.tell(edit tx, planner_id, Notice(:questioned, brand_id, day_id, saved.bill))
   }
 
   saved.ask(question, Stamp { user_id: tx.user_id, at: tx.now })
@@ -136,13 +131,7 @@ export mutation answer(
 
   Screen(db, planner)
     .check_text(access.any_day(db, planner, day_id), brand_id, "Your answer", reply)
-  notices.tell_buyers(db, edit tx, Notice {
-    news: :answered,
-    brand_id,
-    day_id,
-    date: saved.bill.heading.date,
-  })
-
+  notices.tell_buyers(db, edit tx, Notice(:answered, brand_id, day_id, saved.bill))
   saved.answer(reply, Stamp { user_id: tx.user_id, at: tx.now })
   db.put_statement(brand_id, day_id, saved)
 }

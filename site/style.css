@@ -89,8 +89,8 @@ hgroup .badge { margin-inline-start: .25rem }
 .history > li::before { content: ""; position: absolute; inset: .3rem auto auto -6px; width: 10px; height: 10px; border-radius: 50%; background: var(--ring) }
 .history .act { display: inline; margin-inline-end: .5rem }
 .history small { display: inline-block }
-.history + form { max-width: none }
-.history + form > footer { margin: 0; padding: 0; border: 0 }
+.history + form, .reason { max-width: none }
+:is(.history + form, .reason) > footer { margin: 0; padding: 0; border: 0 }
 .message { width: fit-content; margin: .375rem 0 0; padding: .5rem .75rem; border-radius: var(--radius); background: var(--secondary); white-space: pre-wrap; overflow-wrap: anywhere }
 .message.reply { background: var(--selected) }
-@media print { main form:not(.stand-alone), .next-step button, main > header :is(button, .button) { display: none } }
+@media print { main form:not(.stand-alone, .reason), .next-step button, main > header :is(button, .button) { display: none } }

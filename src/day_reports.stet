@@ -1,16 +1,17 @@
-// What planners are shown of the days.
+// What planners are shown of the days and their amendments.
 import fields
 import time { YearMonth }
 import unicode
 import server/backend { Now, Staff }
-import ../share/day { Status }
+import ../share/day { Stage, Status }
 import ../share/money { Cost, Money }
 import ./access
 import ./brands { Brand }
 import ./closing { Next }
 import ./days { Entry }
 import ./sharing { Split }
-import ./state { State }
+import ./state { Day, State }
+import ./statement { Statement }
 
 pub data Share { brand: Brand, stand_alone: Cost?, charge: Money? = none, saving: Money? = none }
 
@@ -18,6 +19,19 @@ pub Share is fields.Fields
 
 // `charge` is the amount that the brand was last sent, which may be behind the sheet.
 pub data SentStatement { brand: Brand, charge: Money, status: Status }
+
+// What an amendment does to one brand's charge, or with no brand, to the factory's own part.
+pub data Change {
+  brand: Brand?,
+  so_far: Money,
+  amended: Money?,
+  difference: Money?,
+  is_adjusted: Bool,
+}
+
+pub Change is fields.Fields
+
+pub data AmendmentLink { key id: Text, number: Int, stage: Stage }
 
 // One missing figure would make every charge wrong, so until the sheet is complete there's no
 // `split`, and no share has a charge.
@@ -28,13 +42,15 @@ pub data Report {
   shares: List<Share>,
   statements: List<SentStatement>,
   next: Next,
+  changes: List<Change>,
+  amendments: List<AmendmentLink>,
 }
 
 export query one(planner: Staff, db: State, now: Now, id: Text) -> Report {
   report(db, planner, id, now)
 }
 
-// Gives the days that haven't been closed, newest first.
+// Gives the days and amendments that haven't been closed, newest first.
 export query open(planner: Staff, db: State, now: Now) -> List<Report> {
   db.days.all_by(it => it.open).reversed().keys().map(id => report(db, planner, id, now))
 }
@@ -73,7 +89,42 @@ fn report(db: State, planner: Staff, id: Str, now: Moment) -> Report {
     shares: shares.sorted_by(it => unicode.name_key(it.brand.name)),
     statements: statements.sorted_by(it => unicode.name_key(it.brand.name)),
     next: closing.next_for(saved, sent, now),
+    changes: changes_of(db, planner, saved, sent),
+    amendments: access.amendment_ids(db, planner, id).map(it => link_to(db, planner, it)),
   }
+}
+
+fn link_to(db: State, planner: Staff, id: Str) -> AmendmentLink {
+  saved = access.any_day(db, planner, id)
+  number = saved.amends?.amendment.number else panic("only amendments are in that index")
+  AmendmentLink { id, number, stage: saved.stage }
+}
+
+// The brands come in the order of their names, and then the factory. A day has no changes.
+fn changes_of(db: State, planner: Staff, saved: Day, sent: Map<Text, Statement>) -> List<Change> {
+  amends = saved.amends else return []
+  is_known = not saved.sheet.lacks_figures()
+  var changes = List<Change>()
+  for id in Set.of(saved.brand_ids() + sent.keys()) {
+    (so_far, amended) = (amends.earlier.charge(id) else 0, saved.sheet.charge(id) else 0)
+    is_adjusted = saved.concerns(id) or sent.has(id)
+    changes.push(Change(brands.get(db, planner, id), so_far, amended, is_known, is_adjusted))
+  }
+
+  changes.sort_by(it => it.brand.map(brand => unicode.name_key(brand.name)) else "")
+  (own_so_far, own) = (amends.earlier.split().factorys_own(), saved.sheet.split().factorys_own())
+  changes + [Change(none, own_so_far, own, is_known, false)]
+}
+
+fn Change.new(
+  brand: Brand?,
+  so_far: Money,
+  amended: Money,
+  is_known: Bool,
+  is_adjusted: Bool,
+) -> Change {
+  known = if is_known { some(amended) } else { none }
+  Change { brand, so_far, amended: known, difference: known.map(it => it - so_far), is_adjusted }
 }
 
 fn share_of(brand: Brand, stand_alone: Cost?, split: Split?) -> Share {
@@ -82,6 +133,7 @@ fn share_of(brand: Brand, stand_alone: Cost?, split: Split?) -> Share {
   Share { brand, stand_alone, charge, saving: alone - charge }
 }
 
+// These are the day's standing figures.
 pub data ClosedDay {
   id: Text,
   date: time.Date,
@@ -89,6 +141,7 @@ pub data ClosedDay {
   cleaning: Money,
   charged: Money,
   factorys_own: Money,
+  is_amended: Bool,
 }
 
 pub ClosedDay is fields.Fields
@@ -109,13 +162,23 @@ export query closed(planner: Staff, db: State, now: Now, month: YearMonth?) -> C
 
 fn closed_day(db: State, planner: Staff, id: Str) -> ClosedDay {
   saved = access.any_day(db, planner, id)
-  split = saved.sheet.split()
+  amendments = access.amendment_ids(db, planner, id)
+    .map(it => access.any_day(db, planner, it))
+    .filter(it => it.stage is :closed)
+  split = (amendments.last() else saved).sheet.split()
   ClosedDay {
     id,
     date: saved.heading.date,
     line: saved.heading.line,
     cleaning: split.pool.cleaning,
     charged: split.charged,
-    factorys_own: split.excess + split.rounding,
+    factorys_own: split.factorys_own(),
+    is_amended: amendments.any(changes_figures),
   }
+}
+
+// An amendment that was sent may have been corrected back to the figures that it began with.
+fn changes_figures(saved: Day) -> Bool {
+  saved.amends?.earlier.cleaning_cost() != saved.sheet.cleaning_cost()
+    or saved.brand_ids().any(id => saved.concerns(id))
 }

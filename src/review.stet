@@ -30,7 +30,14 @@ export mutation send(planner: Staff, edit db: State, edit tx: Tx, seen: Seen<Ent
   db.put_day(id, Day { ..saved, stage: :in_review })
 }
 
-fn announce(db: State, planner: Staff, edit tx: Tx, day_id: Str, saved: Day, bills: Map<Text, Bill>) {
+fn announce(
+  db: State,
+  planner: Staff,
+  edit tx: Tx,
+  day_id: Str,
+  saved: Day,
+  bills: Map<Text, Bill>,
+) {
   screen = Screen(db, planner)
   for brand_id, bill in bills {
     if not has_final_line(db, planner, saved, brand_id) { screen.check_line(saved, brand_id) }

@@ -29,6 +29,8 @@ pub fn Pool.charge(self, stand_alone: Cost) -> Money {
 // Who pays for a day's cleaning. The factory's own part is `excess` and `rounding`.
 pub data Split { pool: Pool, charged: Money, excess: Money, rounding: Money }
 
+pub fn Split.factorys_own(self) -> Money { @excess + @rounding }
+
 pub fn split(cleaning: Money, stand_alone_costs: [Cost]) -> Split {
   require cleaning >= 0
 

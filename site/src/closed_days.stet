@@ -27,7 +27,10 @@ pub view ClosedDays(rows: List<ClosedDay>) {
       view cell(row, field) {
         match field {
           "date" => <a class="row-link" href="/days/{row.id}">{locale.date(row.date)}</a>
-          "line" => "{row.line}"
+          "line" => {
+            "{row.line}"
+            if row.is_amended { <span class="badge mark">"Amended"</span> }
+          }
           "cleaning" => "{dollars(row.cleaning)}"
           "charged" => "{dollars(row.charged)}"
           else => "{dollars(row.factorys_own)}"

@@ -1,4 +1,4 @@
-// Where a planner enters one day, and sees what it comes to.
+// Where a planner enters one day or amendment, and sees what it comes to.
 import calls
 import icons { Icon }
 import locale
@@ -8,10 +8,11 @@ import ../../src/brands
 import ../../src/day_reports
 import ../../src/days { Entry }
 import ../../src/people
+import ./amendment_panel { AmendButton, Amendments, Changes, Reason }
 import ./badges { StageBadge }
 import ./day_forms { HeadingDialog }
 import ./layout { Shell }
-import ./review_panel { MissingBuyers, NextStep, SentStatements }
+import ./review_panel { MissingBuyers, NextStep, noun, SentStatements }
 import ./shares { Shares }
 import ./split_chart { SplitChart, Totals }
 import ./timeline { Timeline }
@@ -28,22 +29,44 @@ view DayScreen(id: Text) at "/days/{id}" in Shell {
     .filter(share => @is_unsaved.get(share.brand.id) == true)
     .map(share => Text(share.brand.name))
 
-  <title>"{locale.date(@entry.heading.date)}, {@entry.heading.line}"</title>
+  var is_reason_unsaved = false
+  live name: Text = match @entry.amendment {
+    some(it) => "{@entry.heading.line}, Amendment {it.number}"
+    none => @entry.heading.line
+  }
+
+  <title>"{locale.date(@entry.heading.date)}, {@name}"</title>
   <header>
     <hgroup>
       <h1>{locale.date(@entry.heading.date, :full)}</h1>
-      <p>"{@entry.heading.line} " <StageBadge stage={@entry.stage}/></p>
+      <p>"{@name} " <StageBadge stage={@entry.stage}/></p>
     </hgroup>
-    if @entry.stage is not :closed { <DayButtons entry={@entry}/> }
+    if @entry.amendment is some(it) {
+      <a class="button ghost" href="/days/{it.day_id}">"Open the original day"</a>
+    }
+    if @entry.stage is not :closed {
+      <DayButtons entry={@entry}/>
+    } else if @entry.amendment is none and @report.amendments.all(it => it.stage is :closed) {
+      <AmendButton day_id={id}/>
+    }
   </header>
 
   // Sending or closing would use the saved figures, and not the ones on the screen.
-  if @unsaved.is_empty() or @entry.stage is :closed {
+  if (@unsaved.is_empty() and not @is_reason_unsaved) or @entry.stage is :closed {
     <NextStep report={@report}/>
+  } else if @unsaved.is_empty() {
+    <div class="next-step"><p>"Save the reason."</p></div>
   } else {
     <div class="next-step"><p>"Save the stand-alone cost for {locale.list(@unsaved)}."</p></div>
   }
+  if not @report.amendments.is_empty() { <Amendments links={@report.amendments}/> }
   <Totals report={@report}/>
+  if @entry.amendment is some(it) {
+    <div class="day-columns">
+      <Reason id={id} reason={it.reason} is_closed={@entry.stage is :closed} is_unsaved={edit @is_reason_unsaved}/>
+      <Changes rows={@report.changes}/>
+    </div>
+  }
   <div class="day-columns">
     <section class="stack">
       <h2>"On the line"</h2>
@@ -57,10 +80,7 @@ view DayScreen(id: Text) at "/days/{id}" in Shell {
       <MissingBuyers report={@report} everyone={@everyone}/>
       <Shares report={@report} is_unsaved={edit @is_unsaved}/>
       if @report.split is some(split) { <SplitChart shares={@report.shares} split={split}/> }
-      if not @report.statements.is_empty() {
-        <h2 class="later">"Statements sent"</h2>
-        <SentStatements report={@report}/>
-      }
+      if not @report.statements.is_empty() { <SentStatements report={@report}/> }
     </section>
   </div>
 }
@@ -71,7 +91,7 @@ view DayButtons(entry: Entry) {
 
   fn delete() {
     if await dialog.confirm(
-      "Delete this day?",
+      "Delete this {noun(entry)}?",
       detail: "Everything entered for it goes too.",
       accept: "Delete it",
       is_destructive: true,
@@ -81,9 +101,11 @@ view DayButtons(entry: Entry) {
     }
   }
 
-  <button class="ghost" on.click={@is_editing = true}>
-    <Icon name={icons.pencil}/>"Change date or line"
-  </button>
+  if entry.amendment is none {
+    <button class="ghost" on.click={@is_editing = true}>
+      <Icon name={icons.pencil}/>"Change date or line"
+    </button>
+  }
   if entry.stage is :draft {
     <button class="ghost" on.click={await delete()}><Icon name={icons.trash_2}/>"Delete"</button>
   }

@@ -51,6 +51,7 @@ view DayCard(report: Report) {
       <span class="muted">{@entry.heading.line}</span>
       <span class="end"><StageBadge stage={@entry.stage}/></span>
     </div>
+    if @entry.amendment is some(it) { <p><span class="badge">"Amendment {it.number}"</span></p> }
     if report.split is some(split) {
       <PaidBar shares={report.shares} split={split} scale={report.cleaning}/>
     } else {
@@ -60,7 +61,7 @@ view DayCard(report: Report) {
       "{dollars(report.cleaning)} of cleaning, {report.shares.size.with_noun("brand", "brands")}"
     </p>
     <p class="next" class.warning={report.next is :answer(_)} class.muted={report.next is :wait(_)}>
-      {next_in_words(report.next)}
+      {next_in_words(report)}
     </p>
   </li>
 }

@@ -1,19 +1,24 @@
-// What a planner does next with a day, and where each of its statements has got to.
+// What a planner does next with a day or an amendment, and where each of its statements has got to.
 import calls
 import locale
 import widgets/dialog
 import widgets/toasts
 import ../../share/day { review_hours }
-import ../../src/closing { Next }
+import ../../src/closing
 import ../../src/day_reports { Report }
+import ../../src/days { Entry }
 import ../../src/people { Person }
 import ../../src/review
 import ./amounts { dollars }
 import ./badges { StatusBadge }
 import ./brand_label { BrandLabel }
 
-pub fn next_in_words(next: Next) -> Text {
-  match next {
+pub fn noun(entry: Entry) -> Literal {
+  if entry.amendment is none { "day" } else { "amendment" }
+}
+
+pub fn next_in_words(report: Report) -> Text {
+  match report.next {
     :enter_runs => "Enter the day's runs and cleanings."
     :enter_figures => "Enter each brand's stand-alone cost."
     :change_figures => "Change what was wrong. So far, no brand's bill would differ."
@@ -23,7 +28,7 @@ pub fn next_in_words(next: Next) -> Text {
     :answer(count) => "{count.with_noun("brand is", "brands are")} waiting for an answer."
     :wait(until) => "Buyers have until {locale.date_time(until)} to review it."
     :close => "The review is over. Ready to close."
-    :nothing => "This day has been closed, and its charges are final."
+    :nothing => "This {noun(report.entry)} has been closed, and its charges are final."
   }
 }
 
@@ -37,7 +42,7 @@ pub view NextStep(report: Report) {
 
   fn close() {
     if await dialog.confirm(
-      "Close this day?",
+      "Close this {noun(report.entry)}?",
       detail: "Its charges become final. Nobody can change or question them afterward.",
       accept: "Close it for good",
     ) {
@@ -46,9 +51,11 @@ pub view NextStep(report: Report) {
   }
 
   <div class="next-step" class.urgent={report.next is :answer(_)}>
-    <p>{next_in_words(report.next)}</p>
+    <p>{next_in_words(report)}</p>
     match report.next {
-      :send => <button class="primary" on.click={await send()}>"Send statements"</button>
+      :send => <button class="primary" on.click={await send()}>
+        if report.entry.amendment is none { "Send statements" } else { "Send adjustments" }
+      </button>
       :send_corrections => <button class="primary" on.click={await send()}>
         "Send corrections"
       </button>
@@ -57,7 +64,7 @@ pub view NextStep(report: Report) {
           "Answer {sent.brand.name}"
         </a>
       }
-      :close => <button class="primary" on.click={await close()}>"Close the day"</button>
+      :close => <button class="primary" on.click={await close()}>"Close the {noun(report.entry)}"</button>
       else => {}
     }
   </div>
@@ -70,9 +77,14 @@ pub fn can_be_reviewed(brand_id: Str, people: [Person]) -> Bool {
 
 // The review time runs even for a brand that has nobody to read its statement.
 pub view MissingBuyers(report: Report, everyone: List<Person>) {
-  live unheard = report.shares
-    .filter(share => not can_be_reviewed(share.brand.id, everyone))
-    .map(share => Text(share.brand.name))
+  live billed = if report.entry.amendment is none {
+    report.shares.map(share => copy share.brand)
+  } else {
+    report.changes.filter(it => it.is_adjusted).filter_map(it => copy it.brand)
+  }
+
+  live unheard =
+    @billed.filter(brand => not can_be_reviewed(brand.id, everyone)).map(brand => Text(brand.name))
 
   if report.entry.stage is not :closed and not @unheard.is_empty() {
     <p class="alert warning">
@@ -85,13 +97,16 @@ pub view MissingBuyers(report: Report, everyone: List<Person>) {
 }
 
 pub view SentStatements(report: Report) {
+  live kind = if report.entry.amendment is none { "Statement" } else { "Adjustment" }
+
+  <h2 class="later">"{@kind}s sent"</h2>
   <ul class="list sent">
     for sent in report.statements key sent.brand.id {
       <li>
         <div>
           <a
             href="/charges/{sent.brand.id}/{report.entry.id}"
-            aria-label="Statement for {sent.brand.name}"
+            aria-label="{@kind} for {sent.brand.name}"
           >
             <BrandLabel brand={sent.brand}/>
           </a>

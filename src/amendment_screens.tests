@@ -124,3 +124,67 @@ test "a day isn't marked by an amendment that was corrected back to nothing" {
     expect scene.pat.send(Server.day_reports.closed(none)).days.map(it => it.is_amended) == [false]
   })
 }
+
+// ## For buyers
+
+test "a buyer follows their statement to its credit, sees why, and accepts it" {
+  play(() => {
+    var scene = Scene()
+    scene.amend_wash(400)
+    tab = scene.tess.open_tab("/charges/{scene.tiffin}/{scene.day_id}")
+    expect tab.texts(css(".stats dd")) == ["$375.00", "$125.00", "$500.00"]
+    expect tab.texts(css(".adjustments small")) == ["It's a credit of $125.00."]
+
+    tab.click("Adjustment 1")
+    expect tab.has_text(css("hgroup"), "Adjustment 1 for Tiffin, Line 1")
+    expect tab.texts(css(".stats dt")) == ["Charge so far", "New charge", "Credit"]
+    expect tab.texts(css(".stats dd")) == ["$375.00", "$250.00", "$125.00"]
+    expect tab.is_visible("The wash was overpriced")
+    expect tab.is_visible("$400.00 × $500.00 ÷ $800.00, rounded down")
+    tab.click("Accept a credit of $125.00")
+
+    scene.set_wash(900)
+    scene.send()
+    tab.reload()
+    expect tab.texts(css(".stats dt"))[2] == "Further charge"
+    expect tab.texts(css(".stats dd")) == ["$375.00", "$500.00", "$125.00"]
+
+    scene.set_wash(600)
+    scene.send()
+    scene.settle()
+    tab.reload()
+    expect tab.is_visible("No credit or further charge") and tab.count(css("main button")) == 0
+    expect tab.texts(css(".act")) == [
+      "pat sent a credit of $125.00",
+      "tess accepted a credit of $125.00",
+      "pat corrected it, with a further charge of $125.00",
+      "pat corrected it, with an adjustment of $0.00",
+      "tess accepted an adjustment of $0.00",
+      "pat closed the amendment",
+    ]
+
+    for address in ["/charges/{scene.alder}/{scene.id}", "/days/{scene.id}"] {
+      tab.visit(address)
+      expect tab.is_visible("Back to Washdown")
+    }
+  })
+}
+
+test "a brand that's taken off sees its credit, and none of the new totals or later amendments" {
+  play(() => {
+    var scene = Scene()
+    scene.start()
+    scene.take_off(scene.tiffin)
+    scene.add_chili(400)
+    scene.give_reason("A run was entered wrongly")
+    scene.send()
+    scene.settle()
+    scene.amend_wash(350)
+
+    tab = scene.tess.open_tab("/charges/{scene.tiffin}/{scene.day_id}")
+    expect tab.texts(css(".adjustments a")) == ["Adjustment 1"]
+    tab.click("Adjustment 1")
+    expect tab.texts(css(".stats dd")) == ["$375.00", "$0.00", "$375.00"]
+    expect tab.count(css(".workings")) == 0
+  })
+}

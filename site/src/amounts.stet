@@ -8,6 +8,12 @@ pub fn dollars_or_dash(amount: Money?) -> Text {
   if amount is some(known) { dollars(known) } else { "—" }
 }
 
+// An adjustment's amount, as in "a credit of $5.00".
+pub fn difference_in_words(amount: Money) -> Text {
+  if amount < 0 { return "a credit of {dollars(-amount)}" }
+  if amount > 0 { "a further charge of {dollars(amount)}" } else { "an adjustment of {dollars(amount)}" }
+}
+
 pub fn percent_of(part: Money, whole: Money) -> F64 {
   if whole == 0 { 0.0 } else { 100.0 * F64(part.units) / F64(whole.units) }
 }

@@ -1,9 +1,11 @@
 // All that has been said about a statement, and the forms that add to it.
 import calls
 import locale
+import ../../share/money { Money }
+import ../../src/billing { Bill }
 import ../../src/statement { Act }
 import ../../src/statements { ShownEvent, ShownStatement, Version }
-import ./amounts { dollars }
+import ./amounts { difference_in_words, dollars }
 
 // Says where the statement stands, with a button for a buyer who can accept it.
 pub view Verdict(shown: ShownStatement) {
@@ -16,38 +18,46 @@ pub view Verdict(shown: ShownStatement) {
         class.primary={shown.status is not :questioned}
         on.click={await Server.statements.accept(@decision.seen)}
       >
-        "Accept {dollars(shown.version.bill.charge)}"
+        "Accept {amount_in_words(shown.version.bill, shown.version.bill.charge)}"
         if shown.status is :questioned { " and withdraw the question" }
       </button>
     }
   </div>
 }
 
+// What it meant for this bill's brand when its charge stood at `charge`.
+fn amount_in_words(bill: Bill, charge: Money) -> Text {
+  adjustment = bill.adjustment else return dollars(charge)
+  difference_in_words(charge - adjustment.charge_so_far)
+}
+
 fn status_in_words(shown: ShownStatement) -> Text {
+  is_adjustment = shown.version.bill.adjustment is not none
+  (source, what) = if is_adjustment { ("amendment", "adjustment") } else { ("day", "charge") }
   match shown.status {
-    :waiting => "This charge can be questioned until at least {locale.date_time(shown.deadline)}."
+    :waiting => "This {what} can be questioned until at least {locale.date_time(shown.deadline)}."
     :questioned if shown.awaits_colleague =>
       "A colleague's question is waiting. You can accept once the factory has answered."
-    :questioned => "The day can't be closed until the factory has answered."
-    :answered => "The factory has answered. Without another question, the day can be closed from {locale.date_time(shown.deadline)}."
+    :questioned => "The {source} can't be closed until the factory has answered."
+    :answered => "The factory has answered. Without another question, the {source} can be closed from {locale.date_time(shown.deadline)}."
     :accepted =>
-      "This charge has been accepted. It can still be questioned until the day is closed."
-    :lapsed => "The day may be closed at any time now. Until it is, this charge can be questioned."
-    :closed => "The day has been closed, so this charge is final."
+      "This {what} has been accepted. It can still be questioned until the {source} is closed."
+    :lapsed => "The {source} may be closed at any time now. Until it is, this {what} can be questioned."
+    :closed => "The {source} has been closed, so this {what} is final."
   }
 }
 
 pub view Conversation(shown: ShownStatement) {
   <ol class="history">
-    for i, happened in shown.history key i { <EventRow happened={happened}/> }
+    for i, happened in shown.history key i { <EventRow happened={happened} bill={shown.version.bill}/> }
   </ol>
   if shown.may_ask { <QuestionForm version={shown.version}/> }
   if shown.may_answer { <AnswerForm version={shown.version}/> }
 }
 
-view EventRow(happened: ShownEvent) {
+view EventRow(happened: ShownEvent, bill: Bill) {
   <li>
-    <p class="act"><strong>{happened.author}</strong> " {act_in_words(happened.act)}"</p>
+    <p class="act"><strong>{happened.author}</strong> " {act_in_words(happened.act, bill)}"</p>
     <small class="muted">{locale.date_time(happened.at)}</small>
     match happened.act {
       :asked(text) => <p class="message">{text}</p>
@@ -57,13 +67,17 @@ view EventRow(happened: ShownEvent) {
   </li>
 }
 
-fn act_in_words(act: Act) -> Text {
+fn act_in_words(act: Act, bill: Bill) -> Text {
+  is_adjustment = bill.adjustment is not none
   match act {
+    :sent(charge) if is_adjustment => "sent {amount_in_words(bill, charge)}"
+    :corrected(charge) if is_adjustment => "corrected it, with {amount_in_words(bill, charge)}"
+    :closed if is_adjustment => "closed the amendment"
     :sent(charge) => "sent a charge of {dollars(charge)}"
     :corrected(charge) => "corrected the statement, with a charge of {dollars(charge)}"
     :asked(_) => "asked"
     :answered(_) => "answered"
-    :accepted(charge) => "accepted {dollars(charge)}"
+    :accepted(charge) => "accepted {amount_in_words(bill, charge)}"
     :closed => "closed the day"
   }
 }
@@ -78,7 +92,11 @@ view QuestionForm(version: Version) {
     <div>
       <label>"Your question" <textarea name="question" rows="3" required></textarea></label>
     </div>
-    <footer><button>"Question this charge"</button></footer>
+    <footer>
+      <button>
+        if version.bill.adjustment is none { "Question this charge" } else { "Question this adjustment" }
+      </button>
+    </footer>
   </form>
 }
 

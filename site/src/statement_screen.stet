@@ -1,8 +1,10 @@
-// One brand's statement for one day, as its buyers and the planners both see it.
+// One brand's statement or adjustment for one day, as its buyers and the planners both see it.
 import locale
-import ../../src/billing { Bill }
+import ../../share/money { Money }
+import ../../src/billing { Adjustment, Bill }
+import ../../src/charges { Charge }
 import ../../src/statements
-import ./amounts { dollars, percent_of }
+import ./amounts { difference_in_words, dollars, percent_of }
 import ./badges { StatusBadge }
 import ./conversation { Conversation, Verdict }
 import ./layout { Shell }
@@ -12,26 +14,37 @@ import ../../src/account
 view StatementScreen(brand_id: Text, day_id: Text) at "/charges/{brand_id}/{day_id}" in Shell {
   live shown = await Server.statements.one(brand_id, day_id)
   live me = await Server.account.me()
+  live adjustments = await Server.charges.adjustments(brand_id, day_id)
   live bill = @shown.version.bill
+  live kind = @bill.adjustment.map(it => Text("Adjustment {it.amendment.number}")) else "Statement"
 
   <title>"{@shown.brand_name}, {locale.date(@bill.heading.date)}"</title>
   <header>
     <hgroup>
       <h1>{locale.date(@bill.heading.date, :full)}</h1>
       <p>
-        "Statement for {@shown.brand_name}, {@bill.heading.line} "
+        "{@kind} for {@shown.brand_name}, {@bill.heading.line} "
         <StatusBadge status={@shown.status}/>
       </p>
     </hgroup>
     if @me.is_planner {
-      <a class="button" href="/days/{day_id}">"Open the whole day"</a>
+      <a class="button" href="/days/{day_id}">
+        if @bill.adjustment is none { "Open the whole day" } else { "Open the whole amendment" }
+      </a>
     }
   </header>
   <Verdict shown={@shown}/>
-  <Figures bill={@bill}/>
+  if not @adjustments.is_empty() { <Adjustments rows={@adjustments}/> }
+  if @bill.adjustment is some(adjustment) {
+    <Difference charge={@bill.charge} adjustment={adjustment}/>
+  } else {
+    <Figures bill={@bill}/>
+  }
   <div class="day-columns even">
     <section class="stack">
-      <h2>"How it was worked out"</h2>
+      <h2>
+        if @bill.adjustment is none { "How it was worked out" } else { "How the new charge was worked out" }
+      </h2>
       if @bill.recipes.is_empty() {
         <p class="empty">"This brand's runs were taken off the day, so there's nothing to pay."</p>
       } else {
@@ -43,6 +56,43 @@ view StatementScreen(brand_id: Text, day_id: Text) at "/charges/{brand_id}/{day_
       <Conversation shown={@shown}/>
     </section>
   </div>
+}
+
+view Adjustments(rows: List<Charge>) {
+  <div class="card adjustments">
+    <h2>"Adjustments to this day"</h2>
+    <ul class="list">
+      for row in rows key row.day_id {
+        <li>
+          <div>
+            <a href="/charges/{row.brand_id}/{row.day_id}">{row.mark else "Adjustment"}</a>
+            <small>"It's {difference_in_words(row.charge)}."</small>
+          </div>
+          <StatusBadge status={row.status}/>
+        </li>
+      }
+    </ul>
+  </div>
+}
+
+view Difference(charge: Money, adjustment: Adjustment) {
+  live amount = charge - adjustment.charge_so_far
+
+  <dl class="stats">
+    <div><dt>"Charge so far"</dt><dd>{dollars(adjustment.charge_so_far)}</dd></div>
+    <div><dt>"New charge"</dt><dd>{dollars(charge)}</dd></div>
+    if @amount < 0 {
+      <div><dt>"Credit"</dt><dd class="success">{dollars(-@amount)}</dd></div>
+    } else if @amount > 0 {
+      <div><dt>"Further charge"</dt><dd>{dollars(@amount)}</dd></div>
+    } else {
+      <div><dt>"Difference"</dt><dd>{dollars(@amount)}</dd><dd>"No credit or further charge"</dd></div>
+    }
+  </dl>
+  if adjustment.amendment.reason is some(reason) {
+    <h2>"Why this day was amended"</h2>
+    <p class="message">{reason}</p>
+  }
 }
 
 view Figures(bill: Bill) {

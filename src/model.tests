@@ -11,6 +11,7 @@ pub type Cents = Int where 0 <= it <= 90_000
 pub type Position = Int where 0 <= it <= 7
 
 pub type Dish = curry | pie | stew
+pub type Reason = mistyped | overpriced
 
 // Places that have the same `slot` are the same line and date.
 pub table Place | date: Str    | line: Str | slot: Int {
@@ -39,6 +40,8 @@ pub type Move =
   | accept(Who)
   | wait_40_hours
   | close
+  | amend
+  | give_reason(Reason?)
 
 pub data Bill {
   place: Place,
@@ -57,6 +60,9 @@ pub fn Bill.charge(self) -> Int {
 pub data Review {
   bill: Bill,
   history: List<Text>,
+  first_sent_in: Text,
+  reason: Reason? = none,
+  so_far: Int = 0,
   hours: Int = 0,
   first_answer_hour: Int? = none,
   has_asked: Bool = false,
@@ -69,12 +75,28 @@ pub fn Review.deadline(self) -> Int {
   if @first_answer_hour is some(hour) { max(72, hour + 24) } else { 72 }
 }
 
+pub fn Review.amount(self) -> Int { @bill.charge() - @so_far }
+
+// If it has a `past`, this is an amendment. That has the day itself and its earlier amendments.
 pub data Day {
   place: Place,
   jobs: List<Job> = [],
   alone: Map<Who, Int> = Map(),
   reviews: Map<Who, Review> = Map(),
   is_closed: Bool = false,
+  reason: Reason? = none,
+  past: List<Day> = [],
+}
+
+// The day itself, and then each of its amendments.
+pub fn Day.rounds(self) -> List<Day> { @past + [self] }
+
+fn Day.is_amendment(self) -> Bool { not @past.is_empty() }
+fn Day.lacks_reason(self) -> Bool { @is_amendment() and @reason is none }
+
+fn Day.is_due(self, who: Who) -> Bool {
+  standing = @past.last() else return @has_run(who)
+  standing.bill(who) != @bill(who)
 }
 
 fn Day.dishes(self, who: Who) -> List<Text> {
@@ -94,7 +116,7 @@ pub fn Day.cleaning(self) -> Int {
   @jobs.sum(job => if job is :clean(_, cents) { cents } else { 0 })
 }
 
-fn Day.bill(self, who: Who) -> Bill {
+pub fn Day.bill(self, who: Who) -> Bill {
   alone = @alone.get(who) else return Bill { place: @place }
   Bill {
     place: @place,
@@ -115,7 +137,12 @@ pub fn Day.status(self, review: Review) -> Status {
   if review.hours >= review.deadline() { :lapsed } else { :waiting }
 }
 
-pub data Model { days: Map<Which, Day> = Map() }
+// `hours` count from 09:00 on March 1.
+pub data Model { days: Map<Which, Day> = Map(), hours: Int = 0 }
+
+fn Model.month(self) -> Text {
+  if 9 + @hours < 31 * 24 { "2027-03" } else { "2027-04" }
+}
 
 fn Model.is_free(self, place: Place, which: Which) -> Bool {
   @days.all((other, day) => {
@@ -128,17 +155,18 @@ fn Model.is_free(self, place: Place, which: Which) -> Bool {
 pub fn Model.allows(self, which: Which, move: Move) -> Bool {
   if move is :wait_40_hours { return true }
   day = @days.get(which) else return move is :start(place) and @is_free(place, which)
-  if day.is_closed { return false }
+  if day.is_closed { return move is :amend }
 
   has_figures = not Who.all.any(who => day.lacks_figure(who))
   match move {
-    :start(_) => false
-    :move_to(place) => @is_free(place, which)
+    :start(_) | :amend => false
+    :move_to(place) => not day.is_amendment() and @is_free(place, which)
+    :give_reason(_) => day.is_amendment()
     :delete => not day.is_sent()
     :add(_) | :wait_40_hours => true
     :change(_, _) | :remove(_) | :put_last(_) => not day.jobs.is_empty()
     :take_off(who) | :set_figure(who, _) | :clear_figure(who) => day.has_run(who)
-    :send => has_figures and (day.is_sent() or day.alone.size > 0)
+    :send => has_figures and not day.lacks_reason() and (day.is_sent() or Who.all.any(who => day.is_due(who)))
     :ask(who) | :accept(who) => day.reviews.has(who)
     :answer(who) => day.reviews.get(who)?.has_asked == true
     :close => has_figures and day.is_sent() and Who.all.all(who => day.has_had_say(who))
@@ -146,8 +174,9 @@ pub fn Model.allows(self, which: Which, move: Move) -> Bool {
 }
 
 fn Day.has_had_say(self, who: Who) -> Bool {
-  review = @reviews.get(who) else return not @has_run(who)
+  review = @reviews.get(who) else return not @is_due(who)
   review.bill == @bill(who)
+    and review.reason == @reason
     and not review.has_asked
     and (review.has_accepted or review.hours >= review.deadline())
 }
@@ -155,17 +184,31 @@ fn Day.has_had_say(self, who: Who) -> Bool {
 pub fn Model.apply(edit self, which: Which, move: Move) {
   match move {
     :start(place) => @days[which] = Day { place }
-    :delete => _ = @days.swap_remove(which)
-    :wait_40_hours => for _, edit day in @days {
-      for _, edit review in day.reviews { review.hours += 40 }
+    :amend => {
+      Day { place, jobs, alone, .. } = @days[which]
+      @days[which] = Day { place, jobs, alone, past: @days[which].rounds() }
     }
-    else => @days[which].apply(move)
+    :delete => match @days[which].past.last() {
+      some(standing) => @days[which] = standing
+      none => _ = @days.swap_remove(which)
+    }
+    :wait_40_hours => {
+      @hours += 40
+      for _, edit day in @days {
+        for _, edit review in day.reviews { review.hours += 40 }
+      }
+    }
+    else => {
+      month = @month()
+      @days[which].apply(move, month)
+    }
   }
 }
 
-fn Day.apply(edit self, move: Move) {
+fn Day.apply(edit self, move: Move, month: Str) {
   match move {
-    :start(_) | :delete | :wait_40_hours => panic("Model.apply does those")
+    :start(_) | :amend | :delete | :wait_40_hours => panic("Model.apply does those")
+    :give_reason(reason) => @reason = reason
     :move_to(place) => @place = place
     :add(job) => @jobs.push(job)
     :change(at, job) => @jobs[at % @jobs.size] = job
@@ -177,7 +220,7 @@ fn Day.apply(edit self, move: Move) {
     :take_off(who) => @jobs.retain(job => not (job is :run(brand, _) and brand == who))
     :set_figure(who, cents) => @alone[who] = cents
     :clear_figure(who) => _ = @alone.swap_remove(who)
-    :send => for who in Who.all { @send_to(who) }
+    :send => for who in Who.all { @send_to(who, month) }
     :ask(who) | :answer(who) | :accept(who) => {
       edit review = @reviews[who]
       if move is :accept(_) and review.has_accepted { return }
@@ -205,13 +248,14 @@ fn Day.apply(edit self, move: Move) {
   }
 }
 
-fn Day.send_to(edit self, who: Who) {
-  bill = @bill(who)
+fn Day.send_to(edit self, who: Who, month: Str) {
+  (bill, reason) = (@bill(who), @reason)
+  so_far = @past.sum(it => it.reviews.get(who)?.amount() else 0)
   if @reviews.get(who) is some(earlier) {
-    if earlier.bill == bill { return }
+    if earlier.bill == bill and earlier.reason == reason { return }
     history = earlier.history + [Text("pat corrected {bill.charge()}")]
-    @reviews[who] = Review { bill, history, has_asked: earlier.has_asked }
-  } else if @has_run(who) {
-    @reviews[who] = Review { bill, history: ["pat sent {bill.charge()}"] }
+    @reviews[who] = Review { bill, history, first_sent_in: earlier.first_sent_in, reason, so_far, has_asked: earlier.has_asked }
+  } else if @is_due(who) {
+    @reviews[who] = Review { bill, history: ["pat sent {bill.charge()}"], first_sent_in: month, reason, so_far }
   }
 }

@@ -1,10 +1,14 @@
 // Plays stories of two days against the server, and against the plain model in model.tests.
 import calls { Edit, Seen }
+import time { YearMonth }
 import server/scenarios { TestClient, wait }
-import ../share/day { Heading }
+import ../share/day { Amendment, Heading }
 import ../share/money { Cost, Money }
+import ../share/names { Message }
 import ../share/work { Work }
-import ./billing { Bill }
+import ./account { signed_in }
+import ./amendments
+import ./billing { Adjustment, Bill }
 import ./brands
 import ./charges { Charge }
 import ./closing
@@ -22,12 +26,13 @@ import ./statements { ShownEvent }
 
 with scenarios
 
-// The lists are in the order of `Who`, and each buyer has their brand's name.
+// `brand_ids` and `buyers` are in the order of `Who`, and each buyer has their brand's name. A
+// day's `ids` are its own and then its amendments', and a move is made on the last of them.
 data Scene {
   pat: TestClient,
   brand_ids: List<Text>,
   buyers: List<TestClient>,
-  day_ids: Map<Which, Text> = Map(),
+  ids: Map<Which, List<Text>> = Map(),
   expected: Model = Model {},
 }
 
@@ -60,6 +65,7 @@ fn Scene.new() -> Scene {
 
 fn heading_of(place: Place) -> Heading { heading(place.date, place.line) }
 fn Scene.id_of(self, who: Who) -> Text { @brand_ids[Int(who)] }
+fn Scene.latest_id(self, which: Which) -> Text { @ids[which].last() else panic("it was started") }
 fn Scene.report(self, id: Str) -> Report { @pat.send(Server.day_reports.one(id)) }
 
 fn Scene.work_of(self, job: Job) -> Work {
@@ -104,19 +110,30 @@ fn Scene.refusal_of(self, which: Which, move: Move) -> calls.CallErrorKind {
 
 fn Scene.perform(edit self, which: Which, move: Move) {
   match move {
-    :start(place) => @day_ids[which] = @pat.send(Server.days.start(heading_of(place)))
+    :start(place) => @ids[which] = [@pat.send(Server.days.start(heading_of(place)))]
+    :amend => {
+      id = @pat.send(Server.amendments.start(@ids[which][0]))
+      @ids[which].push(id)
+    }
+    :delete => {
+      @pat.send(Server.days.delete(Seen.of(@report(@latest_id(which)).entry)))
+      _ = @ids[which].pop()
+    }
     :wait_40_hours => wait(40h)
-    else => @perform_on(@report(@day_ids[which]).entry, move)
+    else => @perform_on(@report(@latest_id(which)).entry, move)
   }
 }
 
 fn Scene.perform_on(self, entry: Entry, move: Move) {
   (id, steps) = (entry.id, entry.sheet.steps)
   match move {
-    :start(_) | :wait_40_hours => panic("`perform` does those")
+    :start(_) | :amend | :delete | :wait_40_hours => panic("`perform` does those")
     :move_to(place) =>
       _ = @pat.send(Server.days.set_heading(id, Edit.of(entry.heading, heading_of(place))))
-    :delete => @pat.send(Server.days.delete(Seen.of(entry)))
+    :give_reason(reason) => {
+      change = Edit.of(entry.amendment?.reason, reason.map(it => Message(it.name)))
+      _ = @pat.send(Server.amendments.set_reason(id, change))
+    }
     :add(job) => enter_steps(@pat, id, [@work_of(job)])
     :change(at, job) => {
       step = steps[at % steps.size]
@@ -151,14 +168,16 @@ fn Scene.seen(self, who: Who, day_id: Str) -> Seen<statements.Version> {
 fn Scene.check(self) {
   for which, planned in @expected.days {
     @check_report(which, planned)
-    for who, _ in planned.reviews { @check_statement(which, planned, who) }
+    for round in planned.rounds() {
+      for who, _ in round.reviews { @check_statement(which, round, who) }
+    }
   }
 
   for who in Who.all { @check_lists(who) }
 }
 
 fn Scene.check_report(self, which: Which, planned: model.Day) {
-  report = @report(@day_ids[which])
+  report = @report(@latest_id(which))
   Entry { heading: named, sheet: entered, .. } = report.entry
   expect named == heading_of(planned.place)
   expect entered.steps.map(step => step.work) == planned.jobs.map(job => @work_of(job))
@@ -169,16 +188,31 @@ fn Scene.check_report(self, which: Which, planned: model.Day) {
   expect (report.next is :close) == @expected.allows(which, :close)
 
   // Whatever the model says that each brand owes, no cent of a closed day may be lost or made.
-  if planned.is_closed {
-    listed = @pat.send(Server.day_reports.closed(named.date.year_month())).days
-    own = listed.filter(it => it.id == report.entry.id).sum(it => it.factorys_own.units)
-    expect report.statements.sum(it => it.charge.units) + own == planned.cleaning()
+  standing = planned.rounds().last_where(it => it.is_closed) else return
+  listed = @pat.send(Server.day_reports.closed(named.date.year_month())).days
+  own = listed.filter(it => it.id == @ids[which][0]).sum(it => it.factorys_own.units)
+  closed = @ids[which].flat_map(id => @report(id).statements).filter(it => it.status is :closed)
+  expect closed.sum(it => it.charge.units) + own == standing.cleaning()
+  for who in Who.all {
+    paid = closed.filter(it => it.brand.id == @id_of(who)).sum(it => it.charge.units)
+    expect paid == standing.bill(who).charge() and paid <= (standing.alone.get(who) else 0)
   }
 }
 
 fn Scene.check_statement(self, which: Which, planned: model.Day, who: Who) {
-  shown = @buyers[Int(who)].send(Server.statements.one(@id_of(who), @day_ids[which]))
+  number = planned.past.size
+  shown = @buyers[Int(who)].send(Server.statements.one(@id_of(who), @ids[which][number]))
   wanted = planned.reviews[who]
+  adjustment = planned.past.last().map(standing => Adjustment {
+    amendment: Amendment {
+      day_id: @ids[which][0],
+      number,
+      reason: wanted.reason.map(it => Message(it.name)),
+    },
+    stand_alone_so_far: Money.units(standing.bill(who).alone),
+    charge_so_far: Money.units(wanted.so_far),
+  })
+
   expect shown.status == planned.status(wanted)
   expect shown.history.map(in_words) == wanted.history
   expect shown.version.bill == Bill {
@@ -192,6 +226,7 @@ fn Scene.check_statement(self, which: Which, planned: model.Day, who: Who) {
     },
     rinses: wanted.bill.rinses,
     full_washes: wanted.bill.washes,
+    adjustment,
   }
 }
 
@@ -208,27 +243,37 @@ fn in_words(event: ShownEvent) -> Text {
 
 fn Scene.check_lists(self, who: Who) {
   var wanted = List<Text>(), to_review = List<Text>()
-  for _, planned in @expected.days {
+  for planned in @expected.days.values().flat_map(it => it.rounds()) {
     sent = planned.reviews.get(who) else continue
-    status = planned.status(sent)
-    row: Text = "{sent.bill.place.date} {sent.bill.place.line} {sent.bill.charge()} {status.name}"
+    (place, status, number) = (sent.bill.place, planned.status(sent), planned.past.size)
+    kind: Text = if number == 0 { "Statement" } else { "Adjustment {number}" }
+    row: Text = "{place.date} {place.line} {kind} {sent.amount()} {status.name}"
     if status is :waiting | :answered | :lapsed { to_review.push(row) }
-    wanted.push(row)
+    month: Text = if number == 0 { place.date.first_bytes(7) } else { sent.first_sent_in }
+    wanted.push("{month} {row}")
   }
 
+  // Nothing is listed after February until a day has been amended.
+  var months: List<Text> = ["2027-01", "2027-02"]
+  if @expected.days.any((_, it) => not it.past.is_empty()) { months.extend(["2027-03", "2027-04"]) }
+
   client = @buyers[Int(who)]
-  listed = [Place.january, :friday].flat_map(place => {
-    client.send(Server.charges.of_month(heading_of(place).date.year_month())).charges
-  })
+  var listed = List<Text>(), billed = Set<Text>()
+  for month in months {
+    for it in client.send(Server.charges.of_month(YearMonth.parse(month))).charges {
+      listed.push("{month} {row_of(it)}")
+      billed.add("{it.date} {it.line.lower_ascii()} {it.mark else ""}")
+    }
+  }
 
   // Nobody is charged twice, whatever the model allows.
-  expect Set.of(listed.map(it => Text("{it.date} {it.line.lower_ascii()}"))).size == listed.size
-  expect listed.map(row_of).sorted() == wanted.sorted()
+  expect billed.size == listed.size
+  expect listed.sorted() == wanted.sorted()
   expect client.send(Server.charges.to_do()).map(row_of).sorted() == to_review.sorted()
 }
 
 fn row_of(listed: Charge) -> Text {
-  "{listed.date} {listed.line} {listed.charge.units} {listed.status.name}"
+  "{listed.date} {listed.line} {listed.mark else "Statement"} {listed.charge.units} {listed.status.name}"
 }
 
 // ## The stories
@@ -323,5 +368,65 @@ test "a draft is deleted and begun again, and a brand joins it after it's sent" 
     // Alder's figure changes nothing on Casa Verde's bill, but Alder hasn't been sent its own.
     scene.play(:second, [:set_figure(:alder, 0), :close, :send, :accept(:alder), :close])
     expect scene.expected.days[:second].is_closed
+  })
+}
+
+// ## Amendments
+
+// The first day has been closed, and it's 55 hours before April.
+fn Scene.near_april() -> Scene {
+  var scene = Scene()
+  for _ in 0..17 { scene.make(:first, :wait_40_hours) }
+  scene.make(:first, :close)
+
+  // A session lasts 30 days.
+  scene.pat = signed_in("pat")
+  scene.buyers = Who.all.map(who => signed_in(who.name))
+  scene
+}
+
+// Does all that the first day's amendment still needs, and closes it, or else deletes it.
+fn Scene.settle(edit self) {
+  for who in Who.all {
+    if @expected.days[:first].lacks_figure(who) { @make(:first, :set_figure(who, 7_000)) }
+  }
+
+  @play(:first, [:give_reason(:overpriced), :send])
+  for who in Who.all { @make(:first, :accept(who)) }
+  @play(:first, [:close, :delete])
+}
+
+type Round = List<(Move, Bool)> where 1 <= it.size <= 6
+type Rounds = List<Round> where 2 <= it.size <= 3
+
+// Each round is one amendment, since a story would seldom get as far as closing one.
+test "the server adjusts what the model does, however often a day is amended" (rounds: Rounds) {
+  set_time_limit(10m)
+  play(() => {
+    var scene = Scene.near_april()
+    for round in rounds {
+      for move in [Move.amend, :give_reason(:mistyped)] { scene.make(:first, move) }
+      for (move, then_sends) in round {
+        scene.make(:first, move)
+        if then_sends { scene.play(:first, [:send]) }
+      }
+
+      scene.settle()
+    }
+  })
+}
+
+test "a brand is amended off a day, left off and put back, as March turns to April" {
+  play(() => {
+    var scene = Scene.near_april()
+    scene.play(:first, [:amend, :take_off(:alder), :send, :move_to(:january)])
+    scene.settle()
+    scene.play(:first, [:amend, :add(:clean(:rinse, 999)), :give_reason(:mistyped), :send])
+    scene.play(:first, [:ask(:verde), :ask(:alder), :wait_40_hours, :wait_40_hours, :close])
+    scene.settle()
+    scene.play(:first, [:amend, :add(:run(:alder, :stew))])
+    scene.settle()
+    expect scene.expected.days[:first].rounds().map(it => it.reviews.size) == [3, 3, 2, 3]
+    expect scene.expected.days[:first].is_closed
   })
 }

@@ -1,14 +1,19 @@
-import calls { Edit }
+import calls { Edit, Seen }
 import server/access_test { Customer }
 import server/scenarios { TestClient, anonymous }
 import server/two_worlds
 import ../share/money { Cost }
 import ./account { joined, signed_in }
+import ./amendments
 import ./brands
+import ./charges
+import ./closing
 import ./days { heading }
 import ./helpers
 import ./main { play }
 import ./people { invited }
+import ./review
+import ./sheet { cleaning }
 import ./statements
 import ./day_reports
 import ./sheets
@@ -32,6 +37,8 @@ test "only staff can tell what a member's email address is" with scenarios {
       () => admin.post_call(Server.people.invite("Ann", "ann@example.com", :buyer)),
       () => admin.post_call(Server.people.invite("Ann", "amy@example.com", :buyer)),
     )
+
+    expect bo.send(Server.amendments.start("any")) fails e and e.kind is :forbidden
   })
 }
 
@@ -55,6 +62,7 @@ fn set_up_users(name: Str) -> Customer {
   _ = admin.send(Server.people.set_brand(buyer_id, Edit.of(none, some(brand_id))))
   buyer.send(Server.statements.ask(brand_id, day_id, "Why so much for {name}?"))
   _ = buyer.send(Server.statements.one(brand_id, day_id))
+  add_adjustment(admin, buyer, name, brand_id)
   Customer {
     people: [buyer],
     staff: [copy admin, copy planner],  // They may see every user's data.
@@ -79,4 +87,23 @@ fn add_days(admin: TestClient, name: Str, brand_id: Str) -> Text {
   }
 
   first
+}
+
+fn add_adjustment(admin: TestClient, buyer: TestClient, name: Str, brand_id: Str) {
+  day_id = helpers.send_day(
+    admin,
+    heading("2027-02-24", "{name} line"),
+    [(brand_id, "{name} pie", 90)],
+    60,
+  )
+  shown = buyer.send(Server.statements.one(brand_id, day_id))
+  buyer.send(Server.statements.accept(Seen.of(shown.version)))
+  admin.send(Server.closing.close(Seen.of(admin.send(Server.day_reports.one(day_id)).entry)))
+
+  id = admin.send(Server.amendments.start(day_id))
+  helpers.enter_steps(admin, id, [cleaning(:rinse, 5)])
+  _ = admin.send(Server.amendments.set_reason(id, Edit.of(none, some("A rinse for {name}"))))
+  admin.send(Server.review.send(Seen.of(admin.send(Server.day_reports.one(id)).entry)))
+  _ = buyer.send(Server.charges.adjustments(brand_id, day_id))
+  _ = buyer.send(Server.statements.one(brand_id, id))
 }

@@ -1,6 +1,7 @@
 import calls { Edit }
 import server/scenarios { anonymous }
 import server/two_worlds
+import ./amendments { Scene }
 import ./brands
 import ./helpers { buyer, enter_steps, send_day, with_figures }
 import ./main { play }
@@ -29,6 +30,9 @@ test "nothing that a buyer reads or does tells them a rival's name, recipe or qu
     tess.send(Server.statements.ask(factory.tiffin, factory.friday, "Did Aspen run Goulash?"))
     expect tess.send(Server.closing.close(entry)) fails e and e.kind is :forbidden
     expect tess.send(Server.days.delete(entry)) fails e and e.kind is :forbidden
+    giving = Server.amendments.set_reason(factory.friday, Edit.of(none, some("Goulash")))
+    expect tess.send(giving) fails e and e.kind is :forbidden
+    _ = tess.send(Server.charges.adjustments(factory.tiffin, factory.friday))
     seen = tess.send(Server.statements.one(factory.tiffin, factory.friday)).version
     tess.send(Server.statements.accept(calls.Seen.of(seen)))
   })
@@ -44,6 +48,35 @@ fn enter_secrets(
   factory.send()
   al.send(Server.statements.ask(factory.alder, factory.friday, "Is that for {recipe}?"))
   factory.pat.post_call(Server.brands.rename(factory.alder, Edit.of("Alder", name)))
+}
+
+test "nor does an amendment tell a buyer a rival's name, recipe or question" with scenarios {
+  set_time_limit(5m)
+  two_worlds.run(play, worlds => {
+    var scene = Scene()
+    scene.amend_wash(400)
+    _ = worlds.secretly_either(
+      owner: scene.pat,
+      outsiders: [scene.tess, anonymous()],
+      () => amend_with_secrets(scene, "Aspen", "Goulash"),
+      () => amend_with_secrets(scene, "Zelda", "Risotto"),
+    )
+
+    expect scene.tess.send(Server.charges.adjustments(scene.tiffin, scene.day_id)).size == 1
+    expect scene.tess.send(Server.charges.adjustments(scene.verde, scene.day_id)).is_empty()
+    expect scene.tess.send(Server.statements.one(scene.verde, scene.id)) fails e
+      and e.kind is :not_found
+    scene.tess.send(Server.statements.ask(scene.tiffin, scene.id, "Did Aspen run Goulash?"))
+    scene.accept(scene.tiffin)
+  })
+}
+
+fn amend_with_secrets(scene: Scene, name: Str, recipe: Str) -> scenarios.Reply {
+  enter_steps(scene.pat, scene.id, [run(scene.verde, recipe)])
+  scene.set_figure(scene.verde, 200)
+  scene.send()
+  scene.vera.send(Server.statements.ask(scene.verde, scene.id, "Is that for {recipe}?"))
+  scene.pat.post_call(Server.brands.rename(scene.verde, Edit.of("Casa Verde", name)))
 }
 
 // Tiffin's only statement is in January, so a later one of Alder's mustn't change the month shown.

@@ -2,7 +2,9 @@
 // a rival's.
 import calls { Edit, Seen }
 import server/scenarios { TestClient, wait }
+import ./amendments
 import ./brands
+import ./charges
 import ./closing
 import ./day_reports
 import ./days { Entry, heading }
@@ -10,13 +12,13 @@ import ./helpers { buyer, enter_steps, send_day }
 import ./main { play }
 import ./people { invited }
 import ./review
-import ./sheet { run }
+import ./sheet { cleaning, run }
 import ./statements { ShownStatement }
 import ./sheets
 
 type Owner = tiffin | alder | nobody
-type Source = brand_name | this_day | other_line | closed_day | draft
-type Place = answer | line_name | recipe
+type Source = brand_name | this_day | other_line | closed_day | draft | amendment
+type Place = answer | line_name | recipe | reason
 
 const name = "Lamb tagine"
 
@@ -34,6 +36,14 @@ fn Scene.new() -> Scene {
 
 fn Scene.entry(self, id: Str) -> Entry { @pat.send(Server.day_reports.one(id)).entry }
 fn Scene.statement(self) -> ShownStatement { @tess.send(Server.statements.one(@tiffin, @friday)) }
+
+// Closes a day as it stands, and returns the id of a new amendment to it.
+fn Scene.amend(self, id: Str) -> Text {
+  @pat.send(Server.review.send(Seen.of(@entry(id))))
+  wait(73h)
+  @pat.send(Server.closing.close(Seen.of(@entry(id))))
+  @pat.send(Server.amendments.start(id))
+}
 
 fn Scene.give_name(self, brand_id: Str, source: Source) {
   match source {
@@ -54,6 +64,10 @@ fn Scene.give_name(self, brand_id: Str, source: Source) {
     }
     :draft =>
       enter_steps(@pat, @pat.send(Server.days.start(heading("2027-03-09"))), [run(brand_id, name)])
+    :amendment => {
+      id = send_day(@pat, heading("2025-06-01"), [(brand_id, "Stew", 90)], 60)
+      enter_steps(@pat, @amend(id), [run(brand_id, name)])
+    }
   }
 }
 
@@ -65,9 +79,16 @@ fn Scene.type_into(self, place: Place, text: Str) {
       _ = @pat.send(Server.days.set_heading(@friday, change))
     }
     :recipe => enter_steps(@pat, @friday, [run(@tiffin, text)])
+    :reason => {
+      @type_into(:answer, "Because.")
+      id = @amend(@friday)
+      enter_steps(@pat, id, [cleaning(:rinse, 5)])
+      _ = @pat.send(Server.amendments.set_reason(id, Edit.of(none, some(text))))
+      @pat.send(Server.review.send(Seen.of(@entry(id))))
+    }
   }
 
-  if place is not :answer { @pat.send(Server.review.send(Seen.of(@entry(@friday)))) }
+  if place is :line_name | :recipe { @pat.send(Server.review.send(Seen.of(@entry(@friday)))) }
 }
 
 fn Scene.shows(self, text: Str) -> Bool {
@@ -75,6 +96,10 @@ fn Scene.shows(self, text: Str) -> Bool {
   shown.version.bill.heading.line == text
     or shown.version.bill.recipes.has(text)
     or shown.history.any(it => it.act == :answered(text))
+    or @tess.send(Server.charges.adjustments(@tiffin, @friday)).any(row => {
+      bill = @tess.send(Server.statements.one(@tiffin, row.day_id)).version.bill
+      bill.adjustment?.amendment.reason == text
+    })
 }
 
 test "what a planner types reaches a buyer unless it has a rival's name or recipe" (

@@ -3,7 +3,6 @@ import calls { Seen }
 import tasks
 import server/scenarios { TestClient, checkpoint, wait }
 import ../share/money { Cost, Money }
-import ../share/work { Step, Work }
 import ./account { signed_in }
 import ./billing { Bill }
 import ./brands

@@ -69,7 +69,9 @@ pub fn check_slot_is_free(db: State, planner: Staff, id: Str, heading: Heading) 
 
   // The index misses no statement. Saying so makes the proof steadier.
   prove every key: (Text, Text) {
-    if db.saved_statement(key) is some(sent) and sent.bill.adjustment is none and state.slot_of(sent.bill.heading) == slot {
+    if db.saved_statement(key) is some(sent)
+        and sent.bill.adjustment is none
+        and state.slot_of(sent.bill.heading) == slot {
       billed.has(key)
     }
   }

@@ -166,7 +166,9 @@ pub fn Model.allows(self, which: Which, move: Move) -> Bool {
     :add(_) | :wait_40_hours => true
     :change(_, _) | :remove(_) | :put_last(_) => not day.jobs.is_empty()
     :take_off(who) | :set_figure(who, _) | :clear_figure(who) => day.has_run(who)
-    :send => has_figures and not day.lacks_reason() and (day.is_sent() or Who.all.any(who => day.is_due(who)))
+    :send => has_figures
+      and not day.lacks_reason()
+      and (day.is_sent() or Who.all.any(who => day.is_due(who)))
     :ask(who) | :accept(who) => day.reviews.has(who)
     :answer(who) => day.reviews.get(who)?.has_asked == true
     :close => has_figures and day.is_sent() and Who.all.all(who => day.has_had_say(who))
@@ -254,8 +256,21 @@ fn Day.send_to(edit self, who: Who, month: Str) {
   if @reviews.get(who) is some(earlier) {
     if earlier.bill == bill and earlier.reason == reason { return }
     history = earlier.history + [Text("pat corrected {bill.charge()}")]
-    @reviews[who] = Review { bill, history, first_sent_in: earlier.first_sent_in, reason, so_far, has_asked: earlier.has_asked }
+    @reviews[who] = Review {
+      bill,
+      history,
+      first_sent_in: earlier.first_sent_in,
+      reason,
+      so_far,
+      has_asked: earlier.has_asked,
+    }
   } else if @is_due(who) {
-    @reviews[who] = Review { bill, history: ["pat sent {bill.charge()}"], first_sent_in: month, reason, so_far }
+    @reviews[who] = Review {
+      bill,
+      history: ["pat sent {bill.charge()}"],
+      first_sent_in: month,
+      reason,
+      so_far,
+    }
   }
 }

@@ -49,7 +49,12 @@ pub view Reason(id: Text, reason: Message?, is_closed: Bool, edit is_unsaved: Bo
   <section class="stack">
     <h2>"What was wrong"</h2>
     if not is_closed {
-      <form class="reason" edits={edit @draft} key={id} on.submit={await Server.amendments.set_reason(id, form)}>
+      <form
+        class="reason"
+        edits={edit @draft}
+        key={id}
+        on.submit={await Server.amendments.set_reason(id, form)}
+      >
         <div>
           <label>"Reason" <textarea rows="3" value={edit @draft}></textarea></label>
           <small class="muted">
@@ -79,7 +84,11 @@ pub view Changes(rows: List<Change>) {
     <data_table.Table table={@table} label="Changes" class="changes">
       view cell(row, field) {
         match field {
-          "brand" => if row.brand is some(brand) { <BrandLabel brand={brand}/> } else { "Factory's own" }
+          "brand" => if row.brand is some(brand) {
+            <BrandLabel brand={brand}/>
+          } else {
+            "Factory's own"
+          }
           "so_far" => "{dollars(row.so_far)}"
           "amended" => "{dollars_or_dash(row.amended)}"
           else => <strong>{dollars_or_dash(row.difference)}</strong>

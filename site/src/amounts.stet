@@ -11,7 +11,11 @@ pub fn dollars_or_dash(amount: Money?) -> Text {
 // An adjustment's amount, as in "a credit of $5.00".
 pub fn difference_in_words(amount: Money) -> Text {
   if amount < 0 { return "a credit of {dollars(-amount)}" }
-  if amount > 0 { "a further charge of {dollars(amount)}" } else { "an adjustment of {dollars(amount)}" }
+  if amount > 0 {
+    "a further charge of {dollars(amount)}"
+  } else {
+    "an adjustment of {dollars(amount)}"
+  }
 }
 
 pub fn percent_of(part: Money, whole: Money) -> F64 {

@@ -42,14 +42,17 @@ fn status_in_words(shown: ShownStatement) -> Text {
     :answered => "The factory has answered. Without another question, the {source} can be closed from {locale.date_time(shown.deadline)}."
     :accepted =>
       "This {what} has been accepted. It can still be questioned until the {source} is closed."
-    :lapsed => "The {source} may be closed at any time now. Until it is, this {what} can be questioned."
+    :lapsed =>
+      "The {source} may be closed at any time now. Until it is, this {what} can be questioned."
     :closed => "The {source} has been closed, so this {what} is final."
   }
 }
 
 pub view Conversation(shown: ShownStatement) {
   <ol class="history">
-    for i, happened in shown.history key i { <EventRow happened={happened} bill={shown.version.bill}/> }
+    for i, happened in shown.history key i {
+      <EventRow happened={happened} bill={shown.version.bill}/>
+    }
   </ol>
   if shown.may_ask { <QuestionForm version={shown.version}/> }
   if shown.may_answer { <AnswerForm version={shown.version}/> }
@@ -94,7 +97,11 @@ view QuestionForm(version: Version) {
     </div>
     <footer>
       <button>
-        if version.bill.adjustment is none { "Question this charge" } else { "Question this adjustment" }
+        if version.bill.adjustment is none {
+          "Question this charge"
+        } else {
+          "Question this adjustment"
+        }
       </button>
     </footer>
   </form>

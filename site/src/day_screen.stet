@@ -63,7 +63,12 @@ view DayScreen(id: Text) at "/days/{id}" in Shell {
   <Totals report={@report}/>
   if @entry.amendment is some(it) {
     <div class="day-columns">
-      <Reason id={id} reason={it.reason} is_closed={@entry.stage is :closed} is_unsaved={edit @is_reason_unsaved}/>
+      <Reason
+        id={id}
+        reason={it.reason}
+        is_closed={@entry.stage is :closed}
+        is_unsaved={edit @is_reason_unsaved}
+      />
       <Changes rows={@report.changes}/>
     </div>
   }

@@ -64,7 +64,9 @@ pub view NextStep(report: Report) {
           "Answer {sent.brand.name}"
         </a>
       }
-      :close => <button class="primary" on.click={await close()}>"Close the {noun(report.entry)}"</button>
+      :close => <button class="primary" on.click={await close()}>
+        "Close the {noun(report.entry)}"
+      </button>
       else => {}
     }
   </div>

@@ -43,7 +43,11 @@ view StatementScreen(brand_id: Text, day_id: Text) at "/charges/{brand_id}/{day_
   <div class="day-columns even">
     <section class="stack">
       <h2>
-        if @bill.adjustment is none { "How it was worked out" } else { "How the new charge was worked out" }
+        if @bill.adjustment is none {
+          "How it was worked out"
+        } else {
+          "How the new charge was worked out"
+        }
       </h2>
       if @bill.recipes.is_empty() {
         <p class="empty">"This brand's runs were taken off the day, so there's nothing to pay."</p>
@@ -86,7 +90,9 @@ view Difference(charge: Money, adjustment: Adjustment) {
     } else if @amount > 0 {
       <div><dt>"Further charge"</dt><dd>{dollars(@amount)}</dd></div>
     } else {
-      <div><dt>"Difference"</dt><dd>{dollars(@amount)}</dd><dd>"No credit or further charge"</dd></div>
+      <div>
+        <dt>"Difference"</dt><dd>{dollars(@amount)}</dd><dd>"No credit or further charge"</dd>
+      </div>
     }
   </dl>
   if adjustment.amendment.reason is some(reason) {

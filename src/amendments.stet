@@ -6,7 +6,8 @@ import server/private_rows { Private }
 import ../share/day { Amendment }
 import ../share/names { Message }
 import ./access
-import ./state { Amends, Day, State }
+import ./billing { Amends }
+import ./state { Day, State }
 
 export mutation start(planner: Staff, edit db: State, edit tx: Tx, day_id: Text) -> Text {
   if access.any_day(db, planner, day_id).amends is not none {

@@ -10,7 +10,8 @@ fn bills_follow_sheets(before: State, after: State) -> Bool {
     // A brand with no figure would pay nothing, and the others would pay its share.
     not inside(row).sheet.lacks_figures()
       and not inside(row).lacks_reason()
-      and now.bill == inside(row).bill_for(key.0)
+      and now.bill
+        == billing.bill_to_send(inside(row).heading, inside(row).sheet, inside(row).amends, key.0)
   })
 }
 
@@ -24,31 +25,50 @@ fn totals_add_up(before: State, after: State) -> Bool {
     now = inside(new_row else return true)
     if has_bill(old_row, now.bill) and not now.is_closed { return true }
     row = after.days.get(key.1) else return false
-    is_accounted_for(after.statements, key.1, inside(row))
+    is_accounted_for(after.statements, key.1, inside(row).sheet, inside(row).amends)
   })
 }
 
-fn is_accounted_for(sent: Statements, day_id: Str, saved: Day) -> Bool {
-  claim if is_fully_billed(sent, day_id, saved) { result }
+fn is_accounted_for(sent: Statements, day_id: Str, entered: Sheet, amends: Amends?) -> Bool {
+  claim if is_fully_billed(sent, day_id, entered, amends) { result }
 
-  split = saved.sheet.split()
-  var brand_ids = brands_billed(sent, day_id)
-  for id in saved.brand_ids() {
-    if not brand_ids.has(id) { brand_ids.push(id) }
+  (split, kept) = (entered.split(), earlier_charges(amends))
+  brand_ids = with_others(brands_billed(sent, day_id), entered.stand_alone.keys() + kept.keys())
+  charged = brand_ids.sum(id => cents_charged(sent, id, day_id, kept))
+  proof if is_fully_billed(sent, day_id, entered, amends) {
+    billing.bills_add_up(entered, split, brand_ids, id => cents_charged(sent, id, day_id, kept))
   }
 
-  charged = brand_ids.sum(id => cents_charged(sent, id, day_id, saved))
-  proof if is_fully_billed(sent, day_id, saved) {
-    billing.bills_add_up(
-      saved.heading,
-      saved.sheet,
-      split,
-      brand_ids,
-      id => cents_charged(sent, id, day_id, saved),
-    )
+  charged + split.excess.units + split.rounding.units == entered.cleaning_cost().units
+}
+
+fn earlier_charges(amends: Amends?) -> Map<Text, Int> {
+  claim every id: Text { (result.get(id) else 0) == billing.cents_so_far(amends, id) }
+
+  var charges = Map<Text, Int>()
+  earlier = amends?.earlier else return charges
+  pool = earlier.split().pool
+  for id, alone in earlier.stand_alone {
+    invariant every other: Text {
+      (charges.get(other) else 0)
+        == if _rest.has(other) { 0 } else { billing.cents_due(earlier, other) }
+    }
+
+    charges[id] = pool.charge(alone).units
   }
 
-  charged + split.excess.units + split.rounding.units == saved.sheet.cleaning_cost().units
+  charges
+}
+
+fn with_others(take ids: List<Text>, others: [Text]) -> List<Text> {
+  claim if (old ids).all_distinct(id => id) { result.all_distinct(id => id) }
+  claim every id in others { result.has(id) }
+
+  for id in others {
+    if not ids.has(id) { ids.push(id) }
+  }
+
+  ids
 }
 
 fn brands_billed(sent: Statements, day_id: Str) -> List<Text> {
@@ -59,24 +79,25 @@ fn brands_billed(sent: Statements, day_id: Str) -> List<Text> {
 }
 
 // A brand that an amendment sends nothing keeps its earlier charge.
-fn cents_charged(sent: Statements, brand_id: Str, day_id: Str, saved: Day) -> Int {
-  if sent.read((brand_id, day_id), row => inside(row).bill.charge.units) is some(cents) {
-    return cents
-  }
-
-  amends = saved.amends else return 0
-  amends.earlier.charge(brand_id)?.units else 0
+fn cents_charged(sent: Statements, brand_id: Str, day_id: Str, kept: Map<Text, Int>) -> Int {
+  sent.read((brand_id, day_id), row => inside(row).bill.charge.units) else kept.get(brand_id) else 0
 }
 
-// Whether each of a day's statements has the bill that this sheet gives, and no brand lacks one.
-pub spec fn is_fully_billed(sent: Statements, day_id: Str, saved: Day) -> Bool {
+// Whether each of a day's statements has the amounts that this sheet gives, and no brand that has
+// something to be charged or credited lacks one.
+pub spec fn is_fully_billed(
+  sent: Statements,
+  day_id: Str,
+  entered: Sheet,
+  amends: Amends?,
+) -> Bool {
   opaque
 
   every brand_id: Text {
     if sent.row((brand_id, day_id)) is some(row) {
-      inside(row).bill == saved.bill_for(brand_id)
+      billing.has_right_amounts(inside(row).bill, entered, amends, brand_id)
     } else {
-      not saved.concerns(brand_id)
+      billing.cents_due(entered, brand_id) == billing.cents_so_far(amends, brand_id)
     }
   }
 }

@@ -1,7 +1,7 @@
 // What one brand is told about one day. This is the only way from a day's sheet to a buyer.
 import ../share/day { Amendment, Heading }
 import ../share/money { Cost, Money }
-import ../share/work { CleaningKind, Step }
+import ../share/work { CleaningKind, has_run, Step }
 import ./sharing { Pool, Split }
 import ./sheet { Sheet }
 
@@ -28,17 +28,12 @@ pub fn Bill.source(self) -> Literal {
   if @adjustment is none { "day" } else { "amendment" }
 }
 
-// Of the earlier figures, an adjustment tells a brand only its own.
-pub fn Bill.adjusting(self, earlier: Bill, amendment: Amendment) -> Bill {
-  adjustment = Adjustment { amendment, stand_alone_so_far: earlier.stand_alone, charge_so_far: earlier.charge }
-  Bill { ..self, adjustment }
-}
-
 // A brand that isn't on the sheet gets an empty bill, which tells it nothing of the day.
 pub fn bill_for(heading: Heading, entered: Sheet, brand_id: Str) -> Bill {
   claim result.charge == (entered.charge(brand_id) else 0)
   claim result.stand_alone == (entered.stand_alone.get(brand_id) else 0)
-  claim result.heading == heading
+  claim identical(result.heading, heading) and result.adjustment is none
+  claim result.charge.units == cents_due(entered, brand_id)
 
   // A bill's totals are its day's real ones, and its charge is the brand's proportion of those.
   spec cleaning = cleaning_done(entered)
@@ -76,10 +71,59 @@ spec fn is_proportion(charge: Int, alone: Int, cleaning: Int, combined: Int) -> 
   charge * combined <= alone * cleaning < (charge + 1) * combined
 }
 
+// `earlier` is a copy of the standing figures that the amendment began with. They're those of the
+// row `earlier_id`, which is the day itself or else its previous amendment.
+pub data Amends { amendment: Amendment, earlier_id: Text, earlier: Sheet }
+
+// A day's bill, or an amendment's adjustment. Of the earlier figures, that has only the brand's
+// own.
+pub fn bill_to_send(heading: Heading, entered: Sheet, amends: Amends?, brand_id: Str) -> Bill {
+  claim identical(result.heading, heading) and (result.adjustment is none) == (amends is none)
+  claim Bill { ..result, adjustment: none } == bill_for(heading, entered, brand_id)
+  claim has_right_amounts(result, entered, amends, brand_id)
+
+  bill = bill_for(heading, entered, brand_id)
+  Amends { amendment, earlier, .. } = amends else return bill
+  Bill { stand_alone, charge, .. } = bill_for(heading, earlier, brand_id)
+  Bill {
+    ..bill,
+    adjustment: Adjustment { amendment, stand_alone_so_far: stand_alone, charge_so_far: charge },
+  }
+}
+
+// A day goes to every brand that ran, and an amendment to those whose bills it changes.
+pub fn is_owed_bill(heading: Heading, entered: Sheet, amends: Amends?, brand_id: Str) -> Bool {
+  // No brand is left out if there's anything to charge it or to credit it.
+  claim result or cents_due(entered, brand_id) == cents_so_far(amends, brand_id)
+
+  earlier = amends?.earlier else return has_run(entered.steps, brand_id)
+  bill_for(heading, entered, brand_id) != bill_for(heading, earlier, brand_id)
+}
+
+// A brand's share of a sheet's cleaning, worked out with none of the code that bills it.
+pub spec fn cents_due(entered: Sheet, brand_id: Str) -> Int {
+  opaque
+
+  claim 0 <= result <= (entered.stand_alone.get(brand_id)?.units else 0)
+
+  alone = entered.stand_alone.get(brand_id)?.units else return 0
+  cleaning = cleaning_done(entered)
+  combined = entered.stand_alone.values().sum(cost => cost.units)
+  if cleaning >= combined { alone } else { alone * cleaning / combined }
+}
+
+pub spec fn cents_so_far(amends: Amends?, brand_id: Str) -> Int {
+  if amends is some(it) { cents_due(it.earlier, brand_id) } else { 0 }
+}
+
+pub spec fn has_right_amounts(bill: Bill, entered: Sheet, amends: Amends?, brand_id: Str) -> Bool {
+  bill.charge.units == cents_due(entered, brand_id)
+    and (bill.adjustment?.charge_so_far.units else 0) == cents_so_far(amends, brand_id)
+}
+
 // The bills that a sheet gives and the factory's own part add up to the cleaning that was done.
 // `brand_ids` may also have brands that were taken off the day.
 pub proof fn bills_add_up(
-  heading: Heading,
   entered: Sheet,
   split: Split,
   brand_ids: [Text],
@@ -88,7 +132,7 @@ pub proof fn bills_add_up(
   require split == entered.split()
   require brand_ids.all_distinct(id => id)
   require every id, _ in entered.stand_alone { brand_ids.has(id) }
-  require every id in brand_ids { charged(id) == bill_for(heading, entered, id).charge.units }
+  require every id in brand_ids { charged(id) == cents_due(entered, id) }
 
   claim brand_ids.sum(charged) + split.excess.units + split.rounding.units == cleaning_done(entered)
 

@@ -4,6 +4,7 @@ import server/backend { Staff, Tx }
 import server/private_rows { Private }
 import ../share/day { reply_hours, review_hours }
 import ./access
+import ./billing { bill_to_send }
 import ./days { Entry }
 import ./review
 import ./state { Day, State }
@@ -30,8 +31,14 @@ pub fn next_for(saved: Day, sent: Map<Text, Statement>, now: Moment) -> Next {
     sent.has(id) or saved.amends is not none
   }
 
-  spec all_up_to_date = every id, it in sent { it.bill == saved.bill_for(id) }
+  spec all_up_to_date = every id, it in sent {
+    it.bill == bill_to_send(saved.heading, saved.sheet, saved.amends, id)
+  }
+
   claim if result is :close { none_left_out and all_figures_sent and all_up_to_date }
+  claim if result is :close {
+    not saved.lacks_reason() and review.is_brought_up_to_date(saved, sent, Map())
+  }
 
   if saved.stage is :closed { return :nothing }
   if saved.sheet.lacks_figures() { return :enter_figures }
@@ -70,7 +77,7 @@ export mutation close(planner: Staff, edit db: State, edit tx: Tx, seen: Seen<En
   }
 
   close_statements(planner, edit db, id, sent.keys(), Stamp { user_id: tx.user_id, at: tx.now })
-  prove state.is_fully_billed(db.statements, id, saved)
+  prove state.is_fully_billed(db.statements, id, saved.sheet, saved.amends)
   prove every brand_id: Text {
     if db.statements.row((brand_id, id)) is some(row) {
       access.read_as_planner(planner, row).is_closed

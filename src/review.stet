@@ -5,7 +5,7 @@ import time
 import server/backend { Staff, Tx }
 import server/private_rows { Private }
 import ./access
-import ./billing { Bill }
+import ./billing { Bill, bill_to_send }
 import ./days { Entry }
 import ./discretion { Screen }
 import ./notices { News, Notice }
@@ -26,7 +26,7 @@ export mutation send(planner: Staff, edit db: State, edit tx: Tx, seen: Seen<Ent
   announce(db, planner, edit tx, id, saved, bills)
   deliver_all(planner, edit db, id, bills, Stamp { user_id: tx.user_id, at: tx.now })
   prove saved.amends is not none or state.no_other_day_bills(db.statements, id, saved.heading)
-  prove state.is_fully_billed(db.statements, id, saved)
+  prove state.is_fully_billed(db.statements, id, saved.sheet, saved.amends)
   db.put_day(id, Day { ..saved, stage: :in_review })
 }
 
@@ -140,8 +140,12 @@ fn deliver(planner: Staff, edit db: State, day_id: Str, brand_id: Str, bill: Bil
 // The bills that differ from what was last sent, by brand id. A brand that has been taken off the
 // day since then is due an empty one.
 pub fn unsent_bills(saved: Day, sent: Map<Text, Statement>) -> Map<Text, Bill> {
-  claim every id, bill in result { bill == saved.bill_for(id) }
+  claim every id, bill in result {
+    bill == bill_to_send(saved.heading, saved.sheet, saved.amends, id)
+  }
+
   claim every _, bill in result { identical(bill.heading, saved.heading) }
+  claim every _, bill in result { (bill.adjustment is none) == (saved.amends is none) }
 
   // No brand is left out, and none is left with a bill that's out of date.
   claim every id: Text {
@@ -152,18 +156,47 @@ pub fn unsent_bills(saved: Day, sent: Map<Text, Statement>) -> Map<Text, Bill> {
     result.has(id) or sent.has(id) or saved.amends is not none
   }
 
-  claim every id, earlier in sent { result.has(id) or earlier.bill == saved.bill_for(id) }
+  claim every id, earlier in sent {
+    result.has(id) or earlier.bill == bill_to_send(saved.heading, saved.sheet, saved.amends, id)
+  }
+
+  claim is_brought_up_to_date(saved, sent, result)
 
   var bills = Map<Text, Bill>()
   brand_ids = saved.brands_concerned() + sent.keys()
   for done, brand_id in brand_ids {
     invariant every id in brand_ids[..done] {
-      bills.has(id) or sent.get(id)?.bill == saved.bill_for(id)
+      bills.has(id)
+        or sent.get(id)?.bill == bill_to_send(saved.heading, saved.sheet, saved.amends, id)
     }
 
-    bill = saved.bill_for(brand_id)
+    invariant every id, due in bills {
+      billing.has_right_amounts(due, saved.sheet, saved.amends, id)
+    }
+
+    invariant every id in brand_ids[..done] {
+      bills.has(id)
+        or (sent.get(id) is some(it)
+          and billing.has_right_amounts(it.bill, saved.sheet, saved.amends, id))
+    }
+
+    bill = bill_to_send(saved.heading, saved.sheet, saved.amends, brand_id)
     if sent.get(brand_id)?.bill != bill { bills[brand_id] = bill }
   }
 
   bills
+}
+
+// Whether every brand has been charged just what's due, once it's been sent `bills`.
+pub spec fn is_brought_up_to_date(
+  saved: Day,
+  sent: Map<Text, Statement>,
+  bills: Map<Text, Bill>,
+) -> Bool {
+  every id: Text {
+    match bills.get(id) else sent.get(id)?.bill {
+      some(bill) => billing.has_right_amounts(bill, saved.sheet, saved.amends, id)
+      none => billing.cents_due(saved.sheet, id) == billing.cents_so_far(saved.amends, id)
+    }
+  }
 }

@@ -321,7 +321,8 @@ spec fn State.days_match_statements(self) -> Bool {
   none_are_missing = every key: (Text, Text) {
     if @days.row(key.1) is some(row)
         and inside(row).stage is :closed
-        and inside(row).concerns(key.0) {
+        and inside(row).amends is none
+        and has_run(inside(row).sheet.steps, key.0) {
       @statements.row(key) is not none
     }
   }

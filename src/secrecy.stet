@@ -94,6 +94,10 @@ pub fn adjustments_keep_secrets(
   if not secrets.are_kept_from(db, user) { return proof_only(true) }
   before = outcome(() => charges.adjustments(user, db, now, brand_id, day_id))
   secrets.save(edit db)
+  prove identical(
+    access.adjustment_keys(db, user, brand_id, day_id),
+    access.adjustment_keys(old db, user, brand_id, day_id),
+  )
   after = outcome(() => charges.adjustments(user, db, now, brand_id, day_id))
   proof_only(identical(before, after))
 }

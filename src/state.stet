@@ -12,7 +12,7 @@ import server/store
 import ../share/day { Amendment, Heading, Stage }
 import ../share/names { BrandName, UserName }
 import ../share/work { has_run }
-import ./billing { Bill }
+import ./billing { Amends, Bill }
 import ./lookalikes
 import ./roles { Role }
 import ./sheet { Sheet }
@@ -36,10 +36,6 @@ pub data Day {
   amends: Amends? = none,
 }
 
-// `earlier` is a copy of the standing figures that the amendment began with. They're those of the
-// row `earlier_id`, which is the day itself or else its previous amendment.
-pub data Amends { amendment: Amendment, earlier_id: Text, earlier: Sheet }
-
 // What a message calls it.
 pub fn Day.noun(self) -> Literal {
   if @amends is none { "day" } else { "amendment" }
@@ -48,17 +44,11 @@ pub fn Day.noun(self) -> Literal {
 pub fn Day.lacks_reason(self) -> Bool { @amends is some(it) and it.amendment.reason is none }
 
 pub fn Day.bill_for(self, brand_id: Str) -> Bill {
-  bill = billing.bill_for(@heading, @sheet, brand_id)
-  amends = @amends else return bill
-  bill.adjusting(billing.bill_for(@heading, amends.earlier, brand_id), amends.amendment)
+  billing.bill_to_send(@heading, @sheet, @amends, brand_id)
 }
 
-// Whether a brand has to be sent a bill. An amendment leaves out those whose bills it doesn't
-// change.
 pub fn Day.concerns(self, brand_id: Str) -> Bool {
-  amends = @amends else return has_run(@sheet.steps, brand_id)
-  billing.bill_for(@heading, @sheet, brand_id)
-    != billing.bill_for(@heading, amends.earlier, brand_id)
+  billing.is_owed_bill(@heading, @sheet, @amends, brand_id)
 }
 
 // The brands that ran, and then those that an amendment takes off.
@@ -70,6 +60,9 @@ pub fn Day.brand_ids(self) -> List<Text> {
 
 pub fn Day.brands_concerned(self) -> List<Text> {
   claim every id: Text { result.has(id) == @concerns(id) }
+  claim every id: Text {
+    result.has(id) or billing.cents_due(@sheet, id) == billing.cents_so_far(@amends, id)
+  }
 
   @brand_ids().filter(id => @concerns(id))
 }

@@ -31,3 +31,64 @@ fn amends_the_same(was: Day, now: Day) -> Bool {
     and amends.amendment.day_id == began.amendment.day_id
     and amends.amendment.number == began.amendment.number
 }
+
+// ## What a brand has paid for a day
+
+// Each closed day or amendment has invoiced every brand the difference between its figures and the
+// earlier ones, and each amendment's earlier figures are those of the closed row before it.
+spec fn State.is_soundly_amended(self) -> Bool {
+  differences_were_invoiced = every key: (Text, Text) {
+    if @days.row(key.1) is some(row) and inside(row).stage is :closed {
+      @cents_invoiced(key)
+        == billing.cents_due(inside(row).sheet, key.0)
+          - billing.cents_so_far(inside(row).amends, key.0)
+    }
+  }
+
+  figures_follow_on = every id: Text {
+    if @days.row(id) is some(row) and inside(row).amends is some(amends) {
+      @days.row(amends.earlier_id) is some(earlier)
+        and inside(earlier).stage is :closed
+        and identical(inside(earlier).sheet, amends.earlier)
+        and inside(earlier).number() == amends.amendment.number - 1
+        and amends.amendment.number >= 1
+    }
+  }
+
+  differences_were_invoiced and figures_follow_on
+}
+
+pub proof fn new_state_is_soundly_amended() { claim State {}.is_soundly_amended() }
+
+spec fn Day.number(self) -> Int { @amends?.amendment.number else 0 }
+
+spec fn State.cents_invoiced(self, key: (Text, Text)) -> Int {
+  bill = @saved_statement(key)?.bill else return 0
+  bill.charge.units - (bill.adjustment?.charge_so_far.units else 0)
+}
+
+// What a brand was invoiced by this row, and by the `count` rows before it.
+spec fn State.cents_paid(self, brand_id: Text, id: Text, count: Int) -> Int {
+  own = @cents_invoiced((brand_id, id))
+  if count <= 0 { return own }
+  row = @days.row(id) else return own
+  amends = inside(row).amends else return own
+  own + @cents_paid(brand_id, amends.earlier_id, count - 1)
+}
+
+// A brand's closed charge and closed adjustments add up to its share of the standing figures, and
+// so never to more than its stand-alone cost there. `id` is the row that has those figures.
+pub proof fn closed_amounts_add_up(db: State, brand_id: Text, id: Text, standing: Day) {
+  require db.is_soundly_amended()
+  require db.days.row(id) is some(row) and identical(inside(row), standing)
+  require standing.stage is :closed
+  decreases standing.number()
+
+  spec paid = db.cents_paid(brand_id, id, standing.number())
+  claim paid == billing.cents_due(standing.sheet, brand_id)
+  claim 0 <= paid <= (standing.sheet.stand_alone.get(brand_id)?.units else 0)
+
+  if standing.amends is some(amends) and db.days.row(amends.earlier_id) is some(earlier) {
+    closed_amounts_add_up(db, brand_id, amends.earlier_id, inside(earlier))
+  }
+}

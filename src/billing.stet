@@ -44,6 +44,8 @@ pub fn bill_for(heading: Heading, entered: Sheet, brand_id: Str) -> Bill {
       and is_proportion(result.charge.units, alone.units, cleaning, combined)
   }
 
+  claim if not entered.stand_alone.has(brand_id) { result == Bill { heading } }
+
   // No other brand's recipe is ever on a bill.
   claim every recipe in result.recipes { is_recipe_of(entered.steps, brand_id, recipe) }
 

@@ -107,6 +107,9 @@ pub State is saved_state.Stored {
       amendments_follow_on(before, after),
     )
     proved require kept_order
+    if not tx.skips_proof {
+      proved require if before.is_soundly_amended() { after.is_soundly_amended() }
+    }
   }
 
   // Who can read a row rests on these, so a new release tests them on the rows that it starts with.

@@ -40,7 +40,7 @@ fn announce(
 ) {
   screen = Screen(db, planner)
   for brand_id, bill in bills {
-    if not has_final_line(db, planner, saved, brand_id) { screen.check_line(saved, brand_id) }
+    if not has_final_line(db, saved, brand_id) { screen.check_line(saved, brand_id) }
     if saved.amends?.amendment.reason is some(reason) {
       screen.check_text(saved, brand_id, "The reason", reason)
     }
@@ -56,11 +56,10 @@ fn announce(
 
 // Whether this is an amendment, and the brand has already been sent its line's name for the day.
 // That can't be reworded, so screening it again could only keep the brand from its adjustment.
-fn has_final_line(db: State, planner: Staff, saved: Day, brand_id: Str) -> Bool {
+fn has_final_line(db: State, saved: Day, brand_id: Str) -> Bool {
   day_id = saved.amends?.amendment.day_id else return false
-  ([day_id] + access.amendment_ids(db, planner, day_id)).any(
-    id => db.statements.has((brand_id, id))
-  )
+  db.statements.has((brand_id, day_id))
+    or db.statements.count_by(it => it.adjusts, (brand_id, day_id)) > 0
 }
 
 // A day that was sent by mistake may be left with no runs, so as to correct every charge to

@@ -43,10 +43,6 @@ pub fn Day.noun(self) -> Literal {
 
 pub fn Day.lacks_reason(self) -> Bool { @amends is some(it) and it.amendment.reason is none }
 
-pub fn Day.bill_for(self, brand_id: Str) -> Bill {
-  billing.bill_to_send(@heading, @sheet, @amends, brand_id)
-}
-
 pub fn Day.concerns(self, brand_id: Str) -> Bool {
   billing.is_owed_bill(@heading, @sheet, @amends, brand_id)
 }

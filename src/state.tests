@@ -42,6 +42,10 @@ fn day_at(stage: Stage) -> Day {
   Day { heading: heading("2027-02-26"), sheet: sample_sheet(), stage }
 }
 
+fn Day.bill_for(self, brand_id: Str) -> Bill {
+  billing.bill_to_send(@heading, @sheet, @amends, brand_id)
+}
+
 fn state_with_day(stage: Stage) -> State {
   var db = State {}
   db.put_day("friday", day_at(stage))

@@ -34,6 +34,13 @@ pub fn Screen.check_text(self, saved: Day, brand_id: Str, what: Str, text: Str) 
   if @slip_in(saved, brand_id, text) is some(slip) { @refuse(brand_id, what, slip) }
 }
 
+// Does `check_text` for each brand, but only looks for every recipe once.
+pub fn Screen.check_for_all(self, saved: Day, brand_ids: [Text], what: Str, text: Str) {
+  words = words_of(text)
+  narrowed = Screen { brands: @brands, recipes: @recipes.filter(recipe => recipe.is_in(words)) }
+  for brand_id in brand_ids { narrowed.check_text(saved, brand_id, what, text) }
+}
+
 pub fn Screen.check_line(self, saved: Day, brand_id: Str) {
   slip = @slip_in(saved, brand_id, saved.heading.line) else return
   advice = if saved.amends is none {

@@ -39,12 +39,12 @@ fn announce(
   bills: Map<Text, Bill>,
 ) {
   screen = Screen(db, planner)
+  if saved.amends?.amendment.reason is some(reason) {
+    screen.check_for_all(saved, bills.keys(), "The reason", reason)
+  }
+
   for brand_id, bill in bills {
     if not has_final_line(db, saved, brand_id) { screen.check_line(saved, brand_id) }
-    if saved.amends?.amendment.reason is some(reason) {
-      screen.check_text(saved, brand_id, "The reason", reason)
-    }
-
     for recipe in billing.recipes_of(saved.sheet.steps, brand_id) {
       screen.check_recipe(brand_id, recipe)
     }

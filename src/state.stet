@@ -60,7 +60,7 @@ pub fn Day.brands_concerned(self) -> List<Text> {
     result.has(id) or billing.cents_due(@sheet, id) == billing.cents_so_far(@amends, id)
   }
 
-  @brand_ids().filter(id => @concerns(id))
+  if @amends is none { @sheet.brand_ids() } else { @brand_ids().filter(id => @concerns(id)) }
 }
 
 pub data DayIndexes {

@@ -5,6 +5,7 @@ A frozen meal factory uses this to divide each day's cleaning among the brands t
 1. A **planner** enters a line's runs, the rinses and washes that were done, and each brand's stand-alone cost. The real cost is shared in proportion to those figures.
 2. The planner sends the statements. Each brand's **buyer** sees their charge, what sharing saved them and the arithmetic, and accepts or questions it.
 3. When every question is answered, and each brand has accepted or had 72 hours (and 24 since its bill's first answer), the planner closes the day. A month's charges can be downloaded for invoicing.
+4. If a closed day turns out to be wrong, the planner starts an **amendment** from it. Each brand whose bill changes is sent an **adjustment** for the difference, which is reviewed and closed like a statement, and invoiced in the month that it was first sent.
 
 NOTES.md has the rules.
 
@@ -21,7 +22,7 @@ Planners invite and disable buyers. Admins also give roles, and can demote or di
 `stet prove --thorough` checks the proofs, and `stet test --thorough --scripts` runs the tests. The proofs take Stet's own store and sign-in on trust.
 
 **Proved of each bill** (src/sharing.stet, sheet.stet and billing.stet):
-- Its totals are the sum of its day's cleanings, and the sum of that day's stand-alone costs. A brand that was taken off the day is charged nothing.
+- Its totals are the sum of its day's cleanings, and the sum of that day's stand-alone costs. A brand that was taken off the day is charged nothing, and its bill has none of the totals.
 - No brand pays more than its stand-alone cost. If sharing saved anything, it pays its proportion of the cleaning, rounded down to a cent.
 - The factory's own part is just the excess, and at most a cent for each brand.
 - Moving a run or a cleaning changes no charge. Nor does any other change that keeps the total and the stand-alone costs.
@@ -29,7 +30,7 @@ Planners invite and disable buyers. Admins also give roles, and can demote or di
 
 Saving what the planner typed is only tested.
 
-**Proved of every change to the saved data,** and also checked as each one is saved (src/rules.stet and bill_rules.stet):
+**Proved of every change to the saved data,** and also checked as each one is saved (src/rules.stet and bill_rules.stet). Amendments and adjustments count as days and statements here, apart from what the next list says:
 - Only a planner changes brands, days or bills, or says which brand a buyer works for.
 - A bill that's sent or closed is what its day's figures then give, and that day's saved bills and the factory's own part add up to its cleaning. Every brand that ran has a stand-alone cost by then.
 - No bill is sent for a line and date while another day has a statement for them. That two names which look alike count as one line is only tested.
@@ -40,25 +41,32 @@ Saving what the planner typed is only tested.
 - A day and its statements are closed together, and by then every brand that ran has one.
 - A closed day or statement never changes. A day that has been sent isn't deleted, and a statement's history is only added to.
 
+**Proved of amendments** (src/amendment_rules.stet, bill_rules.stet and closing.stet):
+- An amendment begins with the date, line and figures of a closed day or amendment, and has the next number. Its date, line and number never change.
+- An adjustment isn't sent or closed without a reason. It bills its day's line and date again, but only for the brand's new share less its earlier one.
+- An amendment isn't closed until every brand whose bill it changes has an adjustment. Those new charges, the other brands' earlier ones and the factory's own part add up to its cleaning.
+- Once an amendment is closed, a brand's charge for the day and its adjustments up to that one add up to exactly its share of the amended figures, and so never to more than its stand-alone cost there.
+
 That what should be allowed goes through is only tested, apart from a bill's first question. These proofs don't vouch for rows that an earlier release saved. The first release could bill a line and date twice, if a sent day was moved. Sending the moved day's corrections mends that, and it can't be closed until then. Earlier releases also took names such as "Line 1" with one space and with two for different lines. Two days that were saved that way can both be closed, but neither can be sent or corrected until one is moved.
 
 **Proved of what buyers see and can do** (src/access.stet, secrecy.stet, charges.stet and statements.stet):
 - The functions that open saved rows for a buyer, or for their mail, open only their own brand's, and their lists never look up another brand's statement.
-- A statement, a month's whole list, the to-do list and the buyer's own details are the same whatever another brand is called, and whatever the days' sheets now say. So are the refusals.
+- A statement or an adjustment, a statement's list of adjustments, a month's whole list, the to-do list and the buyer's own details are the same whatever another brand is called, and whatever the days' and amendments' sheets now say. So are the refusals.
 - What a buyer gets on asking for any one statement is also the same whatever a rival has been sent or has said.
 - While its day is open, a brand's buyer can question any bill that hasn't been questioned yet, including a corrected one.
-- A statement has its saved bill, and each row of a list has that bill's date, line and amounts.
+- A statement has its saved bill, and each row of a list has that bill's date, line and amounts. For an adjustment, those are the differences from the earlier figures on its bill.
 
-It's only tested that a list misses none of the buyer's statements, and that a rival's statements don't affect its order or the month that it opens on. Nor do these proofs cover what a planner types into an answer, a line's name, a recipe or a person's name. The first three are screened for rivals' names, and the first two for their recipes. That's only tested, and NOTES.md says what gets past it.
+It's only tested that a list misses none of the buyer's statements, and that a rival's statements don't affect its order or the month that it opens on. Nor do these proofs cover what a planner types into an answer, an amendment's reason, a line's name, a recipe or a person's name. The first four are screened for rivals' names, and the first three for their recipes. That's only tested, and NOTES.md says what gets past it.
 
 **Proved of a day's report** (src/day_reports.stet): whenever the day is ready to send or is with its buyers with every figure entered, the brands' charges and the factory's own part add up to its cleaning.
 
-**Checked on every change, but not proved:** no day is given a line and date that another has, counting drafts.
+**Checked on every change, but not proved:** no day is given a line and date that another has, counting drafts. No two of a day's amendments have the same number, which is what lets only one be open.
 
-**Only tested:** that no route at all tells a buyer a rival's name, recipe or question; the rest of the planners' reports; all that the page shows; the mail, including who is told of a change of buyers and that it names no rival; the spreadsheet; and out-of-date screens, races, lost replies and crashes. src/stories.tests plays generated stories of two days, in which runs, brands, dates and lines change, and compares every statement and buyer's list with the plain model in src/model.tests. src/say.tests does the same for two buyers' questions and their deadline.
+**Only tested:** that no route at all tells a buyer a rival's name, recipe or question; that an amendment sends nothing to a brand whose bill stays the same; which month an adjustment is listed in; the rest of the planners' reports, including the standing figures of closed days; all that the page shows; the mail, including who is told of a change of buyers and that it names no rival; the spreadsheet; and out-of-date screens, races, lost replies and crashes. src/stories.tests plays generated stories of two days, in which runs, brands, dates and lines change and a closed day is amended several times, and compares every statement and buyer's list with the plain model in src/model.tests. src/say.tests does the same for two buyers' questions and their deadline.
 
 ## Finding your way
 - src/ is the server. Start at sharing.stet, then state.stet, rules.stet and access.stet. routes.stet lists the files that the page calls.
+- An amendment is saved as a day that has `amends`, and an adjustment as a statement whose bill has an `adjustment`. So one set of routes, rules and screens serves both.
 - site/ is the page, which starts in site/src/app.stet. share/ has what both sides use.
 - The .tests files are the tests, and most begin from the factory in src/helpers.tests.
 - After changing a saved type, run `stet accept`.
@@ -72,5 +80,6 @@ For a hosting service, run `stet release --verify --target x86_64-linux-gnu` and
 - HOST=0.0.0.0 serves other machines, and PORT is 8080 by default. HOSTS lists the names that people call it by, separated by commas, such as notes.example.com or a router's nas.lan or nas.fritz.box. The server refuses any other, apart from an address or a local name such as localhost.
 - STET_BEHIND_PROXY=https says that a proxy in front of it handles TLS. With no proxy, as on a local network, set it to `none`. Passwords and cookies then travel unencrypted.
 - DATA is the folder that it saves in, which has to be on a disk that lasts. After the first start, set DATA_THERE=1, so that it won't start empty if that disk is missing. Back it up with `out/backup --from FOLDER --to NEW_FOLDER`, and never with cp.
+- Back up before upgrading to the release with amendments. While any is saved, an earlier release refuses to start. Don't force it to, since it would take each adjustment for a second charge in full.
 - ADMIN_EMAIL and ADMIN_PASSWORD add an admin. Use an address that's yours, since its mail can reset the password. If no admin can sign in, a new address adds another.
 - SMTP is the mail relay's HOST:PORT, and SMTP_LOGIN is user:password@HOST if it needs a login. MAIL_FROM is the sender's address, and SITE_URL is where a mail's links lead.

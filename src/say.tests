@@ -4,6 +4,7 @@ import tasks
 import test_tabs { css }
 import time
 import server/scenarios { TestClient, checkpoint, last_as_reply, set_peer, wait }
+import ./account { signed_in }
 import ./brands
 import ./closing
 import ./day_reports { Report }
@@ -358,21 +359,25 @@ data Turn { opening: Opening, delay: Pause, move: Move, pause: Pause }
 
 type Conversation = List<Turn> where 3 <= it.size <= 10
 
-fn Scene.take_step(self, edit expected: Model, move: Move, pause: Pause) {
+fn Scene.take_step(edit self, edit expected: Model, move: Move, pause: Pause) {
   is_refused = @perform(move) fails e and e.kind is :invalid
   expect is_refused != expected.allows(move)
   if not is_refused { expected.apply(move) }
   wait(1h * pause)
+
+  // A session lasts 30 days, and a conversation can be longer.
+  if (expected.hour + pause) / 600 > expected.hour / 600 {
+    (@pat, @al, @tess, @tom) =
+      (signed_in("pat"), signed_in("al"), signed_in("tess"), signed_in("tom"))
+  }
+
   expected.hour += pause
   @check(expected)
 }
 
-test "two buyers may accept, and their day may be closed, just when the model says" (
-  conversation: Conversation,
-) {
-  set_time_limit(5m)
+fn converse(conversation: [Turn]) {
   play(() => {
-    scene = Scene()
+    var scene = Scene()
     var expected = Model {}
     for turn in conversation {
       for who in turn.opening.askers { scene.take_step(edit expected, :ask(who), turn.delay) }
@@ -381,4 +386,15 @@ test "two buyers may accept, and their day may be closed, just when the model sa
 
     expect (scene.close() fails e and e.kind is :invalid) != expected.may_close()
   })
+}
+
+test "two buyers may accept, and their day may be closed, just when the model says" (
+  conversation: Conversation,
+) {
+  set_time_limit(5m)
+  converse(conversation)
+}
+
+test "the longest conversation outlasts its sessions" {
+  converse(List.filled(10, Turn { opening: :by_both, delay: 80, move: :answer, pause: 80 }))
 }

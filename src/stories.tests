@@ -119,7 +119,14 @@ fn Scene.perform(edit self, which: Which, move: Move) {
       @pat.send(Server.days.delete(Seen.of(@report(@latest_id(which)).entry)))
       _ = @ids[which].pop()
     }
-    :wait_40_hours => wait(40h)
+    :wait_40_hours => {
+      wait(40h)
+
+      // A session lasts 30 days, and a story can be longer.
+      if @expected.hours % 600 == 560 {
+        (@pat, @buyers) = (signed_in("pat"), Who.all.map(who => signed_in(who.name)))
+      }
+    }
     else => @perform_on(@report(@latest_id(which)).entry, move)
   }
 }
@@ -378,10 +385,6 @@ fn Scene.near_april() -> Scene {
   var scene = Scene()
   for _ in 0..17 { scene.make(:first, :wait_40_hours) }
   scene.make(:first, :close)
-
-  // A session lasts 30 days.
-  scene.pat = signed_in("pat")
-  scene.buyers = Who.all.map(who => signed_in(who.name))
   scene
 }
 

@@ -44,7 +44,7 @@ Saving what the planner typed is only tested.
 **Proved of amendments** (src/amendment_rules.stet, bill_rules.stet and closing.stet):
 - An amendment begins with the date, line and figures of a closed day or amendment, and has the next number. Its date, line and number never change.
 - An adjustment isn't sent or closed without a reason. It bills its day's line and date again, but only for the brand's new share less its earlier one.
-- An amendment isn't closed until every brand whose bill it changes has an adjustment. Those new charges, the other brands' earlier ones and the factory's own part add up to its cleaning.
+- An amendment isn't closed until every brand whose charge it changes has an adjustment. Those new charges, the other brands' earlier ones and the factory's own part add up to its cleaning.
 - Once an amendment is closed, a brand's charge for the day and its adjustments up to that one add up to exactly its share of the amended figures, and so never to more than its stand-alone cost there.
 
 That what should be allowed goes through is only tested, apart from a bill's first question. These proofs don't vouch for rows that an earlier release saved. The first release could bill a line and date twice, if a sent day was moved. Sending the moved day's corrections mends that, and it can't be closed until then. Earlier releases also took names such as "Line 1" with one space and with two for different lines. Two days that were saved that way can both be closed, but neither can be sent or corrected until one is moved.
@@ -62,7 +62,7 @@ It's only tested that a list misses none of the buyer's statements, and that a r
 
 **Checked on every change, but not proved:** no day is given a line and date that another has, counting drafts. No two of a day's amendments have the same number, which is what lets only one be open.
 
-**Only tested:** that no route at all tells a buyer a rival's name, recipe or question; that an amendment sends nothing to a brand whose bill stays the same; which month an adjustment is listed in; the rest of the planners' reports, including the standing figures of closed days; all that the page shows; the mail, including who is told of a change of buyers and that it names no rival; the spreadsheet; and out-of-date screens, races, lost replies and crashes. src/stories.tests plays generated stories of two days, in which runs, brands, dates and lines change and a closed day is amended several times, and compares every statement and buyer's list with the plain model in src/model.tests. src/say.tests does the same for two buyers' questions and their deadline.
+**Only tested:** that no route at all tells a buyer a rival's name, recipe or question; that a brand whose charge stays the same is sent an adjustment just if the rest of its bill changes; which month an adjustment is listed in; the rest of the planners' reports, including the standing figures of closed days; all that the page shows; the mail, including who is told of a change of buyers and that it names no rival; the spreadsheet; and out-of-date screens, races, lost replies and crashes. src/stories.tests plays generated stories of two days, in which runs, brands, dates and lines change and a closed day is amended several times, and compares every statement and buyer's list with the plain model in src/model.tests. src/say.tests does the same for two buyers' questions and their deadline.
 
 ## Finding your way
 - src/ is the server. Start at sharing.stet, then state.stet, rules.stet and access.stet. routes.stet lists the files that the page calls.

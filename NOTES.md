@@ -1,7 +1,7 @@
 # Notes
 
 ## Open questions
-- **How should an amendment add a brand to a day whose line's name gives away a rival, such as "Alder line"?** It can't. The line can't be changed, and no buyer may see a rival's name or recipe, so sending is refused. A brand that has already been sent that line's name for the day still gets its adjustment.
+None.
 
 ## Rules that must always hold
 ### Who may see and do what
@@ -10,6 +10,7 @@
 - A **planner** sees everything. Only planners add brands, say which brand a buyer works for, enter days, send statements, answer questions, and close and amend days.
 - An **admin** is a planner who can also give out roles.
 - Buyers can't see other brands' names or recipes. No mail gives a buyer another brand's name, or news of its statements.
+- A buyer sees a cleaning's note, or a change to one, only once it has been sent.
 - Only a brand's own buyer can accept or question its charge. No planner's or admin's account can do it for them.
 
 ### Money
@@ -17,6 +18,7 @@
 - No brand pays more than its stand-alone cost.
 - What the brands don't pay is shown as the factory's own, so every cent is accounted for.
 - Reordering runs without changing the total never changes a charge.
+- A cleaning's note never changes any amount.
 - What's sent to the buyers is what the day's figures give. A day is sent to all of its brands at once, so its bills and the factory's own part add up to its cleaning.
 - A brand's closed charge and closed adjustments for a day add up to exactly what the day's standing figures give it, so never to more than its stand-alone cost there. With the factory's own part, they add up to the standing cleaning.
 
@@ -55,7 +57,7 @@
 - If a colleague accepted over a question under an earlier release, that acceptance stands. The asker can ask again until the day is closed.
 - A statement's deadline is the later of 72 hours after its bill and 24 hours after that bill's first answer. Further answers on the same bill add no time, and accepting settles it at once. Past its deadline, an answered statement is also marked "Closing soon" on the to-do list.
 - A cost is from $0 to $1,000,000. A day has up to 200 runs and cleanings, and a statement takes up to 50 questions, and 50 more after each correction.
-- An answer, an amendment's reason or a line's name isn't sent to a brand if it spells out another brand's name, or a recipe that's entered for another on any day or amendment, even a draft. Case, accents, spacing, punctuation and a plural's "s" make no difference. The brand's own whole name is allowed, and so is a recipe that's part of that name or of one that it ran that day. For an amendment, that goes by the amended runs.
+- An answer, a cleaning's note, an amendment's reason or a line's name isn't sent to a brand if it spells out another brand's name, or a recipe that's entered for another on any day or amendment, even a draft. Case, accents, spacing, punctuation and a plural's "s" make no difference. The brand's own whole name is allowed, and so is a recipe that's part of that name or of one that it ran that day. For an amendment, that goes by the amended runs.
 - A recipe isn't sent to its brand if it spells out another brand's name. It may match another's recipe.
 - That screen also refuses innocent words, such as "Pizza line" if a rival has ever run "Pizza". It doesn't know a brand's former name, a recipe that has been taken off every day, or that a rival's dish was entered under the wrong brand. Nor does it look at people's names on a statement, such as "Pat (Alder account)".
 - Planners are warned of a brand that has no buyer who can sign in. An invitation that hasn't been taken up doesn't count. A day can still be closed on such a brand.
@@ -66,14 +68,24 @@
 - In that mail, a planner's name is cut short of any brand's name in it, so "Pat (Alder account)" is "Pat". If nothing is left, it says "A planner".
 - Mail that the relay hasn't taken after three days is given up.
 
+### Cleanings' notes
+- A rinse or a full wash may have a note, which is one line of up to 120 characters once the spaces around it are dropped. A blank means no note. A longer one, or one with a line break inside it, is refused.
+- The form for a new cleaning always begins with no note, even after a reload.
+- Under the day's cleaning total, a statement or an adjustment lists the cleanings that have notes, each with its kind, cost and note. A brand that was taken off the day sees none of them.
+- The costliest comes first. Ties go in the notes' alphabetical order, without regard to case or accents, then by their exact spelling, and then a rinse comes before a wash.
+- That list is part of the bill, so changing it after sending is a correction for every brand on the day. Moving a run or a cleaning isn't one, and nor is moving a note to another cleaning of the same kind and cost.
+- Notes are screened when they're sent, and not when they're saved. One that gives a rival away to any brand stops the whole sending until it's reworded. That includes a note which that brand has been sent before, if its bill is being corrected or adjusted.
+
 ### Amendments
-- An amendment's runs, cleanings and stand-alone costs are edited as an open day's are, within the same limits. Its reason has up to 2,000 characters, and has to be saved before the screen offers to send or close it.
+- An amendment's runs, cleanings, notes and stand-alone costs begin as the standing ones, and are edited as an open day's are, within the same limits. Its reason has up to 2,000 characters, and has to be saved before the screen offers to send or close it.
 - A draft that changes no bill can't be sent. One that takes every run off can. A deleted draft's number is used again.
-- A bill also differs if only its recipes, the day's totals or the number of rinses or washes do. Its adjustment is then $0.00.
+- A bill also differs if only its recipes, the day's totals, its list of notes or the number of rinses or washes do. Its adjustment is then $0.00.
+- An amendment can't add a brand to a day whose line's name gives away a rival to it, such as "Alder line", since the line can't be changed. A brand that has already been sent that line's name for the day still gets its adjustment.
 - A brand that's taken off is credited everything, and sees none of the new totals. Later amendments that leave it off send it nothing.
 - A brand that has been sent an adjustment keeps it, even if corrections bring it back to $0.00.
 - Changing the reason is a correction for every brand that has an adjustment. Like the rest of a corrected bill, the earlier reason is no longer shown.
 - An adjustment has its amendment's number, so a brand that got nothing from amendment 1 may have only an "Adjustment 2".
+- A closed statement says that its charge is final until its brand is sent an adjustment for the day. From then on it says that the day was closed and has since been amended, even while that adjustment is open.
 - An adjustment's row has the day's date and line, its new recipes, and the differences in its three amounts. A month with an open adjustment says that it isn't final yet, even if the open amounts come to $0.00.
 - The list of closed days shows their standing figures. A day is marked "Amended" once a closed amendment has changed a bill or the cleaning, so not by one that was corrected back to the figures that it began with.
 - The forms' suggestions come from recent days, and not from amendments.

@@ -1,6 +1,6 @@
 // What happens on a line in a day is a list of steps, each of which is a run or a cleaning.
 import ./money { Cost }
-import ./names { Recipe }
+import ./names { Note, Recipe }
 
 pub data Run { brand_id: Text, recipe: Recipe }
 
@@ -9,7 +9,7 @@ pub table CleaningKind | label: Str {
   full_wash            | "Full wash"
 }
 
-pub data Cleaning { kind: CleaningKind, cost: Cost }
+pub data Cleaning { kind: CleaningKind, cost: Cost, note: Note? = none }
 
 pub type Work = run(Run) | cleaning(Cleaning)
 

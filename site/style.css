@@ -57,9 +57,11 @@ hgroup .badge { margin-inline-start: .25rem }
 .step .run { display: grid }
 .step .run .step-name { font-weight: 550 }
 .step .brand-name { font-weight: normal }
-.step .cleaning { display: flex; align-items: center; gap: .5rem; color: var(--primary-text) }
+.step .cleaning { display: flex; flex-wrap: wrap; align-items: center; gap: 0 .5rem; color: var(--primary-text) }
+.step .note { flex-basis: 100%; color: var(--foreground) }
 .add-step { display: grid; grid-template-columns: minmax(0, 5fr) minmax(0, 6fr) 7.5rem; gap: .5rem; align-items: start }
 .add-step :is(select, input, button) { width: 100% }
+.add-step .note { grid-column: 1 / 3 }
 .add-step .form-error { grid-column: 1 / -1 }
 .day-columns .alert { max-width: none }
 .cost input { min-width: 0; font-variant-numeric: tabular-nums }

@@ -1,7 +1,11 @@
+import ../share/names { Note }
 import ../share/work { Cleaning, CleaningKind, Run, Work }
 
 pub fn run(brand_id: Str, recipe: Str) -> Work { :run(Run { brand_id, recipe }) }
-pub fn cleaning(kind: CleaningKind, cost: Cost) -> Work { :cleaning(Cleaning { kind, cost }) }
+
+pub fn cleaning(kind: CleaningKind, cost: Cost, note: Note? = none) -> Work {
+  :cleaning(Cleaning { kind, cost, note })
+}
 
 // $600 of cleaning, against stand-alone costs of $800.
 pub fn sample_sheet() -> Sheet {

@@ -1,5 +1,6 @@
 // Entering a day's sheet. All of this is only for planners.
 import calls { Edit, Seen }
+import unicode
 import server/backend { Staff, Tx }
 import ../share/money { Cost }
 import ../share/work { Cleaning, has_run, Run, Step, Work }
@@ -21,7 +22,7 @@ export mutation add_cleaning(
   id: Text,
   cleaning: Cleaning,
 ) {
-  add_step(planner, edit db, id, Step { id: tx.new_id(), work: :cleaning(cleaning) })
+  add_step(planner, edit db, id, Step { id: tx.new_id(), work: tidied(:cleaning(cleaning)) })
 }
 
 fn add_step(planner: Staff, edit db: State, id: Str, step: Step) {
@@ -44,7 +45,7 @@ export mutation change_step(
   saved = access.open_day(db, planner, id)
   at = position_of(saved.sheet, step_id)
   var steps = saved.sheet.steps
-  changed = change.over(steps[at].work)
+  changed = tidied(change.over(steps[at].work))
   check_brand(db, planner, changed)
   steps[at].work = changed
   db.put_day(id, Day { ..saved, sheet: saved.sheet.with_steps(steps) })
@@ -101,6 +102,13 @@ export mutation set_stand_alone(
 
   db.put_day(id, Day { ..saved, sheet: Sheet { ..saved.sheet, stand_alone } })
   entered
+}
+
+// Drops the spaces around a cleaning's note. A blank means no note.
+fn tidied(entered: Work) -> Work {
+  :cleaning(done) = entered else return entered
+  note = unicode.trim(done.note else "")
+  :cleaning(Cleaning { ..done, note: if note.is_blank() { none } else { note } })
 }
 
 fn position_of(saved: Sheet, step_id: Str) -> Int {

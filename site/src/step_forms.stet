@@ -78,6 +78,17 @@ pub view NewCleaningForm(day_id: Text) {
         required
       />
     </div>
+    <div class="note">
+      // A note that was left unsaved isn't put back, so that the form always begins without one.
+      <input
+        name="note"
+        aria-label="Note on the new cleaning"
+        placeholder="Why it was needed (optional)"
+        autocomplete="off"
+        data-never-store=""
+      />
+      <NoteAdvice/>
+    </div>
     <button>"Add cleaning"</button>
   </form>
 }
@@ -111,10 +122,18 @@ pub view StepDialog(day_id: Text, step: Step, choices: List<Brand>, on.close) {
           value={edit @draft.cleaning.cost}
           required
         />
+        <div>
+          <label>"Note (optional)" <input value={edit @draft.cleaning.note} autocomplete="off"/></label>
+          <NoteAdvice/>
+        </div>
       }
       <DialogButtons accept="Save" on.cancel={on.close()}/>
     </form>
   </Dialog>
+}
+
+view NoteAdvice() {
+  <small class="muted">"The day's buyers will read this, so don't name brands or recipes."</small>
 }
 
 view KindOptions() {

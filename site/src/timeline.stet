@@ -73,6 +73,7 @@ view StepText(step: Step, choices: List<Brand>, is_unwashed: Bool = false) {
       <Icon name={if cleaning.kind is :rinse { icons.droplet } else { icons.shower_head }}/>
       <span class="step-name">{cleaning.kind.label}</span>
       <span class="number end">{dollars(cleaning.cost)}</span>
+      if cleaning.note is some(note) { <small class="note">{note}</small> }
     </div>
   }
 }

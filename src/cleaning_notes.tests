@@ -1,0 +1,131 @@
+// The notes that say why a cleaning was needed, from a planner's typing to a buyer's statement.
+import calls { Edit }
+import test_tabs { css }
+import server/scenarios { TestClient }
+import ../share/money { Cost }
+import ../share/names { Note }
+import ../share/work { CleaningKind }
+import ./brands
+import ./day_reports { Report }
+import ./days { heading }
+import ./helpers { buyer, enter_steps }
+import ./main { play }
+import ./people { invited }
+import ./sheet { cleaning, run }
+import ./sheets
+
+with scenarios, test_tabs
+
+// Al buys for Alder and Tess for Tiffin. `id` is the day's, or else its latest amendment's.
+data Scene {
+  pat: TestClient,
+  al: TestClient,
+  tess: TestClient,
+  alder: Text,
+  tiffin: Text,
+  id: Text,
+}
+
+// Where the cleanings are among the day's steps.
+const first_rinse = 1
+const later_rinse = 3
+const wash = 4
+
+fn Scene.new() -> Scene {
+  (pat, _) = invited("pat", :planner)
+  (alder, tiffin) = (pat.send(Server.brands.add("Alder")), pat.send(Server.brands.add("Tiffin")))
+  id = pat.send(Server.days.start(heading("2027-02-26")))
+  enter_steps(pat, id, [
+    run(alder, "Fish pie"),
+    cleaning(:rinse, 80),
+    run(tiffin, "Chicken korma"),
+    cleaning(:rinse, 70),
+    cleaning(:full_wash, 450),
+  ])
+
+  _ = pat.send(Server.sheets.set_stand_alone(id, alder, Edit.of(none, some(300))))
+  _ = pat.send(Server.sheets.set_stand_alone(id, tiffin, Edit.of(none, some(500))))
+  Scene { pat, al: buyer("al", alder), tess: buyer("tess", tiffin), alder, tiffin, id }
+}
+
+fn Scene.report(self) -> Report { @pat.send(Server.day_reports.one(@id)) }
+
+fn Scene.correct(self, at: Int, kind: CleaningKind, cost: Cost, note: Note?) {
+  step = @report().entry.sheet.steps[at]
+  change = Edit.of(step.work, cleaning(kind, cost, note))
+  _ = @pat.send(Server.sheets.change_step(@id, step.id, change))
+}
+
+fn Scene.saved_notes(self) -> List<Text> {
+  @report().entry.sheet.steps.filter_map(step => step.cleaning()?.note.map(it => Text(it)))
+}
+
+// ## Entering a note
+
+test "a new cleaning's note is trimmed and limited, and the next form begins with none" {
+  play(() => {
+    scene = Scene()
+    tab = scene.pat.open_tab("/days/{scene.id}")
+    (field, longest) = ("Note on the new cleaning", "é".repeat(120))
+    tab.type(field, longest + "é")
+    tab.click("Add cleaning")
+    expect tab.is_visible("Write one line of up to 120 characters.")
+    expect tab.count(css(".step .cleaning")) == 3
+
+    for note in [longest, "  Drain blocked ", "   ", " {longest} "] {
+      tab.type("Cost of the new cleaning", "60")
+      tab.type(field, note)
+      tab.click("Add cleaning")
+      expect tab.value(field) == ""
+    }
+
+    expect scene.saved_notes() == [longest, "Drain blocked", longest]
+    expect tab.texts(css(".step .note")) == scene.saved_notes()
+    expect tab.count(css(".step .cleaning")) == 7
+
+    tab.type(field, "Never added")
+    tab.reload()
+    expect tab.value(field) == "" and tab.value("Cost of the new cleaning") == "60.00"
+  })
+}
+
+test "correcting a cleaning gives it a note, keeps it or takes it away" {
+  play(() => {
+    scene = Scene()
+    tab = scene.pat.open_tab("/days/{scene.id}")
+    save = css("dialog button", text: "Save")
+    tab.click("Edit Full wash")
+    tab.type("Note (optional)", "x".repeat(121))
+    tab.click(save)
+    expect tab.is_visible("Write one line of up to 120 characters.")
+    tab.type("Note (optional)", "  Allergen changeover ")
+    tab.click(save)
+    expect scene.saved_notes() == ["Allergen changeover"]
+
+    tab.click("Edit Full wash")
+    expect tab.value("Note (optional)") == "Allergen changeover"
+    tab.type("Cost in dollars", "400")
+    tab.click(save)
+    expect tab.texts(css(".cleaning:has(.note) > :is(span, small)"))
+      == ["Full wash", "$400.00", "Allergen changeover"]
+
+    tab.click("Edit Full wash")
+    tab.type("Note (optional)", each("", "   "))
+    tab.click(save)
+    expect scene.saved_notes().is_empty() and tab.count(css(".step .note")) == 0
+  })
+}
+
+test "the server tidies a note whoever sends it" {
+  play(() => {
+    scene = Scene()
+    scene.correct(first_rinse, :rinse, 80, "\u{a0}Drain  blocked\t\n")
+    scene.correct(later_rinse, :rinse, 70, each("", "   ", "\u{200b}"))
+    enter_steps(scene.pat, scene.id, [cleaning(:rinse, 1, " A "), cleaning(:rinse, 1, "   ")])
+    expect scene.saved_notes() == ["Drain  blocked", "A"]
+  })
+}
+
+test "a note is one line" {
+  expect Note.of("Swab{each("\n", "\r", "\u{c}", "\u{85}", "\u{2028}")}failed") is none
+}

@@ -1,7 +1,9 @@
 // What one brand is told about one day. This is the only way from a day's sheet to a buyer.
+import text_search
 import ../share/day { Amendment, Heading }
 import ../share/money { Cost, Money }
-import ../share/work { CleaningKind, has_run, Step }
+import ../share/names { Note }
+import ../share/work { Cleaning, CleaningKind, has_run, Step }
 import ./sharing { Pool, Split }
 import ./sheet { Sheet }
 
@@ -15,7 +17,10 @@ pub data Bill {
   rinses: Int = 0,
   full_washes: Int = 0,
   adjustment: Adjustment? = none,
+  notes: List<NotedCleaning> = [],
 } where 0 <= charge <= stand_alone
+
+pub data NotedCleaning { kind: CleaningKind, cost: Cost, note: Note }
 
 // An adjustment's bill has the amended figures in full, and these are the ones that they replace.
 pub data Adjustment { amendment: Amendment, stand_alone_so_far: Cost, charge_so_far: Money }
@@ -59,6 +64,7 @@ pub fn bill_for(heading: Heading, entered: Sheet, brand_id: Str) -> Bill {
     pool,
     rinses: count_of(entered.steps, :rinse),
     full_washes: count_of(entered.steps, :full_wash),
+    notes: notes_of(entered.steps),
   }
 }
 
@@ -177,6 +183,19 @@ pub fn recipes_of(steps: [Step], brand_id: Str) -> List<Text> {
   }
 
   recipes.sorted()
+}
+
+// The costliest comes first, and then they're alphabetical. No two that differ can tie, so that
+// moving a cleaning doesn't change a bill.
+pub fn notes_of(steps: [Step]) -> List<NotedCleaning> { steps.filter_map(noted).sorted_by(rank) }
+
+fn noted(step: Step) -> NotedCleaning? {
+  Cleaning { kind, cost, note } = try step.cleaning()
+  NotedCleaning { kind, cost, note: try note }
+}
+
+fn rank(listed: NotedCleaning) -> (Int, Text, Text, Int) {
+  (-listed.cost.units, text_search.fold(listed.note), listed.note, Int(listed.kind))
 }
 
 fn count_of(steps: [Step], kind: CleaningKind) -> Int {

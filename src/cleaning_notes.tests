@@ -1,18 +1,23 @@
 // The notes that say why a cleaning was needed, from a planner's typing to a buyer's statement.
-import calls { Edit }
+import calls { Edit, Seen }
 import test_tabs { css }
 import server/scenarios { TestClient }
 import ../share/money { Cost }
 import ../share/names { Note }
 import ../share/work { CleaningKind }
+import ./amendments
+import ./billing { Bill }
 import ./brands
+import ./closing
 import ./day_reports { Report }
 import ./days { heading }
 import ./helpers { buyer, enter_steps }
 import ./main { play }
 import ./people { invited }
+import ./review
 import ./sheet { cleaning, run }
 import ./sheets
+import ./statements
 
 with scenarios, test_tabs
 
@@ -58,6 +63,30 @@ fn Scene.correct(self, at: Int, kind: CleaningKind, cost: Cost, note: Note?) {
 
 fn Scene.saved_notes(self) -> List<Text> {
   @report().entry.sheet.steps.filter_map(step => step.cleaning()?.note.map(it => Text(it)))
+}
+
+fn Scene.send(self) { @pat.send(Server.review.send(Seen.of(@report().entry))) }
+fn Scene.close(self) { @pat.send(Server.closing.close(Seen.of(@report().entry))) }
+
+fn Scene.bill(self, brand_id: Str) -> Bill {
+  @pat.send(Server.statements.one(brand_id, @id)).version.bill
+}
+
+fn Scene.buyers(self) -> List<(TestClient, Text)> { [(@al, @alder), (@tess, @tiffin)] }
+
+fn Scene.accept_all(self) {
+  for (client, brand_id) in @buyers() {
+    seen = Seen.of(client.send(Server.statements.one(brand_id, @id)).version)
+    client.send(Server.statements.accept(seen))
+  }
+}
+
+// Closes the day, and starts an amendment that has a reason.
+fn Scene.amend(edit self) {
+  @accept_all()
+  @close()
+  @id = @pat.send(Server.amendments.start(@id))
+  _ = @pat.send(Server.amendments.set_reason(@id, Edit.of(none, some("A note was wrong"))))
 }
 
 // ## Entering a note
@@ -128,4 +157,40 @@ test "the server tidies a note whoever sends it" {
 
 test "a note is one line" {
   expect Note.of("Swab{each("\n", "\r", "\u{c}", "\u{85}", "\u{2028}")}failed") is none
+}
+
+// ## Keeping brands apart
+
+test "a note that names one of the day's brands or recipes stops it from being sent to any" {
+  play(() => {
+    scene = Scene()
+    (note, slip) = each(("After Alder's run", "Alder"), ("Fish-pie residue", "Fish pie"))
+    scene.correct(wash, :full_wash, 450, note)
+    expect scene.send() fails e
+      and e.message
+        == "The note “{note}” mentions “{slip}”, which Tiffin mustn't see. Please reword it."
+    expect scene.report().statements.is_empty()
+  })
+}
+
+test "a note isn't sent to a brand that was taken off, and is screened again if it's put back" {
+  play(() => {
+    var scene = Scene()
+    scene.send()
+    scene.pat.send(
+      Server.sheets.remove_step(scene.id, Seen.of(scene.report().entry.sheet.steps[0]))
+    )
+    enter_steps(scene.pat, scene.id, [cleaning(:rinse, 5, "After Tiffin's chicken korma")])
+    scene.send()
+    expect scene.bill(scene.tiffin).notes.map(it => it.note) == ["After Tiffin's chicken korma"]
+    expect scene.bill(scene.alder) == Bill { heading: heading("2027-02-26") }
+
+    scene.amend()
+    enter_steps(scene.pat, scene.id, [run(scene.alder, "Fish pie")])
+    _ = scene.pat.send(
+      Server.sheets.set_stand_alone(scene.id, scene.alder, Edit.of(none, some(300)))
+    )
+    expect scene.send() fails e and e.message.contains("“Tiffin”, which Alder mustn't see")
+    expect scene.report().statements.is_empty()
+  })
 }

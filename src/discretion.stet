@@ -1,6 +1,6 @@
-// Buyers read a planner's answers and reasons, the line's name and their own recipes, so a slip
-// there could give away another brand. This catches a name that's spelled out, but not a hint or a
-// misspelling.
+// Buyers read a planner's answers, notes and reasons, the line's name and their own recipes, so a
+// slip there could give away another brand. This catches a name that's spelled out, but not a hint
+// or a misspelling.
 import calls
 import text_search
 import unicode

@@ -43,6 +43,12 @@ fn announce(
     screen.check_for_all(saved, bills.keys(), "The reason", reason)
   }
 
+  // A brand that has been taken off the day is sent none of its notes.
+  readers = bills.keys().filter(id => not bills[id].notes.is_empty())
+  for listed in billing.notes_of(saved.sheet.steps) {
+    screen.check_for_all(saved, readers, "The note “{listed.note}”", listed.note)
+  }
+
   for brand_id, bill in bills {
     if not has_final_line(db, saved, brand_id) { screen.check_line(saved, brand_id) }
     for recipe in billing.recipes_of(saved.sheet.steps, brand_id) {

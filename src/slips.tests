@@ -18,7 +18,7 @@ import ./sheets
 
 type Owner = tiffin | alder | nobody
 type Source = brand_name | this_day | other_line | closed_day | draft | amendment
-type Place = answer | line_name | recipe | reason
+type Place = answer | line_name | recipe | reason | note
 
 const name = "Lamb tagine"
 
@@ -79,6 +79,7 @@ fn Scene.type_into(self, place: Place, text: Str) {
       _ = @pat.send(Server.days.set_heading(@friday, change))
     }
     :recipe => enter_steps(@pat, @friday, [run(@tiffin, text)])
+    :note => enter_steps(@pat, @friday, [cleaning(:rinse, 5, text)])
     :reason => {
       @type_into(:answer, "Because.")
       id = @amend(@friday)
@@ -88,13 +89,16 @@ fn Scene.type_into(self, place: Place, text: Str) {
     }
   }
 
-  if place is :line_name | :recipe { @pat.send(Server.review.send(Seen.of(@entry(@friday)))) }
+  if place is :line_name | :recipe | :note {
+    @pat.send(Server.review.send(Seen.of(@entry(@friday))))
+  }
 }
 
 fn Scene.shows(self, text: Str) -> Bool {
   shown = @statement()
   shown.version.bill.heading.line == text
     or shown.version.bill.recipes.has(text)
+    or shown.version.bill.notes.any(it => it.note == text)
     or shown.history.any(it => it.act == :answered(text))
     or @tess.send(Server.charges.adjustments(@tiffin, @friday)).any(row => {
       bill = @tess.send(Server.statements.one(@tiffin, row.day_id)).version.bill

@@ -85,6 +85,11 @@ hgroup .badge { margin-inline-start: .25rem }
 /* A statement */
 .workings > li:last-child { font-weight: 650 }
 .workings small { font-weight: normal; white-space: normal }
+.workings > li:has(+ .notes) { border-bottom: 0 }
+.workings > .notes { padding-top: 0; border-top: 0 }
+.notes > ul { display: grid; flex: 1; gap: .5rem; min-width: 0; margin: 0; padding: 0; padding-inline-start: .75rem; border-inline-start: 2px solid var(--border); list-style: none }
+.notes li { display: flex; flex-wrap: wrap; gap: 0 .5rem; margin: 0 }
+.notes small { flex-basis: 100%; overflow-wrap: anywhere }
 .history { padding: 0 0 0 .25rem; list-style: none }
 .history > li { position: relative; margin: 0; padding: 0 0 1rem 1.125rem; border-inline-start: 2px solid var(--border) }
 .history > li:last-child { padding-bottom: .25rem; border-color: transparent }

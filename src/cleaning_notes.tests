@@ -1,6 +1,6 @@
 // The notes that say why a cleaning was needed, from a planner's typing to a buyer's statement.
 import calls { Edit, Seen }
-import test_tabs { css }
+import test_tabs { BrowserTab, css }
 import server/scenarios { TestClient }
 import ../share/money { Cost }
 import ../share/names { Note }
@@ -8,6 +8,7 @@ import ../share/work { CleaningKind }
 import ./amendments
 import ./billing { Bill }
 import ./brands
+import ./charges
 import ./closing
 import ./day_reports { Report }
 import ./days { heading }
@@ -157,6 +158,115 @@ test "the server tidies a note whoever sends it" {
 
 test "a note is one line" {
   expect Note.of("Swab{each("\n", "\r", "\u{c}", "\u{85}", "\u{2028}")}failed") is none
+}
+
+// ## Statements
+
+fn Scene.sent_with_notes() -> Scene {
+  scene = Scene()
+  scene.correct(later_rinse, :rinse, 70, "Swab test failed")
+  scene.correct(wash, :full_wash, 450, "Allergen changeover")
+  scene.send()
+  scene
+}
+
+// Al's statement, and then Tess's.
+fn Scene.open_statements(self) -> List<BrowserTab> {
+  @buyers().map(((client, brand_id)) => client.open_tab("/charges/{brand_id}/{@id}"))
+}
+
+fn listed_on(tab: BrowserTab) -> List<Text> { tab.texts(css(".notes li > *")) }
+
+const wash_row: List<Text> = ["Full wash", "$450.00", "Allergen changeover"]
+const rinse_row: List<Text> = ["Rinse", "$70.00", "Swab test failed"]
+
+test "under its cleaning total, a statement lists the cleanings that have notes" {
+  play(() => {
+    tabs = Scene.sent_with_notes().open_statements()
+    for tab in tabs {
+      expect tab.texts(css(".workings > li:has(+ .notes) :is(small, .number)"))
+        == ["2 rinses and 1 full wash", "$600.00"]
+      expect listed_on(tab) == wash_row + rinse_row
+    }
+
+    expect tabs.map(tab => tab.texts(css(".stats dd"))[0]) == ["$225.00", "$375.00"]
+  })
+}
+
+test "cleanings of the same cost go in their notes' order" {
+  play(() => {
+    scene = Scene()
+    scene.correct(first_rinse, :rinse, 70, "Swab test failed")
+    scene.correct(later_rinse, :rinse, 70, "Drain blocked")
+    scene.send()
+    tabs = scene.open_statements()
+    for tab in tabs {
+      expect tab.texts(css(".workings .number"))[0] == "$590.00"
+      expect listed_on(tab)
+        == ["Rinse", "$70.00", "Drain blocked", "Rinse", "$70.00", "Swab test failed"]
+    }
+
+    expect tabs.map(tab => tab.texts(css(".stats dd"))[0]) == ["$221.25", "$368.75"]
+  })
+}
+
+test "moving a cleaning that has a note isn't a correction" {
+  play(() => {
+    scene = Scene.sent_with_notes()
+    scene.accept_all()
+    steps = scene.report().entry.sheet.steps
+    scene.pat.send(Server.sheets.move_step(scene.id, steps[wash].id, steps[0].id))
+    expect scene.report().next is :close
+    scene.close()
+    expect scene.pat.open_tab("/days/{scene.id}").texts(css(".step .note"))
+      == ["Allergen changeover", "Swab test failed"]
+  })
+}
+
+test "changing a note is a correction, which buyers don't see until it's sent" {
+  play(() => {
+    scene = Scene.sent_with_notes()
+    scene.accept_all()
+    scene.correct(later_rinse, :rinse, 70, "Swab test failed twice")
+    for tab in scene.open_statements() { expect listed_on(tab) == wash_row + rinse_row }
+    expect scene.close() fails e and e.message == "The buyers haven't been sent these figures yet."
+
+    scene.pat.open_tab("/days/{scene.id}").click("Send corrections")
+    tabs = scene.open_statements()
+    for tab in tabs {
+      expect listed_on(tab) == wash_row + ["Rinse", "$70.00", "Swab test failed twice"]
+    }
+
+    expect scene.close() fails e and e.message.starts_with("Each brand has to accept")
+    tabs[0].click("Accept $225.00")
+    tabs[1].click("Accept $375.00")
+    scene.close()
+  })
+}
+
+test "a note that's added later leaves a statement and the month's list as they were" {
+  play(() => {
+    scene = Scene()
+    scene.send()
+    month = scene.tess.send(Server.charges.of_month(none))
+    scene.correct(wash, :full_wash, 450, "Allergen changeover")
+    for tab in scene.open_statements() { expect tab.count(css(".notes")) == 0 }
+    scene.send()
+    expect scene.tess.send(Server.charges.of_month(none)) == month
+  })
+}
+
+test "nobody sends or accepts past a note that they haven't seen" {
+  play(() => {
+    scene = Scene.sent_with_notes()
+    entry = Seen.of(scene.report().entry)
+    version = Seen.of(scene.tess.send(Server.statements.one(scene.tiffin, scene.id)).version)
+    scene.correct(later_rinse, :rinse, 70, "Swab test failed twice")
+    expect scene.pat.send(Server.review.send(entry)) fails e and e.code == "changed_elsewhere"
+    scene.send()
+    expect scene.tess.send(Server.statements.accept(version)) fails e
+      and e.code == "changed_elsewhere"
+  })
 }
 
 // ## Keeping brands apart

@@ -1,7 +1,7 @@
 // The arithmetic behind a charge, laid out so that a buyer can check it with a calculator.
 import locale
 import ../../share/money { Money }
-import ../../src/billing { Bill }
+import ../../src/billing { Bill, NotedCleaning }
 import ./amounts { dollars }
 
 pub view Workings(bill: Bill, brand_name: Str) {
@@ -11,6 +11,7 @@ pub view Workings(bill: Bill, brand_name: Str) {
     <Line label="Cleaning done that day" amount={@pool.cleaning}>
       "{bill.rinses.with_noun("rinse", "rinses")} and {bill.full_washes.with_noun("full wash", "full washes")}"
     </Line>
+    if not bill.notes.is_empty() { <Notes notes={bill.notes}/> }
     <Line label="All stand-alone costs together" amount={@pool.combined}>
       "If every brand on the line had run alone"
     </Line>
@@ -31,6 +32,20 @@ pub view Workings(bill: Bill, brand_name: Str) {
     </Line>
   </ul>
   <p class="muted">"A brand's place in the day's order plays no part in its charge."</p>
+}
+
+view Notes(notes: List<NotedCleaning>) {
+  <li class="notes">
+    <ul aria-label="Cleanings with notes">
+      for i, listed in notes key i {
+        <li>
+          <span>{listed.kind.label}</span>
+          <span class="number">{dollars(listed.cost)}</span>
+          <small>{listed.note}</small>
+        </li>
+      }
+    </ul>
+  </li>
 }
 
 view Line(label: Str, amount: Money, children: view()) {

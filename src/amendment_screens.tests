@@ -188,3 +188,22 @@ test "a brand that's taken off sees its credit, and none of the new totals or la
     expect tab.count(css(".workings")) == 0
   })
 }
+
+test "a statement says that its day was amended only if its own brand has an adjustment" {
+  play(() => {
+    var scene = Scene()
+    scene.start()
+    enter_steps(scene.pat, scene.id, [run(scene.tiffin, "Dal")])
+    scene.give_reason("A run was left out")
+    scene.send()
+    scene.settle()
+
+    verdict = css(".next-step")
+    expect scene.al.open_tab("/charges/{scene.alder}/{scene.day_id}").texts(verdict)
+      == ["The day has been closed, so this charge is final."]
+    tab = scene.tess.open_tab("/charges/{scene.tiffin}/{scene.day_id}")
+    expect tab.texts(verdict) == ["The day was closed, and has since been amended."]
+    tab.click("Adjustment 1")
+    expect tab.texts(verdict) == ["The amendment has been closed, so this adjustment is final."]
+  })
+}

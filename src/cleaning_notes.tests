@@ -269,6 +269,37 @@ test "nobody sends or accepts past a note that they haven't seen" {
   })
 }
 
+// ## Amendments
+
+test "an amendment that only takes a note away sends adjustments of nothing" {
+  play(() => {
+    original = Scene.sent_with_notes()
+    var scene = copy original
+    scene.amend()
+    expect scene.saved_notes() == ["Swab test failed", "Allergen changeover"]
+    expect scene.report().next is :change_figures
+    scene.correct(later_rinse, :rinse, 70, none)
+    for tab in original.open_statements() {
+      expect tab.texts(css(".next-step")) == ["The day has been closed, so this charge is final."]
+    }
+
+    scene.send()
+    for tab in scene.open_statements() {
+      expect tab.is_visible("Accept an adjustment of $0.00") and listed_on(tab) == wash_row
+    }
+
+    for tab in original.open_statements() {
+      expect listed_on(tab) == wash_row + rinse_row
+      expect tab.texts(css(".next-step")) == ["The day was closed, and has since been amended."]
+    }
+
+    scene.accept_all()
+    scene.close()
+    scene.id = scene.pat.send(Server.amendments.start(original.id))
+    expect scene.saved_notes() == ["Allergen changeover"]
+  })
+}
+
 // ## Keeping brands apart
 
 test "a note that names one of the day's brands or recipes stops it from being sent to any" {

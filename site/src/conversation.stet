@@ -8,11 +8,11 @@ import ../../src/statements { ShownEvent, ShownStatement, Version }
 import ./amounts { difference_in_words, dollars }
 
 // Says where the statement stands, with a button for a buyer who can accept it.
-pub view Verdict(shown: ShownStatement) {
+pub view Verdict(shown: ShownStatement, has_adjustments: Bool) {
   live decision = calls.deciding_on(shown.version)
 
   <div class="next-step" class.urgent={shown.status is :questioned}>
-    <p>{status_in_words(shown)}</p>
+    <p>{status_in_words(shown, has_adjustments)}</p>
     if shown.may_ask and shown.status is not :accepted and not shown.awaits_colleague {
       <button
         class.primary={shown.status is not :questioned}
@@ -31,7 +31,7 @@ fn amount_in_words(bill: Bill, charge: Money) -> Text {
   difference_in_words(charge - adjustment.charge_so_far)
 }
 
-fn status_in_words(shown: ShownStatement) -> Text {
+fn status_in_words(shown: ShownStatement, has_adjustments: Bool) -> Text {
   is_adjustment = shown.version.bill.adjustment is not none
   (source, what) = if is_adjustment { ("amendment", "adjustment") } else { ("day", "charge") }
   match shown.status {
@@ -44,6 +44,7 @@ fn status_in_words(shown: ShownStatement) -> Text {
       "This {what} has been accepted. It can still be questioned until the {source} is closed."
     :lapsed =>
       "The {source} may be closed at any time now. Until it is, this {what} can be questioned."
+    :closed if has_adjustments => "The day was closed, and has since been amended."
     :closed => "The {source} has been closed, so this {what} is final."
   }
 }

@@ -33,7 +33,7 @@ view StatementScreen(brand_id: Text, day_id: Text) at "/charges/{brand_id}/{day_
       </a>
     }
   </header>
-  <Verdict shown={@shown}/>
+  <Verdict shown={@shown} has_adjustments={not @adjustments.is_empty()}/>
   if not @adjustments.is_empty() { <Adjustments rows={@adjustments}/> }
   if @bill.adjustment is some(adjustment) {
     <Difference charge={@bill.charge} adjustment={adjustment}/>

@@ -13,6 +13,12 @@ pub type Position = Int where 0 <= it <= 7
 pub type Dish = curry | pie | stew
 pub type Reason = mistyped | overpriced
 
+// These are in alphabetical order.
+pub table Remark | text: Str {
+  drain          | "drain blocked"
+  swab           | "Swab test failed"
+}
+
 // Places that have the same `slot` are the same line and date.
 pub table Place | date: Str    | line: Str | slot: Int {
   friday        | "2027-02-26" | "Line 1"  | 0
@@ -21,7 +27,12 @@ pub table Place | date: Str    | line: Str | slot: Int {
   january       | "2027-01-31" | "Line 1"  | 2
 }
 
-pub type Job = run(Who, Dish) | clean(CleaningKind, Cents)
+pub type Job = run(Who, Dish) | clean(CleaningKind, Cents, Remark?)
+
+// A run stays as it is.
+pub fn Job.with_note(self, remark: Remark?) -> Job {
+  if self is :clean(kind, cents, _) { :clean(kind, cents, remark) } else { self }
+}
 
 pub type Move =
   | start(Place)
@@ -29,6 +40,7 @@ pub type Move =
   | delete
   | add(Job)
   | change(Position, Job)
+  | set_note(Position, Remark?)
   | remove(Position)
   | put_last(Position)
   | take_off(Who)
@@ -51,6 +63,7 @@ pub data Bill {
   combined: Int = 0,
   rinses: Int = 0,
   washes: Int = 0,
+  notes: List<(CleaningKind, Int, Remark)> = [],
 }
 
 pub fn Bill.charge(self) -> Int {
@@ -113,7 +126,23 @@ pub fn Day.lacks_figure(self, who: Who) -> Bool { @has_run(who) and not @alone.h
 fn Day.is_sent(self) -> Bool { @reviews.size > 0 }
 
 pub fn Day.cleaning(self) -> Int {
-  @jobs.sum(job => if job is :clean(_, cents) { cents } else { 0 })
+  @jobs.sum(job => if job is :clean(_, cents, _) { cents } else { 0 })
+}
+
+fn Day.notes(self) -> List<(CleaningKind, Int, Remark)> {
+  costs = Set.of(@jobs.map(job => if job is :clean(_, cents, _) { cents } else { 0 }))
+  var listed = List<(CleaningKind, Int, Remark)>()
+  for cents in costs.keys().sorted().reversed() {
+    for remark in Remark.all {
+      for kind in CleaningKind.all {
+        for job in @jobs {
+          if job == :clean(kind, cents, remark) { listed.push((kind, cents, remark)) }
+        }
+      }
+    }
+  }
+
+  listed
 }
 
 pub fn Day.bill(self, who: Who) -> Bill {
@@ -124,8 +153,9 @@ pub fn Day.bill(self, who: Who) -> Bill {
     alone,
     cleaning: @cleaning(),
     combined: @alone.values().sum(),
-    rinses: @jobs.count(job => job is :clean(:rinse, _)),
-    washes: @jobs.count(job => job is :clean(:full_wash, _)),
+    rinses: @jobs.count(job => job is :clean(:rinse, _, _)),
+    washes: @jobs.count(job => job is :clean(:full_wash, _, _)),
+    notes: @notes(),
   }
 }
 
@@ -164,7 +194,7 @@ pub fn Model.allows(self, which: Which, move: Move) -> Bool {
     :give_reason(_) => day.is_amendment()
     :delete => not day.is_sent()
     :add(_) | :wait_40_hours => true
-    :change(_, _) | :remove(_) | :put_last(_) => not day.jobs.is_empty()
+    :change(_, _) | :set_note(_, _) | :remove(_) | :put_last(_) => not day.jobs.is_empty()
     :take_off(who) | :set_figure(who, _) | :clear_figure(who) => day.has_run(who)
     :send => has_figures
       and not day.lacks_reason()
@@ -214,6 +244,7 @@ fn Day.apply(edit self, move: Move, month: Str) {
     :move_to(place) => @place = place
     :add(job) => @jobs.push(job)
     :change(at, job) => @jobs[at % @jobs.size] = job
+    :set_note(at, remark) => @jobs[at % @jobs.size] = @jobs[at % @jobs.size].with_note(remark)
     :remove(at) => _ = @jobs.remove(at % @jobs.size)
     :put_last(at) => {
       job = @jobs.remove(at % @jobs.size)

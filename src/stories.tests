@@ -4,11 +4,11 @@ import time { YearMonth }
 import server/scenarios { TestClient, wait }
 import ../share/day { Amendment, Heading }
 import ../share/money { Cost, Money }
-import ../share/names { Message }
+import ../share/names { Message, Note }
 import ../share/work { Work }
 import ./account { signed_in }
 import ./amendments
-import ./billing { Adjustment, Bill }
+import ./billing { Adjustment, Bill, NotedCleaning }
 import ./brands
 import ./charges { Charge }
 import ./closing
@@ -45,18 +45,18 @@ fn Scene.new() -> Scene {
   opening: List<(Which, Move)> = [
     (:first, :start(:friday)),
     (:first, :add(:run(:tiffin, :curry))),
-    (:first, :add(:clean(:rinse, 15_001))),
+    (:first, :add(:clean(:rinse, 15_001, none))),
     (:first, :add(:run(:tiffin, :stew))),
     (:first, :add(:run(:verde, :stew))),
     (:first, :add(:run(:alder, :pie))),
-    (:first, :add(:clean(:full_wash, 45_000))),
+    (:first, :add(:clean(:full_wash, 45_000, :swab))),
     (:first, :set_figure(:tiffin, 50_000)),
     (:first, :set_figure(:alder, 30_000)),
     (:first, :set_figure(:verde, 20_000)),
     (:first, :send),
     (:second, :start(:other_line)),
     (:second, :add(:run(:tiffin, :pie))),
-    (:second, :add(:clean(:full_wash, 29_000))),
+    (:second, :add(:clean(:full_wash, 29_000, none))),
     (:second, :set_figure(:tiffin, 10_000)),
   ]
   for (which, move) in opening { scene.make(which, move) }
@@ -71,7 +71,8 @@ fn Scene.report(self, id: Str) -> Report { @pat.send(Server.day_reports.one(id))
 fn Scene.work_of(self, job: Job) -> Work {
   match job {
     :run(who, dish) => run(@id_of(who), dish.name)
-    :clean(kind, cents) => cleaning(kind, Money.units(cents))
+    :clean(kind, cents, remark) =>
+      cleaning(kind, Money.units(cents), remark.map(it => Note(it.text)))
   }
 }
 
@@ -96,7 +97,7 @@ fn Scene.can_call(self, which: Which, move: Move) -> Bool {
   planned = @expected.days.get(which) else return move is :start(_) | :wait_40_hours
   match move {
     :start(_) => false
-    :change(_, _) | :remove(_) | :put_last(_) => not planned.jobs.is_empty()
+    :change(_, _) | :set_note(_, _) | :remove(_) | :put_last(_) => not planned.jobs.is_empty()
     :take_off(who) => planned.has_run(who)
     else => true
   }
@@ -127,6 +128,13 @@ fn Scene.perform(edit self, which: Which, move: Move) {
         (@pat, @buyers) = (signed_in("pat"), Who.all.map(who => signed_in(who.name)))
       }
     }
+    :set_note(at, remark) => {
+      jobs = @expected.days[which].jobs
+      @perform_on(
+        @report(@latest_id(which)).entry,
+        :change(at, jobs[at % jobs.size].with_note(remark)),
+      )
+    }
     else => @perform_on(@report(@latest_id(which)).entry, move)
   }
 }
@@ -134,7 +142,7 @@ fn Scene.perform(edit self, which: Which, move: Move) {
 fn Scene.perform_on(self, entry: Entry, move: Move) {
   (id, steps) = (entry.id, entry.sheet.steps)
   match move {
-    :start(_) | :amend | :delete | :wait_40_hours => panic("`perform` does those")
+    :start(_) | :amend | :delete | :wait_40_hours | :set_note(_, _) => panic("`perform` does those")
     :move_to(place) =>
       _ = @pat.send(Server.days.set_heading(id, Edit.of(entry.heading, heading_of(place))))
     :give_reason(reason) => {
@@ -234,6 +242,9 @@ fn Scene.check_statement(self, which: Which, planned: model.Day, who: Who) {
     rinses: wanted.bill.rinses,
     full_washes: wanted.bill.washes,
     adjustment,
+    notes: wanted.bill.notes.map(((kind, cents, remark)) => {
+      NotedCleaning { kind, cost: Money.units(cents), note: remark.text }
+    }),
   }
 }
 
@@ -378,6 +389,18 @@ test "a draft is deleted and begun again, and a brand joins it after it's sent" 
   })
 }
 
+test "cleanings of one cost trade notes and places, and one's kind is corrected" {
+  play(() => {
+    var scene = Scene()
+    scene.play(:first, [:add(:clean(:rinse, 45_000, :swab)), :add(:clean(:rinse, 45_000, :drain))])
+    scene.play(:first, [:send, :accept(:alder), :put_last(5), :send])
+    scene.play(:first, [:set_note(5, :drain), :set_note(6, :swab), :send])
+    expect scene.expected.days[:first].reviews[:alder].has_accepted
+    scene.play(:first, [:change(7, :clean(:rinse, 45_000, :swab)), :set_note(1, :drain)])
+    scene.finish()
+  })
+}
+
 // ## Amendments
 
 // The first day has been closed, and it's 55 hours before April.
@@ -424,7 +447,7 @@ test "a brand is amended off a day, left off and put back, as March turns to Apr
     var scene = Scene.near_april()
     scene.play(:first, [:amend, :take_off(:alder), :send, :move_to(:january)])
     scene.settle()
-    scene.play(:first, [:amend, :add(:clean(:rinse, 999)), :give_reason(:mistyped), :send])
+    scene.play(:first, [:amend, :add(:clean(:rinse, 999, none)), :give_reason(:mistyped), :send])
     scene.play(:first, [:ask(:verde), :ask(:alder), :wait_40_hours, :wait_40_hours, :close])
     scene.settle()
     scene.play(:first, [:amend, :add(:run(:alder, :stew))])

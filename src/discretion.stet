@@ -34,10 +34,12 @@ pub fn Screen.check_text(self, saved: Day, brand_id: Str, what: Str, text: Str) 
   if @slip_in(saved, brand_id, text) is some(slip) { @refuse(brand_id, what, slip) }
 }
 
-// Does `check_text` for each brand, but only looks for every recipe once.
+// Does `check_text` for each brand, but looks just once for the names that aren't there.
 pub fn Screen.check_for_all(self, saved: Day, brand_ids: [Text], what: Str, text: Str) {
   words = words_of(text)
-  narrowed = Screen { brands: @brands, recipes: @recipes.filter(recipe => recipe.is_in(words)) }
+  recipes = @recipes.filter(recipe => recipe.is_in(words))
+  if recipes.is_empty() and not @brands.any((_, name) => name.is_in(words)) { return }
+  narrowed = Screen { brands: @brands, recipes }
   for brand_id in brand_ids { narrowed.check_text(saved, brand_id, what, text) }
 }
 

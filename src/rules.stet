@@ -297,9 +297,20 @@ fn only_askers_withdraw(before: State, after: State) -> Bool {
   })
 }
 
+// Each day is tested once, however many of its statements changed, since that reads all its bills.
 fn close_together(before: State, after: State) -> Bool {
-  after.days.all_changes(before.days, (id, _, _) => is_in_step(after, id))
-    and after.statements.all_changes(before.statements, (key, _, _) => is_in_step(after, key.1))
+  var day_ids = Set<Text>()
+  _ = after.days.all_changes(before.days, (id, _, _) => {
+    day_ids.add(id)
+    true
+  })
+
+  _ = after.statements.all_changes(before.statements, (key, _, _) => {
+    day_ids.add(key.1)
+    true
+  })
+
+  day_ids.keys().all(id => is_in_step(after, id))
 }
 
 // A day's statements are closed just when it is, and by then every brand that it concerns has one.

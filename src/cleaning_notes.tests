@@ -4,7 +4,7 @@ import test_tabs { BrowserTab, css }
 import server/scenarios { TestClient }
 import ../share/money { Cost }
 import ../share/names { Note }
-import ../share/work { CleaningKind }
+import ../share/work { Cleaning, CleaningKind }
 import ./amendments
 import ./billing { Bill }
 import ./brands
@@ -153,6 +153,18 @@ test "the server tidies a note whoever sends it" {
     scene.correct(later_rinse, :rinse, 70, each("", "   ", "\u{200b}"))
     enter_steps(scene.pat, scene.id, [cleaning(:rinse, 1, " A "), cleaning(:rinse, 1, "   ")])
     expect scene.saved_notes() == ["Drain  blocked", "A"]
+  })
+}
+
+test "the server refuses a note of 121 characters from a caller that skips the form" {
+  play(() => {
+    scene = Scene()
+    call = Server.sheets.add_cleaning(scene.id, Cleaning { kind: :rinse, cost: 60, note: "NOTE" })
+    statuses = [120, 121].map(size => {
+      scene.pat.post(call.path, call.body.replace("NOTE", "x".repeat(size))).status()
+    })
+
+    expect statuses == [200, 400] and scene.saved_notes() == ["x".repeat(120)]
   })
 }
 

@@ -3,7 +3,7 @@ import text_search
 import ../share/day { Amendment, Heading }
 import ../share/money { Cost, Money }
 import ../share/names { Note }
-import ../share/work { Cleaning, CleaningKind, has_run, Step }
+import ../share/work { Cleaning, CleaningKind, has_run, Step, Work }
 import ./sharing { Pool, Split }
 import ./sheet { Sheet }
 
@@ -187,7 +187,12 @@ pub fn recipes_of(steps: [Step], brand_id: Str) -> List<Text> {
 
 // The costliest comes first, and then they're alphabetical. No two that differ can tie, so that
 // moving a cleaning doesn't change a bill.
-pub fn notes_of(steps: [Step]) -> List<NotedCleaning> { steps.filter_map(noted).sorted_by(rank) }
+pub fn notes_of(steps: [Step]) -> List<NotedCleaning> {
+  claim is_permutation(result, steps.filter_map(noted))
+  claim every at in 1..result.size { rank(result[at - 1]) <= rank(result[at]) }
+
+  steps.filter_map(noted).sorted_by(rank)
+}
 
 fn noted(step: Step) -> NotedCleaning? {
   Cleaning { kind, cost, note } = try step.cleaning()
@@ -200,4 +205,71 @@ fn rank(listed: NotedCleaning) -> (Int, Text, Text, Int) {
 
 fn count_of(steps: [Step], kind: CleaningKind) -> Int {
   steps.count(step => step.cleaning()?.kind == kind)
+}
+
+// ## What's proved of notes
+
+// A bill lists each cleaning that has a note, with its own kind and cost, and lists nothing else.
+pub proof fn lists_just_the_notes(heading: Heading, entered: Sheet, brand_id: Text) {
+  require entered.stand_alone.has(brand_id)
+
+  spec listed = bill_for(heading, entered, brand_id).notes
+  claim every it: NotedCleaning {
+    listed.count_of(it) == entered.steps.count(step => is_listed_as(step, it))
+  }
+
+  claim every at in 1..listed.size { listed[at - 1].cost >= listed[at].cost }
+
+  prove identical(listed, notes_of(entered.steps))
+  prove every it: NotedCleaning {
+    listed.count_of(it) == entered.steps.count(step => is_listed_as(step, it))
+  } by {
+    each_is_listed(entered.steps, it)
+  }
+}
+
+proof fn each_is_listed(steps: [Step], it: NotedCleaning) {
+  claim steps.filter_map(noted).count_of(it) == steps.count(step => is_listed_as(step, it))
+
+  if steps.size > 0 { each_is_listed(steps[..steps.size - 1], it) }
+}
+
+spec fn is_listed_as(step: Step, listed: NotedCleaning) -> Bool {
+  step.work is :cleaning(done)
+    and done.kind == listed.kind
+    and done.cost == listed.cost
+    and done.note == listed.note
+}
+
+// So moving a run or a cleaning never makes the notes need a correction.
+pub proof fn order_changes_no_notes(first: [Step], second: [Step]) {
+  require is_permutation(first, second)
+
+  claim notes_of(first) == notes_of(second)
+
+  prove every it: NotedCleaning {
+    notes_of(first).count_of(it) == notes_of(second).count_of(it)
+  } by {
+    each_is_listed(first, it)
+    each_is_listed(second, it)
+  }
+
+  permutation_sorted(notes_of(first), notes_of(second), (a, b) => rank(a) < rank(b))
+}
+
+// Whatever notes are added, changed or taken away, every amount on every bill stays the same, and
+// so does the factory's own part.
+pub proof fn notes_change_no_amount(heading: Heading, first: Sheet, second: Sheet, brand_id: Text) {
+  require identical(first.stand_alone, second.stand_alone) and first.steps.size == second.steps.size
+  require every at, step in first.steps { differs_only_in_note(step.work, second.steps[at].work) }
+
+  spec was = bill_for(heading, first, brand_id)
+  spec now = bill_for(heading, second, brand_id)
+  claim (now.charge, now.stand_alone, now.pool) == (was.charge, was.stand_alone, was.pool)
+  claim first.split() == second.split()
+}
+
+spec fn differs_only_in_note(first: Work, second: Work) -> Bool {
+  (:cleaning(was), :cleaning(now)) = (first, second) else return first == second
+  was.kind == now.kind and was.cost == now.cost
 }

@@ -5,10 +5,11 @@ import ./amendments { Scene }
 import ./brands
 import ./helpers { buyer, enter_steps, send_day, with_figures }
 import ./main { play }
-import ./sheet { run }
+import ./sheet { cleaning, run }
 import ./closing
 import ./charges
 import ./days { heading }
+import ./sheets
 import ./statements
 
 // This plays the scene twice, with different secrets. The outsiders then try every route, including
@@ -77,6 +78,30 @@ fn amend_with_secrets(scene: Scene, name: Str, recipe: Str) -> scenarios.Reply {
   scene.send()
   scene.vera.send(Server.statements.ask(scene.verde, scene.id, "Is that for {recipe}?"))
   scene.pat.post_call(Server.brands.rename(scene.verde, Edit.of("Casa Verde", name)))
+}
+
+test "no route tells a buyer a note that hasn't been sent" with scenarios {
+  set_time_limit(5m)
+  two_worlds.run(play, worlds => {
+    factory = with_figures()
+    tess = buyer("tess", factory.tiffin)
+    factory.send()
+    _ = worlds.secretly_either(
+      owner: factory.pat,
+      outsiders: [tess, anonymous()],
+      () => give_note(factory, "Swab test failed"),
+      () => give_note(factory, "Drain blocked"),
+    )
+
+    seen = tess.send(Server.statements.one(factory.tiffin, factory.friday)).version
+    tess.send(Server.statements.accept(calls.Seen.of(seen)))
+  })
+}
+
+fn give_note(factory: helpers.Factory, note: Str) -> scenarios.Reply {
+  rinse = factory.entry().sheet.steps[1]
+  change = Edit.of(rinse.work, cleaning(:rinse, 70, note))
+  factory.pat.post_call(Server.sheets.change_step(factory.friday, rinse.id, change))
 }
 
 // Tiffin's only statement is in January, so a later one of Alder's mustn't change the month shown.

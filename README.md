@@ -2,8 +2,8 @@
 
 A frozen meal factory uses this to divide each day's cleaning among the brands that it cooks for.
 
-1. A **planner** enters a line's runs, the rinses and washes that were done, and each brand's stand-alone cost. The real cost is shared in proportion to those figures.
-2. The planner sends the statements. Each brand's **buyer** sees their charge, what sharing saved them and the arithmetic, and accepts or questions it.
+1. A **planner** enters a line's runs, the rinses and washes that were done, and each brand's stand-alone cost. The real cost is shared in proportion to those figures. A cleaning can have a **note** that says why it was needed.
+2. The planner sends the statements. Each brand's **buyer** sees their charge, what sharing saved them, the arithmetic and the notes, and accepts or questions it.
 3. When every question is answered, and each brand has accepted or had 72 hours (and 24 since its bill's first answer), the planner closes the day. A month's charges can be downloaded for invoicing.
 4. If a closed day turns out to be wrong, the planner starts an **amendment** from it. Each brand whose bill changes is sent an **adjustment** for the difference, which is reviewed and closed like a statement, and invoiced in the month that it was first sent.
 
@@ -27,8 +27,10 @@ Planners invite and disable buyers. Admins also give roles, and can demote or di
 - The factory's own part is just the excess, and at most a cent for each brand.
 - Moving a run or a cleaning changes no charge. Nor does any other change that keeps the total and the stand-alone costs.
 - A brand's bill lists only recipes that were entered for that brand.
+- Adding, changing or removing notes changes no amount on a bill, nor the factory's own part.
+- If its brand has a stand-alone cost, a bill lists just the cleanings that have notes, each with its kind and cost, and the costliest first. Moving a run or a cleaning doesn't change that list.
 
-Saving what the planner typed is only tested.
+Saving what the planner typed is only tested, including a note's limit and trimming. So is the alphabetical order of notes whose costs tie.
 
 **Proved of every change to the saved data,** and also checked as each one is saved (src/rules.stet and bill_rules.stet). Amendments and adjustments count as days and statements here, apart from what the next list says:
 - Only a planner changes brands, days or bills, or says which brand a buyer works for.
@@ -51,18 +53,18 @@ That what should be allowed goes through is only tested, apart from a bill's fir
 
 **Proved of what buyers see and can do** (src/access.stet, secrecy.stet, charges.stet and statements.stet):
 - The functions that open saved rows for a buyer, or for their mail, open only their own brand's, and their lists never look up another brand's statement.
-- A statement or an adjustment, a statement's list of adjustments, a month's whole list, the to-do list and the buyer's own details are the same whatever another brand is called, and whatever the days' and amendments' sheets now say. So are the refusals.
+- A statement or an adjustment, a statement's list of adjustments, a month's whole list, the to-do list and the buyer's own details are the same whatever another brand is called, and whatever the days' and amendments' sheets now say, so they show no note that hasn't been sent. The refusals are the same too.
 - What a buyer gets on asking for any one statement is also the same whatever a rival has been sent or has said.
 - While its day is open, a brand's buyer can question any bill that hasn't been questioned yet, including a corrected one.
 - A statement has its saved bill, and each row of a list has that bill's date, line and amounts. For an adjustment, those are the differences from the earlier figures on its bill.
 
-It's only tested that a list misses none of the buyer's statements, and that a rival's statements don't affect its order or the month that it opens on. Nor do these proofs cover what a planner types into an answer, an amendment's reason, a line's name, a recipe or a person's name. The first four are screened for rivals' names, and the first three for their recipes. That's only tested, and NOTES.md says what gets past it.
+It's only tested that a list misses none of the buyer's statements, and that a rival's statements don't affect its order or the month that it opens on. Nor do these proofs cover what a planner types into an answer, a cleaning's note, an amendment's reason, a line's name, a recipe or a person's name. The first five are screened for rivals' names, and the first four for their recipes. That's only tested, and NOTES.md says what gets past it.
 
 **Proved of a day's report** (src/day_reports.stet): whenever the day is ready to send or is with its buyers with every figure entered, the brands' charges and the factory's own part add up to its cleaning.
 
 **Checked on every change, but not proved:** no day is given a line and date that another has, counting drafts. No two of a day's amendments have the same number, which is what lets only one be open.
 
-**Only tested:** that no route at all tells a buyer a rival's name, recipe or question; that a brand whose charge stays the same is sent an adjustment just if the rest of its bill changes; which month an adjustment is listed in; the rest of the planners' reports, including the standing figures of closed days; all that the page shows; the mail, including who is told of a change of buyers and that it names no rival; the spreadsheet; and out-of-date screens, races, lost replies and crashes. src/stories.tests plays generated stories of two days, in which runs, brands, dates and lines change and a closed day is amended several times, and compares every statement and buyer's list with the plain model in src/model.tests. src/say.tests does the same for two buyers' questions and their deadline.
+**Only tested:** that no route at all tells a buyer a rival's name, recipe or question, or a note that hasn't been sent; that a brand whose charge stays the same is sent an adjustment just if the rest of its bill changes; which month an adjustment is listed in; the rest of the planners' reports, including the standing figures of closed days; all that the page shows; the mail, including who is told of a change of buyers and that it names no rival; the spreadsheet; and out-of-date screens, races, lost replies and crashes. src/stories.tests plays generated stories of two days, in which runs, brands, notes, dates and lines change and a closed day is amended several times, and compares every statement and buyer's list with the plain model in src/model.tests. src/say.tests does the same for two buyers' questions and their deadline. test/upgrade.py opens data that the last release without notes saved, and test/largest_day.py puts days of 200 steps through the built server. Both need Python 3.
 
 ## Finding your way
 - src/ is the server. Start at sharing.stet, then state.stet, rules.stet and access.stet. routes.stet lists the files that the page calls.
@@ -81,5 +83,6 @@ For a hosting service, run `stet release --verify --target x86_64-linux-gnu` and
 - STET_BEHIND_PROXY=https says that a proxy in front of it handles TLS. With no proxy, as on a local network, set it to `none`. Passwords and cookies then travel unencrypted.
 - DATA is the folder that it saves in, which has to be on a disk that lasts. After the first start, set DATA_THERE=1, so that it won't start empty if that disk is missing. Back it up with `out/backup --from FOLDER --to NEW_FOLDER`, and never with cp.
 - Back up before upgrading to the release with amendments. While any is saved, an earlier release refuses to start. Don't force it to, since it would take each adjustment for a second charge in full.
+- Back up before upgrading to the release with cleanings' notes too. An earlier release refuses data that has any.
 - ADMIN_EMAIL and ADMIN_PASSWORD add an admin. Use an address that's yours, since its mail can reset the password. If no admin can sign in, a new address adds another.
 - SMTP is the mail relay's HOST:PORT, and SMTP_LOGIN is user:password@HOST if it needs a login. MAIL_FROM is the sender's address, and SITE_URL is where a mail's links lead.

@@ -123,7 +123,9 @@ pub view StepDialog(day_id: Text, step: Step, choices: List<Brand>, on.close) {
           required
         />
         <div>
-          <label>"Note (optional)" <input value={edit @draft.cleaning.note} autocomplete="off"/></label>
+          <label>
+            "Note (optional)" <input value={edit @draft.cleaning.note} autocomplete="off"/>
+          </label>
           <NoteAdvice/>
         </div>
       }

@@ -86,6 +86,7 @@ test "no route tells a buyer a note that hasn't been sent" with scenarios {
     factory = with_figures()
     tess = buyer("tess", factory.tiffin)
     factory.send()
+    entry = calls.Seen.of(factory.entry())
     _ = worlds.secretly_either(
       owner: factory.pat,
       outsiders: [tess, anonymous()],
@@ -93,6 +94,10 @@ test "no route tells a buyer a note that hasn't been sent" with scenarios {
       () => give_note(factory, "Drain blocked"),
     )
 
+    expect tess.send(Server.closing.close(entry)) fails e and e.kind is :forbidden
+    giving = Server.amendments.set_reason(factory.friday, Edit.of(none, some("Drain blocked")))
+    expect tess.send(giving) fails e and e.kind is :forbidden
+    expect tess.send(Server.charges.adjustments(factory.tiffin, factory.friday)).is_empty()
     seen = tess.send(Server.statements.one(factory.tiffin, factory.friday)).version
     tess.send(Server.statements.accept(calls.Seen.of(seen)))
   })

@@ -19,52 +19,72 @@ Planners invite and disable buyers. Admins also give roles, and can demote or di
 **Planners are trusted staff, and the app can't tell who is behind an address.** A planner could invite a second address of their own as a brand's buyer, under any name, and accept with it whenever no other account's question is waiting. They could also disable a buyer until the deadline has passed. The brand's buyers are mailed about both, but can't stop either. So give that role only to people whom the brands can trust.
 
 ## What's proved, and what's tested
-`stet prove --thorough` checks the proofs, and `stet test --thorough --scripts` runs the tests. The proofs take Stet's own store and sign-in on trust.
+`stet prove --thorough` checks the proofs, and `stet test --thorough --scripts` runs the tests.
+
+The proofs are about the server, and take Stet's own store and sign-in on trust. All that the page shows is only tested. The proofs also don't vouch for data that an earlier release saved.
 
 **Proved of each bill** (src/sharing.stet, sheet.stet and billing.stet):
-- Its totals are the sum of its day's cleanings, and the sum of that day's stand-alone costs. A brand that was taken off the day is charged nothing, and its bill has none of the totals.
+- Its two totals are the sum of its day's cleanings, and the sum of that day's stand-alone costs.
 - No brand pays more than its stand-alone cost. If sharing saved anything, it pays its proportion of the cleaning, rounded down to a cent.
-- The factory's own part is just the excess, and at most a cent for each brand.
-- Moving a run or a cleaning changes no charge. Nor does any other change that keeps the total and the stand-alone costs.
-- A brand's bill lists only recipes that were entered for that brand.
+- The factory pays only what the cleaning cost beyond all the stand-alone costs, plus at most a cent of rounding for each brand.
+- Moving a run or a cleaning changes no charge. Nor does any other change that keeps the cleaning's total and the stand-alone costs.
+- A brand that was taken off the day is charged nothing, and its bill has none of the day's totals or notes.
+- A bill lists only recipes that were entered for its brand. That it lists them all is only tested.
 - Adding, changing or removing notes changes no amount on a bill, nor the factory's own part.
-- If its brand has a stand-alone cost, a bill lists just the cleanings that have notes, each with its kind and cost, and the costliest first. Moving a run or a cleaning doesn't change that list.
+- The bill of a brand that ran lists just the cleanings that have notes, each with its kind and cost, and the costliest first. Moving a run or a cleaning doesn't change that list. The alphabetical order of ties is only tested.
 
-Saving what the planner typed is only tested, including a note's limit and trimming. So is the alphabetical order of notes whose costs tie.
+Saving what the planner typed is only tested, including a note's limit and trimming. So are a bill's counts of rinses and washes, and that a move never calls for a correction.
 
-**Proved of every change to the saved data,** and also checked as each one is saved (src/rules.stet and bill_rules.stet). Amendments and adjustments count as days and statements here, apart from what the next list says:
-- Only a planner changes brands, days or bills, or says which brand a buyer works for.
-- A bill that's sent or closed is what its day's figures then give, and that day's saved bills and the factory's own part add up to its cleaning. Every brand that ran has a stand-alone cost by then.
+**Proved of every change to the saved data,** and also checked as each one is saved (src/rules.stet and bill_rules.stet). These hold of amendments and adjustments too, except where the next list differs:
+- Only a planner changes brands, days or bills, or says which brand a buyer works for. That only an admin can make someone a planner is only tested.
+- A bill that's sent or closed is what its day's figures give at that moment, and every brand that ran has a stand-alone cost by then. The day's bills and the factory's own part add up to its cleaning.
 - No bill is sent for a line and date while another day has a statement for them. That two names which look alike count as one line is only tested.
 - Only a brand's own buyer can accept or question its statement. That means an account that a planner has given to the brand, whoever is behind it.
 - Each change to a statement adds one event to its history, which says what was done, by whom and when. Nobody can add one in another's name.
-- A question keeps its statement open until a planner's answer follows it in the history, or an acceptance by the account that asked it. No other account can accept meanwhile.
-- Unless it's been accepted, a statement isn't closed within 72 hours of its bill, or within 24 hours of the first answer after that bill. A corrected bill loses its acceptance, and starts those hours again.
+- A question keeps its statement open until a planner answers it, or the account that asked it accepts. No other account can accept meanwhile.
+- Unless it's been accepted, a statement isn't closed within 72 hours of its bill, or within 24 hours of the first answer after that bill. Those hours run even if no buyer can read it. A corrected bill loses its acceptance, and starts them again.
 - A day and its statements are closed together, and by then every brand that ran has one.
 - A closed day or statement never changes. A day that has been sent isn't deleted, and a statement's history is only added to.
 
+These rules say what's refused. That a proper request goes through is only tested, apart from a bill's first question.
+
 **Proved of amendments** (src/amendment_rules.stet, bill_rules.stet and closing.stet):
 - An amendment begins with the date, line and figures of a closed day or amendment, and has the next number. Its date, line and number never change.
-- An adjustment isn't sent or closed without a reason. It bills its day's line and date again, but only for the brand's new share less its earlier one.
-- An amendment isn't closed until every brand whose charge it changes has an adjustment. Those new charges, the other brands' earlier ones and the factory's own part add up to its cleaning.
-- Once an amendment is closed, a brand's charge for the day and its adjustments up to that one add up to exactly its share of the amended figures, and so never to more than its stand-alone cost there.
+- An adjustment isn't sent or closed unless its amendment has a reason. It charges only the brand's new share less its earlier one.
+- An amendment isn't closed until every brand whose charge it changes has an adjustment. The new charges, the other brands' earlier ones and the factory's own part add up to its cleaning.
+- Once an amendment is closed, a brand's charge for the day and its adjustments so far add up to exactly its share of the amended figures. So they never come to more than its stand-alone cost in those figures.
 
-That what should be allowed goes through is only tested, apart from a bill's first question. These proofs don't vouch for rows that an earlier release saved. The first release could bill a line and date twice, if a sent day was moved. Sending the moved day's corrections mends that, and it can't be closed until then. Earlier releases also took names such as "Line 1" with one space and with two for different lines. Two days that were saved that way can both be closed, but neither can be sent or corrected until one is moved.
+The last of those relies on no two of a day's amendments having the same number, which is checked but not proved. It's only tested that an adjustment shows the right reason and the right earlier stand-alone cost, which its "If run alone" and "Saved" amounts come from.
 
 **Proved of what buyers see and can do** (src/access.stet, secrecy.stet, charges.stet and statements.stet):
-- The functions that open saved rows for a buyer, or for their mail, open only their own brand's, and their lists never look up another brand's statement.
-- A statement or an adjustment, a statement's list of adjustments, a month's whole list, the to-do list and the buyer's own details are the same whatever another brand is called, and whatever the days' and amendments' sheets now say, so they show no note that hasn't been sent. The refusals are the same too.
-- What a buyer gets on asking for any one statement is also the same whatever a rival has been sent or has said.
+- A buyer can open only their own brand's saved records, and their lists never look up another brand's statement. Mail that looks up a statement's deadline has the same limit.
+- Renaming another brand, or editing a day or an amendment, changes nothing that a buyer gets, not even a refusal. So they see no note that hasn't been sent. That covers statements, adjustments, the lists of those, the to-do list and the buyer's own details.
+- What a buyer gets on asking for any one statement is the same whatever a rival has been sent or has said.
 - While its day is open, a brand's buyer can question any bill that hasn't been questioned yet, including a corrected one.
-- A statement has its saved bill, and each row of a list has that bill's date, line and amounts. For an adjustment, those are the differences from the earlier figures on its bill.
+- A statement has the bill that was sent, and each row of a list has that bill's date, line and amounts. An adjustment's row has the differences from the earlier figures on its bill.
 
-It's only tested that a list misses none of the buyer's statements, and that a rival's statements don't affect its order or the month that it opens on. Nor do these proofs cover what a planner types into an answer, a cleaning's note, an amendment's reason, a line's name, a recipe or a person's name. The first five are screened for rivals' names, and the first four for their recipes. That's only tested, and NOTES.md says what gets past it.
+It's only tested that a list has each of the buyer's statements once, in the right month and with the right status. So is that a rival's statements don't affect a list's order, or the month that it opens on.
 
-**Proved of a day's report** (src/day_reports.stet): whenever the day is ready to send or is with its buyers with every figure entered, the brands' charges and the factory's own part add up to its cleaning.
+**It isn't proved that a buyer never learns a rival's name or recipe,** since a planner can type one. Answers, notes, amendments' reasons and lines' names are screened for rivals' names and recipes. Recipes are screened for rivals' names, and people's names aren't screened. The screen is only tested, and it misses a shortened or reworded name, such as "Alder" for "Alder Foods" or "Fish cake" for "Fish cakes". NOTES.md and REVIEWS.md say what else gets past it.
 
-**Checked on every change, but not proved:** no day is given a line and date that another has, counting drafts. No two of a day's amendments have the same number, which is what lets only one be open.
+**Proved of a planner's report on a day** (src/day_reports.stet): whenever the day is ready to send, or is with its buyers and has every figure, the total charged to brands and the factory's own part add up to its cleaning. The report's row for each brand is only tested.
 
-**Only tested:** that no route at all tells a buyer a rival's name, recipe or question, or a note that hasn't been sent; that a brand whose charge stays the same is sent an adjustment just if the rest of its bill changes; which month an adjustment is listed in; the rest of the planners' reports, including the standing figures of closed days; all that the page shows; the mail, including who is told of a change of buyers and that it names no rival; the spreadsheet; and out-of-date screens, races, lost replies and crashes. src/stories.tests plays generated stories of two days, in which runs, brands, notes, dates and lines change and a closed day is amended several times, and compares every statement and buyer's list with the plain model in src/model.tests. src/say.tests does the same for two buyers' questions and their deadline. test/upgrade.py opens data that the last release without notes saved, and test/largest_day.py puts days of 200 steps through the built server. Both need Python 3.
+**Checked on every change, but not proved:**
+- No day is given a line and date that another has, counting drafts.
+- No two of a day's amendments have the same number. That's what lets only one be open, and has each begin from the latest figures.
+
+**Also only tested:**
+- That no route at all tells a buyer a rival's name, recipe or question, or a note that hasn't been sent.
+- That a brand whose charge stays the same is sent an adjustment just if the rest of its bill changes.
+- The rest of the planners' reports, including the standing figures of closed days, and the spreadsheet.
+- The mail, including who is told of a change of buyers, and that it names no rival.
+- Out-of-date screens, races, lost replies and crashes.
+
+src/stories.tests plays generated stories of two days, in which runs, brands, notes, dates and lines change and a closed day is amended several times. It compares every statement and buyer's list with the plain model in src/model.tests. src/say.tests does the same for two buyers' questions and their deadline. test/upgrade.py opens data that the last release without notes saved, and test/largest_day.py puts days of 200 steps through the built server. Both need Python 3.
+
+**Data from earlier releases may bill a line and date twice:**
+- The first release could do that if a sent day was moved. Sending the moved day's corrections mends it, and the day can't be closed until then.
+- Earlier releases took names such as "Line 1" with one space and with two for different lines. Two days that were saved that way can both be closed, but neither can be sent or corrected until one is moved.
 
 ## Finding your way
 - src/ is the server. Start at sharing.stet, then state.stet, rules.stet and access.stet. routes.stet lists the files that the page calls.

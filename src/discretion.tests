@@ -9,6 +9,12 @@ import ./brands
 
 fn mentions(text: Str, name: Str) -> Bool { Name("rival", name).is_in(words_of(text)) }
 
+// Whether `text` is kept from a brand called `reader`, which has one rival.
+pub fn names_rival(text: Str, rival: Str, reader: Str = "Tiffin") -> Bool {
+  brands = Map.of([Name("own", reader), Name("rival", rival)], name => (name.brand_id, name))
+  Screen { brands, recipes: [] }.rival_in(text, "own") is not none
+}
+
 test "a name is found however it's written, but not inside another word" {
   expect mentions(each("It was ALDER's run.", "Alder’s", "(alder)"), "Alder")
   expect mentions("after the creme-brulee", "Crème  brûlée")

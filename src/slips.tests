@@ -8,6 +8,7 @@ import ./charges
 import ./closing
 import ./day_reports
 import ./days { Entry, heading }
+import ./discretion { names_rival }
 import ./helpers { buyer, enter_steps, send_day }
 import ./main { play }
 import ./people { invited }
@@ -19,8 +20,6 @@ import ./sheets
 type Owner = tiffin | alder | nobody
 type Source = brand_name | this_day | other_line | closed_day | draft | amendment
 type Place = answer | line_name | recipe | reason | note
-
-const name = "Lamb tagine"
 
 // Only Tiffin ran on Friday, and Tess has questioned its charge.
 data Scene { pat: TestClient, tess: TestClient, tiffin: Text, friday: Text }
@@ -45,7 +44,7 @@ fn Scene.amend(self, id: Str) -> Text {
   @pat.send(Server.amendments.start(id))
 }
 
-fn Scene.give_name(self, brand_id: Str, source: Source) {
+fn Scene.give_name(self, brand_id: Str, source: Source, name: Str) {
   match source {
     :brand_name => {
       was = if brand_id == @tiffin { "Tiffin" } else { "Alder" }
@@ -106,21 +105,17 @@ fn Scene.shows(self, text: Str) -> Bool {
     })
 }
 
-test "what a planner types reaches a buyer unless it has a rival's name or recipe" (
-  owner: Owner,
-  source: Source,
-  place: Place,
-) with scenarios {
+// `name` is entered for its owner, and then `text`, which mentions it, is typed for Tiffin to read.
+fn expect_screening(name: Str, text: Str, owner: Owner, source: Source, place: Place) {
   play(() => {
     scene = Scene()
     alder = scene.pat.send(Server.brands.add("Alder"))
     match owner {
-      :tiffin => scene.give_name(scene.tiffin, source)
-      :alder => scene.give_name(alder, source)
+      :tiffin => scene.give_name(scene.tiffin, source, name)
+      :alder => scene.give_name(alder, source, name)
       :nobody => {}
     }
 
-    text: Text = "After {name} ran"
     is_refused = scene.type_into(place, text) fails e and e.message.contains("“{name}”")
 
     // Two brands may well cook the same dish.
@@ -128,6 +123,14 @@ test "what a planner types reaches a buyer unless it has a rival's name or recip
     expect is_refused == (owner is :alder and not is_shared_dish)
     expect scene.shows(text) != is_refused
   })
+}
+
+test "what a planner types reaches a buyer unless it has a rival's name or recipe" (
+  owner: Owner,
+  source: Source,
+  place: Place,
+) with scenarios {
+  expect_screening("Lamb tagine", "After Lamb tagine ran", owner, source, place)
 }
 
 // ## However it's written
@@ -170,4 +173,74 @@ test "a rival's name is found however it's joined, and only the reader's whole n
     scene.type_into(:answer, harmless)
     expect scene.shows(harmless) and not scene.shows(slip)
   })
+}
+
+// ## Singular or plural
+
+// There's a row for each way of making a plural.
+table Noun | singular: Str | plural: Str {
+  cake     | "cake"        | "cakes"
+  pie      | "pie"         | "pies"
+  cookie   | "cookie"      | "cookies"
+  tray     | "tray"        | "trays"
+  taco     | "taco"        | "tacos"
+  crepe    | "crêpe"       | "crêpes"
+  curry    | "curry"       | "curries"
+  fry      | "fry"         | "fries"
+  bass     | "bass"        | "basses"
+  mix      | "mix"         | "mixes"
+  fizz     | "fizz"        | "fizzes"
+  peach    | "peach"       | "peaches"
+  dish     | "dish"        | "dishes"
+  tomato   | "tomato"      | "tomatoes"
+}
+
+// How a word is written, and what follows it if it isn't the last.
+data Spelling { is_plural: Bool, joint: Joint }
+
+// One word of a name, as it was entered and as it's typed later.
+data Part { noun: Noun, entered: Spelling, typed: Spelling }
+
+type Parts = List<Part> where 1 <= it.size <= 4
+
+fn written(parts: [Part], spelling: fn(Part) -> Spelling) -> Text {
+  var text = ""
+  for at, part in parts {
+    text.add(if spelling(part).is_plural { part.noun.plural } else { part.noun.singular })
+    if at < parts.size - 1 { text.add(spelling(part).joint.text) }
+  }
+
+  text
+}
+
+// Words that are run together both times have no end to put a plural on, so this parts them once.
+fn with_word_ends(take parts: List<Part>) -> List<Part> {
+  for edit part in parts {
+    if part.entered.joint is :nothing and part.typed.joint is :nothing { part.typed.joint = :space }
+  }
+
+  parts
+}
+
+test "a plural makes no difference to what reaches a buyer, wherever it's typed" (
+  first: Part,
+  second: Part,
+  source: Source,
+  place: Place,
+) with scenarios {
+  parts = with_word_ends([first, second])
+  (entered, typed) = (written(parts, it => it.entered), written(parts, it => it.typed))
+  expect_screening(entered, "After {typed} ran", each(:alder, :tiffin), source, place)
+}
+
+test "a name is found with any of its words in the singular or the plural, and no other is" (
+  drawn: Parts,
+  setting: Setting,
+) {
+  parts = with_word_ends(drawn)
+  (entered, typed) = (written(parts, it => it.entered), written(parts, it => it.typed))
+  text: Text = "{setting.before}{typed}{if setting is :plural { " ran" } else { setting.after }}"
+  expect names_rival(text, entered)
+  expect not names_rival("After Nueva {entered} ran", typed, reader: "Nueva {entered}")
+  expect not names_rival(text, "{entered} bake") and not names_rival("{typed}ry", entered)
 }

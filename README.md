@@ -65,7 +65,7 @@ The last of those relies on no two of a day's amendments having the same number,
 
 It's only tested that a list has each of the buyer's statements once, in the right month and with the right status. So is that a rival's statements don't affect a list's order, or the month that it opens on.
 
-**It isn't proved that a buyer never learns a rival's name or recipe,** since a planner can type one. Answers, notes, amendments' reasons and lines' names are screened for rivals' names and recipes. Recipes are screened for rivals' names, and people's names aren't screened. The screen is only tested, and it misses a shortened or reworded name, such as "Alder" for "Alder Foods" or "Fish cake" for "Fish cakes". NOTES.md and REVIEWS.md say what else gets past it.
+**It isn't proved that a buyer never learns a rival's name or recipe,** since a planner can type one. Answers, notes, amendments' reasons and lines' names are screened for rivals' names and recipes. Recipes are screened for rivals' names, and people's names aren't screened. The screen is only tested, and it misses a shortened or reworded name, such as "Alder" for "Alder Foods" or "Fish pie" for "Fish pie 400g". NOTES.md and REVIEWS.md say what else gets past it.
 
 **Proved of a planner's report on a day** (src/day_reports.stet): whenever the day is ready to send, or is with its buyers and has every figure, the total charged to brands and the factory's own part add up to its cleaning. The report's row for each brand is only tested.
 

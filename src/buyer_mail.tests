@@ -104,6 +104,7 @@ table Naming  | typed: Str                | shown: Str {
   with_rival  | "Pat Lee (Alder account)" | "Pat Lee"
   with_own    | "Pat, for TIFFIN"         | "Pat, for"
   spaced_out  | "Pat Al der"              | "Pat"
+  plural      | "Pat (Alders' account)"   | "Pat"
   rival_first | "Alder's planner"         | "A planner"
 }
 

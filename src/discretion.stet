@@ -8,6 +8,7 @@ import server/backend { Staff }
 import ../share/work { Run }
 import ./access
 import ./billing
+import ./plurals
 import ./state { Day, State }
 
 // Every brand's name, and every recipe on any day or amendment.
@@ -71,10 +72,11 @@ fn Screen.slip_in(self, saved: Day, brand_id: Str, text: Str) -> Text? {
   @recipe_in(text, brand_id, billing.recipes_of(saved.sheet.steps, brand_id))
 }
 
-// Casa Verde may read its own name, even if it has a rival called Verde.
+// Casa Verde may read its own name, even if it has a rival called Verde. A plural of its name
+// excuses nothing, since that could be just what a rival is called.
 fn Screen.rival_in(self, text: Str, brand_id: Str) -> Text? {
   words = words_of(text)
-  own_spans = @brands[brand_id].spans_in(words, endings: [""])
+  own_spans = @brands[brand_id].exact_spans_in(words)
   for id, rival in @brands {
     if id == brand_id { continue }
     for span in rival.spans_in(words) {
@@ -112,41 +114,127 @@ pub fn before_any_brand(db: State, planner: Staff, text: Str) -> Text? {
 
 // ## Finding a name
 
-// `text` is how it was entered, and `letters` is what's looked for.
-data Name { brand_id: Text, text: Text, letters: Text }
+// `text` is how it was entered, `words` is what's looked for, and `letters` is those run together.
+data Name { brand_id: Text, text: Text, words: List<Word>, letters: Text }
 
 fn Name.new(brand_id: Str, text: Str) -> Name {
-  Name { brand_id, text, letters: words_of(text).join("") }
+  var words = words_of(text)
+
+  // These count on a name's last word even where they aren't regular, as in "BJs".
+  if not words.is_empty() {
+    edit last = words[words.size - 1]
+    last.forms.append(["{last.letters()}s", "{last.letters()}es"])
+  }
+
+  Name { brand_id, text, letters: words.map(word => Text(word.letters())).join(""), words }
 }
+
+// The first of its forms is how it was written, and the rest are its singulars and plurals.
+data Word { forms: List<Text> }
+
+fn Word.letters(self) -> Str { @forms[0] }
 
 // The words from one position up to another.
 data Span { from: Int, to: Int }
 
-const plural_endings: List<Text> = ["", "s", "es"]
+// A place among some words: the position of a word, and how many of its bytes have been read.
+data Place { word: Int, read: Int = 0 }
 
-fn Name.is_in(self, words: [Text]) -> Bool { not @spans_in(words).is_empty() }
+Place is Ordered
 
-// Finds each row of whole words that spells the name, however it's broken up.
-fn Name.spans_in(self, words: [Text], endings: [Text] = plural_endings) -> List<Span> {
+fn Name.is_in(self, words: [Word]) -> Bool { not @spans_in(words).is_empty() }
+
+// Finds each row of whole words that spells the name, however it's broken up, and with any word in
+// the singular or the plural.
+fn Name.spans_in(self, words: [Word]) -> List<Span> {
   var spans = List<Span>()
   if @letters.is_empty() { return spans }
-  for from in 0..words.size {
-    var rest: Str = @letters
-    for at in from..words.size {
-      if words[at].strip_prefix(rest) is some(ending) and endings.has(ending) {
-        spans.push(Span { from, to: at + 1 })
-        break
-      }
 
-      rest = rest.strip_prefix(words[at]) else break
+  // No plural changes the first two letters, so those rule out most rows quickly.
+  opening = @letters.bytes[..min(2, @letters.size)]
+  for from, word in words {
+    if word.letters()[0] != opening[0]
+        or place_after(words, Place { word: from }, opening) is none {
+      continue
+    }
+
+    if (@exact_end(words, from) else @end_with_plurals(words, from)) is some(to) {
+      spans.push(Span { from, to })
     }
   }
 
   spans
 }
 
+fn Name.exact_spans_in(self, words: [Word]) -> List<Span> {
+  var spans = List<Span>()
+  for from in 0..words.size {
+    if @exact_end(words, from) is some(to) { spans.push(Span { from, to }) }
+  }
+
+  spans
+}
+
+fn Name.exact_end(self, words: [Word], from: Int) -> Int? {
+  end = try place_after(words, Place { word: from }, @letters)
+  if end.read == 0 { end.word } else { none }
+}
+
+// Reads the text and the name side by side. Either may have two words run together, so each has its
+// words tried against the other's letters. The earliest places go first, so that none is tried
+// twice and the row is the shortest.
+fn Name.end_with_plurals(self, words: [Word], from: Int) -> Int? {
+  var pending: List<(Place, Place)> = [(Place { word: from }, Place { word: 0 })]
+  while pending.min() is some(earliest) {
+    pending.retain(places => places != earliest)
+    (in_text, in_name) = earliest
+    if in_name.word == @words.size and in_text.read == 0 { return in_text.word }
+    match_word(words, in_text, @words, in_name, (text, name) => pending.push((text, name)))
+    match_word(@words, in_name, words, in_text, (name, text) => pending.push((text, name)))
+  }
+
+  none
+}
+
+// For each way that `others` go on with the rest of the word at `at`, gives the places after that
+// in `words` and in `others`.
+fn match_word(words: [Word], at: Place, others: [Word], other_at: Place, found: fn(Place, Place)) {
+  word = words.get(at.word) else return
+  for form in word.forms {
+    rest = form.bytes.strip_prefix(word.letters().bytes[..at.read]) else continue
+    other_end = place_after(others, other_at, rest) else continue
+
+    // A plural's "s" isn't taken from the start of a word, so "hot spot" doesn't spell "Hot Pot".
+    if other_end.read == 1 and form != word.letters() { continue }
+    found(Place { word: at.word + 1 }, other_end)
+    if has_detached_s(words, at.word) { found(Place { word: at.word + 2 }, other_end) }
+  }
+}
+
+// "Shepherd's" is two words, and counts as a plural of the first.
+fn has_detached_s(words: [Word], at: Int) -> Bool {
+  words.get(at + 1)?.letters() == "s"
+    and words[at].letters().char_count() >= plurals.shortest_singular
+}
+
+// Returns none unless the words go on with `letters`.
+fn place_after(words: [Word], from: Place, letters: [u8]) -> Place? {
+  var at = from, rest = letters
+  while not rest.is_empty() {
+    unread = (try words.get(at.word)).letters().bytes[at.read..]
+    if unread.size > rest.size and unread.starts_with(rest) {
+      return Place { word: at.word, read: at.read + rest.size }
+    }
+
+    rest = try rest.strip_prefix(unread)
+    at = Place { word: at.word + 1 }
+  }
+
+  at
+}
+
 // Leaves out case, accents and punctuation.
-fn words_of(text: Str) -> List<Text> {
+fn words_of(text: Str) -> List<Word> {
   var words = List<Text>(), previous: Char = ' '
   for next in text_search.fold(text).chars {
     if unicode.is_word_char(next) {
@@ -157,7 +245,7 @@ fn words_of(text: Str) -> List<Text> {
     previous = next
   }
 
-  words
+  words.map(letters => Word { forms: plurals.forms_of(letters) })
 }
 
 // A number is a word of its own. So is each wide character, as Chinese and Japanese have no spaces.

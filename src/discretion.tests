@@ -22,6 +22,31 @@ test "a name is found however it's written, but not inside another word" {
   expect not mentions("?", "!")
 }
 
+test "a plural is found at an apostrophe, in words that are run together, and on a short name" {
+  (one, other) = each(
+    ("Shepherd's pie", "shepherdpie"),
+    ("Shepherd's pie", "shepherds' pies"),
+    ("Wendy's", "wendies"),
+    ("Meatballs marinara", "meat ball marinara"),
+    ("Mangos in syrup", "mangoes in syrup"),
+  )
+
+  expect mentions(one, other) and mentions(other, one)
+  expect mentions("Two BJs", "BJ") and not mentions("BJ", "BJs") and not mentions("Al", "Al's")
+}
+
+test "only a brand's name as it's entered excuses a rival's that differs by a plural" {
+  expect not names_rival("Alder ran", "Alders", reader: "Alder")
+  expect names_rival(each("Alders ran", "Alder's ran"), each("Alders", "Alder's"), reader: "Alder")
+  expect not names_rival("Alders ran", "Alder", reader: "Alders")
+  expect names_rival("Alder ran", "Alder", reader: "Alders")
+  expect not names_rival("Casa Verde's run", each("Verde", "Casas Verde"), reader: "Casa Verde")
+}
+
+test "the longest name, with a plural on every word, isn't searched for in every combination" {
+  expect not mentions("pies ".repeat(400), "{"pie ".repeat(19)}tin")
+}
+
 test "a brand may be told its own names, but not a rival's longer one" {
   screen = Screen {
     brands: Map.of([Name("own", "Tiffin")], name => (name.brand_id, name)),

@@ -216,7 +216,8 @@ fn written(parts: [Part], spelling: fn(Part) -> Spelling) -> Text {
 // Words that are run together both times have no end to put a plural on, so this parts them once.
 fn with_word_ends(take parts: List<Part>) -> List<Part> {
   for edit part in parts {
-    if part.entered.joint is :nothing and part.typed.joint is :nothing { part.typed.joint = :space }
+    is_one_word = [part.entered, part.typed].all(it => it.joint is :nothing | :soft_hyphen)
+    if is_one_word { part.typed.joint = :space }
   }
 
   parts

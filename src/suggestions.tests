@@ -1,6 +1,8 @@
-import calls { Edit }
-import test_tabs { css }
+import calls { Edit, Seen }
+import test_tabs { BrowserTab, css }
 import server/scenarios { TestClient, wait }
+import ../share/money { Cost, Money }
+import ../share/work { CleaningKind, Step }
 import ./brands
 import ./day_reports { Report }
 import ./days { heading }
@@ -73,5 +75,104 @@ test "a colleague's cleaning doesn't change the cost that a planner was offered"
     tab.click("Days")
     tab.visit("/days/{scene.line_1}")
     expect tab.value(cost_field) == "190.00"
+  })
+}
+
+// ## Two planners at once
+
+type Line = pats | sams | new
+
+// Pat works in the form, and Sam changes the cleanings that it takes its suggestions from.
+type PatsMove = reload | choose(CleaningKind) | type_cost | type_note | add
+type SamsMove = add(Line, CleaningKind) | correct_last(Line) | remove_last(Line)
+
+data Turn { sams: SamsMove, pats: PatsMove }
+
+type Turns = List<Turn> where 3 <= it.size <= 8
+
+// What Pat's form should show.
+data Form {
+  kind: CleaningKind = :rinse,
+  offered: Cost?,
+  typed: Cost? = none,
+  is_begun: Bool = false,
+}
+
+fn Form.cost(self) -> Cost? {
+  if @typed is some(cost) { cost } else { @offered }
+}
+
+fn Scene.suggestion(self, kind: CleaningKind) -> Cost? {
+  @pat.send(Server.suggestions.recent()).cleanings.first_where(it => it.kind == kind)?.cost
+}
+
+fn Scene.cleanings(self, day_id: Str) -> List<Step> {
+  @pat.send(Server.day_reports.one(day_id)).entry.sheet.steps.filter(it => it.work is :cleaning(_))
+}
+
+// Each turn has a number of its own, so that no two costs or new lines are the same.
+fn Scene.play_sam(self, move: SamsMove, number: Int) {
+  cost = Cost.of(Money.units(10_000 + number)) else never
+  (:add(line, _) | :correct_last(line) | :remove_last(line)) = move
+  id = match line {
+    :pats => @line_1
+    :sams => @line_2
+    :new => @sam.send(Server.days.start(heading("2027-02-27", "Line {number}")))
+  }
+
+  if move is :add(_, kind) { return enter_steps(@sam, id, [cleaning(kind, cost)]) }
+  last = @cleanings(id).last() else return
+  if move is :remove_last(_) {
+    return @sam.send(Server.sheets.remove_step(id, Seen.of(last)))
+  }
+
+  _ = @sam.send(Server.sheets.change_step(id, last.id, Edit.of(last.work, cleaning(:rinse, cost))))
+}
+
+fn Scene.play_pat(self, tab: BrowserTab, edit form: Form, move: PatsMove) {
+  match move {
+    // A reload may put back what was entered, so Pat only does it before beginning.
+    :reload => if not form.is_begun {
+      tab.reload()
+      form.offered = @suggestion(:rinse)
+    }
+    :choose(kind) => if kind != form.kind {
+      tab.type("Kind of the new cleaning", kind.label)
+      form = Form { ..form, kind, offered: @suggestion(kind) }
+    }
+    :type_cost => {
+      tab.type(cost_field, "12.34")
+      form.typed = 12.34
+    }
+    :type_note => tab.type("Note on the new cleaning", "Swab test failed")
+    :add => if form.cost() is some(cost) {
+      earlier = @cleanings(@line_1)
+      tab.click("Add cleaning")
+      expect @cleanings(@line_1)[earlier.size..]
+          .filter_map(it => it.cleaning())
+          .map(it => (it.kind, it.cost))
+        == [(form.kind, cost)]
+      form = Form { offered: @suggestion(:rinse) }
+    }
+  }
+
+  if move is :choose(_) | :type_cost | :type_note { form.is_begun = true }
+}
+
+test "a cleaning is saved at the cost that was typed or offered, whatever a colleague does" (
+  turns: Turns,
+) with scenarios, test_tabs {
+  set_time_limit(5m)
+  play(() => {
+    scene = Scene()
+    tab = scene.pat.open_tab("/days/{scene.line_1}")
+    var form = Form { offered: 70 }
+    for number, turn in turns + [Turn { sams: :add(:new, :rinse), pats: :add }] {
+      scene.play_sam(turn.sams, number)
+      wait(10s)
+      expect Money.read(tab.value(cost_field)) == form.cost()
+      scene.play_pat(tab, edit form, turn.pats)
+      expect Money.read(tab.value(cost_field)) == form.cost()
+    }
   })
 }

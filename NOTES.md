@@ -19,6 +19,7 @@ None.
 - No brand pays more than its stand-alone cost.
 - What the brands don't pay is shown as the factory's own, so every cent is accounted for.
 - Reordering runs without changing the total never changes a charge.
+- A cleaning is saved at the cost that its planner typed or was offered, whatever other planners do meanwhile.
 - A cleaning's note never changes any amount.
 - What's sent to the buyers is what the day's figures give. A day is sent to all of its brands at once, so its bills and the factory's own part add up to its cleaning.
 - A brand's closed charge and closed adjustments for a day add up to exactly what the day's standing figures give it, so never to more than its stand-alone cost there. With the factory's own part, they add up to the standing cleaning.
@@ -51,6 +52,7 @@ None.
 - A brand has one stand-alone cost for a day, however many runs it has. The figure goes when its last run does.
 - Buyers see nothing of a day until it's sent, and see later edits only when those are sent as corrections.
 - A day can be sent once its date has come, it has a run, and every brand in it has a stand-alone cost.
+- The form for a new cleaning suggests the latest cost of its kind. It only takes a fresh suggestion when the screen is opened, the kind is changed or it has added a cleaning, even if it had none to offer. A cost that was typed stays when the kind is changed.
 - A day's screen doesn't offer to send or close it while a stand-alone cost there has been changed but not saved.
 - A brand whose runs are all taken off a day that was sent keeps its statement, corrected to nothing.
 - A buyer can still question a charge after accepting it. Accepting twice in a row is recorded once.

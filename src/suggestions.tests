@@ -1,14 +1,15 @@
 import calls { Edit, Seen }
 import test_tabs { BrowserTab, css }
-import server/scenarios { TestClient, wait }
+import server/scenarios { TestClient, kill, start, wait }
 import ../share/money { Cost, Money }
 import ../share/work { CleaningKind, Step }
+import ./account { sign_in_by_form, signed_in }
 import ./brands
 import ./day_reports { Report }
 import ./days { heading }
 import ./helpers { enter_steps, with_runs }
 import ./main { play }
-import ./people { invited }
+import ./people { id_of, invited }
 import ./sheet { cleaning, run }
 import ./sheets
 
@@ -74,6 +75,56 @@ test "a colleague's cleaning doesn't change the cost that a planner was offered"
 
     tab.click("Days")
     tab.visit("/days/{scene.line_1}")
+    expect tab.value(cost_field) == "190.00"
+  })
+}
+
+type Break = offline | restart | signed_out | other_save
+
+test "the cost on offer outlasts a break in the page's work" with scenarios, test_tabs {
+  break_off = each(Break.all)
+  play(() => {
+    scene = Scene()
+    tab = scene.pat.open_tab("/days/{scene.line_1}")
+    tab.type("Note on the new cleaning", "Swab test failed")
+    enter_steps(scene.sam, scene.line_2, [cleaning(:rinse, 190)])
+    match break_off {
+      :offline => {
+        tab.set_network(:offline)
+        wait(3m)
+        tab.set_network(:ok)
+      }
+      :restart => {
+        kill()
+        wait(3m)
+        start([])
+      }
+      :signed_out => {
+        admin = signed_in("admin")
+        for is_disabled in [true, false] {
+          admin.send(Server.people.set_disabled(id_of(admin, "pat"), is_disabled))
+          wait(1m)
+        }
+
+        sign_in_by_form(tab, "pat", "a-password")
+      }
+      :other_save => tab.click("Remove Full wash")
+    }
+
+    wait(1m)
+    tab.click("Add cleaning")
+    expect tab.texts(css(".step .number")).last() == "$70.00"
+  })
+}
+
+test "coming back to a day brings a fresh suggestion" with scenarios, test_tabs {
+  (elsewhere, is_by_link) = each(("Days", true), ("Days", false), ("Brands", false))
+  play(() => {
+    scene = Scene()
+    tab = scene.pat.open_tab("/days/{scene.line_1}")
+    tab.click(elsewhere)
+    enter_steps(scene.sam, scene.line_2, [cleaning(:rinse, 190)])
+    if is_by_link { tab.click(css("a[href='/days/{scene.line_1}']")) } else { tab.back() }
     expect tab.value(cost_field) == "190.00"
   })
 }

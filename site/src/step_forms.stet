@@ -1,6 +1,7 @@
 // The forms that add a run or a cleaning, and the dialog that corrects one.
 import editing { Draft }
 import widgets/dialog { Dialog }
+import ../../share/money { Cost }
 import ../../share/work { CleaningKind, Step }
 import ../../src/brands { Brand }
 import ../../src/sheets
@@ -53,7 +54,16 @@ pub view NewRunForm(day_id: Text, choices: List<Brand>) {
 pub view NewCleaningForm(day_id: Text) {
   live recent = Server.suggestions.recent()
   var kind = CleaningKind.rinse
-  live last_cost = (@recent?.cleanings else []).first_where(done => done.kind == @kind)?.cost
+  var added_count = 0
+  var offered: Cost? = none
+
+  // `recent` follows the other planners' work, and the cost that's on offer mustn't.
+  task offer_cost {
+    run while @recent is not none
+    restart on @kind, @added_count
+
+    @offered = (@recent?.cleanings else []).first_where(done => done.kind == @kind)?.cost
+  }
 
   <form
     class="add-step"
@@ -62,6 +72,7 @@ pub view NewCleaningForm(day_id: Text) {
       await Server.sheets.add_cleaning(day_id, form)
       form.reset()
       @kind = :rinse
+      @added_count += 1
     }
   >
     <div>
@@ -72,7 +83,7 @@ pub view NewCleaningForm(day_id: Text) {
     <div>
       <CostInput
         name="cost"
-        value={@last_cost}
+        value={@offered}
         aria-label="Cost of the new cleaning"
         placeholder="Cost"
         required

@@ -125,3 +125,37 @@ test "two brands whose recipes differ by a plural may each read either" {
     expect scene.notes_read() == [note, note]
   })
 }
+
+// ## Emoji
+
+const warning = "\u{26a0}\u{fe0f}"
+
+test "a note isn't sent with an emoji beside a rival's name or recipe" {
+  (recipe, note, slip) = each(
+    ("Fish cakes", "{warning}Alder run", "Alder"),
+    ("Fish cakes", "\u{2139}\u{fe0f}Alder run", "Alder"),
+    ("Fish cakes", "{warning}Fish cakes residue", "Fish cakes"),
+    ("Beef chili \u{1f336}\u{fe0f}", "Beef chili residue", "Beef chili \u{1f336}\u{fe0f}"),
+  )
+
+  play(() => Scene(note, alders: recipe).expect_refusal("The note “{note}”", slip))
+}
+
+test "nor is a recipe" {
+  recipe = "\u{2b50}\u{fe0f}Alder korma"
+  play(() => Scene(none, tiffins: recipe).expect_refusal("The recipe “{recipe}”", "Alder"))
+}
+
+test "an innocent note is sent with its emoji, and an answer that names a rival isn't" {
+  play(() => {
+    note: Text = "{warning}Swab test failed"
+    scene = Scene(note)
+    scene.send()
+    expect scene.notes_read() == [note, note]
+
+    scene.ask()
+    expect scene.answer("{warning}Alder ran first") fails e
+      and e.message == refusal("Your answer", "Alder")
+    expect scene.statements()[1].status is :questioned
+  })
+}

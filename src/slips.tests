@@ -1,6 +1,7 @@
 // A planner types a name into something that Tiffin's buyer reads. She may see it just if it isn't
 // a rival's.
 import calls { Edit, Seen }
+import unicode
 import server/scenarios { TestClient, wait }
 import ./amendments
 import ./brands
@@ -244,4 +245,75 @@ test "a name is found with any of its words in the singular or the plural, and n
   expect names_rival(text, entered)
   expect not names_rival("After Nueva {entered} ran", typed, reader: "Nueva {entered}")
   expect not names_rival(text, "{entered} bake") and not names_rival("{typed}ry", entered)
+}
+
+// ## Emoji
+
+// What may follow an emoji's first character.
+table Tail   | text: Str {
+  nothing    | ""
+  as_picture | "\u{fe0f}"
+  as_text    | "\u{fe0e}"
+  skin_tone  | "\u{1f3fd}"
+  joined     | "\u{fe0f}\u{200d}\u{2642}\u{fe0f}"
+  tagged     | "\u{e0067}\u{e0062}\u{e007f}"
+}
+
+// Every character that Unicode calls an emoji, with each tail. A digit, # or * is only one as a
+// keycap.
+fn every_emoji() -> List<Text> {
+  ranges = unicode.property_ranges("Emoji") else never
+  var found = List<Text>()
+  for range in ranges.chunks(2) {
+    for code in range[0]..=range[1] {
+      tails: List<Text> = if code < 128 {
+        ["\u{fe0f}\u{20e3}", "\u{20e3}"]
+      } else {
+        Tail.all.map(it => Text(it.text))
+      }
+
+      for tail in tails { found.push("{Char.of(code) else never}{tail}") }
+    }
+  }
+
+  found
+}
+
+// The emoji goes in place of the star.
+table Beside  | pattern: Str {
+  before      | "*Casa Verde"
+  apart       | "* Casa * Verde *"
+  between     | "Casa*Verde"
+  after       | "Casa Verde*"
+  on_a_plural | "*Casas**Verdes*"
+}
+
+test "no emoji hides a name, or makes one of another text, whichever of them it's in" {
+  beside = each(Beside.all)
+  for emoji in every_emoji() {
+    (plain, marked) = (beside.pattern.replace("*", " "), beside.pattern.replace("*", emoji))
+    expect names_rival("After{emoji}{marked}{emoji}ran", "Casa Verde")
+    expect names_rival("After Casa Verde ran", marked)
+    expect not names_rival("Nueva {marked}", "Verde", reader: "Nueva {plain}")
+    expect not names_rival("Nueva {plain}", "Verde", reader: "Nueva {marked}")
+    expect not names_rival("Casa {emoji} Roja", marked)
+  }
+}
+
+table Emoji | text: Str {
+  warning   | "\u{26a0}\u{fe0f}"
+  letter    | "\u{2139}\u{fe0f}"
+  keycap    | "7\u{fe0f}\u{20e3}"
+  cook      | "\u{1f9d1}\u{1f3fd}\u{200d}\u{1f373}"
+}
+
+test "an emoji makes no difference to what reaches a buyer, wherever it's typed" (
+  emoji: Emoji,
+  entered: Beside,
+  typed: Beside,
+  source: Source,
+  place: Place,
+) with scenarios {
+  (name, text) = (entered.pattern.replace("*", emoji.text), typed.pattern.replace("*", emoji.text))
+  expect_screening(name, "{text} ran", each(:alder, :tiffin), source, place)
 }

@@ -10,7 +10,7 @@ None.
 - A **planner** sees everything. Only planners add brands, say which brand a buyer works for, enter days, send statements, answer questions, and close and amend days.
 - An **admin** is a planner who can also give out roles.
 - Buyers can't see other brands' names or recipes. No mail gives a buyer another brand's name, or news of its statements.
-- No regular plural gets a rival's name or recipe to a buyer, in any text that's screened.
+- No regular plural or emoji gets a rival's name or recipe to a buyer, in any text that's screened.
 - A buyer sees a cleaning's note, or a change to one, only once it has been sent.
 - Only a brand's own buyer can accept or question its charge. No planner's or admin's account can do it for them.
 
@@ -60,8 +60,9 @@ None.
 - If a colleague accepted over a question under an earlier release, that acceptance stands. The asker can ask again until the day is closed.
 - A statement's deadline is the later of 72 hours after its bill and 24 hours after that bill's first answer. Further answers on the same bill add no time, and accepting settles it at once. Past its deadline, an answered statement is also marked "Closing soon" on the to-do list.
 - A cost is from $0 to $1,000,000. A day has up to 200 runs and cleanings, and a statement takes up to 50 questions, and 50 more after each correction.
-- An answer, a cleaning's note, an amendment's reason or a line's name isn't sent to a brand if it spells out another brand's name, or a recipe that's entered for another on any day or amendment, even a draft. Case, accents, spacing, punctuation and regular plurals make no difference. The brand's own whole name is allowed, and so is a recipe that's part of that name or of one that it ran that day. For an amendment, that goes by the amended runs.
+- An answer, a cleaning's note, an amendment's reason or a line's name isn't sent to a brand if it spells out another brand's name, or a recipe that's entered for another on any day or amendment, even a draft. Case, accents, spacing, punctuation, emoji and regular plurals make no difference. The brand's own whole name is allowed, and so is a recipe that's part of that name or of one that it ran that day. For an amendment, that goes by the amended runs.
 - A regular plural is "s" (or "'s"), "ies" for "y", or "es" after s, x, z, ch, sh or o, where the singular has three letters or more. It may be on any word, as that was entered or as it's typed. An "s" or "es" that's added to the end of any name counts too, as in "BJs" for "BJ".
+- An emoji counts as a space, even ℹ️ or a keycap such as 7️⃣. So the screen doesn't find a name that's all emoji, or one that's spelled with them. What's sent keeps its emoji.
 - A rival's name is only excused by the brand's own name as it was entered, and not by a plural of that. So if one brand is "Alder" and another "Alders", each may read only its own.
 - A recipe isn't sent to its brand if it spells out another brand's name. It may match another's recipe.
 - That screen also refuses innocent words, such as "Pizza line" if a rival has ever run "Pizza". It doesn't know a brand's former name, a recipe that has been taken off every day, or that a rival's dish was entered under the wrong brand. Nor does it look at people's names on a statement, such as "Pat (Alder account)".

@@ -99,13 +99,14 @@ test "when two planners disable a brand's two buyers at once, just the later one
   })
 }
 
-table Naming  | typed: Str                | shown: Str {
-  plain       | "Pat Tiffany"             | "Pat Tiffany"
-  with_rival  | "Pat Lee (Alder account)" | "Pat Lee"
-  with_own    | "Pat, for TIFFIN"         | "Pat, for"
-  spaced_out  | "Pat Al der"              | "Pat"
-  plural      | "Pat (Alders' account)"   | "Pat"
-  rival_first | "Alder's planner"         | "A planner"
+table Naming  | typed: Str                  | shown: Str {
+  plain       | "Pat Tiffany"               | "Pat Tiffany"
+  with_rival  | "Pat Lee (Alder account)"   | "Pat Lee"
+  with_own    | "Pat, for TIFFIN"           | "Pat, for"
+  spaced_out  | "Pat Al der"                | "Pat"
+  plural      | "Pat (Alders' account)"     | "Pat"
+  with_emoji  | "Pat \u{2b50}\u{fe0f}Alder" | "Pat"
+  rival_first | "Alder's planner"           | "A planner"
 }
 
 test "a planner's name doesn't carry a brand's into the mail" {

@@ -233,11 +233,11 @@ fn place_after(words: [Word], from: Place, letters: [u8]) -> Place? {
   at
 }
 
-// Leaves out case, accents and punctuation.
+// Leaves out case, accents, punctuation and emoji.
 fn words_of(text: Str) -> List<Word> {
   var words = List<Text>(), previous: Char = ' '
-  for next in text_search.fold(text).chars {
-    if unicode.is_word_char(next) {
+  for next in without_keycaps(text_search.fold(text)).chars {
+    if is_in_word(next) {
       if is_break(previous, next) { words.push("") }
       words[words.size - 1].push_char(next)
     }
@@ -248,9 +248,28 @@ fn words_of(text: Str) -> List<Word> {
   words.map(letters => Word { forms: plurals.forms_of(letters) })
 }
 
+const keycap = '\u{20e3}'
+
+// An emoji such as 7️⃣ begins with an ordinary digit.
+fn without_keycaps(take text: Text) -> Text {
+  if not text.contains("{keycap}") { return text }
+  var kept = ""
+  for drawn in unicode.graphemes(text) {
+    kept.add(if drawn[0].is_digit() and drawn.contains("{keycap}") { " " } else { drawn })
+  }
+
+  kept
+}
+
+// Unicode counts the emoji ℹ as a letter. It also counts a keycap as an accent, and likewise the
+// selector that ends many emoji, which isn't drawn.
+fn is_in_word(next: Char) -> Bool {
+  unicode.is_word_char(next) and not unicode.is_default_ignorable(next) and next != 'ℹ' and next != keycap
+}
+
 // A number is a word of its own. So is each wide character, as Chinese and Japanese have no spaces.
 fn is_break(previous: Char, next: Char) -> Bool {
-  not unicode.is_word_char(previous)
+  not is_in_word(previous)
     or unicode.is_digit(previous) != unicode.is_digit(next)
     or max(unicode.char_width(previous), unicode.char_width(next)) > 1
 }

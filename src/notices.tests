@@ -1,10 +1,11 @@
-import calls { Edit }
+import calls { Edit, Seen }
 import server/scenarios { Checkpoint, checkpoint, last_as_reply, set_peer, wait }
 import ./account { signed_in }
 import ./amendments { Scene }
 import ./helpers { buyer, with_figures, with_statements }
 import ./main { play }
 import ./people { id_of, invited }
+import ./review
 import ./statements
 
 // This leaves out the mail about who a brand's buyers are, which buyer_mail.tests counts.
@@ -47,6 +48,28 @@ test "a question goes to the factory, and not to a planner who now buys for a ri
     since = checkpoint()
     tess.send(Server.statements.ask(factory.tiffin, factory.friday, "Why?"))
     expect ["pat", "admin"].map(name => mail_count(since, name)) == [0, 1]
+  })
+}
+
+test "a question is mailed while another is waiting, even if the sender has left" with scenarios {
+  play(() => {
+    (factory, admin, (sam, sam_id)) = (with_figures(), signed_in("admin"), invited("sam", :planner))
+    (tess, tom) = (buyer("tess", factory.tiffin), buyer("tom", factory.tiffin))
+    _ = buyer("al", factory.alder)
+    sam.send(Server.review.send(Seen.of(factory.entry())))
+    wait(30s)
+    everyone = ["sam", "pat", "admin", "tess", "tom", "al"]
+    asking = Server.statements.ask(factory.tiffin, factory.friday, "Why?")
+
+    var since = checkpoint()
+    tess.send(asking)
+    tom.send(asking)
+    expect everyone.map(name => mail_count(since, name)) == [2, 0, 0, 0, 0, 0]
+
+    admin.send(Server.people.set_disabled(sam_id, true))
+    since = checkpoint()
+    tom.send(asking)
+    expect everyone.map(name => mail_count(since, name)) == [0, 1, 1, 0, 0, 0]
   })
 }
 
@@ -150,7 +173,7 @@ test "each mail about an adjustment says that it is one, and links to it" with s
     since = checkpoint()
     scene.amend_wash(400)
     scene.tess.send(Server.statements.ask(scene.tiffin, scene.id, "Why?"))
-    seen = calls.Seen.of(scene.adjustment(scene.tiffin).version)
+    seen = Seen.of(scene.adjustment(scene.tiffin).version)
     scene.pat.send(Server.statements.answer(seen, "It was shorter."))
     scene.give_reason("The wash was shorter")
     scene.send()

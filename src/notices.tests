@@ -2,10 +2,11 @@ import calls { Edit, Seen }
 import server/scenarios { Checkpoint, checkpoint, last_as_reply, set_peer, wait }
 import ./account { signed_in }
 import ./amendments { Scene }
-import ./helpers { buyer, with_figures, with_statements }
+import ./helpers { buyer, enter_steps, with_figures, with_statements }
 import ./main { play }
 import ./people { id_of, invited }
 import ./review
+import ./sheet { cleaning }
 import ./statements
 
 // This leaves out the mail about who a brand's buyers are, which buyer_mail.tests counts.
@@ -124,6 +125,52 @@ test "mail reaches just those who can open its link, and a question always reach
       == [is_sender_here, not is_sender_here and quinn_fate is :stays, not is_sender_here].map(
         is_told => if is_told { 1 } else { 0 }
       )
+  })
+}
+
+type Planner = pat | sam
+
+// What happens to a statement or a planner before the next question.
+type Interlude = nothing | answer | accept | correct(Planner) | leave(Planner) | come_back(Planner)
+
+type Interludes = List<Interlude> where 2 <= it.size <= 6
+
+test "every question is mailed to its bill's sender, or else to every planner who's left" (
+  interludes: Interludes,
+) with scenarios {
+  set_time_limit(5m)
+  play(() => {
+    (factory, admin) = (with_statements(), signed_in("admin"))
+    (tess, _) = (buyer("tess", factory.tiffin), invited("sam", :planner))
+    by_admin = helpers.Factory { ..factory, pat: admin }
+    var sender = Planner.pat, gone = Set<Planner>()
+    for interlude in [Interlude.nothing] + interludes {
+      match interlude {
+        :nothing => {}
+        :answer => by_admin.answer(factory.tiffin, "Nuts.")
+        :accept => tess.send(Server.statements.accept(by_admin.seen(factory.tiffin)))
+        :correct(who) => if not gone.has(who) {
+          enter_steps(admin, factory.friday, [cleaning(:rinse, 5)])
+          signed_in(who.name).send(Server.review.send(Seen.of(by_admin.entry())))
+          sender = who
+        }
+        :leave(who) | :come_back(who) => {
+          admin.send(Server.people.set_disabled(id_of(admin, who.name), interlude is :leave(_)))
+          if interlude is :leave(_) { gone.add(who) } else { gone.swap_remove(who) }
+        }
+      }
+
+      wait(30s)
+      since = checkpoint()
+      tess.send(Server.statements.ask(factory.tiffin, factory.friday, "Why?"))
+      for who in Planner.all {
+        is_told = not gone.has(who) and (who == sender or gone.has(sender))
+        expect mail_count(since, who.name) == if is_told { 1 } else { 0 }
+      }
+
+      expect mail_count(since, "admin") == if gone.has(sender) { 1 } else { 0 }
+      expect mail_count(since, "tess") == 0
+    }
   })
 }
 

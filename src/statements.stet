@@ -76,6 +76,9 @@ export mutation ask(
     succeeds and db.saved_statement((brand_id, day_id))?.standing == Standing.questioned
   }
 
+  // No question is taken without a mail being queued, whatever else is waiting.
+  claim if succeeds { notices.tell called }
+
   var saved = access.own_statement(db, user, brand_id, day_id)
   check_is_open(saved)
   if saved.questions_on_bill() >= max_questions {

@@ -26,6 +26,7 @@ None.
 
 ### Closing a day
 - A day isn't closed while a question is unanswered.
+- Every question is mailed to someone who can answer it.
 - A question ends only by a planner's answer, or by the acceptance of the account that asked it.
 - Unless a brand has accepted, its day isn't closed within 72 hours of its bill, or within 24 hours of the first answer after that bill.
 - A day isn't closed on figures that its buyers haven't been sent.
@@ -67,7 +68,7 @@ None.
 - A recipe isn't sent to its brand if it spells out another brand's name. It may match another's recipe.
 - That screen also refuses innocent words, such as "Pizza line" if a rival has ever run "Pizza". It doesn't know a brand's former name, a recipe that has been taken off every day, or that a rival's dish was entered under the wrong brand. Nor does it look at people's names on a statement, such as "Pat (Alder account)".
 - Planners are warned of a brand that has no buyer who can sign in. An invitation that hasn't been taken up doesn't count. A day can still be closed on such a brand.
-- A brand's buyers are mailed a link when its statement is sent, corrected or answered. A question is mailed to the planner who sent the statement, or to all the planners if that one has left. Such mail that's waiting isn't sent to someone who has lost the statement meanwhile. The 72 hours run whether or not the mail arrives, and a bill's mail says when they end.
+- A brand's buyers are mailed a link when its statement is sent, corrected or answered. Each question is mailed to the planner who sent the latest bill, or to all the planners if that one has left, even while another question is waiting. Such mail that's waiting isn't sent to someone who has lost the statement meanwhile. The 72 hours run whether or not the mail arrives, and a bill's mail says when they end.
 - An answer's mail gives the deadline as it stands when the mail goes. If that has passed, or the brand has accepted by then, it says that the day may be closed at any time.
 - When a brand gains a buyer (invited, moved to it or enabled) or loses one (disabled, moved away or given another role), everyone who could sign in as its buyer just before is mailed, including whoever is losing that. The mail says that a buyer was added or removed, or that the reader was removed, and who did it and when. It names no brand, buyer or buyer's address, and it's still sent if its reader loses access while it waits.
 - No such mail goes for sending the same invitation again, withdrawing one, or a change that changes nothing. Inviting someone again for another brand or role counts as a move. A disabled account is no brand's buyer, so moving it mails nobody until it's enabled.

@@ -16,7 +16,7 @@ fn mail_count(since: Checkpoint, name: Str) -> Int {
     .count(it => not it.body.contains("a buyer for your brand"))
 }
 
-test "each person is mailed once when a statement needs them" with scenarios {
+test "each person is mailed once each time that a statement needs them" with scenarios {
   play(() => {
     factory = with_figures()
     (tess, _) = (buyer("tess", factory.tiffin), buyer("al", factory.alder))
@@ -35,7 +35,7 @@ test "each person is mailed once when a statement needs them" with scenarios {
     factory.answer(factory.tiffin, "Nuts.")
     factory.set_figure(factory.tiffin, 450)
     factory.send()
-    expect ["pat", "tess", "al", "gone"].map(name => mail_count(since, name)) == [1, 3, 2, 0]
+    expect ["pat", "tess", "al", "gone"].map(name => mail_count(since, name)) == [2, 3, 2, 0]
   })
 }
 

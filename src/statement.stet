@@ -54,9 +54,7 @@ pub fn Statement.listed_on(self) -> time.Date {
 }
 
 // The planner who sent the latest bill.
-pub fn Statement.sender_id(self) -> Text? {
-  @history.last_where(event => event.act is :sent(_) | :corrected(_))?.stamp.user_id
-}
+pub fn Statement.sender_id(self) -> Text { @since_bill()[0].stamp.user_id }
 
 // How many questions have been asked since the latest bill was sent.
 pub fn Statement.questions_on_bill(self) -> Int {

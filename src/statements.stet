@@ -87,10 +87,7 @@ export mutation ask(
     )
   }
 
-  if saved.standing is not :questioned and saved.sender_id() is some(planner_id) {
-    notices.tell(edit tx, planner_id, Notice(:questioned, brand_id, day_id, saved.bill))
-  }
-
+  notices.tell(edit tx, saved.sender_id(), Notice(:questioned, brand_id, day_id, saved.bill))
   saved.ask(question, Stamp { user_id: tx.user_id, at: tx.now })
   db.put_statement(brand_id, day_id, saved)
 }

@@ -125,6 +125,28 @@ test "a day isn't marked by an amendment that was corrected back to nothing" {
   })
 }
 
+const final: List<Text> = ["This day has been closed, and its charges are final."]
+const amended: List<Text> = ["The day was closed, and has since been amended."]
+
+fn Scene.said_of_day(self) -> List<Text> {
+  @pat.open_tab("/days/{@day_id}").texts(css(".next-step"))
+}
+
+test "a day's screen says that its charges are final only until an amendment is sent" {
+  play(() => {
+    var scene = Scene()
+    expect scene.said_of_day() == final
+    scene.start()
+    scene.set_wash(400)
+    scene.give_reason("The wash was overpriced")
+    expect scene.said_of_day() == final
+    scene.send()
+    expect scene.said_of_day() == amended
+    scene.settle()
+    expect scene.said_of_day() == amended
+  })
+}
+
 // ## For buyers
 
 test "a buyer follows their statement to its credit, sees why, and accepts it" {

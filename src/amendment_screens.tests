@@ -1,6 +1,7 @@
 // What planners and buyers are shown of an amendment.
 import test_tabs { BrowserTab, css }
 import server/scenarios
+import ../share/money { Cost }
 import ./amendments { Scene }
 import ./day_reports
 import ./helpers { enter_steps }
@@ -144,6 +145,33 @@ test "a day's screen says that its charges are final only until an amendment is 
     expect scene.said_of_day() == amended
     scene.settle()
     expect scene.said_of_day() == amended
+  })
+}
+
+// How far an amendment gets. One that's undone is corrected back to the figures that it began with.
+type Ending = deleted | draft | sent | closed | undone
+
+test "a day's screen says that it was amended just when a buyer's statement does" {
+  endings = [each(Ending.deleted, :closed, :undone), each(Ending.all)]
+  play(() => {
+    var scene = Scene()
+    for ending in endings {
+      scene.start()
+      standing = Cost.of(scene.report().cleaning) else never
+      scene.set_wash(standing - 100)
+      scene.give_reason("The wash was overpriced")
+      if ending is :deleted { scene.delete() }
+      if ending is :sent | :closed | :undone { scene.send() }
+      if ending is :undone {
+        scene.set_wash(standing)
+        scene.send()
+      }
+
+      if ending is :closed | :undone { scene.settle() }
+    }
+
+    told = scene.tess.open_tab("/charges/{scene.tiffin}/{scene.day_id}").texts(css(".next-step"))
+    expect scene.said_of_day() == if told == amended { amended } else { final }
   })
 }
 

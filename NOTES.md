@@ -93,6 +93,7 @@ None.
 - Changing the reason is a correction for every brand that has an adjustment. Like the rest of a corrected bill, the earlier reason is no longer shown.
 - An adjustment has its amendment's number, so a brand that got nothing from amendment 1 may have only an "Adjustment 2".
 - A closed statement says that its charge is final until its brand is sent an adjustment for the day. From then on it says that the day was closed and has since been amended, even while that adjustment is open.
+- A closed day's screen says the same to planners once any of its amendments has been sent, to any brand. A draft doesn't count. A closed amendment and its adjustments say that they're final, even after a later one.
 - An adjustment's row has the day's date and line, its new recipes, and the differences in its three amounts. A month with an open adjustment says that it isn't final yet, even if the open amounts come to $0.00.
 - The list of closed days shows their standing figures. A day is marked "Amended" once a closed amendment has changed a bill or the cleaning, so not by one that was corrected back to the figures that it began with.
 - The forms' suggestions come from recent days, and not from amendments.

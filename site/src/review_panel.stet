@@ -28,6 +28,8 @@ pub fn next_in_words(report: Report) -> Text {
     :answer(count) => "{count.with_noun("brand is", "brands are")} waiting for an answer."
     :wait(until) => "Buyers have until {locale.date_time(until)} to review it."
     :close => "The review is over. Ready to close."
+    :nothing if report.amendments.any(it => it.stage is not :draft) =>
+      "The day was closed, and has since been amended."
     :nothing => "This {noun(report.entry)} has been closed, and its charges are final."
   }
 }

@@ -76,6 +76,20 @@ def play(line, brand_ids):
     timed("charges/of_month")
 
 
+# Every word of every note could begin every recipe, in the plural, and only the last word differs.
+def send_near_misses(brand_ids):
+    id = pat.call("days/start", heading={"date": "2026-02-26", "line": "Line 3"})
+    for number, brand_id in enumerate(brand_ids):
+        pat.call("sheets/add_run", id=id, run={"brand_id": brand_id, "recipe": "pie " * 19 + f"{number:04}"})
+        pat.call("sheets/set_stand_alone", id=id, brand_id=brand_id, change={"now": 1_000_000})
+        pat.call("sheets/add_cleaning", id=id, cleaning={"kind": "rinse", "cost": 70, "note": "pies " * 24})
+    timed("review/send", seen=entry(id))
+
+    al.call("statements/ask", brand_id=brand_ids[-1], day_id=id, question="?" * 2000)
+    version = pat.call("statements/one", brand_id=brand_ids[-1], day_id=id)["version"]
+    timed("statements/answer", seen=version, reply="pies " * 400)
+
+
 slowest = {}
 with running():
     pat = Client("pat")
@@ -83,6 +97,7 @@ with running():
     brand_ids = [pat.call("brands/add", name=f"Brand {number}") for number in range(100)]
     play("Line 1", brand_ids[:1])
     play("Line 2", brand_ids)
+    send_near_misses(brand_ids)
 
 for export, seconds in slowest.items():
     print(f"{export}: {seconds:.3f} s")

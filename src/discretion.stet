@@ -264,7 +264,10 @@ fn without_keycaps(take text: Text) -> Text {
 // Unicode counts the emoji ℹ as a letter. It also counts a keycap as an accent, and likewise the
 // selector that ends many emoji, which isn't drawn.
 fn is_in_word(next: Char) -> Bool {
-  unicode.is_word_char(next) and not unicode.is_default_ignorable(next) and next != 'ℹ' and next != keycap
+  unicode.is_word_char(next)
+    and not unicode.is_default_ignorable(next)
+    and next != 'ℹ'
+    and next != keycap
 }
 
 // A number is a word of its own. So is each wide character, as Chinese and Japanese have no spaces.

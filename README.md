@@ -18,6 +18,16 @@ Planners invite and disable buyers. Admins also give roles, and can demote or di
 
 **Planners are trusted staff, and the app can't tell who is behind an address.** A planner could invite a second address of their own as a brand's buyer, under any name, and accept with it whenever no other account's question is waiting. They could also disable a buyer until the deadline has passed. The brand's buyers are mailed about both, but can't stop either. So give that role only to people whom the brands can trust.
 
+## Keeping brands apart
+The app refuses to send a buyer an answer, a note, a reason or a line's name that has a rival's name or recipe in it. Case, accents, spacing, punctuation, emoji and regular plurals make no difference. But it can't tell which part of a name gives a rival away, so it looks only for whole names and recipes. It misses:
+- Part of one, such as "Alder" for "Alder Foods", or "Fish pie" for "Fish pie 400g".
+- Other wordings and spellings, such as "Mac and cheese" for "Mac & cheese", "meat loaves" for "Meat loaf", or half-width "ｶﾚｰ" for "カレー".
+- One that's inside a longer word, as in "AlderFishPie" or unspaced Thai, and one that's written in emoji.
+- A brand's former name, a recipe that has been taken off every day, and a rival's dish that was entered under the wrong brand.
+- A rival's name in a person's name on a statement, or in the reader's own brand's name.
+
+**So enter brands and recipes under the names that people really use:** "Alder" and "Fish pie", and not "Alder Foods" and "Fish pie 400g". Texts are screened as they're sent, so what an earlier release sent stays as it was.
+
 ## What's proved, and what's tested
 `stet prove --thorough` checks the proofs, and `stet test --thorough --scripts` runs the tests.
 
@@ -61,11 +71,12 @@ The last of those relies on no two of a day's amendments having the same number,
 - Renaming another brand, or editing a day or an amendment, changes nothing that a buyer gets, not even a refusal. So they see no note that hasn't been sent. That covers statements, adjustments, the lists of those, the to-do list and the buyer's own details.
 - What a buyer gets on asking for any one statement is the same whatever a rival has been sent or has said.
 - While its day is open, a brand's buyer can question any bill that hasn't been questioned yet, including a corrected one.
+- A question is never taken without a mail being queued. Who gets that mail, and that it's sent, are only tested.
 - A statement has the bill that was sent, and each row of a list has that bill's date, line and amounts. An adjustment's row has the differences from the earlier figures on its bill.
 
 It's only tested that a list has each of the buyer's statements once, in the right month and with the right status. So is that a rival's statements don't affect a list's order, or the month that it opens on.
 
-**It isn't proved that a buyer never learns a rival's name or recipe,** since a planner can type one. Answers, notes, amendments' reasons and lines' names are screened for rivals' names and recipes. Recipes are screened for rivals' names, and people's names aren't screened. The screen is only tested, and it misses a shortened or reworded name, such as "Alder" for "Alder Foods" or "Fish pie" for "Fish pie 400g". NOTES.md and REVIEWS.md say what else gets past it.
+**It isn't proved that a buyer never learns a rival's name or recipe,** since a planner can type one. Answers, notes, amendments' reasons and lines' names are screened for rivals' names and recipes. Recipes are screened for rivals' names, and people's names aren't screened. The screen is only tested, including that regular plurals and emoji make no difference to it. [Keeping brands apart](#keeping-brands-apart) says what it misses.
 
 **Proved of a planner's report on a day** (src/day_reports.stet): whenever the day is ready to send, or is with its buyers and has every figure, the total charged to brands and the factory's own part add up to its cleaning. The report's row for each brand is only tested.
 
@@ -78,9 +89,10 @@ It's only tested that a list has each of the buyer's statements once, in the rig
 - That a brand whose charge stays the same is sent an adjustment just if the rest of its bill changes.
 - The rest of the planners' reports, including the standing figures of closed days, and the spreadsheet.
 - The mail, including who is told of a change of buyers, and that it names no rival.
+- That another planner's work doesn't change the cost that's offered for a new cleaning.
 - Out-of-date screens, races, lost replies and crashes.
 
-src/stories.tests plays generated stories of two days, in which runs, brands, notes, dates and lines change and a closed day is amended several times. It compares every statement and buyer's list with the plain model in src/model.tests. src/say.tests does the same for two buyers' questions and their deadline. test/upgrade.py opens data that the last release without notes saved, and test/largest_day.py puts days of 200 steps through the built server. Both need Python 3.
+src/stories.tests plays generated stories of two days, in which runs, brands, notes, dates and lines change and a closed day is amended several times. It compares every statement and buyer's list with the plain model in src/model.tests. src/say.tests does the same for two buyers' questions and their deadline. test/upgrade.py opens data that two earlier releases saved, and test/largest_day.py puts days of 200 steps through the built server. Both need Python 3.
 
 **Data from earlier releases may bill a line and date twice:**
 - The first release could do that if a sent day was moved. Sending the moved day's corrections mends it, and the day can't be closed until then.

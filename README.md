@@ -71,7 +71,7 @@ The last of those relies on no two of a day's amendments having the same number,
 - Renaming another brand, or editing a day or an amendment, changes nothing that a buyer gets, not even a refusal. So they see no note that hasn't been sent. That covers statements, adjustments, the lists of those, the to-do list and the buyer's own details.
 - What a buyer gets on asking for any one statement is the same whatever a rival has been sent or has said.
 - While its day is open, a brand's buyer can question any bill that hasn't been questioned yet, including a corrected one.
-- A question is never taken without a mail being queued. Who gets that mail, and that it's sent, are only tested.
+- A question is never taken without a mail being asked for. That the mail is queued and sent, and who gets it, are only tested.
 - A statement has the bill that was sent, and each row of a list has that bill's date, line and amounts. An adjustment's row has the differences from the earlier figures on its bill.
 
 It's only tested that a list has each of the buyer's statements once, in the right month and with the right status. So is that a rival's statements don't affect a list's order, or the month that it opens on.

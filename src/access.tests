@@ -3,17 +3,14 @@ import server/access_test { Customer }
 import server/scenarios { TestClient, anonymous }
 import server/two_worlds
 import ../share/money { Cost }
-import ./account { joined, signed_in }
 import ./amendments
 import ./brands
 import ./charges
 import ./closing
-import ./days { heading }
-import ./helpers
+import ./helpers { cleaning, enter_steps, heading, id_of, invited, joined, send_day, signed_in }
 import ./main { play }
-import ./people { invited }
+import ./people
 import ./review
-import ./sheet { cleaning }
 import ./statements
 import ./day_reports
 import ./sheets
@@ -57,7 +54,7 @@ fn set_up_users(name: Str) -> Customer {
   ((planner, _), (leaver, leaver_id)) =
     (invited("planner-{name}", :planner), invited("left-{name}", :planner))
   admin.send(Server.people.invite("new-{name}", "new-{name}@example.com", :buyer, none))
-  admin.send(Server.people.withdraw(people.id_of(admin, "new-{name}")))
+  admin.send(Server.people.withdraw(id_of(admin, "new-{name}")))
   day_id = add_days(admin, name, brand_id)
   _ = admin.send(Server.people.set_brand(buyer_id, Edit.of(none, some(brand_id))))
   buyer.send(Server.statements.ask(brand_id, day_id, "Why so much for {name}?"))
@@ -79,8 +76,8 @@ fn set_up_users(name: Str) -> Customer {
 // Sends two days and returns the first one's id, so that one can be questioned and one left alone.
 fn add_days(admin: TestClient, name: Str, brand_id: Str) -> Text {
   runs: List<(Text, Text, Cost)> = [(brand_id, "{name} pie", 90)]
-  first = helpers.send_day(admin, heading("2027-02-25", "{name} line"), runs, 60)
-  second = helpers.send_day(admin, heading("2027-02-26", "{name} line"), runs, 60)
+  first = send_day(admin, heading("2027-02-25", "{name} line"), runs, 60)
+  second = send_day(admin, heading("2027-02-26", "{name} line"), runs, 60)
 
   for step in admin.send(Server.day_reports.one(second)).entry.sheet.steps {
     _ = admin.send(Server.sheets.change_step(second, step.id, Edit.of(step.work, step.work)))
@@ -90,18 +87,13 @@ fn add_days(admin: TestClient, name: Str, brand_id: Str) -> Text {
 }
 
 fn add_adjustment(admin: TestClient, buyer: TestClient, name: Str, brand_id: Str) {
-  day_id = helpers.send_day(
-    admin,
-    heading("2027-02-24", "{name} line"),
-    [(brand_id, "{name} pie", 90)],
-    60,
-  )
+  day_id = send_day(admin, heading("2027-02-24", "{name} line"), [(brand_id, "{name} pie", 90)], 60)
   shown = buyer.send(Server.statements.one(brand_id, day_id))
   buyer.send(Server.statements.accept(Seen.of(shown.version)))
   admin.send(Server.closing.close(Seen.of(admin.send(Server.day_reports.one(day_id)).entry)))
 
   id = admin.send(Server.amendments.start(day_id))
-  helpers.enter_steps(admin, id, [cleaning(:rinse, 5)])
+  enter_steps(admin, id, [cleaning(:rinse, 5)])
   _ = admin.send(Server.amendments.set_reason(id, Edit.of(none, some("A rinse for {name}"))))
   admin.send(Server.review.send(Seen.of(admin.send(Server.day_reports.one(id)).entry)))
   _ = buyer.send(Server.charges.adjustments(brand_id, day_id))

@@ -4,10 +4,9 @@ import server/scenarios
 import ../share/money { Cost }
 import ./amendments { Scene }
 import ./day_reports
-import ./helpers { enter_steps }
+import ./helpers { enter_steps, id_of, run }
 import ./main { play }
-import ./people { id_of }
-import ./sheet { run }
+import ./people
 
 with scenarios, test_tabs
 

@@ -3,18 +3,15 @@ import calls { Seen }
 import tasks
 import server/scenarios { TestClient, checkpoint, wait }
 import ../share/money { Cost, Money }
-import ./account { signed_in }
 import ./billing { Bill }
 import ./brands
 import ./charges
 import ./closing
 import ./day_reports { Report }
-import ./days { heading }
-import ./helpers { buyer, enter_steps, send_day }
+import ./days
+import ./helpers { buyer, cleaning, enter_steps, heading, invited, run, send_day, signed_in }
 import ./main { play }
-import ./people { invited }
 import ./review
-import ./sheet { cleaning, run }
 import ./sheets
 import ./statements { ShownStatement }
 import ./suggestions

@@ -1,5 +1,4 @@
-import ./days { heading }
-import ./sheet { cleaning, sample_sheet }
+import ./helpers { cleaning, heading, sample_sheet }
 
 test "a bill has the brand's own recipes and figures, and the day's totals" {
   friday = heading("2027-02-26")

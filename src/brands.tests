@@ -1,6 +1,6 @@
 import test_tabs { css }
 import server/scenarios { anonymous }
-import ./account { joined, signed_in }
+import ./helpers { joined, signed_in }
 import ./main { play }
 
 test "a planner adds brands and renames one, but no two share a name" with scenarios, test_tabs {

@@ -1,11 +1,10 @@
 import calls { Edit }
 import tasks
 import server/scenarios { Checkpoint, TestClient, anonymous, checkpoint, set_peer, wait }
-import ./account { mailed_code }
 import ./brands
-import ./helpers { buyer }
+import ./helpers { buyer, id_of, invited, mailed_code }
 import ./main { play }
-import ./people { Person, id_of, invited }
+import ./people { Person }
 import ./reset
 import ./roles { Role }
 

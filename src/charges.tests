@@ -1,9 +1,9 @@
 import calls { Edit }
 import test_tabs { css }
 import server/scenarios
-import ./helpers { buyer, with_history, with_statements }
+import ./helpers { buyer, invited, with_history, with_statements }
 import ./main { play }
-import ./people { invited }
+import ./people
 import ./statements
 
 with scenarios

@@ -11,12 +11,10 @@ import ./brands
 import ./charges
 import ./closing
 import ./day_reports { Report }
-import ./days { heading }
-import ./helpers { buyer, enter_steps }
+import ./days
+import ./helpers { buyer, cleaning, enter_steps, heading, invited, run }
 import ./main { play }
-import ./people { invited }
 import ./review
-import ./sheet { cleaning, run }
 import ./sheets
 import ./statements
 

@@ -2,9 +2,10 @@ import calls { Edit }
 import tasks
 import test_tabs { css }
 import server/scenarios { becomes_true, kill, start, wait }
-import ./helpers { buyer, enter_steps, with_figures, with_statements }
+import ./days
+import ./helpers { buyer, cleaning, enter_steps, heading, with_figures, with_statements }
 import ./main { play }
-import ./sheet { cleaning }
+import ./review
 import ./sheets
 import ./statements
 
@@ -106,7 +107,7 @@ test "a closed day refuses every change, and says why" {
       expect pat.send(call) fails e and e.message.contains("has been closed")
     }
 
-    moving = Server.days.set_heading(id, Edit.of(entry.heading, days.heading("2027-02-27")))
+    moving = Server.days.set_heading(id, Edit.of(entry.heading, heading("2027-02-27")))
     expect pat.send(moving) fails e and e.message.contains("has been closed")
     expect factory.set_figure(factory.tiffin, 1) fails e and e.message.contains("has been closed")
     expect enter_steps(pat, id, [cleaning(:rinse, 1)]) fails e

@@ -1,9 +1,9 @@
 import calls { Edit }
 import test_tabs { BrowserTab, css }
 import server/scenarios
-import ./helpers { enter_steps, with_figures, with_history, with_runs }
+import ./brands
+import ./helpers { cleaning, enter_steps, with_figures, with_history, with_runs }
 import ./main { play }
-import ./sheet { cleaning }
 import ./sheets
 
 with scenarios

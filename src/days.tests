@@ -1,16 +1,10 @@
 import tasks
 import test_tabs { BrowserTab, css }
-import time
 import server/scenarios
-import ./account { signed_in }
 import ./charges
 import ./day_reports
-import ./helpers { buyer, send_day, with_statements }
+import ./helpers { buyer, heading, send_day, signed_in, with_statements }
 import ./main { play }
-
-pub fn heading(date: Str, line: Str = "Line 1") -> Heading {
-  Heading { date: time.Date.parse(date) else panic("that's a date"), line }
-}
 
 fn start_by_form(tab: BrowserTab, date: Str, line: Str) {
   tab.click("Days")

@@ -1,9 +1,8 @@
 import calls { Edit }
 import server/scenarios
-import ./days { heading }
-import ./helpers { buyer, enter_steps, send_day, with_figures, with_statements }
+import ./days
+import ./helpers { buyer, enter_steps, heading, run, send_day, with_figures, with_statements }
 import ./main { play }
-import ./sheet { run }
 import ./statements
 import ./brands
 

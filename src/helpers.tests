@@ -1,18 +1,106 @@
-// The factory that most scenes begin with.
+// What the tests share: plain values, people, and the factory that most scenes begin with.
+//
+// `Server.FILE.NAME(…)` makes the call that the page would. A client's `send` sends it and returns
+// the result, or fails as it would on the page. `post_call` returns the whole reply.
 import calls { Edit, Seen }
-import server/scenarios { TestClient, wait }
+import test_tabs { BrowserTab }
+import time
+import server/scenarios {
+  Checkpoint, TestClient, anonymous, as_user, becomes_true, checkpoint, last_as_reply, wait,
+}
 import ../share/day { Heading }
 import ../share/money { Cost }
-import ../share/work { Work }
+import ../share/names { Note }
+import ../share/work { Cleaning, CleaningKind, Run, Step, Work }
+import ./account
 import ./brands
 import ./closing
 import ./day_reports { Report }
-import ./days { Entry, heading }
-import ./people { invited }
+import ./days { Entry }
+import ./people
+import ./reset
 import ./review
-import ./sheet { cleaning, run }
+import ./roles { Role }
+import ./sheet { Sheet }
 import ./sheets
 import ./statements { ShownStatement, Version }
+
+// ## Plain values
+
+pub fn heading(date: Str, line: Str = "Line 1") -> Heading {
+  Heading { date: time.Date.parse(date) else panic("that's a date"), line }
+}
+
+pub fn run(brand_id: Str, recipe: Str) -> Work { :run(Run { brand_id, recipe }) }
+
+pub fn cleaning(kind: CleaningKind, cost: Cost, note: Note? = none) -> Work {
+  :cleaning(Cleaning { kind, cost, note })
+}
+
+// $600 of cleaning, against stand-alone costs of $800.
+pub fn sample_sheet() -> Sheet {
+  var steps = List<Step>(), stand_alone = Map<Text, Cost>()
+  for i, done in [
+    run("tiffin", "Korma"),
+    cleaning(:rinse, 100),
+    run("tiffin", "Dal"),
+    run("alder", "Fish pie"),
+    cleaning(:full_wash, 500),
+  ] {
+    steps.push(Step { id: "{i}", work: done })
+  }
+
+  stand_alone["tiffin"] = 500
+  stand_alone["alder"] = 300
+  Sheet { steps, stand_alone }
+}
+
+// ## People
+
+// Returns someone whom the admin has invited, and their account's id. Their address is made from
+// `name`, which is also what others see unless they're `called` something else.
+pub fn invited(
+  name: Str,
+  role: Role = :buyer,
+  brand_id: Text? = none,
+  called: Str? = none,
+) -> (TestClient, Text) {
+  (admin, since) = (signed_in("admin"), checkpoint())
+  admin.send(Server.people.invite(called else name, "{name}@example.com", role, brand_id))
+  anonymous().send(Server.reset.set_password(mailed_code(name, since), "a-password"))
+  (signed_in(name), id_of(admin, name))
+}
+
+pub fn id_of(staff: TestClient, name: Str) -> Text {
+  everyone = staff.send(Server.people.list())
+  copy (everyone.first_where(it => it.email == "{name}@example.com") else panic("not listed")).id
+}
+
+pub fn joined(name: Str) -> TestClient { invited(name).0 }
+
+pub fn buyer(name: Str, brand_id: Str) -> TestClient { invited(name, :buyer, Text(brand_id)).0 }
+
+// Returns the code in the newest mail to them, which starts with a link that ends in it.
+pub fn mailed_code(name: Str, since: Checkpoint) -> Text {
+  to_them: Text = "MAIL {name.lower_ascii()}@example.com"
+  expect becomes_true(20s, () => not since.outgoing_calls(to_them).is_empty())
+  line = copy last_as_reply(since.outgoing_calls(to_them)).body.lines()[0]
+  Text(line.cut('#').1 else line)
+}
+
+// The settings in `play` add an admin, who is `signed_in("admin")`.
+pub fn signed_in(name: Str) -> TestClient {
+  signing_in = Server.account.sign_in("{name}@example.com", "a-password")
+  as_user(name).with_login(anonymous().post_call(signing_in))
+}
+
+pub fn sign_in_by_form(tab: BrowserTab, name: Str, password: Str) {
+  tab.type("Email", "{name}@example.com")
+  tab.type("Password", password)
+  tab.click("Sign in")
+}
+
+// ## The factory
 
 // Pat is the planner. The rest are ids.
 pub data Factory { pat: TestClient, alder: Text, tiffin: Text, verde: Text, friday: Text }
@@ -84,8 +172,6 @@ pub fn send_day(
   planner.send(Server.review.send(Seen.of(planner.send(Server.day_reports.one(id)).entry)))
   id
 }
-
-pub fn buyer(name: Str, brand_id: Str) -> TestClient { invited(name, :buyer, Text(brand_id)).0 }
 
 pub fn enter_steps(planner: TestClient, day_id: Str, steps: [Work]) {
   for step in steps {

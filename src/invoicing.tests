@@ -5,9 +5,8 @@ import time { YearMonth }
 import server/scenarios { TestClient, wait }
 import ./amendments { Scene }
 import ./charges { Charge }
-import ./helpers { enter_steps }
+import ./helpers { enter_steps, run }
 import ./main { play }
-import ./sheet { run }
 
 with scenarios
 

@@ -1,9 +1,9 @@
 // Names that a page draws alike have to count as one, or a line could be billed twice for a date.
 import calls { Edit }
 import server/scenarios
-import ./account { signed_in }
 import ./brands
-import ./days { heading }
+import ./days
+import ./helpers { heading, signed_in }
 import ./main { play }
 
 // What can be typed or pasted around a word without changing how it reads.

@@ -1,12 +1,12 @@
 import calls { Edit, Seen }
 import server/scenarios { Checkpoint, checkpoint, last_as_reply, set_peer, wait }
-import ./account { signed_in }
 import ./amendments { Scene }
-import ./helpers { buyer, enter_steps, with_figures, with_statements }
+import ./helpers {
+  buyer, cleaning, enter_steps, Factory, id_of, invited, signed_in, with_figures, with_statements,
+}
 import ./main { play }
-import ./people { id_of, invited }
+import ./people
 import ./review
-import ./sheet { cleaning }
 import ./statements
 
 // This leaves out the mail about who a brand's buyers are, which buyer_mail.tests counts.
@@ -77,7 +77,7 @@ test "a question is mailed while another is waiting, even if the sender has left
 // What can happen to someone's account. Moving makes them a buyer for Alder.
 type Fate = stays | disabled | loses_access | moves
 
-fn befall(fate: Fate, name: Str, factory: helpers.Factory) {
+fn befall(fate: Fate, name: Str, factory: Factory) {
   admin = signed_in("admin")
   id = id_of(admin, name)
   match fate {
@@ -142,7 +142,7 @@ test "every question is mailed to its bill's sender, or else to every planner wh
   play(() => {
     (factory, admin) = (with_statements(), signed_in("admin"))
     (tess, _) = (buyer("tess", factory.tiffin), invited("sam", :planner))
-    by_admin = helpers.Factory { ..factory, pat: admin }
+    by_admin = Factory { ..factory, pat: admin }
     var sender = Planner.pat, gone = Set<Planner>()
     for interlude in [Interlude.nothing] + interludes {
       match interlude {
@@ -175,7 +175,7 @@ test "every question is mailed to its bill's sender, or else to every planner wh
 }
 
 // Returns the last line of the mail that Tess gets for a bill, once the relay is back.
-fn advice_after(outage: Duration, factory: helpers.Factory) -> Text {
+fn advice_after(outage: Duration, factory: Factory) -> Text {
   wait(30s)
   set_peer("smtp", :down)
   factory.send()

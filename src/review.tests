@@ -1,9 +1,13 @@
 import calls { Edit }
 import test_tabs { css }
 import server/scenarios { anonymous }
-import ./helpers { buyer, with_figures, with_runs, with_statements }
+import ./days
+import ./helpers {
+  buyer, heading, id_of, invited, mailed_code, send_day, signed_in, with_figures, with_runs,
+  with_statements,
+}
 import ./main { play }
-import ./people { invited }
+import ./people
 import ./sheets
 import ./statements
 import ./account
@@ -93,12 +97,12 @@ test "a planner sends a day, and is reminded to send a later change" with test_t
 test "a day isn't sent if it's empty, or hasn't happened yet" {
   play(() => {
     factory = with_figures()
-    change = Edit.of(factory.entry().heading, days.heading(each("2027-03-02", "9999-12-31")))
+    change = Edit.of(factory.entry().heading, heading(each("2027-03-02", "9999-12-31")))
     _ = factory.pat.send(Server.days.set_heading(factory.friday, change))
     expect factory.send() fails e and e.message == "This day hasn't happened yet. Check its date."
-    expect helpers.send_day(factory.pat, days.heading("2027-02-01"), [], 60) fails e
+    expect send_day(factory.pat, heading("2027-02-01"), [], 60) fails e
       and e.message == "Enter the day's runs first."
-    _ = helpers.send_day(factory.pat, days.heading("2027-03-01"), [(factory.alder, "Stew", 90)], 60)
+    _ = send_day(factory.pat, heading("2027-03-01"), [(factory.alder, "Stew", 90)], 60)
   })
 }
 
@@ -123,7 +127,7 @@ test "both screens warn of a brand just when nobody can open its statement" (ste
     (factory, since) = (with_statements(), scenarios.checkpoint())
     pat = copy factory.pat
     pat.send(Server.people.invite("tess", "tess@example.com", :buyer, factory.tiffin))
-    (id, code) = (people.id_of(pat, "tess"), account.mailed_code("tess", since))
+    (id, code) = (id_of(pat, "tess"), mailed_code("tess", since))
     for step in steps {
       brand_id = pat.send(Server.people.list()).first_where(it => it.id == id)?.brand_id
       _ = match step {
@@ -138,8 +142,7 @@ test "both screens warn of a brand just when nobody can open its statement" (ste
 
     signing_in = anonymous().post_call(Server.account.sign_in("tess@example.com", "a-password"))
     can_open = signing_in.status() == 200
-      and account.signed_in("tess")
-        .send(Server.statements.one(factory.tiffin, factory.friday)) succeeds
+      and signed_in("tess").send(Server.statements.one(factory.tiffin, factory.friday)) succeeds
 
     tab = pat.open_tab("/days/{factory.friday}")
     expect tab.has_text(css(".alert"), "Tiffin") != can_open

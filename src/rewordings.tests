@@ -4,12 +4,10 @@ import server/scenarios { TestClient }
 import ./brands
 import ./charges
 import ./day_reports
-import ./days { Entry, heading }
-import ./helpers { buyer, enter_steps }
+import ./days { Entry }
+import ./helpers { buyer, cleaning, enter_steps, heading, invited, run }
 import ./main { play }
-import ./people { invited }
 import ./review
-import ./sheet { cleaning, run }
 import ./sheets
 import ./statements { ShownStatement }
 

@@ -4,16 +4,13 @@ import tasks
 import test_tabs { css }
 import time
 import server/scenarios { TestClient, checkpoint, last_as_reply, set_peer, wait }
-import ./account { signed_in }
 import ./brands
 import ./closing
 import ./day_reports { Report }
-import ./days { heading }
-import ./helpers { buyer, send_day }
+import ./helpers { buyer, cleaning, heading, id_of, invited, send_day, signed_in }
 import ./main { play }
-import ./people { id_of, invited }
+import ./people
 import ./review
-import ./sheet { cleaning }
 import ./sheets
 import ./statements { ShownStatement }
 import ../share/money { Cost }

@@ -3,12 +3,11 @@ import server/scenarios { anonymous }
 import server/two_worlds
 import ./amendments { Scene }
 import ./brands
-import ./helpers { buyer, enter_steps, send_day, with_figures }
+import ./days
+import ./helpers { buyer, cleaning, enter_steps, Factory, heading, run, send_day, with_figures }
 import ./main { play }
-import ./sheet { cleaning, run }
 import ./closing
 import ./charges
-import ./days { heading }
 import ./sheets
 import ./statements
 
@@ -40,7 +39,7 @@ test "nothing that a buyer reads or does tells them a rival's name, recipe or qu
 }
 
 fn enter_secrets(
-  factory: helpers.Factory,
+  factory: Factory,
   al: scenarios.TestClient,
   name: Str,
   recipe: Str,
@@ -103,7 +102,7 @@ test "no route tells a buyer a note that hasn't been sent" with scenarios {
   })
 }
 
-fn give_note(factory: helpers.Factory, note: Str) -> scenarios.Reply {
+fn give_note(factory: Factory, note: Str) -> scenarios.Reply {
   rinse = factory.entry().sheet.steps[1]
   change = Edit.of(rinse.work, cleaning(:rinse, 70, note))
   factory.pat.post_call(Server.sheets.change_step(factory.friday, rinse.id, change))

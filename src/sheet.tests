@@ -1,29 +1,4 @@
-import ../share/names { Note }
-import ../share/work { Cleaning, CleaningKind, Run, Work }
-
-pub fn run(brand_id: Str, recipe: Str) -> Work { :run(Run { brand_id, recipe }) }
-
-pub fn cleaning(kind: CleaningKind, cost: Cost, note: Note? = none) -> Work {
-  :cleaning(Cleaning { kind, cost, note })
-}
-
-// $600 of cleaning, against stand-alone costs of $800.
-pub fn sample_sheet() -> Sheet {
-  var steps = List<Step>(), stand_alone = Map<Text, Cost>()
-  for i, done in [
-    run("tiffin", "Korma"),
-    cleaning(:rinse, 100),
-    run("tiffin", "Dal"),
-    run("alder", "Fish pie"),
-    cleaning(:full_wash, 500),
-  ] {
-    steps.push(Step { id: "{i}", work: done })
-  }
-
-  stand_alone["tiffin"] = 500
-  stand_alone["alder"] = 300
-  Sheet { steps, stand_alone }
-}
+import ./helpers { sample_sheet }
 
 test "a brand with two runs is charged once" {
   expect sample_sheet().brand_ids() == ["alder", "tiffin"]

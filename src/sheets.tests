@@ -1,8 +1,7 @@
 import test_tabs { css }
 import server/scenarios { wait }
-import ./helpers { with_runs }
+import ./helpers { cleaning, enter_steps, run, with_runs }
 import ./main { play }
-import ./sheet { cleaning, run }
 
 with scenarios
 
@@ -88,7 +87,7 @@ test "a screen that's out of date can't undo a colleague's change" {
 test "a run needs a real brand, and a day has a limit" {
   play(() => {
     factory = with_runs()
-    expect helpers.enter_steps(factory.pat, factory.friday, [run("factory", "Soup")]) fails e
+    expect enter_steps(factory.pat, factory.friday, [run("factory", "Soup")]) fails e
       and e.message == "There's no such brand."
 
     rinse = Server.sheets.add_cleaning(factory.friday, Cleaning { kind: :rinse, cost: 1 })

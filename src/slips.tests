@@ -8,13 +8,11 @@ import ./brands
 import ./charges
 import ./closing
 import ./day_reports
-import ./days { Entry, heading }
+import ./days { Entry }
 import ./discretion { names_rival }
-import ./helpers { buyer, enter_steps, send_day }
+import ./helpers { buyer, cleaning, enter_steps, heading, invited, run, send_day }
 import ./main { play }
-import ./people { invited }
 import ./review
-import ./sheet { cleaning, run }
 import ./statements { ShownStatement }
 import ./sheets
 

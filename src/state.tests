@@ -1,7 +1,6 @@
 // These tests break each rule in `State.rules` on purpose. The mutations never do, so nothing else
 // would notice if a rule were weakened or removed.
-import ./days { heading }
-import ./sheet { sample_sheet }
+import ./helpers { heading, sample_sheet }
 import ./statement { Event }
 
 const present = Moment.epoch() + 100h

@@ -1,4 +1,4 @@
-import ./days { heading }
+import ./helpers { heading }
 
 fn after(time_passed: Duration) -> Stamp {
   Stamp { user_id: "pat", at: Moment.epoch() + time_passed }

@@ -1,8 +1,7 @@
 import test_tabs { css }
 import server/scenarios { becomes_true, wait }
-import ./helpers { buyer, enter_steps, with_figures, with_statements }
+import ./helpers { buyer, cleaning, enter_steps, with_figures, with_statements }
 import ./main { play }
-import ./sheet { cleaning }
 
 with scenarios
 

@@ -6,21 +6,18 @@ import ../share/day { Amendment, Heading }
 import ../share/money { Cost, Money }
 import ../share/names { Message, Note }
 import ../share/work { Work }
-import ./account { signed_in }
 import ./amendments
 import ./billing { Adjustment, Bill, NotedCleaning }
 import ./brands
 import ./charges { Charge }
 import ./closing
 import ./day_reports { Report }
-import ./days { Entry, heading }
-import ./helpers { buyer, enter_steps }
+import ./days { Entry }
+import ./helpers { buyer, cleaning, enter_steps, heading, invited, run, signed_in }
 import ./main { play }
 import ./model { Job, Model, Move, Place, Which, Who }
-import ./people { invited }
 import ./review
 import ./sharing { Pool }
-import ./sheet { cleaning, run }
 import ./sheets
 import ./statements { ShownEvent }
 

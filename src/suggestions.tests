@@ -3,14 +3,14 @@ import test_tabs { BrowserTab, css }
 import server/scenarios { TestClient, kill, start, wait }
 import ../share/money { Cost, Money }
 import ../share/work { CleaningKind, Step }
-import ./account { sign_in_by_form, signed_in }
 import ./brands
 import ./day_reports { Report }
-import ./days { heading }
-import ./helpers { enter_steps, with_runs }
+import ./days
+import ./helpers {
+  cleaning, enter_steps, heading, id_of, invited, run, sign_in_by_form, signed_in, with_runs,
+}
 import ./main { play }
-import ./people { id_of, invited }
-import ./sheet { cleaning, run }
+import ./people
 import ./sheets
 
 test "the forms offer a brand's own recipes, and each cleaning's last cost"

@@ -2,18 +2,14 @@ import calls { Edit, Seen }
 import server/access_test { Customer }
 import server/scenarios { TestClient, anonymous }
 import server/two_worlds
-import ../share/money { Cost }
 import ./amendments
 import ./brands
 import ./charges
-import ./closing
-import ./helpers { cleaning, enter_steps, heading, id_of, invited, joined, send_day, signed_in }
+import ./helpers {
+  cleaning, heading, id_of, invited, joined, PricedRun, send_day, signed_in, TestBuyer, TestDay,
+}
 import ./main { play }
 import ./people
-import ./review
-import ./statements
-import ./day_reports
-import ./sheets
 
 // This fails if a user can see or change what's another's, or use what's only for staff. It finds
 // each export by itself.
@@ -55,11 +51,12 @@ fn set_up_users(name: Str) -> Customer {
     (invited("planner-{name}", :planner), invited("left-{name}", :planner))
   admin.send(Server.people.invite("new-{name}", "new-{name}@example.com", :buyer, none))
   admin.send(Server.people.withdraw(id_of(admin, "new-{name}")))
-  day_id = add_days(admin, name, brand_id)
+  sent = add_days(admin, name, brand_id)
   _ = admin.send(Server.people.set_brand(buyer_id, Edit.of(none, some(brand_id))))
-  buyer.send(Server.statements.ask(brand_id, day_id, "Why so much for {name}?"))
-  _ = buyer.send(Server.statements.one(brand_id, day_id))
-  add_adjustment(admin, buyer, name, brand_id)
+  reader = TestBuyer { client: buyer, brand_id }
+  reader.ask(sent, "Why so much for {name}?")
+  _ = reader.statement(sent)
+  add_adjustment(admin, reader, name)
   Customer {
     people: [buyer],
     staff: [copy admin, copy planner],  // They may see every user's data.
@@ -73,29 +70,25 @@ fn set_up_users(name: Str) -> Customer {
   }
 }
 
-// Sends two days and returns the first one's id, so that one can be questioned and one left alone.
-fn add_days(admin: TestClient, name: Str, brand_id: Str) -> Text {
-  runs: List<(Text, Text, Cost)> = [(brand_id, "{name} pie", 90)]
+// Sends two days and returns the first, so that one can be questioned and one left alone.
+fn add_days(admin: TestClient, name: Str, brand_id: Str) -> TestDay {
+  runs: List<PricedRun> = [(brand_id, "{name} pie", 90)]
   first = send_day(admin, heading("2027-02-25", "{name} line"), runs, 60)
   second = send_day(admin, heading("2027-02-26", "{name} line"), runs, 60)
-
-  for step in admin.send(Server.day_reports.one(second)).entry.sheet.steps {
-    _ = admin.send(Server.sheets.change_step(second, step.id, Edit.of(step.work, step.work)))
-  }
-
+  for step in second.steps() { second.change(step, step.work) }
   first
 }
 
-fn add_adjustment(admin: TestClient, buyer: TestClient, name: Str, brand_id: Str) {
-  day_id = send_day(admin, heading("2027-02-24", "{name} line"), [(brand_id, "{name} pie", 90)], 60)
-  shown = buyer.send(Server.statements.one(brand_id, day_id))
-  buyer.send(Server.statements.accept(Seen.of(shown.version)))
-  admin.send(Server.closing.close(Seen.of(admin.send(Server.day_reports.one(day_id)).entry)))
+fn add_adjustment(admin: TestClient, reader: TestBuyer, name: Str) {
+  runs: List<PricedRun> = [(reader.brand_id, "{name} pie", 90)]
+  original = send_day(admin, heading("2027-02-24", "{name} line"), runs, 60)
+  reader.accept(original)
+  original.close()
 
-  id = admin.send(Server.amendments.start(day_id))
-  enter_steps(admin, id, [cleaning(:rinse, 5)])
-  _ = admin.send(Server.amendments.set_reason(id, Edit.of(none, some("A rinse for {name}"))))
-  admin.send(Server.review.send(Seen.of(admin.send(Server.day_reports.one(id)).entry)))
-  _ = buyer.send(Server.charges.adjustments(brand_id, day_id))
-  _ = buyer.send(Server.statements.one(brand_id, id))
+  amendment = original.amend()
+  amendment.add([cleaning(:rinse, 5)])
+  amendment.give_reason("A rinse for {name}")
+  amendment.send()
+  _ = reader.send(Server.charges.adjustments(reader.brand_id, original.id))
+  _ = reader.statement(amendment)
 }

@@ -36,9 +36,10 @@ pub fn Scene.new(line: Str = "Line 1") -> Scene {
   (pat, _) = invited("pat", :planner)
   (alder, tiffin) = (pat.send(Server.brands.add("Alder")), pat.send(Server.brands.add("Tiffin")))
   verde = pat.send(Server.brands.add("Casa Verde"))
-  (al, tess, vera) = (buyer("al", alder), buyer("tess", tiffin), buyer("vera", verde))
+  (al, tess, vera) =
+    (buyer("al", alder).client, buyer("tess", tiffin).client, buyer("vera", verde).client)
   runs: List<(Text, Text, Cost)> = [(alder, "Fish pie", 300), (tiffin, "Chicken korma", 500)]
-  day_id = send_day(pat, heading("2027-02-26", line), runs, 600)
+  day_id = send_day(pat, heading("2027-02-26", line), runs, 600).id
   wait(24h * 9)
   pat.send(Server.closing.close(Seen.of(pat.send(Server.day_reports.one(day_id)).entry)))
   Scene { pat, al, tess, vera, alder, tiffin, verde, day_id }
@@ -164,7 +165,7 @@ test "of three calls that amend a day at once, one succeeds" {
 test "an open day can't be amended, and a buyer can't start an amendment or open one" {
   play(() => {
     var scene = Scene()
-    open_id = send_day(scene.pat, heading("2027-03-05"), [(scene.tiffin, "Dal", 90)], 60)
+    open_id = send_day(scene.pat, heading("2027-03-05"), [(scene.tiffin, "Dal", 90)], 60).id
     expect scene.pat.send(Server.amendments.start(open_id)) fails e
       and e.message == "This day is still open, so correct it instead."
     expect scene.tess.send(Server.amendments.start(scene.day_id)) fails e and e.kind is :forbidden
@@ -190,7 +191,7 @@ test "an amendment keeps its day's date and line, and has a day's limit on steps
 test "a recipe that's only in a draft amendment is kept from other brands" {
   play(() => {
     var scene = Scene()
-    other_id = send_day(scene.pat, heading("2027-03-05"), [(scene.alder, "Stew", 90)], 60)
+    other_id = send_day(scene.pat, heading("2027-03-05"), [(scene.alder, "Stew", 90)], 60).id
     scene.start()
     enter_steps(scene.pat, scene.id, [run(scene.tiffin, "Saag paneer")])
     scene.al.send(Server.statements.ask(scene.alder, other_id, "Why?"))

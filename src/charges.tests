@@ -1,17 +1,15 @@
 import calls { Edit }
 import test_tabs { css }
 import server/scenarios
-import ./helpers { buyer, invited, with_history, with_statements }
+import ./helpers { buyer, move_buyer, with_history, with_statements }
 import ./main { play }
-import ./people
-import ./statements
 
 with scenarios
 
 test "a buyer's first screen has their own charges, a month at a time" with test_tabs {
   play(() => {
     factory = with_history()
-    tab = buyer("tess", factory.tiffin).open_tab("/")
+    tab = buyer("tom", factory.tiffin).open_tab("/")
     expect tab.texts(css("header nav a")) == ["Charges"]
     expect tab.texts(css(".to-do a")) == ["Jan 31, 2027, Line 1", "Feb 1, 2027, Line 1"]
     expect tab.texts(css(".to-do .number")) == ["$20.00", "$45.00"]
@@ -36,8 +34,8 @@ test "a buyer's first screen has their own charges, a month at a time" with test
 
 test "a planner sees the open questions, and totals that follow a search" with test_tabs {
   play(() => {
-    factory = with_statements()
-    buyer("al", factory.alder).send(Server.statements.ask(factory.alder, factory.friday, "Why?"))
+    (factory, friday) = with_statements()
+    factory.al.ask(friday)
     tab = factory.pat.open_tab("/")
     expect tab.is_visible("1 brand is waiting for an answer.")
     expect tab.is_visible("$600.00 of cleaning, 3 brands")
@@ -53,9 +51,9 @@ test "a planner sees the open questions, and totals that follow a search" with t
 
 test "a buyer who is taken off a brand loses its charges" with test_tabs {
   play(() => {
-    factory = with_statements()
-    (tess, id) = invited("tess", :buyer, factory.tiffin)
-    _ = factory.pat.send(Server.people.set_brand(id, Edit.of(some(factory.tiffin), none)))
+    (factory, _) = with_statements()
+    tess = factory.tess
+    move_buyer(factory.pat, "tess", none)
     expect tess.send(Server.charges.of_month(none)).charges.is_empty()
     expect tess.send(Server.charges.to_do()).is_empty()
     expect tess.open_tab("/")

@@ -49,7 +49,14 @@ fn Scene.new() -> Scene {
 
   _ = pat.send(Server.sheets.set_stand_alone(id, alder, Edit.of(none, some(300))))
   _ = pat.send(Server.sheets.set_stand_alone(id, tiffin, Edit.of(none, some(500))))
-  Scene { pat, al: buyer("al", alder), tess: buyer("tess", tiffin), alder, tiffin, id }
+  Scene {
+    pat,
+    al: buyer("al", alder).client,
+    tess: buyer("tess", tiffin).client,
+    alder,
+    tiffin,
+    id,
+  }
 }
 
 fn Scene.report(self) -> Report { @pat.send(Server.day_reports.one(@id)) }

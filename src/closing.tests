@@ -3,7 +3,7 @@ import tasks
 import test_tabs { css }
 import server/scenarios { becomes_true, kill, start, wait }
 import ./days
-import ./helpers { buyer, cleaning, enter_steps, heading, with_figures, with_statements }
+import ./helpers { cleaning, heading, move_buyer, with_figures, with_statements }
 import ./main { play }
 import ./review
 import ./sheets
@@ -13,12 +13,12 @@ with scenarios
 
 test "a day can be closed as soon as every brand has accepted" with test_tabs {
   play(() => {
-    factory = with_statements()
-    tab = factory.pat.open_tab("/days/{factory.friday}")
-    for i, brand_id in [factory.tiffin, factory.alder, factory.verde] {
+    (factory, friday) = with_statements()
+    tab = friday.open_tab()
+    for reader in [factory.tess, factory.al, factory.vera] {
       expect not tab.is_visible("Close the day")
-      expect factory.close() fails e and e.message.starts_with("Each brand has to accept")
-      buyer("buyer{i}", brand_id).send(Server.statements.accept(factory.seen(brand_id)))
+      expect friday.close() fails e and e.message.starts_with("Each brand has to accept")
+      reader.accept(friday)
     }
 
     expect becomes_true(15s, () => tab.is_visible("Close the day"))
@@ -28,7 +28,7 @@ test "a day can be closed as soon as every brand has accepted" with test_tabs {
     expect tab.texts(css(".charge")) == ["$180.00", "$120.00", "$300.00"]
     expect tab.count(css("main form")) == 0
 
-    theirs = buyer("tess", factory.tiffin).open_tab("/charges/{factory.tiffin}/{factory.friday}")
+    theirs = factory.tess.open_statement(friday)
     expect theirs.is_visible("The day has been closed, so this charge is final.")
     expect theirs.count(css("main button")) == 0
   })
@@ -36,54 +36,61 @@ test "a day can be closed as soon as every brand has accepted" with test_tabs {
 
 test "silent brands get 72 hours, and another 72 for a correction" {
   play(() => {
-    factory = with_figures()
-    expect factory.close() fails e
-      and e.message == "The buyers haven't been sent these figures yet."
-    factory.send()
+    (factory, friday) = with_figures()
+    expect friday.close() fails e and e.message == "The buyers haven't been sent these figures yet."
+    friday.send()
     wait(73h)
-    factory.set_figure(factory.verde, 400)
-    expect factory.close() fails e
-      and e.message == "The buyers haven't been sent these figures yet."
+    friday.set_figure(factory.verde, 400)
+    expect friday.close() fails e and e.message == "The buyers haven't been sent these figures yet."
 
-    factory.send()
+    friday.send()
     wait(71h + 59m)
-    expect factory.close() fails e and e.message.starts_with("Each brand has to accept")
+    expect friday.close() fails e and e.message.starts_with("Each brand has to accept")
     wait(1m)
-    expect factory.statement(factory.alder).status is :lapsed
-    factory.close()
+    expect friday.statement(factory.alder).status is :lapsed
+    friday.close()
+  })
+}
+
+test "a day can be closed on a brand that has no buyer" {
+  play(() => {
+    (factory, friday) = with_figures()
+    move_buyer(factory.pat, "tess", none)
+    friday.send()
+    wait(73h)
+    friday.close()
+    expect friday.statement(factory.tiffin).status is :closed
   })
 }
 
 test "a question holds the day open even after the deadline, and through a restart" {
   play(() => {
-    factory = with_statements()
+    (factory, friday) = with_statements()
     wait(80h)
-    buyer("tess", factory.tiffin)
-      .send(Server.statements.ask(factory.tiffin, factory.friday, "Why?"))
+    factory.tess.ask(friday)
     kill()
     start([])
-    expect factory.close() fails e and e.message.starts_with("A buyer has asked a question.")
-    factory.answer(factory.tiffin, "Nuts.")
-    expect factory.close() fails e and e.message.starts_with("Each brand has to accept")
+    expect friday.close() fails e and e.message.starts_with("A buyer has asked a question.")
+    friday.answer(factory.tiffin, "Nuts.")
+    expect friday.close() fails e and e.message.starts_with("Each brand has to accept")
     wait(24h)
-    factory.close()
+    friday.close()
   })
 }
 
 test "when a question races the closing, just one of them succeeds" {
   play(() => {
-    factory = with_statements()
-    tess = buyer("tess", factory.tiffin)
+    (factory, friday) = with_statements()
     wait(73h)
     racers = [
-      (tess, Server.statements.ask(factory.tiffin, factory.friday, "Why?")),
-      (copy factory.pat, Server.closing.close(Seen.of(factory.entry()))),
+      (copy factory.tess.client, Server.statements.ask(factory.tiffin, friday.id, "Why?")),
+      (copy factory.pat, Server.closing.close(Seen.of(friday.entry()))),
     ]
 
     simulate(only: [], () => {
       replies = tasks.map_index(2, i => racers[i].0.post_call(racers[i].1))
       expect replies.count(reply => reply.status() == 200) == 1
-      expect factory.statement(factory.tiffin).status
+      expect friday.statement(factory.tiffin).status
         == if replies[0].status() == 200 { :questioned } else { :closed }
     })
   })
@@ -91,12 +98,12 @@ test "when a question races the closing, just one of them succeeds" {
 
 test "a closed day refuses every change, and says why" {
   play(() => {
-    factory = with_statements()
-    (pat, id, tess) = (copy factory.pat, factory.friday, buyer("tess", factory.tiffin))
+    (factory, friday) = with_statements()
+    (pat, id, tess) = (copy factory.pat, friday.id, factory.tess)
     wait(73h)
-    factory.close()
+    friday.close()
 
-    entry = factory.entry()
+    entry = friday.entry()
     for call in [
       Server.days.delete(Seen.of(entry)),
       Server.review.send(Seen.of(entry)),
@@ -107,14 +114,13 @@ test "a closed day refuses every change, and says why" {
       expect pat.send(call) fails e and e.message.contains("has been closed")
     }
 
-    moving = Server.days.set_heading(id, Edit.of(entry.heading, heading("2027-02-27")))
-    expect pat.send(moving) fails e and e.message.contains("has been closed")
-    expect factory.set_figure(factory.tiffin, 1) fails e and e.message.contains("has been closed")
-    expect enter_steps(pat, id, [cleaning(:rinse, 1)]) fails e
+    expect friday.set_heading(heading("2027-02-27")) fails e
       and e.message.contains("has been closed")
+    expect friday.set_figure(factory.tiffin, 1) fails e and e.message.contains("has been closed")
+    expect friday.add([cleaning(:rinse, 1)]) fails e and e.message.contains("has been closed")
     for call in [
       Server.statements.ask(factory.tiffin, id, "Why?"),
-      Server.statements.accept(factory.seen(factory.tiffin)),
+      Server.statements.accept(friday.seen(factory.tiffin)),
     ] {
       expect tess.send(call) fails e and e.message.contains("has been closed")
     }
@@ -123,11 +129,11 @@ test "a closed day refuses every change, and says why" {
 
 test "a day is closed whole or not at all, even if the server crashes or its disk fails" {
   play(() => {
-    factory = with_statements()
+    (factory, friday) = with_statements()
     wait(73h)
-    closing = Server.closing.close(Seen.of(factory.entry()))
+    closing = Server.closing.close(Seen.of(friday.entry()))
     _ = simulate(() => factory.pat.post_call(closing))
-    report = factory.report()
+    report = friday.report()
     expect report.statements.size == 3
     expect report.statements.all(
       sent => (sent.status is :closed) == (report.entry.stage is :closed)
@@ -138,15 +144,13 @@ test "a day is closed whole or not at all, even if the server crashes or its dis
 test "a day that's closed with no brands left shows its cleaning as the factory's own"
     with test_tabs {
   play(() => {
-    factory = with_statements()
-    for step in factory.entry().sheet.steps.filter(it => it.run() is not none) {
-      factory.pat.send(Server.sheets.remove_step(factory.friday, Seen.of(step)))
-    }
+    (_, friday) = with_statements()
+    for step in friday.steps().filter(it => it.run() is not none) { friday.remove(step) }
 
-    factory.send()
+    friday.send()
     wait(73h)
-    factory.close()
-    expect factory.pat.open_tab("/days/{factory.friday}").texts(css(".stats dd"))
+    friday.close()
+    expect friday.open_tab().texts(css(".stats dd"))
       == ["$600.00", "$0.00", "$600.00", "Beyond the stand-alone costs", "$0.00"]
   })
 }

@@ -2,9 +2,8 @@ import calls { Edit }
 import test_tabs { BrowserTab, css }
 import server/scenarios
 import ./brands
-import ./helpers { cleaning, enter_steps, with_figures, with_history, with_runs }
+import ./helpers { cleaning, with_figures, with_history, with_runs }
 import ./main { play }
-import ./sheets
 
 with scenarios
 
@@ -20,8 +19,8 @@ fn has_part(tab: BrowserTab, title: Str, width: Str) -> Bool {
 
 test "charges appear once every brand has a stand-alone cost" with test_tabs {
   play(() => {
-    factory = with_runs()
-    tab = factory.pat.open_tab("/days/{factory.friday}")
+    (_, friday) = with_runs()
+    tab = friday.open_tab()
     enter_figure(tab, "Tiffin", "500")
     enter_figure(tab, "Alder", "300")
     expect tab.texts(css(".charge")) == ["—", "—", "—"]
@@ -44,9 +43,9 @@ test "charges appear once every brand has a stand-alone cost" with test_tabs {
 
 test "cleaning beyond the stand-alone costs is shown as the factory's own" with test_tabs {
   play(() => {
-    factory = with_figures()
-    enter_steps(factory.pat, factory.friday, [cleaning(:full_wash, 650)])
-    tab = factory.pat.open_tab("/days/{factory.friday}")
+    (_, friday) = with_figures()
+    friday.add([cleaning(:full_wash, 650)])
+    tab = friday.open_tab()
     expect tab.texts(css(".charge")) == ["$300.00", "$200.00", "$500.00"]
     expect tab.texts(css(".stats dd"))
       == ["$1,250.00", "$1,000.00", "$250.00", "Beyond the stand-alone costs", "$0.00"]
@@ -56,12 +55,12 @@ test "cleaning beyond the stand-alone costs is shown as the factory's own" with 
 
 test "no move of a run or a cleaning changes a charge" {
   play(() => {
-    factory = with_figures()
-    ids = factory.entry().sheet.steps.map(step => copy step.id)
-    for moved in ids {
-      for next in ids.map(id => some(copy id)) + [none] {
-        factory.pat.send(Server.sheets.move_step(factory.friday, moved, next))
-        expect factory.report().shares.filter_map(share => share.charge) == [180, 120, 300]
+    (_, friday) = with_figures()
+    steps = friday.steps()
+    for moved in steps {
+      for next in steps.map(step => some(copy step)) + [none] {
+        friday.move(moved, before: next)
+        expect friday.report().shares.filter_map(share => share.charge) == [180, 120, 300]
       }
     }
   })
@@ -69,11 +68,9 @@ test "no move of a run or a cleaning changes a charge" {
 
 test "a brand that didn't run can't be given a stand-alone cost" {
   play(() => {
-    factory = with_figures()
+    (factory, friday) = with_figures()
     idle = factory.pat.send(Server.brands.add("Idle"))
-    expect factory.pat.send(
-      Server.sheets.set_stand_alone(factory.friday, idle, Edit.of(none, some(90)))
-    ) fails e and e.message == "That brand has no run on this day."
+    expect friday.set_figure(idle, 90) fails e and e.message == "That brand has no run on this day."
   })
 }
 
@@ -96,11 +93,11 @@ test "closed days leave the cards, and are added up by month" with test_tabs {
 
 test "a closed day's odd cents are counted as the factory's own" {
   play(() => {
-    factory = with_figures()
-    factory.set_figure(factory.verde, 300)
-    factory.send()
+    (factory, friday) = with_figures()
+    friday.set_figure(factory.verde, 300)
+    friday.send()
     scenarios.wait(73h)
-    factory.close()
+    friday.close()
     expect factory.pat.send(Server.day_reports.closed(none)).days[0].factorys_own == 0.02
   })
 }

@@ -3,7 +3,7 @@ import test_tabs { BrowserTab, css }
 import server/scenarios
 import ./charges
 import ./day_reports
-import ./helpers { buyer, heading, send_day, signed_in, with_statements }
+import ./helpers { heading, send_day, signed_in, start_day, with_statements }
 import ./main { play }
 
 fn start_by_form(tab: BrowserTab, date: Str, line: Str) {
@@ -52,20 +52,18 @@ test "of three calls that start the same day at once, one succeeds" with scenari
 
 test "a sent day holds its old date and line until its corrections are sent" with scenarios {
   play(() => {
-    factory = with_statements()
-    (pat, tess) = (copy factory.pat, buyer("tess", factory.tiffin))
+    (factory, friday) = with_statements()
+    (pat, tess) = (copy factory.pat, factory.tess)
     moved = each(heading("2027-02-25"), heading("2027-02-26", "Line 2"))
-    _ = pat.send(Server.days.set_heading(factory.friday, Edit.of(heading("2027-02-26"), moved)))
+    friday.set_heading(moved)
 
     (again, spare) = (heading("2027-02-26", "LINE 1"), heading("2027-02-01"))
     refusal = "Buyers still have statements for LINE 1 on that date, from the day that's now "
       + "{moved.line} on {moved.date}. Send its corrections first."
     expect send_day(pat, again, [(factory.tiffin, "Dal", 90)], 60) fails e and e.message == refusal
-    other_id = pat.send(Server.days.start(spare))
-    expect pat.send(Server.days.set_heading(other_id, Edit.of(spare, again))) fails e
-      and e.message == refusal
+    expect start_day(pat, spare).set_heading(again) fails e and e.message == refusal
 
-    factory.send()
+    friday.send()
     _ = send_day(pat, again, [(factory.tiffin, "Dal", 90)], 60)
     listed = tess.send(Server.charges.of_month(none)).charges
     expect listed.map(it => "{it.date} {it.line} {it.charge}")
@@ -75,17 +73,16 @@ test "a sent day holds its old date and line until its corrections are sent" wit
 
 test "a sent day that was moved by mistake can be moved back" with scenarios {
   play(() => {
-    factory = with_statements()
-    (friday, thursday) = (heading("2027-02-26"), heading("2027-02-25"))
-    _ = factory.pat.send(Server.days.set_heading(factory.friday, Edit.of(friday, thursday)))
-    _ = factory.pat.send(Server.days.set_heading(factory.friday, Edit.of(thursday, friday)))
-    expect factory.report().next is :wait(_)
+    (_, friday) = with_statements()
+    friday.set_heading(heading("2027-02-25"))
+    friday.set_heading(heading("2027-02-26"))
+    expect friday.report().next is :wait(_)
   })
 }
 
 test "a stray space in a line's name doesn't let its day be billed again" with scenarios {
   play(() => {
-    factory = with_statements()
+    (factory, _) = with_statements()
     again = heading("2027-02-26", "Line  1")
     expect send_day(factory.pat, again, [(factory.tiffin, "Dal", 90)], 60) fails e
       and e.message == "Line  1 already has a day for that date."

@@ -1,9 +1,7 @@
 import calls { Edit }
 import server/scenarios
-import ./days
-import ./helpers { buyer, enter_steps, heading, run, send_day, with_figures, with_statements }
+import ./helpers { heading, run, send_day, with_figures, with_statements }
 import ./main { play }
-import ./statements
 import ./brands
 
 fn mentions(text: Str, name: Str) -> Bool { Name("rival", name).is_in(words_of(text)) }
@@ -58,42 +56,39 @@ test "a brand may be told its own names, but not a rival's longer one" {
 
 test "an answer that names another brand or its recipe isn't sent" with scenarios {
   play(() => {
-    factory = with_statements()
-    buyer("tess", factory.tiffin)
-      .send(Server.statements.ask(factory.tiffin, factory.friday, "Was it Alder?"))
-    expect factory.answer(factory.tiffin, "Yes, alder.") fails e
+    (factory, friday) = with_statements()
+    factory.tess.ask(friday, "Was it Alder?")
+    expect friday.answer(factory.tiffin, "Yes, alder.") fails e
       and e.message == "Your answer mentions “Alder”, which Tiffin mustn't see. Please reword it."
-    expect factory.answer(factory.tiffin, "A fish pie ran last.") fails e
+    expect friday.answer(factory.tiffin, "A fish pie ran last.") fails e
       and e.message.contains("“Fish pie”")
-    factory.answer(factory.tiffin, "Tiffin's korma has nuts.")
+    friday.answer(factory.tiffin, "Tiffin's korma has nuts.")
   })
 }
 
 test "a day isn't sent if its line is named after a brand" with scenarios {
   play(() => {
-    factory = with_figures()
-    change = Edit.of(factory.entry().heading, heading("2027-02-26", "Alder line"))
-    _ = factory.pat.send(Server.days.set_heading(factory.friday, change))
-    expect factory.send() fails e and e.message.starts_with("The line's name mentions “Alder”")
+    (_, friday) = with_figures()
+    friday.set_heading(heading("2027-02-26", "Alder line"))
+    expect friday.send() fails e and e.message.starts_with("The line's name mentions “Alder”")
   })
 }
 
 test "an answer doesn't name what a rival ran the day before" with scenarios {
   play(() => {
-    factory = with_statements()
+    (factory, friday) = with_statements()
     _ = send_day(factory.pat, heading("2027-02-25"), [(factory.alder, "Lamb tagine", 90)], 60)
-    buyer("tess", factory.tiffin)
-      .send(Server.statements.ask(factory.tiffin, factory.friday, "Why?"))
-    expect factory.answer(factory.tiffin, "The line still had lamb tagine on it.") fails e
+    factory.tess.ask(friday)
+    expect friday.answer(factory.tiffin, "The line still had lamb tagine on it.") fails e
       and e.message.contains("“Lamb tagine”")
   })
 }
 
 test "a day isn't sent if a brand's recipe names a rival" with scenarios {
   play(() => {
-    factory = with_figures()
-    enter_steps(factory.pat, factory.friday, [run(factory.tiffin, "Alder stew")])
-    expect factory.send() fails e
+    (factory, friday) = with_figures()
+    friday.add([run(factory.tiffin, "Alder stew")])
+    expect friday.send() fails e
       and e.message
         == "The recipe “Alder stew” mentions “Alder”, which Tiffin mustn't see. Please reword it."
   })
@@ -102,16 +97,16 @@ test "a day isn't sent if a brand's recipe names a rival" with scenarios {
 test "a rival's name isn't let through for its spacing, a plural, or being part of the reader's"
     with scenarios {
   play(() => {
-    factory = with_statements()
+    (factory, friday) = with_statements()
     _ = factory.pat.send(Server.brands.add("Verde"))
-    buyer("vi", factory.verde).send(Server.statements.ask(factory.verde, factory.friday, "Why?"))
+    factory.vera.ask(friday)
     (reply, slip) = each(
       ("The fish pies ran next.", "Fish pie"),
       ("See fishpie.pdf.", "Fish pie"),
       ("That was batch Alder2.", "Alder"),
       ("Verde had the line before Casa Verde.", "Verde"),
     )
-    expect factory.answer(factory.verde, reply) fails e and e.message.contains("“{slip}”")
-    factory.answer(factory.verde, "Casa Verde's chili stains.")
+    expect friday.answer(factory.verde, reply) fails e and e.message.contains("“{slip}”")
+    friday.answer(factory.verde, "Casa Verde's chili stains.")
   })
 }

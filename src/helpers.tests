@@ -1,8 +1,8 @@
-// What the tests share: plain values, people, and the factory that most scenes begin with.
+// What the tests share: plain values, people, the steps that they take, and the factory.
 //
 // `Server.FILE.NAME(…)` makes the call that the page would. A client's `send` sends it and returns
 // the result, or fails as it would on the page. `post_call` returns the whole reply.
-import calls { Edit, Seen }
+import calls { Edit, ExportCall, Seen }
 import test_tabs { BrowserTab }
 import time
 import server/scenarios {
@@ -10,14 +10,15 @@ import server/scenarios {
 }
 import ../share/day { Heading }
 import ../share/money { Cost }
-import ../share/names { Note }
+import ../share/names { Message, Note }
 import ../share/work { Cleaning, CleaningKind, Run, Step, Work }
 import ./account
+import ./amendments
 import ./brands
 import ./closing
 import ./day_reports { Report }
 import ./days { Entry }
-import ./people
+import ./people { Person }
 import ./reset
 import ./review
 import ./roles { Role }
@@ -71,14 +72,24 @@ pub fn invited(
   (signed_in(name), id_of(admin, name))
 }
 
-pub fn id_of(staff: TestClient, name: Str) -> Text {
-  everyone = staff.send(Server.people.list())
-  copy (everyone.first_where(it => it.email == "{name}@example.com") else panic("not listed")).id
+pub fn person(staff: TestClient, name: Str) -> Person {
+  staff.send(Server.people.list()).first_where(it => it.email == "{name}@example.com")
+    else panic("not listed")
+}
+
+pub fn id_of(staff: TestClient, name: Str) -> Text { person(staff, name).id }
+
+pub fn set_disabled(staff: TestClient, name: Str, is_disabled: Bool = true) {
+  staff.send(Server.people.set_disabled(id_of(staff, name), is_disabled))
+}
+
+// With no brand, the buyer is left without one.
+pub fn move_buyer(staff: TestClient, name: Str, brand_id: Text?) {
+  found = person(staff, name)
+  _ = staff.send(Server.people.set_brand(found.id, Edit.of(found.brand_id, brand_id)))
 }
 
 pub fn joined(name: Str) -> TestClient { invited(name).0 }
-
-pub fn buyer(name: Str, brand_id: Str) -> TestClient { invited(name, :buyer, Text(brand_id)).0 }
 
 // Returns the code in the newest mail to them, which starts with a link that ends in it.
 pub fn mailed_code(name: Str, since: Checkpoint) -> Text {
@@ -100,105 +111,201 @@ pub fn sign_in_by_form(tab: BrowserTab, name: Str, password: Str) {
   tab.click("Sign in")
 }
 
+// ## A planner's steps
+
+// A day or an amendment, and the planner who takes its steps.
+pub data TestDay { planner: TestClient, id: Text }
+
+// A brand's id, its recipe and its stand-alone cost.
+pub type PricedRun = (Text, Text, Cost)
+
+pub fn start_day(planner: TestClient, named: Heading) -> TestDay {
+  TestDay { planner, id: planner.send(Server.days.start(named)) }
+}
+
+// Enters and sends a day that has one wash.
+pub fn send_day(planner: TestClient, named: Heading, runs: [PricedRun], wash: Cost) -> TestDay {
+  started = start_day(planner, named)
+  for (brand_id, recipe, alone) in runs { started.add_run(brand_id, recipe, alone) }
+  started.add([cleaning(:full_wash, wash)])
+  started.send()
+  started
+}
+
+// The same day in another planner's hands.
+pub fn TestDay.by(self, planner: TestClient) -> TestDay { TestDay { planner, id: @id } }
+
+pub fn TestDay.open_tab(self) -> BrowserTab { @planner.open_tab("/days/{@id}") }
+pub fn TestDay.report(self) -> Report { @planner.send(Server.day_reports.one(@id)) }
+pub fn TestDay.entry(self) -> Entry { @report().entry }
+pub fn TestDay.steps(self) -> List<Step> { @entry().sheet.steps }
+
+pub fn TestDay.set_heading(self, named: Heading) {
+  _ = @planner.send(Server.days.set_heading(@id, Edit.of(@entry().heading, named)))
+}
+
+pub fn TestDay.add(self, steps: [Work]) {
+  for step in steps {
+    match step {
+      :run(entered) => @planner.send(Server.sheets.add_run(@id, entered))
+      :cleaning(entered) => @planner.send(Server.sheets.add_cleaning(@id, entered))
+    }
+  }
+}
+
+pub fn TestDay.add_run(self, brand_id: Str, recipe: Str, alone: Cost) {
+  @add([run(brand_id, recipe)])
+  @set_figure(brand_id, alone)
+}
+
+pub fn TestDay.change(self, step: Step, changed: Work) {
+  _ = @planner.send(Server.sheets.change_step(@id, step.id, Edit.of(step.work, changed)))
+}
+
+pub fn TestDay.set_wash(self, cost: Cost, note: Note? = none) {
+  wash = @steps().first_where(it => it.cleaning()?.kind == CleaningKind.full_wash)
+  @change(wash else panic("there's a wash"), cleaning(:full_wash, cost, note))
+}
+
+pub fn TestDay.remove(self, step: Step) {
+  @planner.send(Server.sheets.remove_step(@id, Seen.of(step)))
+}
+
+pub fn TestDay.take_off(self, brand_id: Str) {
+  for step in @steps().filter(it => it.run()?.brand_id == brand_id) { @remove(step) }
+}
+
+// With no `before`, this puts the step last.
+pub fn TestDay.move(self, step: Step, before: Step? = none) {
+  @planner.send(Server.sheets.move_step(@id, step.id, before?.id))
+}
+
+pub fn TestDay.set_figure(self, brand_id: Str, alone: Cost?) {
+  change = Edit.of(@entry().sheet.stand_alone.get(brand_id), alone)
+  _ = @planner.send(Server.sheets.set_stand_alone(@id, brand_id, change))
+}
+
+pub fn TestDay.send(self) { @planner.send(Server.review.send(Seen.of(@entry()))) }
+pub fn TestDay.close(self) { @planner.send(Server.closing.close(Seen.of(@entry()))) }
+pub fn TestDay.delete(self) { @planner.send(Server.days.delete(Seen.of(@entry()))) }
+
+pub fn TestDay.statement(self, brand_id: Str) -> ShownStatement {
+  @planner.send(Server.statements.one(brand_id, @id))
+}
+
+pub fn TestDay.seen(self, brand_id: Str) -> Seen<Version> { Seen.of(@statement(brand_id).version) }
+
+pub fn TestDay.answer(self, brand_id: Str, reply: Str) {
+  @planner.send(Server.statements.answer(@seen(brand_id), reply))
+}
+
+pub fn TestDay.amend(self) -> TestDay {
+  TestDay { planner: @planner, id: @planner.send(Server.amendments.start(@id)) }
+}
+
+pub fn TestDay.give_reason(self, reason: Message?) {
+  change = Edit.of(@entry().amendment?.reason, reason)
+  _ = @planner.send(Server.amendments.set_reason(@id, change))
+}
+
+// ## A buyer's steps
+
+pub data TestBuyer { client: TestClient, brand_id: Text }
+
+pub fn buyer(name: Str, brand_id: Str, called: Str? = none) -> TestBuyer {
+  TestBuyer { client: invited(name, :buyer, Text(brand_id), called).0, brand_id }
+}
+
+pub fn TestBuyer.send<T: Owned>(self, call: ExportCall<T>) -> T { @client.send(call) }
+pub fn TestBuyer.open_tab(self, address: Str) -> BrowserTab { @client.open_tab(address) }
+
+pub fn TestBuyer.open_statement(self, sent: TestDay) -> BrowserTab {
+  @open_tab("/charges/{@brand_id}/{sent.id}")
+}
+
+pub fn TestBuyer.statement(self, sent: TestDay) -> ShownStatement {
+  @send(Server.statements.one(@brand_id, sent.id))
+}
+
+pub fn TestBuyer.ask(self, sent: TestDay, question: Message = "Why?") {
+  @send(Server.statements.ask(@brand_id, sent.id, question))
+}
+
+pub fn TestBuyer.accept(self, sent: TestDay) {
+  @send(Server.statements.accept(Seen.of(@statement(sent).version)))
+}
+
 // ## The factory
 
-// Pat is the planner. The rest are ids.
-pub data Factory { pat: TestClient, alder: Text, tiffin: Text, verde: Text, friday: Text }
+// Pat is the planner. Al buys for Alder, Tess for Tiffin and Vera for Casa Verde.
+pub data Factory {
+  pat: TestClient,
+  al: TestBuyer,
+  tess: TestBuyer,
+  vera: TestBuyer,
+  alder: Text,
+  tiffin: Text,
+  verde: Text,
+}
 
-// On Friday three brands ran, and the cleaning cost $600.
-pub fn with_runs() -> Factory {
-  (pat, _) = invited("pat", :planner)
-  tiffin = pat.send(Server.brands.add("Tiffin"))
+pub fn Factory.new(planners_name: Str = "pat", role: Role = :planner) -> Factory {
+  (pat, _) = invited("pat", role, called: planners_name)
   alder = pat.send(Server.brands.add("Alder"))
+  tiffin = pat.send(Server.brands.add("Tiffin"))
   verde = pat.send(Server.brands.add("Casa Verde"))
-  friday = pat.send(Server.days.start(heading("2027-02-26")))
-  enter_steps(pat, friday, [
-    run(tiffin, "Korma"),
+  (al, tess, vera) = (buyer("al", alder), buyer("tess", tiffin), buyer("vera", verde))
+  Factory { pat, al, tess, vera, alder, tiffin, verde }
+}
+
+// ## A Friday with three brands
+
+// The cleaning cost $600, and no stand-alone cost has been entered.
+pub fn with_runs() -> (Factory, TestDay) {
+  factory = Factory()
+  friday = start_day(factory.pat, heading("2027-02-26"))
+  friday.add([
+    run(factory.tiffin, "Korma"),
     cleaning(:rinse, 70),
-    run(tiffin, "Dal"),
+    run(factory.tiffin, "Dal"),
     cleaning(:rinse, 80),
-    run(verde, "Bean chili"),
-    run(alder, "Fish pie"),
+    run(factory.verde, "Bean chili"),
+    run(factory.alder, "Fish pie"),
     cleaning(:full_wash, 450),
   ])
 
-  Factory { pat, alder, tiffin, verde, friday }
+  (factory, friday)
 }
 
 // The stand-alone costs come to $1,000, so each brand pays 60% of its own.
-pub fn with_figures() -> Factory {
-  factory = with_runs()
-  factory.set_figure(factory.tiffin, 500)
-  factory.set_figure(factory.alder, 300)
-  factory.set_figure(factory.verde, 200)
-  factory
+pub fn with_figures() -> (Factory, TestDay) {
+  (factory, friday) = with_runs()
+  friday.set_figure(factory.tiffin, 500)
+  friday.set_figure(factory.alder, 300)
+  friday.set_figure(factory.verde, 200)
+  (factory, friday)
 }
 
 // Tiffin has been charged $300, Alder $180 and Casa Verde $120.
-pub fn with_statements() -> Factory {
-  factory = with_figures()
-  factory.send()
-  factory
+pub fn with_statements() -> (Factory, TestDay) {
+  (factory, friday) = with_figures()
+  friday.send()
+  (factory, friday)
 }
 
 // February 26 and 28 are closed, and January 31 and February 1 are still with the buyers.
 pub fn with_history() -> Factory {
-  factory = with_statements()
+  (factory, friday) = with_statements()
   Factory { pat, alder, tiffin, .. } = factory
   _ = send_day(pat, heading("2027-02-01"), [(tiffin, "Dal", 60), (alder, "Stew", 140)], 150)
   _ = send_day(pat, heading("2027-01-31"), [(tiffin, "Dal", 50)], 20)
   costly = send_day(pat, heading("2027-02-28"), [(tiffin, "Saag", 100), (alder, "Stew", 150)], 290)
   wait(73h)
-  factory.close()
-  pat.send(Server.closing.close(Seen.of(pat.send(Server.day_reports.one(costly)).entry)))
+  friday.close()
+  costly.close()
   factory
 }
 
-// Enters and sends a day with one wash, and returns its id. Each of `runs` has a brand's id, its
-// recipe and its stand-alone cost.
-pub fn send_day(
-  planner: TestClient,
-  named: Heading,
-  runs: [(Text, Text, Cost)],
-  wash: Cost,
-) -> Text {
-  id = planner.send(Server.days.start(named))
-  for (brand_id, recipe, cost) in runs {
-    enter_steps(planner, id, [run(brand_id, recipe)])
-    _ = planner.send(Server.sheets.set_stand_alone(id, brand_id, Edit.of(none, some(cost))))
-  }
-
-  enter_steps(planner, id, [cleaning(:full_wash, wash)])
-  planner.send(Server.review.send(Seen.of(planner.send(Server.day_reports.one(id)).entry)))
-  id
-}
-
-pub fn enter_steps(planner: TestClient, day_id: Str, steps: [Work]) {
-  for step in steps {
-    match step {
-      :run(entered) => planner.send(Server.sheets.add_run(day_id, entered))
-      :cleaning(entered) => planner.send(Server.sheets.add_cleaning(day_id, entered))
-    }
-  }
-}
-
-pub fn Factory.report(self) -> Report { @pat.send(Server.day_reports.one(@friday)) }
-pub fn Factory.entry(self) -> Entry { @report().entry }
-
-pub fn Factory.set_figure(self, brand_id: Str, cost: Cost) {
-  change = Edit.of(@entry().sheet.stand_alone.get(brand_id), some(cost))
-  _ = @pat.send(Server.sheets.set_stand_alone(@friday, brand_id, change))
-}
-
-pub fn Factory.send(self) { @pat.send(Server.review.send(Seen.of(@entry()))) }
-pub fn Factory.close(self) { @pat.send(Server.closing.close(Seen.of(@entry()))) }
-
-pub fn Factory.statement(self, brand_id: Str) -> ShownStatement {
-  @pat.send(Server.statements.one(brand_id, @friday))
-}
-
-pub fn Factory.seen(self, brand_id: Str) -> Seen<Version> { Seen.of(@statement(brand_id).version) }
-
-pub fn Factory.answer(self, brand_id: Str, reply: Str) {
-  @pat.send(Server.statements.answer(@seen(brand_id), reply))
+// This goes once no file has a Scene of its own.
+pub fn enter_steps(planner: TestClient, id: Str, steps: [Work]) {
+  TestDay { planner, id }.add(steps)
 }

@@ -2,11 +2,11 @@ import calls { Edit, Seen }
 import server/scenarios { Checkpoint, checkpoint, last_as_reply, set_peer, wait }
 import ./amendments { Scene }
 import ./helpers {
-  buyer, cleaning, enter_steps, Factory, id_of, invited, signed_in, with_figures, with_statements,
+  buyer, cleaning, Factory, id_of, invited, move_buyer, set_disabled, signed_in, TestDay,
+  with_figures, with_statements,
 }
 import ./main { play }
 import ./people
-import ./review
 import ./statements
 
 // This leaves out the mail about who a brand's buyers are, which buyer_mail.tests counts.
@@ -18,23 +18,19 @@ fn mail_count(since: Checkpoint, name: Str) -> Int {
 
 test "each person is mailed once each time that a statement needs them" with scenarios {
   play(() => {
-    factory = with_figures()
-    (tess, _) = (buyer("tess", factory.tiffin), buyer("al", factory.alder))
+    (factory, friday) = with_figures()
     factory.pat.send(Server.people.set_disabled(invited("gone", :buyer, factory.tiffin).1, true))
     since = checkpoint()
-    factory.send()
-    factory.send()
+    friday.send()
+    friday.send()
     expect mail_count(since, "tess") == 1
     expect last_as_reply(since.outgoing_calls("MAIL tess@example.com")).body.lines()[0]
-      == "https://app.example/charges/{factory.tiffin}/{factory.friday}"
+      == "https://app.example/charges/{factory.tiffin}/{friday.id}"
 
-    for _ in 0..2 {
-      tess.send(Server.statements.ask(factory.tiffin, factory.friday, "Why?"))
-    }
-
-    factory.answer(factory.tiffin, "Nuts.")
-    factory.set_figure(factory.tiffin, 450)
-    factory.send()
+    for _ in 0..2 { factory.tess.ask(friday) }
+    friday.answer(factory.tiffin, "Nuts.")
+    friday.set_figure(factory.tiffin, 450)
+    friday.send()
     expect ["pat", "tess", "al", "gone"].map(name => mail_count(since, name)) == [2, 3, 2, 0]
   })
 }
@@ -42,34 +38,31 @@ test "each person is mailed once each time that a statement needs them" with sce
 test "a question goes to the factory, and not to a planner who now buys for a rival"
     with scenarios {
   play(() => {
-    (factory, admin) = (with_statements(), signed_in("admin"))
-    (tess, pat_id) = (buyer("tess", factory.tiffin), id_of(admin, "pat"))
-    admin.send(Server.people.set_role(pat_id, :buyer))
-    _ = admin.send(Server.people.set_brand(pat_id, Edit.of(none, some(factory.alder))))
+    (factory, friday) = with_statements()
+    befall(:moves, "pat", factory)
     since = checkpoint()
-    tess.send(Server.statements.ask(factory.tiffin, factory.friday, "Why?"))
+    factory.tess.ask(friday)
     expect ["pat", "admin"].map(name => mail_count(since, name)) == [0, 1]
   })
 }
 
 test "a question is mailed while another is waiting, even if the sender has left" with scenarios {
   play(() => {
-    (factory, admin, (sam, sam_id)) = (with_figures(), signed_in("admin"), invited("sam", :planner))
-    (tess, tom) = (buyer("tess", factory.tiffin), buyer("tom", factory.tiffin))
-    _ = buyer("al", factory.alder)
-    sam.send(Server.review.send(Seen.of(factory.entry())))
+    (factory, friday) = with_figures()
+    (admin, (sam, _)) = (signed_in("admin"), invited("sam", :planner))
+    (tess, tom) = (factory.tess, buyer("tom", factory.tiffin))
+    friday.by(sam).send()
     wait(30s)
     everyone = ["sam", "pat", "admin", "tess", "tom", "al"]
-    asking = Server.statements.ask(factory.tiffin, factory.friday, "Why?")
 
     var since = checkpoint()
-    tess.send(asking)
-    tom.send(asking)
+    tess.ask(friday)
+    tom.ask(friday)
     expect everyone.map(name => mail_count(since, name)) == [2, 0, 0, 0, 0, 0]
 
-    admin.send(Server.people.set_disabled(sam_id, true))
+    set_disabled(admin, "sam")
     since = checkpoint()
-    tom.send(asking)
+    tom.ask(friday)
     expect everyone.map(name => mail_count(since, name)) == [0, 1, 1, 0, 0, 0]
   })
 }
@@ -79,15 +72,12 @@ type Fate = stays | disabled | loses_access | moves
 
 fn befall(fate: Fate, name: Str, factory: Factory) {
   admin = signed_in("admin")
-  id = id_of(admin, name)
   match fate {
     :stays => {}
-    :disabled => admin.send(Server.people.set_disabled(id, true))
+    :disabled => set_disabled(admin, name)
     :loses_access | :moves => {
-      admin.send(Server.people.set_role(id, :buyer))
-      was = admin.send(Server.people.list()).first_where(it => it.id == id)?.brand_id
-      now = if fate is :moves { some(factory.alder) } else { none }
-      _ = admin.send(Server.people.set_brand(id, Edit.of(was, now)))
+      admin.send(Server.people.set_role(id_of(admin, name), :buyer))
+      move_buyer(admin, name, if fate is :moves { some(factory.alder) } else { none })
     }
   }
 }
@@ -100,16 +90,16 @@ test "mail reaches just those who can open its link, and a question always reach
   quinn_fate: Fate,
 ) with scenarios {
   play(() => {
-    factory = with_figures()
-    (tess, _) = (buyer("tess", factory.tiffin), buyer("tom", factory.tiffin))
+    (factory, friday) = with_figures()
+    (tess, _) = (factory.tess, buyer("tom", factory.tiffin))
     _ = invited("quinn", :planner)
     wait(30s)
     set_peer("smtp", :down)
-    factory.send()
-    tess.send(Server.statements.ask(factory.tiffin, factory.friday, "Why?"))
-    factory.answer(factory.tiffin, "Nuts.")
-    factory.set_figure(factory.tiffin, 450)
-    factory.send()
+    friday.send()
+    tess.ask(friday)
+    friday.answer(factory.tiffin, "Nuts.")
+    friday.set_figure(factory.tiffin, 450)
+    friday.send()
     for (fate, name) in [(tess_fate, "tess"), (pat_fate, "pat"), (quinn_fate, "quinn")] {
       befall(fate, name, factory)
     }
@@ -140,29 +130,29 @@ test "every question is mailed to its bill's sender, or else to every planner wh
 ) with scenarios {
   set_time_limit(5m)
   play(() => {
-    (factory, admin) = (with_statements(), signed_in("admin"))
-    (tess, _) = (buyer("tess", factory.tiffin), invited("sam", :planner))
-    by_admin = Factory { ..factory, pat: admin }
+    ((factory, friday), admin) = (with_statements(), signed_in("admin"))
+    (tess, _) = (factory.tess, invited("sam", :planner))
+    by_admin = friday.by(admin)
     var sender = Planner.pat, gone = Set<Planner>()
     for interlude in [Interlude.nothing] + interludes {
       match interlude {
         :nothing => {}
         :answer => by_admin.answer(factory.tiffin, "Nuts.")
-        :accept => tess.send(Server.statements.accept(by_admin.seen(factory.tiffin)))
+        :accept => tess.accept(friday)
         :correct(who) => if not gone.has(who) {
-          enter_steps(admin, factory.friday, [cleaning(:rinse, 5)])
-          signed_in(who.name).send(Server.review.send(Seen.of(by_admin.entry())))
+          by_admin.add([cleaning(:rinse, 5)])
+          friday.by(signed_in(who.name)).send()
           sender = who
         }
         :leave(who) | :come_back(who) => {
-          admin.send(Server.people.set_disabled(id_of(admin, who.name), interlude is :leave(_)))
+          set_disabled(admin, who.name, interlude is :leave(_))
           if interlude is :leave(_) { gone.add(who) } else { gone.swap_remove(who) }
         }
       }
 
       wait(30s)
       since = checkpoint()
-      tess.send(Server.statements.ask(factory.tiffin, factory.friday, "Why?"))
+      tess.ask(friday)
       for who in Planner.all {
         is_told = not gone.has(who) and (who == sender or gone.has(sender))
         expect mail_count(since, who.name) == if is_told { 1 } else { 0 }
@@ -175,10 +165,10 @@ test "every question is mailed to its bill's sender, or else to every planner wh
 }
 
 // Returns the last line of the mail that Tess gets for a bill, once the relay is back.
-fn advice_after(outage: Duration, factory: Factory) -> Text {
+fn advice_after(outage: Duration, friday: TestDay) -> Text {
   wait(30s)
   set_peer("smtp", :down)
-  factory.send()
+  friday.send()
   wait(outage)
   since = checkpoint()
   set_peer("smtp", :ok)
@@ -188,9 +178,8 @@ fn advice_after(outage: Duration, factory: Factory) -> Text {
 
 test "a mail that's two days late doesn't promise three more" with scenarios {
   play(() => {
-    factory = with_figures()
-    _ = buyer("tess", factory.tiffin)
-    expect advice_after(48h, factory)
+    (_, friday) = with_figures()
+    expect advice_after(48h, friday)
       .starts_with("You can accept or question it until at least Thu, 04 Mar 2027 09:0")
   })
 }
@@ -201,16 +190,15 @@ test "a bill's mail names its statement's own deadline" (hours: Outage, is_corre
     with scenarios {
   set_time_limit(5m)
   play(() => {
-    factory = with_figures()
-    _ = buyer("tess", factory.tiffin)
+    (factory, friday) = with_figures()
     if is_correction {
-      factory.send()
+      friday.send()
       wait(5h)
-      factory.set_figure(factory.tiffin, 450)
+      friday.set_figure(factory.tiffin, 450)
     }
 
-    said = advice_after(1h * hours, factory)
-    expect said.contains(time.format_http(factory.statement(factory.tiffin).deadline))
+    said = advice_after(1h * hours, friday)
+    expect said.contains(time.format_http(friday.statement(factory.tiffin).deadline))
   })
 }
 

@@ -1,14 +1,12 @@
 import calls { Edit }
 import test_tabs { css }
 import server/scenarios { anonymous }
-import ./days
 import ./helpers {
-  buyer, heading, id_of, invited, mailed_code, send_day, signed_in, with_figures, with_runs,
-  with_statements,
+  heading, id_of, invited, mailed_code, move_buyer, person, send_day, signed_in, with_figures,
+  with_runs, with_statements,
 }
 import ./main { play }
 import ./people
-import ./sheets
 import ./statements
 import ./account
 import ./reset
@@ -17,14 +15,14 @@ with scenarios
 
 test "a buyer sees their statement once it's sent, and nobody else's" {
   play(() => {
-    factory = with_figures()
-    tess = buyer("tess", factory.tiffin)
-    reading = Server.statements.one(factory.tiffin, factory.friday)
+    (factory, friday) = with_figures()
+    tess = factory.tess
+    reading = Server.statements.one(factory.tiffin, friday.id)
     expect tess.send(reading) fails e and e.kind is :not_found
 
-    factory.send()
+    friday.send()
     expect tess.send(reading).version.bill.charge == 300
-    expect buyer("al", factory.alder).send(reading) fails e and e.kind is :not_found
+    expect factory.al.send(reading) fails e and e.kind is :not_found
     expect invited("bo").0.send(reading) fails e and e.kind is :not_found
     expect anonymous().send(reading) fails e and e.kind is :signed_out
   })
@@ -32,51 +30,48 @@ test "a buyer sees their statement once it's sent, and nobody else's" {
 
 test "a day isn't sent while a figure is missing, or from a screen that's out of date" {
   play(() => {
-    factory = with_runs()
-    factory.set_figure(factory.tiffin, 500)
-    factory.set_figure(factory.alder, 300)
-    expect factory.send() fails e and e.message == "Enter every brand's stand-alone cost first."
+    (factory, friday) = with_runs()
+    friday.set_figure(factory.tiffin, 500)
+    friday.set_figure(factory.alder, 300)
+    expect friday.send() fails e and e.message == "Enter every brand's stand-alone cost first."
 
-    factory.set_figure(factory.verde, 200)
-    seen = Seen.of(factory.entry())
-    factory.set_figure(factory.verde, 2_000)
+    friday.set_figure(factory.verde, 200)
+    seen = Seen.of(friday.entry())
+    friday.set_figure(factory.verde, 2_000)
     expect factory.pat.send(Server.review.send(seen)) fails e and e.code == "changed_elsewhere"
   })
 }
 
 test "an edit reaches buyers only as a correction, and a day that was sent can't be deleted" {
   play(() => {
-    factory = with_statements()
-    factory.set_figure(factory.verde, 400)
-    expect factory.statement(factory.tiffin).version.bill.charge == 300
+    (factory, friday) = with_statements()
+    friday.set_figure(factory.verde, 400)
+    expect friday.statement(factory.tiffin).version.bill.charge == 300
 
-    factory.send()
-    factory.send()
-    expect factory.statement(factory.tiffin).history.map(event => event.act)
+    friday.send()
+    friday.send()
+    expect friday.statement(factory.tiffin).history.map(event => event.act)
       == [:sent(300), :corrected(250)]
-    expect factory.pat.send(Server.days.delete(Seen.of(factory.entry()))) fails e
+    expect friday.delete() fails e
       and e.message == "This day has been sent to its buyers, so it can't be deleted."
   })
 }
 
 test "a day that was sent by mistake can be corrected to nothing" {
   play(() => {
-    factory = with_statements()
-    for step in factory.entry().sheet.steps {
-      factory.pat.send(Server.sheets.remove_step(factory.friday, Seen.of(step)))
-    }
+    (factory, friday) = with_statements()
+    for step in friday.steps() { friday.remove(step) }
 
-    factory.send()
-    expect factory.statement(factory.alder).version.bill
-      == Bill { heading: factory.entry().heading }
+    friday.send()
+    expect friday.statement(factory.alder).version.bill == Bill { heading: friday.entry().heading }
   })
 }
 
 test "a planner sends a day, and is reminded to send a later change" with test_tabs {
   play(() => {
-    factory = with_figures()
-    _ = buyer("tess", factory.tiffin)
-    tab = factory.pat.open_tab("/days/{factory.friday}")
+    (factory, friday) = with_figures()
+    for name in ["al", "vera"] { move_buyer(factory.pat, name, none) }
+    tab = friday.open_tab()
     expect tab.has_text(css(".alert"), "no buyer to review the charge for Alder and Casa Verde.")
     tab.click("Send statements")
     expect tab.has_text(css(".next-step"), "Buyers have until Mar 4, 2027")
@@ -96,10 +91,9 @@ test "a planner sends a day, and is reminded to send a later change" with test_t
 
 test "a day isn't sent if it's empty, or hasn't happened yet" {
   play(() => {
-    factory = with_figures()
-    change = Edit.of(factory.entry().heading, heading(each("2027-03-02", "9999-12-31")))
-    _ = factory.pat.send(Server.days.set_heading(factory.friday, change))
-    expect factory.send() fails e and e.message == "This day hasn't happened yet. Check its date."
+    (factory, friday) = with_figures()
+    friday.set_heading(heading(each("2027-03-02", "9999-12-31")))
+    expect friday.send() fails e and e.message == "This day hasn't happened yet. Check its date."
     expect send_day(factory.pat, heading("2027-02-01"), [], 60) fails e
       and e.message == "Enter the day's runs first."
     _ = send_day(factory.pat, heading("2027-03-01"), [(factory.alder, "Stew", 90)], 60)
@@ -109,10 +103,10 @@ test "a day isn't sent if it's empty, or hasn't happened yet" {
 test "a planner is warned of a brand whose only buyer never took up their invitation"
     with test_tabs {
   play(() => {
-    factory = with_figures()
-    _ = (buyer("al", factory.alder), buyer("vi", factory.verde))
-    factory.pat.send(Server.people.invite("tess", "tess@example.com", :buyer, factory.tiffin))
-    expect factory.pat.open_tab("/days/{factory.friday}").texts(css(".alert"))
+    (factory, friday) = with_figures()
+    move_buyer(factory.pat, "tess", none)
+    factory.pat.send(Server.people.invite("tia", "tia@example.com", :buyer, factory.tiffin))
+    expect friday.open_tab().texts(css(".alert"))
       == ["There's no buyer to review the charge for Tiffin. Invite one"]
   })
 }
@@ -124,12 +118,14 @@ test "both screens warn of a brand just when nobody can open its statement" (ste
     with test_tabs {
   set_time_limit(5m)
   play(() => {
-    (factory, since) = (with_statements(), scenarios.checkpoint())
+    (factory, friday) = with_statements()
     pat = copy factory.pat
-    pat.send(Server.people.invite("tess", "tess@example.com", :buyer, factory.tiffin))
-    (id, code) = (id_of(pat, "tess"), mailed_code("tess", since))
+    for name in ["al", "tess", "vera"] { move_buyer(pat, name, none) }
+    since = scenarios.checkpoint()
+    pat.send(Server.people.invite("tia", "tia@example.com", :buyer, factory.tiffin))
+    (id, code) = (id_of(pat, "tia"), mailed_code("tia", since))
     for step in steps {
-      brand_id = pat.send(Server.people.list()).first_where(it => it.id == id)?.brand_id
+      brand_id = person(pat, "tia").brand_id
       _ = match step {
         :joins => anonymous().post_call(Server.reset.set_password(code, "a-password"))
         :is_disabled => pat.post_call(Server.people.set_disabled(id, true))
@@ -140,11 +136,11 @@ test "both screens warn of a brand just when nobody can open its statement" (ste
       }
     }
 
-    signing_in = anonymous().post_call(Server.account.sign_in("tess@example.com", "a-password"))
+    signing_in = anonymous().post_call(Server.account.sign_in("tia@example.com", "a-password"))
     can_open = signing_in.status() == 200
-      and signed_in("tess").send(Server.statements.one(factory.tiffin, factory.friday)) succeeds
+      and signed_in("tia").send(Server.statements.one(factory.tiffin, friday.id)) succeeds
 
-    tab = pat.open_tab("/days/{factory.friday}")
+    tab = friday.open_tab()
     expect tab.has_text(css(".alert"), "Tiffin") != can_open
     tab.click("Brands")
     expect tab.count(css("li .warning")) == if can_open { 2 } else { 3 }
@@ -153,13 +149,13 @@ test "both screens warn of a brand just when nobody can open its statement" (ste
 
 test "a day can't be sent while its screen shows a figure that hasn't been saved" with test_tabs {
   play(() => {
-    factory = with_figures()
-    tab = factory.pat.open_tab("/days/{factory.friday}")
+    (factory, friday) = with_figures()
+    tab = friday.open_tab()
     tab.type("Stand-alone cost for Alder", "100")
     expect tab.texts(css(".next-step")) == ["Save the stand-alone cost for Alder."]
     tab.click("Save cost for Alder")
     tab.click("Send statements")
-    expect factory.statement(factory.alder).version.bill.charge == 75
+    expect friday.statement(factory.alder).version.bill.charge == 75
   })
 }
 
@@ -179,12 +175,12 @@ test "a day's next step is offered just when the figures on its screen are the s
 ) with test_tabs {
   set_time_limit(5m)
   play(() => {
-    factory = with_figures()
-    if readiness is not :to_send { factory.send() }
-    if readiness is :to_correct { factory.set_figure(factory.verde, 400) }
+    (factory, friday) = with_figures()
+    if readiness is not :to_send { friday.send() }
+    if readiness is :to_correct { friday.set_figure(factory.verde, 400) }
     if readiness is :to_close { scenarios.wait(73h) }
 
-    tab = factory.pat.open_tab("/days/{factory.friday}")
+    tab = friday.open_tab()
     for typed in [earlier, last] { tab.type("Stand-alone cost for Alder", typed.text) }
     expect tab.count(css(".next-step button")) == if last is :same { 1 } else { 0 }
 
@@ -197,9 +193,9 @@ test "a day's next step is offered just when the figures on its screen are the s
 test "a colleague's figure isn't taken for unsaved typing, but typing that's put back is"
     with test_tabs {
   play(() => {
-    factory = with_figures()
-    tab = factory.pat.open_tab("/days/{factory.friday}")
-    factory.set_figure(factory.alder, 100)
+    (factory, friday) = with_figures()
+    tab = friday.open_tab()
+    friday.set_figure(factory.alder, 100)
     expect scenarios.becomes_true(15s, () => tab.value("Stand-alone cost for Alder") == "100.00")
     expect tab.is_visible("Send statements")
 

@@ -30,7 +30,14 @@ fn Scene.new(note: Text?, alders: Str = "Fish cakes", tiffins: Str = "Chicken ko
   enter_steps(pat, id, [run(alder, alders), run(tiffin, tiffins), cleaning(:full_wash, 450, note)])
   _ = pat.send(Server.sheets.set_stand_alone(id, alder, Edit.of(none, some(300))))
   _ = pat.send(Server.sheets.set_stand_alone(id, tiffin, Edit.of(none, some(500))))
-  Scene { pat, al: buyer("al", alder), tess: buyer("tess", tiffin), alder, tiffin, id }
+  Scene {
+    pat,
+    al: buyer("al", alder).client,
+    tess: buyer("tess", tiffin).client,
+    alder,
+    tiffin,
+    id,
+  }
 }
 
 fn Scene.entry(self) -> Entry { @pat.send(Server.day_reports.one(@id)).entry }

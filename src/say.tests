@@ -33,14 +33,14 @@ data Scene {
 fn Scene.new(toms_name: Str = "Tom") -> Scene {
   (pat, _) = invited("pat", :planner)
   (alder, tiffin) = (pat.send(Server.brands.add("Alder")), pat.send(Server.brands.add("Tiffin")))
-  (al, tess) = (buyer("al", alder), buyer("tess", tiffin))
+  (al, tess) = (buyer("al", alder).client, buyer("tess", tiffin).client)
   (tom, _) = invited("tom", :buyer, tiffin, called: toms_name)
   day_id = send_day(
     pat,
     heading("2027-02-26"),
     [(alder, "Fish pie", 300), (tiffin, "Chicken korma", 500)],
     600,
-  )
+  ).id
 
   sent_at = pat.send(Server.statements.one(tiffin, day_id)).history[0].at
   scene = Scene { pat, al, tess, tom, alder, tiffin, day_id, sent_at }

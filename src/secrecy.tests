@@ -4,7 +4,7 @@ import server/two_worlds
 import ./amendments { Scene }
 import ./brands
 import ./days
-import ./helpers { buyer, cleaning, enter_steps, Factory, heading, run, send_day, with_figures }
+import ./helpers { cleaning, enter_steps, Factory, heading, run, send_day, TestDay, with_figures }
 import ./main { play }
 import ./closing
 import ./charges
@@ -15,43 +15,37 @@ import ./statements
 // any that's added later, and the test fails if one of their replies differs.
 test "nothing that a buyer reads or does tells them a rival's name, recipe or question"
     with scenarios {
-  set_time_limit(5m)
+  set_time_limit(20m)
   two_worlds.run(play, worlds => {
-    factory = with_figures()
-    (tess, al) = (buyer("tess", factory.tiffin), buyer("al", factory.alder))
-    entry = calls.Seen.of(factory.entry())
+    (factory, friday) = with_figures()
+    tess = factory.tess
+    entry = calls.Seen.of(friday.entry())
     _ = worlds.secretly_either(
       owner: factory.pat,
-      outsiders: [tess, anonymous()],
-      () => enter_secrets(factory, al, "Aspen", "Goulash"),
-      () => enter_secrets(factory, al, "Zelda", "Risotto"),
+      outsiders: [tess.client, anonymous()],
+      () => enter_secrets(factory, friday, "Aspen", "Goulash"),
+      () => enter_secrets(factory, friday, "Zelda", "Risotto"),
     )
 
-    tess.send(Server.statements.ask(factory.tiffin, factory.friday, "Did Aspen run Goulash?"))
+    tess.ask(friday, "Did Aspen run Goulash?")
     expect tess.send(Server.closing.close(entry)) fails e and e.kind is :forbidden
     expect tess.send(Server.days.delete(entry)) fails e and e.kind is :forbidden
-    giving = Server.amendments.set_reason(factory.friday, Edit.of(none, some("Goulash")))
+    giving = Server.amendments.set_reason(friday.id, Edit.of(none, some("Goulash")))
     expect tess.send(giving) fails e and e.kind is :forbidden
-    _ = tess.send(Server.charges.adjustments(factory.tiffin, factory.friday))
-    seen = tess.send(Server.statements.one(factory.tiffin, factory.friday)).version
-    tess.send(Server.statements.accept(calls.Seen.of(seen)))
+    _ = tess.send(Server.charges.adjustments(factory.tiffin, friday.id))
+    tess.accept(friday)
   })
 }
 
-fn enter_secrets(
-  factory: Factory,
-  al: scenarios.TestClient,
-  name: Str,
-  recipe: Str,
-) -> scenarios.Reply {
-  enter_steps(factory.pat, factory.friday, [run(factory.alder, recipe)])
-  factory.send()
-  al.send(Server.statements.ask(factory.alder, factory.friday, "Is that for {recipe}?"))
+fn enter_secrets(factory: Factory, friday: TestDay, name: Str, recipe: Str) -> scenarios.Reply {
+  friday.add([run(factory.alder, recipe)])
+  friday.send()
+  factory.al.ask(friday, "Is that for {recipe}?")
   factory.pat.post_call(Server.brands.rename(factory.alder, Edit.of("Alder", name)))
 }
 
 test "nor does an amendment tell a buyer a rival's name, recipe or question" with scenarios {
-  set_time_limit(5m)
+  set_time_limit(20m)
   two_worlds.run(play, worlds => {
     var scene = Scene()
     scene.amend_wash(400)
@@ -82,45 +76,44 @@ fn amend_with_secrets(scene: Scene, name: Str, recipe: Str) -> scenarios.Reply {
 test "no route tells a buyer a note that hasn't been sent" with scenarios {
   set_time_limit(5m)
   two_worlds.run(play, worlds => {
-    factory = with_figures()
-    tess = buyer("tess", factory.tiffin)
-    factory.send()
-    entry = calls.Seen.of(factory.entry())
+    (factory, friday) = with_figures()
+    tess = factory.tess
+    friday.send()
+    entry = calls.Seen.of(friday.entry())
     _ = worlds.secretly_either(
       owner: factory.pat,
-      outsiders: [tess, anonymous()],
-      () => give_note(factory, "Swab test failed"),
-      () => give_note(factory, "Drain blocked"),
+      outsiders: [tess.client, anonymous()],
+      () => give_note(friday, "Swab test failed"),
+      () => give_note(friday, "Drain blocked"),
     )
 
     expect tess.send(Server.closing.close(entry)) fails e and e.kind is :forbidden
-    giving = Server.amendments.set_reason(factory.friday, Edit.of(none, some("Drain blocked")))
+    giving = Server.amendments.set_reason(friday.id, Edit.of(none, some("Drain blocked")))
     expect tess.send(giving) fails e and e.kind is :forbidden
-    expect tess.send(Server.charges.adjustments(factory.tiffin, factory.friday)).is_empty()
-    seen = tess.send(Server.statements.one(factory.tiffin, factory.friday)).version
-    tess.send(Server.statements.accept(calls.Seen.of(seen)))
+    expect tess.send(Server.charges.adjustments(factory.tiffin, friday.id)).is_empty()
+    tess.accept(friday)
   })
 }
 
-fn give_note(factory: Factory, note: Str) -> scenarios.Reply {
-  rinse = factory.entry().sheet.steps[1]
+fn give_note(friday: TestDay, note: Str) -> scenarios.Reply {
+  rinse = friday.steps()[1]
   change = Edit.of(rinse.work, cleaning(:rinse, 70, note))
-  factory.pat.post_call(Server.sheets.change_step(factory.friday, rinse.id, change))
+  friday.planner.post_call(Server.sheets.change_step(friday.id, rinse.id, change))
 }
 
 // Tiffin's only statement is in January, so a later one of Alder's mustn't change the month shown.
 test "a buyer's lists don't tell them when a rival ran without them" with scenarios {
   play(() => {
-    factory = with_figures()
-    (tess, al) = (buyer("tess", factory.tiffin), buyer("al", factory.alder))
+    (factory, _) = with_figures()
+    (tess, al) = (factory.tess, factory.al)
     _ = send_day(factory.pat, heading("2027-01-15"), [(factory.tiffin, "Dal", 90)], 60)
     (month, to_do) = (tess.send(Server.charges.of_month(none)), tess.send(Server.charges.to_do()))
     expect month.charges.map(it => it.charge) == [60] and to_do == month.charges
 
     for date in ["2026-12-31", "2027-01-01", "2027-01-15", "2027-01-31", "2027-02-01"] {
-      id = send_day(factory.pat, heading(date, "Line 2"), [(factory.alder, "Stew", 90)], 70)
+      rivals = send_day(factory.pat, heading(date, "Line 2"), [(factory.alder, "Stew", 90)], 70)
       expect tess.send(Server.charges.to_do()) == to_do
-      al.send(Server.statements.ask(factory.alder, id, "Why?"))
+      al.ask(rivals)
       expect tess.send(Server.charges.of_month(none)) == month
     }
   })

@@ -1,14 +1,14 @@
 import test_tabs { css }
 import server/scenarios { wait }
-import ./helpers { cleaning, enter_steps, run, with_runs }
+import ./helpers { cleaning, run, with_runs }
 import ./main { play }
 
 with scenarios
 
 test "a planner adds, corrects and removes runs and cleanings" with test_tabs {
   play(() => {
-    factory = with_runs()
-    tab = factory.pat.open_tab("/days/{factory.friday}")
+    (_, friday) = with_runs()
+    tab = friday.open_tab()
     expect tab.count(css(".step .warning")) == 1
     expect tab.has_text(css(".step:has(.warning)"), "Fish pie")
 
@@ -39,8 +39,8 @@ test "a planner adds, corrects and removes runs and cleanings" with test_tabs {
 
 test "a run that's moved down or up stays there" with test_tabs {
   play(() => {
-    factory = with_runs()
-    tab = factory.pat.open_tab("/days/{factory.friday}")
+    (_, friday) = with_runs()
+    tab = friday.open_tab()
     for (handle, arrow) in [("Move Korma", "arrowdown"), ("Move Fish pie", "arrowup")] {
       tab.click(handle)
       tab.press(arrow)
@@ -55,43 +55,36 @@ test "a run that's moved down or up stays there" with test_tabs {
 
 test "a cleaning is added once, whatever the network does" with test_tabs {
   play(() => {
-    factory = with_runs()
-    tab = factory.pat.open_tab("/days/{factory.friday}")
+    (_, friday) = with_runs()
+    tab = friday.open_tab()
     tab.type("Cost of the new cleaning", "50")
     tab.set_network(each(:lost_request(1), :lost_reply(1), :repeat(5s)))
     tab.click("Add cleaning")
     wait(45s)
-    expect factory.entry().sheet.cleaning_cost() == 650
+    expect friday.entry().sheet.cleaning_cost() == 650
   })
 }
 
 test "a screen that's out of date can't undo a colleague's change" {
   play(() => {
-    factory = with_runs()
-    (pat, friday, seen) = (copy factory.pat, factory.friday, copy factory.entry().sheet.steps[1])
-    correction =
-      Server.sheets.change_step(friday, seen.id, Edit.of(seen.work, cleaning(:rinse, 75)))
-    _ = pat.send(
-      Server.sheets.change_step(friday, seen.id, Edit.of(seen.work, cleaning(:full_wash, 400)))
-    )
-    expect pat.send(correction) fails e and e.code == "changed_elsewhere"
-    expect pat.send(Server.sheets.remove_step(friday, Seen.of(seen))) fails e
-      and e.code == "changed_elsewhere"
+    (_, friday) = with_runs()
+    seen = copy friday.steps()[1]
+    friday.change(seen, cleaning(:full_wash, 400))
+    expect friday.change(seen, cleaning(:rinse, 75)) fails e and e.code == "changed_elsewhere"
+    expect friday.remove(seen) fails e and e.code == "changed_elsewhere"
 
-    pat.send(Server.sheets.remove_step(friday, Seen.of(factory.entry().sheet.steps[1])))
-    expect pat.send(Server.sheets.move_step(friday, seen.id, none)) fails e
+    friday.remove(friday.steps()[1])
+    expect friday.move(seen) fails e
       and e.message == "Someone else has just removed that run or cleaning."
   })
 }
 
 test "a run needs a real brand, and a day has a limit" {
   play(() => {
-    factory = with_runs()
-    expect enter_steps(factory.pat, factory.friday, [run("factory", "Soup")]) fails e
-      and e.message == "There's no such brand."
+    (_, friday) = with_runs()
+    expect friday.add([run("factory", "Soup")]) fails e and e.message == "There's no such brand."
 
-    rinse = Server.sheets.add_cleaning(factory.friday, Cleaning { kind: :rinse, cost: 1 })
-    for _ in 7..200 { factory.pat.send(rinse) }
-    expect factory.pat.send(rinse) fails e and e.message.contains("more than 200")
+    friday.add(List.filled(193, cleaning(:rinse, 1)))
+    expect friday.add([cleaning(:rinse, 1)]) fails e and e.message.contains("more than 200")
   })
 }

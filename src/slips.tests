@@ -26,8 +26,8 @@ data Scene { pat: TestClient, tess: TestClient, tiffin: Text, friday: Text }
 fn Scene.new() -> Scene {
   (pat, _) = invited("pat", :planner)
   tiffin = pat.send(Server.brands.add("Tiffin"))
-  friday = send_day(pat, heading("2027-02-26"), [(tiffin, "Dal", 90)], 60)
-  tess = buyer("tess", tiffin)
+  friday = send_day(pat, heading("2027-02-26"), [(tiffin, "Dal", 90)], 60).id
+  tess = buyer("tess", tiffin).client
   tess.send(Server.statements.ask(tiffin, friday, "Why?"))
   Scene { pat, tess, tiffin, friday }
 }
@@ -56,14 +56,14 @@ fn Scene.give_name(self, brand_id: Str, source: Source, name: Str) {
     }
     :other_line => _ = send_day(@pat, heading("2027-02-26", "Line 2"), [(brand_id, name, 90)], 60)
     :closed_day => {
-      id = send_day(@pat, heading("2025-06-01"), [(brand_id, name, 90)], 60)
+      id = send_day(@pat, heading("2025-06-01"), [(brand_id, name, 90)], 60).id
       wait(73h)
       @pat.send(Server.closing.close(Seen.of(@entry(id))))
     }
     :draft =>
       enter_steps(@pat, @pat.send(Server.days.start(heading("2027-03-09"))), [run(brand_id, name)])
     :amendment => {
-      id = send_day(@pat, heading("2025-06-01"), [(brand_id, "Stew", 90)], 60)
+      id = send_day(@pat, heading("2025-06-01"), [(brand_id, "Stew", 90)], 60).id
       enter_steps(@pat, @amend(id), [run(brand_id, name)])
     }
   }

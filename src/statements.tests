@@ -1,14 +1,14 @@
 import test_tabs { css }
 import server/scenarios { becomes_true, wait }
-import ./helpers { buyer, cleaning, enter_steps, with_figures, with_statements }
+import ./helpers { cleaning, with_figures, with_statements }
 import ./main { play }
 
 with scenarios
 
 test "a buyer sees their charge, their saving and the arithmetic" with test_tabs {
   play(() => {
-    factory = with_statements()
-    tab = buyer("tess", factory.tiffin).open_tab("/charges/{factory.tiffin}/{factory.friday}")
+    (factory, friday) = with_statements()
+    tab = factory.tess.open_statement(friday)
     expect tab.texts(css(".stats dd")) == ["$300.00", "$200.00", "$500.00"]
     expect tab.texts(css(".bar .saved")) == ["40% saved"]
     expect tab.attribute(css(".bar .paid"), "style")?.contains("width: 60") == true
@@ -18,17 +18,17 @@ test "a buyer sees their charge, their saving and the arithmetic" with test_tabs
     expect tab.is_visible("To clean up after Dal and Korma")
     expect tab.is_visible("$600.00 × $500.00 ÷ $1,000.00, rounded down")
 
-    tab.visit("/charges/{factory.alder}/{factory.friday}")
+    tab.visit("/charges/{factory.alder}/{friday.id}")
     expect tab.is_visible("You have no such statement.")
   })
 }
 
 test "on a day that saved nothing, a buyer sees the excess as the factory's own" with test_tabs {
   play(() => {
-    factory = with_figures()
-    enter_steps(factory.pat, factory.friday, [cleaning(:full_wash, 650)])
-    factory.send()
-    tab = buyer("al", factory.alder).open_tab("/charges/{factory.alder}/{factory.friday}")
+    (factory, friday) = with_figures()
+    friday.add([cleaning(:full_wash, 650)])
+    friday.send()
+    tab = factory.al.open_statement(friday)
     expect tab.texts(css(".stats dd")) == ["$300.00", "$0.00", "$300.00"]
     expect tab.texts(css(".workings .number"))
       == ["$1,250.00", "$1,000.00", "$300.00", "$250.00", "$300.00"]
@@ -38,9 +38,9 @@ test "on a day that saved nothing, a buyer sees the excess as the factory's own"
 
 test "a buyer questions a charge, a planner answers, and the buyer accepts" with test_tabs {
   play(() => {
-    factory = with_statements()
-    address: Text = "/charges/{factory.tiffin}/{factory.friday}"
-    (tess, pat) = (buyer("tess", factory.tiffin).open_tab(address), factory.pat.open_tab(address))
+    (factory, friday) = with_statements()
+    address: Text = "/charges/{factory.tiffin}/{friday.id}"
+    (tess, pat) = (factory.tess.open_tab(address), factory.pat.open_tab(address))
     expect not pat.is_visible("Accept $300.00") and not pat.is_visible("Send answer")
 
     tess.type("Your question", "Why $500 alone?")
@@ -61,24 +61,24 @@ test "a buyer questions a charge, a planner answers, and the buyer accepts" with
 
 test "a buyer can't accept a correction that they haven't seen" {
   play(() => {
-    factory = with_statements()
-    (tess, seen) = (buyer("tess", factory.tiffin), factory.seen(factory.tiffin))
-    factory.set_figure(factory.tiffin, 700)
-    factory.send()
+    (factory, friday) = with_statements()
+    (tess, seen) = (factory.tess, friday.seen(factory.tiffin))
+    friday.set_figure(factory.tiffin, 700)
+    friday.send()
     expect tess.send(Server.statements.accept(seen)) fails e and e.code == "changed_elsewhere"
   })
 }
 
 test "an answer doesn't cover a question that the planner hasn't seen" {
   play(() => {
-    factory = with_statements()
-    tess = buyer("tess", factory.tiffin)
-    expect factory.answer(factory.tiffin, "Hello.") fails e
+    (factory, friday) = with_statements()
+    tess = factory.tess
+    expect friday.answer(factory.tiffin, "Hello.") fails e
       and e.message == "No question is waiting for an answer now."
 
-    tess.send(Server.statements.ask(factory.tiffin, factory.friday, "Why?"))
-    seen = factory.seen(factory.tiffin)
-    tess.send(Server.statements.ask(factory.tiffin, factory.friday, "And the rinses?"))
+    tess.ask(friday)
+    seen = friday.seen(factory.tiffin)
+    tess.ask(friday, "And the rinses?")
     expect factory.pat.send(Server.statements.answer(seen, "Nuts.")) fails e
       and e.code == "changed_elsewhere"
   })
@@ -86,42 +86,38 @@ test "an answer doesn't cover a question that the planner hasn't seen" {
 
 test "nobody else can speak for a brand, and its buyer can't answer themselves" {
   play(() => {
-    factory = with_statements()
-    (tess, al) = (buyer("tess", factory.tiffin), buyer("al", factory.alder))
-    asking = Server.statements.ask(factory.tiffin, factory.friday, "Why?")
-    for call in [copy asking, Server.statements.accept(factory.seen(factory.tiffin))] {
+    (factory, friday) = with_statements()
+    (tess, al) = (factory.tess, factory.al)
+    asking = Server.statements.ask(factory.tiffin, friday.id, "Why?")
+    for call in [copy asking, Server.statements.accept(friday.seen(factory.tiffin))] {
       expect al.send(call) fails e and e.kind is :not_found
       expect factory.pat.send(call) fails e and e.kind is :forbidden
     }
 
     tess.send(asking)
-    expect tess.send(Server.statements.answer(factory.seen(factory.tiffin), "No idea.")) fails e
+    expect tess.send(Server.statements.answer(friday.seen(factory.tiffin), "No idea.")) fails e
       and e.kind is :forbidden
   })
 }
 
 test "a statement takes 50 questions" {
   play(() => {
-    factory = with_statements()
-    tess = buyer("tess", factory.tiffin)
-    asking = Server.statements.ask(factory.tiffin, factory.friday, "Why?")
-    for _ in 0..50 { tess.send(asking) }
-    expect tess.send(asking) fails e and e.message.contains("more than 50 questions")
+    (factory, friday) = with_statements()
+    for _ in 0..50 { factory.tess.ask(friday) }
+    expect factory.tess.ask(friday) fails e and e.message.contains("more than 50 questions")
   })
 }
 
 test "a corrected charge can be questioned, even if the old one had its 50 questions" {
   play(() => {
-    factory = with_statements()
-    tess = buyer("tess", factory.tiffin)
-    asking = Server.statements.ask(factory.tiffin, factory.friday, "Why?")
-    for _ in 0..50 { tess.send(asking) }
-    factory.answer(factory.tiffin, "Nuts.")
-    factory.set_figure(factory.tiffin, 5_500)
-    factory.send()
-    expect factory.statement(factory.tiffin).version.bill.charge == 550
+    (factory, friday) = with_statements()
+    for _ in 0..50 { factory.tess.ask(friday) }
+    friday.answer(factory.tiffin, "Nuts.")
+    friday.set_figure(factory.tiffin, 5_500)
+    friday.send()
+    expect friday.statement(factory.tiffin).version.bill.charge == 550
 
-    for _ in 0..50 { tess.send(asking) }
-    expect tess.send(asking) fails e and e.message.contains("more than 50 questions")
+    for _ in 0..50 { factory.tess.ask(friday) }
+    expect factory.tess.ask(friday) fails e and e.message.contains("more than 50 questions")
   })
 }

@@ -37,7 +37,7 @@ data Scene {
 fn Scene.new() -> Scene {
   (pat, _) = invited("pat", :planner)
   brand_ids = Who.all.map(who => pat.send(Server.brands.add(who.name)))
-  buyers = Who.all.map(who => buyer(who.name, brand_ids[Int(who)]))
+  buyers = Who.all.map(who => buyer(who.name, brand_ids[Int(who)]).client)
   var scene = Scene { pat, brand_ids, buyers }
   opening: List<(Which, Move)> = [
     (:first, :start(:friday)),

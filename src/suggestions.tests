@@ -16,8 +16,8 @@ import ./sheets
 test "the forms offer a brand's own recipes, and each cleaning's last cost"
     with scenarios, test_tabs {
   play(() => {
-    factory = with_runs()
-    tab = factory.pat.open_tab("/days/{factory.friday}")
+    (_, friday) = with_runs()
+    tab = friday.open_tab()
     tab.type("Brand of the new run", "Tiffin")
     tab.type("Recipe of the new run", "a")
     expect tab.texts(css("[role=option]")) == ["Dal", "Korma"]

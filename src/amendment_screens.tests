@@ -2,11 +2,9 @@
 import test_tabs { BrowserTab, css }
 import server/scenarios
 import ../share/money { Cost }
-import ./amendments { Scene }
 import ./day_reports
-import ./helpers { enter_steps, id_of, run }
+import ./helpers { run, set_disabled, TestDay, with_closed_day }
 import ./main { play }
-import ./people
 
 with scenarios, test_tabs
 
@@ -14,8 +12,8 @@ with scenarios, test_tabs
 
 test "a planner amends a day's wash, and the closed days then show its standing figures" {
   play(() => {
-    var scene = Scene()
-    tab = scene.pat.open_tab("/days/{scene.day_id}")
+    (factory, friday) = with_closed_day()
+    tab = friday.open_tab()
     tab.click("Start an amendment")
     expect tab.has_text(css("hgroup"), "Line 1, Amendment 1")
     expect not tab.is_visible("Change date or line") and tab.count(css(".next-step button")) == 0
@@ -39,8 +37,8 @@ test "a planner amends a day's wash, and the closed days then show its standing 
     expect tab.texts(css(".day-cards .badge")) == ["With buyers", "Amendment 1"]
     expect tab.texts(css("tbody td"))[1..] == ["Line 1", "$600.00", "$600.00", "$0.00"]
 
-    scene.id = scene.pat.send(Server.day_reports.open())[0].entry.id
-    for brand_id in [scene.alder, scene.tiffin] { scene.accept(brand_id) }
+    amendment = TestDay { ..friday, id: factory.pat.send(Server.day_reports.open())[0].entry.id }
+    factory.accept_all(amendment)
     tab.click(css(".day-cards a"))
     tab.click("Close the amendment")
     tab.click("Close it for good")
@@ -53,18 +51,18 @@ test "a planner amends a day's wash, and the closed days then show its standing 
     expect tab.texts(css(".charge")) == ["$225.00", "$375.00"]
     expect tab.is_visible("Start an amendment")
     tab.click("Amendment 1")
-    expect tab.address() == "/days/{scene.id}"
+    expect tab.address() == "/days/{amendment.id}"
   })
 }
 
 test "a draft shows the brands that it adds and takes off, and the factory's own part" {
   play(() => {
-    var scene = Scene()
-    scene.pat.send(Server.people.set_disabled(id_of(scene.pat, "tess"), true))
-    scene.start()
-    scene.take_off(scene.tiffin)
-    enter_steps(scene.pat, scene.id, [run(scene.verde, "Bean chili")])
-    tab = scene.pat.open_tab("/days/{scene.id}")
+    (factory, friday) = with_closed_day()
+    set_disabled(factory.pat, "tess")
+    amendment = friday.amend()
+    amendment.take_off(factory.tiffin)
+    amendment.add([run(factory.verde, "Bean chili")])
+    tab = amendment.open_tab()
     expect tab.texts(css(".changes strong")) == ["—", "—", "—", "—"]
 
     tab.type("Stand-alone cost for Casa Verde", "400")
@@ -88,22 +86,22 @@ test "a draft shows the brands that it adds and takes off, and the factory's own
 
 test "a later amendment is compared with the standing figures" {
   play(() => {
-    var scene = Scene()
-    scene.amend_wash(900)
-    scene.settle()
-    scene.amend_wash(1_000)
-    expect scene.pat.open_tab("/days/{scene.id}").texts(css(".changes tr:last-child td"))
+    (factory, friday) = with_closed_day()
+    first = friday.amend_wash(900)
+    factory.settle(first)
+    second = friday.amend_wash(1_000)
+    expect second.open_tab().texts(css(".changes tr:last-child td"))
       == ["Factory's own", "$100.00", "$200.00", "$100.00"]
-    expect scene.pat.send(Server.day_reports.closed(none)).days.map(it => it.cleaning) == [900]
+    expect factory.pat.send(Server.day_reports.closed(none)).days.map(it => it.cleaning) == [900]
   })
 }
 
 test "an amendment isn't sent or closed while its screen has a reason that hasn't been saved" {
   play(() => {
-    var scene = Scene()
-    scene.amend_wash(400)
-    for brand_id in [scene.alder, scene.tiffin] { scene.accept(brand_id) }
-    tab = scene.pat.open_tab("/days/{scene.id}")
+    (factory, friday) = with_closed_day()
+    amendment = friday.amend_wash(400)
+    factory.accept_all(amendment)
+    tab = amendment.open_tab()
     tab.type("Reason", "é".repeat(2_001))
     expect tab.texts(css(".next-step")) == ["Save the reason."]
     tab.click("Save reason")
@@ -116,34 +114,33 @@ test "an amendment isn't sent or closed while its screen has a reason that hasn'
 
 test "a day isn't marked by an amendment that was corrected back to nothing" {
   play(() => {
-    var scene = Scene()
-    scene.amend_wash(400)
-    scene.set_wash(600)
-    scene.send()
-    scene.settle()
-    expect scene.pat.send(Server.day_reports.closed(none)).days.map(it => it.is_amended) == [false]
+    (factory, friday) = with_closed_day()
+    amendment = friday.amend_wash(400)
+    amendment.set_wash(600)
+    amendment.send()
+    factory.settle(amendment)
+    expect factory.pat.send(Server.day_reports.closed(none)).days.map(it => it.is_amended)
+      == [false]
   })
 }
 
 const final: List<Text> = ["This day has been closed, and its charges are final."]
 const amended: List<Text> = ["The day was closed, and has since been amended."]
 
-fn Scene.said_of_day(self) -> List<Text> {
-  @pat.open_tab("/days/{@day_id}").texts(css(".next-step"))
-}
+fn said_of(closed: TestDay) -> List<Text> { closed.open_tab().texts(css(".next-step")) }
 
 test "a day's screen says that its charges are final only until an amendment is sent" {
   play(() => {
-    var scene = Scene()
-    expect scene.said_of_day() == final
-    scene.start()
-    scene.set_wash(400)
-    scene.give_reason("The wash was overpriced")
-    expect scene.said_of_day() == final
-    scene.send()
-    expect scene.said_of_day() == amended
-    scene.settle()
-    expect scene.said_of_day() == amended
+    (factory, friday) = with_closed_day()
+    expect said_of(friday) == final
+    amendment = friday.amend()
+    amendment.set_wash(400)
+    amendment.give_reason("The wash was overpriced")
+    expect said_of(friday) == final
+    amendment.send()
+    expect said_of(friday) == amended
+    factory.settle(amendment)
+    expect said_of(friday) == amended
   })
 }
 
@@ -153,24 +150,24 @@ type Ending = deleted | draft | sent | closed | undone
 test "a day's screen says that it was amended just when a buyer's statement does" {
   endings = [each(Ending.deleted, :closed, :undone), each(Ending.all)]
   play(() => {
-    var scene = Scene()
+    (factory, friday) = with_closed_day()
     for ending in endings {
-      scene.start()
-      standing = Cost.of(scene.report().cleaning) else never
-      scene.set_wash(standing - 100)
-      scene.give_reason("The wash was overpriced")
-      if ending is :deleted { scene.delete() }
-      if ending is :sent | :closed | :undone { scene.send() }
+      amendment = friday.amend()
+      standing = Cost.of(amendment.report().cleaning) else never
+      amendment.set_wash(standing - 100)
+      amendment.give_reason("The wash was overpriced")
+      if ending is :deleted { amendment.delete() }
+      if ending is :sent | :closed | :undone { amendment.send() }
       if ending is :undone {
-        scene.set_wash(standing)
-        scene.send()
+        amendment.set_wash(standing)
+        amendment.send()
       }
 
-      if ending is :closed | :undone { scene.settle() }
+      if ending is :closed | :undone { factory.settle(amendment) }
     }
 
-    told = scene.tess.open_tab("/charges/{scene.tiffin}/{scene.day_id}").texts(css(".next-step"))
-    expect scene.said_of_day() == if told == amended { amended } else { final }
+    told = factory.tess.open_statement(friday).texts(css(".next-step"))
+    expect said_of(friday) == if told == amended { amended } else { final }
   })
 }
 
@@ -178,9 +175,9 @@ test "a day's screen says that it was amended just when a buyer's statement does
 
 test "a buyer follows their statement to its credit, sees why, and accepts it" {
   play(() => {
-    var scene = Scene()
-    scene.amend_wash(400)
-    tab = scene.tess.open_tab("/charges/{scene.tiffin}/{scene.day_id}")
+    (factory, friday) = with_closed_day()
+    amendment = friday.amend_wash(400)
+    tab = factory.tess.open_statement(friday)
     expect tab.texts(css(".stats dd")) == ["$375.00", "$125.00", "$500.00"]
     expect tab.texts(css(".adjustments small")) == ["It's a credit of $125.00."]
 
@@ -192,15 +189,15 @@ test "a buyer follows their statement to its credit, sees why, and accepts it" {
     expect tab.is_visible("$400.00 × $500.00 ÷ $800.00, rounded down")
     tab.click("Accept a credit of $125.00")
 
-    scene.set_wash(900)
-    scene.send()
+    amendment.set_wash(900)
+    amendment.send()
     tab.reload()
     expect tab.texts(css(".stats dt"))[2] == "Further charge"
     expect tab.texts(css(".stats dd")) == ["$375.00", "$500.00", "$125.00"]
 
-    scene.set_wash(600)
-    scene.send()
-    scene.settle()
+    amendment.set_wash(600)
+    amendment.send()
+    factory.settle(amendment)
     tab.reload()
     expect tab.is_visible("No credit or further charge") and tab.count(css("main button")) == 0
     expect tab.texts(css(".act")) == [
@@ -212,7 +209,7 @@ test "a buyer follows their statement to its credit, sees why, and accepts it" {
       "pat closed the amendment",
     ]
 
-    for address in ["/charges/{scene.alder}/{scene.id}", "/days/{scene.id}"] {
+    for address in ["/charges/{factory.alder}/{amendment.id}", "/days/{amendment.id}"] {
       tab.visit(address)
       expect tab.is_visible("Back to Washdown")
     }
@@ -221,16 +218,16 @@ test "a buyer follows their statement to its credit, sees why, and accepts it" {
 
 test "a brand that's taken off sees its credit, and none of the new totals or later amendments" {
   play(() => {
-    var scene = Scene()
-    scene.start()
-    scene.take_off(scene.tiffin)
-    scene.add_chili(400)
-    scene.give_reason("A run was entered wrongly")
-    scene.send()
-    scene.settle()
-    scene.amend_wash(350)
+    (factory, friday) = with_closed_day()
+    first = friday.amend()
+    first.take_off(factory.tiffin)
+    first.add_run(factory.verde, "Bean chili", 400)
+    first.give_reason("A run was entered wrongly")
+    first.send()
+    factory.settle(first)
+    _ = friday.amend_wash(350)
 
-    tab = scene.tess.open_tab("/charges/{scene.tiffin}/{scene.day_id}")
+    tab = factory.tess.open_statement(friday)
     expect tab.texts(css(".adjustments a")) == ["Adjustment 1"]
     tab.click("Adjustment 1")
     expect tab.texts(css(".stats dd")) == ["$375.00", "$0.00", "$375.00"]
@@ -240,17 +237,17 @@ test "a brand that's taken off sees its credit, and none of the new totals or la
 
 test "a statement says that its day was amended only if its own brand has an adjustment" {
   play(() => {
-    var scene = Scene()
-    scene.start()
-    enter_steps(scene.pat, scene.id, [run(scene.tiffin, "Dal")])
-    scene.give_reason("A run was left out")
-    scene.send()
-    scene.settle()
+    (factory, friday) = with_closed_day()
+    amendment = friday.amend()
+    amendment.add([run(factory.tiffin, "Dal")])
+    amendment.give_reason("A run was left out")
+    amendment.send()
+    factory.settle(amendment)
 
     verdict = css(".next-step")
-    expect scene.al.open_tab("/charges/{scene.alder}/{scene.day_id}").texts(verdict)
+    expect factory.al.open_statement(friday).texts(verdict)
       == ["The day has been closed, so this charge is final."]
-    tab = scene.tess.open_tab("/charges/{scene.tiffin}/{scene.day_id}")
+    tab = factory.tess.open_statement(friday)
     expect tab.texts(verdict) == ["The day was closed, and has since been amended."]
     tab.click("Adjustment 1")
     expect tab.texts(verdict) == ["The amendment has been closed, so this adjustment is final."]

@@ -199,6 +199,11 @@ pub fn TestDay.answer(self, brand_id: Str, reply: Str) {
   @planner.send(Server.statements.answer(@seen(brand_id), reply))
 }
 
+// What each brand has been sent, in the order of their names.
+pub fn TestDay.amounts(self) -> List<Text> {
+  @report().statements.map(it => Text("{it.brand.name} {it.charge}"))
+}
+
 pub fn TestDay.amend(self) -> TestDay {
   TestDay { planner: @planner, id: @planner.send(Server.amendments.start(@id)) }
 }
@@ -206,6 +211,15 @@ pub fn TestDay.amend(self) -> TestDay {
 pub fn TestDay.give_reason(self, reason: Message?) {
   change = Edit.of(@entry().amendment?.reason, reason)
   _ = @planner.send(Server.amendments.set_reason(@id, change))
+}
+
+// Starts and sends an amendment that only changes the wash.
+pub fn TestDay.amend_wash(self, cost: Cost) -> TestDay {
+  amendment = @amend()
+  amendment.set_wash(cost)
+  amendment.give_reason("The wash was overpriced")
+  amendment.send()
+  amendment
 }
 
 // ## A buyer's steps
@@ -255,6 +269,53 @@ pub fn Factory.new(planners_name: Str = "pat", role: Role = :planner) -> Factory
   verde = pat.send(Server.brands.add("Casa Verde"))
   (al, tess, vera) = (buyer("al", alder), buyer("tess", tiffin), buyer("vera", verde))
   Factory { pat, al, tess, vera, alder, tiffin, verde }
+}
+
+// A session lasts 30 days. A TestDay keeps the old one until it's given to Pat again with `by`.
+pub fn Factory.sign_in_again(edit self) {
+  (@pat, @al.client) = (signed_in("pat"), signed_in("al"))
+  (@tess.client, @vera.client) = (signed_in("tess"), signed_in("vera"))
+}
+
+pub fn Factory.buyer_for(self, brand_id: Str) -> TestBuyer {
+  [@al, @tess, @vera].first_where(it => it.brand_id == brand_id) else panic("it has a buyer")
+}
+
+pub fn Factory.accept_all(self, sent: TestDay) {
+  for it in sent.report().statements { @buyer_for(it.brand.id).accept(sent) }
+}
+
+// Has every brand accept, and then closes.
+pub fn Factory.settle(self, sent: TestDay) {
+  @accept_all(sent)
+  sent.close()
+}
+
+// ## The usual day, with two brands
+
+// Alder's share is $225 and Tiffin's is $375. It hasn't been sent.
+pub fn Factory.enter_usual_day(
+  self,
+  line: Str = "Line 1",
+  alders: Str = "Fish pie",
+  tiffins: Str = "Chicken korma",
+  cleanings: List<Work> = [cleaning(:full_wash, 600)],
+) -> TestDay {
+  friday = start_day(@pat, heading("2027-02-26", line))
+  friday.add_run(@alder, alders, 300)
+  friday.add_run(@tiffin, tiffins, 500)
+  friday.add(cleanings)
+  friday
+}
+
+// The usual day has been closed, and it's now March 10.
+pub fn with_closed_day(line: Str = "Line 1") -> (Factory, TestDay) {
+  factory = Factory()
+  friday = factory.enter_usual_day(line)
+  friday.send()
+  wait(24h * 9)
+  friday.close()
+  (factory, friday)
 }
 
 // ## A Friday with three brands

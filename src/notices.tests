@@ -1,13 +1,11 @@
 import calls { Edit, Seen }
 import server/scenarios { Checkpoint, checkpoint, last_as_reply, set_peer, wait }
-import ./amendments { Scene }
 import ./helpers {
   buyer, cleaning, Factory, id_of, invited, move_buyer, set_disabled, signed_in, TestDay,
-  with_figures, with_statements,
+  with_closed_day, with_figures, with_statements,
 }
 import ./main { play }
 import ./people
-import ./statements
 
 // This leaves out the mail about who a brand's buyers are, which buyer_mail.tests counts.
 fn mail_count(since: Checkpoint, name: Str) -> Int {
@@ -204,20 +202,19 @@ test "a bill's mail names its statement's own deadline" (hours: Outage, is_corre
 
 test "each mail about an adjustment says that it is one, and links to it" with scenarios {
   play(() => {
-    var scene = Scene()
+    (factory, friday) = with_closed_day()
     since = checkpoint()
-    scene.amend_wash(400)
-    scene.tess.send(Server.statements.ask(scene.tiffin, scene.id, "Why?"))
-    seen = Seen.of(scene.adjustment(scene.tiffin).version)
-    scene.pat.send(Server.statements.answer(seen, "It was shorter."))
-    scene.give_reason("The wash was shorter")
-    scene.send()
+    amendment = friday.amend_wash(400)
+    factory.tess.ask(amendment)
+    amendment.answer(factory.tiffin, "It was shorter.")
+    amendment.give_reason("The wash was shorter")
+    amendment.send()
     expect ["pat", "tess", "al", "vera"].map(name => mail_count(since, name)) == [1, 3, 2, 0]
 
     mails = ["pat", "tess"].flat_map(name => since.outgoing_calls("MAIL {name}@example.com"))
     for mail in mails {
       lines = last_as_reply([mail]).body.lines()
-      expect lines[0] == "https://app.example/charges/{scene.tiffin}/{scene.id}"
+      expect lines[0] == "https://app.example/charges/{factory.tiffin}/{amendment.id}"
       expect lines[2].contains("adjustment")
     }
 

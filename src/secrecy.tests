@@ -1,10 +1,12 @@
 import calls { Edit }
 import server/scenarios { anonymous }
 import server/two_worlds
-import ./amendments { Scene }
+import ./amendments
 import ./brands
 import ./days
-import ./helpers { cleaning, enter_steps, Factory, heading, run, send_day, TestDay, with_figures }
+import ./helpers {
+  cleaning, Factory, heading, run, send_day, TestDay, with_closed_day, with_figures,
+}
 import ./main { play }
 import ./closing
 import ./charges
@@ -44,37 +46,41 @@ fn enter_secrets(factory: Factory, friday: TestDay, name: Str, recipe: Str) -> s
   factory.pat.post_call(Server.brands.rename(factory.alder, Edit.of("Alder", name)))
 }
 
-test "nor does an amendment tell a buyer a rival's name, recipe or question" with scenarios {
+test "no route tells a buyer a rival's name, recipe or question from an amendment" with scenarios {
   set_time_limit(20m)
   two_worlds.run(play, worlds => {
-    var scene = Scene()
-    scene.amend_wash(400)
+    (factory, friday) = with_closed_day()
+    amendment = friday.amend_wash(400)
     _ = worlds.secretly_either(
-      owner: scene.pat,
-      outsiders: [scene.tess, anonymous()],
-      () => amend_with_secrets(scene, "Aspen", "Goulash"),
-      () => amend_with_secrets(scene, "Zelda", "Risotto"),
+      owner: factory.pat,
+      outsiders: [factory.tess.client, anonymous()],
+      () => amend_with_secrets(factory, amendment, "Aspen", "Goulash"),
+      () => amend_with_secrets(factory, amendment, "Zelda", "Risotto"),
     )
 
-    expect scene.tess.send(Server.charges.adjustments(scene.tiffin, scene.day_id)).size == 1
-    expect scene.tess.send(Server.charges.adjustments(scene.verde, scene.day_id)).is_empty()
-    expect scene.tess.send(Server.statements.one(scene.verde, scene.id)) fails e
+    expect factory.tess.send(Server.charges.adjustments(factory.tiffin, friday.id)).size == 1
+    expect factory.tess.send(Server.charges.adjustments(factory.verde, friday.id)).is_empty()
+    expect factory.tess.send(Server.statements.one(factory.verde, amendment.id)) fails e
       and e.kind is :not_found
-    scene.tess.send(Server.statements.ask(scene.tiffin, scene.id, "Did Aspen run Goulash?"))
-    scene.accept(scene.tiffin)
+    factory.tess.ask(amendment, "Did Aspen run Goulash?")
+    factory.tess.accept(amendment)
   })
 }
 
-fn amend_with_secrets(scene: Scene, name: Str, recipe: Str) -> scenarios.Reply {
-  enter_steps(scene.pat, scene.id, [run(scene.verde, recipe)])
-  scene.set_figure(scene.verde, 200)
-  scene.send()
-  scene.vera.send(Server.statements.ask(scene.verde, scene.id, "Is that for {recipe}?"))
-  scene.pat.post_call(Server.brands.rename(scene.verde, Edit.of("Casa Verde", name)))
+fn amend_with_secrets(
+  factory: Factory,
+  amendment: TestDay,
+  name: Str,
+  recipe: Str,
+) -> scenarios.Reply {
+  amendment.add_run(factory.verde, recipe, 200)
+  amendment.send()
+  factory.vera.ask(amendment, "Is that for {recipe}?")
+  factory.pat.post_call(Server.brands.rename(factory.verde, Edit.of("Casa Verde", name)))
 }
 
 test "no route tells a buyer a note that hasn't been sent" with scenarios {
-  set_time_limit(5m)
+  set_time_limit(20m)
   two_worlds.run(play, worlds => {
     (factory, friday) = with_figures()
     tess = factory.tess

@@ -1,8 +1,7 @@
 import calls { Edit }
 import tasks
-import server/scenarios { Checkpoint, TestClient, anonymous, checkpoint, set_peer, wait }
-import ./brands
-import ./helpers { buyer, id_of, invited, mailed_code }
+import server/scenarios { Checkpoint, anonymous, checkpoint, set_peer, wait }
+import ./helpers { buyer, Factory, id_of, invited, mailed_code, move_buyer, set_disabled }
 import ./main { play }
 import ./people { Person }
 import ./reset
@@ -15,19 +14,16 @@ const removed = "Pat removed a buyer"
 const removed_you = "Pat removed you as a buyer"
 const invitation = "invitation"
 
-// Al buys for Alder, and Tess and Tom for Tiffin. No mail is waiting.
-data Scene { pat: TestClient, alder: Text, tiffin: Text }
-
-fn Scene.new(planners_name: Str = "Pat", role: Role = :planner) -> Scene {
-  (pat, _) = invited("pat", role, called: planners_name)
-  (alder, tiffin) = (pat.send(Server.brands.add("Alder")), pat.send(Server.brands.add("Tiffin")))
-  _ = (buyer("al", alder), buyer("tess", tiffin), buyer("tom", tiffin))
+// Tom has joined Tess as a buyer for Tiffin, and no mail is waiting.
+fn with_tom(planners_name: Str = "Pat", role: Role = :planner) -> Factory {
+  factory = Factory(planners_name, role)
+  _ = buyer("tom", factory.tiffin)
   wait(30s)
-  Scene { pat, alder, tiffin }
+  factory
 }
 
-fn Scene.invite_tia(self) {
-  @pat.send(Server.people.invite("Tia", "tia@example.com", :buyer, @tiffin))
+fn invite_tia(factory: Factory) {
+  factory.pat.send(Server.people.invite("Tia", "tia@example.com", :buyer, factory.tiffin))
 }
 
 // What each of these people has been mailed, in a few words and in alphabetical order.
@@ -48,32 +44,32 @@ fn gist(mail: scenarios.OutgoingCall) -> Text {
 
 test "a brand's buyers are told of an invitation, but not when it's sent again" {
   play(() => {
-    scene = Scene()
+    factory = with_tom()
     first = checkpoint()
-    scene.invite_tia()
+    invite_tia(factory)
     expect news(first, ["tess", "tom", "tia", "al"]) == [[added], [added], [invitation], []]
 
     second = checkpoint()
-    scene.invite_tia()
+    invite_tia(factory)
     expect news(second, ["tess", "tom", "tia", "al"]) == [[], [], [invitation], []]
   })
 }
 
 test "both brands are told when a buyer is moved, and neither learns a name" {
   play(() => {
-    scene = Scene()
-    (since, moving) = (checkpoint(), Edit.of(some(scene.tiffin), some(scene.alder)))
-    _ = scene.pat.send(Server.people.set_brand(id_of(scene.pat, "tom"), moving))
+    factory = with_tom()
+    since = checkpoint()
+    move_buyer(factory.pat, "tom", factory.alder)
     expect news(since, ["tess", "tom", "al"]) == [[removed], [removed_you], [added]]
   })
 }
 
 test "mail that's waiting still reaches a buyer who is disabled, and says when it happened" {
   play(() => {
-    scene = Scene()
+    factory = with_tom()
     set_peer("smtp", :down)
-    scene.invite_tia()
-    scene.pat.send(Server.people.set_disabled(id_of(scene.pat, "tess"), true))
+    invite_tia(factory)
+    set_disabled(factory.pat, "tess")
     wait(2h)
     since = checkpoint()
     set_peer("smtp", :ok)
@@ -87,9 +83,9 @@ test "mail that's waiting still reaches a buyer who is disabled, and says when i
 
 test "when two planners disable a brand's two buyers at once, just the later one hears of both" {
   play(() => {
-    scene = Scene()
-    planners = [copy scene.pat, invited("quinn", :planner, called: "Pat").0]
-    ids = ["tess", "tom"].map(name => id_of(scene.pat, name))
+    factory = with_tom()
+    planners = [copy factory.pat, invited("quinn", :planner, called: "Pat").0]
+    ids = ["tess", "tom"].map(name => id_of(factory.pat, name))
     simulate(only: [], () => {
       since = checkpoint()
       _ = tasks.map_index(2, i => planners[i].post_call(Server.people.set_disabled(ids[i], true)))
@@ -111,9 +107,9 @@ table Naming  | typed: Str                  | shown: Str {
 test "a planner's name doesn't carry a brand's into the mail" {
   naming = each(Naming.all)
   play(() => {
-    scene = Scene(planners_name: naming.typed)
+    factory = with_tom(planners_name: naming.typed)
     since = checkpoint()
-    scene.invite_tia()
+    invite_tia(factory)
     expect news(since, ["tess"]) == [["{naming.shown} added a buyer"]]
   })
 }
@@ -129,30 +125,30 @@ const changes: List<Change> = [
   :make(:buyer), :make(:planner), :disable, :enable, :withdraw,
 ]
 
-fn Scene.brand_at(self, place: Place) -> Text? {
+fn brand_at(factory: Factory, place: Place) -> Text? {
   match place {
-    :tiffin => @tiffin
-    :alder => @alder
+    :tiffin => factory.tiffin
+    :alder => factory.alder
     :nowhere | :factory => none
   }
 }
 
-fn Scene.everyone(self) -> List<Person> { @pat.send(Server.people.list()) }
+fn people_of(factory: Factory) -> List<Person> { factory.pat.send(Server.people.list()) }
 
-fn Scene.change(self, name: Str, change: Change) {
+fn make_change(factory: Factory, name: Str, change: Change) {
   email: Text = "{name}@example.com"
-  found = @everyone().first_where(it => it.email == email)
-  id = found?.id else "nobody"
+  found = people_of(factory).first_where(it => it.email == email)
+  (pat, id) = (factory.pat, found?.id else "nobody")
   match change {
     :invite(place) => {
       role: Role = if place is :factory { :planner } else { :buyer }
-      @pat.send(Server.people.invite(name, email, role, @brand_at(place)))
+      pat.send(Server.people.invite(name, email, role, brand_at(factory, place)))
     }
     :move_to(place) =>
-      _ = @pat.send(Server.people.set_brand(id, Edit.of(found?.brand_id, @brand_at(place))))
-    :make(role) => @pat.send(Server.people.set_role(id, role))
-    :disable | :enable => @pat.send(Server.people.set_disabled(id, change is :disable))
-    :withdraw => @pat.send(Server.people.withdraw(id))
+      _ = pat.send(Server.people.set_brand(id, Edit.of(found?.brand_id, brand_at(factory, place))))
+    :make(role) => pat.send(Server.people.set_role(id, role))
+    :disable | :enable => pat.send(Server.people.set_disabled(id, change is :disable))
+    :withdraw => pat.send(Server.people.withdraw(id))
   }
 }
 
@@ -180,23 +176,23 @@ test "a change is mailed to just those who could sign in for a brand that gains 
   if progress is :unknown and (is_disabled or place is not :nowhere) { return }
 
   play(() => {
-    scene = Scene(role: :admin)
+    factory = with_tom(role: :admin)
     for i, change in changes {
       name: Text = "tia{i}"
       if progress is not :unknown {
         start = checkpoint()
-        scene.change(name, :invite(place))
+        make_change(factory, name, :invite(place))
         if progress is :joined {
           anonymous().send(Server.reset.set_password(mailed_code(name, start), "a-password"))
         }
 
-        if is_disabled { scene.change(name, :disable) }
+        if is_disabled { make_change(factory, name, :disable) }
       }
 
       wait(30s)
-      (before, since) = (scene.everyone(), checkpoint())
-      scene.change(name, change) catch e { expect e.kind is :not_found | :invalid }
-      after = if change is :withdraw { copy before } else { scene.everyone() }
+      (before, since) = (people_of(factory), checkpoint())
+      make_change(factory, name, change) catch e { expect e.kind is :not_found | :invalid }
+      after = if change is :withdraw { copy before } else { people_of(factory) }
       heard = news(since, before.map(it => it.email.cut('@').0))
       expect heard.map(mails => mails.filter(it => it != invitation))
         == before.map(reader => news_for(reader, before, after))

@@ -3,7 +3,12 @@
 import ../share/day { Status }
 import ../share/work { CleaningKind }
 
-pub type Who = tiffin | alder | verde
+pub table Who | buyer: Str {
+  tiffin      | "tess"
+  alder       | "al"
+  verde       | "vera"
+}
+
 pub type Which = first | second
 pub type Cents = Int where 0 <= it <= 90_000
 
@@ -265,9 +270,9 @@ fn Day.apply(edit self, move: Move, month: Str) {
       }
 
       review.history.push(match move {
-        :ask(_) => "{who.name} asked Why?"
+        :ask(_) => "{who.buyer} asked Why?"
         :answer(_) => "pat answered Because."
-        else => "{who.name} accepted {review.bill.charge()}"
+        else => "{who.buyer} accepted {review.bill.charge()}"
       })
     }
     :close => {

@@ -1,44 +1,30 @@
 // Plays stories of two days against the server, and against the plain model in model.tests.
-import calls { Edit, Seen }
+import calls
 import time { YearMonth }
-import server/scenarios { TestClient, wait }
+import server/scenarios { wait }
 import ../share/day { Amendment, Heading }
-import ../share/money { Cost, Money }
+import ../share/money { Money }
 import ../share/names { Message, Note }
-import ../share/work { Work }
-import ./amendments
+import ../share/work { Step, Work }
 import ./billing { Adjustment, Bill, NotedCleaning }
-import ./brands
 import ./charges { Charge }
-import ./closing
-import ./day_reports { Report }
+import ./day_reports
 import ./days { Entry }
-import ./helpers { buyer, cleaning, enter_steps, heading, invited, run, signed_in }
+import ./helpers { cleaning, Factory, heading, run, start_day, TestBuyer, TestDay }
 import ./main { play }
-import ./model { Job, Model, Move, Place, Which, Who }
-import ./review
+import ./model { Job, Model, Move, Place, Position, Which, Who }
 import ./sharing { Pool }
-import ./sheets
 import ./statements { ShownEvent }
 
 with scenarios
 
-// `brand_ids` and `buyers` are in the order of `Who`, and each buyer has their brand's name. A
-// day's `ids` are its own and then its amendments', and a move is made on the last of them.
-data Scene {
-  pat: TestClient,
-  brand_ids: List<Text>,
-  buyers: List<TestClient>,
-  ids: Map<Which, List<Text>> = Map(),
-  expected: Model = Model {},
-}
+// A story as it's played. A day's `ids` are its own and then its amendments', and a move is made on
+// the last of them.
+data Playing { factory: Factory, ids: Map<Which, List<Text>> = Map(), expected: Model = Model {} }
 
 // The first day has been sent, and the second is ready to be.
-fn Scene.new() -> Scene {
-  (pat, _) = invited("pat", :planner)
-  brand_ids = Who.all.map(who => pat.send(Server.brands.add(who.name)))
-  buyers = Who.all.map(who => buyer(who.name, brand_ids[Int(who)]).client)
-  var scene = Scene { pat, brand_ids, buyers }
+fn Playing.new() -> Playing {
+  var playing = Playing { factory: Factory() }
   opening: List<(Which, Move)> = [
     (:first, :start(:friday)),
     (:first, :add(:run(:tiffin, :curry))),
@@ -56,16 +42,28 @@ fn Scene.new() -> Scene {
     (:second, :add(:clean(:full_wash, 29_000, none))),
     (:second, :set_figure(:tiffin, 10_000)),
   ]
-  for (which, move) in opening { scene.make(which, move) }
-  scene
+  for (which, move) in opening { playing.make(which, move) }
+  playing
 }
 
 fn heading_of(place: Place) -> Heading { heading(place.date, place.line) }
-fn Scene.id_of(self, who: Who) -> Text { @brand_ids[Int(who)] }
-fn Scene.latest_id(self, which: Which) -> Text { @ids[which].last() else panic("it was started") }
-fn Scene.report(self, id: Str) -> Report { @pat.send(Server.day_reports.one(id)) }
 
-fn Scene.work_of(self, job: Job) -> Work {
+fn Playing.buyer(self, who: Who) -> TestBuyer {
+  match who {
+    :tiffin => @factory.tess
+    :alder => @factory.al
+    :verde => @factory.vera
+  }
+}
+
+fn Playing.id_of(self, who: Who) -> Text { @buyer(who).brand_id }
+fn Playing.day(self, id: Str) -> TestDay { TestDay { planner: @factory.pat, id } }
+
+fn Playing.latest(self, which: Which) -> TestDay {
+  @day(@ids[which].last() else panic("it was started"))
+}
+
+fn Playing.work_of(self, job: Job) -> Work {
   match job {
     :run(who, dish) => run(@id_of(who), dish.name)
     :clean(kind, cents, remark) =>
@@ -75,7 +73,7 @@ fn Scene.work_of(self, job: Job) -> Work {
 
 // ## Making a move
 
-fn Scene.play(edit self, which: Which, moves: [Move]) {
+fn Playing.play(edit self, which: Which, moves: [Move]) {
   for move in moves {
     @make(which, move)
     @check()
@@ -83,14 +81,14 @@ fn Scene.play(edit self, which: Which, moves: [Move]) {
 }
 
 // A move is skipped if there's no day or step for its call to name.
-fn Scene.make(edit self, which: Which, move: Move) {
+fn Playing.make(edit self, which: Which, move: Move) {
   if not @can_call(which, move) { return }
   is_refused = @perform(which, move) fails e and e.kind == @refusal_of(which, move)
   expect is_refused != @expected.allows(which, move)
   if not is_refused { @expected.apply(which, move) }
 }
 
-fn Scene.can_call(self, which: Which, move: Move) -> Bool {
+fn Playing.can_call(self, which: Which, move: Move) -> Bool {
   planned = @expected.days.get(which) else return move is :start(_) | :wait_40_hours
   match move {
     :start(_) => false
@@ -100,84 +98,65 @@ fn Scene.can_call(self, which: Which, move: Move) -> Bool {
   }
 }
 
-fn Scene.refusal_of(self, which: Which, move: Move) -> calls.CallErrorKind {
+fn Playing.refusal_of(self, which: Which, move: Move) -> calls.CallErrorKind {
   lacks_statement =
     move is :ask(who) | :answer(who) | :accept(who) and not @expected.days[which].reviews.has(who)
   if lacks_statement { :not_found } else { :invalid }
 }
 
-fn Scene.perform(edit self, which: Which, move: Move) {
+fn Playing.perform(edit self, which: Which, move: Move) {
   match move {
-    :start(place) => @ids[which] = [@pat.send(Server.days.start(heading_of(place)))]
+    :start(place) => @ids[which] = [start_day(@factory.pat, heading_of(place)).id]
     :amend => {
-      id = @pat.send(Server.amendments.start(@ids[which][0]))
-      @ids[which].push(id)
+      amendment = @day(@ids[which][0]).amend()
+      @ids[which].push(amendment.id)
     }
     :delete => {
-      @pat.send(Server.days.delete(Seen.of(@report(@latest_id(which)).entry)))
+      @latest(which).delete()
       _ = @ids[which].pop()
     }
     :wait_40_hours => {
       wait(40h)
 
       // A session lasts 30 days, and a story can be longer.
-      if @expected.hours % 600 == 560 {
-        (@pat, @buyers) = (signed_in("pat"), Who.all.map(who => signed_in(who.name)))
-      }
+      if @expected.hours % 600 == 560 { @factory.sign_in_again() }
     }
     :set_note(at, remark) => {
       jobs = @expected.days[which].jobs
-      @perform_on(
-        @report(@latest_id(which)).entry,
-        :change(at, jobs[at % jobs.size].with_note(remark)),
-      )
+      @perform_on(@latest(which), :change(at, jobs[at % jobs.size].with_note(remark)))
     }
-    else => @perform_on(@report(@latest_id(which)).entry, move)
+    else => @perform_on(@latest(which), move)
   }
 }
 
-fn Scene.perform_on(self, entry: Entry, move: Move) {
-  (id, steps) = (entry.id, entry.sheet.steps)
+fn Playing.perform_on(self, latest: TestDay, move: Move) {
   match move {
     :start(_) | :amend | :delete | :wait_40_hours | :set_note(_, _) => panic("`perform` does those")
-    :move_to(place) =>
-      _ = @pat.send(Server.days.set_heading(id, Edit.of(entry.heading, heading_of(place))))
-    :give_reason(reason) => {
-      change = Edit.of(entry.amendment?.reason, reason.map(it => Message(it.name)))
-      _ = @pat.send(Server.amendments.set_reason(id, change))
-    }
-    :add(job) => enter_steps(@pat, id, [@work_of(job)])
-    :change(at, job) => {
-      step = steps[at % steps.size]
-      _ = @pat.send(Server.sheets.change_step(id, step.id, Edit.of(step.work, @work_of(job))))
-    }
-    :remove(at) => @pat.send(Server.sheets.remove_step(id, Seen.of(steps[at % steps.size])))
-    :put_last(at) => @pat.send(Server.sheets.move_step(id, steps[at % steps.size].id, none))
-    :take_off(who) => for step in steps.filter(it => it.run()?.brand_id == @id_of(who)) {
-      @pat.send(Server.sheets.remove_step(id, Seen.of(step)))
-    }
-    :set_figure(who, cents) => @set_figure(entry, who, Money.units(cents))
-    :clear_figure(who) => @set_figure(entry, who, none)
-    :send => @pat.send(Server.review.send(Seen.of(entry)))
-    :ask(who) => @buyers[Int(who)].send(Server.statements.ask(@id_of(who), id, "Why?"))
-    :answer(who) => @pat.send(Server.statements.answer(@seen(who, id), "Because."))
-    :accept(who) => @buyers[Int(who)].send(Server.statements.accept(@seen(who, id)))
-    :close => @pat.send(Server.closing.close(Seen.of(entry)))
+    :move_to(place) => latest.set_heading(heading_of(place))
+    :give_reason(reason) => latest.give_reason(reason.map(it => Message(it.name)))
+    :add(job) => latest.add([@work_of(job)])
+    :change(at, job) => latest.change(step_at(latest, at), @work_of(job))
+    :remove(at) => latest.remove(step_at(latest, at))
+    :put_last(at) => latest.move(step_at(latest, at))
+    :take_off(who) => latest.take_off(@id_of(who))
+    :set_figure(who, cents) => latest.set_figure(@id_of(who), Money.units(cents))
+    :clear_figure(who) => latest.set_figure(@id_of(who), none)
+    :send => latest.send()
+    :ask(who) => @buyer(who).ask(latest)
+    :answer(who) => latest.answer(@id_of(who), "Because.")
+    :accept(who) => @buyer(who).accept(latest)
+    :close => latest.close()
   }
 }
 
-fn Scene.set_figure(self, entry: Entry, who: Who, cost: Cost?) {
-  change = Edit.of(entry.sheet.stand_alone.get(@id_of(who)), cost)
-  _ = @pat.send(Server.sheets.set_stand_alone(entry.id, @id_of(who), change))
-}
-
-fn Scene.seen(self, who: Who, day_id: Str) -> Seen<statements.Version> {
-  Seen.of(@pat.send(Server.statements.one(@id_of(who), day_id)).version)
+fn step_at(entered: TestDay, at: Position) -> Step {
+  steps = entered.steps()
+  steps[at % steps.size]
 }
 
 // ## Reading everything back
 
-fn Scene.check(self) {
+fn Playing.check(self) {
   for which, planned in @expected.days {
     @check_report(which, planned)
     for round in planned.rounds() {
@@ -188,8 +167,8 @@ fn Scene.check(self) {
   for who in Who.all { @check_lists(who) }
 }
 
-fn Scene.check_report(self, which: Which, planned: model.Day) {
-  report = @report(@latest_id(which))
+fn Playing.check_report(self, which: Which, planned: model.Day) {
+  report = @latest(which).report()
   Entry { heading: named, sheet: entered, .. } = report.entry
   expect named == heading_of(planned.place)
   expect entered.steps.map(step => step.work) == planned.jobs.map(job => @work_of(job))
@@ -201,9 +180,10 @@ fn Scene.check_report(self, which: Which, planned: model.Day) {
 
   // Whatever the model says that each brand owes, no cent of a closed day may be lost or made.
   standing = planned.rounds().last_where(it => it.is_closed) else return
-  listed = @pat.send(Server.day_reports.closed(named.date.year_month())).days
+  listed = @factory.pat.send(Server.day_reports.closed(named.date.year_month())).days
   own = listed.filter(it => it.id == @ids[which][0]).sum(it => it.factorys_own.units)
-  closed = @ids[which].flat_map(id => @report(id).statements).filter(it => it.status is :closed)
+  closed =
+    @ids[which].flat_map(id => @day(id).report().statements).filter(it => it.status is :closed)
   expect closed.sum(it => it.charge.units) + own == standing.cleaning()
   for who in Who.all {
     paid = closed.filter(it => it.brand.id == @id_of(who)).sum(it => it.charge.units)
@@ -211,9 +191,9 @@ fn Scene.check_report(self, which: Which, planned: model.Day) {
   }
 }
 
-fn Scene.check_statement(self, which: Which, planned: model.Day, who: Who) {
+fn Playing.check_statement(self, which: Which, planned: model.Day, who: Who) {
   number = planned.past.size
-  shown = @buyers[Int(who)].send(Server.statements.one(@id_of(who), @ids[which][number]))
+  shown = @buyer(who).statement(@day(@ids[which][number]))
   wanted = planned.reviews[who]
   adjustment = planned.past.last().map(standing => Adjustment {
     amendment: Amendment {
@@ -256,7 +236,7 @@ fn in_words(event: ShownEvent) -> Text {
   }
 }
 
-fn Scene.check_lists(self, who: Who) {
+fn Playing.check_lists(self, who: Who) {
   var wanted = List<Text>(), to_review = List<Text>()
   for planned in @expected.days.values().flat_map(it => it.rounds()) {
     sent = planned.reviews.get(who) else continue
@@ -272,7 +252,7 @@ fn Scene.check_lists(self, who: Who) {
   var months: List<Text> = ["2027-01", "2027-02"]
   if @expected.days.any((_, it) => not it.past.is_empty()) { months.extend(["2027-03", "2027-04"]) }
 
-  client = @buyers[Int(who)]
+  client = @buyer(who)
   var listed = List<Text>(), billed = Set<Text>()
   for month in months {
     for it in client.send(Server.charges.of_month(YearMonth.parse(month))).charges {
@@ -294,7 +274,7 @@ fn row_of(listed: Charge) -> Text {
 // ## The stories
 
 // Tries to close both days as the story left them, and again once all that's due has been sent.
-fn Scene.finish(edit self) {
+fn Playing.finish(edit self) {
   @try_closing()
   for which in Which.all {
     for who in Who.all {
@@ -309,7 +289,7 @@ fn Scene.finish(edit self) {
   @try_closing()
 }
 
-fn Scene.try_closing(edit self) {
+fn Playing.try_closing(edit self) {
   for round in 0..3 {
     if round > 0 { @make(:first, :wait_40_hours) }
     for which in Which.all { @make(which, :close) }
@@ -327,89 +307,91 @@ type Story = List<Turn> where it.size <= 20
 test "the server allows and charges what the model does" (story: Story) {
   set_time_limit(10m)
   play(() => {
-    var scene = Scene()
+    var playing = Playing()
     for turn in story {
-      scene.play(turn.which, [turn.move])
-      if turn.then_sends { scene.play(turn.which, [:send]) }
+      playing.play(turn.which, [turn.move])
+      if turn.then_sends { playing.play(turn.which, [:send]) }
     }
 
-    scene.finish()
+    playing.finish()
   })
 }
 
 test "a brand with an open question is taken off a day, and later put back" {
   play(() => {
-    var scene = Scene()
-    scene.play(:first, [:ask(:alder), :accept(:verde), :take_off(:alder), :send])
-    scene.try_closing()
-    scene.play(:first, [:change(3, :run(:alder, :curry)), :send, :answer(:alder), :remove(0)])
-    scene.finish()
-    expect scene.expected.days.all((_, it) => it.is_closed)
+    var playing = Playing()
+    playing.play(:first, [:ask(:alder), :accept(:verde), :take_off(:alder), :send])
+    playing.try_closing()
+    playing.play(:first, [:change(3, :run(:alder, :curry)), :send, :answer(:alder), :remove(0)])
+    playing.finish()
+    expect playing.expected.days.all((_, it) => it.is_closed)
   })
 }
 
 test "a late answer holds its day open for longer" {
   play(() => {
-    var scene = Scene()
-    scene.play(:first, [:ask(:alder), :wait_40_hours, :wait_40_hours, :answer(:alder), :close])
-    expect not scene.expected.days[:first].is_closed
-    scene.play(:first, [:wait_40_hours, :ask(:alder), :answer(:alder), :close])
-    expect scene.expected.days[:first].is_closed
+    var playing = Playing()
+    playing.play(:first, [:ask(:alder), :wait_40_hours, :wait_40_hours, :answer(:alder), :close])
+    expect not playing.expected.days[:first].is_closed
+    playing.play(:first, [:wait_40_hours, :ask(:alder), :answer(:alder), :close])
+    expect playing.expected.days[:first].is_closed
   })
 }
 
 test "two sent days trade places, by way of a third" {
   play(() => {
-    var scene = Scene()
-    scene.play(:second, [:send, :move_to(:in_capitals)])
-    scene.play(:first, [:move_to(:january)])
-    scene.play(:second, [:move_to(:in_capitals), :send])
-    scene.play(:first, [:send])
-    scene.play(:second, [:move_to(:friday), :send])
-    scene.play(:first, [:move_to(:other_line)])
-    scene.finish()
-    expect Which.all.map(which => scene.expected.days[which].place) == [:other_line, :friday]
-    expect scene.expected.days.all((_, it) => it.is_closed)
+    var playing = Playing()
+    playing.play(:second, [:send, :move_to(:in_capitals)])
+    playing.play(:first, [:move_to(:january)])
+    playing.play(:second, [:move_to(:in_capitals), :send])
+    playing.play(:first, [:send])
+    playing.play(:second, [:move_to(:friday), :send])
+    playing.play(:first, [:move_to(:other_line)])
+    playing.finish()
+    expect Which.all.map(which => playing.expected.days[which].place) == [:other_line, :friday]
+    expect playing.expected.days.all((_, it) => it.is_closed)
   })
 }
 
 test "a draft is deleted and begun again, and a brand joins it after it's sent" {
   play(() => {
-    var scene = Scene()
-    scene.play(:second, [:delete, :start(:in_capitals), :start(:other_line), :send])
-    scene.play(:second, [:add(:run(:verde, :pie)), :set_figure(:verde, 0), :send, :delete])
-    scene.play(:second, [:accept(:verde), :add(:run(:alder, :pie)), :close])
+    var playing = Playing()
+    playing.play(:second, [:delete, :start(:in_capitals), :start(:other_line), :send])
+    playing.play(:second, [:add(:run(:verde, :pie)), :set_figure(:verde, 0), :send, :delete])
+    playing.play(:second, [:accept(:verde), :add(:run(:alder, :pie)), :close])
 
     // Alder's figure changes nothing on Casa Verde's bill, but Alder hasn't been sent its own.
-    scene.play(:second, [:set_figure(:alder, 0), :close, :send, :accept(:alder), :close])
-    expect scene.expected.days[:second].is_closed
+    playing.play(:second, [:set_figure(:alder, 0), :close, :send, :accept(:alder), :close])
+    expect playing.expected.days[:second].is_closed
   })
 }
 
 test "cleanings of one cost trade notes and places, and one's kind is corrected" {
   play(() => {
-    var scene = Scene()
-    scene.play(:first, [:add(:clean(:rinse, 45_000, :swab)), :add(:clean(:rinse, 45_000, :drain))])
-    scene.play(:first, [:send, :accept(:alder), :put_last(5), :send])
-    scene.play(:first, [:set_note(5, :drain), :set_note(6, :swab), :send])
-    expect scene.expected.days[:first].reviews[:alder].has_accepted
-    scene.play(:first, [:change(7, :clean(:rinse, 45_000, :swab)), :set_note(1, :drain)])
-    scene.finish()
+    var playing = Playing()
+    playing.play(:first, [
+      :add(:clean(:rinse, 45_000, :swab)), :add(:clean(:rinse, 45_000, :drain)),
+    ])
+    playing.play(:first, [:send, :accept(:alder), :put_last(5), :send])
+    playing.play(:first, [:set_note(5, :drain), :set_note(6, :swab), :send])
+    expect playing.expected.days[:first].reviews[:alder].has_accepted
+    playing.play(:first, [:change(7, :clean(:rinse, 45_000, :swab)), :set_note(1, :drain)])
+    playing.finish()
   })
 }
 
 // ## Amendments
 
 // The first day has been closed, and it's 55 hours before April.
-fn Scene.near_april() -> Scene {
-  var scene = Scene()
-  for _ in 0..17 { scene.make(:first, :wait_40_hours) }
-  scene.make(:first, :close)
-  scene
+fn Playing.near_april() -> Playing {
+  var playing = Playing()
+  for _ in 0..17 { playing.make(:first, :wait_40_hours) }
+  playing.make(:first, :close)
+  playing
 }
 
 // Does all that the first day's amendment still needs, and closes it, or else deletes it.
-fn Scene.settle(edit self) {
+fn Playing.settle(edit self) {
   for who in Who.all {
     if @expected.days[:first].lacks_figure(who) { @make(:first, :set_figure(who, 7_000)) }
   }
@@ -426,30 +408,30 @@ type Rounds = List<Round> where 2 <= it.size <= 3
 test "the server adjusts what the model does, however often a day is amended" (rounds: Rounds) {
   set_time_limit(10m)
   play(() => {
-    var scene = Scene.near_april()
+    var playing = Playing.near_april()
     for round in rounds {
-      for move in [Move.amend, :give_reason(:mistyped)] { scene.make(:first, move) }
+      for move in [Move.amend, :give_reason(:mistyped)] { playing.make(:first, move) }
       for (move, then_sends) in round {
-        scene.make(:first, move)
-        if then_sends { scene.play(:first, [:send]) }
+        playing.make(:first, move)
+        if then_sends { playing.play(:first, [:send]) }
       }
 
-      scene.settle()
+      playing.settle()
     }
   })
 }
 
 test "a brand is amended off a day, left off and put back, as March turns to April" {
   play(() => {
-    var scene = Scene.near_april()
-    scene.play(:first, [:amend, :take_off(:alder), :send, :move_to(:january)])
-    scene.settle()
-    scene.play(:first, [:amend, :add(:clean(:rinse, 999, none)), :give_reason(:mistyped), :send])
-    scene.play(:first, [:ask(:verde), :ask(:alder), :wait_40_hours, :wait_40_hours, :close])
-    scene.settle()
-    scene.play(:first, [:amend, :add(:run(:alder, :stew))])
-    scene.settle()
-    expect scene.expected.days[:first].rounds().map(it => it.reviews.size) == [3, 3, 2, 3]
-    expect scene.expected.days[:first].is_closed
+    var playing = Playing.near_april()
+    playing.play(:first, [:amend, :take_off(:alder), :send, :move_to(:january)])
+    playing.settle()
+    playing.play(:first, [:amend, :add(:clean(:rinse, 999, none)), :give_reason(:mistyped), :send])
+    playing.play(:first, [:ask(:verde), :ask(:alder), :wait_40_hours, :wait_40_hours, :close])
+    playing.settle()
+    playing.play(:first, [:amend, :add(:run(:alder, :stew))])
+    playing.settle()
+    expect playing.expected.days[:first].rounds().map(it => it.reviews.size) == [3, 3, 2, 3]
+    expect playing.expected.days[:first].is_closed
   })
 }

@@ -87,18 +87,6 @@ test "an amendment keeps its day's date and line, and has a day's limit on steps
   })
 }
 
-test "a recipe that's only in a draft amendment is kept from other brands" {
-  play(() => {
-    (factory, friday) = with_closed_day()
-    other = send_day(factory.pat, heading("2027-03-05"), [(factory.alder, "Stew", 90)], 60)
-    amendment = friday.amend()
-    amendment.add([run(factory.tiffin, "Saag paneer")])
-    factory.al.ask(other)
-    expect other.answer(factory.alder, "It followed the saag paneer") fails e
-      and e.message.contains("“Saag paneer”")
-  })
-}
-
 // ## Sending
 
 test "an amendment needs its reason, and then sends each brand the difference" {
@@ -223,18 +211,6 @@ test "a day that never ran is credited in full" {
     amendment.send()
     expect amendment.amounts() == ["Alder -225.00", "Tiffin -375.00"]
     factory.settle(amendment)
-  })
-}
-
-test "a line's name that has come to give away a rival only stops a brand from being added" {
-  play(() => {
-    (factory, friday) = with_closed_day(line: "Pizza line")
-    _ = send_day(factory.pat, heading("2027-03-05"), [(factory.alder, "Pizza", 90)], 60)
-    amendment = friday.amend_wash(400)
-    amendment.add_run(factory.verde, "Bean chili", 200)
-    expect amendment.send() fails e
-      and e.message.starts_with("The line's name mentions “Pizza”, which Casa Verde mustn't see.")
-    expect amendment.amounts() == ["Alder -75.00", "Tiffin -125.00"]
   })
 }
 

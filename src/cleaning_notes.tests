@@ -1,13 +1,13 @@
 // The notes that say why a cleaning was needed, from a planner's typing to a buyer's statement.
+// screening.tests has the notes that are refused.
 import calls { Seen }
 import test_tabs { BrowserTab, css }
 import server/scenarios
 import ../share/money { Cost }
 import ../share/names { Note }
 import ../share/work { Cleaning }
-import ./billing { Bill }
 import ./charges
-import ./helpers { cleaning, Factory, heading, TestDay }
+import ./helpers { cleaning, Factory, TestDay }
 import ./main { play }
 import ./review
 import ./sheets
@@ -256,39 +256,5 @@ test "an amendment that only takes a note away sends adjustments of nothing" {
 
     factory.settle(amendment)
     expect saved_notes(friday.amend()) == ["Allergen changeover"]
-  })
-}
-
-// ## Keeping brands apart
-
-test "a note that names one of the day's brands or recipes stops it from being sent to any" {
-  play(() => {
-    (factory, friday) = with_three_cleanings()
-    (note, slip) = each(("After Alder's run", "Alder"), ("Fish-pie residue", "Fish pie"))
-    friday.set_wash(450, note)
-    expect friday.send() fails e
-      and e.message
-        == "The note “{note}” mentions “{slip}”, which Tiffin mustn't see. Please reword it."
-    expect friday.report().statements.is_empty()
-  })
-}
-
-test "a note isn't sent to a brand that was taken off, and is screened again if it's put back" {
-  play(() => {
-    (factory, friday) = with_three_cleanings()
-    friday.send()
-    friday.take_off(factory.alder)
-    friday.add([cleaning(:rinse, 5, "After Tiffin's chicken korma")])
-    friday.send()
-    expect friday.statement(factory.tiffin).version.bill.notes.map(it => it.note)
-      == ["After Tiffin's chicken korma"]
-    expect friday.statement(factory.alder).version.bill == Bill { heading: heading("2027-02-26") }
-
-    factory.settle(friday)
-    amendment = friday.amend()
-    amendment.give_reason("A note was wrong")
-    amendment.add_run(factory.alder, "Fish pie", 300)
-    expect amendment.send() fails e and e.message.contains("“Tiffin”, which Alder mustn't see")
-    expect amendment.report().statements.is_empty()
   })
 }

@@ -1,13 +1,9 @@
-import calls { Edit }
-import server/scenarios
-import ./helpers { heading, run, send_day, with_figures, with_statements }
-import ./main { play }
-import ./brands
+import ./spellings { Beside, every_emoji, Parts, Setting, with_word_ends, written }
 
 fn mentions(text: Str, name: Str) -> Bool { Name("rival", name).is_in(words_of(text)) }
 
 // Whether `text` is kept from a brand called `reader`, which has one rival.
-pub fn names_rival(text: Str, rival: Str, reader: Str = "Tiffin") -> Bool {
+fn names_rival(text: Str, rival: Str, reader: Str = "Tiffin") -> Bool {
   brands = Map.of([Name("own", reader), Name("rival", rival)], name => (name.brand_id, name))
   Screen { brands, recipes: [] }.rival_in(text, "own") is not none
 }
@@ -54,59 +50,26 @@ test "a brand may be told its own names, but not a rival's longer one" {
   expect screen.recipe_in("Their beef lasagna", "own", ["Lasagna"]) == "Beef lasagna"
 }
 
-test "an answer that names another brand or its recipe isn't sent" with scenarios {
-  play(() => {
-    (factory, friday) = with_statements()
-    factory.tess.ask(friday, "Was it Alder?")
-    expect friday.answer(factory.tiffin, "Yes, alder.") fails e
-      and e.message == "Your answer mentions “Alder”, which Tiffin mustn't see. Please reword it."
-    expect friday.answer(factory.tiffin, "A fish pie ran last.") fails e
-      and e.message.contains("“Fish pie”")
-    friday.answer(factory.tiffin, "Tiffin's korma has nuts.")
-  })
+test "a name is found with any of its words in the singular or the plural, and no other is" (
+  drawn: Parts,
+  setting: Setting,
+) {
+  parts = with_word_ends(drawn)
+  (entered, typed) = (written(parts, it => it.entered), written(parts, it => it.typed))
+  text: Text = "{setting.before}{typed}{if setting is :plural { " ran" } else { setting.after }}"
+  expect names_rival(text, entered)
+  expect not names_rival("After Nueva {entered} ran", typed, reader: "Nueva {entered}")
+  expect not names_rival(text, "{entered} bake") and not names_rival("{typed}ry", entered)
 }
 
-test "a day isn't sent if its line is named after a brand" with scenarios {
-  play(() => {
-    (_, friday) = with_figures()
-    friday.set_heading(heading("2027-02-26", "Alder line"))
-    expect friday.send() fails e and e.message.starts_with("The line's name mentions “Alder”")
-  })
-}
-
-test "an answer doesn't name what a rival ran the day before" with scenarios {
-  play(() => {
-    (factory, friday) = with_statements()
-    _ = send_day(factory.pat, heading("2027-02-25"), [(factory.alder, "Lamb tagine", 90)], 60)
-    factory.tess.ask(friday)
-    expect friday.answer(factory.tiffin, "The line still had lamb tagine on it.") fails e
-      and e.message.contains("“Lamb tagine”")
-  })
-}
-
-test "a day isn't sent if a brand's recipe names a rival" with scenarios {
-  play(() => {
-    (factory, friday) = with_figures()
-    friday.add([run(factory.tiffin, "Alder stew")])
-    expect friday.send() fails e
-      and e.message
-        == "The recipe “Alder stew” mentions “Alder”, which Tiffin mustn't see. Please reword it."
-  })
-}
-
-test "a rival's name isn't let through for its spacing, a plural, or being part of the reader's"
-    with scenarios {
-  play(() => {
-    (factory, friday) = with_statements()
-    _ = factory.pat.send(Server.brands.add("Verde"))
-    factory.vera.ask(friday)
-    (reply, slip) = each(
-      ("The fish pies ran next.", "Fish pie"),
-      ("See fishpie.pdf.", "Fish pie"),
-      ("That was batch Alder2.", "Alder"),
-      ("Verde had the line before Casa Verde.", "Verde"),
-    )
-    expect friday.answer(factory.verde, reply) fails e and e.message.contains("“{slip}”")
-    friday.answer(factory.verde, "Casa Verde's chili stains.")
-  })
+test "no emoji hides a name, or makes one of another text, whichever of them it's in" {
+  beside = each(Beside.all)
+  for emoji in every_emoji() {
+    (plain, marked) = (beside.pattern.replace("*", " "), beside.pattern.replace("*", emoji))
+    expect names_rival("After{emoji}{marked}{emoji}ran", "Villa Rosa")
+    expect names_rival("After Villa Rosa ran", marked)
+    expect not names_rival("Nueva {marked}", "Rosa", reader: "Nueva {plain}")
+    expect not names_rival("Nueva {plain}", "Rosa", reader: "Nueva {marked}")
+    expect not names_rival("Villa {emoji} Roja", marked)
+  }
 }

@@ -365,8 +365,3 @@ pub fn with_history() -> Factory {
   costly.close()
   factory
 }
-
-// This goes once no file has a Scene of its own.
-pub fn enter_steps(planner: TestClient, id: Str, steps: [Work]) {
-  TestDay { planner, id }.add(steps)
-}

@@ -1,9 +1,9 @@
 // What planners and buyers are shown of an amendment.
 import test_tabs { BrowserTab, css }
-import server/scenarios
+import server/scenarios { checkpoint, last_as_reply, wait }
 import ../share/money { Cost }
 import ./day_reports
-import ./helpers { run, set_disabled, TestDay, with_closed_day }
+import ./helpers { next_step, run, set_disabled, TestBuyer, TestDay, with_closed_day }
 import ./main { play }
 
 with scenarios, test_tabs
@@ -112,6 +112,36 @@ test "an amendment isn't sent or closed while its screen has a reason that hasn'
   })
 }
 
+test "a new amendment asks for a change first, and for unsaved costs before an unsaved reason" {
+  play(() => {
+    (_, friday) = with_closed_day()
+    amendment = friday.amend()
+    tab = amendment.open_tab()
+    expect next_step(tab) == "Change what was wrong. So far, no brand's bill would differ."
+    expect amendment.send() fails e
+      and e.message == "This amendment changes no bill, so there's nothing to send."
+
+    tab.type("Reason", "The figures were wrong")
+    expect next_step(tab) == "Save the reason."
+    tab.type("Stand-alone cost for Alder", "310")
+    tab.type("Stand-alone cost for Tiffin", "510")
+    expect next_step(tab) == "Save the stand-alone cost for Alder and Tiffin."
+  })
+}
+
+test "a closed amendment's screen says that its charges are final, even after a later one" {
+  play(() => {
+    (factory, friday) = with_closed_day()
+    first = friday.amend_wash(400)
+    factory.settle(first)
+    second = friday.amend_wash(500)
+    factory.settle(second)
+    expect second.amounts() == ["Alder 37.50", "Tiffin 62.50"]
+    expect next_step(first.open_tab())
+      == "This amendment has been closed, and its charges are final."
+  })
+}
+
 test "a day isn't marked by an amendment that was corrected back to nothing" {
   play(() => {
     (factory, friday) = with_closed_day()
@@ -213,6 +243,48 @@ test "a buyer follows their statement to its credit, sees why, and accepts it" {
       tab.visit(address)
       expect tab.is_visible("Back to Washdown")
     }
+  })
+}
+
+// What a buyer's statement says comes next. The tab is closed, so that it's idle while time passes.
+fn said_to(reader: TestBuyer, sent: TestDay) -> Text {
+  tab = reader.open_statement(sent)
+  said = next_step(tab)
+  tab.close()
+  said
+}
+
+test "an adjustment, its mail and its refusals speak of the amendment at each step of its review" {
+  play(() => {
+    (factory, friday) = with_closed_day()
+    (tess, deadline) = (factory.tess, "Mar 13, 2027, 9:00 AM")
+    amendment = friday.amend_wash(400)
+    expect said_to(tess, amendment)
+      == "This adjustment can be questioned until at least {deadline}."
+    expect amendment.close() fails e
+      and e.message
+        == "Each brand has to accept its adjustment first, or have had it for 72 hours, and any first answer for 24."
+
+    since = checkpoint()
+    tess.ask(amendment)
+    expect said_to(tess, amendment)
+      == "The amendment can't be closed until the factory has answered."
+    expect amendment.close() fails e
+      and e.message == "A buyer has asked a question. Answer it before you close the amendment."
+    wait(10s)
+    expect last_as_reply(since.outgoing_calls("MAIL pat@example.com")).body.lines().last()
+      == "The adjustment can't be closed until that's answered."
+
+    amendment.answer(factory.tiffin, "It was shorter.")
+    expect said_to(tess, amendment)
+      == "The factory has answered. Without another question, the amendment can be closed from {deadline}."
+    tess.accept(amendment)
+    expect said_to(tess, amendment)
+      == "This adjustment has been accepted. It can still be questioned until the amendment is closed."
+
+    wait(73h)
+    expect said_to(factory.al, amendment)
+      == "The amendment may be closed at any time now. Until it is, this adjustment can be questioned."
   })
 }
 

@@ -3,7 +3,7 @@
 // `Server.FILE.NAME(…)` makes the call that the page would. A client's `send` sends it and returns
 // the result, or fails as it would on the page. `post_call` returns the whole reply.
 import calls { Edit, ExportCall, Seen }
-import test_tabs { BrowserTab }
+import test_tabs { BrowserTab, css }
 import time
 import server/scenarios {
   Checkpoint, TestClient, anonymous, as_user, becomes_true, checkpoint, last_as_reply, wait,
@@ -110,6 +110,17 @@ pub fn sign_in_by_form(tab: BrowserTab, name: Str, password: Str) {
   tab.type("Password", password)
   tab.click("Sign in")
 }
+
+// ## Time and screens
+
+pub fn server_time() -> Moment { Moment.epoch() + Duration.from_ms(checkpoint().at) }
+
+pub fn wait_until(moment: Str) {
+  wait((time.parse(moment) else panic("that's a time")) - server_time())
+}
+
+// What a day's screen or a statement says comes next.
+pub fn next_step(tab: BrowserTab) -> Text { tab.texts(css(".next-step p")).join(" ") }
 
 // ## A planner's steps
 

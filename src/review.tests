@@ -2,8 +2,8 @@ import calls { Edit }
 import test_tabs { css }
 import server/scenarios { anonymous }
 import ./helpers {
-  heading, id_of, invited, mailed_code, move_buyer, person, send_day, signed_in, with_figures,
-  with_runs, with_statements,
+  cleaning, Factory, heading, id_of, invited, mailed_code, move_buyer, next_step, person, run,
+  send_day, signed_in, start_day, wait_until, with_figures, with_runs, with_statements,
 }
 import ./main { play }
 import ./people
@@ -97,6 +97,32 @@ test "a day isn't sent if it's empty, or hasn't happened yet" {
     expect send_day(factory.pat, heading("2027-02-01"), [], 60) fails e
       and e.message == "Enter the day's runs first."
     _ = send_day(factory.pat, heading("2027-03-01"), [(factory.alder, "Stew", 90)], 60)
+  })
+}
+
+test "tomorrow's day is ready on its screen, but isn't sent until its date has come somewhere"
+    with test_tabs {
+  play(() => {
+    factory = Factory()
+    tuesday = start_day(factory.pat, heading("2027-03-02"))
+    expect tuesday.send() fails e and e.message == "Enter the day's runs first."
+    tuesday.add([
+      run(factory.alder, "Fish pie"),
+      run(factory.tiffin, "Chicken korma"),
+      cleaning(:full_wash, 600),
+    ])
+    expect tuesday.send() fails e and e.message == "Enter every brand's stand-alone cost first."
+    tuesday.set_figure(factory.alder, 300)
+    tuesday.set_figure(factory.tiffin, 500)
+    tab = tuesday.open_tab()
+    expect next_step(tab) == "Ready to send to the buyers."
+    tab.close()
+
+    wait_until("2027-03-01T09:58:00Z")
+    expect tuesday.send() fails e and e.message == "This day hasn't happened yet. Check its date."
+    wait_until("2027-03-01T10:00:01Z")
+    tuesday.send()
+    expect tuesday.amounts() == ["Alder 225.00", "Tiffin 375.00"]
   })
 }
 

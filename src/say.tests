@@ -4,7 +4,7 @@ import test_tabs { css }
 import time
 import server/scenarios { checkpoint, last_as_reply, set_peer, wait }
 import ../share/money { Cost }
-import ./helpers { buyer, Factory, set_disabled, signed_in, TestBuyer, TestDay }
+import ./helpers { buyer, Factory, server_time, set_disabled, signed_in, TestBuyer, TestDay }
 import ./main { play }
 import ./statements
 
@@ -107,8 +107,6 @@ fn Dispute.new() -> Dispute {
   (factory, friday, tom) = with_colleague()
   Dispute { sent_at: friday.statement(factory.tiffin).history[0].at, factory, friday, tom }
 }
-
-fn server_time() -> Moment { Moment.epoch() + Duration.from_ms(checkpoint().at) }
 
 fn Dispute.hour(self, hour: Int) -> Moment { @sent_at + 1h * hour }
 fn Dispute.wait_until(self, hour: Int) { wait(@hour(hour) - server_time()) }

@@ -129,6 +129,69 @@ test "a note isn't sent to a brand that was taken off, and is screened again if 
   })
 }
 
+test "a recipe is no longer a secret once the only draft that had it is deleted" {
+  play(() => {
+    factory = Factory()
+    friday = factory.enter_usual_day()
+    friday.send()
+    factory.tess.ask(friday)
+    draft = start_day(factory.pat, heading("2027-02-26", "Line 2"))
+    draft.add([run(factory.alder, "Lamb tagine")])
+
+    reply = "It followed the lamb tagines"
+    expect friday.answer(factory.tiffin, reply) fails e
+      and e.message == refusal("Your answer", "Lamb tagine")
+    draft.delete()
+    friday.answer(factory.tiffin, reply)
+    expect factory.tess.statement(friday).history.last()?.act == :answered(reply)
+  })
+}
+
+// ## Several slips in one sending
+
+test "a day is refused for its notes, the costliest first, then its line, and then its recipes" {
+  play(() => {
+    factory = Factory()
+    friday = factory.enter_usual_day("Alder line", tiffins: "Alder korma", cleanings: [
+      cleaning(:rinse, 70, "After Alder"),
+      cleaning(:full_wash, 530, "Fish pie residue"),
+    ])
+
+    [_, korma, rinse, wash] = friday.steps() else panic("it has four steps")
+    expect_refusal(factory, friday, "The note “Fish pie residue”", "Fish pie")
+    friday.change(wash, cleaning(:full_wash, 530, "Allergen changeover"))
+    expect_refusal(factory, friday, "The note “After Alder”", "Alder")
+    friday.change(rinse, cleaning(:rinse, 70))
+    expect_refusal(factory, friday, "The line's name", "Alder")
+    friday.set_heading(heading("2027-02-26"))
+    expect_refusal(factory, friday, "The recipe “Alder korma”", "Alder")
+    friday.change(korma, run(factory.tiffin, "Chicken korma"))
+    friday.send()
+    expect friday.amounts() == ["Alder 225.00", "Tiffin 375.00"]
+  })
+}
+
+test "an amendment is refused for its reason, and then for a line's name that can't be changed" {
+  play(() => {
+    factory = Factory()
+    friday = send_day(
+      factory.pat,
+      heading("2027-02-26", "Alder line"),
+      [(factory.alder, "Fish pie", 300)],
+      600,
+    )
+    factory.settle(friday)
+    amendment = friday.amend()
+    amendment.add_run(factory.tiffin, "Chicken korma", 500)
+    amendment.give_reason("Alder's figure was wrong")
+    expect amendment.send() fails e and e.message == refusal("The reason", "Alder")
+    amendment.give_reason("A run was left out")
+    expect amendment.send() fails e
+      and e.message
+        == "The line's name mentions “Alder”, which Tiffin mustn't see. It can't be changed, so that brand can't be added."
+  })
+}
+
 // ## Spacing and plurals
 
 test "a rival's name isn't let through for its spacing, a plural, or being part of the reader's" {

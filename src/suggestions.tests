@@ -112,6 +112,22 @@ test "coming back to a day brings a fresh suggestion" with scenarios, test_tabs 
   })
 }
 
+test "the suggestions come from the last 60 days that were started" with scenarios, test_tabs {
+  play(() => {
+    (pat, _) = invited("pat", :planner)
+    first = start_day(pat, heading("2027-02-26"))
+    first.add([cleaning(:rinse, 70)])
+    for year in 1..=59 { _ = start_day(pat, heading("{1900 + year}-01-01", "Line 2")) }
+    tab = first.open_tab()
+    expect tab.value(cost_field) == "70.00"
+
+    _ = start_day(pat, heading("1960-01-01", "Line 2"))
+    tab.reload()
+    expect tab.value(cost_field) == ""
+    expect pat.send(Server.suggestions.recent()).lines == ["Line 2"]
+  })
+}
+
 // ## Two planners at once
 
 type Line = pats | sams | new

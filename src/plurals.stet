@@ -1,6 +1,6 @@
 // The regular plurals of English, for words in lower case.
 
-pub const shortest_singular = 3
+const shortest_singular = 3
 
 // A singular that ends with `singular` has a plural that ends with `plural` instead.
 data Ending { singular: Text, plural: Text }
@@ -16,10 +16,10 @@ const endings: List<Ending> = [
   Ending { singular: "o", plural: "oes" },
 ]
 
-// The word itself, and then each other that could have the same singular. There's no dictionary, so
-// "cookies" gives both "cookie" and "cooky".
-pub fn forms_of(word: Str) -> List<Text> {
-  var forms: List<Text> = [word]
+// Each other word that could have the same singular. There's no dictionary, so "cookies" gives both
+// "cookie" and "cooky".
+pub fn other_forms(word: Str) -> List<Text> {
+  var forms = List<Text>()
   add_singular_and_plurals(edit forms, word)
   for ending in endings {
     if word.strip_suffix(ending.plural) is some(stem) {
@@ -27,11 +27,22 @@ pub fn forms_of(word: Str) -> List<Text> {
     }
   }
 
+  forms.retain(form => form != word)
   forms
 }
 
+// A name's last word also takes an "s" or an "es" that isn't regular, as in "BJs".
+pub fn other_forms_ending_name(word: Str) -> List<Text> {
+  other_forms(word) + ["{word}s", "{word}es"]
+}
+
+// "Shepherd's" is two words, and counts as a plural of the first.
+pub fn is_detached_s(word: Str, next: Str) -> Bool { next == "s" and has_plurals(word) }
+
+fn has_plurals(singular: Str) -> Bool { singular.char_count() >= shortest_singular }
+
 fn add_singular_and_plurals(edit forms: List<Text>, singular: Str) {
-  if singular.char_count() < shortest_singular { return }
+  if not has_plurals(singular) { return }
   if not forms.has(singular) { forms.push(singular) }
   for ending in endings {
     stem = singular.strip_suffix(ending.singular) else continue
@@ -40,6 +51,7 @@ fn add_singular_and_plurals(edit forms: List<Text>, singular: Str) {
   }
 }
 
-expect forms_of("mangos").has("mango") and forms_of("mangos").has("mangoes")
-expect forms_of("andes").has("ande") and not forms_of("andes").has("and")
-expect forms_of("ox") == ["ox"] and not forms_of("pies").has("py")
+expect other_forms("mangos").has("mango") and other_forms("mangos").has("mangoes")
+expect other_forms("andes").has("ande") and not other_forms("andes").has("and")
+expect other_forms("ox").is_empty() and not other_forms("pies").has("py")
+expect other_forms_ending_name("bj") == ["bjs", "bjes"]

@@ -1,11 +1,11 @@
+// How a name may be written and still be found. screening.tests has who may read which.
 import ./spellings { Beside, every_emoji, Parts, Setting, with_word_ends, written }
 
-fn mentions(text: Str, name: Str) -> Bool { Name("rival", name).is_in(words_of(text)) }
+fn mentions(text: Str, name: Str) -> Bool { Name(name).is_in(words_of(text)) }
 
 // Whether `text` is kept from a brand called `reader`, which has one rival.
 fn names_rival(text: Str, rival: Str, reader: Str = "Tiffin") -> Bool {
-  brands = Map.of([Name("own", reader), Name("rival", rival)], name => (name.brand_id, name))
-  Screen { brands, recipes: [] }.rival_in(text, "own") is not none
+  Name(rival).is_in_apart_from(Name(reader), words_of(text))
 }
 
 test "a name is found however it's written, but not inside another word" {
@@ -38,16 +38,6 @@ test "only a brand's name as it's entered excuses a rival's that differs by a pl
 
 test "the longest name, with a plural on every word, isn't searched for in every combination" {
   expect not mentions("pies ".repeat(400), "{"pie ".repeat(19)}tin")
-}
-
-test "a brand may be told its own names, but not a rival's longer one" {
-  screen = Screen {
-    brands: Map.of([Name("own", "Tiffin")], name => (name.brand_id, name)),
-    recipes: [Name("rival", "Lasagna"), Name("rival", "Beef lasagna")],
-  }
-
-  expect screen.recipe_in("Your beef lasagna", "own", ["Beef lasagna"]) is none
-  expect screen.recipe_in("Their beef lasagna", "own", ["Lasagna"]) == "Beef lasagna"
 }
 
 test "a name is found with any of its words in the singular or the plural, and no other is" (

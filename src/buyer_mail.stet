@@ -2,12 +2,13 @@
 // it's still sent to a reader who has left or moved while it waited.
 import json { Json }
 import time
+import unicode
 import server/backend { Staff, Tx }
 import server/jobs
 import ./access
 import ./account
-import ./discretion
 import ./mail_settings { Mailer }
+import ./name_search { Name, words_of }
 import ./notices
 import ./state { database, State }
 
@@ -39,8 +40,7 @@ pub fn announce(db: State, planner: Staff, edit tx: Tx, was: Seat) {
   now = Seat(db, tx, was.user_id)
   if now.brand_id == was.brand_id { return }
 
-  planner_name =
-    discretion.before_any_brand(db, planner, account.name_of(db, planner.id)) else "A planner"
+  planner_name = name_without_brands(db, planner) else "A planner"
   if was.brand_id is some(brand_id) {
     tell_colleagues(db, edit tx, brand_id, was.user_id, :removed, planner_name)
     if was.can_sign_in {
@@ -55,6 +55,19 @@ pub fn announce(db: State, planner: Staff, edit tx: Tx, was: Seat) {
   if now.brand_id is some(brand_id) {
     tell_colleagues(db, edit tx, brand_id, was.user_id, :added, planner_name)
   }
+}
+
+// Cuts the planner's name short of the first brand in it, so "Pat (Alder account)" gives "Pat".
+// Returns none if that leaves nothing.
+fn name_without_brands(db: State, planner: Staff) -> Text? {
+  name = account.name_of(db, planner.id)
+  words = words_of(name)
+  brands = access.brands(db, planner).values()
+  first = brands.filter_map(brand => Name(brand.name).position_in(words)).min() else return name
+
+  var kept = unicode.words(name)
+  while words_of(kept.join(" ")).size > first { _ = kept.pop() }
+  if first == 0 or kept.is_empty() { none } else { kept.join(" ") }
 }
 
 fn tell_colleagues(

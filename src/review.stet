@@ -7,8 +7,8 @@ import server/private_rows { Private }
 import ./access
 import ./billing { Bill, bill_to_send }
 import ./days { Entry }
-import ./discretion { Screen }
 import ./notices { News, Notice }
+import ./screening
 import ./state { Day, State }
 import ./statement { Event, Stamp, Statement }
 
@@ -23,49 +23,19 @@ export mutation send(planner: Staff, edit db: State, edit tx: Tx, seen: Seen<Ent
   if saved.amends is none { days.check_slot_is_free(db, planner, id, saved.heading) }
 
   bills = unsent_bills(saved, access.statements_of_day(db, planner, id))
-  announce(db, planner, edit tx, id, saved, bills)
+  screening.check_sending(db, planner, saved, bills)
+  mail_buyers(db, edit tx, id, bills)
   deliver_all(planner, edit db, id, bills, Stamp { user_id: tx.user_id, at: tx.now })
   prove saved.amends is not none or state.no_other_day_bills(db.statements, id, saved.heading)
   prove state.is_fully_billed(db.statements, id, saved.sheet, saved.amends)
   db.put_day(id, Day { ..saved, stage: :in_review })
 }
 
-fn announce(
-  db: State,
-  planner: Staff,
-  edit tx: Tx,
-  day_id: Str,
-  saved: Day,
-  bills: Map<Text, Bill>,
-) {
-  screen = Screen(db, planner)
-  if saved.amends?.amendment.reason is some(reason) {
-    screen.check_for_all(saved, bills.keys(), "The reason", reason)
-  }
-
-  // A brand that has been taken off the day is sent none of its notes.
-  readers = bills.keys().filter(id => not bills[id].notes.is_empty())
-  for listed in billing.notes_of(saved.sheet.steps) {
-    screen.check_for_all(saved, readers, "The note “{listed.note}”", listed.note)
-  }
-
+fn mail_buyers(db: State, edit tx: Tx, day_id: Str, bills: Map<Text, Bill>) {
   for brand_id, bill in bills {
-    if not has_final_line(db, saved, brand_id) { screen.check_line(saved, brand_id) }
-    for recipe in billing.recipes_of(saved.sheet.steps, brand_id) {
-      screen.check_recipe(brand_id, recipe)
-    }
-
     news: News = if db.statements.has((brand_id, day_id)) { :corrected } else { :sent }
     notices.tell_buyers(db, edit tx, Notice(news, brand_id, day_id, bill))
   }
-}
-
-// Whether this is an amendment, and the brand has already been sent its line's name for the day.
-// That can't be reworded, so screening it again could only keep the brand from its adjustment.
-fn has_final_line(db: State, saved: Day, brand_id: Str) -> Bool {
-  day_id = saved.amends?.amendment.day_id else return false
-  db.statements.has((brand_id, day_id))
-    or db.statements.count_by(it => it.adjusts, (brand_id, day_id)) > 0
 }
 
 // A day that was sent by mistake may be left with no runs, so as to correct every charge to

@@ -2,7 +2,6 @@
 // name_search.tests tries many more ways to write a name, with no server.
 import calls { Edit }
 import server/scenarios { wait }
-import ./billing { Bill }
 import ./brands
 import ./charges
 import ./helpers {
@@ -145,6 +144,17 @@ test "a recipe is no longer a secret once the only draft that had it is deleted"
     friday.answer(factory.tiffin, reply)
     expect factory.tess.statement(friday).history.last()?.act == :answered(reply)
   })
+}
+
+test "a brand may be told its own names, but not a rival's longer one" {
+  var watchlist = Watchlist { brands: Map(), recipes: [] }
+  watchlist.brands["own"] = Name("Tiffin")
+  for recipe in ["Lasagna", "Beef lasagna"] {
+    watchlist.recipes.push(Recipe { brand_id: "rival", name: Name(recipe) })
+  }
+
+  expect watchlist.recipe_in(words_of("Your beef lasagna"), "own", ["Beef lasagna"]) is none
+  expect watchlist.recipe_in(words_of("Their beef lasagna"), "own", ["Lasagna"]) == "Beef lasagna"
 }
 
 // ## Several slips in one sending

@@ -7,8 +7,8 @@ import ../share/names { Message }
 import ./access
 import ./account
 import ./billing { Bill }
-import ./discretion { Screen }
 import ./notices { Notice }
+import ./screening
 import ./state { State }
 import ./statement { Act, Stamp, Standing, Statement }
 
@@ -128,9 +128,7 @@ export mutation answer(
   }
 
   seen.check_unchanged(Version(brand_id, day_id, saved))
-
-  Screen(db, planner)
-    .check_text(access.any_day(db, planner, day_id), brand_id, "Your answer", reply)
+  screening.check_answer(db, planner, access.any_day(db, planner, day_id), brand_id, reply)
   notices.tell_buyers(db, edit tx, Notice(:answered, brand_id, day_id, saved.bill))
   saved.answer(reply, Stamp { user_id: tx.user_id, at: tx.now })
   db.put_statement(brand_id, day_id, saved)

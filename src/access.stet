@@ -5,6 +5,7 @@ import time { YearMonth }
 import server/backend { Staff, User }
 import server/members { Member }
 import server/private_rows { Private }
+import ../share/terms
 import ./roles { Role }
 import ./state { Brand, Day, State }
 import ./statement { Statement }
@@ -177,7 +178,8 @@ pub fn amendment_ids(db: State, _planner: Staff, day_id: Str) -> List<Text> {
 pub fn open_day(db: State, planner: Staff, id: Str) -> Day {
   saved = any_day(db, planner, id)
   if saved.stage is :closed {
-    fail calls.invalid("This {saved.noun()} has been closed, so it can't be changed.")
+    noun = terms.of(saved.amends).noun
+    fail calls.invalid("This {noun} has been closed, so it can't be changed.")
   }
 
   saved

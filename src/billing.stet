@@ -28,11 +28,6 @@ pub data Adjustment { amendment: Amendment, stand_alone_so_far: Cost, charge_so_
 // What's invoiced. For an adjustment that's the difference, and a credit is negative.
 pub fn Bill.amount(self) -> Money { @charge - (@adjustment?.charge_so_far else 0) }
 
-// What a message calls the thing that the bill came from.
-pub fn Bill.source(self) -> Literal {
-  if @adjustment is none { "day" } else { "amendment" }
-}
-
 // A brand that isn't on the sheet gets an empty bill, which tells it nothing of the day.
 pub fn bill_for(heading: Heading, entered: Sheet, brand_id: Str) -> Bill {
   claim result.charge == (entered.charge(brand_id) else 0)

@@ -6,6 +6,7 @@ import time { YearMonth }
 import server/backend { Now, User }
 import ../share/day { Status }
 import ../share/money { Money }
+import ../share/terms
 import ./access
 import ./state { State }
 
@@ -113,7 +114,7 @@ fn describe(db: State, user: User, brand_id: Str, day_id: Str, now: Moment) -> C
     date: bill.heading.date,
     line: bill.heading.line,
     recipes: bill.recipes.join(", "),
-    mark: bill.adjustment.map(it => Text("Adjustment {it.amendment.number}")),
+    mark: bill.adjustment.map(it => terms.adjustment_name(it.amendment.number)),
     stand_alone,
     charge: bill.amount(),
     saving: stand_alone - bill.amount(),

@@ -3,6 +3,7 @@ import calls { Seen }
 import server/backend { Staff, Tx }
 import server/private_rows { Private }
 import ../share/day { reply_hours, review_hours }
+import ../share/terms
 import ./access
 import ./billing { bill_to_send }
 import ./days { Entry }
@@ -62,17 +63,15 @@ export mutation close(planner: Staff, edit db: State, edit tx: Tx, seen: Seen<En
   saved = access.open_day(db, planner, id)
   seen.check_unchanged(Entry(id, saved))
   sent = access.statements_of_day(db, planner, id)
+  words = terms.of(saved.amends)
   match next_for(saved, sent, tx.now) {
     :close => {}
     :answer(_) => fail calls.invalid(
-      "A buyer has asked a question. Answer it before you close the {saved.noun()}."
+      "A buyer has asked a question. Answer it before you close the {words.noun}."
     )
-    :wait(_) => {
-      what = if saved.amends is none { "statement" } else { "adjustment" }
-      fail calls.invalid(
-        "Each brand has to accept its {what} first, or have had it for {review_hours} hours, and any first answer for {reply_hours}."
-      )
-    }
+    :wait(_) => fail calls.invalid(
+      "Each brand has to accept its {words.paper} first, or have had it for {review_hours} hours, and any first answer for {reply_hours}."
+    )
     else => fail calls.invalid("The buyers haven't been sent these figures yet.")
   }
 

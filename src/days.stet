@@ -3,6 +3,7 @@ import calls { Edit, Seen }
 import server/backend { Staff, Tx }
 import server/private_rows { Private }
 import ../share/day { Amendment, Heading, Stage }
+import ../share/terms
 import ./access
 import ./sheet { Sheet }
 import ./state { Day, State }
@@ -49,7 +50,8 @@ export mutation delete(planner: Staff, edit db: State, seen: Seen<Entry>) {
   id = seen.value.id
   saved = access.open_day(db, planner, id)
   if saved.stage is not :draft {
-    fail calls.invalid("This {saved.noun()} has been sent to its buyers, so it can't be deleted.")
+    noun = terms.of(saved.amends).noun
+    fail calls.invalid("This {noun} has been sent to its buyers, so it can't be deleted.")
   }
 
   seen.check_unchanged(Entry(id, saved))

@@ -9,6 +9,7 @@ import server/jobs
 import server/mail
 import server/members { Member }
 import ../share/day { review_hours }
+import ../share/terms { Terms }
 import ./access
 import ./billing { Bill }
 import ./mail_settings { Mailer }
@@ -32,6 +33,10 @@ pub fn Notice.new(news: News, brand_id: Str, day_id: Str, bill: Bill) -> Notice 
     date: bill.heading.date,
     is_adjustment: bill.adjustment is not none,
   }
+}
+
+fn Notice.terms(self) -> Terms {
+  if @is_adjustment { :amendment } else { :day }
 }
 
 data Letter { user_id: Text, notice: Notice }
@@ -86,11 +91,10 @@ fn pass_on(edit _db: State, edit tx: Tx, letter: Letter, user_ids: List<Text>) {
 }
 
 fn send(mailer: Mailer, site_url: Href, member: Member, job: jobs.Job<Letter>) {
-  Notice { news, brand_id, day_id, date, is_adjustment } = job.value.notice
-  link: Href = "{site_url}/charges/{brand_id}/{day_id}"
-  text: Text = "{link}\n\n{advice(member, job.value.notice, job.added_at)}\n"
-  title = if is_adjustment { adjustment_subject(news, date) } else { subject(news, date) }
-  send_text(mailer, member, job.idempotency_key, title, text)
+  notice = job.value.notice
+  link: Href = "{site_url}/charges/{notice.brand_id}/{notice.day_id}"
+  text: Text = "{link}\n\n{advice(member, notice, job.added_at)}\n"
+  send_text(mailer, member, job.idempotency_key, subject(notice), text)
 }
 
 // Call this in a job, which is tried again if the relay doesn't take the mail.
@@ -108,33 +112,27 @@ pub fn send_text(mailer: Mailer, member: Member, key: Str, title: Str, text: Str
   with mail.Transport = mailer.relay { jobs.require_sent(mail.try_send(key, message)) }
 }
 
-fn subject(news: News, date: time.Date) -> Text {
-  match news {
+fn subject(notice: Notice) -> Text {
+  (words, date) = (notice.terms(), notice.date)
+  match notice.news {
+    :sent if notice.is_adjustment => "An {words.paper} to your cleaning charge for {date}"
     :sent => "Your cleaning charge for {date}"
-    :corrected => "Your statement for {date} has been corrected"
-    :questioned => "A buyer has questioned the charge for {date}"
+    :corrected => "Your {words.paper} for {date} has been corrected"
+    :questioned => "A buyer has questioned the {words.charge} for {date}"
+    :answered if notice.is_adjustment =>
+      "The factory has answered your question about the {words.paper} for {date}"
     :answered => "The factory has answered your question about {date}"
-  }
-}
-
-fn adjustment_subject(news: News, date: time.Date) -> Text {
-  match news {
-    :sent => "An adjustment to your cleaning charge for {date}"
-    :corrected => "Your adjustment for {date} has been corrected"
-    :questioned => "A buyer has questioned the adjustment for {date}"
-    :answered => "The factory has answered your question about the adjustment for {date}"
   }
 }
 
 // A mail may be days late, so it names the deadline and not the time that's left.
 fn advice(member: Member, notice: Notice, queued_at: Moment) -> Text {
-  deadline = time.format_http(queued_at + 1h * review_hours)
+  (words, deadline) = (notice.terms(), time.format_http(queued_at + 1h * review_hours))
   match notice.news {
     :sent | :corrected if notice.is_adjustment =>
-      "You can accept or question the adjustment until at least {deadline}."
+      "You can accept or question the {words.charge} until at least {deadline}."
     :sent | :corrected => "You can accept or question it until at least {deadline}."
-    :questioned if notice.is_adjustment => "The adjustment can't be closed until that's answered."
-    :questioned => "The day can't be closed until that's answered."
+    :questioned => "The {words.in_mail} can't be closed until that's answered."
     :answered => advice_on_answer(member, notice)
   }
 }
@@ -143,19 +141,11 @@ fn advice(member: Member, notice: Notice, queued_at: Moment) -> Text {
 // Tries share a key all the same, as a mailbox only hides a later one if it already has the
 // answer's mail.
 fn advice_on_answer(member: Member, notice: Notice) -> Text {
-  (closing, accepting) = if notice.is_adjustment {
-    ("adjustment", "adjustment")
-  } else {
-    ("day", "charge")
+  words = notice.terms()
+  match access.safe_until(database.state(), member, notice.brand_id, notice.day_id, Clock.now()) {
+    some(deadline) =>
+      "You can accept the {words.charge}, or ask again until at least {time.format_http(deadline)}."
+    none =>
+      "The {words.in_mail} may be closed at any time now. If it's still open, you can ask again."
   }
-
-  deadline = access.safe_until(
-    database.state(),
-    member,
-    notice.brand_id,
-    notice.day_id,
-    Clock.now(),
-  )
-    else return "The {closing} may be closed at any time now. If it's still open, you can ask again."
-  "You can accept the {accepting}, or ask again until at least {time.format_http(deadline)}."
 }

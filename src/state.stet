@@ -36,11 +36,6 @@ pub data Day {
   amends: Amends? = none,
 }
 
-// What a message calls it.
-pub fn Day.noun(self) -> Literal {
-  if @amends is none { "day" } else { "amendment" }
-}
-
 pub fn Day.lacks_reason(self) -> Bool { @amends is some(it) and it.amendment.reason is none }
 
 pub fn Day.concerns(self, brand_id: Str) -> Bool {

@@ -4,6 +4,7 @@ import calls { Seen }
 import server/backend { Now, Staff, Tx, User }
 import ../share/day { Status }
 import ../share/names { Message }
+import ../share/terms
 import ./access
 import ./account
 import ./billing { Bill }
@@ -136,6 +137,7 @@ export mutation answer(
 
 fn check_is_open(saved: Statement) {
   if saved.is_closed {
-    fail calls.invalid("This {saved.bill.source()} has been closed, so its charges are final.")
+    noun = terms.of(saved.bill.adjustment).noun
+    fail calls.invalid("This {noun} has been closed, so its charges are final.")
   }
 }

@@ -4,6 +4,7 @@ import icons { Icon }
 import router
 import extra/data_table
 import ../../share/names { Message }
+import ../../share/terms
 import ../../src/amendments
 import ../../src/day_reports { AmendmentLink, Change }
 import ./amounts { dollars, dollars_or_dash }
@@ -28,7 +29,7 @@ pub view Amendments(links: List<AmendmentLink>) {
     <ul class="list">
       for link in links {
         <li>
-          <div><a href="/days/{link.id}">"Amendment {link.number}"</a></div>
+          <div><a href="/days/{link.id}">{terms.amendment_name(link.number)}</a></div>
           <StageBadge stage={link.stage}/>
         </li>
       }

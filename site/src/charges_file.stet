@@ -1,5 +1,6 @@
 // Charges as a spreadsheet, for invoicing or for checking an invoice.
 import csv
+import ../../share/terms { Terms }
 import ../../src/charges { Charge }
 
 pub fn as_csv(rows: [Charge]) -> Text {
@@ -19,7 +20,7 @@ pub fn as_csv(rows: [Charge]) -> Text {
     text.add("{written.strip_suffix("\r\n") else panic("a row has its ending")},")
     csv.add_exact_row(
       edit text,
-      ["{row.stand_alone}", "{row.saving}", "{row.charge}", row.mark else "Statement"],
+      ["{row.stand_alone}", "{row.saving}", "{row.charge}", row.mark else Terms.day.title],
       ',',
     )
   }

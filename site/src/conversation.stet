@@ -2,6 +2,7 @@
 import calls
 import locale
 import ../../share/money { Money }
+import ../../share/terms
 import ../../src/billing { Bill }
 import ../../src/statement { Act }
 import ../../src/statements { ShownEvent, ShownStatement, Version }
@@ -32,20 +33,20 @@ fn amount_in_words(bill: Bill, charge: Money) -> Text {
 }
 
 fn status_in_words(shown: ShownStatement, has_adjustments: Bool) -> Text {
-  is_adjustment = shown.version.bill.adjustment is not none
-  (source, what) = if is_adjustment { ("amendment", "adjustment") } else { ("day", "charge") }
+  words = terms.of(shown.version.bill.adjustment)
+  (noun, charge) = (words.noun, words.charge)
   match shown.status {
-    :waiting => "This {what} can be questioned until at least {locale.date_time(shown.deadline)}."
+    :waiting => "This {charge} can be questioned until at least {locale.date_time(shown.deadline)}."
     :questioned if shown.awaits_colleague =>
       "A colleague's question is waiting. You can accept once the factory has answered."
-    :questioned => "The {source} can't be closed until the factory has answered."
-    :answered => "The factory has answered. Without another question, the {source} can be closed from {locale.date_time(shown.deadline)}."
+    :questioned => "The {noun} can't be closed until the factory has answered."
+    :answered => "The factory has answered. Without another question, the {noun} can be closed from {locale.date_time(shown.deadline)}."
     :accepted =>
-      "This {what} has been accepted. It can still be questioned until the {source} is closed."
+      "This {charge} has been accepted. It can still be questioned until the {noun} is closed."
     :lapsed =>
-      "The {source} may be closed at any time now. Until it is, this {what} can be questioned."
-    :closed if has_adjustments => "The day was closed, and has since been amended."
-    :closed => "The {source} has been closed, so this {what} is final."
+      "The {noun} may be closed at any time now. Until it is, this {charge} can be questioned."
+    :closed if has_adjustments => terms.since_amended
+    :closed => "The {noun} has been closed, so this {charge} is final."
   }
 }
 
@@ -72,17 +73,16 @@ view EventRow(happened: ShownEvent, bill: Bill) {
 }
 
 fn act_in_words(act: Act, bill: Bill) -> Text {
-  is_adjustment = bill.adjustment is not none
+  (words, is_adjustment) = (terms.of(bill.adjustment), bill.adjustment is not none)
   match act {
     :sent(charge) if is_adjustment => "sent {amount_in_words(bill, charge)}"
     :corrected(charge) if is_adjustment => "corrected it, with {amount_in_words(bill, charge)}"
-    :closed if is_adjustment => "closed the amendment"
     :sent(charge) => "sent a charge of {dollars(charge)}"
-    :corrected(charge) => "corrected the statement, with a charge of {dollars(charge)}"
+    :corrected(charge) => "corrected the {words.paper}, with a charge of {dollars(charge)}"
     :asked(_) => "asked"
     :answered(_) => "answered"
     :accepted(charge) => "accepted {amount_in_words(bill, charge)}"
-    :closed => "closed the day"
+    :closed => "closed the {words.noun}"
   }
 }
 
@@ -96,15 +96,7 @@ view QuestionForm(version: Version) {
     <div>
       <label>"Your question" <textarea name="question" rows="3" required></textarea></label>
     </div>
-    <footer>
-      <button>
-        if version.bill.adjustment is none {
-          "Question this charge"
-        } else {
-          "Question this adjustment"
-        }
-      </button>
-    </footer>
+    <footer><button>"Question this {terms.of(version.bill.adjustment).charge}"</button></footer>
   </form>
 }
 

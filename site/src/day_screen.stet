@@ -4,6 +4,7 @@ import icons { Icon }
 import locale
 import router
 import widgets/dialog
+import ../../share/terms
 import ../../src/brands
 import ../../src/day_reports
 import ../../src/days { Entry }
@@ -12,7 +13,7 @@ import ./amendment_panel { AmendButton, Amendments, Changes, Reason }
 import ./badges { StageBadge }
 import ./day_forms { HeadingDialog }
 import ./layout { Shell }
-import ./review_panel { MissingBuyers, NextStep, noun, SentStatements }
+import ./review_panel { MissingBuyers, NextStep, SentStatements }
 import ./shares { Shares }
 import ./split_chart { SplitChart, Totals }
 import ./timeline { Timeline }
@@ -31,7 +32,7 @@ view DayScreen(id: Text) at "/days/{id}" in Shell {
 
   var is_reason_unsaved = false
   live name: Text = match @entry.amendment {
-    some(it) => "{@entry.heading.line}, Amendment {it.number}"
+    some(it) => "{@entry.heading.line}, {terms.amendment_name(it.number)}"
     none => @entry.heading.line
   }
 
@@ -96,7 +97,7 @@ view DayButtons(entry: Entry) {
 
   fn delete() {
     if await dialog.confirm(
-      "Delete this {noun(entry)}?",
+      "Delete this {terms.of(entry.amendment).noun}?",
       detail: "Everything entered for it goes too.",
       accept: "Delete it",
       is_destructive: true,

@@ -2,6 +2,7 @@
 import icons { Icon }
 import locale
 import time { YearMonth }
+import ../../share/terms
 import ../../src/day_reports { Report }
 import ../../src/suggestions
 import ./amounts { dollars }
@@ -51,7 +52,9 @@ view DayCard(report: Report) {
       <span class="muted">{@entry.heading.line}</span>
       <span class="end"><StageBadge stage={@entry.stage}/></span>
     </div>
-    if @entry.amendment is some(it) { <p><span class="badge">"Amendment {it.number}"</span></p> }
+    if @entry.amendment is some(it) {
+      <p><span class="badge">{terms.amendment_name(it.number)}</span></p>
+    }
     if report.split is some(split) {
       <PaidBar shares={report.shares} split={split} scale={report.cleaning}/>
     } else {

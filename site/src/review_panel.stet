@@ -4,18 +4,14 @@ import locale
 import widgets/dialog
 import widgets/toasts
 import ../../share/day { review_hours }
+import ../../share/terms
 import ../../src/closing
 import ../../src/day_reports { Report }
-import ../../src/days { Entry }
 import ../../src/people { Person }
 import ../../src/review
 import ./amounts { dollars }
 import ./badges { StatusBadge }
 import ./brand_label { BrandLabel }
-
-pub fn noun(entry: Entry) -> Literal {
-  if entry.amendment is none { "day" } else { "amendment" }
-}
 
 pub fn next_in_words(report: Report) -> Text {
   match report.next {
@@ -28,14 +24,15 @@ pub fn next_in_words(report: Report) -> Text {
     :answer(count) => "{count.with_noun("brand is", "brands are")} waiting for an answer."
     :wait(until) => "Buyers have until {locale.date_time(until)} to review it."
     :close => "The review is over. Ready to close."
-    :nothing if report.amendments.any(it => it.stage is not :draft) =>
-      "The day was closed, and has since been amended."
-    :nothing => "This {noun(report.entry)} has been closed, and its charges are final."
+    :nothing if report.amendments.any(it => it.stage is not :draft) => terms.since_amended
+    :nothing =>
+      "This {terms.of(report.entry.amendment).noun} has been closed, and its charges are final."
   }
 }
 
 pub view NextStep(report: Report) {
   live decision = calls.deciding_on(report.entry)
+  live words = terms.of(report.entry.amendment)
 
   fn send() {
     await Server.review.send(@decision.seen)
@@ -44,7 +41,7 @@ pub view NextStep(report: Report) {
 
   fn close() {
     if await dialog.confirm(
-      "Close this {noun(report.entry)}?",
+      "Close this {@words.noun}?",
       detail: "Its charges become final. Nobody can change or question them afterward.",
       accept: "Close it for good",
     ) {
@@ -55,9 +52,7 @@ pub view NextStep(report: Report) {
   <div class="next-step" class.urgent={report.next is :answer(_)}>
     <p>{next_in_words(report)}</p>
     match report.next {
-      :send => <button class="primary" on.click={await send()}>
-        if report.entry.amendment is none { "Send statements" } else { "Send adjustments" }
-      </button>
+      :send => <button class="primary" on.click={await send()}>"Send {@words.paper}s"</button>
       :send_corrections => <button class="primary" on.click={await send()}>
         "Send corrections"
       </button>
@@ -66,9 +61,7 @@ pub view NextStep(report: Report) {
           "Answer {sent.brand.name}"
         </a>
       }
-      :close => <button class="primary" on.click={await close()}>
-        "Close the {noun(report.entry)}"
-      </button>
+      :close => <button class="primary" on.click={await close()}>"Close the {@words.noun}"</button>
       else => {}
     }
   </div>
@@ -101,16 +94,16 @@ pub view MissingBuyers(report: Report, everyone: List<Person>) {
 }
 
 pub view SentStatements(report: Report) {
-  live kind = if report.entry.amendment is none { "Statement" } else { "Adjustment" }
+  live title = terms.of(report.entry.amendment).title
 
-  <h2 class="later">"{@kind}s sent"</h2>
+  <h2 class="later">"{@title}s sent"</h2>
   <ul class="list sent">
     for sent in report.statements key sent.brand.id {
       <li>
         <div>
           <a
             href="/charges/{sent.brand.id}/{report.entry.id}"
-            aria-label="{@kind} for {sent.brand.name}"
+            aria-label="{@title} for {sent.brand.name}"
           >
             <BrandLabel brand={sent.brand}/>
           </a>

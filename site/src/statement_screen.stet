@@ -1,6 +1,7 @@
 // One brand's statement or adjustment for one day, as its buyers and the planners both see it.
 import locale
 import ../../share/money { Money }
+import ../../share/terms { Terms }
 import ../../src/billing { Adjustment, Bill }
 import ../../src/charges { Charge }
 import ../../src/statements
@@ -16,21 +17,21 @@ view StatementScreen(brand_id: Text, day_id: Text) at "/charges/{brand_id}/{day_
   live me = await Server.account.me()
   live adjustments = await Server.charges.adjustments(brand_id, day_id)
   live bill = @shown.version.bill
-  live kind = @bill.adjustment.map(it => Text("Adjustment {it.amendment.number}")) else "Statement"
+  live words = terms.of(@bill.adjustment)
+  live name =
+    @bill.adjustment.map(it => terms.adjustment_name(it.amendment.number)) else @words.title
 
   <title>"{@shown.brand_name}, {locale.date(@bill.heading.date)}"</title>
   <header>
     <hgroup>
       <h1>{locale.date(@bill.heading.date, :full)}</h1>
       <p>
-        "{@kind} for {@shown.brand_name}, {@bill.heading.line} "
+        "{@name} for {@shown.brand_name}, {@bill.heading.line} "
         <StatusBadge status={@shown.status}/>
       </p>
     </hgroup>
     if @me.is_planner {
-      <a class="button" href="/days/{day_id}">
-        if @bill.adjustment is none { "Open the whole day" } else { "Open the whole amendment" }
-      </a>
+      <a class="button" href="/days/{day_id}">"Open the whole {@words.noun}"</a>
     }
   </header>
   <Verdict shown={@shown} has_adjustments={not @adjustments.is_empty()}/>
@@ -69,7 +70,7 @@ view Adjustments(rows: List<Charge>) {
       for row in rows key row.day_id {
         <li>
           <div>
-            <a href="/charges/{row.brand_id}/{row.day_id}">{row.mark else "Adjustment"}</a>
+            <a href="/charges/{row.brand_id}/{row.day_id}">{row.mark else Terms.amendment.title}</a>
             <small>"It's {difference_in_words(row.charge)}."</small>
           </div>
           <StatusBadge status={row.status}/>

@@ -7,6 +7,7 @@ import ../share/terms
 import ./access
 import ./billing { bill_to_send }
 import ./days { Entry }
+import ./readiness { Missing }
 import ./review
 import ./state { Day, State }
 import ./statement { Event, Stamp, Statement }
@@ -42,12 +43,7 @@ pub fn next_for(saved: Day, sent: Map<Text, Statement>, now: Moment) -> Next {
   }
 
   if saved.stage is :closed { return :nothing }
-  if saved.sheet.lacks_figures() { return :enter_figures }
-  if saved.stage is :draft and saved.brands_concerned().is_empty() {
-    return if saved.amends is none { :enter_runs } else { :change_figures }
-  }
-
-  if saved.lacks_reason() { return :enter_reason }
+  if readiness.missing_from(saved) is some(missing) { return next_to_enter(missing) }
   if saved.stage is :draft { return :send }
   if review.unsent_bills(saved, sent).size > 0 { return :send_corrections }
 
@@ -56,6 +52,13 @@ pub fn next_for(saved: Day, sent: Map<Text, Statement>, now: Moment) -> Next {
 
   unsettled = sent.values().filter(it => not it.is_settled(now))
   if unsettled.map(it => it.deadline()).max() is some(until) { :wait(until) } else { :close }
+}
+
+table next_to_enter(missing: Missing) -> Next {
+  :figures => :enter_figures
+  :runs    => :enter_runs
+  :changes => :change_figures
+  :reason  => :enter_reason
 }
 
 export mutation close(planner: Staff, edit db: State, edit tx: Tx, seen: Seen<Entry>) {

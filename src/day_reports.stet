@@ -9,6 +9,7 @@ import ./access
 import ./brands { Brand }
 import ./closing { Next }
 import ./days { Entry }
+import ./readiness
 import ./sharing { Split }
 import ./state { Day, State }
 import ./statement { Statement }
@@ -33,8 +34,7 @@ pub Change is fields.Fields
 
 pub data AmendmentLink { key id: Text, number: Int, stage: Stage }
 
-// One missing figure would make every charge wrong, so until the sheet is complete there's no
-// `split`, and no share has a charge.
+// Until enough has been entered there's no `split`, and no share or change has a new charge.
 pub data Report {
   entry: Entry,
   cleaning: Money,
@@ -63,15 +63,7 @@ fn report(db: State, planner: Staff, id: Str, now: Moment) -> Report {
 
   saved = access.any_day(db, planner, id)
   sent = access.statements_of_day(db, planner, id)
-
-  // An amendment or a sent day may be left with no runs, and then the factory pays for it all.
-  is_known = if saved.stage is :draft and saved.amends is none {
-    saved.sheet.is_complete()
-  } else {
-    not saved.sheet.lacks_figures()
-  }
-
-  split = if is_known { some(saved.sheet.split()) } else { none }
+  split = readiness.known_split(saved)
   shares = saved.sheet.brand_ids().map(brand_id => {
     share_of(brands.get(db, planner, brand_id), saved.sheet.stand_alone.get(brand_id), split)
   })
@@ -89,7 +81,7 @@ fn report(db: State, planner: Staff, id: Str, now: Moment) -> Report {
     shares: shares.sorted_by(it => unicode.name_key(it.brand.name)),
     statements: statements.sorted_by(it => unicode.name_key(it.brand.name)),
     next: closing.next_for(saved, sent, now),
-    changes: changes_of(db, planner, saved, sent),
+    changes: changes_of(db, planner, saved, sent, split),
     amendments: access.amendment_ids(db, planner, id).map(it => link_to(db, planner, it)),
   }
 }
@@ -101,30 +93,29 @@ fn link_to(db: State, planner: Staff, id: Str) -> AmendmentLink {
 }
 
 // The brands come in the order of their names, and then the factory. A day has no changes.
-fn changes_of(db: State, planner: Staff, saved: Day, sent: Map<Text, Statement>) -> List<Change> {
-  amends = saved.amends else return []
-  is_known = not saved.sheet.lacks_figures()
+fn changes_of(
+  db: State,
+  planner: Staff,
+  saved: Day,
+  sent: Map<Text, Statement>,
+  split: Split?,
+) -> List<Change> {
+  earlier = saved.amends?.earlier else return []
+  earlier_split = earlier.split()
   var changes = List<Change>()
   for id in Set.of(saved.brand_ids() + sent.keys()) {
-    (so_far, amended) = (amends.earlier.charge(id) else 0, saved.sheet.charge(id) else 0)
+    so_far = earlier_split.pool.charge(earlier.stand_alone.get(id) else 0)
+    amended = split.map(it => it.pool.charge(saved.sheet.stand_alone.get(id) else 0))
     is_adjusted = saved.concerns(id) or sent.has(id)
-    changes.push(Change(brands.get(db, planner, id), so_far, amended, is_known, is_adjusted))
+    changes.push(Change(brands.get(db, planner, id), so_far, amended, is_adjusted: is_adjusted))
   }
 
   changes.sort_by(it => it.brand.map(brand => unicode.name_key(brand.name)) else "")
-  (own_so_far, own) = (amends.earlier.split().factorys_own(), saved.sheet.split().factorys_own())
-  changes + [Change(none, own_so_far, own, is_known, false)]
+  changes + [Change(none, earlier_split.factorys_own(), split.map(it => it.factorys_own()))]
 }
 
-fn Change.new(
-  brand: Brand?,
-  so_far: Money,
-  amended: Money,
-  is_known: Bool,
-  is_adjusted: Bool,
-) -> Change {
-  known = if is_known { some(amended) } else { none }
-  Change { brand, so_far, amended: known, difference: known.map(it => it - so_far), is_adjusted }
+fn Change.new(brand: Brand?, so_far: Money, amended: Money?, is_adjusted: Bool = false) -> Change {
+  Change { brand, so_far, amended, difference: amended.map(it => it - so_far), is_adjusted }
 }
 
 fn share_of(brand: Brand, stand_alone: Cost?, split: Split?) -> Share {

@@ -8,6 +8,7 @@ import ./access
 import ./billing { Bill, bill_to_send }
 import ./days { Entry }
 import ./notices { News, Notice }
+import ./readiness { Missing }
 import ./screening
 import ./state { Day, State }
 import ./statement { Event, Stamp, Statement }
@@ -17,7 +18,8 @@ export mutation send(planner: Staff, edit db: State, edit tx: Tx, seen: Seen<Ent
   id = seen.value.id
   saved = access.open_day(db, planner, id)
   seen.check_unchanged(Entry(id, saved))
-  check_is_ready(saved, tx.now)
+  if readiness.missing_from(saved) is some(missing) { fail calls.invalid(refusal(missing)) }
+  check_has_happened(saved.heading.date, tx.now)
 
   // An earlier release let a day be started in a slot that another day's statements still had.
   if saved.amends is none { days.check_slot_is_free(db, planner, id, saved.heading) }
@@ -31,32 +33,25 @@ export mutation send(planner: Staff, edit db: State, edit tx: Tx, seen: Seen<Ent
   db.put_day(id, Day { ..saved, stage: :in_review })
 }
 
+table refusal(missing: Missing) -> Literal {
+  :figures => "Enter every brand's stand-alone cost first."
+  :runs    => "Enter the day's runs first."
+  :changes => "This amendment changes no bill, so there's nothing to send."
+  :reason  => "Give the reason for this amendment first."
+}
+
+// Only sending looks at the date, so a day that's entered ahead of time is shown as ready.
+fn check_has_happened(date: time.Date, now: Moment) {
+  // The server doesn't know the factory's time zone, but none is over 14 hours ahead of UTC.
+  if date > time.date(now + 14h) {
+    fail calls.invalid("This day hasn't happened yet. Check its date.")
+  }
+}
+
 fn mail_buyers(db: State, edit tx: Tx, day_id: Str, bills: Map<Text, Bill>) {
   for brand_id, bill in bills {
     news: News = if db.statements.has((brand_id, day_id)) { :corrected } else { :sent }
     notices.tell_buyers(db, edit tx, Notice(news, brand_id, day_id, bill))
-  }
-}
-
-// A day that was sent by mistake may be left with no runs, so as to correct every charge to
-// nothing.
-fn check_is_ready(saved: Day, now: Moment) {
-  if saved.sheet.lacks_figures() {
-    fail calls.invalid("Enter every brand's stand-alone cost first.")
-  }
-
-  if saved.stage is :draft and saved.brands_concerned().is_empty() {
-    if saved.amends is none { fail calls.invalid("Enter the day's runs first.") }
-    fail calls.invalid("This amendment changes no bill, so there's nothing to send.")
-  }
-
-  if saved.lacks_reason() {
-    fail calls.invalid("Give the reason for this amendment first.")
-  }
-
-  // The server doesn't know the factory's time zone, but none is over 14 hours ahead of UTC.
-  if saved.heading.date > time.date(now + 14h) {
-    fail calls.invalid("This day hasn't happened yet. Check its date.")
   }
 }
 

@@ -28,9 +28,6 @@ pub fn Sheet.lacks_figures(self) -> Bool {
   @brand_ids().any(id => not @stand_alone.has(id))
 }
 
-// Whether there's a run, and a stand-alone cost for every brand that ran.
-pub fn Sheet.is_complete(self) -> Bool { not @brand_ids().is_empty() and not @lacks_figures() }
-
 pub fn Sheet.cleaning_cost(self) -> Money { Money.units(@steps.sum(cents_of)) }
 
 fn cents_of(step: Step) -> Int {

@@ -3,8 +3,8 @@ import text_search
 import ../share/day { Amendment, Heading }
 import ../share/money { Cost, Money }
 import ../share/names { Note }
+import ../share/sharing { Pool, Split }
 import ../share/work { Cleaning, CleaningKind, has_run, Step, Work }
-import ./sharing { Pool, Split }
 import ./sheet { Sheet }
 
 // The pool and the counts are the whole day's, so that a buyer can check the arithmetic.

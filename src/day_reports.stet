@@ -5,12 +5,12 @@ import unicode
 import server/backend { Now, Staff }
 import ../share/day { Stage, Status }
 import ../share/money { Cost, Money }
+import ../share/sharing { Split }
 import ./access
 import ./brands { Brand }
 import ./closing { Next }
 import ./days { Entry }
 import ./readiness
-import ./sharing { Split }
 import ./state { Day, State }
 import ./statement { Statement }
 

@@ -1,6 +1,6 @@
 // What a planner still has to enter before a day or an amendment can be sent. Its screen, its
 // report and the refusal to send it all go by this.
-import ./sharing { Split }
+import ../share/sharing { Split }
 import ./state { Day }
 
 pub type Missing = figures | runs | changes | reason

@@ -1,7 +1,7 @@
 // A day's sheet is all that a planner enters about it, and it decides every charge.
 import ../share/money { Cost, Money }
+import ../share/sharing { Split }
 import ../share/work { has_run, Step }
-import ./sharing { Split }
 
 // `stand_alone` is by brand id. A figure for a brand that didn't run would lower the others'
 // shares, so there can't be one.

@@ -5,6 +5,7 @@ import server/scenarios { wait }
 import ../share/day { Amendment, Heading }
 import ../share/money { Money }
 import ../share/names { Message, Note }
+import ../share/sharing { Pool }
 import ../share/work { Step, Work }
 import ./billing { Adjustment, Bill, NotedCleaning }
 import ./charges { Charge }
@@ -13,7 +14,6 @@ import ./days { Entry }
 import ./helpers { cleaning, Factory, heading, run, start_day, TestBuyer, TestDay }
 import ./main { play }
 import ./model { Job, Model, Move, Place, Position, Which, Who }
-import ./sharing { Pool }
 import ./statements { ShownEvent }
 
 with scenarios

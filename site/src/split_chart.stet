@@ -1,8 +1,8 @@
 // A day's totals, as figures and as bars.
 import ../../share/money { Money }
+import ../../share/sharing { Split }
 import ../../src/brands { Brand }
 import ../../src/day_reports { Report, Share }
-import ../../src/sharing { Split }
 import ./amounts { dollars, dollars_or_dash, percent_of }
 
 pub view Totals(report: Report) {
@@ -13,7 +13,7 @@ pub view Totals(report: Report) {
     <div><dt>"Charged to brands"</dt><dd>{dollars_or_dash(@split?.charged)}</dd></div>
     <div>
       <dt>"Factory's own"</dt>
-      <dd>{dollars_or_dash(@split.map(it => it.excess + it.rounding))}</dd>
+      <dd>{dollars_or_dash(@split.map(it => it.factorys_own()))}</dd>
       if @split is some(known) {
         if known.excess > 0 { <dd class="warning">"Beyond the stand-alone costs"</dd> }
         if known.rounding > 0 { <dd>"From rounding charges down"</dd> }

@@ -18,8 +18,8 @@ pub view Workings(bill: Bill, brand_name: Str) {
     <Line label="Stand-alone cost for {brand_name}" amount={bill.stand_alone}>
       "To clean up after {locale.list(bill.recipes)}"
     </Line>
-    if @pool.cleaning > @pool.combined {
-      <Line label="The factory's own" amount={@pool.cleaning - @pool.combined}>
+    if @pool.excess() > 0 {
+      <Line label="The factory's own" amount={@pool.excess()}>
         "The cleaning cost this much beyond all the stand-alone costs"
       </Line>
     }

@@ -1,5 +1,5 @@
 // How a day's cleaning is shared. Nothing here knows of runs, or of the order that they came in.
-import ../share/money { Cost, Money }
+import ./money { Cost, Money }
 
 // What a day's cleaning really cost, and the sum of its brands' stand-alone costs.
 pub data Pool { cleaning: Money, combined: Money } where cleaning >= 0 and combined >= 0

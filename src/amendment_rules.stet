@@ -1,5 +1,13 @@
-// What the rules in rules.stet ask of amendments.
+// The rules on amendments.
 part of state
+
+fn keep_amendment_rules(before: State, after: State, edit tx: saved_state.Tx) {
+  kept_order = tx.keeps_rule(
+    "an amendment follows on from its closed day's standing figures",
+    amendments_follow_on(before, after),
+  )
+  proved require kept_order
+}
 
 // No two amendments have the same day and number, so this also lets only one of a day's be open.
 fn amendments_follow_on(before: State, after: State) -> Bool {

@@ -1,31 +1,94 @@
-// What the rules in rules.stet ask of the bills that buyers are sent.
+// The rules on the bills that buyers are sent.
 part of state
 
-fn bills_follow_sheets(before: State, after: State) -> Bool {
+fn keep_bill_rules(before: State, after: State, edit tx: saved_state.Tx) {
+  tx.guard_rule("a line has one day for each date", takes_free_slots(before, after))
+
+  kept_once = tx.keeps_rule("a line and date are billed by just one day", bills_once(before, after))
+  proved require kept_once
+
+  kept_bills = tx.keeps_rule(
+    "what's sent or closed is what the day's figures give",
+    bills_follow_sheets(before, after),
+  )
+  proved require kept_bills
+
+  kept_total = tx.keeps_rule(
+    "a day's bills and the factory's own part add up to its cleaning",
+    totals_add_up(before, after),
+  )
+  proved require kept_total
+}
+
+// ## Nobody is charged twice
+
+fn takes_free_slots(before: State, after: State) -> Bool {
+  after.days.all_new_values(
+    before.days,
+    row => if inside(row).amends is none { some(slot_of(inside(row).heading)) } else { none },
+    taken => taken is not some(slot) or after.days.count_by(it => it.slot, slot) == 1,
+  )
+}
+
+// This looks at what buyers were sent, since a day may have been moved since then. An adjustment
+// doesn't bill its day again, as it's only for the difference.
+fn bills_once(before: State, after: State) -> Bool {
   after.statements.all_changes(before.statements, (key, old_row, new_row) => {
     now = inside(new_row else return true)
-    if has_bill(old_row, now.bill) and not now.is_closed { return true }
-    row = after.days.get(key.1) else return false
-
-    // A brand with no figure would pay nothing, and the others would pay its share.
-    not inside(row).sheet.lacks_figures()
-      and not inside(row).lacks_reason()
-      and now.bill
-        == billing.bill_to_send(inside(row).heading, inside(row).sheet, inside(row).amends, key.0)
+    if has_bill(old_row, now.bill) or now.bill.adjustment is not none { return true }
+    is_only_billed_by(after.statements, key.1, now.bill.heading)
   })
+}
+
+fn is_only_billed_by(sent: Statements, day_id: Str, heading: Heading) -> Bool {
+  claim if no_other_day_bills(sent, day_id, heading) { result }
+
+  sent.all_with_key(it => it.slot, slot_of(heading)).keys().all(key => key.1 == day_id)
+}
+
+pub spec fn no_other_day_bills(sent: Statements, day_id: Str, heading: Heading) -> Bool {
+  opaque
+
+  every key: (Text, Text) {
+    if key.1 != day_id and sent.row(key) is some(row) and inside(row).bill.adjustment is none {
+      slot_of(inside(row).bill.heading) != slot_of(heading)
+    }
+  }
 }
 
 fn has_bill(row: Private<Statement>?, bill: Bill) -> Bool {
   row is some(stored) and inside(stored).bill == bill
 }
 
-// A sheet may be edited after it's sent, so its total is only tested when it's sent or closed.
-fn totals_add_up(before: State, after: State) -> Bool {
+// ## Bills are right, and add up
+
+// Tests each statement that was sent a bill or closed, by its key, its bill and its day. A sheet
+// may be edited in between, so those are the only times when the two have to agree.
+fn all_sent_or_closed(
+  before: State,
+  after: State,
+  rule: fn((Text, Text), Bill, Day) -> Bool,
+) -> Bool {
   after.statements.all_changes(before.statements, (key, old_row, new_row) => {
     now = inside(new_row else return true)
     if has_bill(old_row, now.bill) and not now.is_closed { return true }
     row = after.days.get(key.1) else return false
-    is_accounted_for(after.statements, key.1, inside(row).sheet, inside(row).amends)
+    rule(key, now.bill, inside(row))
+  })
+}
+
+fn bills_follow_sheets(before: State, after: State) -> Bool {
+  all_sent_or_closed(before, after, (key, bill, saved) => {
+    // A brand with no figure would pay nothing, and the others would pay its share.
+    not saved.sheet.lacks_figures()
+      and not saved.lacks_reason()
+      and bill == billing.bill_to_send(saved.heading, saved.sheet, saved.amends, key.0)
+  })
+}
+
+fn totals_add_up(before: State, after: State) -> Bool {
+  all_sent_or_closed(before, after, (key, _, saved) => {
+    is_accounted_for(after.statements, key.1, saved.sheet, saved.amends)
   })
 }
 
@@ -98,32 +161,6 @@ pub spec fn is_fully_billed(
       billing.has_right_amounts(inside(row).bill, entered, amends, brand_id)
     } else {
       billing.cents_due(entered, brand_id) == billing.cents_so_far(amends, brand_id)
-    }
-  }
-}
-
-// This looks at what buyers were sent, since a day may have been moved since then. An adjustment
-// doesn't bill its day again, as it's only for the difference.
-fn bills_once(before: State, after: State) -> Bool {
-  after.statements.all_changes(before.statements, (key, old_row, new_row) => {
-    now = inside(new_row else return true)
-    if has_bill(old_row, now.bill) or now.bill.adjustment is not none { return true }
-    is_only_billed_by(after.statements, key.1, now.bill.heading)
-  })
-}
-
-fn is_only_billed_by(sent: Statements, day_id: Str, heading: Heading) -> Bool {
-  claim if no_other_day_bills(sent, day_id, heading) { result }
-
-  sent.all_with_key(it => it.slot, slot_of(heading)).keys().all(key => key.1 == day_id)
-}
-
-pub spec fn no_other_day_bills(sent: Statements, day_id: Str, heading: Heading) -> Bool {
-  opaque
-
-  every key: (Text, Text) {
-    if key.1 != day_id and sent.row(key) is some(row) and inside(row).bill.adjustment is none {
-      slot_of(inside(row).bill.heading) != slot_of(heading)
     }
   }
 }

@@ -1,8 +1,11 @@
 // What the server saves. Rows are held in memory, and each change is synced to a log on disk before
 // the reply is sent. rules.stet has the rules that every change has to follow.
 part rules
+part access_rules
+part closing_rules
 part bill_rules
 part amendment_rules
+part history_rules
 
 import time
 import server/members

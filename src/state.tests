@@ -185,6 +185,24 @@ test "a question is only withdrawn by the account that asked it" {
   expect rule_against(before, accepter, saved => saved.accept(by(accepter))) == ""
 }
 
+test "an unanswered question keeps its statement marked and open" {
+  var before = state_in_review()
+  edit_statement(edit before, saved => saved.ask("Why?", by("tess")))
+  expect rule_against(before, "pat", saved => { saved.standing = :waiting })
+    == "an unanswered question keeps its statement marked and open"
+}
+
+test "nothing is recorded in someone else's name, or at another time" {
+  forged = each(by("al"), Stamp { user_id: "tess", at: present - 1s })
+  expect rule_against(state_in_review(), "tess", saved => saved.accept(forged))
+    == "nothing is recorded in someone else's name, or at another time"
+}
+
+test "a statement changes only as its history says" {
+  expect rule_against(state_in_review(), "tess", saved => { saved.standing = :accepted })
+    == "a statement changes only as its history says"
+}
+
 test "a day and its statements are closed together" {
   (before, rule) = (state_in_review(age: 72h), "a day and its statements are closed together")
   expect rule_against(before, "pat", saved => { saved.is_closed = true }) == rule

@@ -100,6 +100,7 @@ export mutation set_stand_alone(
     _ = stand_alone.swap_remove(brand_id)
   }
 
+  // allow(slow-guard): it looks for each brand's run among at most 200 steps, once for each save.
   db.put_day(id, Day { ..saved, sheet: Sheet { ..saved.sheet, stand_alone } })
   entered
 }

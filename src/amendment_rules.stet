@@ -68,6 +68,23 @@ spec fn State.is_soundly_amended(self) -> Bool {
 
 pub proof fn new_state_is_soundly_amended() { claim State {}.is_soundly_amended() }
 
+// Closing is the one change that invoices anything, so its proof needs this step. `after` is
+// `before` with `saved` closed, and no other day or its statements changed.
+pub proof fn closing_keeps_amendments_sound(before: State, after: State, id: Text, saved: Day) {
+  require before.days.row(id) is some(row) and identical(inside(row), saved)
+  require saved.stage is not :closed
+  require after.days.differs_only_at(before.days, id)
+  require after.days.row(id) is some(row)
+    and identical(inside(row), Day { ..saved, stage: :closed })
+  require every key: (Text, Text) {
+    key.1 == id or identical(after.statements.row(key), before.statements.row(key))
+  }
+
+  require is_fully_billed(after.statements, id, saved.sheet, saved.amends)
+
+  claim if before.is_soundly_amended() { after.is_soundly_amended() }
+}
+
 spec fn Day.number(self) -> Int { @amends?.amendment.number else 0 }
 
 spec fn State.cents_invoiced(self, key: (Text, Text)) -> Int {

@@ -27,20 +27,12 @@ pub type Next =
 
 // The page offers Close, and the server allows it, by this one answer.
 pub fn next_for(saved: Day, sent: Map<Text, Statement>, now: Moment) -> Next {
-  // A day isn't closed until every brand that it concerns has been sent its present figures.
-  spec none_left_out = every id: Text { sent.has(id) or not saved.concerns(id) }
-  spec all_figures_sent = every id, _ in saved.sheet.stand_alone {
-    sent.has(id) or saved.amends is not none
-  }
+  // A day isn't closed while there's anything to send, whether that's judged by bills or by cents.
+  claim if result is :close { review.leaves_no_bill_unsent(saved, sent, Map()) }
+  claim if result is :close { review.leaves_no_cent_unbilled(saved, sent, Map()) }
 
-  spec all_up_to_date = every id, it in sent {
-    it.bill == bill_to_send(saved.heading, saved.sheet, saved.amends, id)
-  }
-
-  claim if result is :close { none_left_out and all_figures_sent and all_up_to_date }
-  claim if result is :close {
-    not saved.lacks_reason() and review.is_brought_up_to_date(saved, sent, Map())
-  }
+  // Nor is an amendment closed without its reason.
+  claim if result is :close { not saved.lacks_reason() }
 
   if saved.stage is :closed { return :nothing }
   if readiness.missing_from(saved) is some(missing) { return next_to_enter(missing) }
@@ -86,7 +78,9 @@ export mutation close(planner: Staff, edit db: State, edit tx: Tx, seen: Seen<En
     }
   }
 
+  spec was_open = saved
   db.put_day(id, Day { ..saved, stage: :closed })
+  proof state.closing_keeps_amendments_sound(old db, db, id, was_open)
 }
 
 fn close_statements(planner: Staff, edit db: State, day_id: Str, brand_ids: [Text], stamp: Stamp) {

@@ -110,27 +110,18 @@ fn deliver(planner: Staff, edit db: State, day_id: Str, brand_id: Str, bill: Bil
 // The bills that differ from what was last sent, by brand id. A brand that has been taken off the
 // day since then is due an empty one.
 pub fn unsent_bills(saved: Day, sent: Map<Text, Statement>) -> Map<Text, Bill> {
+  // Each is the bill that the day's figures give, which the rules ask of every bill that's sent.
   claim every id, bill in result {
     bill == bill_to_send(saved.heading, saved.sheet, saved.amends, id)
   }
 
+  // These two follow from that, but the proof that a line and date are billed once needs them said.
   claim every _, bill in result { identical(bill.heading, saved.heading) }
   claim every _, bill in result { (bill.adjustment is none) == (saved.amends is none) }
 
-  // No brand is left out, and none is left with a bill that's out of date.
-  claim every id: Text {
-    if saved.concerns(id) { result.has(id) or sent.has(id) }
-  }
-
-  claim every id, _ in saved.sheet.stand_alone {
-    result.has(id) or sent.has(id) or saved.amends is not none
-  }
-
-  claim every id, earlier in sent {
-    result.has(id) or earlier.bill == bill_to_send(saved.heading, saved.sheet, saved.amends, id)
-  }
-
-  claim is_brought_up_to_date(saved, sent, result)
+  // No other bill is needed, whether that's judged by bills or by cents.
+  claim leaves_no_bill_unsent(saved, sent, result)
+  claim leaves_no_cent_unbilled(saved, sent, result)
 
   var bills = Map<Text, Bill>()
   brand_ids = saved.brands_concerned() + sent.keys()
@@ -157,8 +148,29 @@ pub fn unsent_bills(saved: Day, sent: Map<Text, Statement>) -> Map<Text, Bill> {
   bills
 }
 
-// Whether every brand has been charged just what's due, once it's been sent `bills`.
-pub spec fn is_brought_up_to_date(
+// Whether no brand is left out, or left with a bill that's out of date, once `bills` are sent.
+pub spec fn leaves_no_bill_unsent(
+  saved: Day,
+  sent: Map<Text, Statement>,
+  bills: Map<Text, Bill>,
+) -> Bool {
+  none_left_out = every id: Text { bills.has(id) or sent.has(id) or not saved.concerns(id) }
+
+  // This says the same of a day without `concerns`, so that a slip there would break the proof.
+  all_figures_billed = every id, _ in saved.sheet.stand_alone {
+    bills.has(id) or sent.has(id) or saved.amends is not none
+  }
+
+  none_out_of_date = every id, earlier in sent {
+    bills.has(id) or earlier.bill == bill_to_send(saved.heading, saved.sheet, saved.amends, id)
+  }
+
+  none_left_out and all_figures_billed and none_out_of_date
+}
+
+// Whether every brand has been charged just what's due, once `bills` are sent. This uses none of
+// the code that makes a bill, and the proof that a day's bills add up to its cleaning rests on it.
+pub spec fn leaves_no_cent_unbilled(
   saved: Day,
   sent: Map<Text, Statement>,
   bills: Map<Text, Bill>,

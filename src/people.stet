@@ -12,9 +12,9 @@ import ../share/names { UserName }
 import ./access
 import ./account
 import ./account_mail
-import ./buyer_mail { Seat }
 import ./roles
 import ./roles { Role }
+import ./roster_mail { Seat }
 import ./state { database, State }
 
 // If the role went to whoever joined first, a stranger could take over a new server. If no admin
@@ -78,7 +78,7 @@ Invitation is backend.Change {
     members.set_role(edit tx, member.id, @role.rank(), members.as_staff(staff), database)
     db.names.put(member.id, @name)
     link(edit db, staff, member.id, if @role is :buyer { @brand_id } else { none })
-    buyer_mail.announce(db, staff, edit tx, was)
+    roster_mail.announce(db, staff, edit tx, was)
   }
 }
 
@@ -94,7 +94,7 @@ export mutation set_role(staff: Staff, edit db: State, edit tx: Tx, id: Text, ro
   was = Seat(db, tx, id)
   members.set_role(edit tx, id, role.rank(), members.as_staff(staff), database)
   if role is not :buyer { db.buyers.remove(id) }
-  buyer_mail.announce(db, staff, edit tx, was)
+  roster_mail.announce(db, staff, edit tx, was)
 }
 
 // From then on, the buyer sees all of the new brand's statements, and none of the old one's.
@@ -113,7 +113,7 @@ export mutation set_brand(
   brand_id = change.over(db.buyers.get(id))
   was = Seat(db, tx, id)
   link(edit db, staff, id, brand_id)
-  buyer_mail.announce(db, staff, edit tx, was)
+  roster_mail.announce(db, staff, edit tx, was)
   brand_id
 }
 
@@ -141,5 +141,5 @@ export mutation set_disabled(
     members.enable(edit tx, id, members.as_staff(staff), database)
   }
 
-  buyer_mail.announce(db, staff, edit tx, was)
+  roster_mail.announce(db, staff, edit tx, was)
 }

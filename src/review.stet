@@ -7,11 +7,11 @@ import server/private_rows { Private }
 import ./access
 import ./billing { Bill, bill_to_send }
 import ./days { Entry }
-import ./notices { News, Notice }
 import ./readiness { Missing }
 import ./screening
 import ./state { Day, State }
 import ./statement { Event, Stamp, Statement }
+import ./statement_mail { News, Notice }
 
 // The first call sends every brand its statement. A later one corrects those that have changed.
 export mutation send(planner: Staff, edit db: State, edit tx: Tx, seen: Seen<Entry>) {
@@ -51,7 +51,7 @@ fn check_has_happened(date: time.Date, now: Moment) {
 fn mail_buyers(db: State, edit tx: Tx, day_id: Str, bills: Map<Text, Bill>) {
   for brand_id, bill in bills {
     news: News = if db.statements.has((brand_id, day_id)) { :corrected } else { :sent }
-    notices.tell_buyers(db, edit tx, Notice(news, brand_id, day_id, bill))
+    statement_mail.tell_buyers(db, edit tx, Notice(news, brand_id, day_id, bill))
   }
 }
 

@@ -5,17 +5,17 @@ import ./account
 import ./account_mail
 import ./amendments
 import ./brands
-import ./buyer_mail
 import ./charges
 import ./closing
 import ./day_reports
 import ./days
-import ./notices
 import ./people
 import ./reset
 import ./review
+import ./roster_mail
 import ./sheets
 import ./state { database }
+import ./statement_mail
 import ./statements
 import ./suggestions
 
@@ -43,8 +43,8 @@ pub fn add(edit router: backend.Router) {
   suggestions.add_routes(edit router)
   backend.add_sign_out(edit router, database)
   router.background(() => account_mail.send_links(database))
-  router.background(() => notices.send_all())
-  router.background(() => buyer_mail.send_all())
+  router.background(() => statement_mail.send_all())
+  router.background(() => roster_mail.send_all())
 }
 
 // Says who sent each request.

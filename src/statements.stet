@@ -8,10 +8,10 @@ import ../share/terms
 import ./access
 import ./account
 import ./billing { Bill }
-import ./notices { Notice }
 import ./screening
 import ./state { State }
 import ./statement { Act, Stamp, Standing, Statement }
+import ./statement_mail { Notice }
 
 // This keeps one buyer from making a statement grow without end. A correction starts the count
 // again.
@@ -78,7 +78,7 @@ export mutation ask(
   }
 
   // No question is taken without a mail being queued, whatever else is waiting.
-  claim if succeeds { notices.tell called }
+  claim if succeeds { statement_mail.tell called }
 
   var saved = access.own_statement(db, user, brand_id, day_id)
   check_is_open(saved)
@@ -88,7 +88,7 @@ export mutation ask(
     )
   }
 
-  notices.tell(edit tx, saved.sender_id(), Notice(:questioned, brand_id, day_id, saved.bill))
+  statement_mail.tell(edit tx, saved.sender_id(), Notice(:questioned, brand_id, day_id, saved.bill))
   saved.ask(question, Stamp { user_id: tx.user_id, at: tx.now })
   db.put_statement(brand_id, day_id, saved)
 }
@@ -130,7 +130,7 @@ export mutation answer(
 
   seen.check_unchanged(Version(brand_id, day_id, saved))
   screening.check_answer(db, planner, access.any_day(db, planner, day_id), brand_id, reply)
-  notices.tell_buyers(db, edit tx, Notice(:answered, brand_id, day_id, saved.bill))
+  statement_mail.tell_buyers(db, edit tx, Notice(:answered, brand_id, day_id, saved.bill))
   saved.answer(reply, Stamp { user_id: tx.user_id, at: tx.now })
   db.put_statement(brand_id, day_id, saved)
 }

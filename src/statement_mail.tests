@@ -7,7 +7,7 @@ import ./helpers {
 import ./main { play }
 import ./people
 
-// This leaves out the mail about who a brand's buyers are, which buyer_mail.tests counts.
+// This leaves out the mail about who a brand's buyers are, which roster_mail.tests counts.
 fn mail_count(since: Checkpoint, name: Str) -> Int {
   wait(30s)
   since.outgoing_calls("MAIL {name}@example.com")

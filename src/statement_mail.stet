@@ -1,18 +1,16 @@
 // Mail that tells someone when a statement needs them. It has only dates and a link, so the
 // figures and the messages stay behind the sign-in.
-import error
 import json { Json }
-import smtp
 import time
 import server/backend { Tx }
 import server/jobs
-import server/mail
 import server/members { Member }
 import ../share/day { review_hours }
 import ../share/terms { Terms }
 import ./access
 import ./billing { Bill }
 import ./mail_settings { Mailer }
+import ./mailing
 import ./state { database, State }
 
 pub type News = sent | corrected | questioned | answered
@@ -39,20 +37,21 @@ fn Notice.terms(self) -> Terms {
   if @is_adjustment { :amendment } else { :day }
 }
 
-data Letter { user_id: Text, notice: Notice }
+// A notice that's waiting to be sent to one reader.
+data QueuedNotice { user_id: Text, notice: Notice }
 
-Letter is Json { is_saved = true }
+QueuedNotice is Json { is_saved = true }
 
-data Outbox {}
+data NoticeQueue {}
 
-Outbox is jobs.Queue {
-  name = "notices"
-  Value = Letter
+NoticeQueue is jobs.Queue {
+  name = "notices"  // Waiting mail is saved under this name, so it can't change.
+  Value = QueuedNotice
 }
 
 // The mail is queued in the change that it's about, so a crash can't save one without the other.
 pub fn tell(edit tx: Tx, user_id: Str, notice: Notice) {
-  Outbox {}.add(edit tx, notice.brand_id, Letter { user_id, notice })
+  NoticeQueue {}.add(edit tx, notice.brand_id, QueuedNotice { user_id, notice })
 }
 
 pub fn tell_buyers(db: State, edit tx: Tx, notice: Notice) {
@@ -65,13 +64,13 @@ pub fn tell_buyers(db: State, edit tx: Tx, notice: Notice) {
 pub fn send_all() {
   mailer = mail_settings.mailer() catch _ { return }
   site_url = mail_settings.site_url() catch _ { return }
-  Outbox {}.run(database, :one_peer, job => deliver(mailer, site_url, job), pass_on)
+  NoticeQueue {}.run(database, :one_peer, job => deliver(mailer, site_url, job), pass_on)
 }
 
-// The reader is checked at each try, since they may have left or moved while the letter waited.
+// The reader is checked at each try, since they may have left or moved while the mail waited.
 // Returns the ids of those who should get it in their place.
-fn deliver(mailer: Mailer, site_url: Href, job: jobs.Job<Letter>) -> List<Text> {
-  Letter { user_id, notice } = job.value
+fn deliver(mailer: Mailer, site_url: Href, job: jobs.Job<QueuedNotice>) -> List<Text> {
+  QueuedNotice { user_id, notice } = job.value
   if database.members().get(user_id) is some(member) and is_reader(member, notice) {
     send(mailer, site_url, member, job)
     return []
@@ -86,30 +85,15 @@ fn is_reader(member: Member, notice: Notice) -> Bool {
   access.may_review(database.state(), member, notice.brand_id)
 }
 
-fn pass_on(edit _db: State, edit tx: Tx, letter: Letter, user_ids: List<Text>) {
-  for user_id in user_ids { tell(edit tx, user_id, letter.notice) }
+fn pass_on(edit _db: State, edit tx: Tx, queued: QueuedNotice, user_ids: List<Text>) {
+  for user_id in user_ids { tell(edit tx, user_id, queued.notice) }
 }
 
-fn send(mailer: Mailer, site_url: Href, member: Member, job: jobs.Job<Letter>) {
+fn send(mailer: Mailer, site_url: Href, member: Member, job: jobs.Job<QueuedNotice>) {
   notice = job.value.notice
   link: Href = "{site_url}/charges/{notice.brand_id}/{notice.day_id}"
   text: Text = "{link}\n\n{advice(member, notice, job.added_at)}\n"
-  send_text(mailer, member, job.idempotency_key, subject(notice), text)
-}
-
-// Call this in a job, which is tried again if the relay doesn't take the mail.
-pub fn send_text(mailer: Mailer, member: Member, key: Str, title: Str, text: Str) {
-  address =
-    smtp.Address.parse_international(member.name) else fail jobs.give_up(error.other("bad address"))
-
-  message = smtp.Mail {
-    sender: smtp.Mailbox { name: "Washdown", address: mailer.sender },
-    to: [smtp.Mailbox { name: "", address }],
-    subject: title,
-    text,
-  }
-
-  with mail.Transport = mailer.relay { jobs.require_sent(mail.try_send(key, message)) }
+  mailing.send(mailer, member, job.idempotency_key, subject(notice), text)
 }
 
 fn subject(notice: Notice) -> Text {
@@ -137,7 +121,7 @@ fn advice(member: Member, notice: Notice, queued_at: Moment) -> Text {
   }
 }
 
-// The deadline is read at each try, since it may have passed or moved while the letter waited.
+// The deadline is read at each try, since it may have passed or moved while the mail waited.
 // Tries share a key all the same, as a mailbox only hides a later one if it already has the
 // answer's mail.
 fn advice_on_answer(member: Member, notice: Notice) -> Text {

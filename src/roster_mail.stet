@@ -1,5 +1,6 @@
-// Mail that tells a brand's buyers when it gains or loses one. It names no brand and no buyer, so
-// it's still sent to a reader who has left or moved while it waited.
+// A brand's roster is who buys for it, and this mail tells them when it gains or loses someone. It
+// names no brand and no buyer, so it's still sent to a reader who has left or moved while it
+// waited.
 import json { Json }
 import time
 import unicode
@@ -8,21 +9,25 @@ import server/jobs
 import ./access
 import ./account
 import ./mail_settings { Mailer }
+import ./mailing
 import ./name_search { Name, words_of }
-import ./notices
 import ./state { database, State }
 
-type News = added | removed | removed_reader
+type RosterChange = added | removed | removed_reader
 
-data Letter { user_id: Text, news: News, planner_name: Text }
+// Word of a change, which is waiting to be sent to one reader.
+data QueuedChange { user_id: Text, change: RosterChange, planner_name: Text }
 
-Letter is Json { is_saved = true }
+QueuedChange is Json {
+  is_saved = true
+  change as "news"
+}
 
-data Outbox {}
+data RosterQueue {}
 
-Outbox is jobs.Queue {
-  name = "buyer_mail"
-  Value = Letter
+RosterQueue is jobs.Queue {
+  name = "buyer_mail"  // Waiting mail is saved under this name, so it can't change.
+  Value = QueuedChange
 }
 
 // The brand that an account counts as a buyer for. An invited one counts before it can sign in, and
@@ -44,9 +49,9 @@ pub fn announce(db: State, planner: Staff, edit tx: Tx, was: Seat) {
   if was.brand_id is some(brand_id) {
     tell_colleagues(db, edit tx, brand_id, was.user_id, :removed, planner_name)
     if was.can_sign_in {
-      Outbox {}.add(edit tx, brand_id, Letter {
+      RosterQueue {}.add(edit tx, brand_id, QueuedChange {
         user_id: was.user_id,
-        news: :removed_reader,
+        change: :removed_reader,
         planner_name,
       })
     }
@@ -75,37 +80,37 @@ fn tell_colleagues(
   edit tx: Tx,
   brand_id: Str,
   changed_id: Str,
-  news: News,
+  change: RosterChange,
   planner_name: Str,
 ) {
   for user_id in db.buyers.all_with_key(it => it.brand, brand_id).keys() {
     if user_id != changed_id and Seat(db, tx, user_id).can_sign_in {
-      Outbox {}.add(edit tx, brand_id, Letter { user_id, news, planner_name })
+      RosterQueue {}.add(edit tx, brand_id, QueuedChange { user_id, change, planner_name })
     }
   }
 }
 
-// Sends the letters until the server stops. `send_links` logs what's wrong with the settings.
+// Sends this mail until the server stops. `send_links` logs what's wrong with the settings.
 pub fn send_all() {
   mailer = mail_settings.mailer() catch _ { return }
-  Outbox {}.run_calls(database, :one_peer, job => deliver(mailer, job))
+  RosterQueue {}.run_calls(database, :one_peer, job => deliver(mailer, job))
 }
 
-fn deliver(mailer: Mailer, job: jobs.Job<Letter>) {
-  Letter { user_id, news, planner_name } = job.value
+fn deliver(mailer: Mailer, job: jobs.Job<QueuedChange>) {
+  QueuedChange { user_id, change, planner_name } = job.value
   reader = database.members().get(user_id) else panic("an account that has joined is never removed")
-  done: Text = "{planner_name} {deed(news)} for your brand on {time.format_http(job.added_at)}."
+  done: Text = "{planner_name} {deed(change)} for your brand on {time.format_http(job.added_at)}."
   text: Text = "{done}\n\nIf you didn't expect that, please call the factory.\n"
-  notices.send_text(mailer, reader, job.idempotency_key, subject(news), text)
+  mailing.send(mailer, reader, job.idempotency_key, subject(change), text)
 }
 
-table subject(news: News) -> Str {
+table subject(change: RosterChange) -> Str {
   :added          => "A buyer was added for your brand"
   :removed        => "A buyer was removed for your brand"
   :removed_reader => "You were removed as a buyer"
 }
 
-table deed(news: News) -> Str {
+table deed(change: RosterChange) -> Str {
   :added          => "added a buyer"
   :removed        => "removed a buyer"
   :removed_reader => "removed you as a buyer"

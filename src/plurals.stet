@@ -20,14 +20,13 @@ const endings: List<Ending> = [
 // "cookie" and "cooky".
 pub fn other_forms(word: Str) -> List<Text> {
   var forms = List<Text>()
-  add_singular_and_plurals(edit forms, word)
+  add_singular_and_plurals(edit forms, word, word)
   for ending in endings {
     if word.strip_suffix(ending.plural) is some(stem) {
-      add_singular_and_plurals(edit forms, "{stem}{ending.singular}")
+      add_singular_and_plurals(edit forms, word, "{stem}{ending.singular}")
     }
   }
 
-  forms.retain(form => form != word)
   forms
 }
 
@@ -41,13 +40,14 @@ pub fn is_detached_s(word: Str, next: Str) -> Bool { next == "s" and has_plurals
 
 fn has_plurals(singular: Str) -> Bool { singular.char_count() >= shortest_singular }
 
-fn add_singular_and_plurals(edit forms: List<Text>, singular: Str) {
+// Leaves out `word` itself.
+fn add_singular_and_plurals(edit forms: List<Text>, word: Str, singular: Str) {
   if not has_plurals(singular) { return }
-  if not forms.has(singular) { forms.push(singular) }
+  if singular != word and not forms.has(singular) { forms.push(singular) }
   for ending in endings {
     stem = singular.strip_suffix(ending.singular) else continue
     plural: Text = "{stem}{ending.plural}"
-    if not forms.has(plural) { forms.push(plural) }
+    if plural != word and not forms.has(plural) { forms.push(plural) }
   }
 }
 

@@ -1,4 +1,4 @@
-import calls { Edit, Seen }
+import calls { Edit }
 import server/access_test { Customer }
 import server/scenarios { TestClient, anonymous }
 import server/two_worlds

@@ -1,5 +1,5 @@
 // What planners and buyers are shown of an amendment.
-import test_tabs { BrowserTab, css }
+import test_tabs { css }
 import server/scenarios { checkpoint, last_as_reply, wait }
 import ../share/money { Cost }
 import ./day_reports

@@ -5,7 +5,6 @@ import server/private_rows { Private }
 import ../share/day { reply_hours, review_hours }
 import ../share/terms
 import ./access
-import ./billing { bill_to_send }
 import ./days { Entry }
 import ./readiness { Missing }
 import ./review

@@ -1,4 +1,3 @@
-import calls { Edit }
 import test_tabs { BrowserTab, css }
 import server/scenarios
 import ./brands

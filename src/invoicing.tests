@@ -1,6 +1,6 @@
 // How adjustments are listed, added up and downloaded.
 import csv
-import test_tabs { BrowserTab, css }
+import test_tabs { css }
 import time { YearMonth }
 import server/scenarios { TestClient, wait }
 import ./charges { Charge }

@@ -1,4 +1,3 @@
-import calls { Edit, Seen }
 import server/scenarios { Checkpoint, checkpoint, last_as_reply, set_peer, wait }
 import ./helpers {
   buyer, cleaning, Factory, id_of, invited, move_buyer, set_disabled, signed_in, TestDay,

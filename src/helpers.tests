@@ -164,9 +164,12 @@ pub fn TestDay.add(self, steps: [Work]) {
   }
 }
 
+// For a brand with no figure yet. It doesn't read the day first, as `set_figure` does, because each
+// call in a simulation's setup takes faults from the call that it's about.
 pub fn TestDay.add_run(self, brand_id: Str, recipe: Str, alone: Cost) {
   @add([run(brand_id, recipe)])
-  @set_figure(brand_id, alone)
+  pricing = Server.sheets.set_stand_alone(@id, brand_id, Edit.of(none, some(alone)))
+  expect @planner.send(pricing) == alone
 }
 
 pub fn TestDay.change(self, step: Step, changed: Work) {

@@ -369,7 +369,10 @@ fn give_name(factory: Factory, friday: TestDay, brand_id: Str, source: Source, n
   pat = factory.pat
   match source {
     :brand_name => rename(factory, brand_id, name)
-    :this_day => friday.add_run(brand_id, name, 90)
+    :this_day => {
+      friday.add([run(brand_id, name)])
+      friday.set_figure(brand_id, 90)
+    }
     :other_line => _ = send_day(pat, heading("2027-02-26", "Line 2"), [(brand_id, name, 90)], 60)
     :closed_day =>
       close_as_it_stands(send_day(pat, heading("2025-06-01"), [(brand_id, name, 90)], 60))
